@@ -1,0 +1,28 @@
+# Notes
+
+## Open questions for the owner
+SPEC.md is silent on these. Each can change the money, so check them against the contract.
+
+1. **When are both sides at fault?** Taken as: on the same date, a delay of each side would have
+   moved the milestone without the other. A delay on a parallel task that only uses up the slack
+   left by an earlier delay has moved nothing, even if their dates overlap.
+2. **Who owns spare time?** Taken as: whoever uses it first. That includes the gap between a planned
+   finish and a later promised date.
+3. **Who answers for a missed closure?** Taken as: whoever was stopping the work on the date that
+   the closure went out of reach. They answer for the whole wait, however short their delay was.
+4. **Are site costs per milestone or per site?** Taken as: each milestone has its own daily rate, and
+   the amounts add up. A cost that several milestones share belongs on the last of them alone.
+5. **What does a delay that is nobody's fault earn?** Taken as: time, but no site costs. On a day that
+   either side also caused, it is ignored.
+
+## Rules that must always hold
+1. A delay absorbed entirely by spare time earns no extension.
+2. Overlapping delays never earn the same calendar day twice for one milestone.
+3. Days when both sides were at fault follow the contract's stated rule.
+4. A refund never exceeds what was deducted.
+5. Track work happens only on closure dates, and the wait for the next closure counts against the
+   delay that caused it.
+6. Accepting a delay as the client's never leaves the contractor worse off.
+7. The dates and the money don't depend on the order in which things are listed.
+
+## Other rules that a user would notice
