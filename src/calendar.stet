@@ -1,0 +1,102 @@
+// The days on which a task may be worked, and where its work falls among them.
+import time
+
+pub type Day = time.DayNumber
+pub type WorkDays = Int where it >= 1
+
+// A run of days that includes both of its ends.
+pub data Span { first: Day, last: Day } where first <= last
+
+pub fn Span.size(self) -> Int { @last - @first + 1 }
+
+pub fn Span.has(self, day: Day) -> Bool { @first <= day <= @last }
+
+// The dates on which one track is closed to trains, and so open for work.
+pub type Closures { pub readonly days: List<Day> }
+  claim every i in 0..@days.size {
+    every j in 0..i { @days[j] < @days[i] }
+  }
+
+// The spans may overlap, and come in any order.
+pub fn Closures.new(spans: [Span]) -> Closures {
+  var days = List<Day>()
+  for span in spans.sorted_by(span => span.first) {
+    for day in span.first..span.last + 1 {
+      if days.is_empty() or days[days.size - 1] < day { days.push(day) }
+    }
+  }
+
+  Closures { days }
+}
+
+fn Closures.count_before(self, day: Int) -> Int {
+  claim 0 <= result <= @days.size
+  claim every i in 0..@days.size { (i < result) == (@days[i] < day) }
+
+  @days.partition_point(closed => closed < day)
+}
+
+// Work that is still to be done. If it's unbroken, its days have to be consecutive dates.
+pub data Work { days: WorkDays, is_unbroken: Bool = false }
+
+// Whether the work could be done on the closure days from position `at` on.
+spec fn Closures.fits(self, work: Work, ready: Int, at: Int) -> Bool {
+  0 <= at
+    and at + work.days <= @days.size
+    and @days[at] >= ready
+    and (not work.is_unbroken or @days[at + work.days - 1] == @days[at] + work.days - 1)
+}
+
+fn Closures.place(self, work: Work, ready: Int) -> Span? {
+  // Work is refused only if it fits nowhere, and otherwise takes the first closures that it fits.
+  claim if result is none {
+    every at in 0..@days.size { not @fits(work, ready, at) }
+  }
+
+  claim if result is some(span) {
+    any at in 0..@days.size {
+      @fits(work, ready, at)
+        and span.first == @days[at]
+        and span.last == @days[at + work.days - 1]
+        and every earlier in 0..at { not @fits(work, ready, earlier) }
+    }
+  }
+
+  for at in @count_before(ready)..@days.size - work.days + 1 {
+    span = Span { first: @days[at], last: @days[at + work.days - 1] }
+    if not work.is_unbroken or span.size() == work.days { return span }
+  }
+
+  none
+}
+
+pub type Calendar = every_day | only(Closures)
+
+// Returns the first and last days of work that starts as soon as it can, on or after `ready`.
+// Returns none if the calendar ends before the work would.
+pub fn Calendar.place(self, work: Work, ready: Int) -> Span? {
+  claim if result is some(span) { span.first >= ready }
+  claim if result is some(span) and self is :only(closures) {
+    closures.days.has(span.first) and closures.days.has(span.last)
+  }
+
+  match self {
+    :every_day => Span {
+      first: try Day.of(ready),
+      last: try Day.of(try ready.checked_add(work.days - 1)),
+    }
+    :only(closures) => closures.place(work, ready)
+  }
+}
+
+// Counts the working days from `from` up to, but not including, `until`.
+pub fn Calendar.count(self, from: Int, until: Int) -> Int {
+  require from <= until
+
+  match self {
+    :every_day => until - from
+    :only(closures) => closures.count_before(until) - closures.count_before(from)
+  }
+}
+
+pub fn Calendar.has(self, day: Day) -> Bool { @count(day, day + 1) == 1 }
