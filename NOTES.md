@@ -26,3 +26,4 @@ SPEC.md is silent on these. Each can change the money, so check them against the
 7. The dates and the money don't depend on the order in which things are listed.
 
 ## Other rules that a user would notice
+- Lateness that was in the plan before any delay is the contractor's.
