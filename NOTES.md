@@ -27,3 +27,7 @@ SPEC.md is silent on these. Each can change the money, so check them against the
 
 ## Other rules that a user would notice
 - Lateness that was in the plan before any delay is the contractor's.
+- So is lateness that no listed delay explains. Time that the contractor made up doesn't shorten the
+  extension, but site costs are never owed for more days than the milestone really overran.
+- The refund is what was deducted beyond the recalculated charge, so a deduction that was too large
+  from the start comes back too. Nothing is ever claimed from the contractor.
