@@ -31,3 +31,4 @@ SPEC.md is silent on these. Each can change the money, so check them against the
   extension, but site costs are never owed for more days than the milestone really overran.
 - The refund is what was deducted beyond the recalculated charge, so a deduction that was too large
   from the start comes back too. Nothing is ever claimed from the contractor.
+- A delay's days after a milestone's real completion don't count for that milestone.
