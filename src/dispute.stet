@@ -1,0 +1,82 @@
+// The facts that the library is given, and the ways in which they can be unusable.
+// Every range of dates includes both of its ends.
+import json { Json }
+import time { Date }
+import ./calendar { WorkDays }
+import ./relief { Cause, SharedFaultRule }
+import ./settlement { Amount }
+
+pub data Dispute {
+  start: Date,  // The first day of work.
+  shared_fault: SharedFaultRule,
+  tasks: List<Task>,
+  closures: List<Closure> = [],
+  milestones: List<Milestone>,
+  delays: List<Delay> = [],
+  reassigned: List<Text> = [],  // The delays that are now accepted as the client's.
+}
+
+pub data Task {
+  id: Text,
+  days: WorkDays,
+  after: List<Text> = [],  // The tasks that have to finish first.
+  not_before: Date? = none,
+  track: Text? = none,     // If given, the task is only worked while this track is closed.
+  unbroken: Bool = false,  // It needs consecutive dates, and starts again if it's stopped.
+}
+
+pub data Closure { track: Text, from: Date, to: Date }
+  where from.day_number() <= to.day_number(), "ends before it begins"
+
+pub type TaskIds = List<Text> where it.size > 0, "needs at least one task"
+
+pub data Milestone {
+  id: Text,
+  tasks: TaskIds,  // It's reached on the day that the last of these finishes.
+  due: Date,
+  completed: Date? = none,  // When it was really reached. The schedule's date is used otherwise.
+  daily_charge: Amount,
+  deducted: Amount,
+  daily_site_cost: Amount = 0,
+  site_costs_paid: Amount = 0,
+}
+
+// Dates on which no work could be done on some tasks.
+pub data Delay {
+  id: Text,
+  tasks: TaskIds,
+  from: Date,
+  to: Date,
+  cause: Cause,  // As first recorded, before any reassignment.
+} where from.day_number() <= to.day_number(), "ends before it begins"
+
+pub Dispute is Json
+
+pub type Kind = task | milestone | delay
+
+// Something that the dispute lists.
+pub data Entry { kind: Kind, id: Text }
+
+Entry is Shown {
+  fn text(self) -> Text { "{@kind.name} \"{@id}\"" }
+}
+
+pub type Problem =
+  | listed_twice(Entry)
+  | unknown_task(named_by: Entry, task: Text)
+  | unknown_track(task: Text, track: Text)
+  | unknown_delay(Text)
+  | circular_tasks(List<Text>)
+
+Problem is Shown {
+  fn text(self) -> Text {
+    match self {
+      :listed_twice(entry) => "{entry} is listed twice"
+      :unknown_task(entry, task) => "{entry} names task \"{task}\", which isn't listed"
+      :unknown_track(task, track) =>
+        "task \"{task}\" needs track \"{track}\", which has no closures"
+      :unknown_delay(delay) => "delay \"{delay}\" is reassigned, but isn't listed"
+      :circular_tasks(tasks) => "tasks wait for each other in a circle: {tasks.join(", ")}"
+    }
+  }
+}

@@ -1,0 +1,110 @@
+// Checks a dispute's cross-references, and replaces its ids with positions and its dates with days.
+import graph
+import time { Date }
+import ./calendar { Calendar, Closures, Span, Work }
+import ./dispute { Dispute, Entry, Kind, Problem }
+import ./insertion
+import ./relief { Cause }
+import ./schedule { TaskIndex }
+
+// The tasks are in dependency order. The milestones and delays keep the dispute's order.
+pub data Network {
+  task_sources: List<Size>,  // Where each task is in the dispute's list.
+  tasks: List<schedule.Task>,
+  milestones: List<insertion.Milestone>,
+  delays: List<insertion.Delay>,
+  recorded_causes: List<Cause>,
+  accepted_causes: List<Cause>,
+}
+
+type Positions = Map<Text, Size>
+
+pub fn Network.new(facts: Dispute) -> Network {
+  _ = positions_of(:milestone, facts.milestones.map(milestone => milestone.id))
+  task_sources = dependency_order(facts.tasks)
+  positions = positions_of(:task, task_sources.map(source => facts.tasks[source].id))
+  tracks = track_calendars(facts.closures)
+
+  Network {
+    tasks: task_sources.map(
+      source => link_task(facts.tasks[source], facts.start, positions, tracks)
+    ),
+    task_sources,
+    milestones: facts.milestones.map(milestone => insertion.Milestone {
+      tasks: find_tasks(milestone.tasks, positions, Entry { kind: :milestone, id: milestone.id }),
+      completed: milestone.completed?.day_number(),
+    }),
+    delays: facts.delays.map(delay => insertion.Delay {
+      tasks: find_tasks(delay.tasks, positions, Entry { kind: :delay, id: delay.id }),
+      days: span_of(delay.from, delay.to),
+    }),
+    recorded_causes: facts.delays.map(delay => delay.cause),
+    accepted_causes: causes_after_reassignment(facts),
+  }
+}
+
+fn span_of(from: Date, to: Date) -> Span {
+  Span { first: from.day_number(), last: to.day_number() }
+}
+
+fn positions_of(kind: Kind, ids: [Text]) -> Positions {
+  var positions = Positions()
+  for position, id in ids {
+    if positions.has(id) { fail Problem.listed_twice(Entry { kind, id }) }
+    positions[id] = position
+  }
+
+  positions
+}
+
+fn find_tasks(ids: [Text], positions: Positions, named_by: Entry) -> List<TaskIndex> {
+  ids.map(id => positions.get(id) else fail Problem.unknown_task(named_by, id))
+}
+
+fn dependency_order(tasks: [dispute.Task]) -> List<Size> {
+  positions = positions_of(:task, tasks.map(task => task.id))
+  links = tasks.map(task => find_tasks(task.after, positions, Entry { kind: :task, id: task.id }))
+  waits_for = graph.Graph.of(links, (edges, earlier) => edges.add_all(earlier))
+  order = waits_for.reverse_toposort() catch cycle {
+    fail Problem.circular_tasks(cycle.nodes.map(node => tasks[node].id))
+  }
+
+  order.map(node => Size(node))
+}
+
+fn track_calendars(closures: [dispute.Closure]) -> Map<Text, Frozen<Calendar>> {
+  var spans = Map<Text, List<Span>>()
+  for closure in closures {
+    spans.get_or_insert(closure.track, []).push(span_of(closure.from, closure.to))
+  }
+
+  Map.of_pairs(spans.map((track, closed) => (track, Frozen.of(Calendar.only(Closures(closed))))))
+}
+
+fn link_task(
+  task: dispute.Task,
+  start: Date,
+  positions: Positions,
+  tracks: Map<Text, Frozen<Calendar>>,
+) -> schedule.Task {
+  schedule.Task {
+    work: Work { days: task.days, is_unbroken: task.unbroken },
+    calendar: match task.track {
+      some(track) => tracks.get(track) else fail Problem.unknown_track(task.id, track)
+      none => Frozen.of(Calendar.every_day)
+    },
+    not_before: max(start, task.not_before else start).day_number(),
+    after: find_tasks(task.after, positions, Entry { kind: :task, id: task.id }),
+  }
+}
+
+fn causes_after_reassignment(facts: Dispute) -> List<Cause> {
+  positions = positions_of(:delay, facts.delays.map(delay => delay.id))
+  var causes = facts.delays.map(delay => delay.cause)
+  for id in facts.reassigned {
+    position = positions.get(id) else fail Problem.unknown_delay(id)
+    causes[position] = :client
+  }
+
+  causes
+}

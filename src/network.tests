@@ -1,0 +1,46 @@
+import ./samples { junction }
+
+fn refusal(change: fn(edit Dispute)) -> Text? {
+  var facts = junction()
+  change(edit facts)
+  _ = Network(facts) catch problem { return "{problem}" }
+  none
+}
+
+test "a task may be listed before those that it waits for" {
+  var facts = junction()
+  facts.tasks.reverse()
+  for index, task in Network(facts).tasks { expect task.after.all(earlier => earlier < index) }
+}
+
+test "only the reassigned delays change their cause" {
+  linked = Network(junction())
+  expect linked.recorded_causes.all(cause => cause == :contractor)
+  expect linked.accepted_causes == [:client, :client, :contractor, :client]
+}
+
+test "an id can't be used twice" {
+  expect refusal(facts => facts.tasks[1].id = "design") == `task "design" is listed twice`
+  expect refusal(facts => facts.milestones[0].id = "handover")
+    == `milestone "handover" is listed twice`
+  expect refusal(facts => facts.delays[0].id = "no-access") == `delay "no-access" is listed twice`
+}
+
+test "whatever is named has to be listed" {
+  expect refusal(facts => facts.tasks[0].after = ["x"])
+    == `task "design" names task "x", which isn't listed`
+  expect refusal(facts => facts.milestones[1].tasks = ["x"])
+    == `milestone "handover" names task "x", which isn't listed`
+  expect refusal(facts => facts.delays[1].tasks = ["x"])
+    == `delay "no-access" names task "x", which isn't listed`
+  expect refusal(facts => facts.tasks[0].track = "x")
+    == `task "design" needs track "x", which has no closures`
+  expect refusal(facts => facts.reassigned.push("x")) == `delay "x" is reassigned, but isn't listed`
+}
+
+test "tasks can't wait for each other" {
+  expect refusal(facts => facts.tasks[0].after = ["cabling"])
+    == "tasks wait for each other in a circle: design, cabling"
+  expect refusal(facts => facts.tasks[0].after = ["design"])
+    == "tasks wait for each other in a circle: design"
+}
