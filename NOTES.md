@@ -32,3 +32,5 @@ SPEC.md is silent on these. Each can change the money, so check them against the
 - The refund is what was deducted beyond the recalculated charge, so a deduction that was too large
   from the start comes back too. Nothing is ever claimed from the contractor.
 - A delay's days after a milestone's real completion don't count for that milestone.
+- If the listed closures run out before any task is done, the whole dispute is refused. No closure is
+  ever assumed.

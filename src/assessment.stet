@@ -1,0 +1,55 @@
+// What the library finds. Milestones and delays are in the order that the dispute listed them.
+import json { Json }
+import time { Date }
+import ./relief { Fault, Tally }
+import ./settlement { Amount }
+
+pub data Assessment {
+  milestones: List<MilestoneFinding>,
+  delays: List<DelayFinding>,
+  total_refund: Amount,
+  total_site_costs: Amount,
+}
+
+pub data MilestoneFinding {
+  id: Text,
+  due: Date,
+  planned_finish: Date,  // With no delays.
+  delayed_finish: Date,  // With the delays inserted.
+  completed: Date,       // The date that the charge runs to.
+  deducted: Amount,
+  periods: List<Period>,  // These run end to end, from the planned finish to the delayed one.
+  before: Outcome,        // With each delay's cause as first recorded.
+  after: Outcome,         // With the reassigned delays as the client's.
+}
+
+// Dates that the finish was pushed across, and why.
+pub data Period {
+  from: Date,
+  to: Date,
+  days_past_due: Int,
+  delays: List<Text>,
+  fault: Fault,    // After reassignment.
+  arose_on: Date,  // The first of the stopped days that caused it.
+  is_closure_wait: Bool,
+}
+
+pub data Outcome {
+  days_by_fault: Tally,
+  extension_days: Int,
+  revised_due: Date,
+  chargeable_days: Int,
+  charge: Amount,
+  refund: Amount,
+  site_cost_days: Int,
+  site_costs_owed: Amount,
+}
+
+pub data DelayFinding { id: Text, effect: Effect }
+
+pub type Effect =
+  | stopped_no_work      // None of its tasks was to be worked on its dates.
+  | absorbed             // It only used up spare time.
+  | held_up(List<Text>)  // It cost these milestones days past their promised dates.
+
+pub Assessment is Json

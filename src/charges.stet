@@ -1,0 +1,151 @@
+// The library's entry point: recalculates the lateness charges in a dispute.
+import time { Date }
+import ./assessment { Assessment, DelayFinding, Effect, MilestoneFinding, Outcome, Period }
+import ./dispute { Dispute, Milestone, Problem }
+import ./insertion { Trace }
+import ./ledger { Ledger, Slip }
+import ./network { Network }
+import ./relief { Cause, SharedFaultRule }
+import ./schedule { Schedule }
+import ./settlement { Amount, Money, Terms }
+
+pub fn assess(facts: Dispute) -> Assessment fails Problem uses nothing {
+  // Every milestone is assessed, and none is given more money or time than it lost.
+  claim if succeeds { result.milestones.size == facts.milestones.size }
+  claim if succeeds {
+    every index, found in result.milestones { is_within_bounds(found, facts.milestones[index]) }
+  }
+
+  claim if succeeds {
+    result.total_refund.units == result.milestones.sum(found => found.after.refund.units)
+      and result.total_site_costs.units
+        == result.milestones.sum(found => found.after.site_costs_owed.units)
+  }
+
+  linked = Network(facts)
+  traced = trace_delays(facts, linked)
+
+  var milestones = List<MilestoneFinding>(), total_refund: Amount = 0, total_site_costs: Amount = 0
+  for index, milestone in facts.milestones {
+    found = assess_milestone(milestone, traced.ledgers[index], facts, linked)
+    total_refund = add(total_refund, found.after.refund, milestone)
+    total_site_costs = add(total_site_costs, found.after.site_costs_owed, milestone)
+    milestones.push(found)
+  }
+
+  Assessment { milestones, delays: assess_delays(facts, traced), total_refund, total_site_costs }
+}
+
+// The refund is within what was deducted, and the deadline has moved no further than the delays
+// pushed the finish past it.
+spec fn is_within_bounds(found: MilestoneFinding, milestone: Milestone) -> Bool {
+  due = milestone.due.day_number()
+  lost_days = found.delayed_finish.day_number() - max(found.planned_finish.day_number(), due)
+  found.id == milestone.id
+    and found.after.refund <= milestone.deducted
+    and 0 <= found.after.extension_days <= max(lost_days, 0)
+    and found.after.revised_due.day_number() == due + found.after.extension_days
+}
+
+fn add(total: Amount, amount: Amount, milestone: Milestone) -> Amount {
+  Money.units(
+    total.units.checked_add(amount.units) else fail Problem.amount_too_large(milestone.id)
+  )
+}
+
+fn trace_delays(facts: Dispute, linked: Network) -> Trace {
+  insertion.trace(Schedule(linked.tasks), linked.milestones, linked.delays) catch misfit {
+    task = facts.tasks[linked.task_sources[misfit.task]]
+    if task.track is some(track) { fail Problem.too_few_closures(task.id, track) }
+    fail Problem.ends_too_late(task.id)
+  }
+}
+
+fn assess_milestone(
+  milestone: Milestone,
+  slipped: Ledger,
+  facts: Dispute,
+  linked: Network,
+) -> MilestoneFinding {
+  MilestoneFinding {
+    id: milestone.id,
+    due: milestone.due,
+    planned_finish: Date.from_day_number(slipped.planned),
+    delayed_finish: Date.from_day_number(slipped.finish),
+    completed: completion(milestone, slipped),
+    deducted: milestone.deducted,
+    periods: slipped.slips.map(
+      slip => period_of(slip, milestone.due, facts.delays, linked.accepted_causes)
+    ),
+    before: outcome_of(milestone, slipped, linked.recorded_causes, facts.shared_fault),
+    after: outcome_of(milestone, slipped, linked.accepted_causes, facts.shared_fault),
+  }
+}
+
+fn completion(milestone: Milestone, slipped: Ledger) -> Date {
+  milestone.completed else Date.from_day_number(slipped.finish)
+}
+
+fn period_of(slip: Slip, due: Date, delays: [dispute.Delay], causes: [Cause]) -> Period {
+  Period {
+    from: Date.from_day_number(slip.days.first),
+    to: Date.from_day_number(slip.days.last),
+    days_past_due: relief.days_past_due(slip, due.day_number()),
+    delays: slip.delays.map(delay => delays[delay].id),
+    fault: relief.fault_for(slip, causes),
+    arose_on: Date.from_day_number(slip.arose_on),
+    is_closure_wait: slip.is_closure_wait,
+  }
+}
+
+fn outcome_of(
+  milestone: Milestone,
+  slipped: Ledger,
+  causes: [Cause],
+  shared_fault: SharedFaultRule,
+) -> Outcome {
+  terms = Terms {
+    due: milestone.due.day_number(),
+    completed: completion(milestone, slipped).day_number(),
+    shared_fault,
+    daily_charge: milestone.daily_charge,
+    deducted: milestone.deducted,
+    daily_site_cost: milestone.daily_site_cost,
+    site_costs_paid: milestone.site_costs_paid,
+  }
+
+  settled = settlement.settle(slipped, causes, terms) catch settlement.AmountTooLarge {} {
+    fail Problem.amount_too_large(milestone.id)
+  }
+
+  Outcome {
+    days_by_fault: settled.days,
+    extension_days: settled.revised_due - terms.due,
+    revised_due: Date.from_day_number(settled.revised_due),
+    chargeable_days: settled.chargeable_days,
+    charge: settled.charge,
+    refund: settled.refund,
+    site_cost_days: settled.site_cost_days,
+    site_costs_owed: settled.site_costs_owed,
+  }
+}
+
+fn assess_delays(facts: Dispute, traced: Trace) -> List<DelayFinding> {
+  var held_up = List.filled(facts.delays.size, Set<Text>())
+  for index, milestone in facts.milestones {
+    for slip in traced.ledgers[index].slips {
+      if relief.days_past_due(slip, milestone.due.day_number()) == 0 { continue }
+      for delay in slip.delays { held_up[delay].add(milestone.id) }
+    }
+  }
+
+  List.filled_by(facts.delays.size, delay => DelayFinding {
+    id: facts.delays[delay].id,
+    effect: effect_of(traced.stopped_work.has(delay), held_up[delay].keys()),
+  })
+}
+
+fn effect_of(stopped_work: Bool, take held_up: List<Text>) -> Effect {
+  if not stopped_work { return :stopped_no_work }
+  if held_up.is_empty() { :absorbed } else { :held_up(held_up) }
+}

@@ -1,0 +1,72 @@
+import ./relief { Tally }
+import ./samples { junction }
+
+fn date(text: Str) -> Date { Date.read(text) else panic("the tests' dates are valid") }
+
+test "four days without access cost a fortnight, since the closure is missed" {
+  live = assess(junction()).milestones[0]
+  expect (live.planned_finish, live.delayed_finish) == (date("2026-03-29"), date("2026-04-12"))
+  expect live.periods.map(period => (period.days_past_due, period.is_closure_wait))
+    == [(1, false), (13, true)]
+  expect live.periods.all(period => period.arose_on == date("2026-03-19"))
+  expect (live.before.refund, live.after.refund) == (0, 28_000)
+}
+
+test "the handover has spare days, and days of each side and of both" {
+  expect assess(junction()).milestones[1].after == Outcome {
+    days_by_fault: Tally { client: 12, contractor: 2, both: 2 },
+    extension_days: 14,
+    revised_due: date("2026-04-19"),
+    chargeable_days: 2,
+    charge: 1000,
+    refund: 7000,
+    site_cost_days: 12,
+    site_costs_owed: 10_206,
+  }
+}
+
+test "reassigning a delay that spare time absorbed earns nothing" {
+  found = assess(Dispute { ..junction(), reassigned: ["room-locked"] })
+  expect found.milestones.all(milestone => milestone.after.revised_due == milestone.due)
+  expect (found.total_refund, found.total_site_costs) == (0, 0)
+}
+
+test "each delay's effect is reported" {
+  var facts = junction()
+  facts.delays[3].tasks = ["design"]
+  expect assess(facts).delays.map(delay => delay.effect)
+    == [:absorbed, :held_up(["signals-live", "handover"]), :held_up(["handover"]), :stopped_no_work]
+}
+
+test "a delay that moves a finish only up to its promised date is absorbed" {
+  var facts = junction()
+  for edit milestone in facts.milestones { milestone.due = date("2026-04-17") }
+  expect assess(facts).delays[1].effect == :absorbed
+}
+
+test "an empty dispute owes nothing" {
+  facts = Dispute { start: date("2026-01-01"), shared_fault: :time_only, tasks: [], milestones: [] }
+  expect assess(facts)
+    == Assessment { milestones: [], delays: [], total_refund: 0, total_site_costs: 0 }
+}
+
+test "no closure is invented for work that's delayed past the last one" {
+  var facts = junction()
+  facts.closures.truncate(1)
+  expect assess(facts) fails :too_few_closures("changeover", "main")
+}
+
+test "work can't end after the last date" {
+  var facts = junction()
+  facts.tasks[4].not_before = date("9999-12-28")
+  expect assess(facts) fails :ends_too_late("records")
+}
+
+test "a charge or a total that's too large to hold is refused" {
+  huge: Amount = Money.units(Int.max_value())
+  var facts = junction()
+  for edit milestone in facts.milestones { milestone.deducted = huge }
+  expect assess(facts) fails :amount_too_large("handover")
+  facts.milestones[0].daily_charge = huge
+  expect assess(facts) fails :amount_too_large("signals-live")
+}
