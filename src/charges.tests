@@ -1,5 +1,6 @@
+import random
 import ./relief { Tally }
-import ./samples { junction }
+import ./samples { junction, random_dispute }
 
 fn date(text: Str) -> Date { Date.read(text) else panic("the tests' dates are valid") }
 
@@ -69,4 +70,66 @@ test "a charge or a total that's too large to hold is refused" {
   expect assess(facts) fails :amount_too_large("handover")
   facts.milestones[0].daily_charge = huge
   expect assess(facts) fails :amount_too_large("signals-live")
+}
+
+fn outcomes(facts: Dispute) -> Map<Text, Outcome> {
+  Map.of(assess(facts).milestones, found => (found.id, found.after))
+}
+
+test "the random disputes reach every kind of fault, with and without a wait" {
+  var seen = Map<(Str, Bool), Int>()
+  for seed in 0..300 {
+    for found in assess(random_dispute(u64(seed))).milestones {
+      for period in found.periods {
+        if period.days_past_due > 0 { seen.increment((period.fault.name, period.is_closure_wait)) }
+      }
+    }
+  }
+
+  expect seen.count((_, times) => times >= 5) == 8
+}
+
+test "the order of the lists makes no difference" (seed: u64, shuffle_seed: u64) {
+  var facts = random_dispute(seed), rng = random.new(shuffle_seed)
+  expected = outcomes(facts)
+  rng.shuffle(edit facts.tasks)
+  rng.shuffle(edit facts.closures)
+  rng.shuffle(edit facts.milestones)
+  rng.shuffle(edit facts.delays)
+  expect outcomes(facts) == expected
+}
+
+test "recording each delay twice earns nothing more" (seed: u64) {
+  facts = Dispute { ..random_dispute(seed), reassigned: [] }
+  repeats = facts.delays.map(delay => dispute.Delay { ..delay, id: "{delay.id} again" })
+  expect outcomes(Dispute { ..facts, delays: facts.delays + repeats }) == outcomes(facts)
+}
+
+test "recording each day of a delay by itself makes no difference" (seed: u64) {
+  facts = Dispute { ..random_dispute(seed), reassigned: [] }
+  daily = facts.delays.flat_map(delay => {
+    delay.from.through(delay.to)
+      .map(day => dispute.Delay { ..delay, id: "{delay.id} {day}", from: day, to: day })
+  })
+
+  expect outcomes(Dispute { ..facts, delays: daily }) == outcomes(facts)
+}
+
+test "reassigning one more delay never leaves the contractor worse off" (seed: u64) {
+  facts = random_dispute(seed)
+  earlier = outcomes(facts).values()
+  for delay in facts.delays {
+    for index, later in outcomes(Dispute { ..facts, reassigned: facts.reassigned + [delay.id] })
+        .values() {
+      expect later.revised_due >= earlier[index].revised_due
+      expect later.refund >= earlier[index].refund
+      expect later.site_costs_owed >= earlier[index].site_costs_owed
+    }
+  }
+}
+
+test "the outcome before is the outcome with nothing reassigned" (seed: u64) {
+  facts = random_dispute(seed)
+  expect assess(facts).milestones.map(found => found.before)
+    == outcomes(Dispute { ..facts, reassigned: [] }).values()
 }

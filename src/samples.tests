@@ -1,7 +1,86 @@
 // Disputes that several modules' tests use.
 import json
-import ./dispute { Dispute }
+import random
+import time { Date }
+import ./dispute { Closure, Delay, Dispute, Milestone, Task }
+import ./relief { Cause, SharedFaultRule }
+import ./settlement { Money }
 
 pub const junction_json: [u8] = embed "../examples/junction.json"
 
 pub fn junction() -> Dispute { json.decode_strict<Dispute>(junction_json) }
+
+// A small, crowded dispute, in which delays often overlap, tie and miss closures. It starts on day
+// number 0, and all its work is done within `horizon` days.
+pub fn random_dispute(seed: u64) -> Dispute {
+  var rng = random.new(seed)
+  task_count = rng.between(1, 5)
+  rules: List<SharedFaultRule> = [
+    :no_relief,
+    :time_only,
+    :time_and_costs,
+    :client_percent(rng.below(101)),
+  ]
+  delays = List.filled_by(rng.below(8), index => random_delay(edit rng, index, task_count))
+  Dispute {
+    start: on_day(0),
+    shared_fault: rules[rng.below(rules.size)],
+    tasks: List.filled_by(task_count, index => random_task(edit rng, index)),
+    closures: random_closures(edit rng, "track 0") + random_closures(edit rng, "track 1"),
+    milestones: List.filled_by(2, index => random_milestone(edit rng, index, task_count)),
+    reassigned: delays.map(delay => delay.id).filter(_ => rng.chance(0.2)),
+    delays,
+  }
+}
+
+pub const horizon = 150
+
+fn on_day(day: Int) -> Date { Date.from_day_number(day) }
+
+fn random_tasks(edit rng: random.Rng, task_count: Int) -> List<Text> {
+  List.filled_by(rng.between(1, 3), _ => "task {rng.below(task_count)}")
+}
+
+fn random_task(edit rng: random.Rng, index: Int) -> Task {
+  Task {
+    id: "task {index}",
+    days: rng.between(1, 4),
+    after: if index > 0 and rng.chance(0.6) { random_tasks(edit rng, index) } else { [] },
+    not_before: if rng.chance(0.2) { on_day(rng.between(-2, 6)) } else { none },
+    track: if rng.chance(0.4) { "track {rng.below(2)}" } else { none },
+    unbroken: rng.chance(0.3),
+  }
+}
+
+// Every third closure is long enough for any task.
+fn random_closures(edit rng: random.Rng, track: Str) -> List<Closure> {
+  List.filled_by(horizon / 5, index => {
+    first = index * 5 + rng.below(4)
+    last = first + (if index % 3 == 2 { 3 } else { rng.below(3) })
+    Closure { track, from: on_day(first), to: on_day(last) }
+  })
+}
+
+fn random_milestone(edit rng: random.Rng, index: Int, task_count: Int) -> Milestone {
+  Milestone {
+    id: "milestone {index}",
+    tasks: random_tasks(edit rng, task_count),
+    due: on_day(rng.between(-1, 16)),
+    completed: if rng.chance(0.3) { on_day(rng.below(30)) } else { none },
+    daily_charge: Money.units(rng.below(200)),
+    deducted: Money.units(rng.below(2000)),
+    daily_site_cost: Money.units(rng.below(200)),
+    site_costs_paid: Money.units(rng.below(100)),
+  }
+}
+
+fn random_delay(edit rng: random.Rng, index: Int, task_count: Int) -> Delay {
+  first = rng.between(-2, 10)
+  Delay {
+    id: "delay {index}",
+    tasks: random_tasks(edit rng, task_count),
+    from: on_day(first),
+    to: on_day(first + rng.below(8)),
+    cause: Cause.all[rng.below(Cause.all.size)],
+  }
+}
