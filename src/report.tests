@@ -1,0 +1,15 @@
+import ./charges
+import ./samples { junction }
+
+const junction_report: [u8] = embed "../examples/junction.txt"
+
+test "the example's report" {
+  expect junction_report.utf8() == render(charges.assess(junction()))
+}
+
+test "an id can't forge a line of the report" {
+  var facts = junction()
+  facts.milestones[1].id = "x\nTotals"
+  facts.delays[2].id = "y\nTotals"
+  expect render(charges.assess(facts)).lines().count(line => line.trim().starts_with("Totals")) == 1
+}
