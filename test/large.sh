@@ -1,0 +1,34 @@
+#!/bin/sh
+# Runs the built program on a large job, whose answer can be worked out by hand.
+#
+# There are 50 sections, each a chain of 200 five-day tasks that ends on its due date. Each section
+# has 100 separate five-day delays, all reassigned, so it earns 500 days.
+set -eu
+
+python3 - > large.json <<'PYTHON'
+import datetime, json
+
+def date(day):
+    return str(datetime.date(2026, 1, 1) + datetime.timedelta(day))
+
+tasks, milestones, delays = [], [], []
+for section in range(50):
+    chain = [f"task {section}.{step}" for step in range(200)]
+    for step, task in enumerate(chain):
+        tasks.append({"id": task, "days": 5, "after": chain[:step][-1:], "track": "main"})
+    milestones.append({"id": f"section {section}", "tasks": chain, "due": date(999),
+                       "daily_charge": 100, "deducted": 50000, "daily_site_cost": 10})
+    for step in range(100):
+        delays.append({"id": f"delay {section}.{step}", "tasks": [chain[step]],
+                       "from": date(step * 10), "to": date(step * 10 + 4), "cause": "contractor"})
+
+print(json.dumps({
+    "start": date(0), "shared_fault": "time_only", "tasks": tasks, "milestones": milestones,
+    "closures": [{"track": "main", "from": date(0), "to": date(1499)}],
+    "delays": delays, "reassigned": [delay["id"] for delay in delays],
+}))
+PYTHON
+
+"$PROGRAM" large.json > out
+grep -qx '  Deductions to return  2,500,000.00' out
+grep -qx '  Site costs owed         250,000.00' out
