@@ -7,7 +7,7 @@ Milestone signals-live
 
   Arose on    Finish moved to  Days past due  Fault   Delays
   2026-03-19  2026-03-30                   1  client  no-access
-  2026-03-19  2026-04-12                  13  client  no-access (wait for a closure)
+  2026-03-19  2026-04-12                  13  client  no-access (closure wait or restart)
 
   Reassignment          Before       After
   Extension, days            0          14
@@ -27,7 +27,7 @@ Milestone handover
 
   Arose on    Finish moved to  Days past due  Fault       Delays
   2026-03-19  2026-04-04                   0  client      no-access
-  2026-03-19  2026-04-17                  12  client      no-access (wait for a closure)
+  2026-03-19  2026-04-17                  12  client      no-access (closure wait or restart)
   2026-04-14  2026-04-19                   2  contractor  staff-short
   2026-04-16  2026-04-21                   2  both        staff-short, late-drawings
 

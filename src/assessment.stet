@@ -29,9 +29,9 @@ pub data Period {
   to: Date,
   days_past_due: Int,
   delays: List<Text>,
-  fault: Fault,    // After reassignment.
-  arose_on: Date,  // The first of the stopped days that caused it.
-  is_closure_wait: Bool,
+  fault: Fault,       // After reassignment.
+  arose_on: Date,     // The first of the stopped days that caused it.
+  is_knock_on: Bool,  // Spent waiting for a closure, or redoing unbroken work.
 }
 
 pub data Outcome {

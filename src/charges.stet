@@ -94,7 +94,7 @@ fn period_of(slip: Slip, due: Date, delays: [dispute.Delay], causes: [Cause]) ->
     delays: slip.delays.map(delay => delays[delay].id),
     fault: relief.fault_for(slip, causes),
     arose_on: Date.from_day_number(slip.arose_on),
-    is_closure_wait: slip.is_closure_wait,
+    is_knock_on: slip.is_knock_on,
   }
 }
 

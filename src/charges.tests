@@ -7,7 +7,7 @@ fn date(text: Str) -> Date { Date.read(text) else panic("the tests' dates are va
 test "four days without access cost a fortnight, since the closure is missed" {
   live = assess(junction()).milestones[0]
   expect (live.planned_finish, live.delayed_finish) == (date("2026-03-29"), date("2026-04-12"))
-  expect live.periods.map(period => (period.days_past_due, period.is_closure_wait))
+  expect live.periods.map(period => (period.days_past_due, period.is_knock_on))
     == [(1, false), (13, true)]
   expect live.periods.all(period => period.arose_on == date("2026-03-19"))
   expect (live.before.refund, live.after.refund) == (0, 28_000)
@@ -24,6 +24,13 @@ test "the handover has spare days, and days of each side and of both" {
     site_cost_days: 12,
     site_costs_owed: 10_206,
   }
+}
+
+test "unbroken work that has to be redone is a knock-on, even away from the track" {
+  var facts = junction()
+  facts.tasks[4].unbroken = true
+  redone = assess(facts).milestones[1].periods[3]
+  expect redone is Period { days_past_due: 1, fault: :contractor, is_knock_on: true, .. }
 }
 
 test "reassigning a delay that spare time absorbed earns nothing" {
@@ -81,7 +88,7 @@ test "the random disputes reach every kind of fault, with and without a wait" {
   for seed in 0..300 {
     for found in assess(random_dispute(u64(seed))).milestones {
       for period in found.periods {
-        if period.days_past_due > 0 { seen.increment((period.fault.name, period.is_closure_wait)) }
+        if period.days_past_due > 0 { seen.increment((period.fault.name, period.is_knock_on)) }
       }
     }
   }

@@ -9,7 +9,7 @@ pub data Slip {
   days: Span,
   delays: List<DelayIndex>,  // Each would have cost these days without the others.
   arose_on: Day,             // The first of the stopped days that caused it.
-  is_closure_wait: Bool,
+  is_knock_on: Bool,         // Spent waiting for a closure, or redoing unbroken work.
 }
 
 // When the milestone would finish if only this one of a day's delays had stopped work that day.
@@ -38,8 +38,8 @@ pub fn Ledger.record(edit self, day: Day, impacts: [Impact]) {
   claim every impact in impacts { impact.finish <= @finish }
   claim @finish == old @finish or any impact in impacts { impact.finish == @finish }
 
-  // A stopped day costs one day of itself. Any more are spent waiting for a closure.
-  var is_closure_wait = false
+  // A stopped day costs one day of itself. Any more are its knock-on effect.
+  var is_knock_on = false
   loop {
     invariant @finish == old @finish or any impact in impacts { impact.finish >= @finish }
 
@@ -47,13 +47,13 @@ pub fn Ledger.record(edit self, day: Day, impacts: [Impact]) {
     nearest = driving.min_by(impact => impact.finish) else break
     first = @finish + 1
     @append(Slip {
-      days: Span { first, last: if is_closure_wait { nearest.finish } else { first } },
+      days: Span { first, last: if is_knock_on { nearest.finish } else { first } },
       delays: driving.map(impact => impact.delay),
       arose_on: day,
-      is_closure_wait,
+      is_knock_on,
     })
 
-    is_closure_wait = true
+    is_knock_on = true
   }
 }
 
@@ -69,7 +69,7 @@ fn Ledger.append(edit self, take slip: Slip) {
   }
 }
 
-// Days lost to the same delays read best as one slip, but each wait keeps its own date.
+// Days lost to the same delays read best as one slip, but each knock-on keeps its own date.
 fn Slip.continues(self, previous: Slip) -> Bool {
-  not @is_closure_wait and not previous.is_closure_wait and @delays == previous.delays
+  not @is_knock_on and not previous.is_knock_on and @delays == previous.delays
 }

@@ -2,7 +2,7 @@
 fn Ledger.outline(self) -> Text {
   @slips
     .map(slip => {
-      kind = if slip.is_closure_wait { " wait" } else { "" }
+      kind = if slip.is_knock_on { " wait" } else { "" }
       "{slip.days.first}-{slip.days.last} {slip.delays}{kind}"
     })
     .join(", ")

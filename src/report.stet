@@ -35,8 +35,8 @@ fn fact_table(found: MilestoneFinding) -> Text {
 fn period_table(periods: [Period]) -> Text {
   var rows: List<Row> = [["Arose on", "Finish moved to", "Days past due", "Fault", "Delays"]]
   for period in periods {
-    wait = if period.is_closure_wait { " (wait for a closure)" } else { "" }
-    delays = period.delays.join(", ") + wait
+    remark = if period.is_knock_on { " (closure wait or restart)" } else { "" }
+    delays = period.delays.join(", ") + remark
     rows.push([
       "{period.arose_on}",
       "{period.to}",
