@@ -19,6 +19,9 @@ pub type Closures { pub readonly days: List<Day> }
 
 // The spans may overlap, and come in any order.
 pub fn Closures.new(spans: [Span]) -> Closures {
+  // No closure is invented.
+  claim every day in result.days { spans.any(span => span.has(day)) }
+
   var days = List<Day>()
   for span in spans.sorted_by(span => span.first) {
     for day in span.first..span.last + 1 {
