@@ -9,7 +9,8 @@ SPEC.md is silent on these. Each can change the money, so check them against the
 2. **Who owns spare time?** Taken as: whoever uses it first. That includes the gap between a planned
    finish and a later promised date.
 3. **Who answers for a missed closure?** Taken as: whoever was stopping the work on the date that
-   the closure went out of reach. They answer for the whole wait, however short their delay was.
+   the closure went out of reach. They answer for the whole wait, however short their delay was,
+   and even if another delay would have missed the same closure a few days later.
 4. **Are site costs per milestone or per site?** Taken as: each milestone has its own daily rate, and
    the amounts add up. A cost that several milestones share belongs on the last of them alone.
 5. **What does a delay that is nobody's fault earn?** Taken as: time, but no site costs. On a day that

@@ -51,19 +51,19 @@ pub fn refund_if_all_accepted(facts: Dispute) -> Amount {
 ```
 
 ## How far it's checked
-**Proved** of every assessment that the library returns:
+**Proved** of every assessment that the library returns, in its figures after reassignment:
 - No milestone's refund is more than was deducted for it, and the totals are the milestones' sums.
 - No deadline moves by more days than the delays pushed the finish past it. So a finish that stays
-  within its spare time earns nothing, and overlapping delays can't earn more days than were lost.
+  within its spare time earns no extension, and overlapping delays can't earn more days than were lost.
 
 **Proved** of the steps on the way:
 - Each day that a finish slips past its promised date is counted exactly once, and no other day is.
-- Once a day's fault is decided, shared days follow the contract's rule, the client's days earn time,
-  and the contractor's earn nothing. The charge, refund and site costs follow exactly from those days.
+- Once those days are totaled by fault, shared days follow the contract's rule, the client's days earn
+  time, and the contractor's earn nothing. The charge, refund and site costs follow exactly from that.
 - Given the day that it's ready, track work takes the first closure days that it fits, and every
   closure day comes from a closure that was supplied.
 
-**Only tested:** the schedule's dates, which delay caused each day, and whose fault that makes it.
+**Only tested:** the schedule's dates, which delay caused each day, and the totals by fault.
 These are compared with a slow day-by-day model on random disputes. Random disputes also test that
 reassigning a delay never costs the contractor, and that reordering, repeating or splitting delays
 changes nothing. Examples test which disputes are accepted, the report and the command. A job of
