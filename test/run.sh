@@ -32,5 +32,14 @@ expect_text err 'delay "flood" is reassigned'
 expect_exit 2 "$PROGRAM" missing
 expect_text err 'no such file or folder'
 
+# Every write fails, since standard output is open only for reading.
+with_unwritable_output() { "$@" 1< /dev/null; }
+
+expect_exit 3 with_unwritable_output "$PROGRAM" "$examples/junction.json"
+expect_text err 'reopen: the output is incomplete'
+
+expect_exit 3 with_unwritable_output "$PROGRAM" "$examples/junction.json" --json
+expect_text err 'reopen: the output is incomplete'
+
 expect_exit 0 "$PROGRAM" --help
 expect_text out usage
