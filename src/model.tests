@@ -1,9 +1,10 @@
 // Compares the library with a slow model, which lives through the whole job a day at a time for
 // each question that it asks. It shares no code with the library.
+import ./assessment { Assessment, DelayFinding, Effect, MilestoneFinding, Outcome, Period }
 import ./charges
-import ./dispute { Delay, Dispute, Milestone, Task }
-import ./relief { Cause, Tally }
-import ./samples { horizon, random_dispute }
+import ./dispute { Delay, Dispute, Milestone, Problem, Task }
+import ./relief { Fault, SharedFaultRule, Tally }
+import ./samples { horizon, on_day, random_dispute, short_of_closures }
 
 fn is_track_free(facts: Dispute, task: Task, day: Int) -> Bool {
   track = task.track else return true
@@ -13,12 +14,16 @@ fn is_track_free(facts: Dispute, task: Task, day: Int) -> Bool {
   )
 }
 
-// The milestone's finish, with only those days of each delay that `is_inserted` accepts.
-fn finish_with(facts: Dispute, milestone: Milestone, is_inserted: fn(Delay, Int) -> Bool) -> Int {
-  var worked = Map<Text, Int>(), done = Set<Text>()
-  for day in 0..horizon {
-    ready = facts.tasks.filter(task => not done.has(task.id) and task.after.all(id => done.has(id)))
-    for task in ready {
+// The days on which each task was worked, apart from any that had to be redone. A task that was
+// never done is left out.
+type Diary = Map<Text, List<Int>>
+
+// Does the job, with only those days of each delay that `is_inserted` accepts.
+fn diary_with(facts: Dispute, is_inserted: fn(Delay, Int) -> Bool) -> Diary {
+  var worked = Diary(), done = Diary()
+  for day in facts.start.day_number()..horizon {
+    if done.size == facts.tasks.size { break }
+    for task in tasks_in_hand(facts, done) {
       is_stopped = facts.delays.any(delay => {
         delay.tasks.has(task.id)
           and delay.from.day_number() <= day <= delay.to.day_number()
@@ -26,77 +31,217 @@ fn finish_with(facts: Dispute, milestone: Milestone, is_inserted: fn(Delay, Int)
       })
 
       is_too_soon = task.not_before is some(date) and day < date.day_number()
-      edit days = worked.get_or_insert(task.id, 0)
+      edit days = worked.get_or_insert(task.id, [])
       if not is_stopped and not is_too_soon and is_track_free(facts, task, day) {
-        days += 1
+        days.push(day)
       } else if task.unbroken {
-        days = 0
+        days.clear()
       }
 
-      if days == task.days { done.add(task.id) }
+      if days.size == task.days { done[task.id] = days }
     }
-
-    if milestone.tasks.all(id => done.has(id)) { return day }
   }
 
-  panic("a random dispute ends within the horizon")
+  done
 }
 
-fn accepted_cause(facts: Dispute, delay: Delay) -> Cause {
-  if facts.reassigned.has(delay.id) { :client } else { delay.cause }
+fn tasks_in_hand(facts: Dispute, done: Diary) -> List<Task> {
+  facts.tasks.filter(task => not done.has(task.id) and task.after.all(id => done.has(id)))
 }
 
-// Returns the delayed finish, and who is to blame for each day that it moved past the due date.
-fn blame(facts: Dispute, milestone: Milestone) -> (Int, Tally) {
-  var finish = finish_with(facts, milestone, (_, _) => false), days = Tally {}
-  for today in 0..=(milestone.completed?.day_number() else horizon) {
-    if facts.delays.all(delay => delay.to.day_number() < today) { break }
-    moved = finish_with(facts, milestone, (_, day) => day <= today)
+fn diary_before(facts: Dispute, today: Int) -> Diary { diary_with(facts, (_, day) => day < today) }
+
+// As if this were today's only delay.
+fn diary_with_only(facts: Dispute, only: Delay, today: Int) -> Diary {
+  diary_with(facts, (delay, day) => day < today or (day == today and delay.id == only.id))
+}
+
+fn finish_in(diary: Diary, milestone: Milestone) -> Int {
+  milestone.tasks.flat_map(id => diary[id]).max() else panic("a milestone has some work")
+}
+
+fn days_of(delay: Delay) -> List<Int> {
+  delay.from.through(delay.to).map(date => date.day_number())
+}
+
+fn delayed_days(facts: Dispute) -> List<Int> {
+  Set.of(facts.delays.flat_map(days_of)).keys().sorted()
+}
+
+// A day that a milestone's finish was pushed across.
+data LostDay { day: Int, delays: List<Delay>, arose_on: Int, is_knock_on: Bool }
+
+fn lost_days(facts: Dispute, milestone: Milestone) -> List<LostDay> {
+  var lost = List<LostDay>()
+  for today in delayed_days(facts) {
+    if milestone.completed is some(date) and date.day_number() < today { break }
+    finish = finish_in(diary_before(facts, today), milestone)
+    moved = finish_in(diary_before(facts, today + 1), milestone)
     if moved == finish { continue }
-    [by_client, by_contractor] = [Cause.client, Cause.contractor].map(side => {
-      finish_with(facts, milestone, (delay, day) => {
-        day < today or (day == today and accepted_cause(facts, delay) == side)
-      })
-    }) else panic("there are two sides")
+    alone = facts.delays
+      .sorted_by(delay => delay.from)
+      .map(delay => (delay, finish_in(diary_with_only(facts, delay, today), milestone)))
 
-    for lost in max(finish, milestone.due.day_number()) + 1..=moved {
-      match (by_client >= lost, by_contractor >= lost) {
-        (true, true) => days.both += 1
-        (true, false) => days.client += 1
-        (false, true) => days.contractor += 1
-        (false, false) => days.neither += 1
-      }
+    for day in finish + 1..=moved {
+      delays = alone.filter(((_, reached)) => reached >= day).map(((delay, _)) => delay)
+      lost.push(LostDay { day, delays, arose_on: today, is_knock_on: day > finish + 1 })
     }
-
-    finish = moved
   }
 
-  (finish, days)
+  lost
 }
 
-test "the dates and the money match a day-by-day model" (seed: u64) {
-  facts = random_dispute(seed)
-  assessed = charges.assess(facts)
-  for index, milestone in facts.milestones {
-    found = assessed.milestones[index]
-    (finish, days) = blame(facts, milestone)
-    expect found.planned_finish.day_number() == finish_with(facts, milestone, (_, _) => false)
-    expect found.delayed_finish.day_number() == finish
-    expect found.after.days_by_fault == days
-
-    (time_percent, cost_percent): (Int, Int) = match facts.shared_fault {
-      :no_relief => (0, 0)
-      :time_only => (100, 0)
-      :time_and_costs => (100, 100)
-      :client_percent(percent) => (percent, percent)
-    }
-
-    overrun = max((milestone.completed?.day_number() else finish) - milestone.due.day_number(), 0)
-    extension = days.client + days.neither + days.both * time_percent / 100
-    charge = milestone.daily_charge * max(overrun - extension, 0)
-    costs = milestone.daily_site_cost * min(days.client + days.both * cost_percent / 100, overrun)
-    expect found.after.revised_due == milestone.due.plus_days(extension)
-    expect found.after.refund == max(milestone.deducted - charge, 0)
-    expect found.after.site_costs_owed == max(costs - milestone.site_costs_paid, 0)
+fn LostDay.fault(self, reassigned: [Text]) -> Fault {
+  by_client = @delays.any(delay => delay.cause == :client or reassigned.has(delay.id))
+  by_contractor = @delays.any(delay => delay.cause == :contractor and not reassigned.has(delay.id))
+  match (by_client, by_contractor) {
+    (true, true) => :both
+    (true, false) => :client
+    (false, true) => :contractor
+    (false, false) => :neither
   }
+}
+
+fn periods_of(lost: [LostDay], due: Int, reassigned: [Text]) -> List<Period> {
+  runs =
+    lost.chunks_by(day => (day.delays, if day.is_knock_on { some(day.arose_on) } else { none }))
+  runs.map(run => Period {
+    from: on_day(run[0].day),
+    to: on_day(run[run.size - 1].day),
+    days_past_due: run.count(late => late.day > due),
+    delays: run[0].delays.map(delay => delay.id),
+    fault: run[0].fault(reassigned),
+    arose_on: on_day(run[0].arose_on),
+    is_knock_on: run[0].is_knock_on,
+  })
+}
+
+fn tally_of(lost: [LostDay], due: Int, reassigned: [Text]) -> Tally {
+  faults = lost.filter(late => late.day > due).map(late => late.fault(reassigned))
+  Tally {
+    contractor: faults.count(fault => fault == :contractor),
+    client: faults.count(fault => fault == :client),
+    both: faults.count(fault => fault == :both),
+    neither: faults.count(fault => fault == :neither),
+  }
+}
+
+fn outcome_of(milestone: Milestone, overrun: Int, days: Tally, rule: SharedFaultRule) -> Outcome {
+  (time_percent, cost_percent): (Int, Int) = match rule {
+    :no_relief => (0, 0)
+    :time_only => (100, 0)
+    :time_and_costs => (100, 100)
+    :client_percent(percent) => (percent, percent)
+  }
+
+  extension_days = days.client + days.neither + days.both * time_percent / 100
+  chargeable_days = max(overrun - extension_days, 0)
+  charge = milestone.daily_charge * chargeable_days
+  site_cost_days = min(days.client + days.both * cost_percent / 100, overrun)
+  Outcome {
+    days_by_fault: days,
+    extension_days,
+    revised_due: on_day(milestone.due.day_number() + extension_days),
+    chargeable_days,
+    charge,
+    refund: max(milestone.deducted - charge, 0),
+    site_cost_days,
+    site_costs_owed: max(milestone.daily_site_cost * site_cost_days - milestone.site_costs_paid, 0),
+  }
+}
+
+fn finding_for(facts: Dispute, milestone: Milestone) -> MilestoneFinding {
+  due = milestone.due.day_number()
+  planned = finish_in(diary_with(facts, (_, _) => false), milestone)
+  lost = lost_days(facts, milestone)
+  delayed_finish = on_day(lost.last()?.day else planned)
+  completed = milestone.completed else delayed_finish
+  overrun = max(completed.day_number() - due, 0)
+  MilestoneFinding {
+    id: milestone.id,
+    due: milestone.due,
+    planned_finish: on_day(planned),
+    delayed_finish,
+    completed,
+    deducted: milestone.deducted,
+    periods: periods_of(lost, due, facts.reassigned),
+    before: outcome_of(milestone, overrun, tally_of(lost, due, []), facts.shared_fault),
+    after: outcome_of(
+      milestone,
+      overrun,
+      tally_of(lost, due, facts.reassigned),
+      facts.shared_fault,
+    ),
+  }
+}
+
+fn effect_of(facts: Dispute, delay: Delay, milestones: [MilestoneFinding]) -> Effect {
+  held_up = milestones.filter(
+    found => found.periods.any(period => period.to > found.due and period.delays.has(delay.id))
+  )
+
+  if not held_up.is_empty() { return :held_up(held_up.map(found => found.id)) }
+  for today in days_of(delay) {
+    diary = diary_before(facts, today)
+    if delay.tasks.any(id => diary[id].has(today)) { return :absorbed }
+  }
+
+  :stopped_no_work
+}
+
+fn assessment_of(facts: Dispute) -> Assessment {
+  milestones = facts.milestones.map(milestone => finding_for(facts, milestone))
+  Assessment {
+    delays: facts.delays.map(delay => DelayFinding {
+      id: delay.id,
+      effect: effect_of(facts, delay, milestones),
+    }),
+    total_refund: milestones.sum(found => found.after.refund),
+    total_site_costs: milestones.sum(found => found.after.site_costs_owed),
+    milestones,
+  }
+}
+
+// The tasks that are the first to run out of closures, as the delays go in by date.
+fn stranded_tasks(facts: Dispute) -> List<Task> {
+  var stranded = tasks_in_hand(facts, diary_with(facts, (_, _) => false))
+  for today in delayed_days(facts) {
+    if not stranded.is_empty() { break }
+    if diary_before(facts, today + 1).size == facts.tasks.size { continue }
+    stranded =
+      facts.delays.flat_map(delay => tasks_in_hand(facts, diary_with_only(facts, delay, today)))
+  }
+
+  stranded
+}
+
+test "the whole assessment matches a day-by-day model" (seed: u64) {
+  facts = random_dispute(seed)
+  expect charges.assess(facts) == assessment_of(facts)
+}
+
+test "a dispute is refused just when the model runs out of closures" (seed: u64) {
+  facts = short_of_closures(seed)
+  refusals = stranded_tasks(facts).map(
+    task => Problem.too_few_closures(task.id, task.track else panic("other work is always done"))
+  )
+
+  assessed = charges.assess(facts) catch problem {
+    expect refusals.has(problem)
+    return
+  }
+
+  expect refusals == []
+  expect assessed == assessment_of(facts)
+}
+
+test "scarce closures run out in the plan, or after a delay, or not at all" {
+  var seen = Map<(Bool, Bool), Int>()
+  for seed in 0..100 {
+    facts = short_of_closures(u64(seed))
+    plan = Dispute { ..facts, delays: [] }
+    seen.increment((stranded_tasks(plan).is_empty(), stranded_tasks(facts).is_empty()))
+  }
+
+  expect seen.count((_, times) => times >= 10) == 3
 }

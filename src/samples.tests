@@ -33,9 +33,17 @@ pub fn random_dispute(seed: u64) -> Dispute {
   }
 }
 
+// The same, with only the first few closures of each track, so that its work may never be done.
+pub fn short_of_closures(seed: u64) -> Dispute {
+  var facts = random_dispute(seed), rng = random.new(~seed)
+  last_start = on_day(rng.between(3, 20))
+  facts.closures.retain(closure => closure.from <= last_start)
+  facts
+}
+
 pub const horizon = 150
 
-fn on_day(day: Int) -> Date { Date.from_day_number(day) }
+pub fn on_day(day: Int) -> Date { Date.from_day_number(day) }
 
 fn random_tasks(edit rng: random.Rng, task_count: Int) -> List<Text> {
   List.filled_by(rng.between(1, 3), _ => "task {rng.below(task_count)}")
