@@ -29,6 +29,15 @@ pub spec fn end_of(planned: Day, slips: [Slip]) -> Int {
   if slips.size == 0 { planned } else { slips[slips.size - 1].days.last }
 }
 
+// Whether the finish was pushed across this day by this delay, alone or with others.
+pub spec fn Ledger.blames(self, delay: Int, lost: Int) -> Bool {
+  any slip in @slips { slip.blames(delay, lost) }
+}
+
+pub spec fn Slip.blames(self, delay: Int, lost: Int) -> Bool {
+  @days.first <= lost <= @days.last and any named in @delays { named == delay }
+}
+
 pub fn Ledger.new(planned: Day) -> Ledger { Ledger { planned, finish: planned, slips: [] } }
 
 // Records what one day's delays did. Each day that they add is put down to all of those that would
@@ -38,10 +47,34 @@ pub fn Ledger.record(edit self, day: Day, impacts: [Impact]) {
   claim every impact in impacts { impact.finish <= @finish }
   claim @finish == old @finish or any impact in impacts { impact.finish == @finish }
 
+  // That includes any wait for a closure, and the days that were already lost keep their causes.
+  claim every delay: DelayIndex {
+    every lost: Day {
+      @blames(delay, lost)
+        == if lost <= old @finish {
+          (old self).blames(delay, lost)
+        } else {
+          reaches(impacts, delay, lost)
+        }
+    }
+  }
+
   // A stopped day costs one day of itself. Any more are its knock-on effect.
   var is_knock_on = false
+  proof slips_are_in_order(self)
   loop {
     invariant @finish == old @finish or any impact in impacts { impact.finish >= @finish }
+    invariant @finish >= old @finish
+    invariant every delay: DelayIndex {
+      every lost: Day {
+        @blames(delay, lost)
+          == if lost <= old @finish {
+            (old self).blames(delay, lost)
+          } else {
+            lost <= @finish and reaches(impacts, delay, lost)
+          }
+      }
+    }
 
     driving = impacts.filter(impact => impact.finish > @finish)
     nearest = driving.min_by(impact => impact.finish) else break
@@ -57,8 +90,18 @@ pub fn Ledger.record(edit self, day: Day, impacts: [Impact]) {
   }
 }
 
+pub spec fn reaches(impacts: [Impact], delay: Int, lost: Int) -> Bool {
+  any impact in impacts { impact.delay == delay and lost <= impact.finish }
+}
+
 fn Ledger.append(edit self, take slip: Slip) {
   require slip.days.first == @finish + 1
+  claim @planned == old @planned and @finish == old slip.days.last
+  claim every delay: DelayIndex {
+    every lost: Day {
+      @blames(delay, lost) == ((old self).blames(delay, lost) or (old slip).blames(delay, lost))
+    }
+  }
 
   @finish = slip.days.last
   latest = @slips.size - 1
@@ -72,4 +115,17 @@ fn Ledger.append(edit self, take slip: Slip) {
 // Days lost to the same delays read best as one slip, but each knock-on keeps its own date.
 fn Slip.continues(self, previous: Slip) -> Bool {
   not @is_knock_on and not previous.is_knock_on and @delays == previous.delays
+}
+
+// No day is in two slips.
+pub proof fn slips_are_in_order(slipped: Ledger) {
+  spec slips = slipped.slips
+
+  claim every j in 0..slips.size {
+    every i in 0..j { slips[i].days.last < slips[j].days.first }
+  }
+
+  claim every slip in slips {
+    slipped.planned < slip.days.first and slip.days.last <= slipped.finish
+  }
 }

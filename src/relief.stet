@@ -1,4 +1,6 @@
 // Whose fault each late day was, and the time and the days of site costs that it earns.
+part proofs/relief
+
 import json { Json }
 import ./calendar { Day }
 import ./ledger { Ledger, Slip }
@@ -35,14 +37,59 @@ pub data Tally { contractor: Size = 0, client: Size = 0, both: Size = 0, neither
 
 pub spec fn Tally.total(self) -> Int { @contractor + @client + @both + @neither }
 
+pub spec fn is_caused_by(side: Cause, slipped: Ledger, causes: [Cause], lost: Int) -> Bool {
+  any delay, cause in causes { cause == side and slipped.blames(delay, lost) }
+}
+
+// How many of these days were caused by just these sides.
+pub spec fn days_caused(
+  days: [Int],
+  slipped: Ledger,
+  causes: [Cause],
+  by_client: Bool,
+  by_contractor: Bool,
+) -> Int {
+  days.count(lost => {
+    is_caused_by(:client, slipped, causes, lost) == by_client
+      and is_caused_by(:contractor, slipped, causes, lost) == by_contractor
+  })
+}
+
+pub spec fn Tally.counts(self, days: [Int], slipped: Ledger, causes: [Cause]) -> Bool {
+  @client == days_caused(days, slipped, causes, true, false)
+    and @contractor == days_caused(days, slipped, causes, false, true)
+    and @both == days_caused(days, slipped, causes, true, true)
+    and @neither == days_caused(days, slipped, causes, false, false)
+}
+
+// The days past its promised date that a finish was pushed across.
+pub spec fn late_days(planned: Int, finish: Int, due: Int) -> [Int] {
+  range_list(max(planned, due) + 1, max(finish, due) + 1)
+}
+
 pub fn tally(slipped: Ledger, causes: [Cause], due: Day) -> Tally {
   // Each day that the finish moved past the promised date is counted once, and no other day is.
   claim result.total() == max(slipped.finish, due) - max(slipped.planned, due)
+
+  // Each of them is put down to the sides whose delays caused it.
+  claim result.counts(late_days(slipped.planned, slipped.finish, due), slipped, causes)
 
   var counted = Tally {}
   for at, slip in slipped.slips {
     invariant counted.total()
       == max(ledger.end_of(slipped.planned, slipped.slips[..at]), due) - max(slipped.planned, due)
+    invariant counted.counts(
+      late_days(slipped.planned, ledger.end_of(slipped.planned, slipped.slips[..at]), due),
+      slipped,
+      causes,
+    )
+
+    proof {
+      one_more_slip(slipped, causes, due, at, true, true)
+      one_more_slip(slipped, causes, due, at, true, false)
+      one_more_slip(slipped, causes, due, at, false, true)
+      one_more_slip(slipped, causes, due, at, false, false)
+    }
 
     days = days_past_due(slip, due)
     match fault_for(slip, causes) {
