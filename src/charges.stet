@@ -1,4 +1,6 @@
 // The library's entry point: recalculates the lateness charges in a dispute.
+part proofs/charges
+
 import time { Date }
 import ./assessment { Assessment, DelayFinding, Effect, MilestoneFinding, Outcome, Period }
 import ./dispute { Dispute, Milestone, Problem }
@@ -6,6 +8,7 @@ import ./insertion { Trace }
 import ./ledger { Ledger, Slip }
 import ./network { Network }
 import ./relief { Cause, SharedFaultRule }
+import ./rules
 import ./schedule { Schedule }
 import ./settlement { Amount, Money, Terms }
 
@@ -13,7 +16,17 @@ pub fn assess(facts: Dispute) -> Assessment fails Problem uses nothing {
   // Every milestone is assessed, and none is given more money or time than it lost.
   claim if succeeds { result.milestones.size == facts.milestones.size }
   claim if succeeds {
-    every index, found in result.milestones { is_within_bounds(found, facts.milestones[index]) }
+    every index, found in result.milestones {
+      rules.is_within_bounds(found, facts.milestones[index])
+    }
+  }
+
+  // Each lost day is in one period. Before and after reassignment, it counts for the sides whose
+  // delays that period names, and earns just what the contract says.
+  claim if succeeds {
+    every index, found in result.milestones {
+      rules.has_each_day_once(found) and rules.is_settled(found, facts.milestones[index], facts)
+    }
   }
 
   claim if succeeds {
@@ -36,17 +49,6 @@ pub fn assess(facts: Dispute) -> Assessment fails Problem uses nothing {
   Assessment { milestones, delays: assess_delays(facts, traced), total_refund, total_site_costs }
 }
 
-// The refund is within what was deducted, and the deadline has moved no further than the delays
-// pushed the finish past it.
-spec fn is_within_bounds(found: MilestoneFinding, milestone: Milestone) -> Bool {
-  due = milestone.due.day_number()
-  lost_days = found.delayed_finish.day_number() - max(found.planned_finish.day_number(), due)
-  found.id == milestone.id
-    and found.after.refund <= milestone.deducted
-    and 0 <= found.after.extension_days <= max(lost_days, 0)
-    and found.after.revised_due.day_number() == due + found.after.extension_days
-}
-
 fn add(total: Amount, amount: Amount, milestone: Milestone) -> Amount {
   Money.units(
     total.units.checked_add(amount.units) else fail Problem.amount_too_large(milestone.id)
@@ -67,7 +69,16 @@ fn assess_milestone(
   facts: Dispute,
   linked: Network,
 ) -> MilestoneFinding {
-  MilestoneFinding {
+  proved require linked.has_causes_of(facts)
+  claim if succeeds {
+    shows(result, slipped, facts) and rules.has_each_day_once(result)
+  }
+
+  claim if succeeds {
+    rules.is_within_bounds(result, milestone) and rules.is_settled(result, milestone, facts)
+  }
+
+  found = MilestoneFinding {
     id: milestone.id,
     due: milestone.due,
     planned_finish: Date.from_day_number(slipped.planned),
@@ -80,6 +91,14 @@ fn assess_milestone(
     before: outcome_of(milestone, slipped, linked.recorded_causes, facts.shared_fault),
     after: outcome_of(milestone, slipped, linked.accepted_causes, facts.shared_fault),
   }
+
+  proof {
+    periods_show_slips(found, slipped, facts)
+    same_tally(found, slipped, rules.as_first_recorded(facts), linked.recorded_causes)
+    same_tally(found, slipped, facts, linked.accepted_causes)
+  }
+
+  found
 }
 
 fn completion(milestone: Milestone, slipped: Ledger) -> Date {
@@ -87,6 +106,8 @@ fn completion(milestone: Milestone, slipped: Ledger) -> Date {
 }
 
 fn period_of(slip: Slip, due: Date, delays: [dispute.Delay], causes: [Cause]) -> Period {
+  claim is_period_of(result, slip, delays)
+
   Period {
     from: Date.from_day_number(slip.days.first),
     to: Date.from_day_number(slip.days.last),
@@ -104,6 +125,17 @@ fn outcome_of(
   causes: [Cause],
   shared_fault: SharedFaultRule,
 ) -> Outcome {
+  spec late = relief.late_days(slipped.planned, slipped.finish, milestone.due.day_number())
+  spec completed = completion(milestone, slipped).day_number()
+
+  claim if succeeds {
+    result.days_by_fault.counts(late, slipped, causes) and 0 <= result.extension_days <= late.size
+  }
+
+  claim if succeeds {
+    rules.follows_contract(result, completed, milestone, shared_fault)
+  }
+
   terms = Terms {
     due: milestone.due.day_number(),
     completed: completion(milestone, slipped).day_number(),

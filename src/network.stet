@@ -5,6 +5,7 @@ import ./calendar { Calendar, Closures, Span, Work }
 import ./dispute { Dispute, Entry, Kind, Problem }
 import ./insertion
 import ./relief { Cause }
+import ./rules
 import ./schedule { TaskIndex }
 
 // The tasks are in dependency order. The milestones and delays keep the dispute's order.
@@ -17,9 +18,23 @@ pub data Network {
   accepted_causes: List<Cause>,
 }
 
+pub spec fn Network.has_causes_of(self, facts: Dispute) -> Bool {
+  facts.delays.all_distinct(delay => delay.id)
+    and are_causes_of(@recorded_causes, rules.as_first_recorded(facts))
+    and are_causes_of(@accepted_causes, facts)
+}
+
+pub spec fn are_causes_of(causes: [Cause], facts: Dispute) -> Bool {
+  causes.size == facts.delays.size and every index, delay in facts.delays {
+    causes[index] == rules.cause_of(delay, facts.reassigned)
+  }
+}
+
 type Positions = Map<Text, Size>
 
 pub fn Network.new(facts: Dispute) -> Network {
+  claim if succeeds { result.has_causes_of(facts) }
+
   _ = positions_of(:milestone, facts.milestones.map(milestone => milestone.id))
   task_sources = dependency_order(facts.tasks)
   positions = positions_of(:task, task_sources.map(source => facts.tasks[source].id))
@@ -48,6 +63,14 @@ fn span_of(from: Date, to: Date) -> Span {
 }
 
 fn positions_of(kind: Kind, ids: [Text]) -> Positions {
+  claim if succeeds {
+    every position, id in ids { result.get(id) == position }
+  }
+
+  claim if succeeds {
+    every id, position in result { ids.get(position) == id }
+  }
+
   var positions = Positions()
   for position, id in ids {
     if positions.has(id) { fail Problem.listed_twice(Entry { kind, id }) }
@@ -99,6 +122,10 @@ fn link_task(
 }
 
 fn causes_after_reassignment(facts: Dispute) -> List<Cause> {
+  claim if succeeds {
+    facts.delays.all_distinct(delay => delay.id) and are_causes_of(result, facts)
+  }
+
   positions = positions_of(:delay, facts.delays.map(delay => delay.id))
   var causes = facts.delays.map(delay => delay.cause)
   for id in facts.reassigned {

@@ -49,6 +49,8 @@ pub fn settle(slipped: Ledger, causes: [Cause], terms: Terms) -> Settlement {
         == max(terms.daily_site_cost.units * result.site_cost_days - terms.site_costs_paid.units, 0)
   }
 
+  claim if succeeds { result.days == relief.tally(slipped, causes, terms.due) }
+
   // A refund never exceeds what was deducted.
   claim if succeeds { result.refund <= terms.deducted }
 

@@ -1,0 +1,118 @@
+// What has to be true of an assessment, in terms of the dispute and the findings alone. These are
+// the terms of the claims on `charges.assess`, and they call none of the code that they judge.
+import ./assessment { MilestoneFinding, Outcome }
+import ./dispute { Delay, Dispute, Milestone }
+import ./relief { Cause, SharedFaultRule, Tally }
+
+// The refund is within what was deducted, and the deadline has moved no further than the delays
+// pushed the finish past it.
+pub spec fn is_within_bounds(found: MilestoneFinding, milestone: Milestone) -> Bool {
+  due = milestone.due.day_number()
+  lost_days = found.delayed_finish.day_number() - max(found.planned_finish.day_number(), due)
+  every outcome in [found.before, found.after] {
+    outcome.refund <= milestone.deducted
+      and 0 <= outcome.extension_days <= max(lost_days, 0)
+      and outcome.revised_due.day_number() == due + outcome.extension_days
+  }
+}
+
+// The periods run end to end from the planned finish to the delayed one, so no day is in two.
+pub spec fn has_each_day_once(found: MilestoneFinding) -> Bool {
+  found.delayed_finish.day_number() == finish_after(found, found.periods.size)
+    and every at, period in found.periods {
+      finish_after(found, at) + 1 == period.from.day_number()
+        and period.from.day_number() <= period.to.day_number()
+    }
+}
+
+spec fn finish_after(found: MilestoneFinding, periods: Int) -> Int {
+  (found.periods.get(periods - 1)?.to else found.planned_finish).day_number()
+}
+
+// Whether a period puts this lost day down to this delay.
+pub spec fn blames(found: MilestoneFinding, delay: Delay, lost: Int) -> Bool {
+  any period in found.periods {
+    period.from.day_number() <= lost <= period.to.day_number() and period.delays.has(delay.id)
+  }
+}
+
+pub spec fn cause_of(delay: Delay, reassigned: [Text]) -> Cause {
+  if reassigned.has(delay.id) { :client } else { delay.cause }
+}
+
+pub spec fn is_caused_by(side: Cause, found: MilestoneFinding, facts: Dispute, lost: Int) -> Bool {
+  any delay in facts.delays {
+    cause_of(delay, facts.reassigned) == side and blames(found, delay, lost)
+  }
+}
+
+pub spec fn late_days(found: MilestoneFinding) -> [Int] {
+  relief.late_days(
+    found.planned_finish.day_number(),
+    found.delayed_finish.day_number(),
+    found.due.day_number(),
+  )
+}
+
+// How many of the days lost past the promised date were caused by just these sides.
+pub spec fn days_caused(
+  found: MilestoneFinding,
+  facts: Dispute,
+  by_client: Bool,
+  by_contractor: Bool,
+) -> Int {
+  late_days(found).count(lost => {
+    is_caused_by(:client, found, facts, lost) == by_client
+      and is_caused_by(:contractor, found, facts, lost) == by_contractor
+  })
+}
+
+pub spec fn is_tally_of(days: Tally, found: MilestoneFinding, facts: Dispute) -> Bool {
+  days.client == days_caused(found, facts, true, false)
+    and days.contractor == days_caused(found, facts, false, true)
+    and days.both == days_caused(found, facts, true, true)
+    and days.neither == days_caused(found, facts, false, false)
+}
+
+// The days of time, and of site costs, that the contract gives for days caused by both sides.
+spec fn shared_relief(days: Int, rule: SharedFaultRule) -> (Int, Int) {
+  match rule {
+    :no_relief => (0, 0)
+    :time_only => (days, 0)
+    :time_and_costs => (days, days)
+    :client_percent(percent) => (days * percent / 100, days * percent / 100)
+  }
+}
+
+// The deadline and the money are just what the contract gives for the outcome's days by fault.
+pub spec fn follows_contract(
+  outcome: Outcome,
+  completed: Int,
+  milestone: Milestone,
+  rule: SharedFaultRule,
+) -> Bool {
+  days = outcome.days_by_fault
+  due = milestone.due.day_number()
+  (shared_time, shared_costs) = shared_relief(days.both, rule)
+  site_costs = milestone.daily_site_cost.units * outcome.site_cost_days
+  outcome.extension_days == days.client + days.neither + shared_time
+    and outcome.revised_due.day_number() == due + outcome.extension_days
+    and outcome.chargeable_days == max(completed - due - outcome.extension_days, 0)
+    and outcome.charge.units == milestone.daily_charge.units * outcome.chargeable_days
+    and outcome.refund.units == max(milestone.deducted.units - outcome.charge.units, 0)
+    and outcome.site_cost_days == min(days.client + shared_costs, max(completed - due, 0))
+    and outcome.site_costs_owed.units == max(site_costs - milestone.site_costs_paid.units, 0)
+}
+
+pub spec fn as_first_recorded(facts: Dispute) -> Dispute { Dispute { ..facts, reassigned: [] } }
+
+// The figures before and after reassignment both follow from the periods.
+pub spec fn is_settled(found: MilestoneFinding, milestone: Milestone, facts: Dispute) -> Bool {
+  completed = found.completed.day_number()
+  (found.id, found.due, found.deducted) == (milestone.id, milestone.due, milestone.deducted)
+    and found.completed == (milestone.completed else found.delayed_finish)
+    and is_tally_of(found.before.days_by_fault, found, as_first_recorded(facts))
+    and is_tally_of(found.after.days_by_fault, found, facts)
+    and follows_contract(found.before, completed, milestone, facts.shared_fault)
+    and follows_contract(found.after, completed, milestone, facts.shared_fault)
+}
