@@ -1,4 +1,6 @@
 // The days on which a task may be worked, and where its work falls among them.
+part proofs/calendar
+
 import time
 
 pub type Day = time.DayNumber
@@ -19,17 +21,29 @@ pub type Closures { pub readonly days: List<Day> }
 
 // The spans may overlap, and come in any order.
 pub fn Closures.new(spans: [Span]) -> Closures {
-  // No closure is invented.
-  claim every day in result.days { spans.any(span => span.has(day)) }
+  // No closure is invented, and none is left out.
+  claim every day: Day { result.days.has(day) == covers(spans, day) }
 
   var days = List<Day>()
-  for span in spans.sorted_by(span => span.first) {
+  sorted = spans.sorted_by(span => span.first)
+  for at, span in sorted {
+    invariant every listed: Day { days.has(listed) == covers(sorted[..at], listed) }
+
     for day in span.first..span.last + 1 {
+      invariant every listed: Day {
+        days.has(listed) == (covers(sorted[..at], listed) or span.first <= listed < day)
+      }
+
+      prove days.is_empty() or days.has(days[days.size - 1])
       if days.is_empty() or days[days.size - 1] < day { days.push(day) }
     }
   }
 
   Closures { days }
+}
+
+spec fn covers(spans: [Span], day: Day) -> Bool {
+  any span in spans { span.first <= day <= span.last }
 }
 
 fn Closures.count_before(self, day: Int) -> Int {
@@ -75,6 +89,39 @@ fn Closures.place(self, work: Work, ready: Int) -> Span? {
 
 pub type Calendar = every_day | only(Closures)
 
+pub spec fn Calendar.is_open(self, day: Int) -> Bool {
+  match self {
+    :every_day => true
+    :only(closures) => any closed in closures.days { closed == day }
+  }
+}
+
+// Numbers the working days in order, from an arbitrary start.
+pub spec fn Calendar.rank(self, day: Int) -> Int {
+  opaque
+
+  match self {
+    :every_day => day
+    :only(closures) => closures.days.count(closed => closed < day)
+  }
+}
+
+pub spec fn Calendar.open_days(self, from: Int, until: Int) -> Int { @rank(until) - @rank(from) }
+
+// The work just fills the working days of these dates, and would fit on no earlier ones.
+pub spec fn Calendar.is_first_fit(self, work: Work, ready: Int, dates: Span) -> Bool {
+  ready <= dates.first
+    and @is_open(dates.first)
+    and @is_open(dates.last)
+    and @open_days(dates.first, dates.last + 1) == work.days
+    and if work.is_unbroken {
+      dates.size() == work.days
+        and every start in ready..dates.first { @open_days(start, start + work.days) < work.days }
+    } else {
+      @open_days(ready, dates.first) == 0
+    }
+}
+
 // Returns the first and last days of work that starts as soon as it can, on or after `ready`.
 // Returns none if the calendar ends before the work would.
 pub fn Calendar.place(self, work: Work, ready: Int) -> Span? {
@@ -83,6 +130,9 @@ pub fn Calendar.place(self, work: Work, ready: Int) -> Span? {
     closures.days.has(span.first) and closures.days.has(span.last)
   }
 
+  claim if result is some(span) { @is_first_fit(work, ready, span) }
+
+  proof if self is :only(closures) { first_position_is_first_fit(closures, work, ready) }
   match self {
     :every_day => Span {
       first: try Day.of(ready),
@@ -95,6 +145,12 @@ pub fn Calendar.place(self, work: Work, ready: Int) -> Span? {
 // Counts the working days from `from` up to, but not including, `until`.
 pub fn Calendar.count(self, from: Int, until: Int) -> Int {
   require from <= until
+  claim result == @open_days(from, until)
+
+  proof if self is :only(closures) {
+    rank_is_position(closures, from)
+    rank_is_position(closures, until)
+  }
 
   match self {
     :every_day => until - from
@@ -102,4 +158,9 @@ pub fn Calendar.count(self, from: Int, until: Int) -> Int {
   }
 }
 
-pub fn Calendar.has(self, day: Day) -> Bool { @count(day, day + 1) == 1 }
+pub fn Calendar.has(self, day: Day) -> Bool {
+  claim result == @is_open(day)
+
+  proof rank_counts_each_day(self, day)
+  @count(day, day + 1) == 1
+}

@@ -1,0 +1,85 @@
+part of calendar
+
+pub proof fn rank_counts_each_day(working: Calendar, day: Int) {
+  claim working.open_days(day, day + 1) == Int(working.is_open(day))
+
+  if working is :only(closures) {
+    rank_is_position(closures, day)
+    rank_is_position(closures, day + 1)
+    spec at = working.rank(day)
+    prove if at < closures.days.size { closures.days[at] >= day }
+    prove if at + 1 < closures.days.size { closures.days[at + 1] > day }
+  }
+}
+
+pub proof fn open_days_are_bounded(working: Calendar, from: Int, until: Int) {
+  require from <= until
+  claim 0 <= working.open_days(from, until) <= until - from
+  decreases until - from
+
+  if from < until {
+    open_days_are_bounded(working, from, until - 1)
+    rank_counts_each_day(working, until - 1)
+  }
+}
+
+proof fn rank_is_position(closures: Closures, day: Int) {
+  spec rank = Calendar.only(closures).rank(day)
+
+  claim 0 <= rank <= closures.days.size
+  claim every at, closed in closures.days { (at < rank) == (closed < day) }
+
+  prove every size in 0..=closures.days.size {
+    count = closures.days[..size].count(closed => closed < day)
+    count <= size and every at in 0..size { (at < count) == (closures.days[at] < day) }
+  }
+}
+
+proof fn first_position_is_first_fit(closures: Closures, work: Work, ready: Int) {
+  claim every at in 0..closures.days.size {
+    if closures.fits(work, ready, at)
+        and (every earlier in 0..at { not closures.fits(work, ready, earlier) }) {
+      Calendar.only(closures).is_first_fit(work, ready, Span {
+        first: closures.days[at],
+        last: closures.days[at + work.days - 1],
+      })
+    }
+  } by {
+    fit_at(closures, work, ready, at)
+  }
+}
+
+proof fn fit_at(closures: Closures, work: Work, ready: Int, at: Int) {
+  require closures.fits(work, ready, at),
+    every earlier in 0..at { not closures.fits(work, ready, earlier) }
+
+  spec track = Calendar.only(closures)
+  spec dates = Span { first: closures.days[at], last: closures.days[at + work.days - 1] }
+
+  claim track.is_first_fit(work, ready, dates)
+
+  rank_is_position(closures, ready)
+  rank_is_position(closures, dates.first)
+  rank_is_position(closures, dates.last + 1)
+  prove track.rank(dates.first) == at
+  prove track.rank(dates.last + 1) == at + work.days
+  if work.is_unbroken {
+    prove every start in ready..dates.first {
+      track.open_days(start, start + work.days) < work.days
+    } by {
+      rank_is_position(closures, start)
+      rank_is_position(closures, start + work.days)
+      spec first = track.rank(start)
+      prove first <= at
+      prove every step in 0..work.days {
+        closures.days[first + step] >= start + step
+          and closures.days[first + step] >= closures.days[first] + step
+      }
+
+      prove first == at or not closures.fits(work, ready, first)
+      prove closures.days[first + work.days - 1] >= start + work.days
+    }
+  } else {
+    prove closures.fits(work, ready, track.rank(ready))
+  }
+}
