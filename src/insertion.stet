@@ -20,30 +20,47 @@ pub data Trace {
 }
 
 pub fn trace(take forecast: Schedule, milestones: [Milestone], delays: [Delay]) -> Trace {
-  var ledgers = milestones.map(milestone => Ledger(forecast.finish(milestone.tasks)))
-  var stopped_work = Set<DelayIndex>()
-  for_each_delayed_day(delays, (day, active) => {
+  ledgers = milestones.map(milestone => Ledger(forecast.finish(milestone.tasks)))
+  var traced = Trace { ledgers, stopped_work: Set() }
+  delayed = span_of_all(delays) else return traced
+  starting = by_first_day(delays)
+
+  var active = List<DelayIndex>()  // The day's delays, in order of their starts.
+  for day in delayed.first..delayed.last + 1 {
+    active.retain(delay => delays[delay].days.has(day))
+    if starting.get(day) is some(started) { active.extend(started) }
     stopping =
       active.filter(delay => delays[delay].tasks.any(task => forecast.is_worked(task, day)))
-    if stopping.is_empty() { return }
-    stopped_work.extend(stopping)
+    if stopping.is_empty() { continue }
 
-    trials = stopping.map(delay => (delay, finishes_if(forecast, delays[delay], day, milestones)))
-    forecast.stop(stopping.flat_map(delay => delays[delay].tasks), day)
+    traced.stopped_work.extend(stopping)
+    insert_day(edit forecast, edit traced.ledgers, day, stopping, milestones, delays)
+  }
 
-    for index, milestone in milestones {
-      if not milestone.is_open(day) { continue }
-      impacts = trials.map(((delay, finishes)) => Impact { delay, finish: finishes[index] })
-      ledgers[index].record(day, impacts)
+  traced
+}
 
-      // A chain of tasks has only one in hand on any day, so one day's delays can't add up.
-      if ledgers[index].finish != forecast.finish(milestone.tasks) {
-        panic("one day's delays move a milestone as far as the worst of them does alone")
-      }
+fn insert_day(
+  edit forecast: Schedule,
+  edit ledgers: List<Ledger>,
+  day: Day,
+  stopping: [DelayIndex],
+  milestones: [Milestone],
+  delays: [Delay],
+) {
+  trials = stopping.map(delay => (delay, finishes_if(forecast, delays[delay], day, milestones)))
+  forecast.stop(stopping.flat_map(delay => delays[delay].tasks), day)
+
+  for index, milestone in milestones {
+    if not milestone.is_open(day) { continue }
+    impacts = trials.map(((delay, finishes)) => Impact { delay, finish: finishes[index] })
+    ledgers[index].record(day, impacts)
+
+    // A chain of tasks has only one in hand on any day, so one day's delays can't add up.
+    if ledgers[index].finish != forecast.finish(milestone.tasks) {
+      panic("one day's delays move a milestone as far as the worst of them does alone")
     }
-  })
-
-  Trace { ledgers, stopped_work }
+  }
 }
 
 // When each milestone would finish if this were the day's only delay.
@@ -53,17 +70,15 @@ fn finishes_if(forecast: Schedule, delay: Delay, day: Day, milestones: [Mileston
   milestones.map(milestone => trial.finish(milestone.tasks))
 }
 
-// Visits each day that has any delays, in date order, with those delays in order of their starts.
-fn for_each_delayed_day<E>(delays: [Delay], visit: fn(Day, [DelayIndex]) fails E) {
+fn span_of_all(delays: [Delay]) -> Span? {
+  Span {
+    first: try delays.map(delay => delay.days.first).min(),
+    last: try delays.map(delay => delay.days.last).max(),
+  }
+}
+
+fn by_first_day(delays: [Delay]) -> Map<Day, List<DelayIndex>> {
   var starting = Map<Day, List<DelayIndex>>()
   for index, delay in delays { starting.get_or_insert(delay.days.first, []).push(index) }
-  first = starting.keys().min() else return
-  last = delays.map(delay => delay.days.last).max() else return
-
-  var active = List<DelayIndex>()
-  for day in first..=last {
-    active.retain(delay => delays[delay].days.has(day))
-    if starting.get(day) is some(started) { active.extend(started) }
-    if not active.is_empty() { visit(day, active) }
-  }
+  starting
 }
