@@ -5,6 +5,7 @@
 // part here, so reassigning a delay changes who answers for a day, and never which days were lost.
 import ./calendar { Day, Span }
 import ./ledger { DelayIndex, Impact, Ledger }
+import ./progress
 import ./schedule { Schedule, TaskIndex }
 
 pub data Delay { tasks: List<TaskIndex>, days: Span }
@@ -20,6 +21,8 @@ pub data Trace {
 }
 
 pub fn trace(take forecast: Schedule, milestones: [Milestone], delays: [Delay]) -> Trace {
+  proved require forecast.is_laid_out(progress.first_day - 1)
+
   ledgers = milestones.map(milestone => Ledger(forecast.finish(milestone.tasks)))
   var traced = Trace { ledgers, stopped_work: Set() }
   delayed = span_of_all(delays) else return traced
@@ -27,6 +30,8 @@ pub fn trace(take forecast: Schedule, milestones: [Milestone], delays: [Delay]) 
 
   var active = List<DelayIndex>()  // The day's delays, in order of their starts.
   for day in delayed.first..delayed.last + 1 {
+    invariant forecast.is_laid_out(day)
+
     active.retain(delay => delays[delay].days.has(day))
     if starting.get(day) is some(started) { active.extend(started) }
     stopping =
@@ -48,6 +53,9 @@ fn insert_day(
   milestones: [Milestone],
   delays: [Delay],
 ) {
+  proved require forecast.is_laid_out(day)
+  claim if succeeds { forecast.is_laid_out(day + 1) }
+
   trials = stopping.map(delay => (delay, finishes_if(forecast, delays[delay], day, milestones)))
   forecast.stop(stopping.flat_map(delay => delays[delay].tasks), day)
 
@@ -65,6 +73,8 @@ fn insert_day(
 
 // When each milestone would finish if this were the day's only delay.
 fn finishes_if(forecast: Schedule, delay: Delay, day: Day, milestones: [Milestone]) -> List<Day> {
+  proved require forecast.is_laid_out(day)
+
   var trial = copy forecast
   trial.stop(delay.tasks, day)
   milestones.map(milestone => trial.finish(milestone.tasks))

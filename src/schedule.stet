@@ -1,5 +1,8 @@
 // The earliest dates of linked tasks, and how they move when work is stopped for a day.
+part proofs/schedule, proofs/foretelling
+
 import ./calendar { Calendar, Day, Span, Work }
+import ./progress { Job }
 
 // A task's position in its schedule.
 pub type TaskIndex = Size
@@ -10,15 +13,41 @@ pub data Task { work: Work, calendar: Frozen<Calendar>, not_before: Day, after: 
 pub data DoesNotFit { task: TaskIndex }
 
 // What was left of a task when it was last stopped, and the dates on which that will be done.
-type Remainder { work: Work, dates: Span }
+type Remainder {
+  work: Work,
+  dates: Span,
+  ready: ProofOnly<Int>,  // The first day that it could be worked, if its calendar allowed.
+}
 
 // Copies share their tasks, so it's cheap to try a delay on one.
 pub type Schedule { tasks: Frozen<List<Task>>, remainders: List<Remainder> }
 
+// Every task ends on the day that it would if the job were lived through a day at a time.
+pub spec fn Schedule.foretells(self, job: Job) -> Bool {
+  opaque
+
+  identical(job.tasks, @all_tasks())
+    and @is_laid_out(job.first_clear_day())
+    and every task, rest in @remainders {
+      is_left_of(rest, job, task) and ends_with(rest, job, task)
+    }
+}
+
+pub spec fn Schedule.all_tasks(self) -> [Task] { @tasks[..] }
+
 // Each task has to be listed later than those that it waits for.
 pub fn Schedule.new(tasks: [Task]) -> Schedule {
+  claim if succeeds {
+    identical(result.all_tasks(), tasks) and result.is_laid_out(progress.first_day - 1)
+  }
+
   var schedule = Schedule { tasks: Frozen.of(copy tasks), remainders: [] }
   for index, task in tasks {
+    invariant schedule.remainders.size == index
+    invariant every placed in 0..index {
+      schedule.is_placed(placed) and schedule.is_untouched(placed)
+    }
+
     schedule.remainders.push(schedule.place(index, task.work, schedule.ready_day(index)))
   }
 
@@ -26,6 +55,8 @@ pub fn Schedule.new(tasks: [Task]) -> Schedule {
 }
 
 fn Schedule.ready_day(self, task: TaskIndex) -> Int {
+  claim @is_ready(task, result) and not @is_ready(task, result - 1)
+
   var ready: Int = @tasks[task].not_before
   for earlier in @tasks[task].after { ready = max(ready, @remainders[earlier].dates.last + 1) }
   ready
@@ -33,44 +64,86 @@ fn Schedule.ready_day(self, task: TaskIndex) -> Int {
 
 fn Schedule.place(self, task: TaskIndex, work: Work, ready: Int) -> Remainder {
   dates = @tasks[task].calendar.place(work, ready) else fail DoesNotFit { task }
-  Remainder { work, dates }
+  Remainder { work, dates, ready: proof_only(ready) }
 }
 
 // The last day of work on any of these tasks.
 pub fn Schedule.finish(self, tasks: [TaskIndex]) -> Day {
   require not tasks.is_empty()
+  claim every job: Job {
+    if @foretells(job) { job.finishes_on(tasks, result) }
+  }
 
   var last = @remainders[tasks[0]].dates.last
-  for task in tasks { last = max(last, @remainders[task].dates.last) }
+  for at, task in tasks {
+    invariant every seen in tasks[..at] {
+      seen < @remainders.size and @remainders[seen].dates.last <= last
+    }
+
+    invariant any latest in tasks {
+      latest < @remainders.size and last == @remainders[latest].dates.last
+    }
+
+    last = max(last, @remainders[task].dates.last)
+  }
+
   last
 }
 
 // Only days later than every stop so far can be asked about.
 pub fn Schedule.is_worked(self, task: TaskIndex, day: Day) -> Bool {
+  claim result == @works_on(task, day)
+
   @remainders[task].dates.has(day) and @tasks[task].calendar.has(day)
 }
 
 // Loses this day's work on the tasks, and moves whatever follows from them. Stops have to come in
 // date order, since the work before each is treated as done and forgotten.
 pub fn Schedule.stop(edit self, tasks: [TaskIndex], day: Day) {
+  proved require @is_laid_out(day)
+  claim if succeeds {
+    is_after_stop(self, old self, tasks, day) and @is_laid_out(day + 1)
+  }
+
   var first_moved = @tasks.size
-  for task in tasks {
+  for at, task in tasks {
+    invariant identical(@tasks, old @tasks) and @remainders.size == @tasks.size
+    invariant every other, rest in @remainders {
+      if tasks[..at].has(other) and (old self).works_on(other, day) {
+        first_moved <= other and is_resumed(rest, old self, other, day)
+      } else {
+        identical(rest, (old @remainders)[other])
+      }
+    }
+
     if not @is_worked(task, day) { continue }
     @remainders[task] = @place(task, @work_left(task, day), day + 1)
     first_moved = min(first_moved, task)
   }
 
+  spec resumed = self
+  prove every task in 0..first_moved { has_moved(self, old self, tasks, task, day) }
   for task in first_moved..@tasks.size {
+    invariant identical(@tasks, old @tasks) and @remainders.size == @tasks.size
+    invariant every done in 0..task { has_moved(self, old self, tasks, done, day) }
+    invariant every later in task..@tasks.size {
+      identical(@remainders[later], resumed.remainders[later])
+    }
+
+    spec unmoved = self
     ready = @ready_day(task)
+    @remainders[task].ready = proof_only(max(@remainders[task].ready, ready))
     if ready > @remainders[task].dates.first {
       @remainders[task] = @place(task, @remainders[task].work, ready)
     }
+
+    proof one_more_has_moved(self, unmoved, old self, tasks, task, ready, day)
   }
 }
 
 // What remains of a task that's stopped on this day. Unbroken work has to start again.
 fn Schedule.work_left(self, task: TaskIndex, day: Day) -> Work {
-  Remainder { work, dates } = @remainders[task]
+  Remainder { work, dates, .. } = @remainders[task]
   if work.is_unbroken { return work }
   Work { days: work.days - @tasks[task].calendar.count(dates.first, day) }
 }

@@ -83,3 +83,19 @@ proof fn fit_at(closures: Closures, work: Work, ready: Int, at: Int) {
     prove closures.fits(work, ready, track.rank(ready))
   }
 }
+
+pub proof fn ranks_are_in_order(working: Calendar) {
+  claim every day: Int {
+    working.rank(day + 1) == working.rank(day) + Int(working.is_open(day))
+  } by {
+    rank_counts_each_day(working, day)
+  }
+
+  claim every from: Int {
+    every until: Int {
+      if from <= until { working.rank(from) <= working.rank(until) }
+    }
+  } by {
+    open_days_are_bounded(working, from, until)
+  }
+}

@@ -1,0 +1,71 @@
+// How far each task has got on each morning, if the job is lived through a day at a time. This is
+// what the schedule is proved against. It's only for proofs, and is never run.
+import ./calendar { Work }
+import ./insertion { Delay }
+import ./schedule { Task, TaskIndex }
+
+// A job that has had the delays' days before `today`, and perhaps a stop to some tasks today.
+pub spec data Job {
+  tasks: List<Task>,
+  delays: List<Delay>,
+  today: Int,
+  stopped_today: List<TaskIndex>?,
+}
+
+// No date is earlier than this, so it's where the recursions end.
+pub const first_day = -719_528
+
+pub spec fn Job.is_stopped(self, task: TaskIndex, day: Int) -> Bool {
+  if day >= @today {
+    return day == @today and @stopped_today is some(tasks) and tasks.has(task)
+  }
+
+  any delay in @delays {
+    delay.tasks.has(task) and delay.days.first <= day <= delay.days.last
+  }
+}
+
+// Nothing is stopped on or after this day.
+pub spec fn Job.first_clear_day(self) -> Int {
+  if @stopped_today is none { @today } else { @today + 1 }
+}
+
+// The days of work that have been done on the task before this day.
+pub spec fn Job.days_done(self, task: TaskIndex, day: Int) -> Int {
+  opaque
+
+  decreases (max(day - first_day, 0), 0)
+
+  if task >= @tasks.size or day <= @tasks[task].not_before { return 0 }
+  eve = day - 1
+  is_worked =
+    @is_ready(task, eve) and @tasks[task].calendar.is_open(eve) and not @is_stopped(task, eve)
+  after_a_day(@tasks[task].work, @days_done(task, eve), is_worked)
+}
+
+pub spec fn after_a_day(work: Work, days_done: Int, is_worked: Bool) -> Int {
+  if days_done == work.days { return days_done }
+  if is_worked { days_done + 1 } else if work.is_unbroken { 0 } else { days_done }
+}
+
+pub spec fn Job.is_done(self, task: TaskIndex, day: Int) -> Bool {
+  decreases (max(day - first_day, 0), 1)
+
+  task < @tasks.size and @days_done(task, day) == @tasks[task].work.days
+}
+
+pub spec fn Job.is_ready(self, task: TaskIndex, day: Int) -> Bool {
+  decreases (max(day - first_day, 0), 2)
+
+  task < @tasks.size
+    and @tasks[task].not_before <= day
+    and every earlier in @tasks[task].after { @is_done(earlier, day) }
+}
+
+pub spec fn Job.are_done(self, tasks: [TaskIndex], day: Int) -> Bool {
+  every task in tasks { @is_done(task, day) }
+}
+
+pub spec fn Job.finishes_on(self, tasks: [TaskIndex], finish: Int) -> Bool {
+  every day: Int { @are_done(tasks, day) == (finish < day) }
+}

@@ -1,0 +1,214 @@
+// Why a schedule that's laid out, and then stopped in date order, agrees with the day-by-day job.
+part of schedule
+
+// The job has just this much left when the remainder is ready, and loses none of its working days.
+spec fn is_left_of(rest: Remainder, job: Job, task: TaskIndex) -> Bool {
+  task < job.tasks.size
+    and job.days_done(task, rest.ready) == job.tasks[task].work.days - rest.work.days
+    and every day in rest.dates.first..rest.dates.last + 1 {
+      not (job.tasks[task].calendar.is_open(day) and job.is_stopped(task, day))
+    }
+}
+
+spec fn ends_with(rest: Remainder, job: Job, task: TaskIndex) -> Bool {
+  every day: Int { job.is_done(task, day) == (rest.dates.last < day) }
+}
+
+proof fn stays_done(job: Job, task: TaskIndex, from: Int, until: Int) {
+  require from <= until
+  claim if job.is_done(task, from) { job.is_done(task, until) }
+  decreases until - from
+
+  if from < until { stays_done(job, task, from, until - 1) }
+}
+
+proof fn stays_ready(job: Job, task: TaskIndex, from: Int, until: Int) {
+  require from <= until, task < job.tasks.size
+  claim if job.is_ready(task, from) { job.is_ready(task, until) }
+
+  prove every earlier in job.tasks[task].after {
+    if job.is_done(earlier, from) { job.is_done(earlier, until) }
+  } by {
+    stays_done(job, earlier, from, until)
+  }
+}
+
+proof fn waits_until_ready(job: Job, task: TaskIndex, day: Int) {
+  require task < job.tasks.size, not job.is_ready(task, day - 1)
+  claim job.days_done(task, day) == 0
+  decreases max(day - progress.first_day, 0)
+
+  if day > progress.first_day {
+    stays_ready(job, task, day - 2, day - 1)
+    waits_until_ready(job, task, day - 1)
+  }
+}
+
+spec fn is_under_way(rest: Remainder, job: Job, task: TaskIndex) -> Bool {
+  is_left_of(rest, job, task) and fits(rest, job.tasks[task]) and job.is_ready(task, rest.ready)
+}
+
+proof fn uses_each_open_day(rest: Remainder, job: Job, task: TaskIndex, day: Int) {
+  require is_under_way(rest, job, task), not rest.work.is_unbroken
+  require rest.ready <= day <= rest.dates.last + 1
+
+  spec whole = job.tasks[task]
+
+  claim job.days_done(task, day)
+    == whole.work.days - whole.calendar.open_days(day, rest.dates.last + 1)
+
+  decreases day - rest.ready
+
+  if day > rest.ready {
+    uses_each_open_day(rest, job, task, day - 1)
+    stays_ready(job, task, rest.ready, day - 1)
+    calendar.rank_counts_each_day(whole.calendar, day - 1)
+    calendar.rank_counts_each_day(whole.calendar, rest.dates.last)
+    calendar.open_days_are_bounded(whole.calendar, day - 1, rest.dates.last)
+    calendar.open_days_are_bounded(whole.calendar, rest.ready, day - 1)
+    if day <= rest.dates.first {
+      calendar.open_days_are_bounded(whole.calendar, day, rest.dates.first)
+    }
+  }
+}
+
+// What's done of unbroken work is a run of open days, so it can't end before the first that fits.
+proof fn uses_a_run_of_days(rest: Remainder, job: Job, task: TaskIndex, day: Int) {
+  require is_under_way(rest, job, task), rest.work.is_unbroken
+  require rest.ready <= day <= rest.dates.last + 1
+
+  spec done = job.days_done(task, day)
+  spec working = job.tasks[task].calendar
+
+  claim rest.ready <= day - done <= rest.dates.first and 0 <= done <= rest.work.days
+  claim working.open_days(day - done, day) == done
+
+  decreases day - rest.ready
+
+  if day > rest.ready {
+    uses_a_run_of_days(rest, job, task, day - 1)
+    stays_ready(job, task, rest.ready, day - 1)
+    if day > rest.dates.first {
+      calendar.open_days_are_bounded(working, rest.dates.first, day - 1)
+      calendar.open_days_are_bounded(working, day, rest.dates.last + 1)
+    }
+
+    calendar.rank_counts_each_day(working, day - 1)
+  }
+}
+
+// A task ends as scheduled if those that it waits for do.
+proof fn ends_as_scheduled(forecast: Schedule, job: Job, task: TaskIndex) {
+  require identical(job.tasks, forecast.all_tasks()), forecast.is_placed(task)
+
+  spec rest = forecast.remainders[task]
+
+  require is_left_of(rest, job, task)
+  require every earlier in 0..task { ends_with(forecast.remainders[earlier], job, earlier) }
+
+  claim ends_with(rest, job, task)
+
+  if rest.work.is_unbroken {
+    uses_a_run_of_days(rest, job, task, rest.dates.last)
+    uses_a_run_of_days(rest, job, task, rest.dates.last + 1)
+  } else {
+    uses_each_open_day(rest, job, task, rest.dates.last)
+    uses_each_open_day(rest, job, task, rest.dates.last + 1)
+    calendar.rank_counts_each_day(job.tasks[task].calendar, rest.dates.last)
+  }
+
+  prove job.is_done(task, rest.dates.last + 1) and not job.is_done(task, rest.dates.last)
+  prove every day: Int { job.is_done(task, day) == (rest.dates.last < day) } by {
+    if day <= rest.dates.last {
+      stays_done(job, task, day, rest.dates.last)
+    } else {
+      stays_done(job, task, rest.dates.last + 1, day)
+    }
+  }
+}
+
+// It's enough to know what's left of the tasks that have been touched.
+proof fn all_end_as_scheduled(forecast: Schedule, job: Job, count: Int) {
+  require identical(job.tasks, forecast.all_tasks()), 0 <= count <= forecast.remainders.size
+  require every task, rest in forecast.remainders {
+    forecast.is_placed(task)
+      and (is_left_of(rest, job, task)
+        or (forecast.is_untouched(task) and rest.ready >= job.first_clear_day()))
+  }
+
+  claim every task in 0..count {
+    is_left_of(forecast.remainders[task], job, task)
+      and ends_with(forecast.remainders[task], job, task)
+  }
+
+  decreases count
+
+  if count > 0 {
+    spec task = count - 1
+    spec rest = forecast.remainders[task]
+    all_end_as_scheduled(forecast, job, task)
+    if not is_left_of(rest, job, task) { waits_until_ready(job, task, rest.ready) }
+    ends_as_scheduled(forecast, job, task)
+  }
+}
+
+pub proof fn plan_foretells(plan: Schedule, job: Job) {
+  require plan.is_laid_out(progress.first_day - 1), identical(job.tasks, plan.all_tasks())
+  require job.today == progress.first_day, job.stopped_today is none
+  claim plan.foretells(job)
+
+  all_end_as_scheduled(plan, job, plan.remainders.size)
+}
+
+pub spec fn share_past(a: Job, b: Job, today: Int) -> Bool {
+  identical(a.tasks, b.tasks) and every task: TaskIndex {
+    every day in progress.first_day..today { a.is_stopped(task, day) == b.is_stopped(task, day) }
+  }
+}
+
+// Later stops don't change what has been done.
+proof fn past_is_fixed(a: Job, b: Job, day: Int) {
+  require share_past(a, b, day)
+  claim every task: TaskIndex { a.days_done(task, day) == b.days_done(task, day) }
+  decreases max(day - progress.first_day, 0)
+
+  if day > progress.first_day { past_is_fixed(a, b, day - 1) }
+}
+
+// `next` is the same job with one more day's stops. Those that fall on no work can be left out.
+pub proof fn stop_foretells(
+  now: Schedule,
+  was: Schedule,
+  stopped: [TaskIndex],
+  job: Job,
+  next: Job,
+) {
+  spec day = job.today
+
+  require was.foretells(job), job.stopped_today is none, is_after_stop(now, was, stopped, day)
+  require share_past(job, next, day), next.first_clear_day() == day + 1
+  require every task: TaskIndex {
+    if was.works_on(task, day) { next.is_stopped(task, day) == stopped.has(task) }
+  }
+
+  claim now.foretells(next)
+
+  prove every task, rest in now.remainders {
+    is_left_of(rest, next, task) or (now.is_untouched(task) and rest.ready > day)
+  } by {
+    spec earlier = was.remainders[task]
+    prove has_moved(now, was, stopped, task, day) and was.is_placed(task)
+    prove is_left_of(earlier, job, task) and ends_with(earlier, job, task)
+    if stopped.has(task) and was.works_on(task, day) {
+      past_is_fixed(job, next, day)
+      prove not job.is_done(task, day)
+      if not earlier.work.is_unbroken { uses_each_open_day(earlier, job, task, day) }
+      prove is_left_of(rest, next, task)
+    } else if earlier.ready <= day {
+      past_is_fixed(job, next, earlier.ready)
+      prove is_left_of(rest, next, task)
+    }
+  }
+
+  all_end_as_scheduled(now, next, now.remainders.size)
+}
