@@ -3,9 +3,11 @@
 // They go in a day at a time, and not a delay at a time. That way no delay gets ahead of one that
 // it overlaps, and it makes no difference how a stoppage was split into records. Causes play no
 // part here, so reassigning a delay changes who answers for a day, and never which days were lost.
+part proofs/insertion
+
 import ./calendar { Day, Span }
 import ./ledger { DelayIndex, Impact, Ledger }
-import ./progress
+import ./progress { Job }
 import ./schedule { Schedule, TaskIndex }
 
 pub data Delay { tasks: List<TaskIndex>, days: Span }
@@ -20,28 +22,79 @@ pub data Trace {
   stopped_work: Set<DelayIndex>,  // The delays that fell on a working day of one of their tasks.
 }
 
+// On this one of its days, the delay alone would push the milestone's finish across the lost day.
+pub spec fn costs(job: Job, milestone: Milestone, delay: Delay, today: Int, lost: Int) -> Bool {
+  delay.days.first <= today <= delay.days.last
+    and today <= (milestone.completed else progress.last_day)
+    and job.until(today).are_done(milestone.tasks, lost)
+    and not job.until(today).stopping(delay.tasks).are_done(milestone.tasks, lost)
+}
+
+// The ledger has the milestone's dates without and with the job's delays, and puts each day between
+// them down to just the delays that cost it.
+pub spec fn is_ledger_of(slipped: Ledger, job: Job, milestone: Milestone) -> Bool {
+  opaque
+
+  end = min(job.today, (milestone.completed else progress.last_day) + 1)
+  job.until(progress.first_day).finishes_on(milestone.tasks, slipped.planned)
+    and job.until(end).finishes_on(milestone.tasks, slipped.finish)
+    and every index, delay in job.delays {
+      every lost: Day {
+        slipped.blames(index, lost) == has_cost(job, milestone, delay, lost)
+      }
+    }
+}
+
+pub spec fn has_cost(job: Job, milestone: Milestone, delay: Delay, lost: Int) -> Bool {
+  any today in progress.first_day..job.today { costs(job, milestone, delay, today, lost) }
+}
+
 pub fn trace(take forecast: Schedule, milestones: [Milestone], delays: [Delay]) -> Trace {
   proved require forecast.is_laid_out(progress.first_day - 1)
+  spec job = progress.whole_job((old forecast).all_tasks(), delays)
 
+  claim if succeeds { are_ledgers_of(result.ledgers, job, milestones) }
+
+  proof schedule.plan_foretells(forecast, job.until(progress.first_day))
   ledgers = milestones.map(milestone => Ledger(forecast.finish(milestone.tasks)))
   var traced = Trace { ledgers, stopped_work: Set() }
-  delayed = span_of_all(delays) else return traced
+  prove is_traced(forecast, traced.ledgers, job.until(progress.first_day), milestones)
+  delayed = span_of_all(delays) else {
+    proof quiet_days(forecast, traced.ledgers, job.until(progress.first_day), milestones, job.today)
+    return traced
+  }
+
+  proof quiet_days(
+    forecast,
+    traced.ledgers,
+    job.until(progress.first_day),
+    milestones,
+    delayed.first,
+  )
   starting = by_first_day(delays)
 
   var active = List<DelayIndex>()  // The day's delays, in order of their starts.
   for day in delayed.first..delayed.last + 1 {
-    invariant forecast.is_laid_out(day)
+    invariant is_traced(forecast, traced.ledgers, job.until(day), milestones)
+    invariant are_active(active, delays, day - 1)
 
     active.retain(delay => delays[delay].days.has(day))
     if starting.get(day) is some(started) { active.extend(started) }
+    prove are_active(active, delays, day)
     stopping =
       active.filter(delay => delays[delay].tasks.any(task => forecast.is_worked(task, day)))
+    prove are_stopping(stopping, forecast, delays, day)
+    proof if stopping.is_empty() {
+      quiet_day(forecast, traced.ledgers, job.until(day), milestones)
+    }
+
     if stopping.is_empty() { continue }
 
     traced.stopped_work.extend(stopping)
     insert_day(edit forecast, edit traced.ledgers, day, stopping, milestones, delays)
   }
 
+  proof quiet_days(forecast, traced.ledgers, job.until(delayed.last + 1), milestones, job.today)
   traced
 }
 
@@ -53,13 +106,34 @@ fn insert_day(
   milestones: [Milestone],
   delays: [Delay],
 ) {
-  proved require forecast.is_laid_out(day)
-  claim if succeeds { forecast.is_laid_out(day + 1) }
+  proved require is_traced(
+    forecast,
+    ledgers,
+    progress.whole_job(forecast.all_tasks(), delays).until(day),
+    milestones,
+  )
+  proved require are_stopping(stopping, forecast, delays, day)
+  spec job = progress.whole_job((old forecast).all_tasks(), delays).until(day)
+
+  claim if succeeds { is_traced(forecast, ledgers, job.until(day + 1), milestones) }
 
   trials = stopping.map(delay => (delay, finishes_if(forecast, delays[delay], day, milestones)))
-  forecast.stop(stopping.flat_map(delay => delays[delay].tasks), day)
+  stopped = stopping.flat_map(delay => delays[delay].tasks)
+  forecast.stop(stopped, day)
+  proof whole_day_foretells(forecast, old forecast, stopped, stopping, job)
 
   for index, milestone in milestones {
+    invariant ledgers.size == milestones.size
+    invariant every done in 0..index {
+      is_ledger_of(ledgers[done], job.until(day + 1), milestones[done])
+    }
+
+    invariant every later in index..ledgers.size {
+      is_ledger_of(ledgers[later], job, milestones[later])
+    }
+
+    spec earlier = ledgers[index]
+    proof if not milestone.is_open(day) { stays_closed(earlier, job, milestone) }
     if not milestone.is_open(day) { continue }
     impacts = trials.map(((delay, finishes)) => Impact { delay, finish: finishes[index] })
     ledgers[index].record(day, impacts)
@@ -68,19 +142,39 @@ fn insert_day(
     if ledgers[index].finish != forecast.finish(milestone.tasks) {
       panic("one day's delays move a milestone as far as the worst of them does alone")
     }
+
+    proof records_the_day(ledgers[index], earlier, impacts, old forecast, job, milestone)
   }
 }
 
 // When each milestone would finish if this were the day's only delay.
 fn finishes_if(forecast: Schedule, delay: Delay, day: Day, milestones: [Milestone]) -> List<Day> {
   proved require forecast.is_laid_out(day)
+  claim if succeeds { result.size == milestones.size }
+  claim every job: Job {
+    if succeeds and forecast.foretells(job) and job.is_at(day) {
+      every index, milestone in milestones {
+        job.stopping(delay.tasks).finishes_on(milestone.tasks, result[index])
+      }
+    }
+  }
 
   var trial = copy forecast
   trial.stop(delay.tasks, day)
+  prove every job: Job {
+    if forecast.foretells(job) and job.is_at(day) { trial.foretells(job.stopping(delay.tasks)) }
+  } by {
+    schedule.stop_foretells(trial, forecast, delay.tasks, job, job.stopping(delay.tasks))
+  }
+
   milestones.map(milestone => trial.finish(milestone.tasks))
 }
 
 fn span_of_all(delays: [Delay]) -> Span? {
+  claim every delay in delays {
+    result is some(all) and all.first <= delay.days.first and delay.days.last <= all.last
+  }
+
   Span {
     first: try delays.map(delay => delay.days.first).min(),
     last: try delays.map(delay => delay.days.last).max(),
@@ -88,6 +182,13 @@ fn span_of_all(delays: [Delay]) -> Span? {
 }
 
 fn by_first_day(delays: [Delay]) -> Map<Day, List<DelayIndex>> {
+  claim every day: Day {
+    every index: DelayIndex {
+      (result.get(day) is some(started) and started.has(index))
+        == (index < delays.size and delays[index].days.first == day)
+    }
+  }
+
   var starting = Map<Day, List<DelayIndex>>()
   for index, delay in delays { starting.get_or_insert(delay.days.first, []).push(index) }
   starting

@@ -48,16 +48,7 @@ pub fn Ledger.record(edit self, day: Day, impacts: [Impact]) {
   claim @finish == old @finish or any impact in impacts { impact.finish == @finish }
 
   // That includes any wait for a closure, and the days that were already lost keep their causes.
-  claim every delay: DelayIndex {
-    every lost: Day {
-      @blames(delay, lost)
-        == if lost <= old @finish {
-          (old self).blames(delay, lost)
-        } else {
-          reaches(impacts, delay, lost)
-        }
-    }
-  }
+  claim @has_recorded(impacts, old self)
 
   // A stopped day costs one day of itself. Any more are its knock-on effect.
   var is_knock_on = false
@@ -87,6 +78,15 @@ pub fn Ledger.record(edit self, day: Day, impacts: [Impact]) {
     })
 
     is_knock_on = true
+  }
+}
+
+pub spec fn Ledger.has_recorded(self, impacts: [Impact], was: Ledger) -> Bool {
+  every delay: DelayIndex {
+    every lost: Day {
+      @blames(delay, lost)
+        == if lost <= was.finish { was.blames(delay, lost) } else { reaches(impacts, delay, lost) }
+    }
   }
 }
 

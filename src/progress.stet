@@ -12,8 +12,20 @@ pub spec data Job {
   stopped_today: List<TaskIndex>?,
 }
 
-// No date is earlier than this, so it's where the recursions end.
+// The first and last days that a date can have.
 pub const first_day = -719_528
+pub const last_day = 2_932_896
+
+pub spec fn whole_job(tasks: [Task], delays: [Delay]) -> Job {
+  Job { tasks, delays, today: last_day + 1, stopped_today: none }
+}
+
+pub spec fn Job.is_at(self, day: Int) -> Bool { @today == day and @stopped_today is none }
+
+// The same job with only the delays' days before this one.
+pub spec fn Job.until(self, today: Int) -> Job { Job { ..self, today, stopped_today: none } }
+
+pub spec fn Job.stopping(self, tasks: [TaskIndex]) -> Job { Job { ..self, stopped_today: tasks } }
 
 pub spec fn Job.is_stopped(self, task: TaskIndex, day: Int) -> Bool {
   if day >= @today {

@@ -212,3 +212,21 @@ pub proof fn stop_foretells(
 
   all_end_as_scheduled(now, next, now.remainders.size)
 }
+
+// Stops that fall on no work change nothing.
+pub proof fn idle_day_foretells(forecast: Schedule, job: Job, next: Job) {
+  require forecast.foretells(job), job.stopped_today is none
+  require share_past(job, next, job.today), next.first_clear_day() == job.today + 1
+  require every task: TaskIndex {
+    not (forecast.works_on(task, job.today) and next.is_stopped(task, job.today))
+  }
+
+  claim forecast.foretells(next)
+
+  stop_foretells(forecast, forecast, [], job, next)
+}
+
+pub proof fn foretold_alike(forecast: Schedule, a: Job, b: Job, tasks: [TaskIndex]) {
+  require forecast.foretells(a), forecast.foretells(b)
+  claim every day: Int { a.are_done(tasks, day) == b.are_done(tasks, day) }
+}

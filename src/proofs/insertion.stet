@@ -1,0 +1,170 @@
+part of insertion
+
+pub spec fn are_ledgers_of(ledgers: [Ledger], job: Job, milestones: [Milestone]) -> Bool {
+  ledgers.size == milestones.size
+    and every index, milestone in milestones { is_ledger_of(ledgers[index], job, milestone) }
+}
+
+spec fn is_traced(
+  forecast: Schedule,
+  ledgers: [Ledger],
+  job: Job,
+  milestones: [Milestone],
+) -> Bool {
+  job.stopped_today is none
+    and job.today >= progress.first_day
+    and forecast.foretells(job)
+    and are_ledgers_of(ledgers, job, milestones)
+}
+
+spec fn are_active(active: [DelayIndex], delays: [Delay], day: Int) -> Bool {
+  every index: DelayIndex {
+    active.has(index)
+      == (index < delays.size and delays[index].days.first <= day <= delays[index].days.last)
+  }
+}
+
+spec fn stops_work(delay: Delay, forecast: Schedule, day: Int) -> Bool {
+  delay.days.first <= day <= delay.days.last
+    and any task in delay.tasks { forecast.works_on(task, day) }
+}
+
+spec fn are_stopping(
+  stopping: [DelayIndex],
+  forecast: Schedule,
+  delays: [Delay],
+  day: Int,
+) -> Bool {
+  every index: DelayIndex {
+    stopping.has(index) == (index < delays.size and stops_work(delays[index], forecast, day))
+  }
+}
+
+proof fn whole_day_foretells(
+  now: Schedule,
+  was: Schedule,
+  stopped: [TaskIndex],
+  stopping: [DelayIndex],
+  job: Job,
+) {
+  require was.foretells(job),
+    job.stopped_today is none,
+    are_stopping(stopping, was, job.delays, job.today)
+  require schedule.is_after_stop(now, was, stopped, job.today), job.delays.size <= 1 << 56
+  require every task: TaskIndex {
+    stopped.has(task) == any index in stopping {
+      index < job.delays.size and job.delays[index].tasks.has(task)
+    }
+  }
+
+  claim now.foretells(job.until(job.today + 1))
+
+  schedule.stop_foretells(now, was, stopped, job, job.until(job.today + 1))
+}
+
+proof fn one_more_day(job: Job, milestone: Milestone) {
+  require job.today >= progress.first_day
+  claim every delay in job.delays {
+    every lost: Day {
+      has_cost(job.until(job.today + 1), milestone, delay, lost)
+        == (has_cost(job, milestone, delay, lost) or costs(job, milestone, delay, job.today, lost))
+    }
+  }
+}
+
+proof fn stays_closed(slipped: Ledger, job: Job, milestone: Milestone) {
+  require is_ledger_of(slipped, job, milestone),
+    milestone.completed is some(last) and last < job.today
+  claim is_ledger_of(slipped, job.until(job.today + 1), milestone)
+
+  one_more_day(job, milestone)
+}
+
+// The impacts are those of the delays that stop work today.
+spec fn are_impacts(impacts: [Impact], forecast: Schedule, job: Job, milestone: Milestone) -> Bool {
+  (every impact in impacts {
+    job.delays.get(impact.delay) is some(delay)
+      and stops_work(delay, forecast, job.today)
+      and job.stopping(delay.tasks).finishes_on(milestone.tasks, impact.finish)
+  })
+    and every index, delay in job.delays {
+      if stops_work(delay, forecast, job.today) {
+        any impact in impacts { impact.delay == index }
+      }
+    }
+}
+
+proof fn records_the_day(
+  now: Ledger,
+  was: Ledger,
+  impacts: [Impact],
+  forecast: Schedule,
+  job: Job,
+  milestone: Milestone,
+) {
+  spec next = job.until(job.today + 1)
+
+  require forecast.foretells(job), job.stopped_today is none
+  require progress.first_day <= job.today <= (milestone.completed else progress.last_day)
+  require is_ledger_of(was, job, milestone), are_impacts(impacts, forecast, job, milestone)
+  require now.has_recorded(impacts, was),
+    now.planned == was.planned,
+    next.finishes_on(milestone.tasks, now.finish)
+
+  claim is_ledger_of(now, next, milestone)
+
+  one_more_day(job, milestone)
+  prove identical(job.until(job.today), job)
+  prove every index, delay in job.delays {
+    every lost: Day {
+      costs(job, milestone, delay, job.today, lost)
+        == (was.finish < lost and ledger.reaches(impacts, index, lost))
+    }
+  } by {
+    if not stops_work(delay, forecast, job.today)
+        and delay.days.first <= job.today <= delay.days.last {
+      schedule.idle_day_foretells(forecast, job, job.stopping(delay.tasks))
+      schedule.foretold_alike(forecast, job, job.stopping(delay.tasks), milestone.tasks)
+    }
+  }
+
+  ledger.slips_are_in_order(was)
+}
+
+proof fn quiet_day(forecast: Schedule, ledgers: [Ledger], job: Job, milestones: [Milestone]) {
+  spec next = job.until(job.today + 1)
+
+  require is_traced(forecast, ledgers, job, milestones), job.today <= progress.last_day
+  require every delay in job.delays { not stops_work(delay, forecast, job.today) }
+
+  claim is_traced(forecast, ledgers, next, milestones)
+
+  schedule.idle_day_foretells(forecast, job, next)
+  prove every index, milestone in milestones { is_ledger_of(ledgers[index], next, milestone) } by {
+    if milestone.completed is some(last) and last < job.today {
+      stays_closed(ledgers[index], job, milestone)
+    } else {
+      schedule.foretold_alike(forecast, job, next, milestone.tasks)
+      ledger.slips_are_in_order(ledgers[index])
+      records_the_day(ledgers[index], ledgers[index], [], forecast, job, milestone)
+    }
+  }
+}
+
+proof fn quiet_days(
+  forecast: Schedule,
+  ledgers: [Ledger],
+  job: Job,
+  milestones: [Milestone],
+  until: Int,
+) {
+  require is_traced(forecast, ledgers, job, milestones), job.today <= until <= progress.last_day + 1
+  require every delay in job.delays { delay.days.last < job.today or until <= delay.days.first }
+  claim is_traced(forecast, ledgers, job.until(until), milestones)
+  decreases until - job.today
+
+  if job.today < until {
+    quiet_days(forecast, ledgers, job, milestones, until - 1)
+    quiet_day(forecast, ledgers, job.until(until - 1), milestones)
+  }
+}
