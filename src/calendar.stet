@@ -42,7 +42,7 @@ pub fn Closures.new(spans: [Span]) -> Closures {
   Closures { days }
 }
 
-spec fn covers(spans: [Span], day: Day) -> Bool {
+pub spec fn covers(spans: [Span], day: Day) -> Bool {
   any span in spans { span.first <= day <= span.last }
 }
 

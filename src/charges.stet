@@ -7,6 +7,7 @@ import ./dispute { Dispute, Milestone, Problem }
 import ./insertion { Trace }
 import ./ledger { Ledger, Slip }
 import ./network { Network }
+import ./progress
 import ./relief { Cause, SharedFaultRule }
 import ./rules
 import ./schedule { Schedule }
@@ -18,6 +19,13 @@ pub fn assess(facts: Dispute) -> Assessment fails Problem uses nothing {
   claim if succeeds {
     every index, found in result.milestones {
       rules.is_within_bounds(found, facts.milestones[index])
+    }
+  }
+
+  // The dates, and which delays cost each day, are those of the job lived a day at a time.
+  claim if succeeds {
+    every index, found in result.milestones {
+      rules.is_traced(found, facts.milestones[index], facts)
     }
   }
 
@@ -41,6 +49,8 @@ pub fn assess(facts: Dispute) -> Assessment fails Problem uses nothing {
   var milestones = List<MilestoneFinding>(), total_refund: Amount = 0, total_site_costs: Amount = 0
   for index, milestone in facts.milestones {
     found = assess_milestone(milestone, traced.ledgers[index], facts, linked)
+    proof network.ledger_matches(linked, facts, index, traced.ledgers[index])
+    prove rules.is_traced(found, milestone, facts)
     total_refund = add(total_refund, found.after.refund, milestone)
     total_site_costs = add(total_site_costs, found.after.site_costs_owed, milestone)
     milestones.push(found)
@@ -56,6 +66,14 @@ fn add(total: Amount, amount: Amount, milestone: Milestone) -> Amount {
 }
 
 fn trace_delays(facts: Dispute, linked: Network) -> Trace {
+  claim if succeeds {
+    insertion.are_ledgers_of(
+      result.ledgers,
+      progress.whole_job(linked.tasks, linked.delays),
+      linked.milestones,
+    )
+  }
+
   insertion.trace(Schedule(linked.tasks), linked.milestones, linked.delays) catch misfit {
     task = facts.tasks[linked.task_sources[misfit.task]]
     if task.track is some(track) { fail Problem.too_few_closures(task.id, track) }

@@ -1,11 +1,16 @@
 // Checks a dispute's cross-references, and replaces its ids with positions and its dates with days.
+part proofs/network
+
 import graph
 import time { Date }
-import ./calendar { Calendar, Closures, Span, Work }
+import ./calendar { Calendar, Closures, Day, Span, Work }
 import ./dispute { Dispute, Entry, Kind, Problem }
 import ./insertion
+import ./ledger { Ledger }
+import ./progress { Job }
 import ./relief { Cause }
 import ./rules
+import ./scenario { Scenario }
 import ./schedule { TaskIndex }
 
 // The tasks are in dependency order. The milestones and delays keep the dispute's order.
@@ -34,6 +39,7 @@ type Positions = Map<Text, Size>
 
 pub fn Network.new(facts: Dispute) -> Network {
   claim if succeeds { result.has_causes_of(facts) }
+  claim if succeeds { result.has_job_of(facts) }
 
   _ = positions_of(:milestone, facts.milestones.map(milestone => milestone.id))
   task_sources = dependency_order(facts.tasks)
@@ -41,9 +47,7 @@ pub fn Network.new(facts: Dispute) -> Network {
   tracks = track_calendars(facts.closures)
 
   Network {
-    tasks: task_sources.map(
-      source => link_task(facts.tasks[source], facts.start, positions, tracks)
-    ),
+    tasks: task_sources.map(source => link_task(facts.tasks[source], facts, positions, tracks)),
     task_sources,
     milestones: facts.milestones.map(milestone => insertion.Milestone {
       tasks: find_tasks(milestone.tasks, positions, Entry { kind: :milestone, id: milestone.id }),
@@ -81,10 +85,16 @@ fn positions_of(kind: Kind, ids: [Text]) -> Positions {
 }
 
 fn find_tasks(ids: [Text], positions: Positions, named_by: Entry) -> List<TaskIndex> {
+  claim if succeeds { are_found(result, ids, positions) }
+
   ids.map(id => positions.get(id) else fail Problem.unknown_task(named_by, id))
 }
 
 fn dependency_order(tasks: [dispute.Task]) -> List<Size> {
+  claim if succeeds {
+    every source in 0..tasks.size { result.has(source) }
+  }
+
   positions = positions_of(:task, tasks.map(task => task.id))
   links = tasks.map(task => find_tasks(task.after, positions, Entry { kind: :task, id: task.id }))
   waits_for = graph.Graph.of(links, (edges, earlier) => edges.add_all(earlier))
@@ -96,8 +106,17 @@ fn dependency_order(tasks: [dispute.Task]) -> List<Size> {
 }
 
 fn track_calendars(closures: [dispute.Closure]) -> Map<Text, Frozen<Calendar>> {
+  claim are_calendars_of(result, closures)
+
   var spans = Map<Text, List<Span>>()
-  for closure in closures {
+  for at, closure in closures {
+    invariant every track: Text {
+      every day: Day {
+        (spans.get(track) is some(closed) and calendar.covers(closed, day))
+          == scenario.is_closed(track, closures[..at], day)
+      }
+    }
+
     spans.get_or_insert(closure.track, []).push(span_of(closure.from, closure.to))
   }
 
@@ -106,17 +125,23 @@ fn track_calendars(closures: [dispute.Closure]) -> Map<Text, Frozen<Calendar>> {
 
 fn link_task(
   task: dispute.Task,
-  start: Date,
+  facts: Dispute,
   positions: Positions,
   tracks: Map<Text, Frozen<Calendar>>,
 ) -> schedule.Task {
+  proved require are_calendars_of(tracks, facts.closures)
+  claim if succeeds {
+    has_work_of(result, task, facts) and are_found(result.after, task.after, positions)
+  }
+
+  proof time.epoch_day_is_monotonic(facts.start, task.not_before else facts.start)
   schedule.Task {
     work: Work { days: task.days, is_unbroken: task.unbroken },
     calendar: match task.track {
       some(track) => tracks.get(track) else fail Problem.unknown_track(task.id, track)
       none => Frozen.of(Calendar.every_day)
     },
-    not_before: max(start, task.not_before else start).day_number(),
+    not_before: max(facts.start, task.not_before else facts.start).day_number(),
     after: find_tasks(task.after, positions, Entry { kind: :task, id: task.id }),
   }
 }

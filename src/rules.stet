@@ -1,8 +1,10 @@
 // What has to be true of an assessment, in terms of the dispute and the findings alone. These are
 // the terms of the claims on `charges.assess`, and they call none of the code that they judge.
 import ./assessment { MilestoneFinding, Outcome }
+import ./calendar { Day }
 import ./dispute { Delay, Dispute, Milestone }
 import ./relief { Cause, SharedFaultRule, Tally }
+import ./scenario
 
 // The refund is within what was deducted, and the deadline has moved no further than the delays
 // pushed the finish past it.
@@ -34,6 +36,21 @@ pub spec fn blames(found: MilestoneFinding, delay: Delay, lost: Int) -> Bool {
   any period in found.periods {
     period.from.day_number() <= lost <= period.to.day_number() and period.delays.has(delay.id)
   }
+}
+
+// The finishes are those of the job lived a day at a time, and the periods put each day down to
+// just the delays that cost it.
+pub spec fn is_traced(found: MilestoneFinding, milestone: Milestone, facts: Dispute) -> Bool {
+  opaque
+
+  scenario.as_planned(facts).finishes_on(milestone, found.planned_finish.day_number())
+    and scenario.as_delayed(facts, milestone)
+      .finishes_on(milestone, found.delayed_finish.day_number())
+    and every delay in facts.delays {
+      every lost: Day {
+        blames(found, delay, lost) == scenario.has_cost(facts, milestone, delay, lost)
+      }
+    }
 }
 
 pub spec fn cause_of(delay: Delay, reassigned: [Text]) -> Cause {

@@ -1,0 +1,89 @@
+// What a dispute means: how far each task has got on each morning, if the job is lived through a
+// day at a time with some of its delays. The dates and the blame are proved against this. It's
+// never run.
+import ./calendar { Day }
+import ./dispute { Delay, Dispute, Milestone, Task }
+import ./progress { first_day, last_day }
+
+// The job with the delays' days before `today`, and then a stop to these tasks today.
+pub spec data Scenario { facts: Dispute, today: Int, stopped_today: List<Text> = [] }
+
+pub spec fn Scenario.is_stopped(self, id: Text, day: Int) -> Bool {
+  if day >= @today { return day == @today and @stopped_today.has(id) }
+  any delay in @facts.delays {
+    delay.tasks.has(id) and delay.from.day_number() <= day <= delay.to.day_number()
+  }
+}
+
+pub spec fn is_closed(track: Text, closures: [dispute.Closure], day: Int) -> Bool {
+  any closure in closures {
+    closure.track == track and closure.from.day_number() <= day <= closure.to.day_number()
+  }
+}
+
+// Track work happens only on closure dates.
+pub spec fn has_access(task: Task, facts: Dispute, day: Int) -> Bool {
+  track = task.track else return true
+  is_closed(track, facts.closures, day)
+}
+
+pub spec fn earliest_day(task: Task, facts: Dispute) -> Day {
+  max(facts.start.day_number(), (task.not_before else facts.start).day_number())
+}
+
+// The days of work that have been done on the task before this day.
+pub spec fn Scenario.days_done(self, task: Task, day: Int) -> Int {
+  opaque
+
+  decreases (max(day - first_day, 0), 0)
+
+  if day <= earliest_day(task, @facts) { return 0 }
+  eve = day - 1
+  done = @days_done(task, eve)
+  if done == task.days { return done }
+  is_worked =
+    @are_done(task.after, eve) and has_access(task, @facts, eve) and not @is_stopped(task.id, eve)
+  if is_worked { done + 1 } else if task.unbroken { 0 } else { done }
+}
+
+pub spec fn Scenario.is_done(self, id: Text, day: Int) -> Bool {
+  decreases (max(day - first_day, 0), 1)
+
+  any task in @facts.tasks { task.id == id and @days_done(task, day) == task.days }
+}
+
+pub spec fn Scenario.are_done(self, ids: [Text], day: Int) -> Bool {
+  decreases (max(day - first_day, 0), 2)
+
+  every id in ids { @is_done(id, day) }
+}
+
+pub spec fn Scenario.finishes_on(self, milestone: Milestone, finish: Day) -> Bool {
+  every day: Day { @are_done(milestone.tasks, day + 1) == (finish <= day) }
+}
+
+pub spec fn as_planned(facts: Dispute) -> Scenario { Scenario { facts, today: first_day } }
+
+// A delay's days after the milestone was really reached don't count.
+pub spec fn as_delayed(facts: Dispute, milestone: Milestone) -> Scenario {
+  Scenario { facts, today: (milestone.completed?.day_number() else last_day) + 1 }
+}
+
+// On one of its days, the delay alone would have pushed the finish across the lost day, given all
+// the days of delay before that one. Whatever follows from it counts, such as a wait for a closure.
+pub spec fn has_cost(facts: Dispute, milestone: Milestone, delay: Delay, lost: Day) -> Bool {
+  any today in delay.from.day_number()..delay.to.day_number() + 1 {
+    today < as_delayed(facts, milestone).today and costs(facts, milestone, delay, today, lost)
+  }
+}
+
+pub spec fn costs(
+  facts: Dispute,
+  milestone: Milestone,
+  delay: Delay,
+  today: Int,
+  lost: Day,
+) -> Bool {
+  Scenario { facts, today }.are_done(milestone.tasks, lost)
+    and not Scenario { facts, today, stopped_today: delay.tasks }.are_done(milestone.tasks, lost)
+}
