@@ -9,6 +9,7 @@ import ./ledger { Ledger, Slip }
 import ./network { Network }
 import ./progress
 import ./relief { Cause, SharedFaultRule }
+import ./reordering { Case }
 import ./rules
 import ./schedule { Schedule }
 import ./settlement { Amount, Money, Terms }
@@ -57,6 +58,29 @@ pub fn assess(facts: Dispute) -> Assessment fails Problem uses nothing {
   }
 
   Assessment { milestones, delays: assess_delays(facts, traced), total_refund, total_site_costs }
+}
+
+// A milestone's dates and money don't depend on the order of any list in the dispute.
+pub proof fn order_makes_no_difference(
+  facts: Dispute,
+  reordered: Dispute,
+  index: Size,
+  moved_to: Size,
+) {
+  require reordering.same_job(facts, reordered),
+    reordering.same_items(facts.reassigned, reordered.reassigned)
+  require index < facts.milestones.size, moved_to < reordered.milestones.size
+  require reordering.same_milestone(facts.milestones[index], reordered.milestones[moved_to])
+  claim if assess(facts) returns first and assess(reordered) returns second {
+    (found, again) = (first.milestones[index], second.milestones[moved_to])
+    reordering.same_dates(found, again)
+      and found.before == again.before
+      and found.after == again.after
+  }
+
+  if assess(facts) returns first and assess(reordered) returns second {
+    reordering.same_outcomes(case_of(facts, first, index), case_of(reordered, second, moved_to))
+  }
 }
 
 fn add(total: Amount, amount: Amount, milestone: Milestone) -> Amount {

@@ -78,6 +78,8 @@ pub spec fn days_caused(
   by_client: Bool,
   by_contractor: Bool,
 ) -> Int {
+  opaque
+
   late_days(found).count(lost => {
     is_caused_by(:client, found, facts, lost) == by_client
       and is_caused_by(:contractor, found, facts, lost) == by_contractor

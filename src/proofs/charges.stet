@@ -47,3 +47,9 @@ proof fn same_tally(found: MilestoneFinding, slipped: Ledger, facts: Dispute, ca
     }
   }
 }
+
+spec fn case_of(facts: Dispute, assessed: Assessment, index: Size) -> Case {
+  require index < facts.milestones.size, index < assessed.milestones.size
+
+  Case { facts, milestone: facts.milestones[index], found: assessed.milestones[index] }
+}

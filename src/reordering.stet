@@ -1,0 +1,229 @@
+// What it is for two disputes to differ only in the order of their lists, and why they then lose
+// the same days to the same delays. It's only for proofs.
+import ./assessment { MilestoneFinding }
+import ./calendar { Day }
+import ./dispute { Delay, Dispute, Milestone, Task }
+import ./progress { first_day }
+import ./relief { Cause }
+import ./rules
+import ./scenario { Scenario }
+
+pub spec fn same_items<T: Exact>(a: [T], b: [T]) -> Bool {
+  (every item in a { b.has(item) }) and every item in b { a.has(item) }
+}
+
+spec fn same_task(a: Task, b: Task) -> Bool {
+  Task { ..a, after: b.after } == b and same_items(a.after, b.after)
+}
+
+pub spec fn same_delay(a: Delay, b: Delay) -> Bool {
+  Delay { ..a, tasks: b.tasks } == b and same_items(a.tasks, b.tasks)
+}
+
+pub spec fn same_milestone(a: Milestone, b: Milestone) -> Bool {
+  Milestone { ..a, tasks: b.tasks } == b and same_items(a.tasks, b.tasks)
+}
+
+// This leaves out the milestones, which don't affect each other, and what's reassigned.
+pub spec fn same_job(a: Dispute, b: Dispute) -> Bool {
+  a.start == b.start
+    and a.shared_fault == b.shared_fault
+    and same_items(a.closures, b.closures)
+    and has_all_of(a, b)
+    and has_all_of(b, a)
+}
+
+spec fn has_all_of(a: Dispute, b: Dispute) -> Bool {
+  (every task in b.tasks {
+    any other in a.tasks { same_task(task, other) }
+  })
+    and every delay in b.delays {
+      any other in a.delays { same_delay(delay, other) }
+    }
+}
+
+spec fn same_scenario(a: Scenario, b: Scenario) -> Bool {
+  same_job(a.facts, b.facts) and a.today == b.today and same_items(a.stopped_today, b.stopped_today)
+}
+
+proof fn same_stops(a: Scenario, b: Scenario, id: Text, day: Int) {
+  require same_scenario(a, b)
+  claim a.is_stopped(id, day) == b.is_stopped(id, day)
+}
+
+proof fn same_progress(a: Scenario, b: Scenario, task: Task, other: Task, day: Int) {
+  require same_scenario(a, b), same_task(task, other)
+  claim a.days_done(task, day) == b.days_done(other, day)
+  decreases (max(day - first_day, 0), 0)
+
+  if day > first_day {
+    same_progress(a, b, task, other, day - 1)
+    same_completion(a, b, task.after, other.after, day - 1)
+    same_stops(a, b, task.id, day - 1)
+  }
+}
+
+proof fn same_completion(a: Scenario, b: Scenario, ids: [Text], other_ids: [Text], day: Int) {
+  require same_scenario(a, b), same_items(ids, other_ids)
+  claim a.are_done(ids, day) == b.are_done(other_ids, day)
+  decreases (max(day - first_day, 0), 1)
+
+  prove every task in a.facts.tasks {
+    every other in b.facts.tasks {
+      if same_task(task, other) { a.days_done(task, day) == b.days_done(other, day) }
+    }
+  } by {
+    same_progress(a, b, task, other, day)
+  }
+
+  prove every id in ids { a.is_done(id, day) == b.is_done(id, day) }
+}
+
+proof fn same_cost(
+  a: Dispute,
+  b: Dispute,
+  milestones: (Milestone, Milestone),
+  delays: (Delay, Delay),
+  lost: Day,
+) {
+  require same_job(a, b), same_milestone(milestones.0, milestones.1), same_delay(delays.0, delays.1)
+  claim scenario.has_cost(a, milestones.0, delays.0, lost)
+    == scenario.has_cost(b, milestones.1, delays.1, lost)
+
+  prove every today: Int {
+    scenario.costs(a, milestones.0, delays.0, today, lost)
+      == scenario.costs(b, milestones.1, delays.1, today, lost)
+  } by {
+    spec (ids, other_ids) = (milestones.0.tasks, milestones.1.tasks)
+    same_completion(
+      Scenario { facts: a, today },
+      Scenario { facts: b, today },
+      ids,
+      other_ids,
+      lost,
+    )
+    same_completion(
+      Scenario { facts: a, today, stopped_today: delays.0.tasks },
+      Scenario { facts: b, today, stopped_today: delays.1.tasks },
+      ids,
+      other_ids,
+      lost,
+    )
+  }
+}
+
+// One milestone of a dispute, and what was found for it.
+pub spec data Case { facts: Dispute, milestone: Milestone, found: MilestoneFinding }
+
+pub spec fn Case.keeps_rules(self) -> Bool {
+  rules.is_traced(@found, @milestone, @facts) and rules.is_settled(@found, @milestone, @facts)
+}
+
+pub spec fn are_comparable(a: Case, b: Case) -> Bool {
+  a.keeps_rules()
+    and b.keeps_rules()
+    and same_job(a.facts, b.facts)
+    and same_milestone(a.milestone, b.milestone)
+}
+
+pub spec fn same_dates(a: MilestoneFinding, b: MilestoneFinding) -> Bool {
+  (a.due, a.planned_finish, a.delayed_finish, a.completed)
+    == (b.due, b.planned_finish, b.delayed_finish, b.completed)
+}
+
+proof fn same_finish(
+  a: Scenario,
+  b: Scenario,
+  milestones: (Milestone, Milestone),
+  finish: Day,
+  other: Day,
+) {
+  require same_scenario(a, b), same_milestone(milestones.0, milestones.1)
+  require a.finishes_on(milestones.0, finish), b.finishes_on(milestones.1, other)
+  claim finish == other
+
+  same_completion(a, b, milestones.0.tasks, milestones.1.tasks, min(finish, other) + 1)
+}
+
+pub proof fn same_days_are_lost(a: Case, b: Case) {
+  require are_comparable(a, b)
+  claim same_dates(a.found, b.found)
+
+  same_finish(
+    scenario.as_planned(a.facts),
+    scenario.as_planned(b.facts),
+    (a.milestone, b.milestone),
+    a.found.planned_finish.day_number(),
+    b.found.planned_finish.day_number(),
+  )
+  same_finish(
+    scenario.as_delayed(a.facts, a.milestone),
+    scenario.as_delayed(b.facts, b.milestone),
+    (a.milestone, b.milestone),
+    a.found.delayed_finish.day_number(),
+    b.found.delayed_finish.day_number(),
+  )
+}
+
+pub spec fn have_same_blame(a: Case, b: Case) -> Bool {
+  every delay in a.facts.delays {
+    every other in b.facts.delays {
+      every lost: Day {
+        if same_delay(delay, other) {
+          rules.blames(a.found, delay, lost) == rules.blames(b.found, other, lost)
+        }
+      }
+    }
+  }
+}
+
+pub proof fn same_blame(a: Case, b: Case) {
+  require are_comparable(a, b)
+  claim have_same_blame(a, b)
+
+  prove every delay in a.facts.delays {
+    every other in b.facts.delays {
+      every lost: Day {
+        if same_delay(delay, other) {
+          rules.blames(a.found, delay, lost) == rules.blames(b.found, other, lost)
+        }
+      }
+    }
+  } by {
+    same_cost(a.facts, b.facts, (a.milestone, b.milestone), (delay, other), lost)
+  }
+}
+
+spec fn Case.as_first_recorded(self) -> Case {
+  Case { ..self, facts: rules.as_first_recorded(@facts) }
+}
+
+proof fn same_tally(a: Case, b: Case) {
+  require have_same_blame(a, b), same_dates(a.found, b.found)
+  require same_job(a.facts, b.facts), same_items(a.facts.reassigned, b.facts.reassigned)
+  claim every by_client: Bool {
+    every by_contractor: Bool {
+      rules.days_caused(a.found, a.facts, by_client, by_contractor)
+        == rules.days_caused(b.found, b.facts, by_client, by_contractor)
+    }
+  }
+
+  prove every lost in rules.late_days(a.found) {
+    every side: Cause {
+      rules.is_caused_by(side, a.found, a.facts, lost)
+        == rules.is_caused_by(side, b.found, b.facts, lost)
+    }
+  }
+}
+
+pub proof fn same_outcomes(a: Case, b: Case) {
+  require are_comparable(a, b), same_items(a.facts.reassigned, b.facts.reassigned)
+  claim same_dates(a.found, b.found)
+    and a.found.before == b.found.before
+    and a.found.after == b.found.after
+
+  same_days_are_lost(a, b)
+  same_blame(a, b)
+  same_tally(a, b)
+  same_tally(a.as_first_recorded(), b.as_first_recorded())
+}
