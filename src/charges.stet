@@ -8,6 +8,7 @@ import ./insertion { Trace }
 import ./ledger { Ledger, Slip }
 import ./network { Network }
 import ./progress
+import ./reassigning
 import ./relief { Cause, SharedFaultRule }
 import ./reordering { Case }
 import ./rules
@@ -38,6 +39,15 @@ pub fn assess(facts: Dispute) -> Assessment fails Problem uses nothing {
     }
   }
 
+  // Reassignment takes nothing from the contractor, and gives nothing for delays that spare time
+  // absorbed.
+  claim if succeeds {
+    every found in result.milestones {
+      rules.is_no_worse(found.after, found.before)
+        and if rules.reassigned_are_absorbed(found, facts) { found.after == found.before }
+    }
+  }
+
   claim if succeeds {
     result.total_refund.units == result.milestones.sum(found => found.after.refund.units)
       and result.total_site_costs.units
@@ -50,14 +60,38 @@ pub fn assess(facts: Dispute) -> Assessment fails Problem uses nothing {
   var milestones = List<MilestoneFinding>(), total_refund: Amount = 0, total_site_costs: Amount = 0
   for index, milestone in facts.milestones {
     found = assess_milestone(milestone, traced.ledgers[index], facts, linked)
-    proof network.ledger_matches(linked, facts, index, traced.ledgers[index])
-    prove rules.is_traced(found, milestone, facts)
+    proof {
+      network.ledger_matches(linked, facts, index, traced.ledgers[index])
+      prove rules.is_traced(found, milestone, facts)
+      reassigning.after_is_no_worse(Case { facts, milestone, found })
+      reassigning.absorbed_delays_earn_nothing(Case { facts, milestone, found })
+    }
+
     total_refund = add(total_refund, found.after.refund, milestone)
     total_site_costs = add(total_site_costs, found.after.site_costs_owed, milestone)
     milestones.push(found)
   }
 
   Assessment { milestones, delays: assess_delays(facts, traced), total_refund, total_site_costs }
+}
+
+// Accepting more delays as the client's leaves the contractor no worse off on any milestone.
+pub proof fn accepting_never_costs_the_contractor(
+  facts: Dispute,
+  accepted: List<Text>,
+  index: Size,
+) {
+  require index < facts.milestones.size, every id in facts.reassigned { accepted.has(id) }
+
+  spec reopened = Dispute { ..facts, reassigned: accepted }
+
+  claim if assess(facts) returns first and assess(reopened) returns second {
+    rules.is_no_worse(second.milestones[index].after, first.milestones[index].after)
+  }
+
+  if assess(facts) returns first and assess(reopened) returns second {
+    reassigning.never_costs(case_of(reopened, second, index), case_of(facts, first, index))
+  }
 }
 
 // A milestone's dates and money don't depend on the order of any list in the dispute.
@@ -136,8 +170,14 @@ fn assess_milestone(
 
   proof {
     periods_show_slips(found, slipped, facts)
-    same_tally(found, slipped, rules.as_first_recorded(facts), linked.recorded_causes)
-    same_tally(found, slipped, facts, linked.accepted_causes)
+    same_tally(
+      found.before.days_by_fault,
+      found,
+      slipped,
+      rules.as_first_recorded(facts),
+      linked.recorded_causes,
+    )
+    same_tally(found.after.days_by_fault, found, slipped, facts, linked.accepted_causes)
   }
 
   found

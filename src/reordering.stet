@@ -4,7 +4,7 @@ import ./assessment { MilestoneFinding }
 import ./calendar { Day }
 import ./dispute { Delay, Dispute, Milestone, Task }
 import ./progress { first_day }
-import ./relief { Cause }
+import ./relief { Cause, Tally }
 import ./rules
 import ./scenario { Scenario }
 
@@ -194,24 +194,38 @@ pub proof fn same_blame(a: Case, b: Case) {
   }
 }
 
-spec fn Case.as_first_recorded(self) -> Case {
+pub spec fn Case.as_first_recorded(self) -> Case {
   Case { ..self, facts: rules.as_first_recorded(@facts) }
 }
 
-proof fn same_tally(a: Case, b: Case) {
+proof fn same_tally(a: Case, b: Case, days: Tally, other: Tally) {
   require have_same_blame(a, b), same_dates(a.found, b.found)
   require same_job(a.facts, b.facts), same_items(a.facts.reassigned, b.facts.reassigned)
-  claim every by_client: Bool {
-    every by_contractor: Bool {
-      rules.days_caused(a.found, a.facts, by_client, by_contractor)
-        == rules.days_caused(b.found, b.facts, by_client, by_contractor)
-    }
-  }
+  require rules.is_tally_of(days, a.found, a.facts), rules.is_tally_of(other, b.found, b.facts)
+  claim days == other
 
-  prove every lost in rules.late_days(a.found) {
+  same_causes_same_tally(a, b, days, other)
+}
+
+pub proof fn same_causes_same_tally(a: Case, b: Case, days: Tally, other: Tally) {
+  require rules.is_tally_of(days, a.found, a.facts), rules.is_tally_of(other, b.found, b.facts)
+
+  spec late = rules.late_days(a.found)
+
+  require identical(late, rules.late_days(b.found))
+  require every lost in late {
     every side: Cause {
       rules.is_caused_by(side, a.found, a.facts, lost)
         == rules.is_caused_by(side, b.found, b.facts, lost)
+    }
+  }
+
+  claim days == other
+
+  prove every by_client: Bool {
+    every by_contractor: Bool {
+      rules.days_caused(late, a.found, a.facts, by_client, by_contractor)
+        == rules.days_caused(late, b.found, b.facts, by_client, by_contractor)
     }
   }
 }
@@ -224,6 +238,11 @@ pub proof fn same_outcomes(a: Case, b: Case) {
 
   same_days_are_lost(a, b)
   same_blame(a, b)
-  same_tally(a, b)
-  same_tally(a.as_first_recorded(), b.as_first_recorded())
+  same_tally(a, b, a.found.after.days_by_fault, b.found.after.days_by_fault)
+  same_tally(
+    a.as_first_recorded(),
+    b.as_first_recorded(),
+    a.found.before.days_by_fault,
+    b.found.before.days_by_fault,
+  )
 }

@@ -71,26 +71,27 @@ pub spec fn late_days(found: MilestoneFinding) -> [Int] {
   )
 }
 
-// How many of the days lost past the promised date were caused by just these sides.
+// How many of these days were caused by just these sides.
 pub spec fn days_caused(
+  days: [Int],
   found: MilestoneFinding,
   facts: Dispute,
   by_client: Bool,
   by_contractor: Bool,
 ) -> Int {
-  opaque
-
-  late_days(found).count(lost => {
+  days.count(lost => {
     is_caused_by(:client, found, facts, lost) == by_client
       and is_caused_by(:contractor, found, facts, lost) == by_contractor
   })
 }
 
 pub spec fn is_tally_of(days: Tally, found: MilestoneFinding, facts: Dispute) -> Bool {
-  days.client == days_caused(found, facts, true, false)
-    and days.contractor == days_caused(found, facts, false, true)
-    and days.both == days_caused(found, facts, true, true)
-    and days.neither == days_caused(found, facts, false, false)
+  opaque
+
+  days.client == days_caused(late_days(found), found, facts, true, false)
+    and days.contractor == days_caused(late_days(found), found, facts, false, true)
+    and days.both == days_caused(late_days(found), found, facts, true, true)
+    and days.neither == days_caused(late_days(found), found, facts, false, false)
 }
 
 // The days of time, and of site costs, that the contract gives for days caused by both sides.
@@ -110,6 +111,8 @@ pub spec fn follows_contract(
   milestone: Milestone,
   rule: SharedFaultRule,
 ) -> Bool {
+  opaque
+
   days = outcome.days_by_fault
   due = milestone.due.day_number()
   (shared_time, shared_costs) = shared_relief(days.both, rule)
@@ -134,4 +137,21 @@ pub spec fn is_settled(found: MilestoneFinding, milestone: Milestone, facts: Dis
     and is_tally_of(found.after.days_by_fault, found, facts)
     and follows_contract(found.before, completed, milestone, facts.shared_fault)
     and follows_contract(found.after, completed, milestone, facts.shared_fault)
+}
+
+// For the contractor, that is.
+pub spec fn is_no_worse(outcome: Outcome, other: Outcome) -> Bool {
+  outcome.revised_due.day_number() >= other.revised_due.day_number()
+    and outcome.charge <= other.charge
+    and outcome.refund >= other.refund
+    and outcome.site_costs_owed >= other.site_costs_owed
+}
+
+// No reassigned delay cost the milestone a day past its promised date.
+pub spec fn reassigned_are_absorbed(found: MilestoneFinding, facts: Dispute) -> Bool {
+  every delay in facts.delays {
+    every lost in late_days(found) {
+      not (facts.reassigned.has(delay.id) and blames(found, delay, lost))
+    }
+  }
 }

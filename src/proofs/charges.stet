@@ -31,14 +31,16 @@ spec fn is_period_of(period: Period, slip: Slip, delays: [dispute.Delay]) -> Boo
     }
 }
 
-proof fn same_tally(found: MilestoneFinding, slipped: Ledger, facts: Dispute, causes: [Cause]) {
+proof fn same_tally(
+  days: relief.Tally,
+  found: MilestoneFinding,
+  slipped: Ledger,
+  facts: Dispute,
+  causes: [Cause],
+) {
   require shows(found, slipped, facts), network.are_causes_of(causes, facts)
-  claim every by_client: Bool {
-    every by_contractor: Bool {
-      rules.days_caused(found, facts, by_client, by_contractor)
-        == relief.days_caused(rules.late_days(found), slipped, causes, by_client, by_contractor)
-    }
-  }
+  require days.counts(rules.late_days(found), slipped, causes)
+  claim rules.is_tally_of(days, found, facts)
 
   prove every lost in rules.late_days(found) {
     every side: Cause {
