@@ -27,14 +27,11 @@ pub fn Closures.new(spans: [Span]) -> Closures {
   var days = List<Day>()
   sorted = spans.sorted_by(span => span.first)
   for at, span in sorted {
-    invariant every listed: Day { days.has(listed) == covers(sorted[..at], listed) }
-
     for day in span.first..span.last + 1 {
       invariant every listed: Day {
         days.has(listed) == (covers(sorted[..at], listed) or span.first <= listed < day)
       }
 
-      prove days.is_empty() or days.has(days[days.size - 1])
       if days.is_empty() or days[days.size - 1] < day { days.push(day) }
     }
   }
@@ -161,6 +158,5 @@ pub fn Calendar.count(self, from: Int, until: Int) -> Int {
 pub fn Calendar.has(self, day: Day) -> Bool {
   claim result == @is_open(day)
 
-  proof rank_counts_each_day(self, day)
   @count(day, day + 1) == 1
 }

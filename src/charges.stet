@@ -168,6 +168,7 @@ fn assess_milestone(
     after: outcome_of(milestone, slipped, linked.accepted_causes, facts.shared_fault),
   }
 
+  // The periods blame the same delays as the slips, so both give the same tallies.
   proof {
     periods_show_slips(found, slipped, facts)
     same_tally(

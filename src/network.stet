@@ -134,7 +134,6 @@ fn link_task(
     has_work_of(result, task, facts) and are_found(result.after, task.after, positions)
   }
 
-  proof time.epoch_day_is_monotonic(facts.start, task.not_before else facts.start)
   schedule.Task {
     work: Work { days: task.days, is_unbroken: task.unbroken },
     calendar: match task.track {

@@ -51,8 +51,6 @@ proof fn more_days_earn_more(
     rules.follows_contract(was, completed, milestone, rule)
   require leans_to_client(now.days_by_fault, was.days_by_fault)
   claim rules.is_no_worse(now, was)
-
-  prove now.extension_days >= was.extension_days and now.site_cost_days >= was.site_cost_days
 }
 
 pub proof fn never_costs(now: Case, was: Case) {

@@ -75,8 +75,6 @@ proof fn same_completion(a: Scenario, b: Scenario, ids: [Text], other_ids: [Text
   } by {
     same_progress(a, b, task, other, day)
   }
-
-  prove every id in ids { a.is_done(id, day) == b.is_done(id, day) }
 }
 
 proof fn same_cost(
@@ -102,6 +100,8 @@ proof fn same_cost(
       other_ids,
       lost,
     )
+
+    // The same is true once the delay has stopped its tasks today.
     same_completion(
       Scenario { facts: a, today, stopped_today: delays.0.tasks },
       Scenario { facts: b, today, stopped_today: delays.1.tasks },

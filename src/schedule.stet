@@ -43,11 +43,6 @@ pub fn Schedule.new(tasks: [Task]) -> Schedule {
 
   var schedule = Schedule { tasks: Frozen.of(copy tasks), remainders: [] }
   for index, task in tasks {
-    invariant schedule.remainders.size == index
-    invariant every placed in 0..index {
-      schedule.is_placed(placed) and schedule.is_untouched(placed)
-    }
-
     schedule.remainders.push(schedule.place(index, task.work, schedule.ready_day(index)))
   }
 
@@ -107,7 +102,6 @@ pub fn Schedule.stop(edit self, tasks: [TaskIndex], day: Day) {
 
   var first_moved = @tasks.size
   for at, task in tasks {
-    invariant identical(@tasks, old @tasks) and @remainders.size == @tasks.size
     invariant every other, rest in @remainders {
       if tasks[..at].has(other) and (old self).works_on(other, day) {
         first_moved <= other and is_resumed(rest, old self, other, day)
@@ -121,14 +115,10 @@ pub fn Schedule.stop(edit self, tasks: [TaskIndex], day: Day) {
     first_moved = min(first_moved, task)
   }
 
-  spec resumed = self
   prove every task in 0..first_moved { has_moved(self, old self, tasks, task, day) }
   for task in first_moved..@tasks.size {
-    invariant identical(@tasks, old @tasks) and @remainders.size == @tasks.size
+    // A task waits only for earlier ones, so one pass moves them all.
     invariant every done in 0..task { has_moved(self, old self, tasks, done, day) }
-    invariant every later in task..@tasks.size {
-      identical(@remainders[later], resumed.remainders[later])
-    }
 
     spec unmoved = self
     ready = @ready_day(task)

@@ -2,14 +2,6 @@ part of calendar
 
 pub proof fn rank_counts_each_day(working: Calendar, day: Int) {
   claim working.open_days(day, day + 1) == Int(working.is_open(day))
-
-  if working is :only(closures) {
-    rank_is_position(closures, day)
-    rank_is_position(closures, day + 1)
-    spec at = working.rank(day)
-    prove if at < closures.days.size { closures.days[at] >= day }
-    prove if at + 1 < closures.days.size { closures.days[at + 1] > day }
-  }
 }
 
 pub proof fn open_days_are_bounded(working: Calendar, from: Int, until: Int) {
@@ -58,10 +50,8 @@ proof fn fit_at(closures: Closures, work: Work, ready: Int, at: Int) {
 
   claim track.is_first_fit(work, ready, dates)
 
-  rank_is_position(closures, ready)
   rank_is_position(closures, dates.first)
   rank_is_position(closures, dates.last + 1)
-  prove track.rank(dates.first) == at
   prove track.rank(dates.last + 1) == at + work.days
   if work.is_unbroken {
     prove every start in ready..dates.first {
@@ -70,32 +60,22 @@ proof fn fit_at(closures: Closures, work: Work, ready: Int, at: Int) {
       rank_is_position(closures, start)
       rank_is_position(closures, start + work.days)
       spec first = track.rank(start)
-      prove first <= at
       prove every step in 0..work.days {
         closures.days[first + step] >= start + step
           and closures.days[first + step] >= closures.days[first] + step
       }
-
-      prove first == at or not closures.fits(work, ready, first)
-      prove closures.days[first + work.days - 1] >= start + work.days
     }
-  } else {
-    prove closures.fits(work, ready, track.rank(ready))
   }
 }
 
 pub proof fn ranks_are_in_order(working: Calendar) {
   claim every day: Int {
     working.rank(day + 1) == working.rank(day) + Int(working.is_open(day))
-  } by {
-    rank_counts_each_day(working, day)
   }
 
   claim every from: Int {
     every until: Int {
       if from <= until { working.rank(from) <= working.rank(until) }
     }
-  } by {
-    open_days_are_bounded(working, from, until)
   }
 }

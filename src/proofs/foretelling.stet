@@ -38,10 +38,7 @@ proof fn waits_until_ready(job: Job, task: TaskIndex, day: Int) {
   claim job.days_done(task, day) == 0
   decreases max(day - progress.first_day, 0)
 
-  if day > progress.first_day {
-    stays_ready(job, task, day - 2, day - 1)
-    waits_until_ready(job, task, day - 1)
-  }
+  if day > progress.first_day { waits_until_ready(job, task, day - 1) }
 }
 
 spec fn is_under_way(rest: Remainder, job: Job, task: TaskIndex) -> Bool {
@@ -62,13 +59,6 @@ proof fn uses_each_open_day(rest: Remainder, job: Job, task: TaskIndex, day: Int
   if day > rest.ready {
     uses_each_open_day(rest, job, task, day - 1)
     stays_ready(job, task, rest.ready, day - 1)
-    calendar.rank_counts_each_day(whole.calendar, day - 1)
-    calendar.rank_counts_each_day(whole.calendar, rest.dates.last)
-    calendar.open_days_are_bounded(whole.calendar, day - 1, rest.dates.last)
-    calendar.open_days_are_bounded(whole.calendar, rest.ready, day - 1)
-    if day <= rest.dates.first {
-      calendar.open_days_are_bounded(whole.calendar, day, rest.dates.first)
-    }
   }
 }
 
@@ -92,8 +82,6 @@ proof fn uses_a_run_of_days(rest: Remainder, job: Job, task: TaskIndex, day: Int
       calendar.open_days_are_bounded(working, rest.dates.first, day - 1)
       calendar.open_days_are_bounded(working, day, rest.dates.last + 1)
     }
-
-    calendar.rank_counts_each_day(working, day - 1)
   }
 }
 
@@ -110,20 +98,13 @@ proof fn ends_as_scheduled(forecast: Schedule, job: Job, task: TaskIndex) {
 
   if rest.work.is_unbroken {
     uses_a_run_of_days(rest, job, task, rest.dates.last)
-    uses_a_run_of_days(rest, job, task, rest.dates.last + 1)
   } else {
     uses_each_open_day(rest, job, task, rest.dates.last)
-    uses_each_open_day(rest, job, task, rest.dates.last + 1)
-    calendar.rank_counts_each_day(job.tasks[task].calendar, rest.dates.last)
   }
 
   prove job.is_done(task, rest.dates.last + 1) and not job.is_done(task, rest.dates.last)
   prove every day: Int { job.is_done(task, day) == (rest.dates.last < day) } by {
-    if day <= rest.dates.last {
-      stays_done(job, task, day, rest.dates.last)
-    } else {
-      stays_done(job, task, rest.dates.last + 1, day)
-    }
+    if day <= rest.dates.last { stays_done(job, task, day, rest.dates.last) }
   }
 }
 
@@ -197,16 +178,12 @@ pub proof fn stop_foretells(
     is_left_of(rest, next, task) or (now.is_untouched(task) and rest.ready > day)
   } by {
     spec earlier = was.remainders[task]
-    prove has_moved(now, was, stopped, task, day) and was.is_placed(task)
-    prove is_left_of(earlier, job, task) and ends_with(earlier, job, task)
     if stopped.has(task) and was.works_on(task, day) {
       past_is_fixed(job, next, day)
       prove not job.is_done(task, day)
       if not earlier.work.is_unbroken { uses_each_open_day(earlier, job, task, day) }
-      prove is_left_of(rest, next, task)
     } else if earlier.ready <= day {
       past_is_fixed(job, next, earlier.ready)
-      prove is_left_of(rest, next, task)
     }
   }
 

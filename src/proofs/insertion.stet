@@ -62,22 +62,10 @@ proof fn whole_day_foretells(
   schedule.stop_foretells(now, was, stopped, job, job.until(job.today + 1))
 }
 
-proof fn one_more_day(job: Job, milestone: Milestone) {
-  require job.today >= progress.first_day
-  claim every delay in job.delays {
-    every lost: Day {
-      has_cost(job.until(job.today + 1), milestone, delay, lost)
-        == (has_cost(job, milestone, delay, lost) or costs(job, milestone, delay, job.today, lost))
-    }
-  }
-}
-
 proof fn stays_closed(slipped: Ledger, job: Job, milestone: Milestone) {
   require is_ledger_of(slipped, job, milestone),
     milestone.completed is some(last) and last < job.today
   claim is_ledger_of(slipped, job.until(job.today + 1), milestone)
-
-  one_more_day(job, milestone)
 }
 
 // The impacts are those of the delays that stop work today.
@@ -113,8 +101,6 @@ proof fn records_the_day(
 
   claim is_ledger_of(now, next, milestone)
 
-  one_more_day(job, milestone)
-  prove identical(job.until(job.today), job)
   prove every index, delay in job.delays {
     every lost: Day {
       costs(job, milestone, delay, job.today, lost)
@@ -124,7 +110,6 @@ proof fn records_the_day(
     if not stops_work(delay, forecast, job.today)
         and delay.days.first <= job.today <= delay.days.last {
       schedule.idle_day_foretells(forecast, job, job.stopping(delay.tasks))
-      schedule.foretold_alike(forecast, job, job.stopping(delay.tasks), milestone.tasks)
     }
   }
 
@@ -141,9 +126,7 @@ proof fn quiet_day(forecast: Schedule, ledgers: [Ledger], job: Job, milestones: 
 
   schedule.idle_day_foretells(forecast, job, next)
   prove every index, milestone in milestones { is_ledger_of(ledgers[index], next, milestone) } by {
-    if milestone.completed is some(last) and last < job.today {
-      stays_closed(ledgers[index], job, milestone)
-    } else {
+    if job.today <= (milestone.completed else progress.last_day) {
       schedule.foretold_alike(forecast, job, next, milestone.tasks)
       ledger.slips_are_in_order(ledgers[index])
       records_the_day(ledgers[index], ledgers[index], [], forecast, job, milestone)

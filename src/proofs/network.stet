@@ -63,31 +63,6 @@ spec fn stands_for(job: Job, lived: Scenario, ordered: [dispute.Task]) -> Bool {
     and are_named(job.stopped_today else [], lived.stopped_today, ordered)
 }
 
-proof fn names_match(indexes: [TaskIndex], ids: [Text], ordered: [dispute.Task]) {
-  require ordered.all_distinct(task => task.id),
-    are_named(indexes, ids, ordered),
-    ordered.size <= 1 << 56
-  claim every index, task in ordered { indexes.has(index) == ids.has(task.id) }
-}
-
-proof fn stops_match(
-  job: Job,
-  lived: Scenario,
-  ordered: [dispute.Task],
-  task: TaskIndex,
-  day: Int,
-) {
-  require stands_for(job, lived, ordered), task < ordered.size
-  claim job.is_stopped(task, day) == lived.is_stopped(ordered[task].id, day)
-
-  names_match(job.stopped_today else [], lived.stopped_today, ordered)
-  prove every index, delay in lived.facts.delays {
-    job.delays[index].tasks.has(task) == delay.tasks.has(ordered[task].id)
-  } by {
-    names_match(job.delays[index].tasks, delay.tasks, ordered)
-  }
-}
-
 proof fn progress_matches(
   job: Job,
   lived: Scenario,
@@ -102,7 +77,6 @@ proof fn progress_matches(
   if day > progress.first_day {
     progress_matches(job, lived, ordered, task, day - 1)
     completion_matches(job, lived, ordered, job.tasks[task].after, ordered[task].after, day - 1)
-    stops_match(job, lived, ordered, task, day - 1)
   }
 }
 

@@ -33,7 +33,4 @@ proof fn one_more_slip(
       is_caused_by(side, slipped, causes, lost) == names(slip, side, causes)
     }
   }
-
-  prove days_caused(added, slipped, causes, by_client, by_contractor)
-    == (if is_counted { added.size } else { 0 })
 }

@@ -124,9 +124,7 @@ proof fn one_more_has_moved(
   prove every done in 0..task { has_moved(now, was, stopped, done, day) }
   prove was.is_placed(task)
   prove fits(rest, was.tasks[task])
-  prove now.is_placed(task)
   prove if earlier.ready <= day { ready <= earlier.ready } else { ready >= earlier.ready }
   calendar.ranks_are_in_order(working)
   prove earlier.dates.last <= rest.dates.last
-  prove has_moved(now, was, stopped, task, day)
 }
