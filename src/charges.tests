@@ -1,6 +1,6 @@
 import random
 import ./relief { Tally }
-import ./samples { junction, random_dispute }
+import ./samples { junction, random_dispute, short_of_closures }
 
 fn date(text: Str) -> Date { Date.read(text) else panic("the tests' dates are valid") }
 
@@ -70,6 +70,24 @@ test "work can't end after the last date" {
   expect assess(facts) fails :ends_too_late("records")
 }
 
+test "a delay can fall on the first date, or push a finish to the last" {
+  (start, finish) = each(("0000-01-01", "0000-01-02"), ("9999-12-30", "9999-12-31"))
+  day = date(start)
+  found = assess(Dispute {
+    start: day,
+    shared_fault: :no_relief,
+    tasks: [dispute.Task { id: "wiring", days: 1 }],
+    milestones: [
+      Milestone { id: "wired", tasks: ["wiring"], due: day, daily_charge: 5, deducted: 5 },
+    ],
+    delays: [
+      dispute.Delay { id: "locked out", tasks: ["wiring"], from: day, to: day, cause: :client },
+    ],
+  })
+
+  expect (found.milestones[0].after.revised_due, found.total_refund) == (date(finish), 5)
+}
+
 test "a charge or a total that's too large to hold is refused" {
   huge: Amount = Money.units(Int.max_value())
   var facts = junction()
@@ -96,14 +114,35 @@ test "the random disputes reach every kind of fault, with and without a wait" {
   expect seen.count((_, times) => times >= 5) == 8
 }
 
-test "the order of the lists makes no difference" (seed: u64, shuffle_seed: u64) {
-  var facts = random_dispute(seed), rng = random.new(shuffle_seed)
-  expected = outcomes(facts)
+fn shuffled(take facts: Dispute, seed: u64) -> Dispute {
+  var rng = random.new(seed)
   rng.shuffle(edit facts.tasks)
   rng.shuffle(edit facts.closures)
   rng.shuffle(edit facts.milestones)
   rng.shuffle(edit facts.delays)
-  expect outcomes(facts) == expected
+  rng.shuffle(edit facts.reassigned)
+  facts
+}
+
+test "the order of the lists makes no difference" (seed: u64, shuffle_seed: u64) {
+  facts = random_dispute(seed)
+  expect outcomes(shuffled(facts, shuffle_seed)) == outcomes(facts)
+}
+
+fn is_refused(facts: Dispute) -> Bool {
+  _ = assess(facts) catch _ { return true }
+  false
+}
+
+// The proofs about order and reassignment only compare disputes that aren't refused.
+test "neither order nor reassignment decides whether closures run out" (
+  seed: u64,
+  shuffle_seed: u64,
+) {
+  facts = short_of_closures(seed)
+  all_accepted = Dispute { ..facts, reassigned: facts.delays.map(delay => delay.id) }
+  expect is_refused(shuffled(facts, shuffle_seed)) == is_refused(facts)
+  expect is_refused(all_accepted) == is_refused(facts)
 }
 
 test "recording each delay twice earns nothing more" (seed: u64) {
