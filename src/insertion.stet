@@ -22,57 +22,26 @@ pub data Trace {
   stopped_work: Set<DelayIndex>,  // The delays that fell on a working day of one of their tasks.
 }
 
-// On this one of its days, the delay alone would push the milestone's finish across the lost day.
-pub spec fn costs(job: Job, milestone: Milestone, delay: Delay, today: Int, lost: Int) -> Bool {
-  delay.days.first <= today <= delay.days.last
-    and today <= (milestone.completed else progress.last_day)
-    and job.until(today).are_done(milestone.tasks, lost)
-    and not job.until(today).stopping(delay.tasks).are_done(milestone.tasks, lost)
-}
-
-// The ledger has the milestone's dates without and with the job's delays, and puts each day between
-// them down to just the delays that cost it.
-pub spec fn is_ledger_of(slipped: Ledger, job: Job, milestone: Milestone) -> Bool {
-  opaque
-
-  end = min(job.today, (milestone.completed else progress.last_day) + 1)
-  job.until(progress.first_day).finishes_on(milestone.tasks, slipped.planned)
-    and job.until(end).finishes_on(milestone.tasks, slipped.finish)
-    and every index, delay in job.delays {
-      every lost: Day {
-        slipped.blames(index, lost) == has_cost(job, milestone, delay, lost)
-      }
-    }
-}
-
-pub spec fn has_cost(job: Job, milestone: Milestone, delay: Delay, lost: Int) -> Bool {
-  any today in progress.first_day..job.today { costs(job, milestone, delay, today, lost) }
-}
-
 pub fn trace(take forecast: Schedule, milestones: [Milestone], delays: [Delay]) -> Trace {
   proved require forecast.is_laid_out(progress.first_day - 1)
   spec job = progress.whole_job((old forecast).all_tasks(), delays)
 
   claim if succeeds { are_ledgers_of(result.ledgers, job, milestones) }
 
-  proof schedule.plan_foretells(forecast, job.until(progress.first_day))
   ledgers = milestones.map(milestone => Ledger(forecast.finish(milestone.tasks)))
+  spec plan = job.until(progress.first_day)
+  prove is_traced(forecast, ledgers, plan, milestones) by {
+    schedule.plan_foretells(forecast, plan)
+  }
+
   var traced = Trace { ledgers, stopped_work: Set() }
-  prove is_traced(forecast, traced.ledgers, job.until(progress.first_day), milestones)
   delayed = span_of_all(delays) else {
-    proof quiet_days(forecast, traced.ledgers, job.until(progress.first_day), milestones, job.today)
+    proof quiet_days(forecast, traced.ledgers, plan, milestones, job.today)
     return traced
   }
 
-  proof quiet_days(
-    forecast,
-    traced.ledgers,
-    job.until(progress.first_day),
-    milestones,
-    delayed.first,
-  )
+  proof quiet_days(forecast, traced.ledgers, plan, milestones, delayed.first)
   starting = by_first_day(delays)
-
   var active = List<DelayIndex>()  // The day's delays, in order of their starts.
   for day in delayed.first..delayed.last + 1 {
     invariant is_traced(forecast, traced.ledgers, job.until(day), milestones)
@@ -81,14 +50,14 @@ pub fn trace(take forecast: Schedule, milestones: [Milestone], delays: [Delay]) 
     active.retain(delay => delays[delay].days.has(day))
     if starting.get(day) is some(started) { active.extend(started) }
     prove are_active(active, delays, day)
+
     stopping =
       active.filter(delay => delays[delay].tasks.any(task => forecast.is_worked(task, day)))
     prove are_stopping(stopping, forecast, delays, day)
-    proof if stopping.is_empty() {
-      quiet_day(forecast, traced.ledgers, job.until(day), milestones)
+    if stopping.is_empty() {
+      proof quiet_day(forecast, traced.ledgers, job.until(day), milestones)
+      continue
     }
-
-    if stopping.is_empty() { continue }
 
     traced.stopped_work.extend(stopping)
     insert_day(edit forecast, edit traced.ledgers, day, stopping, milestones, delays)
@@ -133,8 +102,11 @@ fn insert_day(
     }
 
     spec earlier = ledgers[index]
-    proof if not milestone.is_open(day) { stays_closed(earlier, job, milestone) }
-    if not milestone.is_open(day) { continue }
+    if not milestone.is_open(day) {
+      proof stays_closed(earlier, job, milestone)
+      continue
+    }
+
     impacts = trials.map(((delay, finishes)) => Impact { delay, finish: finishes[index] })
     ledgers[index].record(day, impacts)
 

@@ -1,5 +1,5 @@
-// How far each task has got on each morning, if the job is lived through a day at a time. This is
-// what the schedule is proved against. It's only for proofs, and is never run.
+// The day-by-day job of scenario.stet, with positions in place of ids. This is what the schedule is
+// proved against. It's only for proofs, and is never run.
 import ./calendar { Work }
 import ./insertion { Delay }
 import ./schedule { Task, TaskIndex }

@@ -139,7 +139,7 @@ pub spec fn is_settled(found: MilestoneFinding, milestone: Milestone, facts: Dis
     and follows_contract(found.after, completed, milestone, facts.shared_fault)
 }
 
-// For the contractor, that is.
+// The contractor has at least as much time and money.
 pub spec fn is_no_worse(outcome: Outcome, other: Outcome) -> Bool {
   outcome.revised_due.day_number() >= other.revised_due.day_number()
     and outcome.charge <= other.charge

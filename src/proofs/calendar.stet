@@ -1,3 +1,4 @@
+// Why positions in a list of closure days count the open days between two dates.
 part of calendar
 
 pub proof fn rank_counts_each_day(working: Calendar, day: Int) {

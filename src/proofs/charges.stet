@@ -1,3 +1,4 @@
+// Why a finding's periods blame the same delays, and so the same sides, as its ledger.
 part of charges
 
 // The finding says what the ledger does.

@@ -1,4 +1,32 @@
+// Why inserting one day after another keeps the schedule and the ledgers true to the job.
 part of insertion
+
+// On this one of its days, the delay alone would push the milestone's finish across the lost day.
+pub spec fn costs(job: Job, milestone: Milestone, delay: Delay, today: Int, lost: Int) -> Bool {
+  delay.days.first <= today <= delay.days.last
+    and today <= (milestone.completed else progress.last_day)
+    and job.until(today).are_done(milestone.tasks, lost)
+    and not job.until(today).stopping(delay.tasks).are_done(milestone.tasks, lost)
+}
+
+// The ledger has the milestone's dates without and with the job's delays, and puts each day between
+// them down to just the delays that cost it.
+pub spec fn is_ledger_of(slipped: Ledger, job: Job, milestone: Milestone) -> Bool {
+  opaque
+
+  end = min(job.today, (milestone.completed else progress.last_day) + 1)
+  job.until(progress.first_day).finishes_on(milestone.tasks, slipped.planned)
+    and job.until(end).finishes_on(milestone.tasks, slipped.finish)
+    and every index, delay in job.delays {
+      every lost: Day {
+        slipped.blames(index, lost) == has_cost(job, milestone, delay, lost)
+      }
+    }
+}
+
+pub spec fn has_cost(job: Job, milestone: Milestone, delay: Delay, lost: Int) -> Bool {
+  any today in progress.first_day..job.today { costs(job, milestone, delay, today, lost) }
+}
 
 pub spec fn are_ledgers_of(ledgers: [Ledger], job: Job, milestones: [Milestone]) -> Bool {
   ledgers.size == milestones.size

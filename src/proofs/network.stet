@@ -1,3 +1,5 @@
+// Why the linked job, which goes by positions, makes the same progress as the dispute, which goes
+// by ids.
 part of network
 
 spec fn are_calendars_of(tracks: Map<Text, Frozen<Calendar>>, closures: [dispute.Closure]) -> Bool {

@@ -1,3 +1,4 @@
+// Why adding up whole slips gives the same tally as counting their days one by one.
 part of relief
 
 spec fn names(slip: Slip, side: Cause, causes: [Cause]) -> Bool {

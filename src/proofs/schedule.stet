@@ -1,3 +1,4 @@
+// How a schedule's tasks are laid out, and how a stop moves them.
 part of schedule
 
 pub spec fn Schedule.works_on(self, task: TaskIndex, day: Int) -> Bool {
