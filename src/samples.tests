@@ -22,7 +22,7 @@ pub fn random_dispute(seed: u64) -> Dispute {
     :client_percent(rng.below(101)),
   ]
   delays = List.filled_by(rng.below(8), index => random_delay(edit rng, index, task_count))
-  Dispute {
+  var facts = Dispute {
     start: on_day(0),
     shared_fault: rules[rng.below(rules.size)],
     tasks: List.filled_by(task_count, index => random_task(edit rng, index)),
@@ -31,6 +31,9 @@ pub fn random_dispute(seed: u64) -> Dispute {
     reassigned: delays.map(delay => delay.id).filter(_ => rng.chance(0.2)),
     delays,
   }
+
+  rng.shuffle(edit facts.tasks)  // A task may be listed before those that it waits for.
+  facts
 }
 
 // The same, with only the first few closures of each track, so that its work may never be done.
