@@ -18,7 +18,8 @@ cost a fortnight. [Its report](examples/junction.txt) shows what moved each mile
 before and after reassignment. `--reassign` tries accepting one more delay, and can be repeated.
 
 With no file, the command reads standard input. It exits with 1 if the dispute has a mistake in it,
-2 for a wrong option or unreadable input, and 3 if output was lost.
+2 for a wrong option or unreadable input, and 3 if output was lost. A pipe that's closed early, as by
+`| head`, ends it quietly with 141.
 
 ## The dispute
 Dates are written as `2026-03-02`, and ranges include both ends. Every day is a calendar day. Money
@@ -51,22 +52,40 @@ pub fn refund_if_all_accepted(facts: Dispute) -> Amount {
 ```
 
 ## How far it's checked
-**Proved** of every assessment that the library returns, in its figures after reassignment:
-- No milestone's refund is more than was deducted for it, and the totals are the milestones' sums.
-- No deadline moves by more days than the delays pushed the finish past it. So a finish that stays
-  within its spare time earns no extension, and overlapping delays can't earn more days than were lost.
+**Proved** of every assessment that `charges.assess` returns, before and after reassignment:
+- Each milestone's planned and delayed finish is the one that you'd get by living through the job a
+  day at a time, with track work done only on the listed closure dates.
+- Each day between those two finishes is in exactly one period. That period names just the delays
+  that would have cost the day alone, given the earlier days of delay. So a wait for a closure goes to
+  the delay that caused it, and overlapping delays never earn a day twice.
+- Each such day past the promised date counts for the side or sides whose delays cost it. The revised
+  deadline, charge, refund and site costs are exactly what those days earn, with shared days following
+  the contract's rule.
+- A finish that stays within its spare time earns no extension. If no reassigned delay cost a
+  milestone a day past its promised date, its figures don't change.
+- No refund is more than was deducted, and no milestone's figures are worse for the contractor after
+  reassignment. The totals are the sums of the figures after it.
 
-**Proved** of the steps on the way:
-- Each day that a finish slips past its promised date is counted exactly once, and no other day is.
-- Once those days are totaled by fault, shared days follow the contract's rule, the client's days earn
-  time, and the contractor's earn nothing. The charge, refund and site costs follow exactly from that.
-- Given the day that it's ready, track work takes the first closure days that it fits, and every
-  closure day comes from a closure that was supplied.
+**Proved** of two disputes, if neither is refused:
+- Accepting more delays as the client's never gives a milestone an earlier deadline, a higher charge,
+  a smaller refund or less in site costs.
+- Listing things in another order changes no milestone's finish dates, deadlines or amounts.
 
-**Only tested:** the schedule's dates, which delay caused each day, and the totals by fault.
-These are compared with a slow day-by-day model on random disputes. Random disputes also test that
-reassigning a delay never costs the contractor, and that reordering, repeating or splitting delays
-changes nothing. Examples test which disputes are accepted, the report and the command. A job of
-10,000 tasks and 5,000 delays takes under two seconds.
+The proofs take their meaning from [scenario.stet](src/scenario.stet), which defines the day-by-day
+job, and [rules.stet](src/rules.stet), which defines what its lost days earn. Both follow the readings
+in NOTES.md, and neither shows that those are your contract's.
 
-**Checked on every call:** the days put down to delays add up to how far the schedule moved.
+**Only tested:**
+- Which disputes are refused, and why. The proofs don't say that a sound dispute gets an answer.
+  Random disputes are refused just when a slow day-by-day model runs out of closures, however they're
+  ordered or reassigned. Examples test the other refusals.
+- Each delay's effect, where one period ends and the next begins, and what else a period shows: its
+  days past due, its fault, the date that it arose and whether it's a knock-on. No amount is worked
+  out from these. The whole assessment is compared with the model's on random disputes.
+- That repeating or splitting delays changes no figures, also on random disputes.
+- Reading and writing JSON, the report, and the command with its exit codes, by examples. A job of
+  10,000 tasks and 5,000 delays takes under two seconds.
+
+**Checked on every call:** one day's delays together move a milestone just as far as the worst of them
+does alone. The proofs of the delayed finish and its periods rely on that check, which would panic
+if it failed.
