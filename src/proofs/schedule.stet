@@ -127,5 +127,5 @@ proof fn one_more_has_moved(
   prove fits(rest, was.tasks[task])
   prove if earlier.ready <= day { ready <= earlier.ready } else { ready >= earlier.ready }
   calendar.ranks_are_in_order(working)
-  prove earlier.dates.last <= rest.dates.last
+  prove earlier.dates.last <= rest.dates.last  // A stop never brings a task forward.
 }
