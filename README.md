@@ -9,7 +9,7 @@ deadlines, deductions to return and site costs owed.
 
 ## Running it
 
-    stet build -o out/reopen
+    stet build src/reopen/main.stet -o out/reopen
     out/reopen examples/junction.json
     out/reopen examples/junction.json --reassign staff-short --json
 
@@ -37,13 +37,11 @@ has up to two decimal places. Fields in *italics* can be left out.
 
 ## The library
 `charges.assess` takes a [Dispute](src/dispute.stet), and returns an
-[Assessment](src/assessment.stet) or fails with a `Problem`. It does no input or output. From a module
-in src/:
+[Assessment](src/assessment.stet) or fails with a `Problem`. It does no input or output. Add this
+folder to your project with `stet add FOLDER rail/charges`, and then:
 
 ```stet
-import ./charges
-import ./dispute { Dispute }
-import ./settlement { Amount }
+import rail/charges { Amount, Dispute }
 
 pub fn refund_if_all_accepted(facts: Dispute) -> Amount {
   reassigned = facts.delays.map(delay => delay.id)

@@ -1,7 +1,7 @@
 // Compares the library with a slow model, which lives through the whole job a day at a time for
 // each question that it asks. It shares no code with the library.
 import ./assessment { Assessment, DelayFinding, Effect, MilestoneFinding, Outcome, Period }
-import ./charges
+import ../charges
 import ./dispute { Delay, Dispute, Milestone, Problem, Task }
 import ./relief { Fault, SharedFaultRule, Tally }
 import ./samples { horizon, on_day, random_dispute, short_of_closures }

@@ -55,11 +55,11 @@ pub spec fn days_caused(
   })
 }
 
-pub spec fn Tally.counts(self, days: [Int], slipped: Ledger, causes: [Cause]) -> Bool {
-  @client == days_caused(days, slipped, causes, true, false)
-    and @contractor == days_caused(days, slipped, causes, false, true)
-    and @both == days_caused(days, slipped, causes, true, true)
-    and @neither == days_caused(days, slipped, causes, false, false)
+pub spec fn counts(counted: Tally, days: [Int], slipped: Ledger, causes: [Cause]) -> Bool {
+  counted.client == days_caused(days, slipped, causes, true, false)
+    and counted.contractor == days_caused(days, slipped, causes, false, true)
+    and counted.both == days_caused(days, slipped, causes, true, true)
+    and counted.neither == days_caused(days, slipped, causes, false, false)
 }
 
 // The days past its promised date that a finish was pushed across.
@@ -72,13 +72,14 @@ pub fn tally(slipped: Ledger, causes: [Cause], due: Day) -> Tally {
   claim result.total() == max(slipped.finish, due) - max(slipped.planned, due)
 
   // Each of them is put down to the sides whose delays caused it.
-  claim result.counts(late_days(slipped.planned, slipped.finish, due), slipped, causes)
+  claim counts(result, late_days(slipped.planned, slipped.finish, due), slipped, causes)
 
   var counted = Tally {}
   for at, slip in slipped.slips {
     invariant counted.total()
       == max(ledger.end_of(slipped.planned, slipped.slips[..at]), due) - max(slipped.planned, due)
-    invariant counted.counts(
+    invariant counts(
+      counted,
       late_days(slipped.planned, ledger.end_of(slipped.planned, slipped.slips[..at]), due),
       slipped,
       causes,

@@ -5,6 +5,10 @@
 # has 100 separate five-day delays, all reassigned, so it earns 500 days.
 set -eu
 
+scratch=$(mktemp -d)
+trap 'rm -rf "$scratch"' EXIT
+cd "$scratch"
+
 python3 - > large.json <<'PYTHON'
 import datetime, json
 

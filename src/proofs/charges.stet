@@ -8,7 +8,7 @@ spec fn shows(found: MilestoneFinding, slipped: Ledger, facts: Dispute) -> Bool 
     and has_same_blame(found, slipped, facts.delays)
 }
 
-spec fn has_same_blame(found: MilestoneFinding, slipped: Ledger, delays: [dispute.Delay]) -> Bool {
+spec fn has_same_blame(found: MilestoneFinding, slipped: Ledger, delays: [Delay]) -> Bool {
   every index, delay in delays {
     every lost: time.DayNumber {
       rules.blames(found, delay, lost) == slipped.blames(index, lost)
@@ -23,7 +23,7 @@ proof fn periods_show_slips(found: MilestoneFinding, slipped: Ledger, facts: Dis
   claim has_same_blame(found, slipped, facts.delays)
 }
 
-spec fn is_period_of(period: Period, slip: Slip, delays: [dispute.Delay]) -> Bool {
+spec fn is_period_of(period: Period, slip: Slip, delays: [Delay]) -> Bool {
   period.from.day_number() == slip.days.first
     and period.to.day_number() == slip.days.last
     and period.delays.size == slip.delays.size
@@ -33,14 +33,14 @@ spec fn is_period_of(period: Period, slip: Slip, delays: [dispute.Delay]) -> Boo
 }
 
 proof fn same_tally(
-  days: relief.Tally,
+  days: Tally,
   found: MilestoneFinding,
   slipped: Ledger,
   facts: Dispute,
   causes: [Cause],
 ) {
   require shows(found, slipped, facts), network.are_causes_of(causes, facts)
-  require days.counts(rules.late_days(found), slipped, causes)
+  require relief.counts(days, rules.late_days(found), slipped, causes)
   claim rules.is_tally_of(days, found, facts)
 
   prove every lost in rules.late_days(found) {

@@ -1,8 +1,8 @@
 // These tests run the real main on a simulated machine.
+import charges { Assessment }
 import tasks
 import server/scenarios { CommandResult, run_command, start_command }
-import ./assessment { Assessment }
-import ./samples { junction, junction_json }
+import ../samples { junction, junction_json }
 
 fn junction_text() -> Str { junction_json.utf8() else panic("the example is UTF-8") }
 

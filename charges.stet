@@ -1,19 +1,51 @@
 // The library's entry point: recalculates the lateness charges in a dispute.
-part proofs/charges
+pub module
+
+part src/proofs/charges
 
 import time { Date }
-import ./assessment { Assessment, DelayFinding, Effect, MilestoneFinding, Outcome, Period }
-import ./dispute { Dispute, Milestone, Problem }
-import ./insertion { Trace }
-import ./ledger { Ledger, Slip }
-import ./network { Network }
-import ./progress
-import ./reassigning
-import ./relief { Cause, SharedFaultRule }
-import ./reordering { Case }
-import ./rules
-import ./schedule { Schedule }
-import ./settlement { Amount, Money, Terms }
+import ./src/assessment
+import ./src/calendar
+import ./src/dispute
+import ./src/insertion { Trace }
+import ./src/ledger { Ledger, Slip }
+import ./src/network { Network }
+import ./src/progress
+import ./src/reassigning
+import ./src/relief
+import ./src/reordering { Case }
+import ./src/rules
+import ./src/schedule { Schedule }
+import ./src/settlement { Terms }
+
+// What a caller gives.
+pub type Dispute = dispute.Dispute
+pub type Task = dispute.Task
+pub type Closure = dispute.Closure
+pub type Milestone = dispute.Milestone
+pub type Delay = dispute.Delay
+pub type TaskIds = dispute.TaskIds
+pub type WorkDays = calendar.WorkDays
+pub type Cause = relief.Cause
+pub type SharedFaultRule = relief.SharedFaultRule
+pub type Percent = relief.Percent
+pub type Money = settlement.Money
+pub type Amount = settlement.Amount
+
+// What it gets back.
+pub type Assessment = assessment.Assessment
+pub type MilestoneFinding = assessment.MilestoneFinding
+pub type Period = assessment.Period
+pub type Outcome = assessment.Outcome
+pub type DelayFinding = assessment.DelayFinding
+pub type Effect = assessment.Effect
+pub type Fault = relief.Fault
+pub type Tally = relief.Tally
+
+// Why a dispute is refused.
+pub type Problem = dispute.Problem
+pub type Entry = dispute.Entry
+pub type Kind = dispute.Kind
 
 pub fn assess(facts: Dispute) -> Assessment fails Problem uses nothing {
   // Every milestone is assessed, and none is given more money or time than it lost.
@@ -188,7 +220,7 @@ fn completion(milestone: Milestone, slipped: Ledger) -> Date {
   milestone.completed else Date.from_day_number(slipped.finish)
 }
 
-fn period_of(slip: Slip, due: Date, delays: [dispute.Delay], causes: [Cause]) -> Period {
+fn period_of(slip: Slip, due: Date, delays: [Delay], causes: [Cause]) -> Period {
   claim is_period_of(result, slip, delays)
 
   Period {
@@ -212,7 +244,8 @@ fn outcome_of(
   spec completed = completion(milestone, slipped).day_number()
 
   claim if succeeds {
-    result.days_by_fault.counts(late, slipped, causes) and 0 <= result.extension_days <= late.size
+    relief.counts(result.days_by_fault, late, slipped, causes)
+      and 0 <= result.extension_days <= late.size
   }
 
   claim if succeeds {

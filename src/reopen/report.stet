@@ -1,8 +1,7 @@
 // Writes an assessment for people to read.
+import charges { Amount, Assessment, DelayFinding, Effect, MilestoneFinding, Outcome, Period }
 import printf
 import unicode
-import ./assessment { Assessment, DelayFinding, Effect, MilestoneFinding, Outcome, Period }
-import ./settlement { Amount }
 
 pub fn render(assessed: Assessment) -> Text {
   var sections = assessed.milestones.flat_map(milestone_sections)

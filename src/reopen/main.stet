@@ -1,10 +1,9 @@
 // The command that drives the library.
+import charges { Dispute }
 import cli
 import io
 import json
 import printf
-import ./charges
-import ./dispute { Dispute }
 import ./report
 
 // Recalculates the lateness charges in a dispute, which is read as JSON from FILE or standard

@@ -1,6 +1,5 @@
 import random
-import ./relief { Tally }
-import ./samples { junction, random_dispute, short_of_closures }
+import ./src/samples { junction, random_dispute, short_of_closures }
 
 fn date(text: Str) -> Date { Date.read(text) else panic("the tests' dates are valid") }
 
@@ -76,13 +75,11 @@ test "a delay can fall on the first date, or push a finish to the last" {
   found = assess(Dispute {
     start: day,
     shared_fault: :no_relief,
-    tasks: [dispute.Task { id: "wiring", days: 1 }],
+    tasks: [Task { id: "wiring", days: 1 }],
     milestones: [
       Milestone { id: "wired", tasks: ["wiring"], due: day, daily_charge: 5, deducted: 5 },
     ],
-    delays: [
-      dispute.Delay { id: "locked out", tasks: ["wiring"], from: day, to: day, cause: :client },
-    ],
+    delays: [Delay { id: "locked out", tasks: ["wiring"], from: day, to: day, cause: :client }],
   })
 
   expect (found.milestones[0].after.revised_due, found.total_refund) == (date(finish), 5)
@@ -147,7 +144,7 @@ test "neither order nor reassignment decides whether closures run out" (
 
 test "recording each delay twice earns nothing more" (seed: u64) {
   facts = Dispute { ..random_dispute(seed), reassigned: [] }
-  repeats = facts.delays.map(delay => dispute.Delay { ..delay, id: "{delay.id} again" })
+  repeats = facts.delays.map(delay => Delay { ..delay, id: "{delay.id} again" })
   expect outcomes(Dispute { ..facts, delays: facts.delays + repeats }) == outcomes(facts)
 }
 
@@ -155,7 +152,7 @@ test "recording each day of a delay by itself makes no difference" (seed: u64) {
   facts = Dispute { ..random_dispute(seed), reassigned: [] }
   daily = facts.delays.flat_map(delay => {
     delay.from.through(delay.to)
-      .map(day => dispute.Delay { ..delay, id: "{delay.id} {day}", from: day, to: day })
+      .map(day => Delay { ..delay, id: "{delay.id} {day}", from: day, to: day })
   })
 
   expect outcomes(Dispute { ..facts, delays: daily }) == outcomes(facts)

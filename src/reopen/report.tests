@@ -1,7 +1,6 @@
-import ./charges
-import ./samples { junction }
+import ../samples { junction }
 
-const junction_report: [u8] = embed "../examples/junction.txt"
+const junction_report: [u8] = embed "../../examples/junction.txt"
 
 test "the example's report" {
   expect junction_report.utf8() == render(charges.assess(junction()))
