@@ -51,6 +51,12 @@ test "a delay that moves a finish only up to its promised date is absorbed" {
   expect assess(facts).delays[1].effect == :absorbed
 }
 
+test "a delay that came after its milestone was really reached isn't called absorbed" {
+  var facts = junction()
+  facts.milestones[1].completed = date("2026-04-15")  // It's ten days late, with no time to spare.
+  expect assess(facts).delays[3].effect == :stopped_no_work
+}
+
 test "an empty dispute owes nothing" {
   facts = Dispute { start: date("2026-01-01"), shared_fault: :time_only, tasks: [], milestones: [] }
   expect assess(facts)
