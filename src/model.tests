@@ -68,13 +68,17 @@ fn delayed_days(facts: Dispute) -> List<Int> {
   Set.of(facts.delays.flat_map(days_of)).keys().sorted()
 }
 
+fn is_open(milestone: Milestone, today: Int) -> Bool {
+  not (milestone.completed is some(date) and date.day_number() < today)
+}
+
 // A day that a milestone's finish was pushed across.
 data LostDay { day: Int, delays: List<Delay>, arose_on: Int, is_knock_on: Bool }
 
 fn lost_days(facts: Dispute, milestone: Milestone) -> List<LostDay> {
   var lost = List<LostDay>()
   for today in delayed_days(facts) {
-    if milestone.completed is some(date) and date.day_number() < today { break }
+    if not is_open(milestone, today) { break }
     finish = finish_in(diary_before(facts, today), milestone)
     moved = finish_in(diary_before(facts, today + 1), milestone)
     if moved == finish { continue }
@@ -183,10 +187,18 @@ fn effect_of(facts: Dispute, delay: Delay, milestones: [MilestoneFinding]) -> Ef
   if not held_up.is_empty() { return :held_up(held_up.map(found => found.id)) }
   for today in days_of(delay) {
     diary = diary_before(facts, today)
-    if delay.tasks.any(id => diary[id].has(today)) { return :absorbed }
+    if delay.tasks.any(id => diary[id].has(today) and is_awaited(facts, id, today)) {
+      return :absorbed
+    }
   }
 
   :stopped_no_work
+}
+
+// Only a milestone that's still waiting for a task has any spare time for it to use.
+fn is_awaited(facts: Dispute, id: Str, today: Int) -> Bool {
+  facts.milestones.any(milestone => milestone.tasks.has(id) and is_open(milestone, today))
+    or facts.tasks.any(later => later.after.has(id) and is_awaited(facts, later.id, today))
 }
 
 fn assessment_of(facts: Dispute) -> Assessment {
