@@ -32,8 +32,9 @@ SPEC.md is silent on these. Each can change the money, so check them against the
   extension, but site costs are never owed for more days than the milestone really overran.
 - The refund is what was deducted beyond the recalculated charge, so a deduction that was too large
   from the start comes back too. Nothing is ever claimed from the contractor.
-- A delay's days after a milestone's real completion don't count for that milestone. A delay that
-  stopped work, but cost no milestone a day past its promised date, is reported as absorbed.
+- A delay's days after a milestone's real completion don't count for that milestone.
+- A delay is reported as absorbed if it stopped work that a milestone still needed, but cost none a
+  day past its promised date.
 - If the listed closures run out before every task is done, the whole dispute is refused. No closure
   is ever assumed.
 - A dispute is refused if an amount is too large to hold, above about 92 quadrillion, even if it only

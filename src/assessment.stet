@@ -48,7 +48,7 @@ pub data Outcome {
 pub data DelayFinding { id: Text, effect: Effect }
 
 pub type Effect =
-  | stopped_no_work      // None of its tasks was to be worked on its dates.
+  | stopped_no_work      // It stopped no scheduled work that a milestone still needed.
   | absorbed             // It only used up spare time.
   | held_up(List<Text>)  // It cost these milestones days past their promised dates.
 

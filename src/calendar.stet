@@ -6,6 +6,8 @@ import time
 pub type Day = time.DayNumber
 pub type WorkDays = Int where it >= 1
 
+pub const last_day: Day = 2_932_896  // 9999-12-31
+
 // A run of days that includes both of its ends.
 pub data Span { first: Day, last: Day } where first <= last
 

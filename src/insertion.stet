@@ -15,11 +15,11 @@ pub data Delay { tasks: List<TaskIndex>, days: Span }
 pub data Milestone { tasks: List<TaskIndex>, completed: Day? = none }
 
 // Whatever the schedule says, nothing holds up a milestone after it has really been reached.
-fn Milestone.is_open(self, day: Day) -> Bool { not (@completed is some(last) and last < day) }
+fn Milestone.last_open_day(self) -> Day { @completed else calendar.last_day }
 
 pub data Trace {
   ledgers: List<Ledger>,          // One for each milestone.
-  stopped_work: Set<DelayIndex>,  // The delays that fell on a working day of one of their tasks.
+  stopped_work: Set<DelayIndex>,  // The delays that stopped work which a milestone still needed.
 }
 
 pub fn trace(take forecast: Schedule, milestones: [Milestone], delays: [Delay]) -> Trace {
@@ -42,6 +42,7 @@ pub fn trace(take forecast: Schedule, milestones: [Milestone], delays: [Delay]) 
 
   proof quiet_days(forecast, traced.ledgers, plan, milestones, delayed.first)
   starting = by_first_day(delays)
+  needed_until = last_days_needed(forecast.tasks[..], milestones)
   var active = List<DelayIndex>()  // The day's delays, in order of their starts.
   for day in delayed.first..delayed.last + 1 {
     invariant is_traced(forecast, traced.ledgers, job.until(day), milestones)
@@ -59,7 +60,10 @@ pub fn trace(take forecast: Schedule, milestones: [Milestone], delays: [Delay]) 
       continue
     }
 
-    traced.stopped_work.extend(stopping)
+    traced.stopped_work.extend(stopping.filter(delay => {
+      delays[delay].tasks.any(task => day <= needed_until[task] and forecast.is_worked(task, day))
+    }))
+
     insert_day(edit forecast, edit traced.ledgers, day, stopping, milestones, delays)
   }
 
@@ -102,7 +106,7 @@ fn insert_day(
     }
 
     spec earlier = ledgers[index]
-    if not milestone.is_open(day) {
+    if day > milestone.last_open_day() {
       proof stays_closed(earlier, job, milestone)
       continue
     }
@@ -140,6 +144,20 @@ fn finishes_if(forecast: Schedule, delay: Delay, day: Day, milestones: [Mileston
   }
 
   milestones.map(milestone => trial.finish(milestone.tasks))
+}
+
+// For each task, the last day on which a milestone waits for it, directly or through later tasks.
+fn last_days_needed(tasks: [schedule.Task], milestones: [Milestone]) -> List<Int> {
+  var until = List.filled(tasks.size, Int.min_value())
+  for milestone in milestones {
+    for task in milestone.tasks { until[task] = max(until[task], milestone.last_open_day()) }
+  }
+
+  for later, task in reverse tasks {
+    for earlier in task.after { until[earlier] = max(until[earlier], until[later]) }
+  }
+
+  until
 }
 
 fn span_of_all(delays: [Delay]) -> Span? {

@@ -44,6 +44,6 @@ test "a delay doesn't hold up a milestone that was already reached" {
 }
 
 test "a delay that misses its task's dates stops no work" {
-  traced = trace(side_by_side([5]), [], [stop(0, 2, 2), stop(0, 7, 9)])
+  traced = trace(side_by_side([5]), [Milestone { tasks: [0] }], [stop(0, 2, 2), stop(0, 7, 9)])
   expect traced.stopped_work.keys() == [0]
 }

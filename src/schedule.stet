@@ -20,7 +20,7 @@ type Remainder {
 }
 
 // Copies share their tasks, so it's cheap to try a delay on one.
-pub type Schedule { tasks: Frozen<List<Task>>, remainders: List<Remainder> }
+pub type Schedule { pub readonly tasks: Frozen<List<Task>>, remainders: List<Remainder> }
 
 // Every task ends on the day that it would if the job were lived through a day at a time.
 pub spec fn Schedule.foretells(self, job: Job) -> Bool {

@@ -74,7 +74,7 @@ fn delay_table(delays: [DelayFinding]) -> Text {
 
 fn describe(effect: Effect) -> Text {
   match effect {
-    :stopped_no_work => "stopped no scheduled work"
+    :stopped_no_work => "stopped no scheduled work that a milestone still needed"
     :absorbed => "absorbed by spare time"
     :held_up(milestones) => "held up {milestones.join(", ")}"
   }
