@@ -69,6 +69,16 @@ test "no closure is invented for work that's delayed past the last one" {
   expect assess(facts) fails :too_few_closures("changeover", "main")
 }
 
+test "a delay after every milestone was really reached doesn't get the dispute refused" {
+  var facts = junction()
+  facts.milestones[0].completed = date("2026-04-12")
+  facts.tasks.push(Task { id: "clear up", days: 1, after: ["records"], track: "main" })
+  earlier = assess(facts).milestones
+  (from, to) = (date("2026-04-25"), date("2026-04-26"))  // The last closure that's listed.
+  facts.delays.push(Delay { id: "no train", tasks: ["clear up"], from, to, cause: :client })
+  expect assess(facts).milestones == earlier
+}
+
 test "work can't end after the last date" {
   var facts = junction()
   facts.tasks[4].not_before = date("9999-12-28")
