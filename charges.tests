@@ -1,5 +1,5 @@
 import random
-import ./src/samples { junction, random_dispute, short_of_closures }
+import ./src/samples { junction, on_day, random_dispute, short_of_closures }
 
 fn date(text: Str) -> Date { Date.read(text) else panic("the tests' dates are valid") }
 
@@ -156,6 +156,24 @@ test "neither order nor reassignment decides whether closures run out" (
   all_accepted = Dispute { ..facts, reassigned: facts.delays.map(delay => delay.id) }
   expect is_refused(shuffled(facts, shuffle_seed)) == is_refused(facts)
   expect is_refused(all_accepted) == is_refused(facts)
+}
+
+// The milestones' findings, or none if the dispute is refused.
+fn findings(facts: Dispute) -> List<MilestoneFinding>? {
+  assessed = assess(facts) catch _ { return none }
+  assessed.milestones
+}
+
+test "what happens after every milestone was really reached changes nothing" (seed: u64) {
+  var facts = short_of_closures(seed), rng = random.new(seed)
+  last = rng.below(15)
+  for edit milestone in facts.milestones { milestone.completed = on_day(last - rng.below(3)) }
+  cut_short = facts.delays
+    .filter(delay => delay.from <= on_day(last))
+    .map(delay => Delay { ..delay, to: min(delay.to, on_day(last)) })
+
+  facts.reassigned = []
+  expect findings(facts) == findings(Dispute { ..facts, delays: cut_short })
 }
 
 test "recording each delay twice earns nothing more" (seed: u64) {

@@ -219,6 +219,7 @@ fn stranded_tasks(facts: Dispute) -> List<Task> {
   var stranded = tasks_in_hand(facts, diary_with(facts, (_, _) => false))
   for today in delayed_days(facts) {
     if not stranded.is_empty() { break }
+    if not facts.milestones.any(milestone => is_open(milestone, today)) { break }
     if diary_before(facts, today + 1).size == facts.tasks.size { continue }
     stranded =
       facts.delays.flat_map(delay => tasks_in_hand(facts, diary_with_only(facts, delay, today)))
