@@ -36,6 +36,6 @@ SPEC.md is silent on these. Each can change the money, so check them against the
 - A delay is reported as absorbed if it stopped work that a milestone still needed, but cost none a
   day past its promised date.
 - If the listed closures run out before every task is done, the whole dispute is refused. No closure
-  is ever assumed.
+  is ever assumed. Days of delay after every milestone's real completion are left out of this.
 - A dispute is refused if an amount is too large to hold, above about 92 quadrillion, even if it only
   gets that large through reassignment.

@@ -43,10 +43,17 @@ pub fn trace(take forecast: Schedule, milestones: [Milestone], delays: [Delay]) 
   proof quiet_days(forecast, traced.ledgers, plan, milestones, delayed.first)
   starting = by_first_day(delays)
   needed_until = last_days_needed(forecast.tasks[..], milestones)
+  last_open = milestones.map(milestone => milestone.last_open_day()).max() else return traced
   var active = List<DelayIndex>()  // The day's delays, in order of their starts.
   for day in delayed.first..delayed.last + 1 {
     invariant is_traced(forecast, traced.ledgers, job.until(day), milestones)
     invariant are_active(active, delays, day - 1)
+
+    // Later days count for no milestone, so they mustn't use up the closures either.
+    if day > last_open {
+      proof all_stay_closed(traced.ledgers, job.until(day), milestones, job.today)
+      return traced
+    }
 
     active.retain(delay => delays[delay].days.has(day))
     if starting.get(day) is some(started) { active.extend(started) }
@@ -107,7 +114,7 @@ fn insert_day(
 
     spec earlier = ledgers[index]
     if day > milestone.last_open_day() {
-      proof stays_closed(earlier, job, milestone)
+      proof stays_closed(earlier, job, milestone, day + 1)
       continue
     }
 

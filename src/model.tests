@@ -187,7 +187,7 @@ fn effect_of(facts: Dispute, delay: Delay, milestones: [MilestoneFinding]) -> Ef
   if not held_up.is_empty() { return :held_up(held_up.map(found => found.id)) }
   for today in days_of(delay) {
     diary = diary_before(facts, today)
-    if delay.tasks.any(id => diary[id].has(today) and is_awaited(facts, id, today)) {
+    if delay.tasks.any(id => is_awaited(facts, id, today) and diary[id].has(today)) {
       return :absorbed
     }
   }

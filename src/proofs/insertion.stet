@@ -90,10 +90,23 @@ proof fn whole_day_foretells(
   schedule.stop_foretells(now, was, stopped, job, job.until(job.today + 1))
 }
 
-proof fn stays_closed(slipped: Ledger, job: Job, milestone: Milestone) {
+proof fn stays_closed(slipped: Ledger, job: Job, milestone: Milestone, until: Int) {
   require is_ledger_of(slipped, job, milestone),
+    job.today <= until,
     milestone.completed is some(last) and last < job.today
-  claim is_ledger_of(slipped, job.until(job.today + 1), milestone)
+  claim is_ledger_of(slipped, job.until(until), milestone)
+}
+
+proof fn all_stay_closed(ledgers: [Ledger], job: Job, milestones: [Milestone], until: Int) {
+  require are_ledgers_of(ledgers, job, milestones), job.today <= until
+  require every milestone in milestones { milestone.completed is some(last) and last < job.today }
+  claim are_ledgers_of(ledgers, job.until(until), milestones)
+
+  prove every index, milestone in milestones {
+    is_ledger_of(ledgers[index], job.until(until), milestone)
+  } by {
+    stays_closed(ledgers[index], job, milestone, until)
+  }
 }
 
 // The impacts are those of the delays that stop work today.
