@@ -1,5 +1,5 @@
 import random
-import ./src/samples { junction, on_day, random_dispute, short_of_closures }
+import ./src/samples { assess_promptly, junction, on_day, random_dispute, short_of_closures }
 
 fn date(text: Str) -> Date { Date.read(text) else panic("the tests' dates are valid") }
 
@@ -83,6 +83,27 @@ test "work can't end after the last date" {
   var facts = junction()
   facts.tasks[4].not_before = date("9999-12-28")
   expect assess(facts) fails :ends_too_late("records")
+}
+
+// A delay with no end, from this date, to each of a chain of 100 one-day tasks.
+fn stopped_for_good(from: Date) -> Dispute {
+  start = date("2026-01-01")
+  ids = List.filled_by(100, index => "task {index}")
+  Dispute {
+    start,
+    shared_fault: :no_relief,
+    tasks: List.filled_by(100, at => Task { id: ids[at], days: 1, after: ids[..at].last_items(1) }),
+    milestones: [Milestone { id: "done", tasks: ids, due: start, daily_charge: 5, deducted: 5 }],
+    delays: [Delay { id: "ongoing", tasks: ids, from, to: date("9999-12-31"), cause: :client }],
+  }
+}
+
+test "a delay that stops work and never ends is refused at once, naming the task that it stops" {
+  expect assess_promptly(stopped_for_good(date("2026-01-03"))) fails :ends_too_late("task 2")
+}
+
+test "a delay that never ends, but comes after the work, is answered at once" {
+  expect assess_promptly(stopped_for_good(date("2027-01-01"))).delays[0].effect == :stopped_no_work
 }
 
 test "a delay can fall on the first date, or push a finish to the last" {

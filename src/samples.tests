@@ -1,7 +1,9 @@
 // Disputes that several modules' tests use.
 import json
 import random
+import tasks
 import time { Date }
+import ../charges { Assessment }
 import ./dispute { Closure, Delay, Dispute, Milestone, Task }
 import ./relief { Cause, SharedFaultRule }
 import ./settlement { Money }
@@ -45,6 +47,11 @@ pub fn short_of_closures(seed: u64) -> Dispute {
 }
 
 pub const horizon = 150
+
+// Fails the test if this takes more work than a small dispute should. A test counts it in steps.
+pub fn assess_promptly(facts: Dispute) -> Assessment {
+  tasks.isolated(limits: tasks.Limits { cpu: :total(100ms) }, () => charges.assess(facts))
+}
 
 pub fn on_day(day: Int) -> Date { Date.from_day_number(day) }
 
