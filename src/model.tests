@@ -2,9 +2,10 @@
 // each question that it asks. It shares no code with the library.
 import ./assessment { Assessment, DelayFinding, Effect, MilestoneFinding, Outcome, Period }
 import ../charges
+import ./calendar { last_day }
 import ./dispute { Delay, Dispute, Milestone, Problem, Task }
 import ./relief { Fault, SharedFaultRule, Tally }
-import ./samples { horizon, on_day, random_dispute, short_of_closures }
+import ./samples { assess_promptly, horizon, on_day, random_dispute, short_of_closures }
 
 fn is_track_free(facts: Dispute, task: Task, day: Int) -> Bool {
   track = task.track else return true
@@ -246,6 +247,26 @@ test "a dispute is refused just when the model runs out of closures" (seed: u64)
 
   expect refusals == []
   expect assessed == assessment_of(facts)
+}
+
+test "delays that never end are quickly refused if they leave work undone, and else answered" (
+  seed: u64,
+) {
+  var facts = random_dispute(seed), bounded = copy facts
+  for index, delay in copy facts.delays {
+    if index % 3 != 0 { continue }
+    facts.delays[index] = Delay { ..delay, to: on_day(last_day) }
+    bounded.delays[index] = Delay { ..delay, to: on_day(horizon) }
+  }
+
+  diary = diary_with(bounded, (_, day) => facts.milestones.any(open => is_open(open, day)))
+  assessed = assess_promptly(facts) catch Problem(problem) {
+    expect problem is :ends_too_late(task) | :too_few_closures(task, _) and not diary.has(task)
+    return
+  }
+
+  expect diary.size == facts.tasks.size
+  expect assessed == charges.assess(bounded)
 }
 
 test "scarce closures run out in the plan, or after a delay, or not at all" {
