@@ -37,5 +37,7 @@ SPEC.md is silent on these. Each can change the money, so check them against the
   day past its promised date.
 - If the listed closures run out before every task is done, the whole dispute is refused. No closure
   is ever assumed. Days of delay after every milestone's real completion are left out of this.
+- A delay that ends on 9999-12-31 never ends. If it stops any work, the dispute is refused, unless
+  every milestone has a real completion date.
 - A dispute is refused if an amount is too large to hold, above about 92 quadrillion, even if it only
   gets that large through reassignment.

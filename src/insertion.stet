@@ -8,7 +8,7 @@ part proofs/insertion
 import ./calendar { Day, Span }
 import ./ledger { DelayIndex, Impact, Ledger }
 import ./progress { Job }
-import ./schedule { Schedule, TaskIndex }
+import ./schedule { DoesNotFit, Schedule, TaskIndex }
 
 pub data Delay { tasks: List<TaskIndex>, days: Span }
 
@@ -44,14 +44,20 @@ pub fn trace(take forecast: Schedule, milestones: [Milestone], delays: [Delay]) 
   starting = by_first_day(delays)
   needed_until = last_days_needed(forecast.tasks[..], milestones)
   last_open = milestones.map(milestone => milestone.last_open_day()).max() else return traced
+  var last_worked = forecast.end()
   var active = List<DelayIndex>()  // The day's delays, in order of their starts.
   for day in delayed.first..delayed.last + 1 {
     invariant is_traced(forecast, traced.ledgers, job.until(day), milestones)
-    invariant are_active(active, delays, day - 1)
+    invariant are_active(active, delays, day - 1) and forecast.is_over_after(last_worked)
 
     // Later days count for no milestone, so they mustn't use up the closures either.
     if day > last_open {
       proof all_stay_closed(traced.ledgers, job.until(day), milestones, job.today)
+      return traced
+    }
+
+    if day > last_worked {
+      proof quiet_days(forecast, traced.ledgers, job.until(day), milestones, job.today)
       return traced
     }
 
@@ -67,15 +73,29 @@ pub fn trace(take forecast: Schedule, milestones: [Milestone], delays: [Delay]) 
       continue
     }
 
+    if last_open == calendar.last_day {
+      for delay in stopping { refuse_if_endless(delays[delay], forecast, day) }
+    }
+
     traced.stopped_work.extend(stopping.filter(delay => {
       delays[delay].tasks.any(task => day <= needed_until[task] and forecast.is_worked(task, day))
     }))
 
     insert_day(edit forecast, edit traced.ledgers, day, stopping, milestones, delays)
+    last_worked = forecast.end()
   }
 
   proof quiet_days(forecast, traced.ledgers, job.until(delayed.last + 1), milestones, job.today)
   traced
+}
+
+// Work that's stopped until the last date can never be done. Inserting each of those days would
+// come to the same refusal, but there are millions of them.
+fn refuse_if_endless(delay: Delay, forecast: Schedule, day: Day) {
+  if delay.days.last < calendar.last_day { return }
+  for task in delay.tasks {
+    if forecast.is_worked(task, day) { fail DoesNotFit { task } }
+  }
 }
 
 fn insert_day(

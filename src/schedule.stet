@@ -85,6 +85,17 @@ pub fn Schedule.finish(self, tasks: [TaskIndex]) -> Day {
   last
 }
 
+// The last day of work on any task, or the earliest Int if there are no tasks.
+pub fn Schedule.end(self) -> Int {
+  claim @is_over_after(result)
+
+  @remainders.map(rest => rest.dates.last).max() else Int.min_value()
+}
+
+pub spec fn Schedule.is_over_after(self, day: Int) -> Bool {
+  every rest in @remainders { rest.dates.last <= day }
+}
+
 // Only days later than every stop so far can be asked about.
 pub fn Schedule.is_worked(self, task: TaskIndex, day: Day) -> Bool {
   claim result == @works_on(task, day)

@@ -183,7 +183,8 @@ proof fn quiet_days(
   until: Int,
 ) {
   require is_traced(forecast, ledgers, job, milestones), job.today <= until <= progress.last_day + 1
-  require every delay in job.delays { delay.days.last < job.today or until <= delay.days.first }
+  require forecast.is_over_after(job.today - 1)
+    or every delay in job.delays { delay.days.last < job.today or until <= delay.days.first }
   claim is_traced(forecast, ledgers, job.until(until), milestones)
   decreases until - job.today
 
