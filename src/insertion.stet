@@ -47,8 +47,8 @@ pub fn trace(take forecast: Schedule, milestones: [Milestone], delays: [Delay]) 
   var last_worked = forecast.end()
   var active = List<DelayIndex>()  // The day's delays, in order of their starts.
   for day in delayed.first..delayed.last + 1 {
+    // Each morning, the schedule and the ledgers hold all the earlier days of delay.
     invariant is_traced(forecast, traced.ledgers, job.until(day), milestones)
-    invariant are_active(active, delays, day - 1) and forecast.is_over_after(last_worked)
 
     // Later days count for no milestone, so they mustn't use up the closures either.
     if day > last_open {

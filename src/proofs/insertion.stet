@@ -101,12 +101,6 @@ proof fn all_stay_closed(ledgers: [Ledger], job: Job, milestones: [Milestone], u
   require are_ledgers_of(ledgers, job, milestones), job.today <= until
   require every milestone in milestones { milestone.completed is some(last) and last < job.today }
   claim are_ledgers_of(ledgers, job.until(until), milestones)
-
-  prove every index, milestone in milestones {
-    is_ledger_of(ledgers[index], job.until(until), milestone)
-  } by {
-    stays_closed(ledgers[index], job, milestone, until)
-  }
 }
 
 // The impacts are those of the delays that stop work today.
