@@ -15,6 +15,19 @@ SPEC.md is silent on these. Each can change the money, so check them against the
    the amounts add up. A cost that several milestones share belongs on the last of them alone.
 5. **What does a delay that is nobody's fault earn?** Taken as: time, but no site costs. On a day that
    either side also caused, it is ignored.
+6. **Should what really happened correct the schedule?** Taken as: no. A real completion ends its
+   own milestone's charge and delays, and nothing else. The alternative is to take each task's real
+   dates. As it is:
+   - A client's delay earns the whole wait for a closure that it misses in the schedule, even if the
+     completion date shows that the closure was caught.
+   - A delay to a task can still hold up a later milestone after an earlier one's completion shows
+     that the task was done.
+   - A delay earns nothing if the schedule has its tasks done by then, even if they really weren't.
+7. **Should a completion before the first day of work be refused?** Taken as: no. So a mistyped year
+   there can return the whole deduction, with no warning.
+8. **Should running out of closures refuse the whole dispute?** Taken as: yes, even for a task that
+   no milestone needs, or one that was really done. The alternative is to answer for the milestones
+   that it doesn't affect.
 
 ## Rules that must always hold
 1. A delay absorbed entirely by spare time earns no extension.

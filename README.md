@@ -21,6 +21,10 @@ With no file, the command reads standard input. It exits with 1 if the dispute h
 2 for a wrong option or unreadable input, and 3 if output was lost. A pipe that's closed early, as by
 `| head`, ends it quietly with 141.
 
+Its time grows with the number of tasks times the days of delay that stop work. With 10,000 tasks,
+5,000 five-day delays take under two seconds. With 2,000 tasks, one delay of a thousand years takes
+about twelve.
+
 ## The dispute
 Dates are written as `2026-03-02`, and ranges include both ends. Every day is a calendar day. Money
 has up to two decimal places. Fields in *italics* can be left out.
@@ -52,7 +56,8 @@ pub fn refund_if_all_accepted(facts: Dispute) -> Amount {
 ## How far it's checked
 **Proved** of every assessment that `charges.assess` returns, before and after reassignment:
 - Each milestone's planned and delayed finish is the one that you'd get by living through the job a
-  day at a time, with track work done only on the listed closure dates.
+  day at a time, with track work done only on the listed closure dates. Days of delay after the
+  milestone's real completion are left out.
 - Each day between those two finishes is in exactly one period. That period names just the delays
   that would have cost the day alone, given the earlier days of delay. So a wait for a closure goes to
   the delay that caused it, and overlapping delays never earn a day twice.
@@ -76,13 +81,14 @@ in NOTES.md, and neither shows that those are your contract's.
 **Only tested:**
 - Which disputes are refused, and why. The proofs don't say that a sound dispute gets an answer.
   Random disputes are refused just when a slow day-by-day model runs out of closures, however they're
-  ordered or reassigned. Examples test the other refusals.
+  ordered or reassigned, or when a delay that never ends leaves work undone.
+  Examples test the other refusals.
 - Each delay's effect, where one period ends and the next begins, and what else a period shows: its
   days past due, its fault, the date that it arose and whether it's a knock-on. No amount is worked
   out from these. The whole assessment is compared with the model's on random disputes.
 - That repeating or splitting delays changes no figures, also on random disputes.
-- Reading and writing JSON, the report, and the command with its exit codes, by examples. A job of
-  10,000 tasks and 5,000 delays takes under two seconds.
+- Reading and writing JSON, the report, the command with its exit codes, and calling the library
+  from another project, by examples.
 
 **Checked on every call:** one day's delays together move a milestone just as far as the worst of them
 does alone. The proofs of the delayed finish and its periods rely on that check, which would panic
