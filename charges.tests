@@ -106,6 +106,81 @@ test "a delay that never ends, but comes after the work, is answered at once" {
   expect assess_promptly(stopped_for_good(date("2027-01-01"))).delays[0].effect == :stopped_no_work
 }
 
+// Three days without access make the changeover miss the first of its two closures.
+fn missed_weekend() -> Dispute {
+  Dispute {
+    start: date("2026-03-02"),
+    shared_fault: :time_only,
+    tasks: [
+      Task { id: "cabling", days: 10 },
+      Task { id: "changeover", days: 2, after: ["cabling"], track: "main", unbroken: true },
+    ],
+    closures: [
+      Closure { track: "main", from: date("2026-03-14"), to: date("2026-03-15") },
+      Closure { track: "main", from: date("2026-03-28"), to: date("2026-03-29") },
+    ],
+    milestones: [
+      Milestone {
+        id: "live",
+        tasks: ["changeover"],
+        due: date("2026-03-15"),
+        daily_charge: 1000,
+        deducted: 16_000,
+        daily_site_cost: 500,
+      },
+    ],
+    delays: [
+      Delay {
+        id: "no-access",
+        tasks: ["cabling"],
+        from: date("2026-03-04"),
+        to: date("2026-03-06"),
+        cause: :contractor,
+      },
+    ],
+    reassigned: ["no-access"],
+  }
+}
+
+// The first milestone's extension, revised deadline, refund and site costs.
+fn figures(facts: Dispute) -> (Int, Date, Amount, Amount) {
+  after = assess(facts).milestones[0].after
+  (after.extension_days, after.revised_due, after.refund, after.site_costs_owed)
+}
+
+fn refusal(facts: Dispute) -> Text? {
+  _ = assess(facts) catch problem { return "{problem}" }
+  none
+}
+
+test "a completion before the first day of work is refused" {
+  var facts = missed_weekend()
+  facts.milestones[0].completed = date(each("2025-03-31", "2026-03-01"))
+  expect refusal(facts) == `milestone "live" is completed before the first day of work`
+}
+
+test "a completion on or after the first day of work is answered" {
+  var facts = missed_weekend()
+  facts.milestones[0].completed = date("2026-03-31")
+  expect figures(facts) == (14, date("2026-03-29"), 14_000, 7000)
+  facts.milestones[0].completed = date("2026-03-02")
+  expect figures(facts) == (0, date("2026-03-15"), 16_000, 0)
+}
+
+test "a promised date before the first day of work is answered" {
+  var facts = missed_weekend()
+  facts.milestones[0].due = date("2026-03-01")
+  expect figures(facts) == (14, date("2026-03-15"), 2000, 7000)
+}
+
+test "a delay and a closure before the first day of work are answered" {
+  var facts = missed_weekend()
+  (from, to) = (date("2025-03-14"), date("2025-03-15"))
+  facts.closures.push(Closure { track: "main", from, to })
+  facts.delays.push(Delay { id: "flood", tasks: ["cabling"], from, to, cause: :neutral })
+  expect figures(facts) == (14, date("2026-03-29"), 16_000, 7000)
+}
+
 test "a delay can fall on the first date, or push a finish to the last" {
   (start, finish) = each(("0000-01-01", "0000-01-02"), ("9999-12-30", "9999-12-31"))
   day = date(start)

@@ -75,6 +75,16 @@ test "a mistake in the dispute is named" with scenarios {
   })
 }
 
+test "a completion date with a mistyped year gets no assessment" with scenarios {
+  with_tool(() => {
+    expect_refusal(
+      "2026-04-21",
+      "2025-04-21",
+      `milestone "handover" is completed before the first day of work`,
+    )
+  })
+}
+
 test "a missing file or a wrong option ends the tool with 2" with scenarios {
   with_tool(() => {
     expect run_command("x")
