@@ -48,6 +48,11 @@ pub type Entry = dispute.Entry
 pub type Kind = dispute.Kind
 
 pub fn assess(facts: Dispute) -> Assessment fails Problem uses nothing {
+  // No figure rests on a milestone having been reached before any work was done.
+  claim if succeeds {
+    every milestone in facts.milestones { rules.has_possible_completion(milestone, facts) }
+  }
+
   // Every milestone is assessed, and none is given more money or time than it lost.
   claim if succeeds { result.milestones.size == facts.milestones.size }
   claim if succeeds {

@@ -254,6 +254,20 @@ test "neither order nor reassignment decides whether closures run out" (
   expect is_refused(all_accepted) == is_refused(facts)
 }
 
+test "a dispute is refused just for the first listed completion that's too early" (seed: u64) {
+  var facts = shuffled(random_dispute(seed), seed), rng = random.new(seed)
+  var too_early = List<Text>()
+  for edit milestone in facts.milestones {
+    if rng.chance(0.2) { continue }
+    days_after_start = [-700_000, -365, -1, 0, 1, 365][rng.below(6)]
+    milestone.completed = on_day(days_after_start)
+    if days_after_start < 0 { too_early.push(milestone.id) }
+  }
+
+  expect refusal(facts)
+    == too_early.first().map(id => "milestone \"{id}\" is completed before the first day of work")
+}
+
 // The milestones' findings, or none if the dispute is refused.
 fn findings(facts: Dispute) -> List<MilestoneFinding>? {
   assessed = assess(facts) catch _ { return none }

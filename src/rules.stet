@@ -6,6 +6,11 @@ import ./dispute { Delay, Dispute, Milestone }
 import ./relief { Cause, SharedFaultRule, Tally }
 import ./scenario
 
+pub spec fn has_possible_completion(milestone: Milestone, facts: Dispute) -> Bool {
+  completed = milestone.completed else return true
+  facts.start.day_number() <= completed.day_number()
+}
+
 // The refund is within what was deducted, and the deadline has moved no further than the delays
 // pushed the finish past it.
 pub spec fn is_within_bounds(found: MilestoneFinding, milestone: Milestone) -> Bool {
