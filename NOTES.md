@@ -23,9 +23,7 @@ SPEC.md is silent on these. Each can change the money, so check them against the
    - A delay to a task can still hold up a later milestone after an earlier one's completion shows
      that the task was done.
    - A delay earns nothing if the schedule has its tasks done by then, even if they really weren't.
-7. **Should a completion before the first day of work be refused?** Taken as: no. So a mistyped year
-   there can return the whole deduction, with no warning.
-8. **Should running out of closures refuse the whole dispute?** Taken as: yes, even for a task that
+7. **Should running out of closures refuse the whole dispute?** Taken as: yes, even for a task that
    no milestone needs, or one that was really done. The alternative is to answer for the milestones
    that it doesn't affect.
 
@@ -38,6 +36,7 @@ SPEC.md is silent on these. Each can change the money, so check them against the
    delay that caused it.
 6. Accepting a delay as the client's never leaves the contractor worse off.
 7. The dates and the money don't depend on the order in which things are listed.
+8. No assessment is ever given for a dispute with a completion before its first day of work.
 
 ## Other rules that a user would notice
 - Lateness that was in the plan before any delay is the contractor's.

@@ -39,6 +39,11 @@ has up to two decimal places. Fields in *italics* can be left out.
 | *`delays`* | An `id`, the `tasks` that couldn't be worked `from` one date `to` another, and the `cause` as first recorded: `"contractor"`, `"client"` or `"neutral"`. |
 | *`reassigned`* | The ids of the delays that are now accepted as the client's. |
 
+A dispute is refused if a milestone's `completed` is before `start`, and the first such milestone
+that's listed is named. Promised dates, delays and closures may be before `start`. **A mistyped
+completion date on or after `start` can't be told from a true one,** and changes the money with no
+warning, so check those dates yourself.
+
 ## The library
 `charges.assess` takes a [Dispute](src/dispute.stet), and returns an
 [Assessment](src/assessment.stet) or fails with a `Problem`. It does no input or output. Add this
@@ -55,6 +60,7 @@ pub fn refund_if_all_accepted(facts: Dispute) -> Amount {
 
 ## How far it's checked
 **Proved** of every assessment that `charges.assess` returns, before and after reassignment:
+- Its dispute has no completion date before the first day of work.
 - Each milestone's planned and delayed finish is the one that you'd get by living through the job a
   day at a time, with track work done only on the listed closure dates. Days of delay after the
   milestone's real completion are left out.

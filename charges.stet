@@ -91,6 +91,7 @@ pub fn assess(facts: Dispute) -> Assessment fails Problem uses nothing {
         == result.milestones.sum(found => found.after.site_costs_owed.units)
   }
 
+  check_completions(facts)
   linked = Network(facts)
   traced = trace_delays(facts, linked)
 
@@ -151,6 +152,15 @@ pub proof fn order_makes_no_difference(
 
   if assess(facts) returns first and assess(reordered) returns second {
     reordering.same_outcomes(case_of(facts, first, index), case_of(reordered, second, moved_to))
+  }
+}
+
+// A completion before any work was done is a mistake, which could return the whole deduction.
+fn check_completions(facts: Dispute) {
+  for milestone in facts.milestones {
+    if milestone.completed is some(completed) and completed < facts.start {
+      fail Problem.completed_before_start(milestone.id)
+    }
   }
 }
 

@@ -156,6 +156,7 @@ fn refusal(facts: Dispute) -> Text? {
 test "a completion before the first day of work is refused" {
   var facts = missed_weekend()
   facts.milestones[0].completed = date(each("2025-03-31", "2026-03-01"))
+  expect assess(facts) fails :completed_before_start("live")
   expect refusal(facts) == `milestone "live" is completed before the first day of work`
 }
 

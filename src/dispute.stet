@@ -67,6 +67,7 @@ pub type Problem =
   | unknown_track(task: Text, track: Text)
   | unknown_delay(Text)
   | circular_tasks(List<Text>)
+  | completed_before_start(milestone: Text)
   | too_few_closures(task: Text, track: Text)
   | ends_too_late(task: Text)
   | amount_too_large(milestone: Text)
@@ -80,6 +81,8 @@ Problem is Shown {
         "task \"{task}\" needs track \"{track}\", which has no closures"
       :unknown_delay(delay) => "delay \"{delay}\" is reassigned, but isn't listed"
       :circular_tasks(tasks) => "tasks wait for each other in a circle: {tasks.join(", ")}"
+      :completed_before_start(milestone) =>
+        "milestone \"{milestone}\" is completed before the first day of work"
       :too_few_closures(task, track) => "task \"{task}\" runs out of closures of track \"{track}\""
       :ends_too_late(task) => "task \"{task}\" would end after the year 9999"
       :amount_too_large(milestone) => "milestone \"{milestone}\" makes an amount too large to hold"
