@@ -1,31 +1,7 @@
 # Notes
 
 ## Open questions for the owner
-SPEC.md is silent on these. Each can change the money, so check them against the contract.
-
-1. **When are both sides at fault?** Taken as: on the same date, a delay of each side would have
-   moved the milestone without the other. A delay on a parallel task that only uses up the slack
-   left by an earlier delay has moved nothing, even if their dates overlap.
-2. **Who owns spare time?** Taken as: whoever uses it first. That includes the gap between a planned
-   finish and a later promised date.
-3. **Who answers for a missed closure?** Taken as: whoever was stopping the work on the date that
-   the closure went out of reach. They answer for the whole wait, however short their delay was,
-   and even if another delay would have missed the same closure a few days later.
-4. **Are site costs per milestone or per site?** Taken as: each milestone has its own daily rate, and
-   the amounts add up. A cost that several milestones share belongs on the last of them alone.
-5. **What does a delay that is nobody's fault earn?** Taken as: time, but no site costs. On a day that
-   either side also caused, it is ignored.
-6. **Should what really happened correct the schedule?** Taken as: no. A real completion ends its
-   own milestone's charge and delays, and nothing else. The alternative is to take each task's real
-   dates. As it is:
-   - A client's delay earns the whole wait for a closure that it misses in the schedule, even if the
-     completion date shows that the closure was caught.
-   - A delay to a task can still hold up a later milestone after an earlier one's completion shows
-     that the task was done.
-   - A delay earns nothing if the schedule has its tasks done by then, even if they really weren't.
-7. **Should running out of closures refuse the whole dispute?** Taken as: yes, even for a task that
-   no milestone needs, or one that was really done. The alternative is to answer for the milestones
-   that it doesn't affect.
+None.
 
 ## Rules that must always hold
 1. A delay absorbed entirely by spare time earns no extension.
@@ -37,8 +13,29 @@ SPEC.md is silent on these. Each can change the money, so check them against the
 6. Accepting a delay as the client's never leaves the contractor worse off.
 7. The dates and the money don't depend on the order in which things are listed.
 8. No assessment is ever given for a dispute with a completion before its first day of work.
+9. Adding correctly written tasks that no milestone needs, with any delays to them alone, changes no
+   milestone's dates or money, and never gets a dispute refused.
 
 ## Other rules that a user would notice
+- Both sides are at fault when, on the same date, a delay of each side would have moved the milestone
+  without the other. A delay on a parallel task that only uses up the slack left by an earlier delay
+  has moved nothing, even if their dates overlap.
+- Spare time belongs to whoever uses it first. That includes the gap between a planned finish and a
+  later promised date.
+- Whoever was stopping the work on the date that a closure went out of reach answers for missing it.
+  They answer for the whole wait, however short their delay was, and even if another delay would have
+  missed the same closure a few days later.
+- Each milestone has its own daily rate of site costs, and the amounts add up. A cost that several
+  milestones share belongs on the last of them alone.
+- A delay that is nobody's fault earns time, but no site costs. On a day that either side also
+  caused, it is ignored.
+- What really happened doesn't correct the schedule. A real completion ends its own milestone's
+  charge and delays, and nothing else. So:
+  - A client's delay earns the whole wait for a closure that it misses in the schedule, even if the
+    completion date shows that the closure was caught.
+  - A delay to a task can still hold up a later milestone after an earlier one's completion shows
+    that the task was done.
+  - A delay earns nothing if the schedule has its tasks done by then, even if they really weren't.
 - Lateness that was in the plan before any delay is the contractor's.
 - So is lateness that no listed delay explains. Time that the contractor made up doesn't shorten the
   extension, but site costs are never owed for more days than the milestone really overran.
@@ -47,9 +44,17 @@ SPEC.md is silent on these. Each can change the money, so check them against the
 - A delay's days after a milestone's real completion don't count for that milestone.
 - A delay is reported as absorbed if it stopped work that a milestone still needed, but cost none a
   day past its promised date.
-- If the listed closures run out before every task is done, the whole dispute is refused. No closure
-  is ever assumed. Days of delay after every milestone's real completion are left out of this.
-- A delay that ends on 9999-12-31 never ends. If it stops any work, the dispute is refused, unless
-  every milestone has a real completion date.
+- A milestone needs the tasks that it lists, and every task that those come after, directly or
+  through others.
+- A task that no milestone needs may run out of closures, end after the year 9999 or be stopped for
+  ever. It's still checked for a repeated id, an unknown task, a track with no closures at all and a
+  circle.
+- A delay that stops only such tasks is listed as having stopped no work that a milestone still
+  needed. One that also stops needed tasks counts for those as usual.
+- If a needed task runs out of closures or would end after the year 9999, the whole dispute is
+  refused, even if the task was really done. The refusal names a needed task. No closure is ever
+  assumed. Days of delay after every milestone's real completion are left out of this.
+- A delay that ends on 9999-12-31 never ends. If it stops work on a needed task, the dispute is
+  refused, unless every milestone has a real completion date.
 - A dispute is refused if an amount is too large to hold, above about 92 quadrillion, even if it only
   gets that large through reassignment.
