@@ -215,15 +215,25 @@ fn assessment_of(facts: Dispute) -> Assessment {
   }
 }
 
-// The tasks that are the first to run out of closures, as the delays go in by date.
+fn is_needed(facts: Dispute, id: Str) -> Bool {
+  facts.milestones.any(milestone => milestone.tasks.has(id))
+    or facts.tasks.any(later => later.after.has(id) and is_needed(facts, later.id))
+}
+
+// The needed tasks that were never done, though those that they wait for were.
+fn stuck_tasks(facts: Dispute, diary: Diary) -> List<Task> {
+  tasks_in_hand(facts, diary).filter(task => is_needed(facts, task.id))
+}
+
+// The needed tasks that are the first to run out of closures, as the delays go in by date.
 fn stranded_tasks(facts: Dispute) -> List<Task> {
-  var stranded = tasks_in_hand(facts, diary_with(facts, (_, _) => false))
+  var stranded = stuck_tasks(facts, diary_with(facts, (_, _) => false))
   for today in delayed_days(facts) {
     if not stranded.is_empty() { break }
     if not facts.milestones.any(milestone => is_open(milestone, today)) { break }
-    if diary_before(facts, today + 1).size == facts.tasks.size { continue }
+    if stuck_tasks(facts, diary_before(facts, today + 1)).is_empty() { continue }
     stranded =
-      facts.delays.flat_map(delay => tasks_in_hand(facts, diary_with_only(facts, delay, today)))
+      facts.delays.flat_map(delay => stuck_tasks(facts, diary_with_only(facts, delay, today)))
   }
 
   stranded
@@ -249,9 +259,7 @@ test "a dispute is refused just when the model runs out of closures" (seed: u64)
   expect assessed == assessment_of(facts)
 }
 
-test "delays that never end are quickly refused if they leave work undone, and else answered" (
-  seed: u64,
-) {
+test "delays that never end are quickly refused just if they leave needed work undone" (seed: u64) {
   var facts = random_dispute(seed), bounded = copy facts
   for index, delay in copy facts.delays {
     if index % 3 != 0 { continue }
@@ -261,11 +269,13 @@ test "delays that never end are quickly refused if they leave work undone, and e
 
   diary = diary_with(bounded, (_, day) => facts.milestones.any(open => is_open(open, day)))
   assessed = assess_promptly(facts) catch Problem(problem) {
-    expect problem is :ends_too_late(task) | :too_few_closures(task, _) and not diary.has(task)
+    expect problem is :ends_too_late(task) | :too_few_closures(task, _)
+      and not diary.has(task)
+      and is_needed(facts, task)
     return
   }
 
-  expect diary.size == facts.tasks.size
+  expect facts.tasks.all(task => diary.has(task.id) or not is_needed(facts, task.id))
   expect assessed == charges.assess(bounded)
 }
 

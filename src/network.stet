@@ -13,7 +13,8 @@ import ./rules
 import ./scenario { Scenario }
 import ./schedule { TaskIndex }
 
-// The tasks are in dependency order. The milestones and delays keep the dispute's order.
+// The tasks are just those that a milestone needs, in dependency order. The milestones and delays
+// keep the dispute's order, and a delay may be left with no tasks.
 pub data Network {
   task_sources: List<Size>,  // Where each task is in the dispute's list.
   tasks: List<schedule.Task>,
@@ -42,24 +43,38 @@ pub fn Network.new(facts: Dispute) -> Network {
   claim if succeeds { result.has_job_of(facts) }
 
   _ = positions_of(:milestone, facts.milestones.map(milestone => milestone.id))
-  task_sources = dependency_order(facts.tasks)
-  positions = positions_of(:task, task_sources.map(source => facts.tasks[source].id))
+  order = dependency_order(facts.tasks)
   tracks = track_calendars(facts.closures)
+  for source in order { _ = calendar_of(facts.tasks[source], tracks) }
 
-  Network {
+  // Every task has now been checked. No figure depends on those that no milestone needs, so they
+  // aren't scheduled, and it doesn't matter if they can never be done.
+  unneeded = unneeded_tasks(facts, order)
+  task_sources = order.filter(source => not unneeded.has(facts.tasks[source].id))
+  positions = positions_of(:task, task_sources.map(source => facts.tasks[source].id))
+  spec ordered = task_sources.map(source => facts.tasks[source])
+  prove every task in ordered { facts.tasks.has(task) and not unneeded.has(task.id) }
+  prove ordered.all_distinct(task => task.id)
+
+  linked = Network {
     tasks: task_sources.map(source => link_task(facts.tasks[source], facts, positions, tracks)),
     task_sources,
     milestones: facts.milestones.map(milestone => insertion.Milestone {
       tasks: find_tasks(milestone.tasks, positions, Entry { kind: :milestone, id: milestone.id }),
       completed: milestone.completed?.day_number(),
     }),
-    delays: facts.delays.map(delay => insertion.Delay {
-      tasks: find_tasks(delay.tasks, positions, Entry { kind: :delay, id: delay.id }),
-      days: span_of(delay.from, delay.to),
-    }),
+    delays: facts.delays.map(delay => link_delay(delay, positions, unneeded)),
     recorded_causes: facts.delays.map(delay => delay.cause),
     accepted_causes: causes_after_reassignment(facts),
   }
+
+  prove every index, delay in facts.delays {
+    pick_same_tasks(linked.delays[index].tasks, delay.tasks, ordered)
+  } by {
+    needed_tasks_are_picked(linked.delays[index], delay, positions, unneeded, ordered)
+  }
+
+  linked
 }
 
 fn span_of(from: Date, to: Date) -> Span {
@@ -92,7 +107,7 @@ fn find_tasks(ids: [Text], positions: Positions, named_by: Entry) -> List<TaskIn
 
 fn dependency_order(tasks: [dispute.Task]) -> List<Size> {
   claim if succeeds {
-    every source in 0..tasks.size { result.has(source) }
+    tasks.all_distinct(task => task.id) and every source in 0..tasks.size { result.has(source) }
   }
 
   positions = positions_of(:task, tasks.map(task => task.id))
@@ -103,6 +118,19 @@ fn dependency_order(tasks: [dispute.Task]) -> List<Size> {
   }
 
   order.map(node => Size(node))
+}
+
+// The listed tasks that no milestone waits for, directly or through other tasks.
+fn unneeded_tasks(facts: Dispute, order: [Size]) -> Set<Text> {
+  var needed = Set.of(facts.milestones.flat_map(milestone => milestone.tasks))
+
+  // A task waits only for those earlier in the order, so one pass finds them all.
+  for source in reverse order {
+    task = facts.tasks[source]
+    if needed.has(task.id) { needed.extend(task.after) }
+  }
+
+  Set.of(facts.tasks.map(task => task.id)).difference(needed)
 }
 
 fn track_calendars(closures: [dispute.Closure]) -> Map<Text, Frozen<Calendar>> {
@@ -123,6 +151,11 @@ fn track_calendars(closures: [dispute.Closure]) -> Map<Text, Frozen<Calendar>> {
   Map.of_pairs(spans.map((track, closed) => (track, Frozen.of(Calendar.only(Closures(closed))))))
 }
 
+fn calendar_of(task: dispute.Task, tracks: Map<Text, Frozen<Calendar>>) -> Frozen<Calendar> {
+  track = task.track else return Frozen.of(Calendar.every_day)
+  tracks.get(track) else fail Problem.unknown_track(task.id, track)
+}
+
 fn link_task(
   task: dispute.Task,
   facts: Dispute,
@@ -136,12 +169,19 @@ fn link_task(
 
   schedule.Task {
     work: Work { days: task.days, is_unbroken: task.unbroken },
-    calendar: match task.track {
-      some(track) => tracks.get(track) else fail Problem.unknown_track(task.id, track)
-      none => Frozen.of(Calendar.every_day)
-    },
+    calendar: calendar_of(task, tracks),
     not_before: max(facts.start, task.not_before else facts.start).day_number(),
     after: find_tasks(task.after, positions, Entry { kind: :task, id: task.id }),
+  }
+}
+
+fn link_delay(delay: dispute.Delay, positions: Positions, unneeded: Set<Text>) -> insertion.Delay {
+  claim if succeeds { is_delay_of(result, delay, positions, unneeded) }
+
+  ids = delay.tasks.filter(id => not unneeded.has(id))
+  insertion.Delay {
+    tasks: find_tasks(ids, positions, Entry { kind: :delay, id: delay.id }),
+    days: span_of(delay.from, delay.to),
   }
 }
 

@@ -19,6 +19,13 @@ spec fn are_named(indexes: [TaskIndex], ids: [Text], ordered: [dispute.Task]) ->
     and every at, index in indexes { index < ordered.size and ordered[index].id == ids[at] }
 }
 
+// Both pick out the same tasks of the job, though the ids may also name some that it leaves out.
+spec fn pick_same_tasks(indexes: [TaskIndex], ids: [Text], ordered: [dispute.Task]) -> Bool {
+  every index: TaskIndex {
+    if index < ordered.size { indexes.has(index) == ids.has(ordered[index].id) }
+  }
+}
+
 spec fn has_work_of(linked: schedule.Task, task: dispute.Task, facts: Dispute) -> Bool {
   linked.work == Work { days: task.days, is_unbroken: task.unbroken }
     and linked.not_before == scenario.earliest_day(task, facts)
@@ -27,13 +34,45 @@ spec fn has_work_of(linked: schedule.Task, task: dispute.Task, facts: Dispute) -
     }
 }
 
-// The job is the dispute's, with its tasks in this order.
+// The linked delay has the same dates, and the positions of just its needed tasks.
+spec fn is_delay_of(
+  linked: insertion.Delay,
+  delay: dispute.Delay,
+  positions: Positions,
+  unneeded: Set<Text>,
+) -> Bool {
+  linked.days.first == delay.from.day_number()
+    and linked.days.last == delay.to.day_number()
+    and every index: TaskIndex {
+      linked.tasks.has(index)
+        == any id in delay.tasks { not unneeded.has(id) and positions.get(id) == index }
+    }
+}
+
+proof fn needed_tasks_are_picked(
+  linked: insertion.Delay,
+  delay: dispute.Delay,
+  positions: Positions,
+  unneeded: Set<Text>,
+  ordered: [dispute.Task],
+) {
+  require is_delay_of(linked, delay, positions, unneeded)
+  require every index, task in ordered {
+    positions.get(task.id) == index and not unneeded.has(task.id)
+  }
+
+  require every id, index in positions { index < ordered.size and ordered[index].id == id }
+  claim pick_same_tasks(linked.tasks, delay.tasks, ordered)
+}
+
+// The job is the dispute's, with just these tasks, in this order. None waits for one that's left
+// out.
 spec fn is_job_of(job: Job, facts: Dispute, ordered: [dispute.Task]) -> Bool {
   job.tasks.size == ordered.size
     and ordered.size <= 1 << 56
     and job.delays.size == facts.delays.size
     and ordered.all_distinct(task => task.id)
-    and (every task in facts.tasks { ordered.has(task) })
+    and facts.tasks.all_distinct(task => task.id)
     and (every index, task in ordered {
       facts.tasks.has(task)
         and has_work_of(job.tasks[index], task, facts)
@@ -42,7 +81,7 @@ spec fn is_job_of(job: Job, facts: Dispute, ordered: [dispute.Task]) -> Bool {
     and every index, delay in facts.delays {
       job.delays[index].days.first == delay.from.day_number()
         and job.delays[index].days.last == delay.to.day_number()
-        and are_named(job.delays[index].tasks, delay.tasks, ordered)
+        and pick_same_tasks(job.delays[index].tasks, delay.tasks, ordered)
     }
 }
 
@@ -62,7 +101,7 @@ pub spec fn Network.has_job_of(self, facts: Dispute) -> Bool {
 spec fn stands_for(job: Job, lived: Scenario, ordered: [dispute.Task]) -> Bool {
   is_job_of(job, lived.facts, ordered)
     and job.today == lived.today
-    and are_named(job.stopped_today else [], lived.stopped_today, ordered)
+    and pick_same_tasks(job.stopped_today else [], lived.stopped_today, ordered)
 }
 
 proof fn progress_matches(
