@@ -79,6 +79,7 @@ pub fn refund_if_all_accepted(facts: Dispute) -> Amount {
 - Accepting more delays as the client's never gives a milestone an earlier deadline, a higher charge,
   a smaller refund or less in site costs.
 - Listing things in another order changes no milestone's finish dates, deadlines or amounts.
+- Nor does adding tasks that no milestone needs, with any delays to them alone.
 
 The proofs take their meaning from [scenario.stet](src/scenario.stet), which defines the day-by-day
 job, and [rules.stet](src/rules.stet), which defines what its lost days earn. Both follow the readings

@@ -7,6 +7,7 @@ import time { Date }
 import ./src/assessment
 import ./src/calendar
 import ./src/dispute
+import ./src/extending { Addition }
 import ./src/insertion { Trace }
 import ./src/ledger { Ledger, Slip }
 import ./src/network { Network }
@@ -152,6 +153,31 @@ pub proof fn order_makes_no_difference(
 
   if assess(facts) returns first and assess(reordered) returns second {
     reordering.same_outcomes(case_of(facts, first, index), case_of(reordered, second, moved_to))
+  }
+}
+
+// Adding tasks that no milestone needs, with any delays to them alone, changes no milestone's dates
+// or money.
+pub proof fn unneeded_work_makes_no_difference(
+  facts: Dispute,
+  extended: Dispute,
+  added_tasks: List<Text>,
+  index: Size,
+) {
+  spec added = Addition { facts, extended, ids: added_tasks }
+
+  require added.is_unneeded(), index < facts.milestones.size
+
+  claim if assess(facts) returns first and assess(extended) returns second {
+    (found, again) = (first.milestones[index], second.milestones[index])
+    reordering.same_dates(found, again)
+      and found.before == again.before
+      and found.after == again.after
+  }
+
+  if assess(facts) returns first and assess(extended) returns second {
+    extending.finding_stands(added, case_of(extended, second, index))
+    reordering.same_outcomes(case_of(facts, first, index), case_of(facts, second, index))
   }
 }
 

@@ -1,0 +1,182 @@
+// What it is to add work that no milestone needs to a dispute, and why that changes no milestone's
+// finding. It's only for proofs.
+import ./calendar { Day }
+import ./dispute { Delay, Dispute, Milestone, Task }
+import ./progress { first_day }
+import ./relief { Cause, Tally }
+import ./reordering { Case }
+import ./rules
+import ./scenario { Scenario }
+
+// A dispute without and with some more tasks, which have these ids.
+pub spec data Addition { facts: Dispute, extended: Dispute, ids: List<Text> }
+
+// Only tasks that no milestone needs are added, and delays to them alone, which may be reassigned.
+pub spec fn Addition.is_unneeded(self) -> Bool {
+  Dispute { tasks, delays, reassigned, .. } = @extended
+  @extended == Dispute { ..@facts, tasks, delays, reassigned }
+    and (every milestone in @facts.milestones { @has_none_of(milestone.tasks) })
+    and (every task in @facts.tasks { tasks.has(task) and @has_none_of(task.after) })
+    and (every task in tasks { @facts.tasks.has(task) or @ids.has(task.id) })
+    and (every delay in @facts.delays {
+      delays.has(delay) and reassigned.has(delay.id) == @facts.reassigned.has(delay.id)
+    })
+    and every delay in delays { @facts.delays.has(delay) or @has_all_of(delay.tasks) }
+}
+
+spec fn Addition.has_none_of(self, ids: [Text]) -> Bool {
+  every id in ids { not @ids.has(id) }
+}
+
+spec fn Addition.has_all_of(self, ids: [Text]) -> Bool {
+  every id in ids { @ids.has(id) }
+}
+
+// The scenarios are of the two disputes, and differ only in the added work.
+spec fn Addition.is_between(self, a: Scenario, b: Scenario) -> Bool {
+  @is_unneeded()
+    and a.facts == @facts
+    and b.facts == @extended
+    and a.today == b.today
+    and (every id in a.stopped_today { b.stopped_today.has(id) })
+    and every id in b.stopped_today { a.stopped_today.has(id) or @ids.has(id) }
+}
+
+proof fn same_stops(added: Addition, a: Scenario, b: Scenario, id: Text, day: Int) {
+  require added.is_between(a, b), not added.ids.has(id)
+  claim a.is_stopped(id, day) == b.is_stopped(id, day)
+}
+
+proof fn same_progress(added: Addition, a: Scenario, b: Scenario, task: Task, day: Int) {
+  require added.is_between(a, b), not added.ids.has(task.id), added.has_none_of(task.after)
+  claim a.days_done(task, day) == b.days_done(task, day)
+  decreases (max(day - first_day, 0), 0)
+
+  if day > first_day {
+    same_progress(added, a, b, task, day - 1)
+    same_completion(added, a, b, task.after, day - 1)
+    same_stops(added, a, b, task.id, day - 1)
+  }
+}
+
+proof fn same_completion(added: Addition, a: Scenario, b: Scenario, ids: [Text], day: Int) {
+  require added.is_between(a, b), added.has_none_of(ids)
+  claim a.are_done(ids, day) == b.are_done(ids, day)
+  decreases (max(day - first_day, 0), 1)
+
+  prove every task in a.facts.tasks {
+    if not added.ids.has(task.id) { a.days_done(task, day) == b.days_done(task, day) }
+  } by {
+    same_progress(added, a, b, task, day)
+  }
+}
+
+proof fn same_finish(added: Addition, milestone: Milestone, today: Int, finish: Day) {
+  require added.is_unneeded(), added.has_none_of(milestone.tasks)
+
+  spec (a, b) = (Scenario { facts: added.facts, today }, Scenario { facts: added.extended, today })
+
+  claim a.finishes_on(milestone, finish) == b.finishes_on(milestone, finish)
+
+  prove every day: Day {
+    a.are_done(milestone.tasks, day + 1) == b.are_done(milestone.tasks, day + 1)
+  } by {
+    same_completion(added, a, b, milestone.tasks, day + 1)
+  }
+}
+
+// A delay costs what it would without the added tasks, and nothing if it stops only those.
+proof fn same_cost_on(added: Addition, milestone: Milestone, delay: Delay, today: Int, lost: Day) {
+  require added.is_unneeded(), added.has_none_of(milestone.tasks)
+
+  spec costs = scenario.costs(added.extended, milestone, delay, today, lost)
+
+  claim costs == scenario.costs(added.facts, milestone, delay, today, lost)
+  claim if added.has_all_of(delay.tasks) { not costs }
+
+  spec (a, b) = (Scenario { facts: added.facts, today }, Scenario { facts: added.extended, today })
+  spec stopped = Scenario { ..b, stopped_today: delay.tasks }
+  same_completion(added, a, b, milestone.tasks, lost)
+  same_completion(added, Scenario { ..stopped, facts: added.facts }, stopped, milestone.tasks, lost)
+  if added.has_all_of(delay.tasks) { same_completion(added, a, stopped, milestone.tasks, lost) }
+}
+
+proof fn same_cost(added: Addition, milestone: Milestone, delay: Delay, lost: Day) {
+  require added.is_unneeded(), added.has_none_of(milestone.tasks), added.extended.delays.has(delay)
+  claim scenario.has_cost(added.extended, milestone, delay, lost)
+    == (added.facts.delays.has(delay) and scenario.has_cost(added.facts, milestone, delay, lost))
+
+  prove every today: Int {
+    scenario.costs(added.extended, milestone, delay, today, lost)
+      == (added.facts.delays.has(delay)
+        and scenario.costs(added.facts, milestone, delay, today, lost))
+  } by {
+    same_cost_on(added, milestone, delay, today, lost)
+  }
+}
+
+// The finding puts no day down to an added delay.
+spec fn Addition.is_blameless(self, now: Case) -> Bool {
+  every delay in @extended.delays {
+    every lost: Day {
+      if rules.blames(now.found, delay, lost) { @facts.delays.has(delay) }
+    }
+  }
+}
+
+proof fn same_trace(added: Addition, now: Case) {
+  require added.is_unneeded(), added.has_none_of(now.milestone.tasks)
+  require rules.is_traced(now.found, now.milestone, added.extended)
+  claim rules.is_traced(now.found, now.milestone, added.facts) and added.is_blameless(now)
+
+  spec end = scenario.as_delayed(added.facts, now.milestone).today
+  same_finish(added, now.milestone, first_day, now.found.planned_finish.day_number())
+  same_finish(added, now.milestone, end, now.found.delayed_finish.day_number())
+  prove every delay in added.extended.delays {
+    every lost: Day {
+      rules.blames(now.found, delay, lost)
+        == (added.facts.delays.has(delay)
+          and scenario.has_cost(added.facts, now.milestone, delay, lost))
+    }
+  } by {
+    same_cost(added, now.milestone, delay, lost)
+  }
+}
+
+proof fn same_tally(added: Addition, now: Case, days: Tally) {
+  require added.is_unneeded(), added.is_blameless(now)
+  require rules.is_tally_of(days, now.found, added.extended)
+  claim rules.is_tally_of(days, now.found, added.facts)
+
+  spec late = rules.late_days(now.found)
+  prove every lost in late {
+    every side: Cause {
+      rules.is_caused_by(side, now.found, added.facts, lost)
+        == rules.is_caused_by(side, now.found, added.extended, lost)
+    }
+  }
+
+  prove every by_client: Bool {
+    every by_contractor: Bool {
+      rules.days_caused(late, now.found, added.facts, by_client, by_contractor)
+        == rules.days_caused(late, now.found, added.extended, by_client, by_contractor)
+    }
+  }
+}
+
+// A finding that's right with the added work is right without it.
+pub proof fn finding_stands(added: Addition, now: Case) {
+  require added.is_unneeded(), added.facts.milestones.has(now.milestone)
+  require now.facts == added.extended, now.keeps_rules()
+  claim Case { ..now, facts: added.facts }.keeps_rules()
+
+  spec as_first_recorded = Addition {
+    ..added,
+    facts: rules.as_first_recorded(added.facts),
+    extended: rules.as_first_recorded(added.extended),
+  }
+
+  same_trace(added, now)
+  same_tally(added, now, now.found.after.days_by_fault)
+  same_tally(as_first_recorded, now, now.found.before.days_by_fault)
+}
