@@ -21,9 +21,9 @@ With no file, the command reads standard input. It exits with 1 if the dispute h
 2 for a wrong option or unreadable input, and 3 if output was lost. A pipe that's closed early, as by
 `| head`, ends it quietly with 141.
 
-Its time grows with the number of tasks times the days of delay that stop work. With 10,000 tasks,
-5,000 five-day delays take under two seconds. With 2,000 tasks, one delay of a thousand years takes
-about twelve.
+Its time grows with the number of tasks that milestones need, times the days of delay that stop them.
+With 10,000 tasks, 5,000 five-day delays take under two seconds. With 2,000 tasks, one delay of a
+thousand years takes about twelve.
 
 ## The dispute
 Dates are written as `2026-03-02`, and ranges include both ends. Every day is a calendar day. Money
@@ -43,6 +43,10 @@ A dispute is refused if a milestone's `completed` is before `start`, and the fir
 that's listed is named. Promised dates, delays and closures may be before `start`. **A mistyped
 completion date on or after `start` can't be told from a true one,** and changes the money with no
 warning, so check those dates yourself.
+
+Tasks that no milestone needs, directly or through other tasks, can stay in the dispute, with their
+delays. They're checked for mistakes but not scheduled, so it doesn't matter if they can never be
+finished. If a needed task can't be finished, the whole dispute is refused.
 
 ## The library
 `charges.assess` takes a [Dispute](src/dispute.stet), and returns an
@@ -87,9 +91,10 @@ in NOTES.md, and neither shows that those are your contract's.
 
 **Only tested:**
 - Which disputes are refused, and why. The proofs don't say that a sound dispute gets an answer.
-  Random disputes are refused just when a slow day-by-day model runs out of closures, however they're
-  ordered or reassigned, or when a delay that never ends leaves work undone.
-  Examples test the other refusals.
+  Random disputes are refused just when a slow day-by-day model runs out of closures for a needed
+  task, however they're ordered or reassigned, when a delay that never ends leaves needed work undone,
+  or when a completion is before the start. Adding work that no milestone needs never gets one
+  refused. Examples test the other refusals.
 - Each delay's effect, where one period ends and the next begins, and what else a period shows: its
   days past due, its fault, the date that it arose and whether it's a knock-on. No amount is worked
   out from these. The whole assessment is compared with the model's on random disputes.
