@@ -95,10 +95,7 @@ proof fn same_cost_on(added: Addition, milestone: Milestone, delay: Delay, today
   claim if added.has_all_of(delay.tasks) { not costs }
 
   spec (a, b) = (Scenario { facts: added.facts, today }, Scenario { facts: added.extended, today })
-  spec stopped = Scenario { ..b, stopped_today: delay.tasks }
   same_completion(added, a, b, milestone.tasks, lost)
-  same_completion(added, Scenario { ..stopped, facts: added.facts }, stopped, milestone.tasks, lost)
-  if added.has_all_of(delay.tasks) { same_completion(added, a, stopped, milestone.tasks, lost) }
 }
 
 proof fn same_cost(added: Addition, milestone: Milestone, delay: Delay, lost: Day) {
@@ -177,6 +174,8 @@ pub proof fn finding_stands(added: Addition, now: Case) {
   }
 
   same_trace(added, now)
+
+  // No added delay cost a day, so each day counts for the same sides, reassigned or not.
   same_tally(added, now, now.found.after.days_by_fault)
   same_tally(as_first_recorded, now, now.found.before.days_by_fault)
 }
