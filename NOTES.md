@@ -4,6 +4,7 @@
 None.
 
 ## Rules that must always hold
+In these, an overrun counts as a contractor's delay.
 1. A delay absorbed entirely by spare time earns no extension.
 2. Overlapping delays never earn the same calendar day twice for one milestone.
 3. Days when both sides were at fault follow the contract's stated rule.
@@ -15,6 +16,10 @@ None.
 8. No assessment is ever given for a dispute with a completion before its first day of work.
 9. Adding correctly written tasks that no milestone needs, with any delays to them alone, changes no
    milestone's dates or money, and never gets a dispute refused.
+10. If every task that a milestone lists has a real finish, its delayed finish is the latest of them,
+    and each day lost since its planned finish is in exactly one period, which names a delay or an
+    overrun.
+11. A dispute with no real finishes is assessed from its plan and its delays alone, with no overruns.
 
 ## Other rules that a user would notice
 - Both sides are at fault when, on the same date, a delay of each side would have moved the milestone
@@ -29,32 +34,38 @@ None.
   milestones share belongs on the last of them alone.
 - A delay that is nobody's fault earns time, but no site costs. On a day that either side also
   caused, it is ignored.
-- What really happened doesn't correct the schedule. A real completion ends its own milestone's
-  charge and delays, and nothing else. So:
+- Only a task's own real finish corrects its schedule: it ends on that date, neither later nor
+  earlier. A milestone's real completion ends its own charge and delays, and nothing else. So where
+  the tasks have no real finish:
   - A client's delay earns the whole wait for a closure that it misses in the schedule, even if the
     completion date shows that the closure was caught.
   - A delay to a task can still hold up a later milestone after an earlier one's completion shows
     that the task was done.
   - A delay earns nothing if the schedule has its tasks done by then, even if they really weren't.
 - Lateness that was in the plan before any delay is the contractor's.
-- So is lateness that no listed delay explains. Time that the contractor made up doesn't shorten the
-  extension, but site costs are never owed for more days than the milestone really overran.
+- So is lateness that no listed delay explains. Time that the contractor made up shortens the
+  extension only if a task's real finish shows it, but site costs are never owed for more days than
+  the milestone was really late.
 - The refund is what was deducted beyond the recalculated charge, so a deduction that was too large
   from the start comes back too. Nothing is ever claimed from the contractor.
 - A delay's days after a milestone's real completion don't count for that milestone.
 - A delay is reported as absorbed if it stopped work that a milestone still needed, but cost none a
-  day past its promised date.
+  day past its promised date. That includes a delay whose time was all made up, and one to an undated
+  task that the schedule still has in hand after a later task's real finish.
+- Unbroken track work is scheduled only in a closure that's long enough for all of it. A delay during
+  a shorter one stops no work, even if the task's real finish is in that closure.
 - A milestone needs the tasks that it lists, and every task that those come after, directly or
   through others.
 - A task that no milestone needs may run out of closures, end after the year 9999 or be stopped for
   ever. It's still checked for a repeated id, an unknown task, a track with no closures at all and a
-  circle.
+  circle. Its real finish has to be a valid date, and is otherwise ignored.
 - A delay that stops only such tasks is listed as having stopped no work that a milestone still
   needed. One that also stops needed tasks counts for those as usual.
-- If a needed task runs out of closures or would end after the year 9999, the whole dispute is
-  refused, even if the task was really done. The refusal names a needed task. No closure is ever
-  assumed. Days of delay after every milestone's real completion are left out of this.
-- A delay that ends on 9999-12-31 never ends. If it stops work on a needed task, the dispute is
-  refused, unless every milestone has a real completion date.
+- If a needed task with no real finish runs out of closures or would end after the year 9999, the
+  whole dispute is refused, even if a later task's finish or a completion shows that it was done, and
+  even if an overrun pushed it there. The refusal names such a task. No closure is ever assumed. Days
+  of delay after every milestone's real completion are left out of this.
+- A delay that ends on 9999-12-31 never ends. If it stops work on a needed task with no real finish,
+  the dispute is refused, unless every milestone has a real completion date.
 - A dispute is refused if an amount is too large to hold, above about 92 quadrillion, even if it only
   gets that large through reassignment.
