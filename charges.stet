@@ -6,6 +6,7 @@ part src/proofs/charges
 import time { Date }
 import ./src/assessment
 import ./src/calendar
+import ./src/contradictions
 import ./src/dispute
 import ./src/extending { Addition }
 import ./src/insertion { Trace }
@@ -94,6 +95,7 @@ pub fn assess(facts: Dispute) -> Assessment fails Problem uses nothing {
 
   check_completions(facts)
   linked = Network(facts)
+  contradictions.check(facts, linked)
   traced = trace_delays(facts, linked)
 
   var milestones = List<MilestoneFinding>(), total_refund: Amount = 0, total_site_costs: Amount = 0

@@ -23,6 +23,7 @@ pub data Task {
   not_before: Date? = none,
   track: Text? = none,     // If given, the task is only worked while this track is closed.
   unbroken: Bool = false,  // It needs consecutive dates, and starts again if it's stopped.
+  finished: Date? = none,  // When its work really ended. The schedule's date is used otherwise.
 }
 
 pub data Closure { track: Text, from: Date, to: Date }
@@ -68,6 +69,10 @@ pub type Problem =
   | unknown_delay(Text)
   | circular_tasks(List<Text>)
   | completed_before_start(milestone: Text)
+  | finished_before_start(task: Text)
+  | finished_out_of_order(task: Text, after: Text)
+  | finished_without_closure(task: Text, track: Text)
+  | completed_before_task(milestone: Text, task: Text)
   | too_few_closures(task: Text, track: Text)
   | ends_too_late(task: Text)
   | amount_too_large(milestone: Text)
@@ -83,6 +88,13 @@ Problem is Shown {
       :circular_tasks(tasks) => "tasks wait for each other in a circle: {tasks.join(", ")}"
       :completed_before_start(milestone) =>
         "milestone \"{milestone}\" is completed before the first day of work"
+      :finished_before_start(task) => "task \"{task}\" is finished before it could start"
+      :finished_out_of_order(task, after) =>
+        "task \"{task}\" is finished before task \"{after}\", which it comes after"
+      :finished_without_closure(task, track) =>
+        "task \"{task}\" is finished on a date when track \"{track}\" isn't closed"
+      :completed_before_task(milestone, task) =>
+        "milestone \"{milestone}\" is completed before task \"{task}\" is finished"
       :too_few_closures(task, track) => "task \"{task}\" runs out of closures of track \"{track}\""
       :ends_too_late(task) => "task \"{task}\" would end after the year 9999"
       :amount_too_large(milestone) => "milestone \"{milestone}\" makes an amount too large to hold"

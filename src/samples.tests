@@ -12,6 +12,43 @@ pub const junction_json: [u8] = embed "../examples/junction.json"
 
 pub fn junction() -> Dispute { json.decode_strict<Dispute>(junction_json) }
 
+// A date in March 2026.
+pub fn march(day: Int) -> Date {
+  Date.read("2026-03-{day.zero_pad(2)}") else panic("the tests' dates are valid")
+}
+
+// A job with no delays, whose one milestone needs the last of these tasks.
+fn going_live(take work: List<Task>, due: Date) -> Dispute {
+  live = Milestone {
+    id: "live",
+    tasks: [work[work.size - 1].id],
+    due,
+    daily_charge: 1000,
+    deducted: 14_000,
+    daily_site_cost: 500,
+  }
+
+  Dispute { start: march(2), shared_fault: :time_only, tasks: work, milestones: [live] }
+}
+
+// Two tasks with these real finishes. The plan catches the first closure with two days to spare.
+pub fn cabling_and_changeover(cabling: Date? = none, changeover: Date? = none) -> Dispute {
+  work: List<Task> = [
+    Task { id: "cabling", days: 10, finished: cabling },
+    Task {
+      id: "changeover",
+      days: 2,
+      after: ["cabling"],
+      track: "main",
+      unbroken: true,
+      finished: changeover,
+    },
+  ]
+
+  closures = [14, 28].map(day => Closure { track: "main", from: march(day), to: march(day + 1) })
+  Dispute { ..going_live(work, march(15)), closures }
+}
+
 // A small, crowded dispute, in which delays often overlap, tie and miss closures. It starts on day
 // number 0, and all its work is done within `horizon` days.
 pub fn random_dispute(seed: u64) -> Dispute {

@@ -85,6 +85,21 @@ test "a completion date with a mistyped year gets no assessment" with scenarios 
   })
 }
 
+test "a real finish has to be a date, and one that could be true" with scenarios {
+  with_tool(() => {
+    expect_refusal(
+      `{ "id": "design",`,
+      `{ "id": "unneeded", "days": 1, "finished": "2026-02-30" }, { "id": "design",`,
+      `"tasks[0].finished": must be a date, such as 2026-01-02`,
+    )
+    expect_refusal(
+      `"days": 15,`,
+      `"days": 15, "finished": "2026-03-01",`,
+      `task "cabling" is finished before it could start`,
+    )
+  })
+}
+
 test "a missing file or a wrong option ends the tool with 2" with scenarios {
   with_tool(() => {
     expect run_command("x")

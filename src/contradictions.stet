@@ -1,0 +1,50 @@
+// Refuses real finishes that the rest of the dispute contradicts. Those of tasks that no milestone
+// needs aren't looked at.
+import time { Date }
+import ./calendar { Calendar }
+import ./dispute { Dispute, Problem, Task }
+import ./network { Network }
+import ./schedule { TaskIndex }
+
+// A real finish, and where its task is in the dispute's list.
+data Finish { date: Date, source: Size }
+
+pub fn check(facts: Dispute, linked: Network) {
+  // For each task, the latest real finish of it and all those that it comes after.
+  var latest = List<Finish?>()
+  for index, source in linked.task_sources {
+    task = facts.tasks[source]
+    awaited = latest_of(linked.tasks[index].after, latest)
+    if task.finished is some(date) {
+      check_task(task, date, awaited, linked.tasks[index].calendar, facts)
+      latest.push(Finish { date, source })
+    } else {
+      latest.push(awaited)
+    }
+  }
+
+  for index, milestone in facts.milestones {
+    completed = milestone.completed else continue
+    if latest_of(linked.milestones[index].tasks, latest) is some(last) and completed < last.date {
+      fail Problem.completed_before_task(milestone.id, facts.tasks[last.source].id)
+    }
+  }
+}
+
+fn latest_of(tasks: [TaskIndex], latest: [Finish?]) -> Finish? {
+  tasks.filter_map(task => latest[task]).max_by(finish => finish.date.day_number())
+}
+
+fn check_task(task: Task, finished: Date, awaited: Finish?, working: Calendar, facts: Dispute) {
+  if finished < max(facts.start, task.not_before else facts.start) {
+    fail Problem.finished_before_start(task.id)
+  }
+
+  if awaited is some(earlier) and finished < earlier.date {
+    fail Problem.finished_out_of_order(task.id, facts.tasks[earlier.source].id)
+  }
+
+  if task.track is some(track) and not working.has(finished.day_number()) {
+    fail Problem.finished_without_closure(task.id, track)
+  }
+}

@@ -1,0 +1,93 @@
+import random
+import ../charges
+import ./samples { cabling_and_changeover, march, on_day, random_dispute }
+
+fn refusal(facts: Dispute) -> Problem? {
+  _ = charges.assess(facts) catch problem { return problem }
+  none
+}
+
+fn message(facts: Dispute) -> Text? { refusal(facts).map(problem => "{problem}") }
+
+test "a task can't be finished before the first day of work, or before its own" {
+  var facts = cabling_and_changeover(cabling: march(1))
+  expect message(facts) == `task "cabling" is finished before it could start`
+  facts.tasks[0].finished = march(2)
+  expect message(facts) is none
+  facts.tasks[0].not_before = march(3)
+  expect message(facts) == `task "cabling" is finished before it could start`
+}
+
+test "a task can be finished on the same day as one that it comes after, but no sooner" {
+  expect message(cabling_and_changeover(cabling: march(15), changeover: march(15))) is none
+  expect message(cabling_and_changeover(cabling: march(16), changeover: march(15)))
+    == `task "changeover" is finished before task "cabling", which it comes after`
+}
+
+test "a task with no real finish doesn't hide that two others are out of order" {
+  var facts = cabling_and_changeover(cabling: march(16), changeover: march(15))
+  facts.tasks.push(Task { id: "testing", days: 1, after: ["cabling"] })
+  facts.tasks[1].after = ["testing"]
+  expect refusal(facts) == :finished_out_of_order("changeover", "cabling")
+}
+
+test "track work can't be finished while the track is open to trains" {
+  expect message(cabling_and_changeover(changeover: march(16)))
+    == `task "changeover" is finished on a date when track "main" isn't closed`
+}
+
+test "a milestone can't be completed before a task that it needs is finished" {
+  var facts = cabling_and_changeover(cabling: march(16))
+  facts.milestones[0].completed = march(15)
+  expect message(facts) == `milestone "live" is completed before task "cabling" is finished`
+  facts.milestones[0].completed = march(16)
+  expect message(facts) is none
+}
+
+// These tasks, and all those that they come after.
+fn awaited_by(ids: [Text], facts: Dispute) -> List<Task> {
+  named = facts.tasks.filter(task => ids.has(task.id))
+  named + named.flat_map(task => awaited_by(task.after, facts))
+}
+
+fn all_contradictions(facts: Dispute) -> List<Problem> {
+  var found = List<Problem>()
+  for milestone in facts.milestones {
+    for task in awaited_by(milestone.tasks, facts) {
+      finished = task.finished else continue
+      if finished < facts.start or (task.not_before is some(first) and finished < first) {
+        found.push(:finished_before_start(task.id))
+      }
+
+      for earlier in awaited_by(task.after, facts) {
+        if earlier.finished is some(date) and finished < date {
+          found.push(:finished_out_of_order(task.id, earlier.id))
+        }
+      }
+
+      closed = facts.closures.filter(closure => closure.from <= finished <= closure.to)
+      if task.track is some(track) and not closed.any(closure => closure.track == track) {
+        found.push(:finished_without_closure(task.id, track))
+      }
+
+      if milestone.completed is some(completed) and completed < finished {
+        found.push(:completed_before_task(milestone.id, task.id))
+      }
+    }
+  }
+
+  found
+}
+
+test "random finishes are refused just for a contradiction that they have" (seed: u64) {
+  var facts = random_dispute(seed), rng = random.new(~seed)
+  for edit task in facts.tasks {
+    if rng.chance(0.6) { task.finished = on_day(rng.between(-1, 20)) }
+  }
+
+  if refusal(facts) is some(problem) {
+    expect all_contradictions(facts).has(problem)
+  } else {
+    expect all_contradictions(facts) == []
+  }
+}
