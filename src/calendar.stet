@@ -141,6 +141,17 @@ pub fn Calendar.place(self, work: Work, ready: Int) -> Span? {
   }
 }
 
+// The same for work that ends on `end` at the latest, however much of it is left then.
+pub fn Calendar.place_until(self, work: Work, ready: Int, end: Day) -> Span {
+  if ready >= end { return Span { first: end, last: end } }
+  if @place(work, ready) is some(dates) {
+    return Span { first: min(dates.first, end), last: min(dates.last, end) }
+  }
+
+  // Work that can't all fit is still begun, unless it's waiting for a closure that's long enough.
+  Span { first: if work.is_unbroken and self is :only(_) { end } else { ready }, last: end }
+}
+
 // Counts the working days from `from` up to, but not including, `until`.
 pub fn Calendar.count(self, from: Int, until: Int) -> Int {
   require from <= until

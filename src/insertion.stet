@@ -89,12 +89,14 @@ pub fn trace(take forecast: Schedule, milestones: [Milestone], delays: [Delay]) 
   traced
 }
 
-// Work that's stopped until the last date can never be done. Inserting each of those days would
-// come to the same refusal, but there are millions of them.
+// Work that's stopped until the last date can never be done, unless it has a real finish. Inserting
+// each of those days would come to the same refusal, but there are millions of them.
 fn refuse_if_endless(delay: Delay, forecast: Schedule, day: Day) {
   if delay.days.last < calendar.last_day { return }
   for task in delay.tasks {
-    if forecast.is_worked(task, day) { fail DoesNotFit { task } }
+    if forecast.tasks[task].finished is none and forecast.is_worked(task, day) {
+      fail DoesNotFit { task }
+    }
   }
 }
 

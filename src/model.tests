@@ -5,7 +5,9 @@ import ../charges
 import ./calendar { last_day }
 import ./dispute { Delay, Dispute, Milestone, Problem, Task }
 import ./relief { Fault, SharedFaultRule, Tally }
-import ./samples { assess_promptly, horizon, on_day, random_dispute, short_of_closures }
+import ./samples {
+  assess_promptly, horizon, on_day, random_dispute, short_of_closures, undated_or_dated,
+}
 
 fn is_track_free(facts: Dispute, task: Task, day: Int) -> Bool {
   track = task.track else return true
@@ -16,7 +18,7 @@ fn is_track_free(facts: Dispute, task: Task, day: Int) -> Bool {
 }
 
 // The days on which each task was worked, apart from any that had to be redone. A task that was
-// never done is left out.
+// never done is left out, and one that was cut short has its real finish as its last day.
 type Diary = Map<Text, List<Int>>
 
 // Does the job, with only those days of each delay that `is_inserted` accepts.
@@ -41,9 +43,28 @@ fn diary_with(facts: Dispute, is_inserted: fn(Delay, Int) -> Bool) -> Diary {
 
       if days.size == task.days { done[task.id] = days }
     }
+
+    for task in facts.tasks {
+      if task.finished?.day_number() != day or done.has(task.id) { continue }
+      done[task.id] = scheduled_part(facts, task, worked.get(task.id) else []) + [day]
+    }
   }
 
   done
+}
+
+// Unbroken work isn't scheduled in a closure that's too short for it.
+fn scheduled_part(facts: Dispute, task: Task, days: [Int]) -> List<Int> {
+  first = days.first() else return []
+  for day in first..first + task.days {
+    if task.unbroken and not is_track_free(facts, task, day) { return [] }
+  }
+
+  days
+}
+
+fn is_finished_by(facts: Dispute, id: Str, day: Int) -> Bool {
+  facts.tasks.any(task => task.id == id and task.finished is some(date) and date <= on_day(day))
 }
 
 fn tasks_in_hand(facts: Dispute, done: Diary) -> List<Task> {
@@ -188,7 +209,8 @@ fn effect_of(facts: Dispute, delay: Delay, milestones: [MilestoneFinding]) -> Ef
   if not held_up.is_empty() { return :held_up(held_up.map(found => found.id)) }
   for today in days_of(delay) {
     diary = diary_before(facts, today)
-    if delay.tasks.any(id => is_awaited(facts, id, today) and diary[id].has(today)) {
+    unfinished = delay.tasks.filter(id => not is_finished_by(facts, id, today))
+    if unfinished.any(id => is_awaited(facts, id, today) and diary[id].has(today)) {
       return :absorbed
     }
   }
@@ -240,12 +262,12 @@ fn stranded_tasks(facts: Dispute) -> List<Task> {
 }
 
 test "the whole assessment matches a day-by-day model" (seed: u64) {
-  facts = random_dispute(seed)
+  facts = undated_or_dated(random_dispute(seed), seed)
   expect charges.assess(facts) == assessment_of(facts)
 }
 
 test "a dispute is refused just when the model runs out of closures" (seed: u64) {
-  facts = short_of_closures(seed)
+  facts = undated_or_dated(short_of_closures(seed), seed)
   refusals = stranded_tasks(facts).map(
     task => Problem.too_few_closures(task.id, task.track else panic("other work is always done"))
   )
@@ -260,7 +282,7 @@ test "a dispute is refused just when the model runs out of closures" (seed: u64)
 }
 
 test "delays that never end are quickly refused just if they leave needed work undone" (seed: u64) {
-  var facts = random_dispute(seed), bounded = copy facts
+  var facts = undated_or_dated(random_dispute(seed), seed), bounded = copy facts
   for index, delay in copy facts.delays {
     if index % 3 != 0 { continue }
     facts.delays[index] = Delay { ..delay, to: on_day(last_day) }

@@ -172,6 +172,7 @@ fn link_task(
     calendar: calendar_of(task, tracks),
     not_before: max(facts.start, task.not_before else facts.start).day_number(),
     after: find_tasks(task.after, positions, Entry { kind: :task, id: task.id }),
+    finished: task.finished?.day_number(),
   }
 }
 

@@ -31,6 +31,16 @@ fn going_live(take work: List<Task>, due: Date) -> Dispute {
   Dispute { start: march(2), shared_fault: :time_only, tasks: work, milestones: [live] }
 }
 
+// Two tasks with these real finishes. The plan has no time to spare.
+pub fn cabling_and_testing(cabling: Date? = none, testing: Date? = none) -> Dispute {
+  work: List<Task> = [
+    Task { id: "cabling", days: 10, finished: cabling },
+    Task { id: "testing", days: 5, after: ["cabling"], finished: testing },
+  ]
+
+  going_live(work, march(16))
+}
+
 // Two tasks with these real finishes. The plan catches the first closure with two days to spare.
 pub fn cabling_and_changeover(cabling: Date? = none, changeover: Date? = none) -> Dispute {
   work: List<Task> = [
@@ -47,6 +57,13 @@ pub fn cabling_and_changeover(cabling: Date? = none, changeover: Date? = none) -
 
   closures = [14, 28].map(day => Closure { track: "main", from: march(day), to: march(day + 1) })
   Dispute { ..going_live(work, march(15)), closures }
+}
+
+// Adds the delay "no-access", which was recorded as the contractor's and is reassigned.
+pub fn without_access(take facts: Dispute, task: Str, from: Date, to: Date) -> Dispute {
+  facts.delays.push(Delay { id: "no-access", tasks: [task], from, to, cause: :contractor })
+  facts.reassigned.push("no-access")
+  facts
 }
 
 // A small, crowded dispute, in which delays often overlap, tie and miss closures. It starts on day
@@ -81,6 +98,42 @@ pub fn short_of_closures(seed: u64) -> Dispute {
   last_start = on_day(rng.between(3, 20))
   facts.closures.retain(closure => closure.from <= last_start)
   facts
+}
+
+// Gives some of a random dispute's tasks real finishes, early or late, that contradict nothing.
+pub fn with_real_finishes(take facts: Dispute, seed: u64) -> Dispute {
+  var rng = random.new(seed +% 1)
+  var latest = Map<Text, Date>()  // The latest finish of each task and those that it comes after.
+  order = List.filled_by(facts.tasks.size, at => at).sorted_by(at => facts.tasks[at].id)
+  for at in order {
+    task = facts.tasks[at]
+    awaited = task.after.map(id => latest[id]).max() else facts.start
+    soonest = max(awaited, task.not_before else awaited).day_number() + rng.below(10)
+    finished = if rng.chance(0.6) { next_working_date(task, facts, on_day(soonest)) } else { none }
+    latest[task.id] = finished else awaited
+    facts.tasks[at].finished = finished
+  }
+
+  for edit milestone in facts.milestones {
+    for id in copy milestone.tasks {
+      milestone.completed = milestone.completed.map(date => max(date, latest[id]))
+    }
+  }
+
+  facts
+}
+
+// Runs the test on this dispute as it is, and again with some real finishes.
+pub fn undated_or_dated(take facts: Dispute, seed: u64) -> Dispute {
+  if each(false, true) { with_real_finishes(facts, seed) } else { facts }
+}
+
+fn next_working_date(task: Task, facts: Dispute, from: Date) -> Date? {
+  track = task.track else return from
+  facts.closures
+    .filter(closure => closure.track == track and from <= closure.to)
+    .map(closure => max(closure.from, from))
+    .min()
 }
 
 pub const horizon = 150

@@ -7,7 +7,18 @@ import ./progress { Job }
 // A task's position in its schedule.
 pub type TaskIndex = Size
 
-pub data Task { work: Work, calendar: Frozen<Calendar>, not_before: Day, after: List<TaskIndex> }
+pub data Task {
+  work: Work,
+  calendar: Frozen<Calendar>,
+  not_before: Day,
+  after: List<TaskIndex>,
+  finished: Day? = none,  // When it really ended. It's never scheduled to end later.
+}
+
+fn Task.place(self, work: Work, ready: Int) -> Span? {
+  finished = @finished else return @calendar.place(work, ready)
+  @calendar.place_until(work, ready, finished)
+}
 
 // The task's calendar ends before its work does.
 pub data DoesNotFit { task: TaskIndex }
@@ -58,7 +69,7 @@ fn Schedule.ready_day(self, task: TaskIndex) -> Int {
 }
 
 fn Schedule.place(self, task: TaskIndex, work: Work, ready: Int) -> Remainder {
-  dates = @tasks[task].calendar.place(work, ready) else fail DoesNotFit { task }
+  dates = @tasks[task].place(work, ready) else fail DoesNotFit { task }
   Remainder { work, dates, ready: proof_only(ready) }
 }
 
@@ -96,11 +107,14 @@ pub spec fn Schedule.is_over_after(self, day: Int) -> Bool {
   every rest in @remainders { rest.dates.last <= day }
 }
 
-// Only days later than every stop so far can be asked about.
+// Whether there's work to stop. There's none on the day of a real finish, since the task ends then
+// regardless. Only days later than every stop so far can be asked about.
 pub fn Schedule.is_worked(self, task: TaskIndex, day: Day) -> Bool {
   claim result == @works_on(task, day)
 
-  @remainders[task].dates.has(day) and @tasks[task].calendar.has(day)
+  @remainders[task].dates.has(day)
+    and @tasks[task].calendar.has(day)
+    and @tasks[task].finished != day
 }
 
 // Loses this day's work on the tasks, and moves whatever follows from them. Stops have to come in
