@@ -236,9 +236,7 @@ fn assess_milestone(
     delayed_finish: Date.from_day_number(slipped.finish),
     completed: completion(milestone, slipped),
     deducted: milestone.deducted,
-    periods: slipped.slips.map(
-      slip => period_of(slip, milestone.due, facts.delays, linked.accepted_causes)
-    ),
+    periods: slipped.slips.map(slip => period_of(slip, milestone.due, facts, linked)),
     before: outcome_of(milestone, slipped, linked.recorded_causes, facts.shared_fault),
     after: outcome_of(milestone, slipped, linked.accepted_causes, facts.shared_fault),
   }
@@ -263,15 +261,17 @@ fn completion(milestone: Milestone, slipped: Ledger) -> Date {
   milestone.completed else Date.from_day_number(slipped.finish)
 }
 
-fn period_of(slip: Slip, due: Date, delays: [Delay], causes: [Cause]) -> Period {
-  claim is_period_of(result, slip, delays)
+fn period_of(slip: Slip, due: Date, facts: Dispute, linked: Network) -> Period {
+  claim is_period_of(result, slip, facts.delays)
 
+  overran = slip.overruns().map(task => linked.task_sources[task]).sorted()
   Period {
     from: Date.from_day_number(slip.days.first),
     to: Date.from_day_number(slip.days.last),
     days_past_due: relief.days_past_due(slip, due.day_number()),
-    delays: slip.delays.map(delay => delays[delay].id),
-    fault: relief.fault_for(slip, causes),
+    delays: slip.delays().map(delay => facts.delays[delay].id),
+    overruns: overran.map(source => facts.tasks[source].id),
+    fault: relief.fault_for(slip, linked.accepted_causes),
     arose_on: Date.from_day_number(slip.arose_on),
     is_knock_on: slip.is_knock_on,
   }
@@ -326,7 +326,7 @@ fn assess_delays(facts: Dispute, traced: Trace) -> List<DelayFinding> {
   for index, milestone in facts.milestones {
     for slip in traced.ledgers[index].slips {
       if relief.days_past_due(slip, milestone.due.day_number()) == 0 { continue }
-      for delay in slip.delays { held_up[delay].add(milestone.id) }
+      for delay in slip.delays() { held_up[delay].add(milestone.id) }
     }
   }
 

@@ -14,8 +14,8 @@ pub data Assessment {
 pub data MilestoneFinding {
   id: Text,
   due: Date,
-  planned_finish: Date,  // With no delays.
-  delayed_finish: Date,  // With the delays inserted.
+  planned_finish: Date,  // With no delays or overruns.
+  delayed_finish: Date,  // With those inserted.
   completed: Date,       // The date that the charge runs to.
   deducted: Amount,
   periods: List<Period>,  // These run end to end, from the planned finish to the delayed one.
@@ -29,9 +29,10 @@ pub data Period {
   to: Date,
   days_past_due: Int,
   delays: List<Text>,
-  fault: Fault,       // After reassignment.
-  arose_on: Date,     // The first of the stopped days that caused it.
-  is_knock_on: Bool,  // Spent waiting for a closure, or redoing unbroken work.
+  overruns: List<Text> = [],  // The tasks whose overruns cost these days, in the dispute's order.
+  fault: Fault,               // After reassignment.
+  arose_on: Date,             // The first of the stopped days that caused it.
+  is_knock_on: Bool,          // Spent waiting for a closure, or redoing unbroken work.
 }
 
 pub data Outcome {
@@ -49,7 +50,7 @@ pub data DelayFinding { id: Text, effect: Effect }
 
 pub type Effect =
   | stopped_no_work      // It stopped no scheduled work that a milestone still needed.
-  | absorbed             // It only used up spare time.
+  | absorbed             // It only used up spare time, or its time was made up.
   | held_up(List<Text>)  // It cost these milestones days past their promised dates.
 
 pub Assessment is Json

@@ -140,7 +140,8 @@ fn insert_day(
       continue
     }
 
-    impacts = trials.map(((delay, finishes)) => Impact { delay, finish: finishes[index] })
+    impacts =
+      trials.map(((delay, finishes)) => Impact { stoppage: :delay(delay), finish: finishes[index] })
     ledgers[index].record(day, impacts)
 
     // A chain of tasks has only one in hand on any day, so one day's delays can't add up.

@@ -19,7 +19,7 @@ fn stop(task: TaskIndex, first: Day, last: Day) -> Delay {
 // How many days each group of delays cost a milestone that needs both of two tasks.
 fn costs(lengths: [calendar.WorkDays], delays: [Delay]) -> List<(Int, List<DelayIndex>)> {
   traced = trace(side_by_side(lengths), [Milestone { tasks: [0, 1] }], delays)
-  traced.ledgers[0].slips.map(slip => (slip.days.size(), slip.delays.sorted()))
+  traced.ledgers[0].slips.map(slip => (slip.days.size(), slip.delays().sorted()))
 }
 
 test "the earlier delay gets the spare time, wherever it's listed" {

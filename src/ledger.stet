@@ -1,19 +1,32 @@
-// The days by which one milestone has slipped, and the delays that caused each of them.
+// The days by which one milestone has slipped, and the stoppages that caused each of them.
 import ./calendar { Day, Span }
+import ./schedule { TaskIndex }
 
 // A delay's position in the list of delays.
 pub type DelayIndex = Size
 
+// Why work was lost. A task overruns on a date before its real finish if the schedule would
+// complete it then, and no listed delay stops it.
+pub type Stoppage = delay(DelayIndex) | overrun(TaskIndex)
+
 // A run of days that the milestone's finish was pushed across.
 pub data Slip {
   days: Span,
-  delays: List<DelayIndex>,  // Each would have cost these days without the others.
-  arose_on: Day,             // The first of the stopped days that caused it.
-  is_knock_on: Bool,         // Spent waiting for a closure, or redoing unbroken work.
+  stoppages: List<Stoppage>,  // Each would have cost these days without the others.
+  arose_on: Day,              // The first of the stopped days that caused it.
+  is_knock_on: Bool,          // Spent waiting for a closure, or redoing unbroken work.
 }
 
-// When the milestone would finish if only this one of a day's delays had stopped work that day.
-pub data Impact { delay: DelayIndex, finish: Day }
+pub fn Slip.delays(self) -> List<DelayIndex> {
+  @stoppages.filter_map(stoppage => if stoppage is :delay(delay) { some(delay) } else { none })
+}
+
+pub fn Slip.overruns(self) -> List<TaskIndex> {
+  @stoppages.filter_map(stoppage => if stoppage is :overrun(task) { some(task) } else { none })
+}
+
+// When the milestone would finish if only this one of a day's stoppages had stopped work that day.
+pub data Impact { stoppage: Stoppage, finish: Day }
 
 pub type Ledger {
   pub readonly planned: Day,
@@ -29,19 +42,19 @@ pub spec fn end_of(planned: Day, slips: [Slip]) -> Int {
   if slips.size == 0 { planned } else { slips[slips.size - 1].days.last }
 }
 
-// Whether the finish was pushed across this day by this delay, alone or with others.
-pub spec fn Ledger.blames(self, delay: Int, lost: Int) -> Bool {
-  any slip in @slips { slip.blames(delay, lost) }
+// Whether the finish was pushed across this day by this stoppage, alone or with others.
+pub spec fn Ledger.blames(self, stoppage: Stoppage, lost: Int) -> Bool {
+  any slip in @slips { slip.blames(stoppage, lost) }
 }
 
-pub spec fn Slip.blames(self, delay: Int, lost: Int) -> Bool {
-  @days.first <= lost <= @days.last and any named in @delays { named == delay }
+pub spec fn Slip.blames(self, stoppage: Stoppage, lost: Int) -> Bool {
+  @days.first <= lost <= @days.last and any named in @stoppages { named == stoppage }
 }
 
 pub fn Ledger.new(planned: Day) -> Ledger { Ledger { planned, finish: planned, slips: [] } }
 
-// Records what one day's delays did. Each day that they add is put down to all of those that would
-// have reached it alone.
+// Records what one day's stoppages did. Each day that they add is put down to all of those that
+// would have reached it alone.
 pub fn Ledger.record(edit self, day: Day, impacts: [Impact]) {
   claim @planned == old @planned
   claim every impact in impacts { impact.finish <= @finish }
@@ -56,13 +69,13 @@ pub fn Ledger.record(edit self, day: Day, impacts: [Impact]) {
   loop {
     invariant @finish == old @finish or any impact in impacts { impact.finish >= @finish }
     invariant @finish >= old @finish
-    invariant every delay: DelayIndex {
+    invariant every stoppage: Stoppage {
       every lost: Day {
-        @blames(delay, lost)
+        @blames(stoppage, lost)
           == if lost <= old @finish {
-            (old self).blames(delay, lost)
+            (old self).blames(stoppage, lost)
           } else {
-            lost <= @finish and reaches(impacts, delay, lost)
+            lost <= @finish and reaches(impacts, stoppage, lost)
           }
       }
     }
@@ -72,7 +85,7 @@ pub fn Ledger.record(edit self, day: Day, impacts: [Impact]) {
     first = @finish + 1
     @append(Slip {
       days: Span { first, last: if is_knock_on { nearest.finish } else { first } },
-      delays: driving.map(impact => impact.delay),
+      stoppages: driving.map(impact => impact.stoppage),
       arose_on: day,
       is_knock_on,
     })
@@ -82,24 +95,29 @@ pub fn Ledger.record(edit self, day: Day, impacts: [Impact]) {
 }
 
 pub spec fn Ledger.has_recorded(self, impacts: [Impact], was: Ledger) -> Bool {
-  every delay: DelayIndex {
+  every stoppage: Stoppage {
     every lost: Day {
-      @blames(delay, lost)
-        == if lost <= was.finish { was.blames(delay, lost) } else { reaches(impacts, delay, lost) }
+      @blames(stoppage, lost)
+        == if lost <= was.finish {
+          was.blames(stoppage, lost)
+        } else {
+          reaches(impacts, stoppage, lost)
+        }
     }
   }
 }
 
-pub spec fn reaches(impacts: [Impact], delay: Int, lost: Int) -> Bool {
-  any impact in impacts { impact.delay == delay and lost <= impact.finish }
+pub spec fn reaches(impacts: [Impact], stoppage: Stoppage, lost: Int) -> Bool {
+  any impact in impacts { impact.stoppage == stoppage and lost <= impact.finish }
 }
 
 fn Ledger.append(edit self, take slip: Slip) {
   require slip.days.first == @finish + 1
   claim @planned == old @planned and @finish == old slip.days.last
-  claim every delay: DelayIndex {
+  claim every stoppage: Stoppage {
     every lost: Day {
-      @blames(delay, lost) == ((old self).blames(delay, lost) or (old slip).blames(delay, lost))
+      @blames(stoppage, lost)
+        == ((old self).blames(stoppage, lost) or (old slip).blames(stoppage, lost))
     }
   }
 
@@ -112,9 +130,9 @@ fn Ledger.append(edit self, take slip: Slip) {
   }
 }
 
-// Days lost to the same delays read best as one slip, but each knock-on keeps its own date.
+// Days lost to the same stoppages read best as one slip, but each knock-on keeps its own date.
 fn Slip.continues(self, previous: Slip) -> Bool {
-  not @is_knock_on and not previous.is_knock_on and @delays == previous.delays
+  not @is_knock_on and not previous.is_knock_on and @stoppages == previous.stoppages
 }
 
 // No day is in two slips.

@@ -3,7 +3,7 @@ part proofs/relief
 
 import json { Json }
 import ./calendar { Day }
-import ./ledger { Ledger, Slip }
+import ./ledger { Ledger, Slip, Stoppage }
 
 // Who answers for a delay. A neutral one, such as a flood, is nobody's fault.
 pub type Cause = contractor | client | neutral
@@ -13,10 +13,18 @@ pub Cause is Json
 // Who answers for a day, which several delays may have caused.
 pub type Fault = contractor | client | both | neither
 
+// An overrun can't be reassigned.
+fn cause_of(stoppage: Stoppage, causes: [Cause]) -> Cause {
+  match stoppage {
+    :delay(delay) => causes[delay]
+    :overrun(_) => :contractor
+  }
+}
+
 pub fn fault_for(slip: Slip, causes: [Cause]) -> Fault {
   fault_of(
-    slip.delays.any(delay => causes[delay] == :client),
-    slip.delays.any(delay => causes[delay] == :contractor),
+    slip.stoppages.any(stoppage => cause_of(stoppage, causes) == :client),
+    slip.stoppages.any(stoppage => cause_of(stoppage, causes) == :contractor),
   )
 }
 
@@ -37,8 +45,17 @@ pub data Tally { contractor: Size = 0, client: Size = 0, both: Size = 0, neither
 
 pub spec fn Tally.total(self) -> Int { @contractor + @client + @both + @neither }
 
+pub spec fn answers_for(side: Cause, stoppage: Stoppage, causes: [Cause]) -> Bool {
+  match stoppage {
+    :delay(delay) => causes.get(delay) == side
+    :overrun(_) => side == :contractor
+  }
+}
+
 pub spec fn is_caused_by(side: Cause, slipped: Ledger, causes: [Cause], lost: Int) -> Bool {
-  any delay, cause in causes { cause == side and slipped.blames(delay, lost) }
+  any stoppage: Stoppage {
+    answers_for(side, stoppage, causes) and slipped.blames(stoppage, lost)
+  }
 }
 
 // How many of these days were caused by just these sides.
@@ -71,7 +88,7 @@ pub fn tally(slipped: Ledger, causes: [Cause], due: Day) -> Tally {
   // Each day that the finish moved past the promised date is counted once, and no other day is.
   claim result.total() == max(slipped.finish, due) - max(slipped.planned, due)
 
-  // Each of them is put down to the sides whose delays caused it.
+  // Each of them is put down to the sides whose stoppages caused it.
   claim counts(result, late_days(slipped.planned, slipped.finish, due), slipped, causes)
 
   var counted = Tally {}

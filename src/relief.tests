@@ -6,7 +6,7 @@ const one_of_each: List<Cause> = [:contractor, :client, :neutral]
 fn slipped_by(groups: [List<ledger.DelayIndex>]) -> Ledger {
   var slipped = Ledger(10)
   for day, delays in groups {
-    slipped.record(day, delays.map(delay => Impact { delay, finish: 11 + day }))
+    slipped.record(day, delays.map(delay => Impact { stoppage: :delay(delay), finish: 11 + day }))
   }
 
   slipped
@@ -25,6 +25,16 @@ test "a plan that was late from the start earns nothing for that" {
 test "a neutral delay counts only on a day that neither side caused" {
   slipped = slipped_by([[2], [0, 2], [1, 2], [0, 1, 2], [0, 1]])
   expect tally(slipped, one_of_each, 10) == Tally { neither: 1, contractor: 1, client: 1, both: 2 }
+}
+
+test "an overrun is the contractor's, whatever the delays' causes are" {
+  var slipped = Ledger(10)
+  slipped.record(1, [
+    Impact { stoppage: :delay(0), finish: 11 },
+    Impact { stoppage: :delay(1), finish: 12 },
+    Impact { stoppage: :overrun(0), finish: 13 },
+  ])
+  expect tally(slipped, [:client, :neutral], 10) == Tally { both: 1, contractor: 2 }
 }
 
 test "each rule for shared days" {

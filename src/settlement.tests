@@ -14,8 +14,8 @@ const ten_days_late = Terms {
 // The contractor cost four days, and then the client cost six.
 fn settled(terms: Terms) -> Settlement {
   var slipped = Ledger(10)
-  slipped.record(1, [Impact { delay: 0, finish: 14 }])
-  slipped.record(2, [Impact { delay: 1, finish: 20 }])
+  slipped.record(1, [Impact { stoppage: :delay(0), finish: 14 }])
+  slipped.record(2, [Impact { stoppage: :delay(1), finish: 20 }])
   settle(slipped, [:contractor, :client], terms)
 }
 

@@ -11,7 +11,7 @@ spec fn shows(found: MilestoneFinding, slipped: Ledger, facts: Dispute) -> Bool 
 spec fn has_same_blame(found: MilestoneFinding, slipped: Ledger, delays: [Delay]) -> Bool {
   every index, delay in delays {
     every lost: time.DayNumber {
-      rules.blames(found, delay, lost) == slipped.blames(index, lost)
+      rules.blames(found, delay, lost) == slipped.blames(:delay(index), lost)
     }
   }
 }
@@ -26,8 +26,8 @@ proof fn periods_show_slips(found: MilestoneFinding, slipped: Ledger, facts: Dis
 spec fn is_period_of(period: Period, slip: Slip, delays: [Delay]) -> Bool {
   period.from.day_number() == slip.days.first
     and period.to.day_number() == slip.days.last
-    and period.delays.size == slip.delays.size
-    and every at, delay in slip.delays {
+    and period.delays.size == slip.delays().size
+    and every at, delay in slip.delays() {
       delay < delays.size and period.delays[at] == delays[delay].id
     }
 }

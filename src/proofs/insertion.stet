@@ -19,7 +19,7 @@ pub spec fn is_ledger_of(slipped: Ledger, job: Job, milestone: Milestone) -> Boo
     and job.until(end).finishes_on(milestone.tasks, slipped.finish)
     and every index, delay in job.delays {
       every lost: Day {
-        slipped.blames(index, lost) == has_cost(job, milestone, delay, lost)
+        slipped.blames(:delay(index), lost) == has_cost(job, milestone, delay, lost)
       }
     }
 }
@@ -106,13 +106,14 @@ proof fn all_stay_closed(ledgers: [Ledger], job: Job, milestones: [Milestone], u
 // The impacts are those of the delays that stop work today.
 spec fn are_impacts(impacts: [Impact], forecast: Schedule, job: Job, milestone: Milestone) -> Bool {
   (every impact in impacts {
-    job.delays.get(impact.delay) is some(delay)
+    impact.stoppage is :delay(index)
+      and job.delays.get(index) is some(delay)
       and stops_work(delay, forecast, job.today)
       and job.stopping(delay.tasks).finishes_on(milestone.tasks, impact.finish)
   })
     and every index, delay in job.delays {
       if stops_work(delay, forecast, job.today) {
-        any impact in impacts { impact.delay == index }
+        any impact in impacts { impact.stoppage == :delay(index) }
       }
     }
 }
@@ -139,7 +140,7 @@ proof fn records_the_day(
   prove every index, delay in job.delays {
     every lost: Day {
       costs(job, milestone, delay, job.today, lost)
-        == (was.finish < lost and ledger.reaches(impacts, index, lost))
+        == (was.finish < lost and ledger.reaches(impacts, :delay(index), lost))
     }
   } by {
     if not stops_work(delay, forecast, job.today)

@@ -153,7 +153,7 @@ pub proof fn ledger_matches(linked: Network, facts: Dispute, at: Int, slipped: L
   claim scenario.as_delayed(facts, milestone).finishes_on(milestone, slipped.finish)
   claim every index, delay in facts.delays {
     every lost: Day {
-      slipped.blames(index, lost) == scenario.has_cost(facts, milestone, delay, lost)
+      slipped.blames(:delay(index), lost) == scenario.has_cost(facts, milestone, delay, lost)
     }
   }
 

@@ -2,7 +2,7 @@
 part of relief
 
 spec fn names(slip: Slip, side: Cause, causes: [Cause]) -> Bool {
-  any delay in slip.delays { causes.get(delay) == side }
+  any stoppage in slip.stoppages { answers_for(side, stoppage, causes) }
 }
 
 // All of a slip's days have the same causes, since no other slip has any of them.

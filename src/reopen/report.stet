@@ -35,7 +35,8 @@ fn period_table(periods: [Period]) -> Text {
   var rows: List<Row> = [["Arose on", "Finish moved to", "Days past due", "Fault", "Delays"]]
   for period in periods {
     remark = if period.is_knock_on { " (closure wait or restart)" } else { "" }
-    delays = period.delays.join(", ") + remark
+    overruns = period.overruns.map(task => "overrun of {task}")
+    delays = (period.delays + overruns).join(", ") + remark
     rows.push([
       "{period.arose_on}",
       "{period.to}",

@@ -12,3 +12,14 @@ test "an id can't forge a line of the report" {
   facts.delays[2].id = "y\nTotals"
   expect render(charges.assess(facts)).lines().count(line => line.trim().starts_with("Totals")) == 1
 }
+
+test "a period's overruns are named after its delays" {
+  var assessed = charges.assess(junction())
+  edit periods = assessed.milestones[0].periods
+  periods[0].overruns = ["cabling"]
+  periods[1].delays = []
+  periods[1].overruns = ["design", "cabling"]
+  text = render(assessed)
+  expect text.contains("  no-access, overrun of cabling\n")
+  expect text.contains("  overrun of design, overrun of cabling (closure wait or restart)\n")
+}
