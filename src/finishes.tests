@@ -1,8 +1,10 @@
 // Disputes in which some tasks have real finishes, with answers that were worked out by hand.
 import time { Date }
 import ../charges { assess }
+import ./assessment { Period }
 import ./calendar { last_day }
 import ./dispute { Delay, Dispute, Task }
+import ./relief { Fault }
 import ./samples {
   assess_promptly, cabling_and_changeover, cabling_and_testing, march, on_day, without_access,
 }
@@ -18,6 +20,18 @@ fn finishes(facts: Dispute) -> (Date, Date) {
 fn figures(facts: Dispute) -> (Int, Amount, Amount) {
   after = assess(facts).milestones[0].after
   (after.extension_days, after.refund, after.site_costs_owed)
+}
+
+// Such as "17-21 client [no-access] []", with days of March, and the delays before the overruns.
+fn periods(facts: Dispute) -> List<Text> {
+  assess(facts).milestones[0].periods.map(period => {
+    Period { from, to, fault, delays, overruns, .. } = period
+    "{from.day}-{to.day} {fault.name} [{delays.join(", ")}] [{overruns.join(", ")}]"
+  })
+}
+
+fn arose_on(facts: Dispute) -> List<Date> {
+  assess(facts).milestones[0].periods.map(period => period.arose_on)
 }
 
 test "a task that was finished early brings the planned finish forward" {
@@ -79,4 +93,99 @@ test "a later task's real finish doesn't excuse one that has none from being don
   facts =
     without_access(cabling_and_testing(testing: march(16)), "cabling", march(4), on_day(last_day))
   expect assess_promptly(facts) fails :ends_too_late("cabling")
+}
+
+test "work that ran slow and was then stopped earns the days that it was stopped" {
+  facts = without_access(cabling_and_testing(cabling: march(25)), "cabling", march(16), march(24))
+  expect finishes(facts) == (march(16), march(30))
+  expect periods(facts) == ["17-21 contractor [] [cabling]", "22-30 client [no-access] []"]
+  expect arose_on(facts) == [march(11), march(16)]
+  expect figures(facts) == (9, 9000, 4500)
+  expect assess(facts).milestones[0].after.revised_due == march(25)
+  expect assess(facts).delays.map(delay => delay.id) == ["no-access"]
+}
+
+test "time that was made up earns nothing, and the earliest delays keep the rest" {
+  var facts =
+    without_access(cabling_and_testing(march(13), march(21)), "cabling", march(4), march(9))
+  expect periods(facts) == ["17-18 client [no-access] []", "19-21 contractor [] [testing]"]
+  expect figures(facts) == (2, 11_000, 1000)
+
+  (from, to) = (march(3), march(3))
+  facts.delays.push(Delay { id: "staff-short", tasks: ["cabling"], from, to, cause: :contractor })
+  expect periods(facts)[..2] == ["17-17 contractor [staff-short] []", "18-18 client [no-access] []"]
+  expect figures(facts) == (1, 10_000, 500)
+}
+
+fn with_relay_room(finished: Date?) -> Dispute {
+  var facts = cabling_and_testing(cabling: march(15))
+  facts.tasks[1].after.push("relay-room")
+  facts.tasks.push(Task { id: "relay-room", days: 10, finished })
+  facts
+}
+
+test "an overrun shares the fault with a client's delay to another task on the same days" {
+  together = without_access(with_relay_room(none), "relay-room", march(11), march(14))
+  expect periods(together) == ["17-20 both [no-access] [cabling]"]
+  expect figures(together) == (4, 14_000, 0)
+
+  sooner = without_access(with_relay_room(none), "relay-room", march(4), march(7))
+  expect periods(sooner) == ["17-20 client [no-access] []"]
+  expect figures(sooner) == (4, 14_000, 2000)
+}
+
+test "overruns are named in the dispute's order" {
+  var facts = with_relay_room(march(15))
+  expect periods(facts) == ["17-20 contractor [] [cabling, relay-room]"]
+  facts.tasks.reverse()
+  expect periods(facts) == ["17-20 contractor [] [relay-room, cabling]"]
+}
+
+test "a missed closure goes to the delay or the overrun that put it out of reach" {
+  var facts =
+    without_access(cabling_and_changeover(march(20), march(29)), "cabling", march(4), march(6))
+  expect periods(facts) == ["16-16 client [no-access] []", "17-29 client [no-access] []"]
+  expect figures(facts) == (14, 14_000, 7000)
+
+  facts.delays[0].to = march(5)
+  expect assess(facts).delays[0].effect == :absorbed
+  expect periods(facts) == ["16-16 contractor [] [cabling]", "17-29 contractor [] [cabling]"]
+  expect arose_on(facts) == [march(13), march(13)]
+  expect figures(facts) == (0, 0, 0)
+}
+
+test "an overrun restarts unbroken work, and a listed delay on that day excuses it" {
+  facts = cabling_and_changeover(changeover: march(29))
+  expect periods(facts) == ["16-16 contractor [] [changeover]", "17-29 contractor [] [changeover]"]
+  expect arose_on(facts) == [march(15), march(15)]
+  expect figures(facts) == (0, 0, 0)
+
+  excused = without_access(facts, "changeover", march(15), march(15))
+  expect periods(excused) == ["16-16 client [no-access] []", "17-29 client [no-access] []"]
+  expect figures(excused) == (14, 14_000, 7000)
+}
+
+test "the real finish of a task that no milestone needs is ignored" {
+  var facts = cabling_and_changeover(changeover: march(29))
+  expected = assess(facts)
+  finished = Date.read(each("2026-05-10", "2026-03-14", "0000-01-01", "9999-12-31"))
+  facts.tasks.push(Task { id: "recovery", days: 2, after: ["changeover"], track: "main", finished })
+  expect assess_promptly(facts) == expected
+}
+
+test "an overrun can't be reassigned" {
+  facts = Dispute { ..cabling_and_testing(cabling: march(25)), reassigned: ["cabling"] }
+  expect assess(facts) fails :unknown_delay("cabling")
+}
+
+test "an overrun can leave a task with no real finish short of closures" {
+  facts = cabling_and_changeover(cabling: march(28))
+  expect assess(facts) fails :too_few_closures("changeover", "main")
+}
+
+test "a task can overrun from the first date, or until the last" {
+  start = each(-719_528, last_day - 12)
+  end = on_day(start + 12)
+  facts = Dispute { ..cabling_and_testing(on_day(start), end), start: on_day(start) }
+  expect finishes(facts) == (on_day(start + 5), end)
 }

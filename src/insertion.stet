@@ -3,10 +3,13 @@
 // They go in a day at a time, and not a delay at a time. That way no delay gets ahead of one that
 // it overlaps, and it makes no difference how a stoppage was split into records. Causes play no
 // part here, so reassigning a delay changes who answers for a day, and never which days were lost.
+//
+// Overruns go in with them, each as a one-day delay to its task, so that no task ends before its
+// real finish.
 part proofs/insertion
 
 import ./calendar { Day, Span }
-import ./ledger { DelayIndex, Impact, Ledger }
+import ./ledger { DelayIndex, Impact, Ledger, Stoppage }
 import ./progress { Job }
 import ./schedule { DoesNotFit, Schedule, TaskIndex }
 
@@ -35,7 +38,9 @@ pub fn trace(take forecast: Schedule, milestones: [Milestone], delays: [Delay]) 
   }
 
   var traced = Trace { ledgers, stopped_work: Set() }
-  delayed = span_of_all(delays) else {
+  dated = dated_tasks(forecast.tasks[..])
+  var next_early = next_early_end(forecast, dated)
+  delayed = days_to_insert(delays, forecast.tasks[..], next_early) else {
     proof quiet_days(forecast, traced.ledgers, plan, milestones, job.today)
     return traced
   }
@@ -68,7 +73,12 @@ pub fn trace(take forecast: Schedule, milestones: [Milestone], delays: [Delay]) 
     stopping =
       active.filter(delay => delays[delay].tasks.any(task => forecast.is_worked(task, day)))
     prove are_stopping(stopping, forecast, delays, day)
-    if stopping.is_empty() {
+    var stoppages = stopping.map(delay => Stoppage.delay(delay))
+    if next_early is some(end) and end <= day {
+      stoppages.extend(overruns_on(day, forecast, dated, stopping, delays))
+    }
+
+    if stoppages.is_empty() {
       proof quiet_day(forecast, traced.ledgers, job.until(day), milestones)
       continue
     }
@@ -81,12 +91,42 @@ pub fn trace(take forecast: Schedule, milestones: [Milestone], delays: [Delay]) 
       delays[delay].tasks.any(task => day <= needed_until[task] and forecast.is_worked(task, day))
     }))
 
-    insert_day(edit forecast, edit traced.ledgers, day, stopping, milestones, delays)
+    insert_day(edit forecast, edit traced.ledgers, day, stoppages, milestones, delays)
     last_worked = forecast.end()
+    next_early = next_early_end(forecast, dated)
   }
 
   proof quiet_days(forecast, traced.ledgers, job.until(delayed.last + 1), milestones, job.today)
   traced
+}
+
+// The tasks that have real finishes.
+fn dated_tasks(tasks: [schedule.Task]) -> List<TaskIndex> {
+  var dated = List<TaskIndex>()
+  for index, task in tasks {
+    if task.finished is not none { dated.push(index) }
+  }
+
+  dated
+}
+
+// Nothing overruns before this day, so the tasks needn't be looked at until then.
+fn next_early_end(forecast: Schedule, dated: [TaskIndex]) -> Day? {
+  dated.filter_map(task => forecast.early_end(task)).min()
+}
+
+// A task that would end today, before its real finish, overruns unless a delay is stopping it.
+fn overruns_on(
+  day: Day,
+  forecast: Schedule,
+  dated: [TaskIndex],
+  stopping: [DelayIndex],
+  delays: [Delay],
+) -> List<Stoppage> {
+  excused = Set.of(stopping.flat_map(delay => delays[delay].tasks))
+  dated
+    .filter(task => forecast.early_end(task) == day and not excused.has(task))
+    .map(task => Stoppage.overrun(task))
 }
 
 // Work that's stopped until the last date can never be done, unless it has a real finish. Inserting
@@ -104,7 +144,7 @@ fn insert_day(
   edit forecast: Schedule,
   edit ledgers: List<Ledger>,
   day: Day,
-  stopping: [DelayIndex],
+  stoppages: [Stoppage],
   milestones: [Milestone],
   delays: [Delay],
 ) {
@@ -114,15 +154,18 @@ fn insert_day(
     progress.whole_job(forecast.all_tasks(), delays).until(day),
     milestones,
   )
-  proved require are_stopping(stopping, forecast, delays, day)
+  proved require are_stoppages(stoppages, forecast, delays, day)
   spec job = progress.whole_job((old forecast).all_tasks(), delays).until(day)
 
   claim if succeeds { is_traced(forecast, ledgers, job.until(day + 1), milestones) }
 
-  trials = stopping.map(delay => (delay, finishes_if(forecast, delays[delay], day, milestones)))
-  stopped = stopping.flat_map(delay => delays[delay].tasks)
+  trials = stoppages.map(stoppage => {
+    (stoppage, finishes_if(forecast, tasks_of(stoppage, delays), day, milestones))
+  })
+
+  stopped = stoppages.flat_map(stoppage => tasks_of(stoppage, delays))
   forecast.stop(stopped, day)
-  proof whole_day_foretells(forecast, old forecast, stopped, stopping, job)
+  proof whole_day_foretells(forecast, old forecast, stopped, stoppages, job)
 
   for index, milestone in milestones {
     invariant ledgers.size == milestones.size
@@ -140,8 +183,7 @@ fn insert_day(
       continue
     }
 
-    impacts =
-      trials.map(((delay, finishes)) => Impact { stoppage: :delay(delay), finish: finishes[index] })
+    impacts = trials.map(((stoppage, finishes)) => Impact { stoppage, finish: finishes[index] })
     ledgers[index].record(day, impacts)
 
     // A chain of tasks has only one in hand on any day, so one day's delays can't add up.
@@ -153,24 +195,36 @@ fn insert_day(
   }
 }
 
-// When each milestone would finish if this were the day's only delay.
-fn finishes_if(forecast: Schedule, delay: Delay, day: Day, milestones: [Milestone]) -> List<Day> {
+fn tasks_of(stoppage: Stoppage, delays: [Delay]) -> List<TaskIndex> {
+  match stoppage {
+    :delay(delay) => delays[delay].tasks
+    :overrun(task) => [task]
+  }
+}
+
+// When each milestone would finish if only these tasks were stopped on this day.
+fn finishes_if(
+  forecast: Schedule,
+  stopped: [TaskIndex],
+  day: Day,
+  milestones: [Milestone],
+) -> List<Day> {
   proved require forecast.is_laid_out(day)
   claim if succeeds { result.size == milestones.size }
   claim every job: Job {
     if succeeds and forecast.foretells(job) and job.is_at(day) {
       every index, milestone in milestones {
-        job.stopping(delay.tasks).finishes_on(milestone.tasks, result[index])
+        job.stopping(stopped).finishes_on(milestone.tasks, result[index])
       }
     }
   }
 
   var trial = copy forecast
-  trial.stop(delay.tasks, day)
+  trial.stop(stopped, day)
   prove every job: Job {
-    if forecast.foretells(job) and job.is_at(day) { trial.foretells(job.stopping(delay.tasks)) }
+    if forecast.foretells(job) and job.is_at(day) { trial.foretells(job.stopping(stopped)) }
   } by {
-    schedule.stop_foretells(trial, forecast, delay.tasks, job, job.stopping(delay.tasks))
+    schedule.stop_foretells(trial, forecast, stopped, job, job.stopping(stopped))
   }
 
   milestones.map(milestone => trial.finish(milestone.tasks))
@@ -190,15 +244,16 @@ fn last_days_needed(tasks: [schedule.Task], milestones: [Milestone]) -> List<Int
   until
 }
 
-fn span_of_all(delays: [Delay]) -> Span? {
+// No delay or overrun falls outside these days.
+fn days_to_insert(delays: [Delay], tasks: [schedule.Task], first_early_end: Day?) -> Span? {
   claim every delay in delays {
     result is some(all) and all.first <= delay.days.first and delay.days.last <= all.last
   }
 
-  Span {
-    first: try delays.map(delay => delay.days.first).min(),
-    last: try delays.map(delay => delay.days.last).max(),
-  }
+  var firsts = delays.map(delay => delay.days.first)
+  if first_early_end is some(end) { firsts.push(end) }
+  lasts = delays.map(delay => delay.days.last) + tasks.filter_map(task => task.finished)
+  Span { first: try firsts.min(), last: try lasts.max() }
 }
 
 fn by_first_day(delays: [Delay]) -> Map<Day, List<DelayIndex>> {

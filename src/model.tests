@@ -94,6 +94,29 @@ fn is_open(milestone: Milestone, today: Int) -> Bool {
   not (milestone.completed is some(date) and date.day_number() < today)
 }
 
+const overrun_prefix = "overrun of "
+
+// Lists each overrun as a one-day contractor's delay, after the dispute's own delays.
+fn with_overruns(listed: Dispute) -> Dispute {
+  var facts = listed
+  last_finish = listed.tasks.filter_map(task => task.finished).max() else return facts
+  for today in listed.start.day_number()..last_finish.day_number() {
+    diary = diary_before(facts, today)
+    (from, to) = (on_day(today), on_day(today))
+    for task in listed.tasks {
+      is_early = task.finished is some(date) and to < date and diary[task.id].last() == today
+      is_excused =
+        listed.delays.any(delay => delay.tasks.has(task.id) and delay.from <= to <= delay.to)
+      if is_early and not is_excused {
+        id = overrun_prefix + task.id
+        facts.delays.push(Delay { id, tasks: [task.id], from, to, cause: :contractor })
+      }
+    }
+  }
+
+  facts
+}
+
 // A day that a milestone's finish was pushed across.
 data LostDay { day: Int, delays: List<Delay>, arose_on: Int, is_knock_on: Bool }
 
@@ -105,6 +128,7 @@ fn lost_days(facts: Dispute, milestone: Milestone) -> List<LostDay> {
     moved = finish_in(diary_before(facts, today + 1), milestone)
     if moved == finish { continue }
     alone = facts.delays
+      .filter(delay => delay.from <= on_day(today) <= delay.to)
       .sorted_by(delay => delay.from)
       .map(delay => (delay, finish_in(diary_with_only(facts, delay, today), milestone)))
 
@@ -128,14 +152,18 @@ fn LostDay.fault(self, reassigned: [Text]) -> Fault {
   }
 }
 
+fn LostDay.ids(self) -> List<Text> { @delays.map(delay => delay.id) }
+
 fn periods_of(lost: [LostDay], due: Int, reassigned: [Text]) -> List<Period> {
-  runs =
-    lost.chunks_by(day => (day.delays, if day.is_knock_on { some(day.arose_on) } else { none }))
+  runs = lost.chunks_by(day => (day.ids(), if day.is_knock_on { some(day.arose_on) } else { none }))
   runs.map(run => Period {
     from: on_day(run[0].day),
     to: on_day(run[run.size - 1].day),
     days_past_due: run.count(late => late.day > due),
-    delays: run[0].delays.map(delay => delay.id),
+    delays: run[0].ids().filter(id => not id.starts_with(overrun_prefix)),
+    overruns: run[0].ids()
+      .filter(id => id.starts_with(overrun_prefix))
+      .map(id => id.replace(overrun_prefix, "")),
     fault: run[0].fault(reassigned),
     arose_on: on_day(run[0].arose_on),
     is_knock_on: run[0].is_knock_on,
@@ -224,10 +252,11 @@ fn is_awaited(facts: Dispute, id: Str, today: Int) -> Bool {
     or facts.tasks.any(later => later.after.has(id) and is_awaited(facts, later.id, today))
 }
 
-fn assessment_of(facts: Dispute) -> Assessment {
+fn assessment_of(listed: Dispute) -> Assessment {
+  facts = with_overruns(listed)
   milestones = facts.milestones.map(milestone => finding_for(facts, milestone))
   Assessment {
-    delays: facts.delays.map(delay => DelayFinding {
+    delays: listed.delays.map(delay => DelayFinding {
       id: delay.id,
       effect: effect_of(facts, delay, milestones),
     }),
@@ -248,7 +277,8 @@ fn stuck_tasks(facts: Dispute, diary: Diary) -> List<Task> {
 }
 
 // The needed tasks that are the first to run out of closures, as the delays go in by date.
-fn stranded_tasks(facts: Dispute) -> List<Task> {
+fn stranded_tasks(listed: Dispute) -> List<Task> {
+  facts = with_overruns(listed)
   var stranded = stuck_tasks(facts, diary_with(facts, (_, _) => false))
   for today in delayed_days(facts) {
     if not stranded.is_empty() { break }
@@ -289,7 +319,8 @@ test "delays that never end are quickly refused just if they leave needed work u
     bounded.delays[index] = Delay { ..delay, to: on_day(horizon) }
   }
 
-  diary = diary_with(bounded, (_, day) => facts.milestones.any(open => is_open(open, day)))
+  diary =
+    diary_with(with_overruns(bounded), (_, day) => facts.milestones.any(open => is_open(open, day)))
   assessed = assess_promptly(facts) catch Problem(problem) {
     expect problem is :ends_too_late(task) | :too_few_closures(task, _)
       and not diary.has(task)

@@ -32,7 +32,11 @@ pub spec fn Job.is_stopped(self, task: TaskIndex, day: Int) -> Bool {
     return day == @today and @stopped_today is some(tasks) and tasks.has(task)
   }
 
-  any delay in @delays {
+  is_delayed(@delays, task, day)
+}
+
+pub spec fn is_delayed(delays: [Delay], task: TaskIndex, day: Int) -> Bool {
+  any delay in delays {
     delay.tasks.has(task) and delay.days.first <= day <= delay.days.last
   }
 }

@@ -107,6 +107,13 @@ pub spec fn Schedule.is_over_after(self, day: Int) -> Bool {
   every rest in @remainders { rest.dates.last <= day }
 }
 
+// The day on which the task is scheduled to end, if that's before its real finish.
+pub fn Schedule.early_end(self, task: TaskIndex) -> Day? {
+  finished = try @tasks[task].finished
+  end = @remainders[task].dates.last
+  if end < finished { end } else { none }
+}
+
 // Whether there's work to stop. There's none on the day of a real finish, since the task ends then
 // regardless. Only days later than every stop so far can be asked about.
 pub fn Schedule.is_worked(self, task: TaskIndex, day: Day) -> Bool {

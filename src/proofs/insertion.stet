@@ -68,21 +68,45 @@ spec fn are_stopping(
   }
 }
 
+spec fn stops(stoppage: Stoppage, delays: [Delay], task: TaskIndex) -> Bool {
+  match stoppage {
+    :delay(index) => delays.get(index) is some(delay) and delay.tasks.has(task)
+    :overrun(late) => late == task
+  }
+}
+
+spec fn loses_work(stoppage: Stoppage, forecast: Schedule, delays: [Delay], day: Int) -> Bool {
+  match stoppage {
+    :delay(index) => delays.get(index) is some(delay) and stops_work(delay, forecast, day)
+    :overrun(task) =>
+      forecast.ends_early_on(task, day) and not progress.is_delayed(delays, task, day)
+  }
+}
+
+spec fn are_stoppages(
+  stoppages: [Stoppage],
+  forecast: Schedule,
+  delays: [Delay],
+  day: Int,
+) -> Bool {
+  every stoppage: Stoppage {
+    stoppages.has(stoppage) == loses_work(stoppage, forecast, delays, day)
+  }
+}
+
 proof fn whole_day_foretells(
   now: Schedule,
   was: Schedule,
   stopped: [TaskIndex],
-  stopping: [DelayIndex],
+  stoppages: [Stoppage],
   job: Job,
 ) {
   require was.foretells(job),
     job.stopped_today is none,
-    are_stopping(stopping, was, job.delays, job.today)
+    are_stoppages(stoppages, was, job.delays, job.today)
   require schedule.is_after_stop(now, was, stopped, job.today), job.delays.size <= 1 << 56
   require every task: TaskIndex {
-    stopped.has(task) == any index in stopping {
-      index < job.delays.size and job.delays[index].tasks.has(task)
-    }
+    stopped.has(task) == any stoppage in stoppages { stops(stoppage, job.delays, task) }
   }
 
   claim now.foretells(job.until(job.today + 1))

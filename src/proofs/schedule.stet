@@ -8,6 +8,14 @@ pub spec fn Schedule.works_on(self, task: TaskIndex, day: Int) -> Bool {
     and @tasks[task].calendar.is_open(day)
 }
 
+pub spec fn Schedule.ends_early_on(self, task: TaskIndex, day: Int) -> Bool {
+  task < @tasks.size
+    and task < @remainders.size
+    and @tasks[task].finished is some(finished)
+    and @remainders[task].dates.last == day
+    and day < finished
+}
+
 spec fn Schedule.is_ready(self, task: TaskIndex, day: Int) -> Bool {
   task < @tasks.size and @tasks[task].not_before <= day and every earlier in @tasks[task].after {
     earlier < @remainders.size and @remainders[earlier].dates.last < day
