@@ -1,5 +1,8 @@
 import random
-import ./src/samples { assess_promptly, junction, on_day, random_dispute, short_of_closures }
+import ./src/samples {
+  assess_promptly, junction, on_day, random_dispute, short_of_closures, undated_or_dated,
+  with_real_finishes,
+}
 
 fn date(text: Str) -> Date { Date.read(text) else panic("the tests' dates are valid") }
 
@@ -318,7 +321,7 @@ fn shuffled(take facts: Dispute, seed: u64) -> Dispute {
 }
 
 test "the order of the lists makes no difference" (seed: u64, shuffle_seed: u64) {
-  facts = random_dispute(seed)
+  facts = undated_or_dated(random_dispute(seed), seed)
   expect outcomes(shuffled(facts, shuffle_seed)) == outcomes(facts)
 }
 
@@ -332,7 +335,7 @@ test "neither order nor reassignment decides whether closures run out" (
   seed: u64,
   shuffle_seed: u64,
 ) {
-  facts = short_of_closures(seed)
+  facts = undated_or_dated(short_of_closures(seed), seed)
   all_accepted = Dispute { ..facts, reassigned: facts.delays.map(delay => delay.id) }
   expect is_refused(shuffled(facts, shuffle_seed)) == is_refused(facts)
   expect is_refused(all_accepted) == is_refused(facts)
@@ -397,7 +400,7 @@ test "adding work that no milestone needs changes no finding, and causes or lift
   seed: u64,
   work_seed: u64,
 ) {
-  facts = short_of_closures(seed)
+  facts = undated_or_dated(short_of_closures(seed), seed)
   extended = with_unneeded_work(facts, work_seed)
   found = assess_promptly(extended) catch Problem(problem) {
     expect is_refused(facts)
@@ -410,17 +413,24 @@ test "adding work that no milestone needs changes no finding, and causes or lift
     expected.delays.push(DelayFinding { id: delay.id, effect: :stopped_no_work })
   }
 
+  // The tasks were shuffled too, and overruns are named in their order.
+  for edit milestone in expected.milestones {
+    for edit period in milestone.periods {
+      period.overruns = extended.tasks.map(task => task.id).filter(id => period.overruns.has(id))
+    }
+  }
+
   expect found == expected
 }
 
 test "recording each delay twice earns nothing more" (seed: u64) {
-  facts = Dispute { ..random_dispute(seed), reassigned: [] }
+  facts = Dispute { ..undated_or_dated(random_dispute(seed), seed), reassigned: [] }
   repeats = facts.delays.map(delay => Delay { ..delay, id: "{delay.id} again" })
   expect outcomes(Dispute { ..facts, delays: facts.delays + repeats }) == outcomes(facts)
 }
 
 test "recording each day of a delay by itself makes no difference" (seed: u64) {
-  facts = Dispute { ..random_dispute(seed), reassigned: [] }
+  facts = Dispute { ..undated_or_dated(random_dispute(seed), seed), reassigned: [] }
   daily = facts.delays.flat_map(delay => {
     delay.from.through(delay.to)
       .map(day => Delay { ..delay, id: "{delay.id} {day}", from: day, to: day })
@@ -429,8 +439,20 @@ test "recording each day of a delay by itself makes no difference" (seed: u64) {
   expect outcomes(Dispute { ..facts, delays: daily }) == outcomes(facts)
 }
 
+test "listing an overrun as a contractor's delay changes no figures" (seed: u64) {
+  var facts = with_real_finishes(random_dispute(seed), seed)
+  expected = outcomes(facts)
+  for period in assess(facts).milestones.flat_map(found => found.periods) {
+    if period.overruns.is_empty() { continue }
+    (id, from, to) = ("delay {facts.delays.size}", period.arose_on, period.arose_on)
+    facts.delays.push(Delay { id, tasks: period.overruns, from, to, cause: :contractor })
+  }
+
+  expect outcomes(facts) == expected
+}
+
 test "reassigning one more delay never leaves the contractor worse off" (seed: u64) {
-  facts = random_dispute(seed)
+  facts = undated_or_dated(random_dispute(seed), seed)
   earlier = outcomes(facts).values()
   for delay in facts.delays {
     for index, later in outcomes(Dispute { ..facts, reassigned: facts.reassigned + [delay.id] })
@@ -443,7 +465,7 @@ test "reassigning one more delay never leaves the contractor worse off" (seed: u
 }
 
 test "the outcome before is the outcome with nothing reassigned" (seed: u64) {
-  facts = random_dispute(seed)
+  facts = undated_or_dated(random_dispute(seed), seed)
   expect assess(facts).milestones.map(found => found.before)
     == outcomes(Dispute { ..facts, reassigned: [] }).values()
 }

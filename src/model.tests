@@ -7,6 +7,7 @@ import ./dispute { Delay, Dispute, Milestone, Problem, Task }
 import ./relief { Fault, SharedFaultRule, Tally }
 import ./samples {
   assess_promptly, horizon, on_day, random_dispute, short_of_closures, undated_or_dated,
+  with_real_finishes,
 }
 
 fn is_track_free(facts: Dispute, task: Task, day: Int) -> Bool {
@@ -294,6 +295,28 @@ fn stranded_tasks(listed: Dispute) -> List<Task> {
 test "the whole assessment matches a day-by-day model" (seed: u64) {
   facts = undated_or_dated(random_dispute(seed), seed)
   expect charges.assess(facts) == assessment_of(facts)
+}
+
+// Every milestone needs every task, and none waits for another, so several are often critical.
+fn side_by_side(take facts: Dispute) -> Dispute {
+  for edit task in facts.tasks { task.after = [] }
+  for edit milestone in facts.milestones { milestone.tasks = facts.tasks.map(task => task.id) }
+  facts
+}
+
+test "overruns match the model, alone and with shared fault, with and without a wait" {
+  set_time_limit(120s)
+  var seen = Map<(Str, Bool), Int>()
+  for seed in 0..1000 {
+    facts = with_real_finishes(side_by_side(random_dispute(u64(seed))), u64(seed))
+    assessed = charges.assess(facts)
+    expect assessed == assessment_of(facts)
+    for period in assessed.milestones.flat_map(found => found.periods) {
+      if not period.overruns.is_empty() { seen.increment((period.fault.name, period.is_knock_on)) }
+    }
+  }
+
+  expect seen.count((_, times) => times >= 5) == 4
 }
 
 test "a dispute is refused just when the model runs out of closures" (seed: u64) {

@@ -36,3 +36,23 @@ PYTHON
 "$PROGRAM" large.json > out
 grep -qx '  Deductions to return  2,500,000.00' out
 grep -qx '  Site costs owed         250,000.00' out
+
+# Each task now has the real finish that those delays gave it, but only every other delay is listed.
+# So each section earns 250 days, and overruns for 250.
+python3 - > dated.json <<'PYTHON'
+import datetime, json
+
+dispute = json.load(open("large.json"))
+for index, task in enumerate(dispute["tasks"]):
+    done = index % 200 + 1
+    days = 5 * done + 5 * min(done, 100)
+    task["finished"] = str(datetime.date(2026, 1, 1) + datetime.timedelta(days - 1))
+dispute["delays"] = dispute["delays"][::2]
+dispute["reassigned"] = dispute["reassigned"][::2]
+print(json.dumps(dispute))
+PYTHON
+
+"$PROGRAM" dated.json > out
+grep -qx '  Deductions to return  1,250,000.00' out
+grep -qx '  Site costs owed         125,000.00' out
+[ "$(grep -c ' 5  contractor  overrun of task ' out)" = 2500 ]

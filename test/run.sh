@@ -28,6 +28,7 @@ diff "$examples/junction.txt" out
 
 expect_exit 0 "$PROGRAM" --json --reassign staff-short < "$examples/junction.json"
 expect_text out '"total_refund": 36000.00'
+expect_text out '"overruns": []'
 
 expect_exit 1 "$PROGRAM" "$examples/junction.json" --reassign flood
 expect_text err 'delay "flood" is reassigned'
