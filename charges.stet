@@ -63,7 +63,7 @@ pub fn assess(facts: Dispute) -> Assessment fails Problem uses nothing {
     }
   }
 
-  // The dates, and which delays cost each day, are those of the job lived a day at a time.
+  // The dates, and what cost each day, are those of the job lived a day at a time.
   claim if succeeds {
     every index, found in result.milestones {
       rules.is_traced(found, facts.milestones[index], facts)
@@ -71,7 +71,7 @@ pub fn assess(facts: Dispute) -> Assessment fails Problem uses nothing {
   }
 
   // Each lost day is in one period. Before and after reassignment, it counts for the sides whose
-  // delays that period names, and earns just what the contract says.
+  // delays or overruns that period names, and earns just what the contract says.
   claim if succeeds {
     every index, found in result.milestones {
       rules.has_each_day_once(found) and rules.is_settled(found, facts.milestones[index], facts)
@@ -222,7 +222,9 @@ fn assess_milestone(
 ) -> MilestoneFinding {
   proved require linked.has_causes_of(facts)
   claim if succeeds {
-    shows(result, slipped, facts) and rules.has_each_day_once(result)
+    shows(result, slipped, facts)
+      and has_same_overruns(result, slipped, facts, linked)
+      and rules.has_each_day_once(result)
   }
 
   claim if succeeds {
@@ -241,9 +243,9 @@ fn assess_milestone(
     after: outcome_of(milestone, slipped, linked.accepted_causes, facts.shared_fault),
   }
 
-  // The periods blame the same delays as the slips, so both give the same tallies.
+  // The periods blame the same stoppages as the slips, so both give the same tallies.
   proof {
-    periods_show_slips(found, slipped, facts)
+    periods_show_slips(found, slipped, facts, linked)
     same_tally(
       found.before.days_by_fault,
       found,
@@ -262,7 +264,7 @@ fn completion(milestone: Milestone, slipped: Ledger) -> Date {
 }
 
 fn period_of(slip: Slip, due: Date, facts: Dispute, linked: Network) -> Period {
-  claim is_period_of(result, slip, facts.delays)
+  claim is_period_of(result, slip, facts, linked)
 
   overran = slip.overruns().map(task => linked.task_sources[task]).sorted()
   Period {

@@ -141,8 +141,29 @@ pub fn Calendar.place(self, work: Work, ready: Int) -> Span? {
   }
 }
 
-// The same for work that ends on `end` at the latest, however much of it is left then.
+// The work is begun as soon as it can be, but couldn't be done before the last of these dates.
+pub spec fn Calendar.lasts_through(self, work: Work, ready: Int, dates: Span) -> Bool {
+  min(ready, dates.last) <= dates.first
+    and if work.is_unbroken {
+      every start in ready..dates.last - work.days + 1 {
+        @open_days(start, start + work.days) < work.days
+      }
+    } else {
+      @open_days(ready, dates.first) <= 0 and @open_days(ready, dates.last) < work.days
+    }
+}
+
+// Places work that ends on `end` at the latest, however much of it is left then.
 pub fn Calendar.place_until(self, work: Work, ready: Int, end: Day) -> Span {
+  claim result.last <= end
+  claim if result.last < end {
+    @is_first_fit(work, ready, result)
+  } else {
+    @lasts_through(work, ready, result)
+  }
+
+  proof ranks_are_in_order(self)
+  proof if self is :only(closures) { no_position_is_no_room(closures, work, ready, end) }
   if ready >= end { return Span { first: end, last: end } }
   if @place(work, ready) is some(dates) {
     return Span { first: min(dates.first, end), last: min(dates.last, end) }

@@ -85,14 +85,20 @@ proof fn same_finish(added: Addition, milestone: Milestone, today: Int, finish: 
   }
 }
 
-// A delay costs what it would without the added tasks, and nothing if it stops only those.
-proof fn same_cost_on(added: Addition, milestone: Milestone, delay: Delay, today: Int, lost: Day) {
+// A stop costs what it would without the added tasks, and nothing if it stops only those.
+proof fn same_cost_on(
+  added: Addition,
+  milestone: Milestone,
+  stopped: [Text],
+  today: Int,
+  lost: Day,
+) {
   require added.is_unneeded(), added.has_none_of(milestone.tasks)
 
-  spec costs = scenario.costs(added.extended, milestone, delay, today, lost)
+  spec costs = scenario.costs(added.extended, milestone, stopped, today, lost)
 
-  claim costs == scenario.costs(added.facts, milestone, delay, today, lost)
-  claim if added.has_all_of(delay.tasks) { not costs }
+  claim costs == scenario.costs(added.facts, milestone, stopped, today, lost)
+  claim if added.has_all_of(stopped) { not costs }
 
   spec (a, b) = (Scenario { facts: added.facts, today }, Scenario { facts: added.extended, today })
   same_completion(added, a, b, milestone.tasks, lost)
@@ -104,21 +110,59 @@ proof fn same_cost(added: Addition, milestone: Milestone, delay: Delay, lost: Da
     == (added.facts.delays.has(delay) and scenario.has_cost(added.facts, milestone, delay, lost))
 
   prove every today: Int {
-    scenario.costs(added.extended, milestone, delay, today, lost)
+    scenario.costs(added.extended, milestone, delay.tasks, today, lost)
       == (added.facts.delays.has(delay)
-        and scenario.costs(added.facts, milestone, delay, today, lost))
+        and scenario.costs(added.facts, milestone, delay.tasks, today, lost))
   } by {
-    same_cost_on(added, milestone, delay, today, lost)
+    same_cost_on(added, milestone, delay.tasks, today, lost)
   }
 }
 
-// The finding puts no day down to an added delay.
-spec fn Addition.is_blameless(self, now: Case) -> Bool {
-  every delay in @extended.delays {
-    every lost: Day {
-      if rules.blames(now.found, delay, lost) { @facts.delays.has(delay) }
+proof fn same_overrun_cost(added: Addition, milestone: Milestone, task: Task, lost: Day) {
+  require added.is_unneeded(), added.has_none_of(milestone.tasks), added.extended.tasks.has(task)
+  claim scenario.overrun_has_cost(added.extended, milestone, task, lost)
+    == (added.facts.tasks.has(task)
+      and scenario.overrun_has_cost(added.facts, milestone, task, lost))
+
+  prove every today: Int {
+    scenario.costs(added.extended, milestone, [task.id], today, lost)
+      == (not added.ids.has(task.id)
+        and scenario.costs(added.facts, milestone, [task.id], today, lost))
+  } by {
+    same_cost_on(added, milestone, [task.id], today, lost)
+  }
+
+  if not added.ids.has(task.id) {
+    prove every today: Int {
+      scenario.overruns(added.extended, task, today) == scenario.overruns(added.facts, task, today)
+    } by {
+      spec (a, b) =
+        (Scenario { facts: added.facts, today }, Scenario { facts: added.extended, today })
+      same_progress(added, a, b, task, today)
+      same_progress(added, a, b, task, today + 1)
+      same_stops(
+        added,
+        Scenario { ..a, today: today + 1 },
+        Scenario { ..b, today: today + 1 },
+        task.id,
+        today,
+      )
     }
   }
+}
+
+// The finding puts no day down to an added delay, or to an added task's overrun.
+spec fn Addition.is_blameless(self, now: Case) -> Bool {
+  (every task in @extended.tasks {
+    every lost: Day {
+      if rules.blames_overrun(now.found, task, lost) { @facts.tasks.has(task) }
+    }
+  })
+    and every delay in @extended.delays {
+      every lost: Day {
+        if rules.blames(now.found, delay, lost) { @facts.delays.has(delay) }
+      }
+    }
 }
 
 proof fn same_trace(added: Addition, now: Case) {
@@ -138,6 +182,16 @@ proof fn same_trace(added: Addition, now: Case) {
   } by {
     same_cost(added, now.milestone, delay, lost)
   }
+
+  prove every task in added.extended.tasks {
+    every lost: Day {
+      rules.blames_overrun(now.found, task, lost)
+        == (added.facts.tasks.has(task)
+          and scenario.overrun_has_cost(added.facts, now.milestone, task, lost))
+    }
+  } by {
+    same_overrun_cost(added, now.milestone, task, lost)
+  }
 }
 
 proof fn same_tally(added: Addition, now: Case, days: Tally) {
@@ -146,6 +200,11 @@ proof fn same_tally(added: Addition, now: Case, days: Tally) {
   claim rules.is_tally_of(days, now.found, added.facts)
 
   spec late = rules.late_days(now.found)
+  prove every lost: Day {
+    (any task in added.facts.tasks { rules.blames_overrun(now.found, task, lost) })
+      == any task in added.extended.tasks { rules.blames_overrun(now.found, task, lost) }
+  }
+
   prove every lost in late {
     every side: Cause {
       rules.is_caused_by(side, now.found, added.facts, lost)

@@ -54,6 +54,7 @@ pub fn trace(take forecast: Schedule, milestones: [Milestone], delays: [Delay]) 
   for day in delayed.first..delayed.last + 1 {
     // Each morning, the schedule and the ledgers hold all the earlier days of delay.
     invariant is_traced(forecast, traced.ledgers, job.until(day), milestones)
+    invariant has_no_early_end(forecast, progress.first_day, next_early else job.today)
 
     // Later days count for no milestone, so they mustn't use up the closures either.
     if day > last_open {
@@ -78,7 +79,9 @@ pub fn trace(take forecast: Schedule, milestones: [Milestone], delays: [Delay]) 
       stoppages.extend(overruns_on(day, forecast, dated, stopping, delays))
     }
 
+    prove are_stoppages(stoppages, forecast, delays, day)
     if stoppages.is_empty() {
+      proof early_ends_lose_work(forecast, job.until(day), stoppages)
       proof quiet_day(forecast, traced.ledgers, job.until(day), milestones)
       continue
     }
@@ -102,6 +105,8 @@ pub fn trace(take forecast: Schedule, milestones: [Milestone], delays: [Delay]) 
 
 // The tasks that have real finishes.
 fn dated_tasks(tasks: [schedule.Task]) -> List<TaskIndex> {
+  claim are_dated(result, tasks)
+
   var dated = List<TaskIndex>()
   for index, task in tasks {
     if task.finished is not none { dated.push(index) }
@@ -112,6 +117,9 @@ fn dated_tasks(tasks: [schedule.Task]) -> List<TaskIndex> {
 
 // Nothing overruns before this day, so the tasks needn't be looked at until then.
 fn next_early_end(forecast: Schedule, dated: [TaskIndex]) -> Day? {
+  proved require are_dated(dated, forecast.all_tasks())
+  claim has_no_early_end(forecast, progress.first_day, result else (progress.last_day + 1))
+
   dated.filter_map(task => forecast.early_end(task)).min()
 }
 
@@ -123,10 +131,28 @@ fn overruns_on(
   stopping: [DelayIndex],
   delays: [Delay],
 ) -> List<Stoppage> {
+  proved require are_dated(dated, forecast.all_tasks()), forecast.is_laid_out(day)
+  proved require are_stopping(stopping, forecast, delays, day)
+  claim every stoppage: Stoppage {
+    result.has(stoppage)
+      == (stoppage is :overrun(_) and loses_work(stoppage, forecast, delays, day))
+  }
+
   excused = Set.of(stopping.flat_map(delay => delays[delay].tasks))
-  dated
-    .filter(task => forecast.early_end(task) == day and not excused.has(task))
-    .map(task => Stoppage.overrun(task))
+  prove every task: TaskIndex {
+    if forecast.ends_early_on(task, day) {
+      excused.has(task) == progress.is_delayed(delays, task, day)
+    }
+  } by {
+    prove forecast.works_on(task, day)
+  }
+
+  overrunning = dated.filter(task => forecast.early_end(task) == day and not excused.has(task))
+  prove every task: TaskIndex {
+    overrunning.has(task) == loses_work(:overrun(task), forecast, delays, day)
+  }
+
+  overrunning.map(task => Stoppage.overrun(task))
 }
 
 // Work that's stopped until the last date can never be done, unless it has a real finish. Inserting
@@ -196,6 +222,8 @@ fn insert_day(
 }
 
 fn tasks_of(stoppage: Stoppage, delays: [Delay]) -> List<TaskIndex> {
+  claim identical(result, stopped_by(stoppage, delays))
+
   match stoppage {
     :delay(delay) => delays[delay].tasks
     :overrun(task) => [task]
@@ -248,6 +276,16 @@ fn last_days_needed(tasks: [schedule.Task], milestones: [Milestone]) -> List<Int
 fn days_to_insert(delays: [Delay], tasks: [schedule.Task], first_early_end: Day?) -> Span? {
   claim every delay in delays {
     result is some(all) and all.first <= delay.days.first and delay.days.last <= all.last
+  }
+
+  claim if first_early_end is some(end) {
+    every task in tasks {
+      if task.finished is not none { result is some(all) and all.first <= end }
+    }
+  }
+
+  claim every task in tasks {
+    if task.finished is some(finished) and result is some(all) { finished <= all.last }
   }
 
   var firsts = delays.map(delay => delay.days.first)

@@ -18,10 +18,14 @@ pub data Slip {
 }
 
 pub fn Slip.delays(self) -> List<DelayIndex> {
+  claim every delay: DelayIndex { result.has(delay) == @stoppages.has(:delay(delay)) }
+
   @stoppages.filter_map(stoppage => if stoppage is :delay(delay) { some(delay) } else { none })
 }
 
 pub fn Slip.overruns(self) -> List<TaskIndex> {
+  claim every task: TaskIndex { result.has(task) == @stoppages.has(:overrun(task)) }
+
   @stoppages.filter_map(stoppage => if stoppage is :overrun(task) { some(task) } else { none })
 }
 

@@ -4,7 +4,8 @@ import ./calendar { Work }
 import ./insertion { Delay }
 import ./schedule { Task, TaskIndex }
 
-// A job that has had the delays' days before `today`, and perhaps a stop to some tasks today.
+// A job that has had its delays and overruns before `today`, and perhaps a stop to some tasks
+// today.
 pub spec data Job {
   tasks: List<Task>,
   delays: List<Delay>,
@@ -22,7 +23,7 @@ pub spec fn whole_job(tasks: [Task], delays: [Delay]) -> Job {
 
 pub spec fn Job.is_at(self, day: Int) -> Bool { @today == day and @stopped_today is none }
 
-// The same job with only the delays' days before this one.
+// The same job with only the delays and overruns before this day.
 pub spec fn Job.until(self, today: Int) -> Job { Job { ..self, today, stopped_today: none } }
 
 pub spec fn Job.stopping(self, tasks: [TaskIndex]) -> Job { Job { ..self, stopped_today: tasks } }
@@ -50,13 +51,29 @@ pub spec fn Job.first_clear_day(self) -> Int {
 pub spec fn Job.days_done(self, task: TaskIndex, day: Int) -> Int {
   opaque
 
+  claim result >= 0
   decreases (max(day - first_day, 0), 0)
 
   if task >= @tasks.size or day <= @tasks[task].not_before { return 0 }
   eve = day - 1
+  done = @days_done(task, eve)
+  is_too_early =
+    eve < @today and done + 1 == @tasks[task].work.days and ends_after(@tasks[task], eve)
   is_worked =
     @is_ready(task, eve) and @tasks[task].calendar.is_open(eve) and not @is_stopped(task, eve)
-  after_a_day(@tasks[task].work, @days_done(task, eve), is_worked)
+  after_a_day(@tasks[task].work, done, is_worked and not is_too_early)
+}
+
+pub spec fn ends_after(task: Task, day: Int) -> Bool { task.finished is some(end) and day < end }
+
+spec fn ends_before(task: Task, day: Int) -> Bool { task.finished is some(end) and end < day }
+
+pub spec fn Job.overruns(self, task: TaskIndex, day: Int) -> Bool {
+  task < @tasks.size
+    and ends_after(@tasks[task], day)
+    and not is_delayed(@delays, task, day)
+    and @until(day).days_done(task, day) != @tasks[task].work.days
+    and @until(day).days_done(task, day + 1) == @tasks[task].work.days
 }
 
 pub spec fn after_a_day(work: Work, days_done: Int, is_worked: Bool) -> Int {
@@ -67,7 +84,8 @@ pub spec fn after_a_day(work: Work, days_done: Int, is_worked: Bool) -> Int {
 pub spec fn Job.is_done(self, task: TaskIndex, day: Int) -> Bool {
   decreases (max(day - first_day, 0), 1)
 
-  task < @tasks.size and @days_done(task, day) == @tasks[task].work.days
+  task < @tasks.size
+    and (@days_done(task, day) == @tasks[task].work.days or ends_before(@tasks[task], day))
 }
 
 pub spec fn Job.is_ready(self, task: TaskIndex, day: Int) -> Bool {

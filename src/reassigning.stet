@@ -60,6 +60,7 @@ pub proof fn never_costs(now: Case, was: Case) {
 
   reordering.same_days_are_lost(now, was)
   reordering.same_blame(now, was)
+  reordering.same_overruns(now, was)
   days_move_to_client(now, was, rules.late_days(now.found))
   more_days_earn_more(
     now.found.after,

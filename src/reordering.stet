@@ -1,5 +1,5 @@
 // What it is for two disputes to differ only in the order of their lists, and why they then lose
-// the same days to the same delays. It's only for proofs.
+// the same days to the same delays and overruns. It's only for proofs.
 import ./assessment { MilestoneFinding }
 import ./calendar { Day }
 import ./dispute { Delay, Dispute, Milestone, Task }
@@ -77,6 +77,41 @@ proof fn same_completion(a: Scenario, b: Scenario, ids: [Text], other_ids: [Text
   }
 }
 
+proof fn same_cost_of_stops(
+  a: Dispute,
+  b: Dispute,
+  milestones: (Milestone, Milestone),
+  stopped: [Text],
+  other_stopped: [Text],
+  lost: Day,
+) {
+  require same_job(a, b),
+    same_milestone(milestones.0, milestones.1),
+    same_items(stopped, other_stopped)
+  claim every today: Int {
+    scenario.costs(a, milestones.0, stopped, today, lost)
+      == scenario.costs(b, milestones.1, other_stopped, today, lost)
+  } by {
+    spec (ids, other_ids) = (milestones.0.tasks, milestones.1.tasks)
+    same_completion(
+      Scenario { facts: a, today },
+      Scenario { facts: b, today },
+      ids,
+      other_ids,
+      lost,
+    )
+
+    // The same is true once the tasks have been stopped today.
+    same_completion(
+      Scenario { facts: a, today, stopped_today: stopped },
+      Scenario { facts: b, today, stopped_today: other_stopped },
+      ids,
+      other_ids,
+      lost,
+    )
+  }
+}
+
 proof fn same_cost(
   a: Dispute,
   b: Dispute,
@@ -88,26 +123,32 @@ proof fn same_cost(
   claim scenario.has_cost(a, milestones.0, delays.0, lost)
     == scenario.has_cost(b, milestones.1, delays.1, lost)
 
-  prove every today: Int {
-    scenario.costs(a, milestones.0, delays.0, today, lost)
-      == scenario.costs(b, milestones.1, delays.1, today, lost)
-  } by {
-    spec (ids, other_ids) = (milestones.0.tasks, milestones.1.tasks)
-    same_completion(
-      Scenario { facts: a, today },
-      Scenario { facts: b, today },
-      ids,
-      other_ids,
-      lost,
-    )
+  same_cost_of_stops(a, b, milestones, delays.0.tasks, delays.1.tasks, lost)
+}
 
-    // The same is true once the delay has stopped its tasks today.
-    same_completion(
-      Scenario { facts: a, today, stopped_today: delays.0.tasks },
-      Scenario { facts: b, today, stopped_today: delays.1.tasks },
-      ids,
-      other_ids,
-      lost,
+proof fn same_overrun_cost(
+  a: Dispute,
+  b: Dispute,
+  milestones: (Milestone, Milestone),
+  tasks: (Task, Task),
+  lost: Day,
+) {
+  require same_job(a, b), same_milestone(milestones.0, milestones.1), same_task(tasks.0, tasks.1)
+  claim scenario.overrun_has_cost(a, milestones.0, tasks.0, lost)
+    == scenario.overrun_has_cost(b, milestones.1, tasks.1, lost)
+
+  same_cost_of_stops(a, b, milestones, [tasks.0.id], [tasks.1.id], lost)
+  prove every today: Int {
+    scenario.overruns(a, tasks.0, today) == scenario.overruns(b, tasks.1, today)
+  } by {
+    spec (first, second) = (Scenario { facts: a, today }, Scenario { facts: b, today })
+    same_progress(first, second, tasks.0, tasks.1, today)
+    same_progress(first, second, tasks.0, tasks.1, today + 1)
+    same_stops(
+      Scenario { facts: a, today: today + 1 },
+      Scenario { facts: b, today: today + 1 },
+      tasks.0.id,
+      today,
     )
   }
 }
@@ -177,6 +218,30 @@ pub spec fn have_same_blame(a: Case, b: Case) -> Bool {
   }
 }
 
+spec fn overrun_on_same_days(a: Case, b: Case) -> Bool {
+  every lost: Day {
+    (any task in a.facts.tasks { rules.blames_overrun(a.found, task, lost) })
+      == any other in b.facts.tasks { rules.blames_overrun(b.found, other, lost) }
+  }
+}
+
+pub proof fn same_overruns(a: Case, b: Case) {
+  require are_comparable(a, b)
+  claim overrun_on_same_days(a, b)
+
+  prove every task in a.facts.tasks {
+    every other in b.facts.tasks {
+      every lost: Day {
+        if same_task(task, other) {
+          rules.blames_overrun(a.found, task, lost) == rules.blames_overrun(b.found, other, lost)
+        }
+      }
+    }
+  } by {
+    same_overrun_cost(a.facts, b.facts, (a.milestone, b.milestone), (task, other), lost)
+  }
+}
+
 pub proof fn same_blame(a: Case, b: Case) {
   require are_comparable(a, b)
   claim have_same_blame(a, b)
@@ -199,7 +264,7 @@ pub spec fn Case.as_first_recorded(self) -> Case {
 }
 
 proof fn same_tally(a: Case, b: Case, days: Tally, other: Tally) {
-  require have_same_blame(a, b), same_dates(a.found, b.found)
+  require have_same_blame(a, b), overrun_on_same_days(a, b), same_dates(a.found, b.found)
   require same_job(a.facts, b.facts), same_items(a.facts.reassigned, b.facts.reassigned)
   require rules.is_tally_of(days, a.found, a.facts), rules.is_tally_of(other, b.found, b.facts)
   claim days == other
@@ -238,6 +303,7 @@ pub proof fn same_outcomes(a: Case, b: Case) {
 
   same_days_are_lost(a, b)
   same_blame(a, b)
+  same_overruns(a, b)
   same_tally(a, b, a.found.after.days_by_fault, b.found.after.days_by_fault)
   same_tally(
     a.as_first_recorded(),

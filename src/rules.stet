@@ -2,7 +2,7 @@
 // the terms of the claims on `charges.assess`, and they call none of the code that they judge.
 import ./assessment { MilestoneFinding, Outcome }
 import ./calendar { Day }
-import ./dispute { Delay, Dispute, Milestone }
+import ./dispute { Delay, Dispute, Milestone, Task }
 import ./relief { Cause, SharedFaultRule, Tally }
 import ./scenario
 
@@ -43,17 +43,28 @@ pub spec fn blames(found: MilestoneFinding, delay: Delay, lost: Int) -> Bool {
   }
 }
 
+pub spec fn blames_overrun(found: MilestoneFinding, task: Task, lost: Int) -> Bool {
+  any period in found.periods {
+    period.from.day_number() <= lost <= period.to.day_number() and period.overruns.has(task.id)
+  }
+}
+
 // The finishes are those of the job lived a day at a time, and the periods put each day down to
-// just the delays that cost it.
+// just the delays and overruns that cost it.
 pub spec fn is_traced(found: MilestoneFinding, milestone: Milestone, facts: Dispute) -> Bool {
   opaque
 
   scenario.as_planned(facts).finishes_on(milestone, found.planned_finish.day_number())
     and scenario.as_delayed(facts, milestone)
       .finishes_on(milestone, found.delayed_finish.day_number())
-    and every delay in facts.delays {
+    and (every delay in facts.delays {
       every lost: Day {
         blames(found, delay, lost) == scenario.has_cost(facts, milestone, delay, lost)
+      }
+    })
+    and every task in facts.tasks {
+      every lost: Day {
+        blames_overrun(found, task, lost) == scenario.overrun_has_cost(facts, milestone, task, lost)
       }
     }
 }
@@ -63,6 +74,10 @@ pub spec fn cause_of(delay: Delay, reassigned: [Text]) -> Cause {
 }
 
 pub spec fn is_caused_by(side: Cause, found: MilestoneFinding, facts: Dispute, lost: Int) -> Bool {
+  if side == :contractor and (any task in facts.tasks { blames_overrun(found, task, lost) }) {
+    return true
+  }
+
   any delay in facts.delays {
     cause_of(delay, facts.reassigned) == side and blames(found, delay, lost)
   }

@@ -5,7 +5,7 @@ import ./calendar { Day }
 import ./dispute { Delay, Dispute, Milestone, Task }
 import ./progress { first_day, last_day }
 
-// The job with the delays' days before `today`, and then a stop to these tasks today.
+// The job with its delays and overruns before `today`, and then a stop to these tasks today.
 pub spec data Scenario { facts: Dispute, today: Int, stopped_today: List<Text> = [] }
 
 pub spec fn Scenario.is_stopped(self, id: Text, day: Int) -> Bool {
@@ -31,7 +31,16 @@ pub spec fn earliest_day(task: Task, facts: Dispute) -> Day {
   max(facts.start.day_number(), (task.not_before else facts.start).day_number())
 }
 
-// The days of work that have been done on the task before this day.
+spec fn ends_after(task: Task, day: Int) -> Bool {
+  task.finished is some(date) and day < date.day_number()
+}
+
+spec fn ends_before(task: Task, day: Int) -> Bool {
+  task.finished is some(date) and date.day_number() < day
+}
+
+// The days of work that have been done on the task before this day. A day that would have completed
+// it before its real finish is lost.
 pub spec fn Scenario.days_done(self, task: Task, day: Int) -> Int {
   opaque
 
@@ -43,13 +52,17 @@ pub spec fn Scenario.days_done(self, task: Task, day: Int) -> Int {
   if done == task.days { return done }
   is_worked =
     @are_done(task.after, eve) and has_access(task, @facts, eve) and not @is_stopped(task.id, eve)
-  if is_worked { done + 1 } else if task.unbroken { 0 } else { done }
+  is_too_early = eve < @today and done + 1 == task.days and ends_after(task, eve)
+  if is_worked and not is_too_early { done + 1 } else if task.unbroken { 0 } else { done }
 }
 
+// A task is done once its real finish has passed, whatever work was left.
 pub spec fn Scenario.is_done(self, id: Text, day: Int) -> Bool {
   decreases (max(day - first_day, 0), 1)
 
-  any task in @facts.tasks { task.id == id and @days_done(task, day) == task.days }
+  any task in @facts.tasks {
+    task.id == id and (@days_done(task, day) == task.days or ends_before(task, day))
+  }
 }
 
 pub spec fn Scenario.are_done(self, ids: [Text], day: Int) -> Bool {
@@ -70,20 +83,35 @@ pub spec fn as_delayed(facts: Dispute, milestone: Milestone) -> Scenario {
 }
 
 // On one of its days, the delay alone would have pushed the finish across the lost day, given all
-// the days of delay before that one. Whatever follows from it counts, such as a wait for a closure.
+// the earlier delays and overruns. Whatever follows from it counts, such as a wait for a closure.
 pub spec fn has_cost(facts: Dispute, milestone: Milestone, delay: Delay, lost: Day) -> Bool {
   any today in delay.from.day_number()..delay.to.day_number() + 1 {
-    today < as_delayed(facts, milestone).today and costs(facts, milestone, delay, today, lost)
+    today < as_delayed(facts, milestone).today and costs(facts, milestone, delay.tasks, today, lost)
+  }
+}
+
+// The task would be completed today, before its real finish, and no listed delay stops it.
+pub spec fn overruns(facts: Dispute, task: Task, today: Int) -> Bool {
+  ends_after(task, today)
+    and not Scenario { facts, today: today + 1 }.is_stopped(task.id, today)
+    and Scenario { facts, today }.days_done(task, today) != task.days
+    and Scenario { facts, today }.days_done(task, today + 1) == task.days
+}
+
+// An overrun costs what a one-day delay to its task would.
+pub spec fn overrun_has_cost(facts: Dispute, milestone: Milestone, task: Task, lost: Day) -> Bool {
+  any today in first_day..as_delayed(facts, milestone).today {
+    overruns(facts, task, today) and costs(facts, milestone, [task.id], today, lost)
   }
 }
 
 pub spec fn costs(
   facts: Dispute,
   milestone: Milestone,
-  delay: Delay,
+  stopped: [Text],
   today: Int,
   lost: Day,
 ) -> Bool {
   Scenario { facts, today }.are_done(milestone.tasks, lost)
-    and not Scenario { facts, today, stopped_today: delay.tasks }.are_done(milestone.tasks, lost)
+    and not Scenario { facts, today, stopped_today: stopped }.are_done(milestone.tasks, lost)
 }

@@ -16,6 +16,8 @@ pub data Task {
 }
 
 fn Task.place(self, work: Work, ready: Int) -> Span? {
+  claim if result is some(dates) { @has_dates(work, ready, dates) } else { @finished is none }
+
   finished = @finished else return @calendar.place(work, ready)
   @calendar.place_until(work, ready, finished)
 }
@@ -109,6 +111,8 @@ pub spec fn Schedule.is_over_after(self, day: Int) -> Bool {
 
 // The day on which the task is scheduled to end, if that's before its real finish.
 pub fn Schedule.early_end(self, task: TaskIndex) -> Day? {
+  claim every day: Day { (result == day) == @ends_early_on(task, day) }
+
   finished = try @tasks[task].finished
   end = @remainders[task].dates.last
   if end < finished { end } else { none }
@@ -154,11 +158,11 @@ pub fn Schedule.stop(edit self, tasks: [TaskIndex], day: Day) {
 
     spec unmoved = self
     ready = @ready_day(task)
-    @remainders[task].ready = proof_only(max(@remainders[task].ready, ready))
     if ready > @remainders[task].dates.first {
       @remainders[task] = @place(task, @remainders[task].work, ready)
     }
 
+    @remainders[task].ready = proof_only(max(unmoved.remainders[task].ready, ready))
     proof one_more_has_moved(self, unmoved, old self, tasks, task, ready, day)
   }
 }

@@ -58,13 +58,51 @@ proof fn fit_at(closures: Closures, work: Work, ready: Int, at: Int) {
     prove every start in ready..dates.first {
       track.open_days(start, start + work.days) < work.days
     } by {
+      full_run_fits(closures, work, start)
       rank_is_position(closures, start)
-      rank_is_position(closures, start + work.days)
-      spec first = track.rank(start)
-      prove every step in 0..work.days {
-        closures.days[first + step] >= start + step
-          and closures.days[first + step] >= closures.days[first] + step
-      }
+    }
+  }
+}
+
+proof fn no_position_is_no_room(closures: Closures, work: Work, ready: Int, end: Int) {
+  spec track = Calendar.only(closures)
+
+  claim if (every at in 0..closures.days.size { not closures.fits(work, ready, at) }) {
+    if work.is_unbroken {
+      every start in ready..end { track.open_days(start, start + work.days) < work.days }
+    } else {
+      track.open_days(ready, end) < work.days
+    }
+  }
+
+  if work.is_unbroken {
+    prove every start in ready..end {
+      track.open_days(start, start + work.days) < work.days
+        or closures.fits(work, ready, track.rank(start))
+    } by {
+      full_run_fits(closures, work, start)
+    }
+  } else {
+    rank_is_position(closures, ready)
+    rank_is_position(closures, end)
+    prove track.open_days(ready, end) < work.days or closures.fits(work, ready, track.rank(ready))
+  }
+}
+
+proof fn full_run_fits(closures: Closures, work: Work, start: Int) {
+  spec track = Calendar.only(closures)
+  spec first = track.rank(start)
+
+  claim if track.open_days(start, start + work.days) >= work.days {
+    closures.fits(work, start, first)
+  }
+
+  rank_is_position(closures, start)
+  rank_is_position(closures, start + work.days)
+  if track.open_days(start, start + work.days) >= work.days {
+    prove every step in 0..work.days {
+      closures.days[first + step] >= start + step
+        and closures.days[first + step] >= closures.days[first] + step
     }
   }
 }

@@ -1,31 +1,54 @@
 // Why inserting one day after another keeps the schedule and the ledgers true to the job.
 part of insertion
 
-// On this one of its days, the delay alone would push the milestone's finish across the lost day.
-pub spec fn costs(job: Job, milestone: Milestone, delay: Delay, today: Int, lost: Int) -> Bool {
-  delay.days.first <= today <= delay.days.last
-    and today <= (milestone.completed else progress.last_day)
-    and job.until(today).are_done(milestone.tasks, lost)
-    and not job.until(today).stopping(delay.tasks).are_done(milestone.tasks, lost)
+pub spec fn stopped_by(stoppage: Stoppage, delays: [Delay]) -> [TaskIndex] {
+  match stoppage {
+    :delay(index) => if index < delays.size { delays[index].tasks } else { [] }
+    :overrun(task) => [task]
+  }
 }
 
-// The ledger has the milestone's dates without and with the job's delays, and puts each day between
-// them down to just the delays that cost it.
+spec fn happens(stoppage: Stoppage, job: Job, day: Int) -> Bool {
+  match stoppage {
+    :delay(index) =>
+      job.delays.get(index) is some(delay) and delay.days.first <= day <= delay.days.last
+    :overrun(task) => job.overruns(task, day)
+  }
+}
+
+// On this one of its days, the stoppage alone would push the finish across the lost day.
+pub spec fn costs(
+  job: Job,
+  milestone: Milestone,
+  stoppage: Stoppage,
+  today: Int,
+  lost: Int,
+) -> Bool {
+  happens(stoppage, job, today)
+    and today <= (milestone.completed else progress.last_day)
+    and job.until(today).are_done(milestone.tasks, lost)
+    and not job.until(today)
+      .stopping(stopped_by(stoppage, job.delays))
+      .are_done(milestone.tasks, lost)
+}
+
+// The ledger has the milestone's dates without and with the job's stoppages, and puts each day
+// between them down to just those that cost it.
 pub spec fn is_ledger_of(slipped: Ledger, job: Job, milestone: Milestone) -> Bool {
   opaque
 
   end = min(job.today, (milestone.completed else progress.last_day) + 1)
   job.until(progress.first_day).finishes_on(milestone.tasks, slipped.planned)
     and job.until(end).finishes_on(milestone.tasks, slipped.finish)
-    and every index, delay in job.delays {
+    and every stoppage: Stoppage {
       every lost: Day {
-        slipped.blames(:delay(index), lost) == has_cost(job, milestone, delay, lost)
+        slipped.blames(stoppage, lost) == has_cost(job, milestone, stoppage, lost)
       }
     }
 }
 
-pub spec fn has_cost(job: Job, milestone: Milestone, delay: Delay, lost: Int) -> Bool {
-  any today in progress.first_day..job.today { costs(job, milestone, delay, today, lost) }
+pub spec fn has_cost(job: Job, milestone: Milestone, stoppage: Stoppage, lost: Int) -> Bool {
+  any today in progress.first_day..job.today { costs(job, milestone, stoppage, today, lost) }
 }
 
 pub spec fn are_ledgers_of(ledgers: [Ledger], job: Job, milestones: [Milestone]) -> Bool {
@@ -68,13 +91,6 @@ spec fn are_stopping(
   }
 }
 
-spec fn stops(stoppage: Stoppage, delays: [Delay], task: TaskIndex) -> Bool {
-  match stoppage {
-    :delay(index) => delays.get(index) is some(delay) and delay.tasks.has(task)
-    :overrun(late) => late == task
-  }
-}
-
 spec fn loses_work(stoppage: Stoppage, forecast: Schedule, delays: [Delay], day: Int) -> Bool {
   match stoppage {
     :delay(index) => delays.get(index) is some(delay) and stops_work(delay, forecast, day)
@@ -106,12 +122,24 @@ proof fn whole_day_foretells(
     are_stoppages(stoppages, was, job.delays, job.today)
   require schedule.is_after_stop(now, was, stopped, job.today), job.delays.size <= 1 << 56
   require every task: TaskIndex {
-    stopped.has(task) == any stoppage in stoppages { stops(stoppage, job.delays, task) }
+    stopped.has(task) == any stoppage in stoppages { stopped_by(stoppage, job.delays).has(task) }
   }
 
   claim now.foretells(job.until(job.today + 1))
 
-  schedule.stop_foretells(now, was, stopped, job, job.until(job.today + 1))
+  spec day = job.today
+  prove every task: TaskIndex {
+    if was.works_on(task, day) {
+      schedule.loses_day(job.until(day + 1), was, task, day) == stopped.has(task)
+    }
+  } by {
+    prove stoppages.has(:overrun(task)) == loses_work(:overrun(task), was, job.delays, day)
+    prove every index, delay in job.delays {
+      stoppages.has(:delay(index)) == stops_work(delay, was, day)
+    }
+  }
+
+  schedule.stop_foretells(now, was, stopped, job, job.until(day + 1))
 }
 
 proof fn stays_closed(slipped: Ledger, job: Job, milestone: Milestone, until: Int) {
@@ -127,17 +155,16 @@ proof fn all_stay_closed(ledgers: [Ledger], job: Job, milestones: [Milestone], u
   claim are_ledgers_of(ledgers, job.until(until), milestones)
 }
 
-// The impacts are those of the delays that stop work today.
+// The impacts are those of today's stoppages.
 spec fn are_impacts(impacts: [Impact], forecast: Schedule, job: Job, milestone: Milestone) -> Bool {
   (every impact in impacts {
-    impact.stoppage is :delay(index)
-      and job.delays.get(index) is some(delay)
-      and stops_work(delay, forecast, job.today)
-      and job.stopping(delay.tasks).finishes_on(milestone.tasks, impact.finish)
+    loses_work(impact.stoppage, forecast, job.delays, job.today)
+      and job.stopping(stopped_by(impact.stoppage, job.delays))
+        .finishes_on(milestone.tasks, impact.finish)
   })
-    and every index, delay in job.delays {
-      if stops_work(delay, forecast, job.today) {
-        any impact in impacts { impact.stoppage == :delay(index) }
+    and every stoppage: Stoppage {
+      if loses_work(stoppage, forecast, job.delays, job.today) {
+        any impact in impacts { impact.stoppage == stoppage }
       }
     }
 }
@@ -161,19 +188,49 @@ proof fn records_the_day(
 
   claim is_ledger_of(now, next, milestone)
 
-  prove every index, delay in job.delays {
+  prove every stoppage: Stoppage {
     every lost: Day {
-      costs(job, milestone, delay, job.today, lost)
-        == (was.finish < lost and ledger.reaches(impacts, :delay(index), lost))
+      costs(job, milestone, stoppage, job.today, lost)
+        == (was.finish < lost and ledger.reaches(impacts, stoppage, lost))
     }
   } by {
-    if not stops_work(delay, forecast, job.today)
-        and delay.days.first <= job.today <= delay.days.last {
-      schedule.idle_day_foretells(forecast, job, job.stopping(delay.tasks))
+    if stoppage is :overrun(task) {
+      schedule.overruns_are_foretold(forecast, job, task)
+    } else if happens(stoppage, job, job.today)
+        and not loses_work(stoppage, forecast, job.delays, job.today) {
+      schedule.idle_day_foretells(forecast, job, job.stopping(stopped_by(stoppage, job.delays)))
     }
   }
 
   ledger.slips_are_in_order(was)
+}
+
+spec fn has_no_early_end(forecast: Schedule, from: Int, until: Int) -> Bool {
+  every task: TaskIndex {
+    every day in from..until { not forecast.ends_early_on(task, day) }
+  }
+}
+
+spec fn are_dated(dated: [TaskIndex], tasks: [schedule.Task]) -> Bool {
+  every task: TaskIndex {
+    dated.has(task) == (task < tasks.size and tasks[task].finished is not none)
+  }
+}
+
+// A task that would end early either overruns or is stopped by a delay.
+proof fn early_ends_lose_work(forecast: Schedule, job: Job, stoppages: [Stoppage]) {
+  spec day = job.today
+
+  require forecast.foretells(job), job.stopped_today is none, job.delays.size <= 1 << 56
+  require are_stoppages(stoppages, forecast, job.delays, day), stoppages.size == 0
+  require every delay in job.delays { not stops_work(delay, forecast, day) }
+
+  claim has_no_early_end(forecast, day, day + 1)
+
+  prove every task: TaskIndex { not forecast.ends_early_on(task, day) } by {
+    schedule.overruns_are_foretold(forecast, job, task)
+    prove stoppages.has(:overrun(task)) == loses_work(:overrun(task), forecast, job.delays, day)
+  }
 }
 
 proof fn quiet_day(forecast: Schedule, ledgers: [Ledger], job: Job, milestones: [Milestone]) {
@@ -181,6 +238,7 @@ proof fn quiet_day(forecast: Schedule, ledgers: [Ledger], job: Job, milestones: 
 
   require is_traced(forecast, ledgers, job, milestones), job.today <= progress.last_day
   require every delay in job.delays { not stops_work(delay, forecast, job.today) }
+  require has_no_early_end(forecast, job.today, job.today + 1)
 
   claim is_traced(forecast, ledgers, next, milestones)
 
@@ -204,6 +262,7 @@ proof fn quiet_days(
   require is_traced(forecast, ledgers, job, milestones), job.today <= until <= progress.last_day + 1
   require forecast.is_over_after(job.today - 1)
     or every delay in job.delays { delay.days.last < job.today or until <= delay.days.first }
+  require has_no_early_end(forecast, job.today, until)
   claim is_traced(forecast, ledgers, job.until(until), milestones)
   decreases until - job.today
 

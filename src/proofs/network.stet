@@ -29,6 +29,7 @@ spec fn pick_same_tasks(indexes: [TaskIndex], ids: [Text], ordered: [dispute.Tas
 spec fn has_work_of(linked: schedule.Task, task: dispute.Task, facts: Dispute) -> Bool {
   linked.work == Work { days: task.days, is_unbroken: task.unbroken }
     and linked.not_before == scenario.earliest_day(task, facts)
+    and linked.finished == task.finished?.day_number()
     and every day: Day {
       linked.calendar.is_open(day) == scenario.has_access(task, facts, day)
     }
@@ -140,6 +141,128 @@ proof fn completion_matches(
   }
 }
 
+// Stopping the same tasks for a day costs the same days.
+proof fn cost_matches(
+  job: Job,
+  facts: Dispute,
+  ordered: [dispute.Task],
+  milestones: (insertion.Milestone, dispute.Milestone),
+  indexes: [TaskIndex],
+  ids: [Text],
+  lost: Day,
+) {
+  spec (tasks, milestone) = (milestones.0.tasks, milestones.1)
+
+  require is_job_of(job, facts, ordered), are_named(tasks, milestone.tasks, ordered)
+  require pick_same_tasks(indexes, ids, ordered)
+
+  claim every today: Int {
+    scenario.costs(facts, milestone, ids, today, lost)
+      == (job.until(today).are_done(tasks, lost)
+        and not job.until(today).stopping(indexes).are_done(tasks, lost))
+  } by {
+    spec (lived, tried) = (Scenario { facts, today }, Scenario { facts, today, stopped_today: ids })
+    completion_matches(job.until(today), lived, ordered, tasks, milestone.tasks, lost)
+    completion_matches(
+      job.until(today).stopping(indexes),
+      tried,
+      ordered,
+      tasks,
+      milestone.tasks,
+      lost,
+    )
+  }
+}
+
+proof fn overruns_match(job: Job, facts: Dispute, ordered: [dispute.Task], task: TaskIndex) {
+  require is_job_of(job, facts, ordered), task < ordered.size
+  claim every today in progress.first_day..progress.last_day + 1 {
+    job.overruns(task, today) == scenario.overruns(facts, ordered[task], today)
+  } by {
+    progress_matches(job.until(today), Scenario { facts, today }, ordered, task, today)
+    progress_matches(job.until(today), Scenario { facts, today }, ordered, task, today + 1)
+  }
+}
+
+// Whether the ledger puts this lost day down to an overrun of this task.
+pub spec fn Network.blames_overrun(
+  self,
+  slipped: Ledger,
+  facts: Dispute,
+  task: dispute.Task,
+  lost: Int,
+) -> Bool {
+  any index: TaskIndex {
+    @is_named(index, task.id, facts) and slipped.blames(:overrun(index), lost)
+  }
+}
+
+pub spec fn Network.is_named(self, task: TaskIndex, id: Text, facts: Dispute) -> Bool {
+  task < @task_sources.size
+    and @task_sources[task] < facts.tasks.size
+    and facts.tasks[@task_sources[task]].id == id
+}
+
+proof fn overrun_cost_matches(
+  linked: Network,
+  facts: Dispute,
+  at: Int,
+  slipped: Ledger,
+  task: dispute.Task,
+  lost: Day,
+) {
+  require linked.has_job_of(facts), 0 <= at < facts.milestones.size, facts.tasks.has(task)
+
+  spec job = progress.whole_job(linked.tasks, linked.delays)
+  spec milestones = (linked.milestones[at], facts.milestones[at])
+  spec has_cost = scenario.overrun_has_cost(facts, milestones.1, task, lost)
+
+  require insertion.is_ledger_of(slipped, job, milestones.0)
+
+  claim linked.blames_overrun(slipped, facts, task, lost) == has_cost
+
+  spec ordered = linked.task_sources.map(source => facts.tasks[source])
+  prove is_job_of(job, facts, ordered)
+  prove every index, needed in ordered {
+    linked.is_named(index, task.id, facts) == (needed.id == task.id)
+  }
+
+  prove every index, needed in ordered {
+    if needed.id == task.id { slipped.blames(:overrun(index), lost) == has_cost }
+  } by {
+    prove needed == task
+    overruns_match(job, facts, ordered, index)
+    cost_matches(job, facts, ordered, milestones, [index], [task.id], lost)
+    prove insertion.has_cost(job, milestones.0, :overrun(index), lost) == has_cost
+  }
+
+  // Stopping a task that no milestone needs is like stopping nothing.
+  if (every needed in ordered { needed.id != task.id }) {
+    prove every today: Int {
+      not scenario.costs(facts, milestones.1, [task.id], today, lost)
+    } by {
+      spec (lived, tried) =
+        (Scenario { facts, today }, Scenario { facts, today, stopped_today: [task.id] })
+      completion_matches(
+        job.until(today),
+        lived,
+        ordered,
+        milestones.0.tasks,
+        milestones.1.tasks,
+        lost,
+      )
+      completion_matches(
+        job.until(today),
+        tried,
+        ordered,
+        milestones.0.tasks,
+        milestones.1.tasks,
+        lost,
+      )
+    }
+  }
+}
+
 // What a ledger says of the linked job is true of the dispute.
 pub proof fn ledger_matches(linked: Network, facts: Dispute, at: Int, slipped: Ledger) {
   require linked.has_job_of(facts), 0 <= at < facts.milestones.size
@@ -155,6 +278,15 @@ pub proof fn ledger_matches(linked: Network, facts: Dispute, at: Int, slipped: L
     every lost: Day {
       slipped.blames(:delay(index), lost) == scenario.has_cost(facts, milestone, delay, lost)
     }
+  }
+
+  claim every task in facts.tasks {
+    every lost: Day {
+      linked.blames_overrun(slipped, facts, task, lost)
+        == scenario.overrun_has_cost(facts, milestone, task, lost)
+    }
+  } by {
+    overrun_cost_matches(linked, facts, at, slipped, task, lost)
   }
 
   spec ordered = linked.task_sources.map(source => facts.tasks[source])
@@ -177,32 +309,16 @@ pub proof fn ledger_matches(linked: Network, facts: Dispute, at: Int, slipped: L
 
   prove every index, delay in facts.delays {
     every lost: Day {
-      insertion.has_cost(job, linked.milestones[at], job.delays[index], lost)
+      insertion.has_cost(job, linked.milestones[at], :delay(index), lost)
         == scenario.has_cost(facts, milestone, delay, lost)
     }
   } by {
+    spec milestones = (linked.milestones[at], milestone)
+    cost_matches(job, facts, ordered, milestones, job.delays[index].tasks, delay.tasks, lost)
     prove every today in delay.from.day_number()..delay.to.day_number() + 1 {
-      insertion.costs(job, linked.milestones[at], job.delays[index], today, lost)
+      insertion.costs(job, linked.milestones[at], :delay(index), today, lost)
         == (today < scenario.as_delayed(facts, milestone).today
-          and scenario.costs(facts, milestone, delay, today, lost))
-    } by {
-      spec trial = job.until(today).stopping(job.delays[index].tasks)
-      completion_matches(
-        job.until(today),
-        Scenario { facts, today },
-        ordered,
-        tasks,
-        milestone.tasks,
-        lost,
-      )
-      completion_matches(
-        trial,
-        Scenario { facts, today, stopped_today: delay.tasks },
-        ordered,
-        tasks,
-        milestone.tasks,
-        lost,
-      )
+          and scenario.costs(facts, milestone, delay.tasks, today, lost))
     }
   }
 }

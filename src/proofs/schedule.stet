@@ -6,14 +6,14 @@ pub spec fn Schedule.works_on(self, task: TaskIndex, day: Int) -> Bool {
     and task < @remainders.size
     and @remainders[task].dates.first <= day <= @remainders[task].dates.last
     and @tasks[task].calendar.is_open(day)
+    and not (@tasks[task].finished is some(end) and end == day)
 }
 
 pub spec fn Schedule.ends_early_on(self, task: TaskIndex, day: Int) -> Bool {
   task < @tasks.size
     and task < @remainders.size
-    and @tasks[task].finished is some(finished)
     and @remainders[task].dates.last == day
-    and day < finished
+    and progress.ends_after(@tasks[task], day)
 }
 
 spec fn Schedule.is_ready(self, task: TaskIndex, day: Int) -> Bool {
@@ -31,8 +31,15 @@ spec fn Schedule.is_placed(self, task: TaskIndex) -> Bool {
     and every earlier in whole.after { earlier < task }
 }
 
+// The work has the first dates that it fits, unless it lasts until the task's real finish.
+spec fn Task.has_dates(self, work: Work, ready: Int, dates: Span) -> Bool {
+  if @finished == dates.last { return @calendar.lasts_through(work, ready, dates) }
+  @calendar.is_first_fit(work, ready, dates)
+    and (@finished is none or progress.ends_after(self, dates.last))
+}
+
 spec fn fits(rest: Remainder, whole: Task) -> Bool {
-  whole.calendar.is_first_fit(rest.work, rest.ready, rest.dates)
+  whole.has_dates(rest.work, rest.ready, rest.dates)
     and if whole.work.is_unbroken { rest.work == whole.work } else { not rest.work.is_unbroken }
 }
 
@@ -123,7 +130,7 @@ proof fn one_more_has_moved(
   require unmoved.is_ready(task, ready), not unmoved.is_ready(task, ready - 1)
   require rest.work == waiting.work, rest.ready == max(waiting.ready, ready)
   require if ready > waiting.dates.first {
-    working.is_first_fit(rest.work, ready, rest.dates)
+    was.tasks[task].has_dates(rest.work, ready, rest.dates)
   } else {
     rest.dates == waiting.dates
   }
@@ -132,7 +139,7 @@ proof fn one_more_has_moved(
 
   prove every done in 0..task { has_moved(now, was, stopped, done, day) }
   prove was.is_placed(task)
-  prove fits(rest, was.tasks[task])
+  prove fits(rest, was.tasks[task]) by { calendar.ranks_are_in_order(working) }
   prove if earlier.ready <= day { ready <= earlier.ready } else { ready >= earlier.ready }
   calendar.ranks_are_in_order(working)
   prove earlier.dates.last <= rest.dates.last  // A stop never brings a task forward.
