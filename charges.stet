@@ -9,6 +9,7 @@ import ./src/calendar
 import ./src/contradictions
 import ./src/dispute
 import ./src/extending { Addition }
+import ./src/finishing
 import ./src/insertion { Trace }
 import ./src/ledger { Ledger, Slip }
 import ./src/network { Network }
@@ -78,6 +79,14 @@ pub fn assess(facts: Dispute) -> Assessment fails Problem uses nothing {
     }
   }
 
+  // Where it's known when a milestone's tasks really ended, no day is invented or left unexplained.
+  claim if succeeds {
+    every index, found in result.milestones {
+      rules.ends_on_real_finish(found, facts.milestones[index], facts)
+        and rules.explains_each_period(found)
+    }
+  }
+
   // Reassignment takes nothing from the contractor, and gives nothing for delays that spare time
   // absorbed.
   claim if succeeds {
@@ -104,6 +113,7 @@ pub fn assess(facts: Dispute) -> Assessment fails Problem uses nothing {
     proof {
       network.ledger_matches(linked, facts, index, traced.ledgers[index])
       prove rules.is_traced(found, milestone, facts)
+      finishing.real_finishes_stand(Case { facts, milestone, found })
       reassigning.after_is_no_worse(Case { facts, milestone, found })
       reassigning.absorbed_delays_earn_nothing(Case { facts, milestone, found })
     }
@@ -231,6 +241,8 @@ fn assess_milestone(
     rules.is_within_bounds(result, milestone) and rules.is_settled(result, milestone, facts)
   }
 
+  claim if succeeds { rules.explains_each_period(result) }
+
   found = MilestoneFinding {
     id: milestone.id,
     due: milestone.due,
@@ -265,6 +277,10 @@ fn completion(milestone: Milestone, slipped: Ledger) -> Date {
 
 fn period_of(slip: Slip, due: Date, facts: Dispute, linked: Network) -> Period {
   claim is_period_of(result, slip, facts, linked)
+  claim if slip.stoppages.size > 0 { result.delays.size + result.overruns.size > 0 } by {
+    if slip.stoppages[0] is :delay(delay) { prove slip.stoppages.has(:delay(delay)) }
+    if slip.stoppages[0] is :overrun(task) { prove slip.stoppages.has(:overrun(task)) }
+  }
 
   overran = slip.overruns().map(task => linked.task_sources[task]).sorted()
   Period {

@@ -4,15 +4,27 @@ import time { Date }
 import ./calendar { Calendar }
 import ./dispute { Dispute, Problem, Task }
 import ./network { Network }
+import ./rules
 import ./schedule { TaskIndex }
 
 // A real finish, and where its task is in the dispute's list.
 data Finish { date: Date, source: Size }
 
 pub fn check(facts: Dispute, linked: Network) {
+  proved require linked.has_job_of(facts)
+  claim if succeeds {
+    every milestone in facts.milestones { rules.is_completed_after_its_tasks(milestone, facts) }
+  }
+
   // For each task, the latest real finish of it and all those that it comes after.
   var latest = List<Finish?>()
   for index, source in linked.task_sources {
+    invariant latest.size == index and every done in 0..index {
+      if facts.tasks.get(linked.task_sources[done])?.finished is some(own) {
+        latest[done] is some(last) and last.date == own
+      }
+    }
+
     task = facts.tasks[source]
     awaited = latest_of(linked.tasks[index].after, latest)
     if task.finished is some(date) {
@@ -24,6 +36,11 @@ pub fn check(facts: Dispute, linked: Network) {
   }
 
   for index, milestone in facts.milestones {
+    invariant every earlier in facts.milestones[..index] {
+      rules.is_completed_after_its_tasks(earlier, facts)
+    }
+
+    proof network.listed_tasks_are_linked(linked, facts, index)
     completed = milestone.completed else continue
     if latest_of(linked.milestones[index].tasks, latest) is some(last) and completed < last.date {
       fail Problem.completed_before_task(milestone.id, facts.tasks[last.source].id)
@@ -32,6 +49,12 @@ pub fn check(facts: Dispute, linked: Network) {
 }
 
 fn latest_of(tasks: [TaskIndex], latest: [Finish?]) -> Finish? {
+  claim every task in tasks {
+    if task < latest.size and latest[task] is some(finish) {
+      result is some(last) and finish.date.day_number() <= last.date.day_number()
+    }
+  }
+
   tasks.filter_map(task => latest[task]).max_by(finish => finish.date.day_number())
 }
 

@@ -41,6 +41,7 @@ pub type Ledger {
   // two is in exactly one of them.
   claim @planned <= @finish and @finish == end_of(@planned, @slips)
   claim every i in 0..@slips.size { @slips[i].days.first == end_of(@planned, @slips[..i]) + 1 }
+  claim every slip in @slips { slip.stoppages.size > 0 }
 
 pub spec fn end_of(planned: Day, slips: [Slip]) -> Int {
   if slips.size == 0 { planned } else { slips[slips.size - 1].days.last }
@@ -116,7 +117,7 @@ pub spec fn reaches(impacts: [Impact], stoppage: Stoppage, lost: Int) -> Bool {
 }
 
 fn Ledger.append(edit self, take slip: Slip) {
-  require slip.days.first == @finish + 1
+  require slip.days.first == @finish + 1, not slip.stoppages.is_empty()
   claim @planned == old @planned and @finish == old slip.days.last
   claim every stoppage: Stoppage {
     every lost: Day {

@@ -40,7 +40,9 @@ type Positions = Map<Text, Size>
 
 pub fn Network.new(facts: Dispute) -> Network {
   claim if succeeds { result.has_causes_of(facts) }
-  claim if succeeds { result.has_job_of(facts) }
+  claim if succeeds {
+    result.has_job_of(facts) and facts.tasks.all_distinct(task => task.id)
+  }
 
   _ = positions_of(:milestone, facts.milestones.map(milestone => milestone.id))
   order = dependency_order(facts.tasks)

@@ -11,6 +11,36 @@ pub spec fn has_possible_completion(milestone: Milestone, facts: Dispute) -> Boo
   facts.start.day_number() <= completed.day_number()
 }
 
+pub spec fn is_completed_after_its_tasks(milestone: Milestone, facts: Dispute) -> Bool {
+  completed = milestone.completed else return true
+  every task in facts.tasks {
+    if milestone.tasks.has(task.id) and task.finished is some(finished) {
+      finished.day_number() <= completed.day_number()
+    }
+  }
+}
+
+// If every task that the milestone lists has a real finish, the delayed finish is the latest.
+pub spec fn ends_on_real_finish(
+  found: MilestoneFinding,
+  milestone: Milestone,
+  facts: Dispute,
+) -> Bool {
+  opaque
+
+  if any task in facts.tasks { milestone.tasks.has(task.id) and task.finished is none } {
+    return true
+  }
+
+  end = found.delayed_finish.day_number()
+  (every task in facts.tasks {
+    if milestone.tasks.has(task.id) { task.finished is some(date) and date.day_number() <= end }
+  })
+    and any task in facts.tasks {
+      milestone.tasks.has(task.id) and task.finished is some(date) and date.day_number() == end
+    }
+}
+
 // The refund is within what was deducted, and the deadline has moved no further than the delays
 // pushed the finish past it.
 pub spec fn is_within_bounds(found: MilestoneFinding, milestone: Milestone) -> Bool {
@@ -30,6 +60,10 @@ pub spec fn has_each_day_once(found: MilestoneFinding) -> Bool {
       finish_after(found, at) + 1 == period.from.day_number()
         and period.from.day_number() <= period.to.day_number()
     }
+}
+
+pub spec fn explains_each_period(found: MilestoneFinding) -> Bool {
+  every period in found.periods { period.delays.size + period.overruns.size > 0 }
 }
 
 spec fn finish_after(found: MilestoneFinding, periods: Int) -> Int {

@@ -99,6 +99,15 @@ pub spec fn Network.has_job_of(self, facts: Dispute) -> Bool {
     }
 }
 
+pub proof fn listed_tasks_are_linked(linked: Network, facts: Dispute, at: Int) {
+  require linked.has_job_of(facts), 0 <= at < facts.milestones.size
+  claim at < linked.milestones.size and every source, task in facts.tasks {
+    if facts.milestones[at].tasks.has(task.id) {
+      any index in linked.milestones[at].tasks { linked.task_sources.get(index) == source }
+    }
+  }
+}
+
 spec fn stands_for(job: Job, lived: Scenario, ordered: [dispute.Task]) -> Bool {
   is_job_of(job, lived.facts, ordered)
     and job.today == lived.today
