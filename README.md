@@ -23,7 +23,7 @@ With no file, the command reads standard input. It exits with 1 if the dispute h
 
 Its time grows with the number of tasks that milestones need, times the days of delay that stop them.
 With 10,000 tasks, 5,000 five-day delays take under two seconds. With 2,000 tasks, one delay of a
-thousand years takes about twelve.
+thousand years takes about twelve. A day of overrun takes about as long as a day of delay.
 
 ## The dispute
 Dates are written as `2026-03-02`, and ranges include both ends. Every day is a calendar day. Money
@@ -33,7 +33,7 @@ has up to two decimal places. Fields in *italics* can be left out.
 |-|-|
 | `start` | The first day of work. |
 | `shared_fault` | What days caused by both sides earn: `"no_relief"`, `"time_only"`, `"time_and_costs"`, or `{"client_percent": 50}` for time and costs on that share of them, rounded down for each milestone. |
-| `tasks` | An `id`, the `days` of work, the tasks that it comes *`after`*, and a *`not_before`* date. With a *`track`*, it's worked only on that track's closure dates. If *`unbroken`*, it needs consecutive dates, and starts again when it's stopped. |
+| `tasks` | An `id`, the `days` of work, the tasks that it comes *`after`*, and a *`not_before`* date. With a *`track`*, it's worked only on that track's closure dates. If *`unbroken`*, it needs consecutive dates, and starts again when it's stopped. Also the date its work really *`finished`*. |
 | *`closures`* | A `track`, closed `from` one date `to` another. |
 | `milestones` | An `id`, the `tasks` that it needs, its `due` date, the `daily_charge` and the amount `deducted`. Also the date it was really *`completed`* (the schedule's date otherwise), its *`daily_site_cost`*, and any *`site_costs_paid`*. |
 | *`delays`* | An `id`, the `tasks` that couldn't be worked `from` one date `to` another, and the `cause` as first recorded: `"contractor"`, `"client"` or `"neutral"`. |
@@ -46,7 +46,44 @@ warning, so check those dates yourself.
 
 Tasks that no milestone needs, directly or through other tasks, can stay in the dispute, with their
 delays. They're checked for mistakes but not scheduled, so it doesn't matter if they can never be
-finished. If a needed task can't be finished, the whole dispute is refused.
+finished. If a needed task with no real finish can't be finished, the whole dispute is refused.
+
+## Real finishes
+A task with a `finished` date ends on that date. One without is scheduled from the plan and the
+delays, even if a later task has one.
+
+- **It never ends later,** whatever work the schedule has left, even in the planned finish. So time
+  that was made up earns nothing, and a delay whose time was all made up is listed as absorbed. Days
+  of delay on or after that date stop no work on it.
+- **It never ends earlier.** On each earlier date that the schedule would complete it, the day's work
+  is lost. Unless a listed delay stops it then, the task *overruns*. That counts as a one-day
+  contractor's delay, but can't be reassigned. To excuse it, list a delay.
+
+Each period names its `delays` and its `overruns`, and either may be empty. The charge still runs to
+`completed`, or else to the delayed finish.
+
+In [this example](examples/slow-cabling.json), cabling should have ended on 03-11. It was still going
+when the client stopped it from 03-16 to 03-24, and it was finished on 03-25. Without that date, the
+delay would earn nothing. With it, [the report](examples/slow-cabling.txt) gives nine days:
+
+    Arose on    Finish moved to  Days past due  Fault       Delays
+    2026-03-11  2026-03-21                   5  contractor  overrun of cabling
+    2026-03-16  2026-03-30                   9  client      no-access
+
+**A finish date has limits:**
+- It doesn't show when time was lost or made up, so both are taken to fall at the task's end.
+- Where several delays stopped a task, the earliest keep the days that weren't made up, whoever
+  caused them.
+- Where an undated task ran slow, a later dated one takes the blame.
+
+A dispute is refused if:
+- A task is finished before `start`, or before its `not_before`.
+- A task is finished before one that it comes after, directly or through others. The same day is
+  accepted.
+- A track task is finished on a date when its track isn't closed.
+- A milestone is completed before a task that it needs is finished.
+
+The `finished` of a task that no milestone needs must be a valid date, and is otherwise ignored.
 
 ## The library
 `charges.assess` takes a [Dispute](src/dispute.stet), and returns an
@@ -66,14 +103,17 @@ pub fn refund_if_all_accepted(facts: Dispute) -> Amount {
 **Proved** of every assessment that `charges.assess` returns, before and after reassignment:
 - Its dispute has no completion date before the first day of work.
 - Each milestone's planned and delayed finish is the one that you'd get by living through the job a
-  day at a time, with track work done only on the listed closure dates. Days of delay after the
-  milestone's real completion are left out.
-- Each day between those two finishes is in exactly one period. That period names just the delays
-  that would have cost the day alone, given the earlier days of delay. So a wait for a closure goes to
-  the delay that caused it, and overlapping delays never earn a day twice.
-- Each such day past the promised date counts for the side or sides whose delays cost it. The revised
-  deadline, charge, refund and site costs are exactly what those days earn, with shared days following
-  the contract's rule.
+  day at a time, with track work done only on the listed closure dates, and no task going on past
+  its real finish. The delayed finish has the delays and overruns up to the milestone's real
+  completion.
+- If every task that a milestone lists has a real finish, its delayed finish is the latest of them.
+- Each day between the planned and delayed finishes is in exactly one period, which names a delay or
+  an overrun. It names just those that would have cost the day alone, given the earlier ones. So a
+  wait for a closure goes to what caused it, overlapping delays never earn a day twice, and a task
+  with no real finish never overruns.
+- Each such day past the promised date counts for the side or sides that cost it, with overruns as
+  the contractor's. The revised deadline, charge, refund and site costs are exactly what those days
+  earn, with shared days following the contract's rule.
 - A finish that stays within its spare time earns no extension. If no reassigned delay cost a
   milestone a day past its promised date, its figures don't change.
 - No refund is more than was deducted, and no milestone's figures are worse for the contractor after
@@ -93,15 +133,16 @@ in NOTES.md, and neither shows that those are your contract's.
 - Which disputes are refused, and why. The proofs don't say that a sound dispute gets an answer.
   Random disputes are refused just when a slow day-by-day model runs out of closures for a needed
   task, however they're ordered or reassigned, when a delay that never ends leaves needed work undone,
-  or when a completion is before the start. Adding work that no milestone needs never gets one
-  refused. Examples test the other refusals.
+  when a completion is before the start, or when a real finish is contradicted. Adding work that no
+  milestone needs never gets one refused. Examples test the other refusals.
 - Each delay's effect, where one period ends and the next begins, and what else a period shows: its
-  days past due, its fault, the date that it arose and whether it's a knock-on. No amount is worked
-  out from these. The whole assessment is compared with the model's on random disputes.
+  days past due, its fault, the date that it arose, whether it's a knock-on and the order of its
+  names. No amount is worked out from these. The whole assessment is compared with the model's on
+  random disputes, with and without real finishes.
 - That repeating or splitting delays changes no figures, also on random disputes.
 - Reading and writing JSON, the report, the command with its exit codes, and calling the library
   from another project, by examples.
 
-**Checked on every call:** one day's delays together move a milestone just as far as the worst of them
-does alone. The proofs of the delayed finish and its periods rely on that check, which would panic
-if it failed.
+**Checked on every call:** one day's delays and overruns together move a milestone just as far as the
+worst of them does alone. The proofs of the delayed finish and its periods rely on that check, which
+would panic if it failed.

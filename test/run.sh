@@ -26,6 +26,9 @@ expect_text() {
 expect_exit 0 "$PROGRAM" "$examples/junction.json"
 diff "$examples/junction.txt" out
 
+expect_exit 0 "$PROGRAM" "$examples/slow-cabling.json"
+diff "$examples/slow-cabling.txt" out
+
 expect_exit 0 "$PROGRAM" --json --reassign staff-short < "$examples/junction.json"
 expect_text out '"total_refund": 36000.00'
 expect_text out '"overruns": []'
