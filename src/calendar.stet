@@ -162,7 +162,6 @@ pub fn Calendar.place_until(self, work: Work, ready: Int, end: Day) -> Span {
     @lasts_through(work, ready, result)
   }
 
-  proof ranks_are_in_order(self)
   proof if self is :only(closures) { no_position_is_no_room(closures, work, ready, end) }
   if ready >= end { return Span { first: end, last: end } }
   if @place(work, ready) is some(dates) {

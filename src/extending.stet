@@ -129,7 +129,7 @@ proof fn same_overrun_cost(added: Addition, milestone: Milestone, task: Task, lo
       == (not added.ids.has(task.id)
         and scenario.costs(added.facts, milestone, [task.id], today, lost))
   } by {
-    same_cost_on(added, milestone, [task.id], today, lost)
+    same_cost_on(added, milestone, [task.id], today, lost)  // An overrun is a stop to one task.
   }
 
   if not added.ids.has(task.id) {
@@ -139,14 +139,6 @@ proof fn same_overrun_cost(added: Addition, milestone: Milestone, task: Task, lo
       spec (a, b) =
         (Scenario { facts: added.facts, today }, Scenario { facts: added.extended, today })
       same_progress(added, a, b, task, today)
-      same_progress(added, a, b, task, today + 1)
-      same_stops(
-        added,
-        Scenario { ..a, today: today + 1 },
-        Scenario { ..b, today: today + 1 },
-        task.id,
-        today,
-      )
     }
   }
 }

@@ -18,10 +18,6 @@ proof fn ends_on_its_finish(lived: Scenario, task: Task, finished: Int, day: Int
   require task.finished is some(date) and date.day_number() == finished, finished <= lived.today
   claim lived.is_done(task.id, day) == (finished < day)
 
-  prove every other in lived.facts.tasks {
-    if other.id == task.id { other == task }
-  }
-
   if day <= finished { never_ends_early(lived, task, day) }
 }
 
@@ -46,6 +42,7 @@ pub proof fn real_finishes_stand(now: Case) {
     }
   } by {
     if task.finished is some(finished) {
+      // All the tasks are done the morning after the delayed finish, and one isn't a day sooner.
       ends_on_its_finish(lived, task, finished.day_number(), end)
       ends_on_its_finish(lived, task, finished.day_number(), end + 1)
     }

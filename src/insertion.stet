@@ -143,8 +143,6 @@ fn overruns_on(
     if forecast.ends_early_on(task, day) {
       excused.has(task) == progress.is_delayed(delays, task, day)
     }
-  } by {
-    prove forecast.works_on(task, day)
   }
 
   overrunning = dated.filter(task => forecast.early_end(task) == day and not excused.has(task))

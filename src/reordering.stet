@@ -143,13 +143,6 @@ proof fn same_overrun_cost(
   } by {
     spec (first, second) = (Scenario { facts: a, today }, Scenario { facts: b, today })
     same_progress(first, second, tasks.0, tasks.1, today)
-    same_progress(first, second, tasks.0, tasks.1, today + 1)
-    same_stops(
-      Scenario { facts: a, today: today + 1 },
-      Scenario { facts: b, today: today + 1 },
-      tasks.0.id,
-      today,
-    )
   }
 }
 

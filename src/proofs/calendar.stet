@@ -59,7 +59,6 @@ proof fn fit_at(closures: Closures, work: Work, ready: Int, at: Int) {
       track.open_days(start, start + work.days) < work.days
     } by {
       full_run_fits(closures, work, start)
-      rank_is_position(closures, start)
     }
   }
 }
@@ -84,8 +83,6 @@ proof fn no_position_is_no_room(closures: Closures, work: Work, ready: Int, end:
     }
   } else {
     rank_is_position(closures, ready)
-    rank_is_position(closures, end)
-    prove track.open_days(ready, end) < work.days or closures.fits(work, ready, track.rank(ready))
   }
 }
 

@@ -99,16 +99,6 @@ proof fn same_causes(
 
   prove every stoppage: ledger.Stoppage {
     if relief.answers_for(side, stoppage, causes) and slipped.blames(stoppage, lost) { is_caused }
-  } by {
-    if stoppage is :delay(index) {
-      prove slipped.blames(:delay(index), lost)
-      prove rules.blames(found, facts.delays[index], lost)
-    }
-
-    if stoppage is :overrun(index) {
-      prove slipped.blames(:overrun(index), lost)
-      prove any task in facts.tasks { rules.blames_overrun(found, task, lost) }
-    }
   }
 }
 

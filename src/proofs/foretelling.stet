@@ -70,7 +70,6 @@ proof fn uses_each_open_day(rest: Remainder, job: Job, task: TaskIndex, day: Int
 
   if day > rest.ready {
     uses_each_open_day(rest, job, task, day - 1)
-    calendar.ranks_are_in_order(whole.calendar)
     stays_ready(job, task, rest.ready, day - 1)
   }
 }
@@ -118,7 +117,6 @@ proof fn falls_short(rest: Remainder, job: Job, task: TaskIndex, day: Int) {
   if day > rest.ready {
     falls_short(rest, job, task, day - 1)
     calendar.rank_counts_each_day(whole.calendar, day - 1)
-    calendar.open_days_are_bounded(whole.calendar, day, rest.dates.last)
   }
 }
 
@@ -145,7 +143,6 @@ proof fn ends_as_scheduled(forecast: Schedule, job: Job, task: TaskIndex) {
     uses_each_open_day(rest, job, task, rest.dates.last)
   }
 
-  prove job.is_done(task, rest.dates.last + 1) and not job.is_done(task, rest.dates.last)
   prove every day: Int { job.is_done(task, day) == (rest.dates.last < day) } by {
     if day <= rest.dates.last {
       stays_done(job, task, day, rest.dates.last)
@@ -240,12 +237,7 @@ pub proof fn stop_foretells(
         uses_each_open_day(earlier, job, task, day)
       }
 
-      if was.ends_early_on(task, day) {
-        prove job.is_done(task, day + 1)
-        prove job.days_done(task, day) + 1 == job.tasks[task].work.days
-      }
-
-      prove is_left_of(rest, next, task)
+      if was.ends_early_on(task, day) { prove job.is_done(task, day + 1) }
     } else if earlier.ready <= day {
       past_is_fixed(job, next, earlier.ready)
     }

@@ -228,7 +228,6 @@ proof fn early_ends_lose_work(forecast: Schedule, job: Job, stoppages: [Stoppage
   claim has_no_early_end(forecast, day, day + 1)
 
   prove every task: TaskIndex { not forecast.ends_early_on(task, day) } by {
-    schedule.overruns_are_foretold(forecast, job, task)
     prove stoppages.has(:overrun(task)) == loses_work(:overrun(task), forecast, job.delays, day)
   }
 }

@@ -189,7 +189,6 @@ proof fn overruns_match(job: Job, facts: Dispute, ordered: [dispute.Task], task:
     job.overruns(task, today) == scenario.overruns(facts, ordered[task], today)
   } by {
     progress_matches(job.until(today), Scenario { facts, today }, ordered, task, today)
-    progress_matches(job.until(today), Scenario { facts, today }, ordered, task, today + 1)
   }
 }
 
@@ -231,15 +230,10 @@ proof fn overrun_cost_matches(
   claim linked.blames_overrun(slipped, facts, task, lost) == has_cost
 
   spec ordered = linked.task_sources.map(source => facts.tasks[source])
-  prove is_job_of(job, facts, ordered)
-  prove every index, needed in ordered {
-    linked.is_named(index, task.id, facts) == (needed.id == task.id)
-  }
 
   prove every index, needed in ordered {
     if needed.id == task.id { slipped.blames(:overrun(index), lost) == has_cost }
   } by {
-    prove needed == task
     overruns_match(job, facts, ordered, index)
     cost_matches(job, facts, ordered, milestones, [index], [task.id], lost)
     prove insertion.has_cost(job, milestones.0, :overrun(index), lost) == has_cost

@@ -140,7 +140,5 @@ proof fn one_more_has_moved(
   prove every done in 0..task { has_moved(now, was, stopped, done, day) }
   prove was.is_placed(task)
   prove fits(rest, was.tasks[task]) by { calendar.ranks_are_in_order(working) }
-  prove if earlier.ready <= day { ready <= earlier.ready } else { ready >= earlier.ready }
-  calendar.ranks_are_in_order(working)
   prove earlier.dates.last <= rest.dates.last  // A stop never brings a task forward.
 }
