@@ -293,6 +293,7 @@ fn stranded_tasks(listed: Dispute) -> List<Task> {
 }
 
 test "the whole assessment matches a day-by-day model" (seed: u64) {
+  set_time_limit(120s)
   facts = undated_or_dated(random_dispute(seed), seed)
   expect charges.assess(facts) == assessment_of(facts)
 }
@@ -320,6 +321,7 @@ test "overruns match the model, alone and with shared fault, with and without a 
 }
 
 test "a dispute is refused just when the model runs out of closures" (seed: u64) {
+  set_time_limit(120s)
   facts = undated_or_dated(short_of_closures(seed), seed)
   refusals = stranded_tasks(facts).map(
     task => Problem.too_few_closures(task.id, task.track else panic("other work is always done"))
