@@ -1,10 +1,15 @@
 # Notes
 
 ## Open questions for the owner
-None.
+- **Should a neutral delay lose its time if it's reassigned, and its notice was late?** The ticket on
+  notices counts every delay that's out of time as the contractor's. But this one earned time as
+  nobody's fault, with no need of notice, so accepting it as the client's would take that time away
+  and break rule 6. Rule 6 is kept: the delay is out of time and earns no site costs, but still
+  counts as nobody's fault. If it should lose its time, rule 6 needs an exception.
 
 ## Rules that must always hold
-In these, an overrun counts as a contractor's delay.
+In these, an overrun counts as a contractor's delay. So does a client's delay that's out of time,
+unless it was first recorded as neutral.
 1. A delay absorbed entirely by spare time earns no extension.
 2. Overlapping delays never earn the same calendar day twice for one milestone.
 3. Days when both sides were at fault follow the contract's stated rule.
@@ -20,6 +25,9 @@ In these, an overrun counts as a contractor's delay.
     and each day lost since its planned finish is in exactly one period, which names a delay or an
     overrun.
 11. A dispute with no real finishes is assessed from its plan and its delays alone, with no overruns.
+12. A day earns site costs only if a client's delay that isn't out of time cost it.
+13. Notices never change a milestone's planned or delayed finish.
+14. In a dispute with no `notice_days`, nothing is out of time, and `notified` changes no answer.
 
 ## Other rules that a user would notice
 - Both sides are at fault when, on the same date, a delay of each side would have moved the milestone
@@ -34,6 +42,10 @@ In these, an overrun counts as a contractor's delay.
   milestones share belongs on the last of them alone.
 - A delay that is nobody's fault earns time, but no site costs. On a day that either side also
   caused, it is ignored.
+- The time for notice runs from a delay's own `from`, even if that's before the first day of work, or
+  the delay stopped no work until later. A delay that stopped no work at all can be out of time.
+- A delay that's out of time is the contractor's on a day that it shares, too. So with a neutral
+  delay the day earns nothing, and with a client's delay that's in time it's both sides'.
 - Only a task's own real finish corrects its schedule: it ends on that date, neither later nor
   earlier. A milestone's real completion ends its own charge and delays, and nothing else. So where
   the tasks have no real finish:
