@@ -28,6 +28,7 @@ pub type Closure = dispute.Closure
 pub type Milestone = dispute.Milestone
 pub type Delay = dispute.Delay
 pub type TaskIds = dispute.TaskIds
+pub type NoticeDays = dispute.NoticeDays
 pub type WorkDays = calendar.WorkDays
 pub type Cause = relief.Cause
 pub type SharedFaultRule = relief.SharedFaultRule

@@ -13,8 +13,12 @@ pub data Dispute {
   closures: List<Closure> = [],
   milestones: List<Milestone>,
   delays: List<Delay> = [],
-  reassigned: List<Text> = [],  // The delays that are now accepted as the client's.
+  reassigned: List<Text> = [],      // The delays that are now accepted as the client's.
+  notice_days: NoticeDays? = none,  // If it's not given, no notice is too late.
 }
+
+// How many calendar days after a client's delay begins the contractor may still give notice of it.
+pub type NoticeDays = Int where it >= 0
 
 pub data Task {
   id: Text,
@@ -48,7 +52,8 @@ pub data Delay {
   tasks: TaskIds,
   from: Date,
   to: Date,
-  cause: Cause,  // As first recorded, before any reassignment.
+  cause: Cause,            // As first recorded, before any reassignment.
+  notified: Date? = none,  // When the contractor gave notice. It's taken to be in time otherwise.
 } where from.day_number() <= to.day_number(), "ends before it begins"
 
 pub Dispute is Json

@@ -100,6 +100,28 @@ test "a real finish has to be a date, and one that could be true" with scenarios
   })
 }
 
+test "the days for notice have to be a whole number from 0 up" with scenarios {
+  with_tool(() => {
+    expect_refusal(`"start"`, `"notice_days": -1, "start"`, `"notice_days": must be at least 0`)
+    expect_refusal(
+      `"start"`,
+      `"notice_days": 1.5, "start"`,
+      `"notice_days": must be a whole number`,
+    )
+  })
+}
+
+test "a notice has to be a date, with or without days for notice" with scenarios {
+  notice_days = each("", `"notice_days": 14,`)
+  input = junction_text()
+    .replace(`"start"`, notice_days + `"start"`)
+    .replace(`"id": "no-access",`, `"id": "no-access", "notified": "2026-02-30",`)
+  stderr = `reopen: "delays[1].notified": must be a date, such as 2026-01-02` + "\n"
+  with_tool(() => {
+    expect run_command("", input: input) == CommandResult { exit_code: 1, stderr }
+  })
+}
+
 test "a missing file or a wrong option ends the tool with 2" with scenarios {
   with_tool(() => {
     expect run_command("x")
