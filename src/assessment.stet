@@ -30,7 +30,7 @@ pub data Period {
   days_past_due: Int,
   delays: List<Text>,
   overruns: List<Text> = [],  // The tasks whose overruns cost these days, in the dispute's order.
-  fault: Fault,               // After reassignment.
+  fault: Fault,               // After reassignment, and given the delays' notices.
   arose_on: Date,             // The first of the stopped days that caused it.
   is_knock_on: Bool,          // Spent waiting for a closure, or redoing unbroken work.
 }

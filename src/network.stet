@@ -7,6 +7,7 @@ import ./calendar { Calendar, Closures, Day, Span, Work }
 import ./dispute { Dispute, Entry, Kind, Problem }
 import ./insertion
 import ./ledger { Ledger }
+import ./notice
 import ./progress { Job }
 import ./relief { Cause }
 import ./rules
@@ -20,8 +21,8 @@ pub data Network {
   tasks: List<schedule.Task>,
   milestones: List<insertion.Milestone>,
   delays: List<insertion.Delay>,
-  recorded_causes: List<Cause>,
-  accepted_causes: List<Cause>,
+  recorded_causes: List<Cause>,  // Who each delay counts against, given its notice.
+  accepted_causes: List<Cause>,  // The same, after reassignment.
 }
 
 pub spec fn Network.has_causes_of(self, facts: Dispute) -> Bool {
@@ -31,9 +32,8 @@ pub spec fn Network.has_causes_of(self, facts: Dispute) -> Bool {
 }
 
 pub spec fn are_causes_of(causes: [Cause], facts: Dispute) -> Bool {
-  causes.size == facts.delays.size and every index, delay in facts.delays {
-    causes[index] == rules.cause_of(delay, facts.reassigned)
-  }
+  causes.size == facts.delays.size
+    and every index, delay in facts.delays { causes[index] == rules.cause_of(delay, facts) }
 }
 
 type Positions = Map<Text, Size>
@@ -66,7 +66,7 @@ pub fn Network.new(facts: Dispute) -> Network {
       completed: milestone.completed?.day_number(),
     }),
     delays: facts.delays.map(delay => link_delay(delay, positions, unneeded)),
-    recorded_causes: facts.delays.map(delay => delay.cause),
+    recorded_causes: recorded_causes(facts),
     accepted_causes: causes_after_reassignment(facts),
   }
 
@@ -188,16 +188,22 @@ fn link_delay(delay: dispute.Delay, positions: Positions, unneeded: Set<Text>) -
   }
 }
 
+fn recorded_causes(facts: Dispute) -> List<Cause> {
+  claim are_causes_of(result, rules.as_first_recorded(facts))
+
+  facts.delays.map(delay => notice.counted_cause(delay, delay.cause, facts.notice_days))
+}
+
 fn causes_after_reassignment(facts: Dispute) -> List<Cause> {
   claim if succeeds {
     facts.delays.all_distinct(delay => delay.id) and are_causes_of(result, facts)
   }
 
   positions = positions_of(:delay, facts.delays.map(delay => delay.id))
-  var causes = facts.delays.map(delay => delay.cause)
+  var causes = recorded_causes(facts)
   for id in facts.reassigned {
     position = positions.get(id) else fail Problem.unknown_delay(id)
-    causes[position] = :client
+    causes[position] = notice.counted_cause(facts.delays[position], :client, facts.notice_days)
   }
 
   causes

@@ -103,8 +103,21 @@ pub spec fn is_traced(found: MilestoneFinding, milestone: Milestone, facts: Disp
     }
 }
 
-pub spec fn cause_of(delay: Delay, reassigned: [Text]) -> Cause {
-  if reassigned.has(delay.id) { :client } else { delay.cause }
+spec fn is_clients(delay: Delay, facts: Dispute) -> Bool {
+  delay.cause == :client or facts.reassigned.has(delay.id)
+}
+
+pub spec fn is_out_of_time(delay: Delay, facts: Dispute) -> Bool {
+  is_clients(delay, facts)
+    and facts.notice_days is some(days)
+    and delay.notified is some(notified)
+    and notified.day_number() > delay.from.day_number() + days
+}
+
+// Whose the delay counts as. Being out of time doesn't cost a neutral one the time that it had.
+pub spec fn cause_of(delay: Delay, facts: Dispute) -> Cause {
+  if is_out_of_time(delay, facts) and delay.cause != :neutral { return :contractor }
+  if is_clients(delay, facts) and not is_out_of_time(delay, facts) { :client } else { delay.cause }
 }
 
 pub spec fn is_caused_by(side: Cause, found: MilestoneFinding, facts: Dispute, lost: Int) -> Bool {
@@ -113,7 +126,7 @@ pub spec fn is_caused_by(side: Cause, found: MilestoneFinding, facts: Dispute, l
   }
 
   any delay in facts.delays {
-    cause_of(delay, facts.reassigned) == side and blames(found, delay, lost)
+    cause_of(delay, facts) == side and blames(found, delay, lost)
   }
 }
 

@@ -66,6 +66,19 @@ pub fn without_access(take facts: Dispute, task: Str, from: Date, to: Date) -> D
   facts
 }
 
+pub fn june_first() -> Date {
+  Date.read("2026-06-01") else panic("the tests' dates are valid")
+}
+
+// Six days without access from 03-04, with 14 days allowed for notice.
+pub fn notified_on(date: Date?) -> Dispute {
+  var facts = without_access(cabling_and_testing(), "cabling", march(4), march(9))
+  facts.notice_days = 14
+  facts.milestones[0].deducted = 6000
+  facts.delays[0].notified = date
+  facts
+}
+
 // A small, crowded dispute, in which delays often overlap, tie and miss closures. It starts on day
 // number 0, and all its work is done within `horizon` days.
 pub fn random_dispute(seed: u64) -> Dispute {

@@ -1,0 +1,133 @@
+// Disputes with notices, whose answers were worked out by hand.
+import time { Date }
+import ../charges { assess }
+import ./assessment { Outcome }
+import ./calendar { last_day }
+import ./dispute { Dispute }
+import ./relief { Tally }
+import ./samples { june_first, march, notified_on, on_day }
+import ./settlement { Amount }
+
+fn outcome(facts: Dispute) -> Outcome { assess(facts).milestones[0].after }
+
+// The extension, the revised deadline, the refund and the site costs.
+fn figures(facts: Dispute) -> (Int, Date, Amount, Amount) {
+  after = outcome(facts)
+  (after.extension_days, after.revised_due, after.refund, after.site_costs_owed)
+}
+
+fn delayed_finish(facts: Dispute) -> Date { assess(facts).milestones[0].delayed_finish }
+
+// Such as "17-22 client", with days of March.
+fn periods(facts: Dispute) -> List<Text> {
+  assess(facts).milestones[0].periods
+    .map(period => { "{period.from.day}-{period.to.day} {period.fault.name}" })
+}
+
+fn in_time() -> Dispute { notified_on(march(18)) }
+
+fn a_day_late() -> Dispute { notified_on(march(19)) }
+
+test "notice on the last day allowed is in time" {
+  expect figures(in_time()) == (6, march(22), 6000, 3000)
+}
+
+test "so is an early notice, a missing one, and any at all if there's no limit" {
+  expect assess(notified_on(march(1))) == assess(in_time())
+  expect assess(notified_on(none)) == assess(in_time())
+  expect assess(Dispute { ..notified_on(june_first()), notice_days: none }) == assess(in_time())
+}
+
+test "a delay that's notified a day late costs the same days, but they're the contractor's" {
+  expect delayed_finish(a_day_late()) == march(22)
+  expect periods(a_day_late()) == ["17-22 contractor"]
+  expect figures(a_day_late()) == (0, march(16), 0, 0)
+}
+
+test "a delay that was the client's from the first is out of time before reassignment too" {
+  var facts = Dispute { ..a_day_late(), reassigned: [] }
+  facts.delays[0].cause = :client
+  expect assess(facts) == assess(a_day_late())
+  expect assess(facts).milestones[0].before == outcome(a_day_late())
+}
+
+test "the contractor's delays and neutral ones need no notice" {
+  var facts = Dispute { ..a_day_late(), reassigned: [] }
+  staff_short = Delay {
+    id: "staff-short",
+    tasks: ["testing"],
+    from: march(18),
+    to: march(18),
+    cause: :contractor,
+    notified: june_first(),
+  }
+
+  flood = Delay { ..staff_short, id: "flood", from: march(19), to: march(20), cause: :neutral }
+  facts.delays.extend([staff_short, flood])
+  expect delayed_finish(facts) == march(25)
+  expect figures(facts) == (2, march(18), 0, 0)
+  expect outcome(facts).charge == 7000
+}
+
+// Adds a delay that overlaps "no-access" by two days, and is notified in time.
+fn with_late_drawings(take facts: Dispute, cause: Cause) -> Dispute {
+  facts.delays.push(Delay {
+    id: "late-drawings",
+    tasks: ["cabling"],
+    from: march(8),
+    to: march(11),
+    cause,
+    notified: march(19),
+  })
+
+  facts
+}
+
+test "days that a late delay shares with one that's in time are both sides'" {
+  facts = with_late_drawings(a_day_late(), :client)
+  expect delayed_finish(facts) == march(24)
+  expect outcome(facts).days_by_fault == Tally { contractor: 4, both: 2, client: 2 }
+  expect figures(facts) == (4, march(20), 2000, 1000)
+}
+
+test "days that a late delay shares with a neutral one are the contractor's" {
+  expect outcome(with_late_drawings(a_day_late(), :neutral)).days_by_fault
+    == Tally { contractor: 6, neither: 2 }
+}
+
+test "spare time absorbs a late delay as it does any other" {
+  var facts = a_day_late()
+  facts.milestones[0].due = march(25)
+  expect figures(facts) == (0, march(25), 6000, 0)
+}
+
+test "with no days allowed, notice is due on the delay's first day" {
+  expect assess(Dispute { ..notified_on(march(4)), notice_days: 0 }) == assess(in_time())
+  expect assess(Dispute { ..notified_on(march(5)), notice_days: 0 }) == assess(a_day_late())
+}
+
+test "the time for notice runs from the delay's start, even before the first day of work" {
+  var facts = notified_on(march(16))
+  facts.delays[0] = Delay { ..facts.delays[0], from: march(1) }
+  expect periods(facts) == ["17-24 contractor"]
+}
+
+test "the latest notice is in time if enough days are allowed" {
+  facts = notified_on(on_day(last_day))
+  expect assess(facts) == assess(a_day_late())
+  expect assess(Dispute { ..facts, notice_days: Int.max_value() }) == assess(in_time())
+}
+
+test "a neutral delay that's reassigned out of time keeps its time, and earns no site costs" {
+  var facts = a_day_late()
+  facts.delays[0].cause = :neutral
+  expect periods(facts) == ["17-22 neither"]
+  expect figures(facts) == (6, march(22), 6000, 0)
+  expect outcome(facts) == assess(facts).milestones[0].before
+}
+
+test "a neutral delay that's reassigned in time earns site costs" {
+  var facts = in_time()
+  facts.delays[0].cause = :neutral
+  expect outcome(facts) == outcome(in_time())
+}
