@@ -13,6 +13,7 @@ import ./src/finishing
 import ./src/insertion { Trace }
 import ./src/ledger { Ledger, Slip }
 import ./src/network { Network }
+import ./src/notice
 import ./src/progress
 import ./src/reassigning
 import ./src/relief
@@ -349,9 +350,15 @@ fn assess_delays(facts: Dispute, traced: Trace) -> List<DelayFinding> {
     }
   }
 
-  List.filled_by(facts.delays.size, delay => DelayFinding {
-    id: facts.delays[delay].id,
-    effect: effect_of(traced.stopped_work.has(delay), held_up[delay].keys()),
+  reassigned = Set.of(facts.reassigned)
+  List.filled_by(facts.delays.size, index => {
+    delay = facts.delays[index]
+    cause: Cause = if reassigned.has(delay.id) { :client } else { delay.cause }
+    DelayFinding {
+      id: delay.id,
+      effect: effect_of(traced.stopped_work.has(index), held_up[index].keys()),
+      out_of_time: notice.is_out_of_time(delay, cause, facts.notice_days),
+    }
   })
 }
 

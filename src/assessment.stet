@@ -46,7 +46,11 @@ pub data Outcome {
   site_costs_owed: Amount,
 }
 
-pub data DelayFinding { id: Text, effect: Effect }
+pub data DelayFinding {
+  id: Text,
+  effect: Effect,
+  out_of_time: Bool = false,  // It's the client's after reassignment, but was notified too late.
+}
 
 pub type Effect =
   | stopped_no_work      // It stopped no scheduled work that a milestone still needed.

@@ -24,12 +24,17 @@ fn periods(facts: Dispute) -> List<Text> {
     .map(period => { "{period.from.day}-{period.to.day} {period.fault.name}" })
 }
 
+fn out_of_time(facts: Dispute) -> List<Text> {
+  assess(facts).delays.filter(delay => delay.out_of_time).map(delay => delay.id)
+}
+
 fn in_time() -> Dispute { notified_on(march(18)) }
 
 fn a_day_late() -> Dispute { notified_on(march(19)) }
 
 test "notice on the last day allowed is in time" {
   expect figures(in_time()) == (6, march(22), 6000, 3000)
+  expect out_of_time(in_time()) == []
 }
 
 test "so is an early notice, a missing one, and any at all if there's no limit" {
@@ -42,6 +47,7 @@ test "a delay that's notified a day late costs the same days, but they're the co
   expect delayed_finish(a_day_late()) == march(22)
   expect periods(a_day_late()) == ["17-22 contractor"]
   expect figures(a_day_late()) == (0, march(16), 0, 0)
+  expect out_of_time(a_day_late()) == ["no-access"]
 }
 
 test "a delay that was the client's from the first is out of time before reassignment too" {
@@ -67,6 +73,7 @@ test "the contractor's delays and neutral ones need no notice" {
   expect delayed_finish(facts) == march(25)
   expect figures(facts) == (2, march(18), 0, 0)
   expect outcome(facts).charge == 7000
+  expect out_of_time(facts) == []
 }
 
 // Adds a delay that overlaps "no-access" by two days, and is notified in time.
@@ -88,6 +95,7 @@ test "days that a late delay shares with one that's in time are both sides'" {
   expect delayed_finish(facts) == march(24)
   expect outcome(facts).days_by_fault == Tally { contractor: 4, both: 2, client: 2 }
   expect figures(facts) == (4, march(20), 2000, 1000)
+  expect out_of_time(facts) == ["no-access"]
 }
 
 test "days that a late delay shares with a neutral one are the contractor's" {
@@ -99,6 +107,13 @@ test "spare time absorbs a late delay as it does any other" {
   var facts = a_day_late()
   facts.milestones[0].due = march(25)
   expect figures(facts) == (0, march(25), 6000, 0)
+}
+
+test "a delay that stopped no work can be out of time" {
+  var facts = a_day_late()
+  facts.delays[0].tasks = ["testing"]
+  expect assess(facts).delays[0].effect == :stopped_no_work
+  expect out_of_time(facts) == ["no-access"]
 }
 
 test "with no days allowed, notice is due on the delay's first day" {
@@ -123,6 +138,7 @@ test "a neutral delay that's reassigned out of time keeps its time, and earns no
   facts.delays[0].cause = :neutral
   expect periods(facts) == ["17-22 neither"]
   expect figures(facts) == (6, march(22), 6000, 0)
+  expect out_of_time(facts) == ["no-access"]
   expect outcome(facts) == assess(facts).milestones[0].before
 }
 

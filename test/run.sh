@@ -29,9 +29,13 @@ diff "$examples/junction.txt" out
 expect_exit 0 "$PROGRAM" "$examples/slow-cabling.json"
 diff "$examples/slow-cabling.txt" out
 
+expect_exit 0 "$PROGRAM" "$examples/late-notice.json"
+diff "$examples/late-notice.txt" out
+
 expect_exit 0 "$PROGRAM" --json --reassign staff-short < "$examples/junction.json"
 expect_text out '"total_refund": 36000.00'
 expect_text out '"overruns": []'
+expect_text out '"out_of_time": false'
 
 expect_exit 1 "$PROGRAM" "$examples/junction.json" --reassign flood
 expect_text err 'delay "flood" is reassigned'

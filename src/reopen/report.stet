@@ -69,7 +69,11 @@ fn compare(label: Str, found: MilestoneFinding, cell: fn(Outcome) -> Text) -> Ro
 }
 
 fn delay_table(delays: [DelayFinding]) -> Text {
-  rows: List<Row> = delays.map(delay => [delay.id, describe(delay.effect)])
+  rows: List<Row> = delays.map(delay => {
+    remark = if delay.out_of_time { " (notice too late)" } else { "" }
+    [delay.id, describe(delay.effect) + remark]
+  })
+
   indented_table(rows, [])
 }
 

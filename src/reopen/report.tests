@@ -1,4 +1,4 @@
-import ../samples { junction }
+import ../samples { junction, march, notified_on }
 
 const junction_report: [u8] = embed "../../examples/junction.txt"
 
@@ -22,4 +22,14 @@ test "a period's overruns are named after its delays" {
   text = render(assessed)
   expect text.contains("  no-access, overrun of cabling\n")
   expect text.contains("  overrun of design, overrun of cabling (closure wait or restart)\n")
+}
+
+test "a late notice is remarked on after the delay's effect" {
+  expect render(charges.assess(notified_on(march(18)))).contains("  no-access  held up live\n")
+
+  var facts = notified_on(march(19))
+  expect render(charges.assess(facts)).contains("  no-access  held up live (notice too late)\n")
+  facts.milestones[0].due = march(25)
+  expect render(charges.assess(facts))
+    .contains("  no-access  absorbed by spare time (notice too late)\n")
 }
