@@ -432,8 +432,12 @@ test "recording each delay twice earns nothing more" (seed: u64) {
 test "recording each day of a delay by itself makes no difference" (seed: u64) {
   facts = Dispute { ..undated_or_dated(random_dispute(seed), seed), reassigned: [] }
   daily = facts.delays.flat_map(delay => {
-    delay.from.through(delay.to)
-      .map(day => Delay { ..delay, id: "{delay.id} {day}", from: day, to: day })
+    // Each day is notified as promptly as the whole delay was.
+    wait = delay.notified.map(notified => notified.day_number() - delay.from.day_number())
+    delay.from.through(delay.to).map(day => {
+      notified = wait.map(days => on_day(day.day_number() + days))
+      Delay { ..delay, id: "{delay.id} {day}", from: day, to: day, notified }
+    })
   })
 
   expect outcomes(Dispute { ..facts, delays: daily }) == outcomes(facts)
@@ -468,4 +472,46 @@ test "the outcome before is the outcome with nothing reassigned" (seed: u64) {
   facts = undated_or_dated(random_dispute(seed), seed)
   expect assess(facts).milestones.map(found => found.before)
     == outcomes(Dispute { ..facts, reassigned: [] }).values()
+}
+
+test "in the random disputes, delays of each recorded cause are out of time and hold up work" {
+  var seen = Map<Cause, Int>()
+  for seed in 0..1000 {
+    facts = random_dispute(u64(seed))
+    for index, found in assess(facts).delays {
+      if found.out_of_time and found.effect is :held_up(_) {
+        seen.increment(facts.delays[index].cause)
+      }
+    }
+  }
+
+  expect seen.count((_, times) => times >= 5) == 3
+}
+
+fn without_notices(take facts: Dispute) -> Dispute {
+  facts.notice_days = none
+  for edit delay in facts.delays { delay.notified = none }
+  facts
+}
+
+test "with no days for notice, the notices change nothing" (seed: u64) {
+  facts = Dispute { ..undated_or_dated(random_dispute(seed), seed), notice_days: none }
+  expect assess(facts) == assess(without_notices(facts))
+  expect assess(facts).delays.all(delay => not delay.out_of_time)
+}
+
+test "notices change no finish or effect, earn nothing and get no dispute refused" (seed: u64) {
+  facts = undated_or_dated(short_of_closures(seed), seed)
+  expect refusal(facts) == refusal(without_notices(facts))
+  if is_refused(facts) { return }
+
+  (assessed, unbarred) = (assess(facts), assess(without_notices(facts)))
+  expect assessed.delays.map(delay => delay.effect) == unbarred.delays.map(delay => delay.effect)
+  for index, found in assessed.milestones {
+    other = unbarred.milestones[index]
+    expect (found.planned_finish, found.delayed_finish)
+      == (other.planned_finish, other.delayed_finish)
+    expect found.after.revised_due <= other.after.revised_due
+    expect found.after.site_costs_owed <= other.after.site_costs_owed
+  }
 }

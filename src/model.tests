@@ -142,9 +142,25 @@ fn lost_days(facts: Dispute, milestone: Milestone) -> List<LostDay> {
   lost
 }
 
-fn LostDay.fault(self, reassigned: [Text]) -> Fault {
-  by_client = @delays.any(delay => delay.cause == :client or reassigned.has(delay.id))
-  by_contractor = @delays.any(delay => delay.cause == :contractor and not reassigned.has(delay.id))
+fn is_clients(facts: Dispute, delay: Delay) -> Bool {
+  delay.cause == :client or facts.reassigned.has(delay.id)
+}
+
+fn is_out_of_time(facts: Dispute, delay: Delay) -> Bool {
+  is_clients(facts, delay)
+    and facts.notice_days is some(days)
+    and delay.notified is some(date)
+    and date > on_day(delay.from.day_number() + days)
+}
+
+// A delay that was recorded as neutral never is, or accepting it could cost the contractor.
+fn is_contractors(facts: Dispute, delay: Delay) -> Bool {
+  delay.cause != :neutral and (not is_clients(facts, delay) or is_out_of_time(facts, delay))
+}
+
+fn LostDay.fault(self, facts: Dispute) -> Fault {
+  by_client = @delays.any(delay => is_clients(facts, delay) and not is_out_of_time(facts, delay))
+  by_contractor = @delays.any(delay => is_contractors(facts, delay))
   match (by_client, by_contractor) {
     (true, true) => :both
     (true, false) => :client
@@ -155,7 +171,7 @@ fn LostDay.fault(self, reassigned: [Text]) -> Fault {
 
 fn LostDay.ids(self) -> List<Text> { @delays.map(delay => delay.id) }
 
-fn periods_of(lost: [LostDay], due: Int, reassigned: [Text]) -> List<Period> {
+fn periods_of(lost: [LostDay], due: Int, facts: Dispute) -> List<Period> {
   runs = lost.chunks_by(day => (day.ids(), if day.is_knock_on { some(day.arose_on) } else { none }))
   runs.map(run => Period {
     from: on_day(run[0].day),
@@ -165,14 +181,14 @@ fn periods_of(lost: [LostDay], due: Int, reassigned: [Text]) -> List<Period> {
     overruns: run[0].ids()
       .filter(id => id.starts_with(overrun_prefix))
       .map(id => id.replace(overrun_prefix, "")),
-    fault: run[0].fault(reassigned),
+    fault: run[0].fault(facts),
     arose_on: on_day(run[0].arose_on),
     is_knock_on: run[0].is_knock_on,
   })
 }
 
-fn tally_of(lost: [LostDay], due: Int, reassigned: [Text]) -> Tally {
-  faults = lost.filter(late => late.day > due).map(late => late.fault(reassigned))
+fn tally_of(lost: [LostDay], due: Int, facts: Dispute) -> Tally {
+  faults = lost.filter(late => late.day > due).map(late => late.fault(facts))
   Tally {
     contractor: faults.count(fault => fault == :contractor),
     client: faults.count(fault => fault == :client),
@@ -212,6 +228,7 @@ fn finding_for(facts: Dispute, milestone: Milestone) -> MilestoneFinding {
   delayed_finish = on_day(lost.last()?.day else planned)
   completed = milestone.completed else delayed_finish
   overrun = max(completed.day_number() - due, 0)
+  recorded = Dispute { ..facts, reassigned: [] }
   MilestoneFinding {
     id: milestone.id,
     due: milestone.due,
@@ -219,14 +236,9 @@ fn finding_for(facts: Dispute, milestone: Milestone) -> MilestoneFinding {
     delayed_finish,
     completed,
     deducted: milestone.deducted,
-    periods: periods_of(lost, due, facts.reassigned),
-    before: outcome_of(milestone, overrun, tally_of(lost, due, []), facts.shared_fault),
-    after: outcome_of(
-      milestone,
-      overrun,
-      tally_of(lost, due, facts.reassigned),
-      facts.shared_fault,
-    ),
+    periods: periods_of(lost, due, facts),
+    before: outcome_of(milestone, overrun, tally_of(lost, due, recorded), facts.shared_fault),
+    after: outcome_of(milestone, overrun, tally_of(lost, due, facts), facts.shared_fault),
   }
 }
 
@@ -260,6 +272,7 @@ fn assessment_of(listed: Dispute) -> Assessment {
     delays: listed.delays.map(delay => DelayFinding {
       id: delay.id,
       effect: effect_of(facts, delay, milestones),
+      out_of_time: is_out_of_time(facts, delay),
     }),
     total_refund: milestones.sum(found => found.after.refund),
     total_site_costs: milestones.sum(found => found.after.site_costs_owed),

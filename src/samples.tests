@@ -102,6 +102,13 @@ pub fn random_dispute(seed: u64) -> Dispute {
   }
 
   rng.shuffle(edit facts.tasks)  // A task may be listed before those that it waits for.
+  if rng.chance(0.5) { facts.notice_days = rng.below(4) }
+  for edit delay in facts.delays {
+    if rng.chance(0.8) {
+      delay.notified = on_day(delay.from.day_number() + rng.between(-1, 6))
+    }
+  }
+
   facts
 }
 
