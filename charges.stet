@@ -14,6 +14,7 @@ import ./src/insertion { Trace }
 import ./src/ledger { Ledger, Slip }
 import ./src/network { Network }
 import ./src/notice
+import ./src/notifying
 import ./src/progress
 import ./src/reassigning
 import ./src/relief
@@ -98,6 +99,16 @@ pub fn assess(facts: Dispute) -> Assessment fails Problem uses nothing {
     }
   }
 
+  // Just the client's delays that were notified too late are out of time, and no site costs rest on
+  // them.
+  claim if succeeds { rules.flags_late_notices(result.delays, facts) }
+  claim if succeeds {
+    every found in result.milestones {
+      rules.has_notice_for_costs(found.before, found, rules.as_first_recorded(facts))
+        and rules.has_notice_for_costs(found.after, found, facts)
+    }
+  }
+
   claim if succeeds {
     result.total_refund.units == result.milestones.sum(found => found.after.refund.units)
       and result.total_site_costs.units
@@ -118,6 +129,7 @@ pub fn assess(facts: Dispute) -> Assessment fails Problem uses nothing {
       finishing.real_finishes_stand(Case { facts, milestone, found })
       reassigning.after_is_no_worse(Case { facts, milestone, found })
       reassigning.absorbed_delays_earn_nothing(Case { facts, milestone, found })
+      notifying.costs_need_notice(Case { facts, milestone, found })
     }
 
     total_refund = add(total_refund, found.after.refund, milestone)
@@ -192,6 +204,19 @@ pub proof fn unneeded_work_makes_no_difference(
   if assess(facts) returns first and assess(extended) returns second {
     extending.finding_stands(added, case_of(extended, second, index))
     reordering.same_outcomes(case_of(facts, first, index), case_of(facts, second, index))
+  }
+}
+
+// Neither the days allowed for notice nor the dates of the notices move a milestone's finish.
+pub proof fn notices_move_no_finish(facts: Dispute, renotified: Dispute, index: Size) {
+  require notifying.differ_only_in_notices(facts, renotified), index < facts.milestones.size
+  claim if assess(facts) returns first and assess(renotified) returns second {
+    reordering.same_dates(first.milestones[index], second.milestones[index])
+  }
+
+  if assess(facts) returns first and assess(renotified) returns second {
+    notifying.work_is_the_same(facts, renotified)
+    reordering.same_days_are_lost(case_of(facts, first, index), case_of(renotified, second, index))
   }
 }
 
@@ -342,6 +367,8 @@ fn outcome_of(
 }
 
 fn assess_delays(facts: Dispute, traced: Trace) -> List<DelayFinding> {
+  claim rules.flags_late_notices(result, facts)
+
   var held_up = List.filled(facts.delays.size, Set<Text>())
   for index, milestone in facts.milestones {
     for slip in traced.ledgers[index].slips {

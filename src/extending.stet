@@ -197,6 +197,10 @@ proof fn same_tally(added: Addition, now: Case, days: Tally) {
       == any task in added.extended.tasks { rules.blames_overrun(now.found, task, lost) }
   }
 
+  prove every delay in added.facts.delays {
+    rules.cause_of(delay, added.facts) == rules.cause_of(delay, added.extended)
+  }
+
   prove every lost in late {
     every side: Cause {
       rules.is_caused_by(side, now.found, added.facts, lost)

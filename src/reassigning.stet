@@ -1,5 +1,6 @@
 // Why accepting more delays as the client's never costs the contractor. It's only for proofs.
 import ./assessment { Outcome }
+import ./calendar { Day }
 import ./dispute { Milestone }
 import ./relief { Cause, SharedFaultRule, Tally }
 import ./reordering { Case }
@@ -22,6 +23,23 @@ spec fn fault_moves_to_client(now: Case, was: Case, lost: Int) -> Bool {
     was_contractor or not by_contractor
   } else {
     not was_client and by_contractor == was_contractor
+  }
+}
+
+// Accepting a delay makes it the client's, or if it's out of time, leaves it as it was.
+proof fn accepting_moves_fault(now: Case, was: Case, lost: Day) {
+  require reordering.same_job(now.facts, was.facts),
+    every id in was.facts.reassigned { now.facts.reassigned.has(id) }
+  require reordering.have_same_blame(now, was), reordering.overrun_on_same_days(now, was)
+  claim fault_moves_to_client(now, was, lost)
+
+  prove every delay in now.facts.delays {
+    every other in was.facts.delays {
+      if reordering.same_delay(delay, other) {
+        cause = rules.cause_of(delay, now.facts)
+        cause == :client or cause == rules.cause_of(other, was.facts)
+      }
+    }
   }
 }
 
@@ -61,6 +79,10 @@ pub proof fn never_costs(now: Case, was: Case) {
   reordering.same_days_are_lost(now, was)
   reordering.same_blame(now, was)
   reordering.same_overruns(now, was)
+  prove every lost in rules.late_days(now.found) { fault_moves_to_client(now, was, lost) } by {
+    accepting_moves_fault(now, was, lost)
+  }
+
   days_move_to_client(now, was, rules.late_days(now.found))
   more_days_earn_more(
     now.found.after,

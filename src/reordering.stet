@@ -28,6 +28,7 @@ pub spec fn same_milestone(a: Milestone, b: Milestone) -> Bool {
 pub spec fn same_job(a: Dispute, b: Dispute) -> Bool {
   a.start == b.start
     and a.shared_fault == b.shared_fault
+    and a.notice_days == b.notice_days
     and same_items(a.closures, b.closures)
     and has_all_of(a, b)
     and has_all_of(b, a)
@@ -42,8 +43,30 @@ spec fn has_all_of(a: Dispute, b: Dispute) -> Bool {
     }
 }
 
+// The same work is stopped on the same days, whoever answers for that and whenever notice was
+// given.
+pub spec fn same_work(a: Dispute, b: Dispute) -> Bool {
+  a.start == b.start
+    and same_items(a.closures, b.closures)
+    and has_work_of(a, b)
+    and has_work_of(b, a)
+}
+
+spec fn has_work_of(a: Dispute, b: Dispute) -> Bool {
+  (every task in b.tasks {
+    any other in a.tasks { same_task(task, other) }
+  })
+    and every delay in b.delays {
+      any other in a.delays {
+        delay.from == other.from and delay.to == other.to and same_items(delay.tasks, other.tasks)
+      }
+    }
+}
+
 spec fn same_scenario(a: Scenario, b: Scenario) -> Bool {
-  same_job(a.facts, b.facts) and a.today == b.today and same_items(a.stopped_today, b.stopped_today)
+  same_work(a.facts, b.facts)
+    and a.today == b.today
+    and same_items(a.stopped_today, b.stopped_today)
 }
 
 proof fn same_stops(a: Scenario, b: Scenario, id: Text, day: Int) {
@@ -180,7 +203,8 @@ proof fn same_finish(
 }
 
 pub proof fn same_days_are_lost(a: Case, b: Case) {
-  require are_comparable(a, b)
+  require a.keeps_rules(), b.keeps_rules()
+  require same_work(a.facts, b.facts), same_milestone(a.milestone, b.milestone)
   claim same_dates(a.found, b.found)
 
   same_finish(
@@ -211,7 +235,7 @@ pub spec fn have_same_blame(a: Case, b: Case) -> Bool {
   }
 }
 
-spec fn overrun_on_same_days(a: Case, b: Case) -> Bool {
+pub spec fn overrun_on_same_days(a: Case, b: Case) -> Bool {
   every lost: Day {
     (any task in a.facts.tasks { rules.blames_overrun(a.found, task, lost) })
       == any other in b.facts.tasks { rules.blames_overrun(b.found, other, lost) }
@@ -256,11 +280,29 @@ pub spec fn Case.as_first_recorded(self) -> Case {
   Case { ..self, facts: rules.as_first_recorded(@facts) }
 }
 
+proof fn cause_carries_over(a: Case, b: Case, side: Cause, lost: Day) {
+  require have_same_blame(a, b), overrun_on_same_days(a, b)
+  require same_job(a.facts, b.facts), same_items(a.facts.reassigned, b.facts.reassigned)
+  claim if rules.is_caused_by(side, a.found, a.facts, lost) {
+    rules.is_caused_by(side, b.found, b.facts, lost)
+  }
+}
+
 proof fn same_tally(a: Case, b: Case, days: Tally, other: Tally) {
   require have_same_blame(a, b), overrun_on_same_days(a, b), same_dates(a.found, b.found)
   require same_job(a.facts, b.facts), same_items(a.facts.reassigned, b.facts.reassigned)
   require rules.is_tally_of(days, a.found, a.facts), rules.is_tally_of(other, b.found, b.facts)
   claim days == other
+
+  prove every lost in rules.late_days(a.found) {
+    every side: Cause {
+      rules.is_caused_by(side, a.found, a.facts, lost)
+        == rules.is_caused_by(side, b.found, b.facts, lost)
+    }
+  } by {
+    cause_carries_over(a, b, side, lost)
+    cause_carries_over(b, a, side, lost)
+  }
 
   same_causes_same_tally(a, b, days, other)
 }

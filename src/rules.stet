@@ -1,6 +1,6 @@
 // What has to be true of an assessment, in terms of the dispute and the findings alone. These are
 // the terms of the claims on `charges.assess`, and they call none of the code that they judge.
-import ./assessment { MilestoneFinding, Outcome }
+import ./assessment { DelayFinding, MilestoneFinding, Outcome }
 import ./calendar { Day }
 import ./dispute { Delay, Dispute, Milestone, Task }
 import ./relief { Cause, SharedFaultRule, Tally }
@@ -114,6 +114,12 @@ pub spec fn is_out_of_time(delay: Delay, facts: Dispute) -> Bool {
     and notified.day_number() > delay.from.day_number() + days
 }
 
+pub spec fn flags_late_notices(found: [DelayFinding], facts: Dispute) -> Bool {
+  found.size == facts.delays.size and every index, delay in facts.delays {
+    found[index].id == delay.id and found[index].out_of_time == is_out_of_time(delay, facts)
+  }
+}
+
 // Whose the delay counts as. Being out of time doesn't cost a neutral one the time that it had.
 pub spec fn cause_of(delay: Delay, facts: Dispute) -> Cause {
   if is_out_of_time(delay, facts) and delay.cause != :neutral { return :contractor }
@@ -204,6 +210,23 @@ pub spec fn is_settled(found: MilestoneFinding, milestone: Milestone, facts: Dis
     and is_tally_of(found.after.days_by_fault, found, facts)
     and follows_contract(found.before, completed, milestone, facts.shared_fault)
     and follows_contract(found.after, completed, milestone, facts.shared_fault)
+}
+
+// Site costs are paid for no more days than were cost by a client's delay that isn't out of time.
+pub spec fn has_notice_for_costs(
+  outcome: Outcome,
+  found: MilestoneFinding,
+  facts: Dispute,
+) -> Bool {
+  opaque
+
+  outcome.site_cost_days <= late_days(found).count(lost => is_claimable(found, facts, lost))
+}
+
+pub spec fn is_claimable(found: MilestoneFinding, facts: Dispute, lost: Int) -> Bool {
+  any delay in facts.delays {
+    is_clients(delay, facts) and not is_out_of_time(delay, facts) and blames(found, delay, lost)
+  }
 }
 
 // The contractor has at least as much time and money.

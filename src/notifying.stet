@@ -1,0 +1,48 @@
+// Why notices move no finish, and why site costs need one that's in time. It's only for proofs.
+import ./assessment { Outcome }
+import ./dispute { Delay, Dispute }
+import ./reordering { Case }
+import ./rules
+
+pub spec fn differ_only_in_notices(a: Dispute, b: Dispute) -> Bool {
+  Dispute { ..a, notice_days: b.notice_days, delays: b.delays } == b
+    and a.delays.size == b.delays.size
+    and every index, delay in a.delays {
+      Delay { ..delay, notified: b.delays[index].notified } == b.delays[index]
+    }
+}
+
+pub proof fn work_is_the_same(a: Dispute, b: Dispute) {
+  require differ_only_in_notices(a, b)
+  claim reordering.same_work(a, b)
+}
+
+proof fn client_days_are_claimable(now: Case, days: [Int]) {
+  claim rules.days_caused(days, now.found, now.facts, true, false)
+      + rules.days_caused(days, now.found, now.facts, true, true)
+    == days.count(lost => rules.is_claimable(now.found, now.facts, lost))
+
+  if days.size > 0 { client_days_are_claimable(now, days[..days.size - 1]) }
+}
+
+proof fn outcome_has_notice(now: Case, outcome: Outcome) {
+  require rules.is_tally_of(outcome.days_by_fault, now.found, now.facts)
+  require rules.follows_contract(
+    outcome,
+    now.found.completed.day_number(),
+    now.milestone,
+    now.facts.shared_fault,
+  )
+  claim rules.has_notice_for_costs(outcome, now.found, now.facts)
+
+  client_days_are_claimable(now, rules.late_days(now.found))
+}
+
+pub proof fn costs_need_notice(now: Case) {
+  require rules.is_settled(now.found, now.milestone, now.facts)
+  claim rules.has_notice_for_costs(now.found.before, now.found, rules.as_first_recorded(now.facts))
+    and rules.has_notice_for_costs(now.found.after, now.found, now.facts)
+
+  outcome_has_notice(now.as_first_recorded(), now.found.before)
+  outcome_has_notice(now, now.found.after)
+}
