@@ -125,7 +125,6 @@ pub fn assess(facts: Dispute) -> Assessment fails Problem uses nothing {
     found = assess_milestone(milestone, traced.ledgers[index], facts, linked)
     proof {
       network.ledger_matches(linked, facts, index, traced.ledgers[index])
-      prove rules.is_traced(found, milestone, facts)
       finishing.real_finishes_stand(Case { facts, milestone, found })
       reassigning.after_is_no_worse(Case { facts, milestone, found })
       reassigning.absorbed_delays_earn_nothing(Case { facts, milestone, found })

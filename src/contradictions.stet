@@ -36,10 +36,12 @@ pub fn check(facts: Dispute, linked: Network) {
   }
 
   for index, milestone in facts.milestones {
+    // Each milestone so far has passed the check below.
     invariant every earlier in facts.milestones[..index] {
       rules.is_completed_after_its_tasks(earlier, facts)
     }
 
+    // The linked tasks include every one that the milestone lists, so none is missed.
     proof network.listed_tasks_are_linked(linked, facts, index)
     completed = milestone.completed else continue
     if latest_of(linked.milestones[index].tasks, latest) is some(last) and completed < last.date {

@@ -44,5 +44,5 @@ pub proof fn costs_need_notice(now: Case) {
     and rules.has_notice_for_costs(now.found.after, now.found, now.facts)
 
   outcome_has_notice(now.as_first_recorded(), now.found.before)
-  outcome_has_notice(now, now.found.after)
+  outcome_has_notice(now, now.found.after)  // The same reasoning holds after reassignment.
 }
