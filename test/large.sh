@@ -56,3 +56,20 @@ PYTHON
 grep -qx '  Deductions to return  1,250,000.00' out
 grep -qx '  Site costs owed         125,000.00' out
 [ "$(grep -c ' 5  contractor  overrun of task ' out)" = 2500 ]
+
+# Every delay is now notified, and every other one a day too late. So each section earns 250 days.
+python3 - > notified.json <<'PYTHON'
+import datetime, json
+
+dispute = json.load(open("large.json"))
+dispute["notice_days"] = 14
+for index, delay in enumerate(dispute["delays"]):
+    began = datetime.date.fromisoformat(delay["from"])
+    delay["notified"] = str(began + datetime.timedelta(14 + index % 2))
+print(json.dumps(dispute))
+PYTHON
+
+"$PROGRAM" notified.json > out
+grep -qx '  Deductions to return  1,250,000.00' out
+grep -qx '  Site costs owed         125,000.00' out
+[ "$(grep -c ' (notice too late)$' out)" = 2500 ]
