@@ -36,8 +36,9 @@ has up to two decimal places. Fields in *italics* can be left out.
 | `tasks` | An `id`, the `days` of work, the tasks that it comes *`after`*, and a *`not_before`* date. With a *`track`*, it's worked only on that track's closure dates. If *`unbroken`*, it needs consecutive dates, and starts again when it's stopped. Also the date its work really *`finished`*. |
 | *`closures`* | A `track`, closed `from` one date `to` another. |
 | `milestones` | An `id`, the `tasks` that it needs, its `due` date, the `daily_charge` and the amount `deducted`. Also the date it was really *`completed`* (the schedule's date otherwise), its *`daily_site_cost`*, and any *`site_costs_paid`*. |
-| *`delays`* | An `id`, the `tasks` that couldn't be worked `from` one date `to` another, and the `cause` as first recorded: `"contractor"`, `"client"` or `"neutral"`. |
+| *`delays`* | An `id`, the `tasks` that couldn't be worked `from` one date `to` another, and the `cause` as first recorded: `"contractor"`, `"client"` or `"neutral"`. Also the date that the contractor *`notified`* it. |
 | *`reassigned`* | The ids of the delays that are now accepted as the client's. |
+| *`notice_days`* | How many days after a client's delay begins it may still be notified: a whole number from 0 up. |
 
 A dispute is refused if a milestone's `completed` is before `start`, and the first such milestone
 that's listed is named. Promised dates, delays and closures may be before `start`. **A mistyped
@@ -85,6 +86,29 @@ A dispute is refused if:
 
 The `finished` of a task that no milestone needs must be a valid date, and is otherwise ignored.
 
+## Notices
+A client's delay, whether recorded so or reassigned, is *out of time* if it's `notified` more than
+`notice_days` after its `from`. The whole delay then counts as the contractor's, though it stops the
+same work and costs the same days. Notice given before the delay began is in time. Delays that are
+the contractor's or nobody's fault need no notice, and with no `notice_days`, nothing is out of time.
+
+**A delay with no `notified` is taken to be in time,** and earns time and money with no warning. If
+notice was never given, put in a date that's too late.
+
+There's one exception. A delay that was recorded as neutral, and is reassigned but out of time, still
+counts as nobody's fault. It earns no site costs, but keeps its time, since accepting a delay as the
+client's never leaves the contractor worse off.
+
+The time for notice runs from each delay's own `from`. So if one stoppage is listed as several
+delays, the later ones may be in time when the first isn't.
+
+Each delay's finding has `out_of_time`, as it stands after reassignment. In
+[this example](examples/late-notice.json), two delays are notified on the same date, which is a day
+too late for the first. [The report](examples/late-notice.txt) says so after its effect:
+
+    no-access      held up live (notice too late)
+    late-drawings  held up live
+
 ## The library
 `charges.assess` takes a [Dispute](src/dispute.stet), and returns an
 [Assessment](src/assessment.stet) or fails with a `Problem`. It does no input or output. Add this
@@ -112,8 +136,12 @@ pub fn refund_if_all_accepted(facts: Dispute) -> Amount {
   wait for a closure goes to what caused it, overlapping delays never earn a day twice, and a task
   with no real finish never overruns.
 - Each such day past the promised date counts for the side or sides that cost it, with overruns as
-  the contractor's. The revised deadline, charge, refund and site costs are exactly what those days
-  earn, with shared days following the contract's rule.
+  the contractor's. So is a delay that's out of time, unless it was recorded as neutral. The revised
+  deadline, charge, refund and site costs are exactly what those days earn, with shared days
+  following the contract's rule.
+- Site costs are owed for no more days than were cost by a client's delay that isn't out of time.
+- A delay's `out_of_time` is true just if it's the client's after reassignment, and was notified more
+  than `notice_days` after it began. So with no `notice_days`, it never is.
 - A finish that stays within its spare time earns no extension. If no reassigned delay cost a
   milestone a day past its promised date, its figures don't change.
 - No refund is more than was deducted, and no milestone's figures are worse for the contractor after
@@ -124,6 +152,7 @@ pub fn refund_if_all_accepted(facts: Dispute) -> Amount {
   a smaller refund or less in site costs.
 - Listing things in another order changes no milestone's finish dates, deadlines or amounts.
 - Nor does adding tasks that no milestone needs, with any delays to them alone.
+- Changing `notice_days` or any `notified` changes no milestone's planned or delayed finish.
 
 The proofs take their meaning from [scenario.stet](src/scenario.stet), which defines the day-by-day
 job, and [rules.stet](src/rules.stet), which defines what its lost days earn. Both follow the readings
@@ -139,7 +168,9 @@ in NOTES.md, and neither shows that those are your contract's.
   days past due, its fault, the date that it arose, whether it's a knock-on and the order of its
   names. No amount is worked out from these. The whole assessment is compared with the model's on
   random disputes, with and without real finishes.
-- That repeating or splitting delays changes no figures, also on random disputes.
+- That repeating or splitting delays changes no figures, if each part is notified as promptly as the
+  whole was, also on random disputes.
+- That notices change no delay's effect, and nothing at all with no `notice_days`, in the same way.
 - Reading and writing JSON, the report, the command with its exit codes, and calling the library
   from another project, by examples.
 
