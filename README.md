@@ -24,6 +24,8 @@ With no file, the command reads standard input. It exits with 1 if the dispute h
 Its time grows with the number of tasks that milestones need, times the days of delay that stop them.
 With 10,000 tasks, 5,000 five-day delays take under two seconds. With 2,000 tasks, one delay of a
 thousand years takes about twelve. A day of overrun takes about as long as a day of delay.
+Have each milestone list only its last tasks. If 200 milestones each list every task that they need,
+the job of 10,000 tasks takes half a minute.
 
 ## The dispute
 Dates are written as `2026-03-02`, and ranges include both ends. Every day is a calendar day. Money
@@ -131,21 +133,26 @@ pub fn refund_if_all_accepted(facts: Dispute) -> Amount {
   its real finish. The delayed finish has the delays and overruns up to the milestone's real
   completion.
 - If every task that a milestone lists has a real finish, its delayed finish is the latest of them.
-- Each day between the planned and delayed finishes is in exactly one period, which names a delay or
-  an overrun. It names just those that would have cost the day alone, given the earlier ones. So a
-  wait for a closure goes to what caused it, overlapping delays never earn a day twice, and a task
-  with no real finish never overruns.
-- Each such day past the promised date counts for the side or sides that cost it, with overruns as
-  the contractor's. So is a delay that's out of time, unless it was recorded as neutral. The revised
-  deadline, charge, refund and site costs are exactly what those days earn, with shared days
-  following the contract's rule.
-- Site costs are owed for no more days than were cost by a client's delay that isn't out of time.
+- Each day between the planned and delayed finishes is in exactly one period, so overlapping delays
+  never earn a day twice for one milestone.
+- Every period names a delay or an overrun. It names just those that would have cost its days alone,
+  given the earlier ones. So the whole wait for a closure goes to whatever stopped the work on the
+  day that the closure went out of reach. A task with no real finish never overruns.
+- Each lost day past the promised date counts against the side or sides that cost it. Overruns count
+  as the contractor's. So do delays that are out of time, unless they were recorded as neutral.
+- The deadline moves by a day for each of those days that's the client's or nobody's fault, and the
+  client's days earn site costs too. Days of both sides follow the contract's rule.
+- The charge runs from the revised deadline to the completion. The refund is whatever was deducted
+  beyond that charge, and so is never more than was deducted.
+- Site costs are owed for the days that earn them, but for no more days than the milestone was
+  completed after its promised date. Any that were already paid are taken off.
+- Site costs are owed for no more days than were lost to client's delays that aren't out of time.
 - A delay's `out_of_time` is true just if it's the client's after reassignment, and was notified more
   than `notice_days` after it began. So with no `notice_days`, it never is.
 - A finish that stays within its spare time earns no extension. If no reassigned delay cost a
-  milestone a day past its promised date, its figures don't change.
-- No refund is more than was deducted, and no milestone's figures are worse for the contractor after
-  reassignment. The totals are the sums of the figures after it.
+  milestone a day past its promised date, reassignment doesn't change its figures.
+- Reassignment leaves the contractor no worse off on any milestone.
+- The totals are the sums of the milestones' figures after reassignment.
 
 **Proved** of two disputes, if neither is refused:
 - Accepting more delays as the client's never gives a milestone an earlier deadline, a higher charge,
@@ -156,21 +163,23 @@ pub fn refund_if_all_accepted(facts: Dispute) -> Amount {
 
 The proofs take their meaning from [scenario.stet](src/scenario.stet), which defines the day-by-day
 job, and [rules.stet](src/rules.stet), which defines what its lost days earn. Both follow the readings
-in NOTES.md, and neither shows that those are your contract's.
+in NOTES.md, and neither shows that those are your contract's. The proofs also take your dates as
+true: a mistyped `finished` or `notified`, or a closure left out, can change the money with no warning.
 
 **Only tested:**
 - Which disputes are refused, and why. The proofs don't say that a sound dispute gets an answer.
-  Random disputes are refused just when a slow day-by-day model runs out of closures for a needed
-  task, however they're ordered or reassigned, when a delay that never ends leaves needed work undone,
-  when a completion is before the start, or when a real finish is contradicted. Adding work that no
-  milestone needs never gets one refused. Examples test the other refusals.
+  Random disputes test the refusals for running out of closures, a delay that never ends, a
+  completion before the start and a contradicted real finish. They also test that adding work which
+  no milestone needs never gets a dispute refused. Examples test the other refusals.
 - Each delay's effect, where one period ends and the next begins, and what else a period shows: its
   days past due, its fault, the date that it arose, whether it's a knock-on and the order of its
-  names. No amount is worked out from these. The whole assessment is compared with the model's on
-  random disputes, with and without real finishes.
-- That repeating or splitting delays changes no figures, if each part is notified as promptly as the
-  whole was, also on random disputes.
-- That notices change no delay's effect, and nothing at all with no `notice_days`, in the same way.
+  names. No amount is worked out from these. On random disputes, with and without real finishes, the
+  whole assessment is compared with that of a slow day-by-day model.
+- That listing a delay twice, or splitting it into parts, changes no figures. Each part has to be
+  notified as many days after its own `from` as the whole was. Parts that share one `notified` date
+  can earn more than the whole. Random disputes test this.
+- That notices change no delay's effect, and change nothing at all with no `notice_days`. Random
+  disputes test this too.
 - Reading and writing JSON, the report, the command with its exit codes, and calling the library
   from another project, by examples.
 
