@@ -59,3 +59,58 @@ and is in time, so it earns 14 days, 14,000 and 7,000.
    03-07 to 03-15, and the client only on 03-06. The client answers for all 14 days, 14,000 and 7,000,
    though the contractor's 11 days would have missed the closure alone. Both of the contractor's
    delays are reported as "absorbed by spare time".
+
+## 2027-01-08, at 7b5ecb8
+**No bug found.** This review looked where the one above didn't.
+
+### What was tried
+- 3,000 random disputes of up to 30 tasks and 25 delays, each rewritten in ways that shouldn't change
+  its figures: moved to another century, one milestone alone, a task cut in two, a delay listed task
+  by task, closures listed day by day, repeated entries, true `finished` and `completed` dates added,
+  delays that stopped no work dropped, and `--reassign` in place of `reassigned`. All agreed, and the
+  report's refunds and site costs matched the JSON's. Only naming a task that was already needed
+  through others changed any figures, in 9 disputes. That's case 9 below.
+- The library from another project, on 500 disputes. It agreed with the command, README.md's sample
+  worked, and disputes and assessments came back from JSON unchanged.
+- Input through a link, a broken link, a slow named pipe and a folder, Windows line ends, closed input
+  and output, wrong options, circles and misshapen `shared_fault` rules. Each was read rightly or
+  refused.
+- Other shapes of job with 10,000 tasks. Cross-linked chains, weekend closures, 2,000 milestones and
+  300 site-wide delays each took under 2 s. A million links took 11 s. A site-wide delay to 2099 took
+  10 s, and one from the year 1 took 8 s.
+
+### For the owner to decide
+These follow README.md and NOTES.md, but could cost someone money with no warning. Each starts from
+examples/late-notice.json, with no `notice_days` and "no-access" as its only delay. As it stands, that
+earns 6 days, a refund of 6,000 and site costs of 3,000. Dates are in 2026.
+
+9. **Naming a task that's already needed can change the money.** "no-access" runs to 03-15, and only
+   "testing" has a real finish, on 03-18. If "live" lists "testing", it gets 2 days and site costs of
+   1,000. If it lists "cabling" too, it gets 7 days and 3,500, for a finish on 03-23, five days after
+   testing shows that cabling was done. If the delay isn't reassigned, the refund falls from 4,000
+   to 0. Adding "cabling" to the `after` of a task that follows "testing" does the same. README.md
+   advises listing only the last tasks for speed, and doesn't say that this can change the figures.
+   Should a real finish also end the tasks before it?
+10. **A day's delay can earn a restart that never happened.** "cabling" is unbroken and finished on
+    03-31, and 20,000 was deducted. If "no-access" is only on 03-12, it earns 1 day, 1,000 and 500. If
+    it's only on 03-21, it earns 10 days, 10,000 and 5,000. The difference comes from a restart on
+    03-12 that the overrun assumes, and that the dispute doesn't record.
+11. **The client pays site costs though a slow task would have finished later anyway.** "testing" also
+    comes after "relay-room", 10 days, finished on 03-31, and 20,000 was deducted. Cabling is done two
+    weeks before that, but "no-access" still earns 6 days, 6,000 and 3,000. If the contractor lists
+    its own delay to "relay-room", from 03-04 to 03-23, the site costs go. So it pays to leave it out.
+12. **A delay is paid for after a completion shows that its task was done.** Milestone "cabled" needs
+    "cabling", has no charge or site cost, and was completed on 03-11. "live" was completed on 04-05,
+    with 20,000 deducted, and "no-access" runs from 03-11 to 03-30. It earns 20 days, 20,000 and
+    10,000. With cabling's `finished` of 03-11 too, it earns nothing.
+13. **A real delay earns nothing without a `finished`.** "no-access" stops "testing" from 03-17 to
+    03-22, and "live" was completed on 03-23. It earns nothing, as it "stopped no scheduled work". With
+    testing's `finished` of 03-23 too, it earns 6 days, 5,000 and 3,000. Should the report point out a
+    completion that disagrees with the schedule, here and in case 12?
+14. **A lost closure earns nothing if the plan was too long for it.** "testing" gives way to
+    "changeover", as in cases 6 to 8, and that was finished on 03-29. "no-access" stops it from 03-14
+    to 03-15. Planned as 2 days, it earns 14 days, 14,000 and 7,000. Planned as 3, it earns nothing,
+    though it was really done in a closure as short as the one that was lost.
+15. **Nothing is set off between milestones.** Milestone "cabled" needs "cabling", is due on 03-11 and
+    has a daily site cost of 500 too. The same six days of delay are paid twice, 6,000 in all. If that
+    6,000 is entered as paid on "cabled" alone, 3,000 is still owed on "live".
