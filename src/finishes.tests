@@ -3,7 +3,7 @@ import time { Date }
 import ../charges { assess }
 import ./assessment { Period }
 import ./calendar { last_day }
-import ./dispute { Delay, Dispute, Task }
+import ./dispute { Delay, Dispute, Milestone, Task }
 import ./relief { Fault }
 import ./samples {
   assess_promptly, cabling_and_changeover, cabling_and_testing, march, on_day, without_access,
@@ -188,4 +188,77 @@ test "a task can overrun from the first date, or until the last" {
   end = on_day(start + 12)
   facts = Dispute { ..cabling_and_testing(on_day(start), end), start: on_day(start) }
   expect finishes(facts) == (on_day(start + 5), end)
+}
+
+// Only testing has a real finish, and the cabling before it is stopped from 03-04.
+fn tested_on(finished: Date, stopped_until: Date) -> Dispute {
+  var facts =
+    without_access(cabling_and_testing(testing: finished), "cabling", march(4), stopped_until)
+  facts.milestones[0].deducted = 6000
+  facts
+}
+
+test "naming a task that's already needed changes no figure" {
+  var facts = tested_on(march(18), march(15))
+  if each(false, true) { facts.milestones[0].tasks.push("cabling") }
+  expect finishes(facts) == (march(16), march(18))
+  expect figures(facts) == (2, 6000, 1000)
+  expect assess(Dispute { ..facts, reassigned: [] }).total_refund == 4000
+}
+
+test "a delay from the day that a later task was finished stops no work" {
+  var facts = tested_on(march(18), march(15))
+  if each(false, true) { facts.milestones[0].tasks.push("cabling") }
+  expected = assess(facts).milestones
+  (from, to) = (march(18), march(20))
+  facts.delays.push(Delay { id: "flood", tasks: ["cabling"], from, to, cause: :client })
+  expect assess(facts).milestones == expected
+  expect assess(facts).delays[1].effect == :stopped_no_work
+}
+
+fn with_signs(take facts: Dispute) -> Dispute {
+  facts.tasks.push(Task { id: "signs", days: 3, after: ["cabling"] })
+  facts.milestones[0].tasks.push("signs")
+  facts
+}
+
+test "other work follows a task from the day that a later one shows it was done" {
+  facts = with_signs(tested_on(march(18), each(march(15), on_day(last_day))))
+  expect assess_promptly(facts).milestones[0].delayed_finish == march(21)
+  expect figures(facts) == (5, 6000, 2500)
+}
+
+test "a later task's real finish shows nothing if no milestone needs that task" {
+  var facts = with_signs(tested_on(march(18), march(15)))
+  facts.milestones[0].tasks = ["signs"]
+  expect finishes(facts) == (march(14), march(26))
+  expect figures(facts) == (10, 6000, 5000)
+}
+
+test "a task may end before a later one's real finish, and doesn't overrun" {
+  var facts = tested_on(march(25), march(5))
+  facts.milestones[0].tasks.push("cabling")
+  expect periods(facts) == ["17-18 client [no-access] []", "19-25 contractor [] [testing]"]
+  expect figures(facts) == (2, 0, 1000)
+}
+
+test "the earliest later finish limits the plan too, through tasks that have none" {
+  var facts = cabling_and_testing()
+  for day in [9, 6, 8] {
+    id = "records {day}"
+    facts.tasks.push(Task { id, days: 1, after: ["testing"], finished: march(day) })
+    facts.milestones.push(Milestone { ..facts.milestones[0], id, tasks: [id] })
+  }
+
+  facts.milestones[0].tasks = ["cabling"]
+  expect finishes(facts) == (march(6), march(6))
+}
+
+test "track work that a later finish shows was done doesn't run out of closures" {
+  var facts = without_access(cabling_and_changeover(), "cabling", march(4), march(6))
+  facts.closures.truncate(1)
+  facts.tasks.push(Task { id: "records", days: 1, after: ["changeover"], finished: march(20) })
+  facts.milestones[0].tasks.push("records")
+  expect finishes(facts) == (march(16), march(20))
+  expect figures(facts) == (4, 13_000, 2000)
 }
