@@ -1,6 +1,6 @@
 import random
 import ./src/samples {
-  assess_promptly, junction, on_day, random_dispute, short_of_closures, undated_or_dated,
+  assess_promptly, awaited_by, junction, on_day, random_dispute, short_of_closures, undated_or_dated,
   with_real_finishes,
 }
 
@@ -421,6 +421,33 @@ test "adding work that no milestone needs changes no finding, and causes or lift
   }
 
   expect found == expected
+}
+
+// Has the milestones and tasks name some of the tasks that they already wait for through others.
+fn relisted(facts: Dispute, seed: u64) -> Dispute {
+  var longer = facts, rng = random.new(seed)
+  for edit milestone in longer.milestones {
+    for task in awaited_by(milestone.tasks, facts) {
+      if rng.chance(0.5) { milestone.tasks.push(task.id) }
+    }
+  }
+
+  for edit later in longer.tasks {
+    for task in awaited_by(later.after, facts) {
+      if rng.chance(0.5) { later.after.push(task.id) }
+    }
+  }
+
+  longer
+}
+
+test "naming tasks that are already waited for changes no finding, and causes or lifts no refusal" (
+  seed: u64,
+  list_seed: u64,
+) {
+  drawn = if each(false, true) { short_of_closures(seed) } else { random_dispute(seed) }
+  facts = undated_or_dated(drawn, seed)
+  expect findings(relisted(facts, list_seed)) == findings(facts)
 }
 
 test "recording each delay twice earns nothing more" (seed: u64) {

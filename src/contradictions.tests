@@ -1,6 +1,6 @@
 import random
 import ../charges
-import ./samples { cabling_and_changeover, march, on_day, random_dispute }
+import ./samples { awaited_by, cabling_and_changeover, march, on_day, random_dispute }
 
 fn refusal(facts: Dispute) -> Problem? {
   _ = charges.assess(facts) catch problem { return problem }
@@ -42,12 +42,6 @@ test "a milestone can't be completed before a task that it needs is finished" {
   expect message(facts) == `milestone "live" is completed before task "cabling" is finished`
   facts.milestones[0].completed = march(16)
   expect message(facts) is none
-}
-
-// These tasks, and all those that they come after.
-fn awaited_by(ids: [Text], facts: Dispute) -> List<Task> {
-  named = facts.tasks.filter(task => ids.has(task.id))
-  named + named.flat_map(task => awaited_by(task.after, facts))
 }
 
 fn all_contradictions(facts: Dispute) -> List<Problem> {

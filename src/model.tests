@@ -1,12 +1,13 @@
 // Compares the library with a slow model, which lives through the whole job a day at a time for
 // each question that it asks. It shares no code with the library.
+import time { Date }
 import ./assessment { Assessment, DelayFinding, Effect, MilestoneFinding, Outcome, Period }
 import ../charges
 import ./calendar { last_day }
 import ./dispute { Delay, Dispute, Milestone, Problem, Task }
 import ./relief { Fault, SharedFaultRule, Tally }
 import ./samples {
-  assess_promptly, horizon, on_day, random_dispute, short_of_closures, undated_or_dated,
+  assess_promptly, awaited_by, horizon, on_day, random_dispute, short_of_closures, undated_or_dated,
   with_real_finishes,
 }
 
@@ -19,12 +20,13 @@ fn is_track_free(facts: Dispute, task: Task, day: Int) -> Bool {
 }
 
 // The days on which each task was worked, apart from any that had to be redone. A task that was
-// never done is left out, and one that was cut short has its real finish as its last day.
+// never done is left out, and one that was cut short has its latest end as its last day.
 type Diary = Map<Text, List<Int>>
 
 // Does the job, with only those days of each delay that `is_inserted` accepts.
 fn diary_with(facts: Dispute, is_inserted: fn(Delay, Int) -> Bool) -> Diary {
   var worked = Diary(), done = Diary()
+  latest_ends = facts.tasks.map(task => latest_end(facts, task)?.day_number())
   for day in facts.start.day_number()..horizon {
     if done.size == facts.tasks.size { break }
     for task in tasks_in_hand(facts, done) {
@@ -45,8 +47,8 @@ fn diary_with(facts: Dispute, is_inserted: fn(Delay, Int) -> Bool) -> Diary {
       if days.size == task.days { done[task.id] = days }
     }
 
-    for task in facts.tasks {
-      if task.finished?.day_number() != day or done.has(task.id) { continue }
+    for at, task in facts.tasks {
+      if latest_ends[at] != day or done.has(task.id) { continue }
       done[task.id] = scheduled_part(facts, task, worked.get(task.id) else []) + [day]
     }
   }
@@ -64,8 +66,20 @@ fn scheduled_part(facts: Dispute, task: Task, days: [Int]) -> List<Int> {
   days
 }
 
+// The task's real finish, or else the earliest of any needed task that comes after it.
+fn latest_end(facts: Dispute, task: Task) -> Date? {
+  task.finished
+    else facts.tasks
+      .filter(later => later.finished is not none and is_needed(facts, later.id))
+      .filter(later => awaited_by(later.after, facts).has(task))
+      .filter_map(later => later.finished)
+      .min()
+}
+
 fn is_finished_by(facts: Dispute, id: Str, day: Int) -> Bool {
-  facts.tasks.any(task => task.id == id and task.finished is some(date) and date <= on_day(day))
+  facts.tasks.any(
+    task => task.id == id and latest_end(facts, task) is some(date) and date <= on_day(day)
+  )
 }
 
 fn tasks_in_hand(facts: Dispute, done: Diary) -> List<Task> {

@@ -156,6 +156,12 @@ fn next_working_date(task: Task, facts: Dispute, from: Date) -> Date? {
     .min()
 }
 
+// These tasks, and all those that they come after.
+pub fn awaited_by(ids: [Text], facts: Dispute) -> List<Task> {
+  named = facts.tasks.filter(task => ids.has(task.id))
+  named + named.flat_map(task => awaited_by(task.after, facts))
+}
+
 pub const horizon = 150
 
 // Fails the test if this takes more work than a small dispute should. A test counts it in steps.
