@@ -28,6 +28,8 @@ unless it was first recorded as neutral.
 12. A day earns site costs only if a client's delay that isn't out of time cost it.
 13. Notices never change a milestone's planned or delayed finish.
 14. In a dispute with no `notice_days`, nothing is out of time, and `notified` changes no answer.
+15. Listing a task in a milestone that already needs it, or in the `after` of a task that already
+    comes after it, changes no date or amount.
 
 ## Other rules that a user would notice
 - Both sides are at fault when, on the same date, a delay of each side would have moved the milestone
@@ -46,8 +48,9 @@ unless it was first recorded as neutral.
   the delay stopped no work until later. A delay that stopped no work at all can be out of time.
 - A delay that's out of time is the contractor's on a day that it shares, too. So with a neutral
   delay the day earns nothing, and with a client's delay that's in time it's both sides'.
-- Only a task's own real finish corrects its schedule: it ends on that date, neither later nor
-  earlier. A milestone's real completion ends its own charge and delays, and nothing else. So where
+- Only real finishes correct the schedule. A task ends on its own. One with none is *limited* by the
+  earliest of any needed task that comes after it: it may end sooner, but no later, even if its track
+  isn't closed on that date. A milestone's real completion ends its own charge and delays, and nothing else. So where
   the tasks have no real finish:
   - A client's delay earns the whole wait for a closure that it misses in the schedule, even if the
     completion date shows that the closure was caught.
@@ -62,8 +65,7 @@ unless it was first recorded as neutral.
   from the start comes back too. Nothing is ever claimed from the contractor.
 - A delay's days after a milestone's real completion don't count for that milestone.
 - A delay is reported as absorbed if it stopped work that a milestone still needed, but cost none a
-  day past its promised date. That includes a delay whose time was all made up, and one to an undated
-  task that the schedule still has in hand after a later task's real finish.
+  day past its promised date. That includes a delay whose time was all made up.
 - Unbroken track work is scheduled only in a closure that's long enough for all of it. A delay during
   a shorter one stops no work, even if the task's real finish is in that closure.
 - A milestone needs the tasks that it lists, and every task that those come after, directly or
@@ -73,11 +75,11 @@ unless it was first recorded as neutral.
   circle. Its real finish has to be a valid date, and is otherwise ignored.
 - A delay that stops only such tasks is listed as having stopped no work that a milestone still
   needed. One that also stops needed tasks counts for those as usual.
-- If a needed task with no real finish runs out of closures or would end after the year 9999, the
-  whole dispute is refused, even if a later task's finish or a completion shows that it was done, and
-  even if an overrun pushed it there. The refusal names such a task. No closure is ever assumed. Days
-  of delay after every milestone's real completion are left out of this.
-- A delay that ends on 9999-12-31 never ends. If it stops work on a needed task with no real finish,
-  the dispute is refused, unless every milestone has a real completion date.
+- If a needed task with no real finish or limit runs out of closures or would end after the year 9999,
+  the whole dispute is refused, even if a completion shows that it was done, and even if an overrun
+  pushed it there. The refusal names such a task. No closure is ever assumed. Days of delay after
+  every milestone's real completion are left out of this.
+- A delay that ends on 9999-12-31 never ends. If it stops work on a needed task with no real finish or
+  limit, the dispute is refused, unless every milestone has a real completion date.
 - A dispute is refused if an amount is too large to hold, above about 92 quadrillion, even if it only
   gets that large through reassignment.

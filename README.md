@@ -24,8 +24,8 @@ With no file, the command reads standard input. It exits with 1 if the dispute h
 Its time grows with the number of tasks that milestones need, times the days of delay that stop them.
 With 10,000 tasks, 5,000 five-day delays take under two seconds. With 2,000 tasks, one delay of a
 thousand years takes about twelve. A day of overrun takes about as long as a day of delay.
-Have each milestone list only its last tasks. If 200 milestones each list every task that they need,
-the job of 10,000 tasks takes half a minute.
+Have each milestone list only its last tasks, which gives the same figures. If 200 milestones each
+list every task that they need, the job of 10,000 tasks takes half a minute.
 
 ## The dispute
 Dates are written as `2026-03-02`, and ranges include both ends. Every day is a calendar day. Money
@@ -49,11 +49,11 @@ warning, so check those dates yourself.
 
 Tasks that no milestone needs, directly or through other tasks, can stay in the dispute, with their
 delays. They're checked for mistakes but not scheduled, so it doesn't matter if they can never be
-finished. If a needed task with no real finish can't be finished, the whole dispute is refused.
+finished. If a needed task can't be finished, and no real finish shows that it was, the whole dispute
+is refused.
 
 ## Real finishes
-A task with a `finished` date ends on that date. One without is scheduled from the plan and the
-delays, even if a later task has one.
+A task with a `finished` date ends on that date.
 
 - **It never ends later,** whatever work the schedule has left, even in the planned finish. So time
   that was made up earns nothing, and a delay whose time was all made up is listed as absorbed. Days
@@ -61,6 +61,11 @@ delays, even if a later task has one.
 - **It never ends earlier.** On each earlier date that the schedule would complete it, the day's work
   is lost. Unless a listed delay stops it then, the task *overruns*. That counts as a one-day
   contractor's delay, but can't be reassigned. To excuse it, list a delay.
+
+A task with no `finished` date is scheduled from the plan and the delays, but never ends later than
+the earliest real finish of any needed task that comes after it, directly or through others. That
+date limits it just as its own would, whatever work or closures are left. It may still end earlier,
+and never overruns.
 
 Each period names its `delays` and its `overruns`, and either may be empty. The charge still runs to
 `completed`, or else to the delayed finish.

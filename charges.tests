@@ -1,7 +1,7 @@
 import random
 import ./src/samples {
-  assess_promptly, awaited_by, junction, on_day, random_dispute, short_of_closures, undated_or_dated,
-  with_real_finishes,
+  assess_promptly, awaited_by, junction, on_day, random_dispute, short_of_closures,
+  undated_or_dated, with_real_finishes,
 }
 
 fn date(text: Str) -> Date { Date.read(text) else panic("the tests' dates are valid") }

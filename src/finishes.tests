@@ -89,10 +89,14 @@ test "a delay stops work that can't all fit, unless that's waiting for a longer 
   expect assess(facts).delays[0].effect == :absorbed
 }
 
-test "a later task's real finish doesn't excuse one that has none from being done" {
+test "a later task's real finish excuses one that's stopped for ever, but an earlier one's doesn't" {
   facts =
     without_access(cabling_and_testing(testing: march(16)), "cabling", march(4), on_day(last_day))
-  expect assess_promptly(facts) fails :ends_too_late("cabling")
+  expect assess_promptly(facts).milestones[0].delayed_finish == march(16)
+
+  stuck =
+    without_access(cabling_and_testing(cabling: march(11)), "testing", march(4), on_day(last_day))
+  expect assess_promptly(stuck) fails :ends_too_late("testing")
 }
 
 test "work that ran slow and was then stopped earns the days that it was stopped" {

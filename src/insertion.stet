@@ -153,12 +153,12 @@ fn overruns_on(
   overrunning.map(task => Stoppage.overrun(task))
 }
 
-// Work that's stopped until the last date can never be done, unless it has a real finish. Inserting
-// each of those days would come to the same refusal, but there are millions of them.
+// Work that's stopped until the last date can never be done, unless a real finish shows that it
+// was. Inserting each of those days would come to the same refusal, but there are millions of them.
 fn refuse_if_endless(delay: Delay, forecast: Schedule, day: Day) {
   if delay.days.last < calendar.last_day { return }
   for task in delay.tasks {
-    if forecast.tasks[task].finished is none and forecast.is_worked(task, day) {
+    if forecast.tasks[task].latest_end() is none and forecast.is_worked(task, day) {
       fail DoesNotFit { task }
     }
   }

@@ -5,6 +5,7 @@ import graph
 import time { Date }
 import ./calendar { Calendar, Closures, Day, Span, Work }
 import ./dispute { Dispute, Entry, Kind, Problem }
+import ./hindsight
 import ./insertion
 import ./ledger { Ledger }
 import ./notice
@@ -58,8 +59,9 @@ pub fn Network.new(facts: Dispute) -> Network {
   prove every task in ordered { facts.tasks.has(task) and not unneeded.has(task.id) }
   prove ordered.all_distinct(task => task.id)
 
+  tasks = task_sources.map(source => link_task(facts.tasks[source], facts, positions, tracks))
   linked = Network {
-    tasks: task_sources.map(source => link_task(facts.tasks[source], facts, positions, tracks)),
+    tasks: hindsight.apply(tasks),
     task_sources,
     milestones: facts.milestones.map(milestone => insertion.Milestone {
       tasks: find_tasks(milestone.tasks, positions, Entry { kind: :milestone, id: milestone.id }),

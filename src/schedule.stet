@@ -12,14 +12,18 @@ pub data Task {
   calendar: Frozen<Calendar>,
   not_before: Day,
   after: List<TaskIndex>,
-  finished: Day? = none,  // When it really ended. It's never scheduled to end later.
+  finished: Day? = none,  // When it really ended.
+  done_by: Day? = none,   // The earliest real finish of it and the tasks that come after it.
 }
 
-fn Task.place(self, work: Work, ready: Int) -> Span? {
-  claim if result is some(dates) { @has_dates(work, ready, dates) } else { @finished is none }
+// The task is never scheduled to end later than this, whatever work is left.
+pub fn Task.latest_end(self) -> Day? { @finished else @done_by }
 
-  finished = @finished else return @calendar.place(work, ready)
-  @calendar.place_until(work, ready, finished)
+fn Task.place(self, work: Work, ready: Int) -> Span? {
+  claim if result is some(dates) { @has_dates(work, ready, dates) } else { @latest_end() is none }
+
+  end = @latest_end() else return @calendar.place(work, ready)
+  @calendar.place_until(work, ready, end)
 }
 
 // The task's calendar ends before its work does.
@@ -118,14 +122,14 @@ pub fn Schedule.early_end(self, task: TaskIndex) -> Day? {
   if end < finished { end } else { none }
 }
 
-// Whether there's work to stop. There's none on the day of a real finish, since the task ends then
-// regardless. Only days later than every stop so far can be asked about.
+// Whether there's work to stop. There's none on the day of the task's latest end, since it ends
+// then regardless. Only days later than every stop so far can be asked about.
 pub fn Schedule.is_worked(self, task: TaskIndex, day: Day) -> Bool {
   claim result == @works_on(task, day)
 
   @remainders[task].dates.has(day)
     and @tasks[task].calendar.has(day)
-    and @tasks[task].finished != day
+    and @tasks[task].latest_end() != day
 }
 
 // Loses this day's work on the tasks, and moves whatever follows from them. Stops have to come in
