@@ -11,13 +11,13 @@ import ./samples {
 import ./settlement { Amount }
 
 // The planned finish and the delayed one.
-fn finishes(facts: Dispute) -> (Date, Date) {
+pub fn finishes(facts: Dispute) -> (Date, Date) {
   live = assess(facts).milestones[0]
   (live.planned_finish, live.delayed_finish)
 }
 
 // The extension, the refund and the site costs.
-fn figures(facts: Dispute) -> (Int, Amount, Amount) {
+pub fn figures(facts: Dispute) -> (Int, Amount, Amount) {
   after = assess(facts).milestones[0].after
   (after.extension_days, after.refund, after.site_costs_owed)
 }

@@ -1,0 +1,84 @@
+// Disputes in which one milestone's completion shows that work for another was done, with answers
+// that were worked out by hand.
+import time { Date }
+import ../charges { assess }
+import ./calendar { last_day }
+import ./dispute { Dispute, Milestone, Task }
+import ./finishes { figures, finishes }
+import ./samples {
+  assess_promptly, cabling_and_changeover, cabling_and_testing, march, on_day, without_access,
+}
+
+fn april(day: Int) -> Date { on_day(march(31).day_number() + day) }
+
+// Adds a milestone with no money at stake, which lists just this task.
+fn with_completion(take facts: Dispute, task: Str, completed: Date) -> Dispute {
+  facts.milestones.push(Milestone {
+    id: "{task} done",
+    tasks: [task],
+    due: march(11),
+    completed,
+    daily_charge: 0,
+    deducted: 0,
+  })
+
+  facts
+}
+
+// The cabling is stopped from 03-11 to 03-30, and the job goes live on 04-05.
+fn cabled_on(completed: Date) -> Dispute {
+  var facts = without_access(cabling_and_testing(), "cabling", march(11), march(30))
+  facts.milestones[0].completed = april(5)
+  facts.milestones[0].deducted = 20_000
+  with_completion(facts, "cabling", completed)
+}
+
+test "a delay after a completion stops no work that its milestone needs" {
+  facts = cabled_on(march(10))
+  expect finishes(facts) == (march(16), march(16))
+  expect figures(facts) == (0, 0, 0)
+  expect assess(facts).delays[0].effect == :stopped_no_work
+}
+
+test "a delay on the day of a completion still counts" {
+  expect figures(cabled_on(march(11))) == (1, 1000, 500)
+}
+
+test "a delay after a completion stops its other tasks as usual" {
+  var facts = cabled_on(march(10))
+  facts.delays[0].tasks.push("testing")
+  expect finishes(facts) == (march(16), april(4))
+  expect figures(facts) == (19, 19_000, 9500)
+}
+
+fn stopped_for_ever(task: Str) -> Dispute {
+  var facts = without_access(cabling_and_testing(), task, march(4), on_day(last_day))
+  facts.milestones[0].deducted = 6000
+  facts
+}
+
+test "a delay with no end stops a task until a completion, and the answer comes at once" {
+  facts = with_completion(stopped_for_ever("cabling"), "cabling", march(10))
+  expect assess_promptly(facts).milestones[0].delayed_finish == march(23)
+  expect figures(facts) == (7, 6000, 3500)
+}
+
+test "the earliest completion counts, for every task that its milestone needs through others" {
+  var facts = with_completion(stopped_for_ever("cabling"), "cabling", march(20))
+  facts.tasks.push(Task { id: "records", days: 1, after: ["testing"] })
+  facts = with_completion(facts, "records", march(10))
+  expect assess_promptly(facts).milestones[0].delayed_finish == march(23)
+}
+
+test "a delay with no end to a task that no completed milestone needs is still refused at once" {
+  facts = with_completion(stopped_for_ever("testing"), "cabling", march(11))
+  expect assess_promptly(facts) fails :ends_too_late("testing")
+}
+
+test "a completion doesn't end a task, or show that time was made up" {
+  delayed = without_access(cabling_and_changeover(), "cabling", march(4), march(6))
+  var facts = with_completion(delayed, "cabling", march(11))
+  expect finishes(facts) == (march(15), march(29))
+  facts.closures.truncate(1)
+  expect assess(facts) fails :too_few_closures("changeover", "main")
+}
