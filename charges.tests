@@ -373,6 +373,33 @@ test "what happens after every milestone was really reached changes nothing" (se
   expect findings(facts) == findings(Dispute { ..facts, delays: cut_short })
 }
 
+// Lists each delay task by task, without its days after the completion of a milestone that needs
+// that task.
+fn without_days_after_completions(facts: Dispute) -> Dispute {
+  var parts = List<Delay>()
+  for delay in facts.delays {
+    for at, id in delay.tasks {
+      completions = facts.milestones
+        .filter(milestone => awaited_by(milestone.tasks, facts).any(task => task.id == id))
+        .filter_map(milestone => milestone.completed)
+      to = min(delay.to, completions.min() else delay.to)
+      if to < delay.from { continue }
+      parts.push(Delay { ..delay, id: "{delay.id} part {at}", tasks: [id], to })
+    }
+  }
+
+  Dispute { ..facts, delays: parts }
+}
+
+test "days of delay after a completion cost nothing through the tasks that its milestone needs" (
+  seed: u64,
+) {
+  var drawn = Dispute { ..random_dispute(seed), reassigned: [] }
+  drawn.milestones[0].completed = on_day(each(0, 3, 8))
+  facts = undated_or_dated(drawn, seed)
+  expect outcomes(facts) == outcomes(without_days_after_completions(facts))
+}
+
 // Adds tasks that no milestone needs, and a delay to each. Many of them can never be done.
 fn with_unneeded_work(take facts: Dispute, seed: u64) -> Dispute {
   var rng = random.new(seed)

@@ -34,7 +34,7 @@ fn diary_with(facts: Dispute, is_inserted: fn(Delay, Int) -> Bool) -> Diary {
         delay.tasks.has(task.id)
           and delay.from.day_number() <= day <= delay.to.day_number()
           and is_inserted(delay, day)
-      })
+      }) and not is_past_completion(facts, task.id, day)
 
       is_too_soon = task.not_before is some(date) and day < date.day_number()
       edit days = worked.get_or_insert(task.id, [])
@@ -107,6 +107,13 @@ fn delayed_days(facts: Dispute) -> List<Int> {
 
 fn is_open(milestone: Milestone, today: Int) -> Bool {
   not (milestone.completed is some(date) and date.day_number() < today)
+}
+
+// A milestone that needs the task was completed before today, so no delay stops it any more.
+fn is_past_completion(facts: Dispute, id: Str, today: Int) -> Bool {
+  facts.milestones.any(milestone => {
+    not is_open(milestone, today) and awaited_by(milestone.tasks, facts).any(task => task.id == id)
+  })
 }
 
 const overrun_prefix = "overrun of "
@@ -264,7 +271,10 @@ fn effect_of(facts: Dispute, delay: Delay, milestones: [MilestoneFinding]) -> Ef
   if not held_up.is_empty() { return :held_up(held_up.map(found => found.id)) }
   for today in days_of(delay) {
     diary = diary_before(facts, today)
-    unfinished = delay.tasks.filter(id => not is_finished_by(facts, id, today))
+    unfinished = delay.tasks.filter(id => {
+      not is_finished_by(facts, id, today) and not is_past_completion(facts, id, today)
+    })
+
     if unfinished.any(id => is_awaited(facts, id, today) and diary[id].has(today)) {
       return :absorbed
     }
