@@ -30,6 +30,8 @@ unless it was first recorded as neutral.
 14. In a dispute with no `notice_days`, nothing is out of time, and `notified` changes no answer.
 15. Listing a task in a milestone that already needs it, or in the `after` of a task that already
     comes after it, changes no date or amount.
+16. A delay's days after a milestone's completion cost no milestone anything through the tasks that
+    this milestone needs.
 
 ## Other rules that a user would notice
 - Both sides are at fault when, on the same date, a delay of each side would have moved the milestone
@@ -50,12 +52,12 @@ unless it was first recorded as neutral.
   delay the day earns nothing, and with a client's delay that's in time it's both sides'.
 - Only real finishes correct the schedule. A task ends on its own. One with none is *limited* by the
   earliest of any needed task that comes after it: it may end sooner, but no later, even if its track
-  isn't closed on that date. A milestone's real completion ends its own charge and delays, and nothing else. So where
-  the tasks have no real finish:
+  isn't closed on that date. A milestone's real completion ends its own charge, and all delays to the
+  tasks that it needs, and nothing else. So where the tasks have no real finish or limit:
   - A client's delay earns the whole wait for a closure that it misses in the schedule, even if the
     completion date shows that the closure was caught.
-  - A delay to a task can still hold up a later milestone after an earlier one's completion shows
-    that the task was done.
+  - A task that the schedule still has in hand at a completion goes on, and can hold up a later
+    milestone.
   - A delay earns nothing if the schedule has its tasks done by then, even if they really weren't.
 - Lateness that was in the plan before any delay is the contractor's.
 - So is lateness that no listed delay explains. Time that the contractor made up shortens the
@@ -63,7 +65,6 @@ unless it was first recorded as neutral.
   the milestone was really late.
 - The refund is what was deducted beyond the recalculated charge, so a deduction that was too large
   from the start comes back too. Nothing is ever claimed from the contractor.
-- A delay's days after a milestone's real completion don't count for that milestone.
 - A delay is reported as absorbed if it stopped work that a milestone still needed, but cost none a
   day past its promised date. That includes a delay whose time was all made up.
 - Unbroken track work is scheduled only in a closure that's long enough for all of it. A delay during
@@ -77,9 +78,8 @@ unless it was first recorded as neutral.
   needed. One that also stops needed tasks counts for those as usual.
 - If a needed task with no real finish or limit runs out of closures or would end after the year 9999,
   the whole dispute is refused, even if a completion shows that it was done, and even if an overrun
-  pushed it there. The refusal names such a task. No closure is ever assumed. Days of delay after
-  every milestone's real completion are left out of this.
+  pushed it there. The refusal names such a task. No closure is ever assumed.
 - A delay that ends on 9999-12-31 never ends. If it stops work on a needed task with no real finish or
-  limit, the dispute is refused, unless every milestone has a real completion date.
+  limit, the dispute is refused, unless a milestone that needs the task has a real completion date.
 - A dispute is refused if an amount is too large to hold, above about 92 quadrillion, even if it only
   gets that large through reassignment.

@@ -45,7 +45,12 @@ has up to two decimal places. Fields in *italics* can be left out.
 A dispute is refused if a milestone's `completed` is before `start`, and the first such milestone
 that's listed is named. Promised dates, delays and closures may be before `start`. **A mistyped
 completion date on or after `start` can't be told from a true one,** and changes the money with no
-warning, so check those dates yourself.
+warning, for other milestones as well as its own. So check those dates yourself.
+
+A day of delay after a milestone's `completed` stops no work on any task that this milestone needs,
+whichever milestone is being assessed. The day of completion itself still counts, and the delay's
+other tasks are stopped as usual. **A completion does nothing more:** it doesn't end a task that the
+schedule still has in hand, or show that time was made up. Only a real finish does that.
 
 Tasks that no milestone needs, directly or through other tasks, can stay in the dispute, with their
 delays. They're checked for mistakes but not scheduled, so it doesn't matter if they can never be

@@ -47,7 +47,6 @@ pub fn trace(take forecast: Schedule, milestones: [Milestone], delays: [Delay]) 
 
   proof quiet_days(forecast, traced.ledgers, plan, milestones, delayed.first)
   starting = by_first_day(delays)
-  needed_until = last_days_needed(forecast.tasks[..], milestones)
   last_open = milestones.map(milestone => milestone.last_open_day()).max() else return traced
   var last_worked = forecast.end()
   var active = List<DelayIndex>()  // The day's delays, in order of their starts.
@@ -56,7 +55,7 @@ pub fn trace(take forecast: Schedule, milestones: [Milestone], delays: [Delay]) 
     invariant is_traced(forecast, traced.ledgers, job.until(day), milestones)
     invariant has_no_early_end(forecast, progress.first_day, next_early else job.today)
 
-    // Later days count for no milestone, so they mustn't use up the closures either.
+    // Later days count for no milestone.
     if day > last_open {
       proof all_stay_closed(traced.ledgers, job.until(day), milestones, job.today)
       return traced
@@ -86,14 +85,8 @@ pub fn trace(take forecast: Schedule, milestones: [Milestone], delays: [Delay]) 
       continue
     }
 
-    if last_open == calendar.last_day {
-      for delay in stopping { refuse_if_endless(delays[delay], forecast, day) }
-    }
-
-    traced.stopped_work.extend(stopping.filter(delay => {
-      delays[delay].tasks.any(task => day <= needed_until[task] and forecast.is_worked(task, day))
-    }))
-
+    for delay in stopping { refuse_if_endless(delays[delay], forecast, day) }
+    traced.stopped_work.extend(stopping)
     insert_day(edit forecast, edit traced.ledgers, day, stoppages, milestones, delays)
     last_worked = forecast.end()
     next_early = next_early_end(forecast, dated)
@@ -153,14 +146,15 @@ fn overruns_on(
   overrunning.map(task => Stoppage.overrun(task))
 }
 
-// Work that's stopped until the last date can never be done, unless a real finish shows that it
-// was. Inserting each of those days would come to the same refusal, but there are millions of them.
+// Work that's stopped until the last date can never be done, unless a real finish ends it or a
+// completion ends the delay. Inserting each of those days would come to the same refusal, but there
+// are millions of them.
 fn refuse_if_endless(delay: Delay, forecast: Schedule, day: Day) {
   if delay.days.last < calendar.last_day { return }
   for task in delay.tasks {
-    if forecast.tasks[task].latest_end() is none and forecast.is_worked(task, day) {
-      fail DoesNotFit { task }
-    }
+    whole = forecast.tasks[task]
+    if whole.latest_end() is not none or whole.last_stoppable < calendar.last_day { continue }
+    if forecast.is_worked(task, day) { fail DoesNotFit { task } }
   }
 }
 
@@ -254,20 +248,6 @@ fn finishes_if(
   }
 
   milestones.map(milestone => trial.finish(milestone.tasks))
-}
-
-// For each task, the last day on which a milestone waits for it, directly or through later tasks.
-fn last_days_needed(tasks: [schedule.Task], milestones: [Milestone]) -> List<Int> {
-  var until = List.filled(tasks.size, Int.min_value())
-  for milestone in milestones {
-    for task in milestone.tasks { until[task] = max(until[task], milestone.last_open_day()) }
-  }
-
-  for later, task in reverse tasks {
-    for earlier in task.after { until[earlier] = max(until[earlier], until[later]) }
-  }
-
-  until
 }
 
 // No delay or overrun falls outside these days.

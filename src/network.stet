@@ -60,13 +60,15 @@ pub fn Network.new(facts: Dispute) -> Network {
   prove ordered.all_distinct(task => task.id)
 
   tasks = task_sources.map(source => link_task(facts.tasks[source], facts, positions, tracks))
+  milestones = facts.milestones.map(milestone => insertion.Milestone {
+    tasks: find_tasks(milestone.tasks, positions, Entry { kind: :milestone, id: milestone.id }),
+    completed: milestone.completed?.day_number(),
+  })
+
   linked = Network {
-    tasks: hindsight.apply(tasks),
+    tasks: hindsight.apply(tasks, milestones),
     task_sources,
-    milestones: facts.milestones.map(milestone => insertion.Milestone {
-      tasks: find_tasks(milestone.tasks, positions, Entry { kind: :milestone, id: milestone.id }),
-      completed: milestone.completed?.day_number(),
-    }),
+    milestones,
     delays: facts.delays.map(delay => link_delay(delay, positions, unneeded)),
     recorded_causes: recorded_causes(facts),
     accepted_causes: causes_after_reassignment(facts),

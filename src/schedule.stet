@@ -14,6 +14,9 @@ pub data Task {
   after: List<TaskIndex>,
   finished: Day? = none,  // When it really ended.
   done_by: Day? = none,   // The earliest real finish of it and the tasks that come after it.
+
+  // The earliest completion of a milestone that needs it. No later day's work can be lost.
+  last_stoppable: Day = calendar.last_day,
 }
 
 // The task is never scheduled to end later than this, whatever work is left.
@@ -123,13 +126,15 @@ pub fn Schedule.early_end(self, task: TaskIndex) -> Day? {
 }
 
 // Whether there's work to stop. There's none on the day of the task's latest end, since it ends
-// then regardless. Only days later than every stop so far can be asked about.
+// then regardless, or after a completion has shown that it was done. Only days later than every
+// stop so far can be asked about.
 pub fn Schedule.is_worked(self, task: TaskIndex, day: Day) -> Bool {
   claim result == @works_on(task, day)
 
   @remainders[task].dates.has(day)
     and @tasks[task].calendar.has(day)
     and @tasks[task].latest_end() != day
+    and day <= @tasks[task].last_stoppable
 }
 
 // Loses this day's work on the tasks, and moves whatever follows from them. Stops have to come in
