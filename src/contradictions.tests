@@ -1,6 +1,9 @@
 import random
 import ../charges
-import ./samples { awaited_by, cabling_and_changeover, march, on_day, random_dispute }
+import ./samples {
+  awaited_by, cabling_and_changeover, cabling_and_testing, june_first, march, on_day,
+  random_dispute, without_access,
+}
 
 fn refusal(facts: Dispute) -> Problem? {
   _ = charges.assess(facts) catch problem { return problem }
@@ -29,6 +32,28 @@ test "a task with no real finish doesn't hide that two others are out of order" 
   facts.tasks.push(Task { id: "testing", days: 1, after: ["cabling"] })
   facts.tasks[1].after = ["testing"]
   expect refusal(facts) == :finished_out_of_order("changeover", "cabling")
+}
+
+test "a task can be finished on the day that one before it may start, but no sooner" {
+  var facts = without_access(cabling_and_testing(testing: march(20)), "cabling", march(4), march(9))
+  facts.milestones[0].deducted = 6000
+  facts.tasks[0].not_before = each(june_first(), march(21))
+  expect message(facts) == `task "testing" is finished before task "cabling" could start`
+
+  facts.tasks[0].not_before = march(20)
+  live = charges.assess(facts).milestones[0]
+  expect (live.planned_finish, live.delayed_finish) == (march(20), march(20))
+  expect live.after.refund == 2000
+}
+
+test "a task in between doesn't hide a finish before an earlier one could start" {
+  var facts = cabling_and_testing(testing: march(20))
+  facts.tasks.push(Task { id: "design", days: 1, not_before: march(21) })
+  facts.tasks[0].after = ["design"]
+  facts.tasks[0].not_before = march(10)
+  expect message(facts) == `task "testing" is finished before task "design" could start`
+  facts.milestones[0].tasks = ["cabling"]  // Testing is no longer needed.
+  expect message(facts) is none
 }
 
 test "track work can't be finished while the track is open to trains" {

@@ -100,6 +100,16 @@ test "a real finish has to be a date, and one that could be true" with scenarios
   })
 }
 
+test "a finish before an earlier task could start gets no assessment" with scenarios {
+  input = junction_text()
+    .replace(`"days": 10`, `"days": 10, "not_before": "2026-06-01"`)
+    .replace(`"days": 15,`, `"days": 15, "finished": "2026-03-20",`)
+  stderr = `reopen: task "cabling" is finished before task "design" could start` + "\n"
+  with_tool(() => {
+    expect run_command("", input: input) == CommandResult { exit_code: 1, stderr }
+  })
+}
+
 test "the days for notice have to be a whole number from 0 up" with scenarios {
   with_tool(() => {
     expect_refusal(`"start"`, `"notice_days": -1, "start"`, `"notice_days": must be at least 0`)
