@@ -82,6 +82,10 @@ fn all_contradictions(facts: Dispute) -> List<Problem> {
         if earlier.finished is some(date) and finished < date {
           found.push(:finished_out_of_order(task.id, earlier.id))
         }
+
+        if earlier.not_before is some(first) and finished < first {
+          found.push(:finished_before_earlier_start(task.id, earlier.id))
+        }
       }
 
       closed = facts.closures.filter(closure => closure.from <= finished <= closure.to)
@@ -104,6 +108,23 @@ test "random finishes are refused just for a contradiction that they have" (seed
     if rng.chance(0.6) { task.finished = on_day(rng.between(-1, 20)) }
   }
 
+  if refusal(facts) is some(problem) {
+    expect all_contradictions(facts).has(problem)
+  } else {
+    expect all_contradictions(facts) == []
+  }
+}
+
+// Most random finishes contradict something else first. Here there's one, and none is on a track.
+test "a lone finish is refused just if it's before some work for it could start" (seed: u64) {
+  var facts = random_dispute(seed), rng = random.new(~seed)
+  for edit milestone in facts.milestones { milestone.completed = none }
+  for edit task in facts.tasks {
+    task.track = none
+    if rng.chance(0.5) { task.not_before = on_day(rng.below(6)) }
+  }
+
+  facts.tasks[rng.below(facts.tasks.size)].finished = on_day(each(0..6))
   if refusal(facts) is some(problem) {
     expect all_contradictions(facts).has(problem)
   } else {

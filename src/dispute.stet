@@ -76,6 +76,7 @@ pub type Problem =
   | completed_before_start(milestone: Text)
   | finished_before_start(task: Text)
   | finished_out_of_order(task: Text, after: Text)
+  | finished_before_earlier_start(task: Text, after: Text)
   | finished_without_closure(task: Text, track: Text)
   | completed_before_task(milestone: Text, task: Text)
   | too_few_closures(task: Text, track: Text)
@@ -96,6 +97,8 @@ Problem is Shown {
       :finished_before_start(task) => "task \"{task}\" is finished before it could start"
       :finished_out_of_order(task, after) =>
         "task \"{task}\" is finished before task \"{after}\", which it comes after"
+      :finished_before_earlier_start(task, after) =>
+        "task \"{task}\" is finished before task \"{after}\" could start"
       :finished_without_closure(task, track) =>
         "task \"{task}\" is finished on a date when track \"{track}\" isn't closed"
       :completed_before_task(milestone, task) =>
