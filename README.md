@@ -91,8 +91,8 @@ delay would earn nothing. With it, [the report](examples/slow-cabling.txt) gives
 
 A dispute is refused if:
 - A task is finished before `start`, or before its `not_before`.
-- A task is finished before one that it comes after, directly or through others. The same day is
-  accepted.
+- A task is finished before one that it comes after, directly or through others, or before such a
+  task's `not_before`. The same day is accepted.
 - A track task is finished on a date when its track isn't closed.
 - A milestone is completed before a task that it needs is finished.
 

@@ -48,6 +48,30 @@ pub fn check(facts: Dispute, linked: Network) {
       fail Problem.completed_before_task(milestone.id, facts.tasks[last.source].id)
     }
   }
+
+  check_earlier_starts(facts, linked)
+}
+
+// No finish is before its own task's first day by now, so any task that's named is an earlier one.
+fn check_earlier_starts(facts: Dispute, linked: Network) {
+  // For each task, which of it and all those that it comes after has the latest first day.
+  var last_to_start = List<TaskIndex>()
+  for index, task in linked.tasks {
+    var last: TaskIndex = index
+    for earlier in task.after {
+      other = last_to_start[earlier]
+      if linked.tasks[other].not_before > linked.tasks[last].not_before { last = other }
+    }
+
+    if task.finished is some(end) and end < linked.tasks[last].not_before {
+      fail Problem.finished_before_earlier_start(
+        facts.tasks[linked.task_sources[index]].id,
+        facts.tasks[linked.task_sources[last]].id,
+      )
+    }
+
+    last_to_start.push(last)
+  }
 }
 
 fn latest_of(tasks: [TaskIndex], latest: [Finish?]) -> Finish? {

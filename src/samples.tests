@@ -128,7 +128,8 @@ pub fn with_real_finishes(take facts: Dispute, seed: u64) -> Dispute {
   for at in order {
     task = facts.tasks[at]
     awaited = task.after.map(id => latest[id]).max() else facts.start
-    soonest = max(awaited, task.not_before else awaited).day_number() + rng.below(10)
+    last_start = awaited_by([task.id], facts).filter_map(needed => needed.not_before).max()
+    soonest = max(awaited, last_start else awaited).day_number() + rng.below(10)
     finished = if rng.chance(0.6) { next_working_date(task, facts, on_day(soonest)) } else { none }
     latest[task.id] = finished else awaited
     facts.tasks[at].finished = finished
