@@ -1,4 +1,4 @@
-import ../samples { junction, march, notified_on }
+import ../samples { cabling_and_changeover, junction, march, notified_on, without_access }
 
 const junction_report: [u8] = embed "../../examples/junction.txt"
 
@@ -32,4 +32,16 @@ test "a late notice is remarked on after the delay's effect" {
   facts.milestones[0].due = march(25)
   expect render(charges.assess(facts))
     .contains("  no-access  absorbed by spare time (notice too late)\n")
+}
+
+test "a mistyped track in a closure is listed just before the totals" {
+  var facts = without_access(cabling_and_changeover(), "cabling", march(4), march(6))
+  expect not render(charges.assess(facts)).contains("Tracks")
+
+  facts.closures[0].track = "mian"
+  expect render(charges.assess(facts))
+    .contains("\n\nTracks with closures that no task uses\n  mian\n\nTotals\n")
+
+  facts.closures.push(charges.Closure { ..facts.closures[0], track: "up" })
+  expect render(charges.assess(facts)).contains(" uses\n  mian\n  up\n\nTotals\n")
 }
