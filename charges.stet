@@ -109,6 +109,9 @@ pub fn assess(facts: Dispute) -> Assessment fails Problem uses nothing {
     }
   }
 
+  // A track that's mistyped in a closure, so that no task names it, is pointed out.
+  claim if succeeds { rules.lists_unused_tracks(result.unused_tracks, facts) }
+
   claim if succeeds {
     result.total_refund.units == result.milestones.sum(found => found.after.refund.units)
       and result.total_site_costs.units

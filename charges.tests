@@ -186,6 +186,26 @@ test "a delay and a closure before the first day of work are answered" {
   expect figures(facts) == (14, date("2026-03-29"), 16_000, 7000)
 }
 
+test "a mistyped track in a closure is pointed out, and earns what it did" {
+  var facts = missed_weekend()
+  facts.milestones[0].deducted = 14_000
+  expect figures(facts) == (14, date("2026-03-29"), 14_000, 7000)
+  expect assess(facts).unused_tracks == []
+  facts.closures[0].track = "mian"
+  expect figures(facts) == (0, date("2026-03-15"), 0, 0)
+  expect assess(facts).unused_tracks == ["mian"]
+}
+
+test "unused tracks are listed once each in the closures' order, and unneeded work uses a track" {
+  var facts = missed_weekend()
+  for track in ["up", "down", "up", "depot"] {
+    facts.closures.push(Closure { track, from: date("2026-04-04"), to: date("2026-04-05") })
+  }
+
+  facts.tasks.push(Task { id: "stores", days: 1, track: "depot" })
+  expect assess(facts) == Assessment { ..assess(missed_weekend()), unused_tracks: ["up", "down"] }
+}
+
 // The missed weekend, with old equipment to recover from the track afterward.
 fn with_recovery(days: WorkDays) -> Dispute {
   var facts = missed_weekend()
@@ -436,6 +456,7 @@ test "adding work that no milestone needs changes no finding, and causes or lift
   }
 
   var expected = assess(facts)
+  expected.unused_tracks.retain(track => extended.tasks.all(task => task.track != track))
   for delay in extended.delays[facts.delays.size..] {
     expected.delays.push(DelayFinding { id: delay.id, effect: :stopped_no_work })
   }

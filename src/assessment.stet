@@ -7,6 +7,7 @@ import ./settlement { Amount }
 pub data Assessment {
   milestones: List<MilestoneFinding>,
   delays: List<DelayFinding>,
+  unused_tracks: List<Text> = [],  // Those with a closure that no task names, in case of a typo.
   total_refund: Amount,
   total_site_costs: Amount,
 }

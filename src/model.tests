@@ -289,6 +289,15 @@ fn is_awaited(facts: Dispute, id: Str, today: Int) -> Bool {
     or facts.tasks.any(later => later.after.has(id) and is_awaited(facts, later.id, today))
 }
 
+fn unused_tracks(facts: Dispute) -> List<Text> {
+  var unused = List<Text>()
+  for closure in facts.closures {
+    if facts.tasks.all(task => task.track != closure.track) { unused.push_unique(closure.track) }
+  }
+
+  unused
+}
+
 fn assessment_of(listed: Dispute) -> Assessment {
   facts = with_overruns(listed)
   milestones = facts.milestones.map(milestone => finding_for(facts, milestone))
@@ -298,6 +307,7 @@ fn assessment_of(listed: Dispute) -> Assessment {
       effect: effect_of(facts, delay, milestones),
       out_of_time: is_out_of_time(facts, delay),
     }),
+    unused_tracks: unused_tracks(listed),
     total_refund: milestones.sum(found => found.after.refund),
     total_site_costs: milestones.sum(found => found.after.site_costs_owed),
     milestones,

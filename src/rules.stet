@@ -229,6 +229,15 @@ pub spec fn is_claimable(found: MilestoneFinding, facts: Dispute, lost: Int) -> 
   }
 }
 
+// Each track that has a closure, but that no task names, is listed once, and no other is.
+pub spec fn lists_unused_tracks(listed: [Text], facts: Dispute) -> Bool {
+  listed.all_distinct(track => track) and every track: Text {
+    listed.has(track)
+      == ((any closure in facts.closures { closure.track == track })
+        and every task in facts.tasks { task.track != track })
+  }
+}
+
 // The contractor has at least as much time and money.
 pub spec fn is_no_worse(outcome: Outcome, other: Outcome) -> Bool {
   outcome.revised_due.day_number() >= other.revised_due.day_number()
