@@ -57,6 +57,11 @@ delays. They're checked for mistakes but not scheduled, so it doesn't matter if 
 finished. If a needed task can't be finished, and no real finish shows that it was, the whole dispute
 is refused.
 
+A closure of a track that no task names, needed or not, changes no figure and isn't refused, since a
+railway's list often covers other tracks too. But it may be a typo that has lost the job a closure.
+So the assessment's `unused_tracks` has each such track once, in the order of the closures, and the
+report lists any just before the totals.
+
 ## Real finishes
 A task with a `finished` date ends on that date.
 

@@ -139,7 +139,13 @@ pub fn assess(facts: Dispute) -> Assessment fails Problem uses nothing {
     milestones.push(found)
   }
 
-  Assessment { milestones, delays: assess_delays(facts, traced), total_refund, total_site_costs }
+  Assessment {
+    milestones,
+    delays: assess_delays(facts, traced),
+    unused_tracks: unused_tracks(facts),
+    total_refund,
+    total_site_costs,
+  }
 }
 
 // Accepting more delays as the client's leaves the contractor no worse off on any milestone.
@@ -394,4 +400,11 @@ fn assess_delays(facts: Dispute, traced: Trace) -> List<DelayFinding> {
 fn effect_of(stopped_work: Bool, take held_up: List<Text>) -> Effect {
   if not stopped_work { return :stopped_no_work }
   if held_up.is_empty() { :absorbed } else { :held_up(held_up) }
+}
+
+fn unused_tracks(facts: Dispute) -> List<Text> {
+  claim rules.lists_unused_tracks(result, facts)
+
+  used = Set.of(facts.tasks.filter_map(task => task.track))
+  Set.of(facts.closures.map(closure => closure.track)).keys().filter(track => not used.has(track))
 }

@@ -36,6 +36,7 @@ expect_exit 0 "$PROGRAM" --json --reassign staff-short < "$examples/junction.jso
 expect_text out '"total_refund": 36000.00'
 expect_text out '"overruns": []'
 expect_text out '"out_of_time": false'
+expect_text out '"unused_tracks": []'
 
 expect_exit 1 "$PROGRAM" "$examples/junction.json" --reassign flood
 expect_text err 'delay "flood" is reassigned'

@@ -6,6 +6,10 @@ import unicode
 pub fn render(assessed: Assessment) -> Text {
   var sections = assessed.milestones.flat_map(milestone_sections)
   if not assessed.delays.is_empty() { sections.push("Delays\n" + delay_table(assessed.delays)) }
+  if not assessed.unused_tracks.is_empty() {
+    sections.push("Tracks with closures that no task uses\n" + track_table(assessed.unused_tracks))
+  }
+
   sections.push("Totals\n" + total_table(assessed))
   sections.join("\n")
 }
@@ -83,6 +87,11 @@ fn describe(effect: Effect) -> Text {
     :absorbed => "absorbed by spare time"
     :held_up(milestones) => "held up {milestones.join(", ")}"
   }
+}
+
+fn track_table(tracks: [Text]) -> Text {
+  rows: List<Row> = tracks.map(track => [track])
+  indented_table(rows, [])
 }
 
 fn total_table(assessed: Assessment) -> Text {

@@ -10,6 +10,7 @@ test "an id can't forge a line of the report" {
   var facts = junction()
   facts.milestones[1].id = "x\nTotals"
   facts.delays[2].id = "y\nTotals"
+  facts.closures.push(charges.Closure { ..facts.closures[0], track: "z\nTotals" })
   expect render(charges.assess(facts)).lines().count(line => line.trim().starts_with("Totals")) == 1
 }
 
