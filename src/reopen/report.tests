@@ -1,3 +1,4 @@
+import ../dispute { Closure, Dispute }
 import ../samples { cabling_and_changeover, junction, march, notified_on, without_access }
 
 const junction_report: [u8] = embed "../../examples/junction.txt"
@@ -10,7 +11,7 @@ test "an id can't forge a line of the report" {
   var facts = junction()
   facts.milestones[1].id = "x\nTotals"
   facts.delays[2].id = "y\nTotals"
-  facts.closures.push(charges.Closure { ..facts.closures[0], track: "z\nTotals" })
+  facts.closures.push(Closure { ..facts.closures[0], track: "z\nTotals" })
   expect render(charges.assess(facts)).lines().count(line => line.trim().starts_with("Totals")) == 1
 }
 
@@ -43,6 +44,19 @@ test "a mistyped track in a closure is listed just before the totals" {
   expect render(charges.assess(facts))
     .contains("\n\nTracks with closures that no task uses\n  mian\n\nTotals\n")
 
-  facts.closures.push(charges.Closure { ..facts.closures[0], track: "up" })
+  facts.closures.push(Closure { ..facts.closures[0], track: "up" })
   expect render(charges.assess(facts)).contains(" uses\n  mian\n  up\n\nTotals\n")
+}
+
+test "an absorbed delay isn't said to have had spare time, since it may have been made up" {
+  var facts = Dispute { ..notified_on(march(19)), notice_days: none }
+  facts.tasks[0].finished = march(11)
+  assessed = charges.assess(facts)
+  expect assessed.milestones[0].delayed_finish == march(16)
+  expect assessed.delays[0].effect == :absorbed
+  expect render(assessed).contains("  no-access  absorbed by spare time, or made up\n")
+
+  facts.notice_days = 14
+  expect render(charges.assess(facts))
+    .contains("  no-access  absorbed by spare time, or made up (notice too late)\n")
 }
