@@ -41,7 +41,7 @@ Milestone handover
   Site costs owed         0.00   10,206.00
 
 Delays
-  room-locked    absorbed by spare time
+  room-locked    absorbed by spare time, or made up
   no-access      held up signals-live, handover
   staff-short    held up handover
   late-drawings  held up handover

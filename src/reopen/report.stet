@@ -84,7 +84,7 @@ fn delay_table(delays: [DelayFinding]) -> Text {
 fn describe(effect: Effect) -> Text {
   match effect {
     :stopped_no_work => "stopped no scheduled work that a milestone still needed"
-    :absorbed => "absorbed by spare time"
+    :absorbed => "absorbed by spare time, or made up"
     :held_up(milestones) => "held up {milestones.join(", ")}"
   }
 }

@@ -33,7 +33,7 @@ test "a late notice is remarked on after the delay's effect" {
   expect render(charges.assess(facts)).contains("  no-access  held up live (notice too late)\n")
   facts.milestones[0].due = march(25)
   expect render(charges.assess(facts))
-    .contains("  no-access  absorbed by spare time (notice too late)\n")
+    .contains("  no-access  absorbed by spare time, or made up (notice too late)\n")
 }
 
 test "a mistyped track in a closure is listed just before the totals" {
