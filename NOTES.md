@@ -1,11 +1,7 @@
 # Notes
 
 ## Open questions for the owner
-- **Should a neutral delay lose its time if it's reassigned, and its notice was late?** The ticket on
-  notices counts every delay that's out of time as the contractor's. But this one earned time as
-  nobody's fault, with no need of notice, so accepting it as the client's would take that time away
-  and break rule 6. Rule 6 is kept: the delay is out of time and earns no site costs, but still
-  counts as nobody's fault. If it should lose its time, rule 6 needs an exception.
+None.
 
 ## Rules that must always hold
 In these, an overrun counts as a contractor's delay. So does a client's delay that's out of time,

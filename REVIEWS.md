@@ -1,4 +1,7 @@
 # Reviews
+The owner has decided every case below. The ticket on work that was shown to be done changed cases 6,
+9 and 12, the impossible finish in case 5, and the report's words in case 8. The rest stand as they
+are, including case 1, which was the open question in NOTES.md.
 
 ## 2027-01-08, at 15bde8c
 **No bug found.**
