@@ -142,11 +142,13 @@ pub fn refund_if_all_accepted(facts: Dispute) -> Amount {
 
 ## How far it's checked
 **Proved** of every assessment that `charges.assess` returns, before and after reassignment:
-- Its dispute has no completion date before the first day of work.
+- Its dispute has no completion date before the first day of work. No needed task is finished before
+  the real finish or the `not_before` of one that it comes after, directly or through others.
 - Each milestone's planned and delayed finish is the one that you'd get by living through the job a
-  day at a time, with track work done only on the listed closure dates, and no task going on past
-  its real finish. The delayed finish has the delays and overruns up to the milestone's real
-  completion.
+  day at a time, with track work done only on the listed closure dates. No task goes on past its real
+  finish or, if it has none, that of any needed task after it. No delay stops a task after the
+  completion of any milestone that needs it. The delayed finish has the delays and overruns up to the
+  milestone's own completion.
 - If every task that a milestone lists has a real finish, its delayed finish is the latest of them.
 - Each day between the planned and delayed finishes is in exactly one period, so overlapping delays
   never earn a day twice for one milestone.
@@ -167,6 +169,7 @@ pub fn refund_if_all_accepted(facts: Dispute) -> Amount {
 - A finish that stays within its spare time earns no extension. If no reassigned delay cost a
   milestone a day past its promised date, reassignment doesn't change its figures.
 - Reassignment leaves the contractor no worse off on any milestone.
+- `unused_tracks` has just the tracks that have a closure but that no task names, once each.
 - The totals are the sums of the milestones' figures after reassignment.
 
 **Proved** of two disputes, if neither is refused:
@@ -195,6 +198,9 @@ true: a mistyped `finished` or `notified`, or a closure left out, can change the
   can earn more than the whole. Random disputes test this.
 - That notices change no delay's effect, and change nothing at all with no `notice_days`. Random
   disputes test this too.
+- That cutting each delay short, task by task, at the completions that end it changes no figures. The
+  proofs have this rule in the day-by-day job, but don't compare the two disputes.
+- The order of `unused_tracks`, against the model.
 - Reading and writing JSON, the report, the command with its exit codes, and calling the library
   from another project, by examples.
 

@@ -59,6 +59,11 @@ pub fn assess(facts: Dispute) -> Assessment fails Problem uses nothing {
     every milestone in facts.milestones { rules.has_possible_completion(milestone, facts) }
   }
 
+  // Nor does any rest on a finish that the work before it rules out.
+  claim if succeeds {
+    rules.has_finishes_in_order(facts) and rules.has_finishes_after_starts(facts)
+  }
+
   // Every milestone is assessed, and none is given more money or time than it lost.
   claim if succeeds { result.milestones.size == facts.milestones.size }
   claim if succeeds {
@@ -121,6 +126,7 @@ pub fn assess(facts: Dispute) -> Assessment fails Problem uses nothing {
   check_completions(facts)
   linked = Network(facts)
   contradictions.check(facts, linked)
+  proof network.completions_stop_no_overrun(linked, facts)
   traced = trace_delays(facts, linked)
 
   var milestones = List<MilestoneFinding>(), total_refund: Amount = 0, total_site_costs: Amount = 0
@@ -244,6 +250,7 @@ fn add(total: Amount, amount: Amount, milestone: Milestone) -> Amount {
 }
 
 fn trace_delays(facts: Dispute, linked: Network) -> Trace {
+  proved require every task in linked.tasks { task.can_overrun_until_finished() }
   claim if succeeds {
     insertion.are_ledgers_of(
       result.ledgers,
@@ -406,5 +413,6 @@ fn unused_tracks(facts: Dispute) -> List<Text> {
   claim rules.lists_unused_tracks(result, facts)
 
   used = Set.of(facts.tasks.filter_map(task => task.track))
-  Set.of(facts.closures.map(closure => closure.track)).keys().filter(track => not used.has(track))
+  unused = facts.closures.map(closure => closure.track).filter(track => not used.has(track))
+  Set.of(unused).keys()
 }

@@ -1,5 +1,6 @@
 // What it is to add work that no milestone needs to a dispute, and why that changes no milestone's
 // finding. It's only for proofs.
+import ./awaiting
 import ./calendar { Day }
 import ./dispute { Delay, Dispute, Milestone, Task }
 import ./progress { first_day }
@@ -42,9 +43,70 @@ spec fn Addition.is_between(self, a: Scenario, b: Scenario) -> Bool {
     and every id in b.stopped_today { a.stopped_today.has(id) or @ids.has(id) }
 }
 
+// No link leads from the tasks that were there to those that are added.
+proof fn same_links(added: Addition, ids: [Text], id: Text) {
+  require added.is_unneeded(), added.has_none_of(ids)
+
+  spec (few, more) = (added.facts.tasks, added.extended.tasks)
+
+  claim scenario.awaits(few, ids, id) == scenario.awaits(more, ids, id)
+  claim if scenario.awaits(few, ids, id) { not added.ids.has(id) } by {
+    awaiting.has_a_link(few, ids, id)
+  }
+
+  awaiting.follows_links(more, ids)
+  awaiting.carries_over(few, ids, more, ids)
+  awaiting.follows_links(few, ids)
+  prove every later in more {
+    if scenario.awaits(few, ids, later.id) { few.has(later) }
+  } by {
+    awaiting.has_a_link(few, ids, later.id)
+  }
+
+  awaiting.carries_over(more, ids, few, ids)
+}
+
+proof fn same_needs(added: Addition, id: Text, day: Int) {
+  require added.is_unneeded()
+  claim scenario.is_needed(added.facts, id) == scenario.is_needed(added.extended, id)
+  claim if added.ids.has(id) { not scenario.is_needed(added.facts, id) }
+  claim scenario.is_past_completion(added.facts, id, day)
+    == scenario.is_past_completion(added.extended, id, day)
+
+  prove every milestone in added.facts.milestones {
+    is_awaited = scenario.awaits(added.extended.tasks, milestone.tasks, id)
+    is_awaited == scenario.awaits(added.facts.tasks, milestone.tasks, id)
+      and not (is_awaited and added.ids.has(id))
+  } by {
+    same_links(added, milestone.tasks, id)
+  }
+}
+
+proof fn same_end(added: Addition, task: Task, day: Int) {
+  require added.is_unneeded()
+  claim scenario.ends_before(task, added.facts, day)
+    == scenario.ends_before(task, added.extended, day)
+
+  prove every later in added.extended.tasks {
+    scenario.is_needed(added.extended, later.id)
+      == (added.facts.tasks.has(later) and scenario.is_needed(added.facts, later.id))
+  } by {
+    same_needs(added, later.id, day)
+  }
+
+  prove every later in added.facts.tasks {
+    scenario.awaits(added.facts.tasks, later.after, task.id)
+      == scenario.awaits(added.extended.tasks, later.after, task.id)
+  } by {
+    same_links(added, later.after, task.id)
+  }
+}
+
 proof fn same_stops(added: Addition, a: Scenario, b: Scenario, id: Text, day: Int) {
   require added.is_between(a, b), not added.ids.has(id)
   claim a.is_stopped(id, day) == b.is_stopped(id, day)
+
+  same_needs(added, id, day)
 }
 
 proof fn same_progress(added: Addition, a: Scenario, b: Scenario, task: Task, day: Int) {
@@ -65,8 +127,12 @@ proof fn same_completion(added: Addition, a: Scenario, b: Scenario, ids: [Text],
   decreases (max(day - first_day, 0), 1)
 
   prove every task in a.facts.tasks {
-    if not added.ids.has(task.id) { a.days_done(task, day) == b.days_done(task, day) }
+    if not added.ids.has(task.id) {
+      a.days_done(task, day) == b.days_done(task, day)
+        and scenario.ends_before(task, a.facts, day) == scenario.ends_before(task, b.facts, day)
+    }
   } by {
+    same_end(added, task, day)
     same_progress(added, a, b, task, day)
   }
 }
@@ -139,6 +205,8 @@ proof fn same_overrun_cost(added: Addition, milestone: Milestone, task: Task, lo
       spec (a, b) =
         (Scenario { facts: added.facts, today }, Scenario { facts: added.extended, today })
       same_progress(added, a, b, task, today)
+      same_progress(added, a, b, task, today + 1)
+      same_needs(added, task.id, today)
     }
   }
 }

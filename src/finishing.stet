@@ -1,4 +1,5 @@
 // Why a milestone whose tasks all have real finishes ends on the latest. It's only for proofs.
+import ./awaiting
 import ./dispute { Task }
 import ./progress { first_day }
 import ./reordering { Case }
@@ -27,6 +28,7 @@ pub proof fn real_finishes_stand(now: Case) {
   require rules.is_completed_after_its_tasks(now.milestone, now.facts)
   claim rules.ends_on_real_finish(now.found, now.milestone, now.facts)
 
+  awaiting.follows_links(now.facts.tasks, now.milestone.tasks)
   spec lived = scenario.as_delayed(now.facts, now.milestone)
   spec end = now.found.delayed_finish.day_number()
   prove lived.finishes_on(now.milestone, end)

@@ -1,8 +1,9 @@
 // Checks a dispute's cross-references, and replaces its ids with positions and its dates with days.
-part proofs/network
+part proofs/network, proofs/limits
 
 import graph
 import time { Date }
+import ./awaiting
 import ./calendar { Calendar, Closures, Day, Span, Work }
 import ./dispute { Dispute, Entry, Kind, Problem }
 import ./hindsight
@@ -65,6 +66,11 @@ pub fn Network.new(facts: Dispute) -> Network {
     completed: milestone.completed?.day_number(),
   })
 
+  prove are_milestones_of(milestones, facts, ordered)
+  prove every index, task in ordered {
+    has_work_of(tasks[index], task, facts) and are_named(tasks[index].after, task.after, ordered)
+  }
+
   linked = Network {
     tasks: hindsight.apply(tasks, milestones),
     task_sources,
@@ -80,6 +86,9 @@ pub fn Network.new(facts: Dispute) -> Network {
     needed_tasks_are_picked(linked.delays[index], delay, positions, unneeded, ordered)
   }
 
+  spec job = progress.whole_job(linked.tasks, linked.delays)
+  prove is_plan_of(job, facts, ordered)
+  proof limits_match(job, linked.milestones, facts, ordered)
   linked
 }
 
@@ -128,10 +137,15 @@ fn dependency_order(tasks: [dispute.Task]) -> List<Size> {
 
 // The listed tasks that no milestone waits for, directly or through other tasks.
 fn unneeded_tasks(facts: Dispute, order: [Size]) -> Set<Text> {
+  claim every task in facts.tasks { result.has(task.id) or scenario.is_needed(facts, task.id) }
+
+  proof awaiting.needs_follow_links(facts)
   var needed = Set.of(facts.milestones.flat_map(milestone => milestone.tasks))
 
   // A task waits only for those earlier in the order, so one pass finds them all.
   for source in reverse order {
+    invariant every id in needed { scenario.is_needed(facts, id) }
+
     task = facts.tasks[source]
     if needed.has(task.id) { needed.extend(task.after) }
   }

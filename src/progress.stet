@@ -29,6 +29,7 @@ pub spec fn Job.until(self, today: Int) -> Job { Job { ..self, today, stopped_to
 pub spec fn Job.stopping(self, tasks: [TaskIndex]) -> Job { Job { ..self, stopped_today: tasks } }
 
 pub spec fn Job.is_stopped(self, task: TaskIndex, day: Int) -> Bool {
+  if task >= @tasks.size or day > @tasks[task].last_stoppable { return false }
   if day >= @today {
     return day == @today and @stopped_today is some(tasks) and tasks.has(task)
   }
@@ -66,12 +67,14 @@ pub spec fn Job.days_done(self, task: TaskIndex, day: Int) -> Int {
 
 pub spec fn ends_after(task: Task, day: Int) -> Bool { task.finished is some(end) and day < end }
 
-spec fn ends_before(task: Task, day: Int) -> Bool { task.finished is some(end) and end < day }
+pub spec fn ends_before(task: Task, day: Int) -> Bool {
+  task.latest_end() is some(end) and end < day
+}
 
 pub spec fn Job.overruns(self, task: TaskIndex, day: Int) -> Bool {
   task < @tasks.size
     and ends_after(@tasks[task], day)
-    and not is_delayed(@delays, task, day)
+    and not @until(day + 1).is_stopped(task, day)
     and @until(day).days_done(task, day) != @tasks[task].work.days
     and @until(day).days_done(task, day + 1) == @tasks[task].work.days
 }

@@ -1,6 +1,7 @@
 // What it is for two disputes to differ only in the order of their lists, and why they then lose
 // the same days to the same delays and overruns. It's only for proofs.
 import ./assessment { MilestoneFinding }
+import ./awaiting
 import ./calendar { Day }
 import ./dispute { Delay, Dispute, Milestone, Task }
 import ./progress { first_day }
@@ -24,7 +25,7 @@ pub spec fn same_milestone(a: Milestone, b: Milestone) -> Bool {
   Milestone { ..a, tasks: b.tasks } == b and same_items(a.tasks, b.tasks)
 }
 
-// This leaves out the milestones, which don't affect each other, and what's reassigned.
+// This leaves out the milestones' terms, which don't affect each other, and what's reassigned.
 pub spec fn same_job(a: Dispute, b: Dispute) -> Bool {
   a.start == b.start
     and a.shared_fault == b.shared_fault
@@ -32,6 +33,8 @@ pub spec fn same_job(a: Dispute, b: Dispute) -> Bool {
     and same_items(a.closures, b.closures)
     and has_all_of(a, b)
     and has_all_of(b, a)
+    and has_needs_of(a, b)
+    and has_needs_of(b, a)
 }
 
 spec fn has_all_of(a: Dispute, b: Dispute) -> Bool {
@@ -43,6 +46,15 @@ spec fn has_all_of(a: Dispute, b: Dispute) -> Bool {
     }
 }
 
+// What one milestone needs, and when it was completed, can change another's figures.
+spec fn has_needs_of(a: Dispute, b: Dispute) -> Bool {
+  every milestone in b.milestones {
+    any other in a.milestones {
+      milestone.completed == other.completed and same_items(milestone.tasks, other.tasks)
+    }
+  }
+}
+
 // The same work is stopped on the same days, whoever answers for that and whenever notice was
 // given.
 pub spec fn same_work(a: Dispute, b: Dispute) -> Bool {
@@ -50,6 +62,8 @@ pub spec fn same_work(a: Dispute, b: Dispute) -> Bool {
     and same_items(a.closures, b.closures)
     and has_work_of(a, b)
     and has_work_of(b, a)
+    and has_needs_of(a, b)
+    and has_needs_of(b, a)
 }
 
 spec fn has_work_of(a: Dispute, b: Dispute) -> Bool {
@@ -69,9 +83,63 @@ spec fn same_scenario(a: Scenario, b: Scenario) -> Bool {
     and same_items(a.stopped_today, b.stopped_today)
 }
 
+proof fn same_links(a: Dispute, b: Dispute, ids: [Text], other_ids: [Text], id: Text) {
+  require has_work_of(b, a), same_items(ids, other_ids), scenario.awaits(a.tasks, ids, id)
+  claim scenario.awaits(b.tasks, other_ids, id)
+
+  awaiting.follows_links(b.tasks, other_ids)
+  awaiting.carries_over(a.tasks, ids, b.tasks, other_ids)
+}
+
+proof fn needs_carry_over(a: Dispute, b: Dispute, id: Text, day: Int) {
+  require has_work_of(b, a), has_needs_of(b, a)
+  claim if scenario.is_needed(a, id) { scenario.is_needed(b, id) }
+  claim if scenario.is_past_completion(a, id, day) { scenario.is_past_completion(b, id, day) }
+
+  prove every milestone in a.milestones {
+    every other in b.milestones {
+      if same_items(milestone.tasks, other.tasks)
+          and scenario.awaits(a.tasks, milestone.tasks, id) {
+        scenario.awaits(b.tasks, other.tasks, id)
+      }
+    }
+  } by {
+    same_links(a, b, milestone.tasks, other.tasks, id)
+  }
+}
+
+proof fn later_finish_carries_over(a: Dispute, b: Dispute, id: Text, day: Int) {
+  require has_work_of(b, a), has_needs_of(b, a)
+  claim if scenario.is_past_later_finish(a, id, day) { scenario.is_past_later_finish(b, id, day) }
+
+  prove every later in a.tasks {
+    every other in b.tasks {
+      if same_task(later, other)
+          and scenario.is_needed(a, later.id)
+          and scenario.awaits(a.tasks, later.after, id) {
+        scenario.is_needed(b, other.id) and scenario.awaits(b.tasks, other.after, id)
+      }
+    }
+  } by {
+    needs_carry_over(a, b, later.id, day)
+    same_links(a, b, later.after, other.after, id)
+  }
+}
+
+proof fn same_end(a: Dispute, b: Dispute, task: Task, other: Task, day: Int) {
+  require same_work(a, b), same_task(task, other)
+  claim scenario.ends_before(task, a, day) == scenario.ends_before(other, b, day)
+
+  later_finish_carries_over(a, b, task.id, day)
+  later_finish_carries_over(b, a, task.id, day)
+}
+
 proof fn same_stops(a: Scenario, b: Scenario, id: Text, day: Int) {
   require same_scenario(a, b)
   claim a.is_stopped(id, day) == b.is_stopped(id, day)
+
+  needs_carry_over(a.facts, b.facts, id, day)
+  needs_carry_over(b.facts, a.facts, id, day)
 }
 
 proof fn same_progress(a: Scenario, b: Scenario, task: Task, other: Task, day: Int) {
@@ -93,9 +161,13 @@ proof fn same_completion(a: Scenario, b: Scenario, ids: [Text], other_ids: [Text
 
   prove every task in a.facts.tasks {
     every other in b.facts.tasks {
-      if same_task(task, other) { a.days_done(task, day) == b.days_done(other, day) }
+      if same_task(task, other) {
+        a.days_done(task, day) == b.days_done(other, day)
+          and scenario.ends_before(task, a.facts, day) == scenario.ends_before(other, b.facts, day)
+      }
     }
   } by {
+    same_end(a.facts, b.facts, task, other, day)
     same_progress(a, b, task, other, day)
   }
 }
@@ -166,6 +238,13 @@ proof fn same_overrun_cost(
   } by {
     spec (first, second) = (Scenario { facts: a, today }, Scenario { facts: b, today })
     same_progress(first, second, tasks.0, tasks.1, today)
+    same_progress(first, second, tasks.0, tasks.1, today + 1)
+    same_stops(
+      Scenario { facts: a, today: today + 1 },
+      Scenario { facts: b, today: today + 1 },
+      tasks.0.id,
+      today,
+    )
   }
 }
 

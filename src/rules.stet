@@ -14,10 +14,42 @@ pub spec fn has_possible_completion(milestone: Milestone, facts: Dispute) -> Boo
 pub spec fn is_completed_after_its_tasks(milestone: Milestone, facts: Dispute) -> Bool {
   completed = milestone.completed else return true
   every task in facts.tasks {
-    if milestone.tasks.has(task.id) and task.finished is some(finished) {
+    if scenario.awaits(facts.tasks, milestone.tasks, task.id) and task.finished is some(finished) {
       finished.day_number() <= completed.day_number()
     }
   }
+}
+
+// No needed task is finished before one that it comes after is.
+pub spec fn has_finishes_in_order(facts: Dispute) -> Bool {
+  every later in facts.tasks {
+    every task in facts.tasks {
+      if finishes_after(later, task, facts) is some(end) and task.finished is some(date) {
+        date.day_number() <= end
+      }
+    }
+  }
+}
+
+// No needed task is finished before one that it comes after may start.
+pub spec fn has_finishes_after_starts(facts: Dispute) -> Bool {
+  every later in facts.tasks {
+    every task in facts.tasks {
+      if finishes_after(later, task, facts) is some(end) and task.not_before is some(date) {
+        date.day_number() <= end
+      }
+    }
+  }
+}
+
+// The real finish of the later task, if it's needed and comes after the other.
+spec fn finishes_after(later: Task, task: Task, facts: Dispute) -> Day? {
+  if not scenario.is_needed(facts, later.id)
+      or not scenario.awaits(facts.tasks, later.after, task.id) {
+    return none
+  }
+
+  later.finished?.day_number()
 }
 
 // If every task that the milestone lists has a real finish, the delayed finish is the latest.

@@ -8,7 +8,54 @@ import ./progress { first_day, last_day }
 // The job with its delays and overruns before `today`, and then a stop to these tasks today.
 pub spec data Scenario { facts: Dispute, today: Int, stopped_today: List<Text> = [] }
 
+pub spec data Links { count: Int }
+
+// The task is one of these, or one of them comes after it by at most this many links.
+pub spec fn awaits_within(tasks: [Task], ids: [Text], id: Text, links: Int) -> Bool {
+  decreases max(links, 0)
+
+  ids.has(id)
+    or (links > 0 and any later in tasks {
+      later.after.has(id) and awaits_within(tasks, ids, later.id, links - 1)
+    })
+}
+
+// The task is one of these, or one of them comes after it, directly or through others.
+pub spec fn awaits(tasks: [Task], ids: [Text], id: Text) -> Bool {
+  opaque
+
+  any links: Links { awaits_within(tasks, ids, id, links.count) }
+}
+
+pub spec fn is_needed(facts: Dispute, id: Text) -> Bool {
+  any milestone in facts.milestones { awaits(facts.tasks, milestone.tasks, id) }
+}
+
+// A milestone that needs the task was completed before this day.
+pub spec fn is_past_completion(facts: Dispute, id: Text, day: Int) -> Bool {
+  opaque
+
+  any milestone in facts.milestones {
+    milestone.completed is some(date)
+      and date.day_number() < day
+      and awaits(facts.tasks, milestone.tasks, id)
+  }
+}
+
+// A needed task that comes after this one was really finished before this day.
+pub spec fn is_past_later_finish(facts: Dispute, id: Text, day: Int) -> Bool {
+  opaque
+
+  any later in facts.tasks {
+    later.finished is some(date)
+      and date.day_number() < day
+      and is_needed(facts, later.id)
+      and awaits(facts.tasks, later.after, id)
+  }
+}
+
 pub spec fn Scenario.is_stopped(self, id: Text, day: Int) -> Bool {
+  if is_past_completion(@facts, id, day) { return false }
   if day >= @today { return day == @today and @stopped_today.has(id) }
   any delay in @facts.delays {
     delay.tasks.has(id) and delay.from.day_number() <= day <= delay.to.day_number()
@@ -35,8 +82,9 @@ spec fn ends_after(task: Task, day: Int) -> Bool {
   task.finished is some(date) and day < date.day_number()
 }
 
-spec fn ends_before(task: Task, day: Int) -> Bool {
-  task.finished is some(date) and date.day_number() < day
+pub spec fn ends_before(task: Task, facts: Dispute, day: Int) -> Bool {
+  date = task.finished else return is_past_later_finish(facts, task.id, day)
+  date.day_number() < day
 }
 
 // The days of work that have been done on the task before this day. A day that would have completed
@@ -56,12 +104,13 @@ pub spec fn Scenario.days_done(self, task: Task, day: Int) -> Int {
   if is_worked and not is_too_early { done + 1 } else if task.unbroken { 0 } else { done }
 }
 
-// A task is done once its real finish has passed, whatever work was left.
+// A task is done once its real finish has passed, or if it has none, that of a needed task after
+// it, whatever work was left.
 pub spec fn Scenario.is_done(self, id: Text, day: Int) -> Bool {
   decreases (max(day - first_day, 0), 1)
 
   any task in @facts.tasks {
-    task.id == id and (@days_done(task, day) == task.days or ends_before(task, day))
+    task.id == id and (@days_done(task, day) == task.days or ends_before(task, @facts, day))
   }
 }
 

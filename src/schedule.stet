@@ -57,6 +57,7 @@ pub spec fn Schedule.all_tasks(self) -> [Task] { @tasks[..] }
 
 // Each task has to be listed later than those that it waits for.
 pub fn Schedule.new(tasks: [Task]) -> Schedule {
+  proved require every task in tasks { task.can_overrun_until_finished() }
   claim if succeeds {
     identical(result.all_tasks(), tasks) and result.is_laid_out(progress.first_day - 1)
   }

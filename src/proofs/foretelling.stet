@@ -2,7 +2,7 @@
 part of schedule
 
 // The job has just this much left when the remainder is ready, and loses none of its working days.
-// If the remainder lasts until a real finish, it only matters that there's no less left.
+// If the remainder lasts until its latest end, it only matters that there's no less left.
 spec fn is_left_of(rest: Remainder, job: Job, task: TaskIndex) -> Bool {
   if task >= job.tasks.size { return false }
   left = job.tasks[task].work.days - job.days_done(task, rest.ready)
@@ -15,7 +15,7 @@ spec fn is_left_of(rest: Remainder, job: Job, task: TaskIndex) -> Bool {
 }
 
 spec fn is_cut_off(rest: Remainder, job: Job, task: TaskIndex) -> Bool {
-  task < job.tasks.size and job.tasks[task].finished == rest.dates.last
+  task < job.tasks.size and job.tasks[task].latest_end() == rest.dates.last
 }
 
 spec fn ends_with(rest: Remainder, job: Job, task: TaskIndex) -> Bool {
@@ -97,7 +97,7 @@ proof fn uses_a_run_of_days(rest: Remainder, job: Job, task: TaskIndex, day: Int
   }
 }
 
-// Work that lasts until a real finish gains at most its open days, so it isn't done any sooner.
+// Work that lasts until its latest end gains at most its open days, so it isn't done any sooner.
 proof fn falls_short(rest: Remainder, job: Job, task: TaskIndex, day: Int) {
   require is_under_way(rest, job, task), is_cut_off(rest, job, task)
   require rest.ready <= day <= rest.dates.last

@@ -69,6 +69,22 @@ proof fn needed_tasks_are_picked(
 // The job is the dispute's, with just these tasks, in this order. None waits for one that's left
 // out.
 spec fn is_job_of(job: Job, facts: Dispute, ordered: [dispute.Task]) -> Bool {
+  is_plan_of(job, facts, ordered) and has_limits_of(job.tasks, facts, ordered)
+}
+
+// Each task ends, and can no longer be stopped, when the dispute's finishes and completions say.
+spec fn has_limits_of(tasks: [schedule.Task], facts: Dispute, ordered: [dispute.Task]) -> Bool {
+  tasks.size == ordered.size and every index, task in ordered {
+    (every day: Int {
+      progress.ends_before(tasks[index], day) == scenario.ends_before(task, facts, day)
+    })
+      and every day: Day {
+        (tasks[index].last_stoppable < day) == scenario.is_past_completion(facts, task.id, day)
+      }
+  }
+}
+
+spec fn is_plan_of(job: Job, facts: Dispute, ordered: [dispute.Task]) -> Bool {
   job.tasks.size == ordered.size
     and ordered.size <= 1 << 56
     and job.delays.size == facts.delays.size
@@ -92,19 +108,17 @@ pub spec fn Network.has_job_of(self, facts: Dispute) -> Bool {
   if any source in @task_sources { source >= facts.tasks.size } { return false }
   ordered = @task_sources.map(source => facts.tasks[source])
   is_job_of(progress.whole_job(@tasks, @delays), facts, ordered)
-    and @milestones.size == facts.milestones.size
-    and every index, milestone in facts.milestones {
-      @milestones[index].completed == milestone.completed?.day_number()
-        and are_named(@milestones[index].tasks, milestone.tasks, ordered)
-    }
+    and are_milestones_of(@milestones, facts, ordered)
 }
 
-pub proof fn listed_tasks_are_linked(linked: Network, facts: Dispute, at: Int) {
-  require linked.has_job_of(facts), 0 <= at < facts.milestones.size
-  claim at < linked.milestones.size and every source, task in facts.tasks {
-    if facts.milestones[at].tasks.has(task.id) {
-      any index in linked.milestones[at].tasks { linked.task_sources.get(index) == source }
-    }
+spec fn are_milestones_of(
+  linked: [insertion.Milestone],
+  facts: Dispute,
+  ordered: [dispute.Task],
+) -> Bool {
+  linked.size == facts.milestones.size and every index, milestone in facts.milestones {
+    linked[index].completed == milestone.completed?.day_number()
+      and are_named(linked[index].tasks, milestone.tasks, ordered)
   }
 }
 

@@ -6,7 +6,8 @@ pub spec fn Schedule.works_on(self, task: TaskIndex, day: Int) -> Bool {
     and task < @remainders.size
     and @remainders[task].dates.first <= day <= @remainders[task].dates.last
     and @tasks[task].calendar.is_open(day)
-    and not (@tasks[task].finished is some(end) and end == day)
+    and not (@tasks[task].latest_end() is some(end) and end == day)
+    and day <= @tasks[task].last_stoppable
 }
 
 pub spec fn Schedule.ends_early_on(self, task: TaskIndex, day: Int) -> Bool {
@@ -28,14 +29,20 @@ spec fn Schedule.is_placed(self, task: TaskIndex) -> Bool {
   whole = @tasks.get(task) else return false
   @is_ready(task, rest.ready)
     and fits(rest, whole)
+    and whole.can_overrun_until_finished()
     and every earlier in whole.after { earlier < task }
 }
 
-// The work has the first dates that it fits, unless it lasts until the task's real finish.
+// No completion shows that the task was done before its real finish.
+pub spec fn Task.can_overrun_until_finished(self) -> Bool {
+  if @finished is some(end) { end <= @last_stoppable } else { true }
+}
+
+// The work has the first dates that it fits, unless it lasts until the task's latest end.
 spec fn Task.has_dates(self, work: Work, ready: Int, dates: Span) -> Bool {
-  if @finished == dates.last { return @calendar.lasts_through(work, ready, dates) }
-  @calendar.is_first_fit(work, ready, dates)
-    and (@finished is none or progress.ends_after(self, dates.last))
+  end = @latest_end() else return @calendar.is_first_fit(work, ready, dates)
+  if end == dates.last { return @calendar.lasts_through(work, ready, dates) }
+  @calendar.is_first_fit(work, ready, dates) and dates.last < end
 }
 
 spec fn fits(rest: Remainder, whole: Task) -> Bool {
