@@ -177,6 +177,8 @@ pub fn refund_if_all_accepted(facts: Dispute) -> Amount {
   a smaller refund or less in site costs.
 - Listing things in another order changes no milestone's finish dates, deadlines or amounts.
 - Nor does adding tasks that no milestone needs, with any delays to them alone.
+- Nor does listing a task in a milestone that already needs it, or in the `after` of a task that
+  already comes after it.
 - Changing `notice_days` or any `notified` changes no milestone's planned or delayed finish.
 
 The proofs take their meaning from [scenario.stet](src/scenario.stet), which defines the day-by-day
@@ -188,7 +190,8 @@ true: a mistyped `finished` or `notified`, or a closure left out, can change the
 - Which disputes are refused, and why. The proofs don't say that a sound dispute gets an answer.
   Random disputes test the refusals for running out of closures, a delay that never ends, a
   completion before the start and a contradicted real finish. They also test that adding work which
-  no milestone needs never gets a dispute refused. Examples test the other refusals.
+  no milestone needs, or naming work that's already waited for, never gets a dispute refused.
+  Examples test the other refusals.
 - Each delay's effect, where one period ends and the next begins, and what else a period shows: its
   days past due, its fault, the date that it arose, whether it's a knock-on and the order of its
   names. No amount is worked out from these. On random disputes, with and without real finishes, the

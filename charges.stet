@@ -18,6 +18,7 @@ import ./src/notifying
 import ./src/progress
 import ./src/reassigning
 import ./src/relief
+import ./src/relisting { Relisting }
 import ./src/reordering { Case }
 import ./src/rules
 import ./src/schedule { Schedule }
@@ -63,6 +64,9 @@ pub fn assess(facts: Dispute) -> Assessment fails Problem uses nothing {
   claim if succeeds {
     rules.has_finishes_in_order(facts) and rules.has_finishes_after_starts(facts)
   }
+
+  // Each id names one task.
+  claim if succeeds { facts.tasks.all_distinct(task => task.id) }
 
   // Every milestone is assessed, and none is given more money or time than it lost.
   claim if succeeds { result.milestones.size == facts.milestones.size }
@@ -169,6 +173,7 @@ pub proof fn accepting_never_costs_the_contractor(
   }
 
   if assess(facts) returns first and assess(reopened) returns second {
+    reordering.job_is_its_own(reopened, facts)  // Without this, the search is long.
     reassigning.never_costs(case_of(reopened, second, index), case_of(facts, first, index))
   }
 }
@@ -217,6 +222,32 @@ pub proof fn unneeded_work_makes_no_difference(
 
   if assess(facts) returns first and assess(extended) returns second {
     extending.finding_stands(added, case_of(extended, second, index))
+    reordering.job_is_its_own(facts, facts)  // Both findings are now of one dispute.
+    reordering.same_outcomes(case_of(facts, first, index), case_of(facts, second, index))
+  }
+}
+
+// Listing a task in a milestone that already needs it, or in the `after` of a task that already
+// comes after it, changes no milestone's dates or money.
+pub proof fn naming_awaited_work_makes_no_difference(
+  facts: Dispute,
+  relisted: Dispute,
+  index: Size,
+) {
+  spec change = Relisting { facts, relisted }
+
+  require change.adds_no_wait(), index < facts.milestones.size
+
+  claim if assess(facts) returns first and assess(relisted) returns second {
+    (found, again) = (first.milestones[index], second.milestones[index])
+    reordering.same_dates(found, again)
+      and found.before == again.before
+      and found.after == again.after
+  }
+
+  if assess(facts) returns first and assess(relisted) returns second {
+    relisting.finding_stands(change, index, case_of(relisted, second, index))
+    reordering.job_is_its_own(facts, facts)  // Both findings are now of one dispute.
     reordering.same_outcomes(case_of(facts, first, index), case_of(facts, second, index))
   }
 }

@@ -37,6 +37,12 @@ pub spec fn same_job(a: Dispute, b: Dispute) -> Bool {
     and has_needs_of(b, a)
 }
 
+// A dispute has the same job as itself, whatever is reassigned.
+pub proof fn job_is_its_own(a: Dispute, b: Dispute) {
+  require a == Dispute { ..b, reassigned: a.reassigned }
+  claim same_job(a, b)
+}
+
 spec fn has_all_of(a: Dispute, b: Dispute) -> Bool {
   (every task in b.tasks {
     any other in a.tasks { same_task(task, other) }

@@ -1,0 +1,443 @@
+// What it is to name tasks that are already waited for, and why that changes no milestone's
+// finding. It's only for proofs.
+import ./awaiting
+import ./calendar { Day }
+import ./dispute { Dispute, Milestone, Task }
+import ./progress { first_day }
+import ./relief { Cause, Tally }
+import ./reordering { Case }
+import ./rules
+import ./scenario { Scenario, awaits, is_needed }
+
+// A dispute, and the same one with longer lists of tasks.
+pub spec data Relisting { facts: Dispute, relisted: Dispute }
+
+// Each milestone and each task names what it did, and perhaps more of what it already waited for.
+pub spec fn Relisting.adds_no_wait(self) -> Bool {
+  Dispute { tasks, milestones, .. } = @relisted
+  @relisted == Dispute { ..@facts, tasks, milestones }
+    and tasks.size == @facts.tasks.size
+    and milestones.size == @facts.milestones.size
+    and (every at, task in @facts.tasks { @is_same_task(task, tasks[at]) })
+    and every at, milestone in @facts.milestones { @is_same_milestone(milestone, milestones[at]) }
+}
+
+spec fn Relisting.is_same_task(self, task: Task, other: Task) -> Bool {
+  Task { ..task, after: other.after } == other and @is_implied(task.after, other.after)
+}
+
+spec fn Relisting.is_same_milestone(self, milestone: Milestone, other: Milestone) -> Bool {
+  Milestone { ..milestone, tasks: other.tasks } == other
+    and @is_implied(milestone.tasks, other.tasks)
+}
+
+spec fn Relisting.is_implied(self, ids: [Text], longer: [Text]) -> Bool {
+  (every id in ids { longer.has(id) }) and every id in longer {
+    ids.has(id) or any task in @facts.tasks { task.id == id and awaits(@facts.tasks, ids, id) }
+  }
+}
+
+// The checks that every assessed dispute has passed.
+pub spec fn is_sound(facts: Dispute) -> Bool {
+  facts.tasks.all_distinct(task => task.id) and rules.has_finishes_in_order(facts)
+}
+
+spec fn are_needed(facts: Dispute, ids: [Text]) -> Bool {
+  every id in ids { is_needed(facts, id) }
+}
+
+proof fn stays_done(lived: Scenario, id: Text, day: Int) {
+  require lived.is_done(id, day - 1)
+  claim lived.is_done(id, day)
+
+  prove every task in lived.facts.tasks {
+    if lived.days_done(task, day - 1) == task.days { lived.days_done(task, day) == task.days }
+  }
+
+  prove if scenario.is_past_later_finish(lived.facts, id, day - 1) {
+    scenario.is_past_later_finish(lived.facts, id, day)
+  }
+}
+
+proof fn waits_to_start(lived: Scenario, later: Task, id: Text, day: Int) {
+  require later.after.has(id), lived.days_done(later, day) != 0
+  claim lived.is_done(id, day)
+  decreases max(day - first_day, 0)
+
+  if lived.days_done(later, day - 1) != 0 { waits_to_start(lived, later, id, day - 1) }
+  stays_done(lived, id, day)
+}
+
+// A needed task is never done before one that it comes after.
+proof fn is_done_in_order(lived: Scenario, later: Task, task: Task, day: Int) {
+  require is_sound(lived.facts), lived.facts.tasks.has(later), lived.facts.tasks.has(task)
+  require later.after.has(task.id), is_needed(lived.facts, later.id), lived.is_done(later.id, day)
+  claim lived.is_done(task.id, day)
+
+  if lived.days_done(later, day) == later.days {
+    waits_to_start(lived, later, task.id, day)
+  } else {
+    awaiting.finish_passes_back(lived.facts, later, task.id, day)
+    prove scenario.ends_before(task, lived.facts, day)
+  }
+}
+
+proof fn awaited_within_are_done(lived: Scenario, ids: [Text], day: Int, links: Int) {
+  require is_sound(lived.facts), are_needed(lived.facts, ids), lived.are_done(ids, day)
+  claim every task in lived.facts.tasks {
+    if scenario.awaits_within(lived.facts.tasks, ids, task.id, links) {
+      is_needed(lived.facts, task.id) and lived.is_done(task.id, day)
+    }
+  }
+
+  decreases max(links, 0)
+
+  if links > 0 {
+    awaited_within_are_done(lived, ids, day, links - 1)
+    awaiting.needs_follow_links(lived.facts)
+    prove every later in lived.facts.tasks {
+      every task in lived.facts.tasks {
+        if later.after.has(task.id)
+            and is_needed(lived.facts, later.id)
+            and lived.is_done(later.id, day) {
+          lived.is_done(task.id, day)
+        }
+      }
+    } by {
+      is_done_in_order(lived, later, task, day)
+    }
+  }
+}
+
+// So waiting for the longer list is no different, and all of it is needed.
+proof fn longer_list_is_done(
+  change: Relisting,
+  lived: Scenario,
+  ids: [Text],
+  longer: [Text],
+  day: Int,
+) {
+  require lived.facts == change.facts, is_sound(lived.facts), are_needed(lived.facts, ids)
+  require change.is_implied(ids, longer), lived.are_done(ids, day)
+  claim are_needed(lived.facts, longer) and lived.are_done(longer, day)
+
+  prove every task in lived.facts.tasks {
+    every links: scenario.Links {
+      if scenario.awaits_within(lived.facts.tasks, ids, task.id, links.count) {
+        is_needed(lived.facts, task.id) and lived.is_done(task.id, day)
+      }
+    }
+  } by {
+    awaited_within_are_done(lived, ids, day, links.count)
+  }
+}
+
+proof fn same_links(change: Relisting, ids: [Text], longer: [Text], id: Text) {
+  require change.adds_no_wait(), change.is_implied(ids, longer)
+
+  spec (tasks, others) = (change.facts.tasks, change.relisted.tasks)
+
+  claim awaits(tasks, ids, id) == awaits(others, longer, id)
+
+  awaiting.follows_links(others, longer)
+  prove every at, later in tasks {
+    others.has(others[at]) and change.is_same_task(later, others[at])
+  }
+
+  awaiting.carries_over(tasks, ids, others, longer)
+  awaiting.follows_links(tasks, ids)
+  prove every at, later in others {
+    every earlier in later.after {
+      if awaits(tasks, ids, later.id) { awaits(tasks, ids, earlier) }
+    }
+  } by {
+    prove change.is_same_task(tasks[at], later)
+    awaiting.carries_over(tasks, tasks[at].after, tasks, ids)
+  }
+
+  awaiting.carries_over(others, longer, tasks, ids)
+}
+
+proof fn same_needs(change: Relisting, id: Text, day: Int) {
+  require change.adds_no_wait()
+  claim is_needed(change.facts, id) == is_needed(change.relisted, id)
+  claim scenario.is_past_completion(change.facts, id, day)
+    == scenario.is_past_completion(change.relisted, id, day)
+
+  prove every at, milestone in change.facts.milestones {
+    awaits(change.facts.tasks, milestone.tasks, id)
+      == awaits(change.relisted.tasks, change.relisted.milestones[at].tasks, id)
+  } by {
+    same_links(change, milestone.tasks, change.relisted.milestones[at].tasks, id)
+  }
+}
+
+proof fn same_later_finish(change: Relisting, id: Text, day: Int) {
+  require change.adds_no_wait()
+  claim scenario.is_past_later_finish(change.facts, id, day)
+    == scenario.is_past_later_finish(change.relisted, id, day)
+
+  prove every at, later in change.facts.tasks {
+    is_needed(change.facts, later.id) == is_needed(change.relisted, later.id)
+      and awaits(change.facts.tasks, later.after, id)
+        == awaits(change.relisted.tasks, change.relisted.tasks[at].after, id)
+  } by {
+    same_needs(change, later.id, day)
+    same_links(change, later.after, change.relisted.tasks[at].after, id)
+  }
+}
+
+// The scenarios are of the two disputes, and stop the same needed work.
+spec fn Relisting.is_between(self, a: Scenario, b: Scenario) -> Bool {
+  @adds_no_wait()
+    and is_sound(@facts)
+    and a.facts == @facts
+    and b.facts == @relisted
+    and a.today == b.today
+    and (every id in a.stopped_today { b.stopped_today.has(id) or not is_needed(@facts, id) })
+    and every id in b.stopped_today { a.stopped_today.has(id) or not is_needed(@facts, id) }
+}
+
+proof fn same_stops(change: Relisting, a: Scenario, b: Scenario, id: Text, day: Int) {
+  require change.is_between(a, b), is_needed(a.facts, id)
+  claim a.is_stopped(id, day) == b.is_stopped(id, day)
+
+  same_needs(change, id, day)
+}
+
+proof fn same_progress(
+  change: Relisting,
+  a: Scenario,
+  b: Scenario,
+  task: Task,
+  other: Task,
+  day: Int,
+) {
+  require change.is_between(a, b), change.is_same_task(task, other)
+  require a.facts.tasks.has(task), is_needed(a.facts, task.id)
+  claim a.days_done(task, day) == b.days_done(other, day)
+  decreases (max(day - first_day, 0), 0)
+
+  if day > first_day {
+    same_progress(change, a, b, task, other, day - 1)
+    prove are_needed(a.facts, task.after) by { awaiting.needs_follow_links(a.facts) }
+    same_completion(change, a, b, task.after, other.after, day - 1)
+    same_stops(change, a, b, task.id, day - 1)
+  }
+}
+
+proof fn same_state(change: Relisting, a: Scenario, b: Scenario, id: Text, day: Int) {
+  require change.is_between(a, b), is_needed(a.facts, id)
+  claim a.is_done(id, day) == b.is_done(id, day)
+  decreases (max(day - first_day, 0), 1)
+
+  same_later_finish(change, id, day)
+  prove every at, task in a.facts.tasks {
+    if task.id == id {
+      a.days_done(task, day) == b.days_done(b.facts.tasks[at], day)
+        and scenario.ends_before(task, a.facts, day)
+          == scenario.ends_before(b.facts.tasks[at], b.facts, day)
+    }
+  } by {
+    same_progress(change, a, b, task, b.facts.tasks[at], day)
+  }
+}
+
+proof fn same_completion(
+  change: Relisting,
+  a: Scenario,
+  b: Scenario,
+  ids: [Text],
+  longer: [Text],
+  day: Int,
+) {
+  require change.is_between(a, b), change.is_implied(ids, longer), are_needed(a.facts, ids)
+  claim a.are_done(ids, day) == b.are_done(longer, day)
+  decreases (max(day - first_day, 0), 2)
+
+  if a.are_done(ids, day) { longer_list_is_done(change, a, ids, longer, day) }
+  prove every id in longer {
+    if is_needed(a.facts, id) { a.is_done(id, day) == b.is_done(id, day) }
+  } by {
+    same_state(change, a, b, id, day)
+  }
+}
+
+// These are one milestone, in the two disputes.
+spec fn Relisting.is_about(self, milestones: (Milestone, Milestone)) -> Bool {
+  @adds_no_wait()
+    and is_sound(@facts)
+    and @is_same_milestone(milestones.0, milestones.1)
+    and are_needed(@facts, milestones.0.tasks)
+}
+
+proof fn same_finish(
+  change: Relisting,
+  milestones: (Milestone, Milestone),
+  today: Int,
+  finish: Day,
+) {
+  require change.is_about(milestones)
+
+  spec (a, b) =
+    (Scenario { facts: change.facts, today }, Scenario { facts: change.relisted, today })
+
+  claim a.finishes_on(milestones.0, finish) == b.finishes_on(milestones.1, finish)
+
+  prove every day: Day {
+    a.are_done(milestones.0.tasks, day + 1) == b.are_done(milestones.1.tasks, day + 1)
+  } by {
+    same_completion(change, a, b, milestones.0.tasks, milestones.1.tasks, day + 1)
+  }
+}
+
+// A stop costs the same in both, and nothing if it stops no needed task.
+proof fn same_cost_on(
+  change: Relisting,
+  milestones: (Milestone, Milestone),
+  stopped: [Text],
+  today: Int,
+  lost: Day,
+) {
+  require change.is_about(milestones)
+
+  spec costs = scenario.costs(change.facts, milestones.0, stopped, today, lost)
+
+  claim costs == scenario.costs(change.relisted, milestones.1, stopped, today, lost)
+  claim if costs {
+    any id in stopped { is_needed(change.facts, id) }
+  }
+
+  spec (a, b) =
+    (Scenario { facts: change.facts, today }, Scenario { facts: change.relisted, today })
+  spec (ids, longer) = (milestones.0.tasks, milestones.1.tasks)
+  spec tried = Scenario { ..a, stopped_today: stopped }
+  same_completion(change, a, b, ids, longer, lost)
+  same_completion(change, tried, Scenario { ..b, stopped_today: stopped }, ids, longer, lost)
+  if (every id in stopped { not is_needed(change.facts, id) }) {
+    same_completion(change, tried, b, ids, longer, lost)
+  }
+}
+
+proof fn same_overrun_cost(
+  change: Relisting,
+  milestones: (Milestone, Milestone),
+  task: Task,
+  other: Task,
+  lost: Day,
+) {
+  require change.is_about(milestones),
+    change.is_same_task(task, other),
+    change.facts.tasks.has(task)
+  claim scenario.overrun_has_cost(change.facts, milestones.0, task, lost)
+    == scenario.overrun_has_cost(change.relisted, milestones.1, other, lost)
+
+  prove every today: Int {
+    costs = scenario.costs(change.facts, milestones.0, [task.id], today, lost)
+    costs == scenario.costs(change.relisted, milestones.1, [task.id], today, lost)
+      and (is_needed(change.facts, task.id) or not costs)
+  } by {
+    same_cost_on(change, milestones, [task.id], today, lost)
+  }
+
+  if is_needed(change.facts, task.id) {
+    prove every today: Int {
+      scenario.overruns(change.facts, task, today)
+        == scenario.overruns(change.relisted, other, today)
+    } by {
+      spec (a, b) =
+        (Scenario { facts: change.facts, today }, Scenario { facts: change.relisted, today })
+      same_progress(change, a, b, task, other, today)
+      same_progress(change, a, b, task, other, today + 1)
+      same_needs(change, task.id, today)
+    }
+  }
+}
+
+proof fn same_trace(change: Relisting, milestone: Milestone, now: Case) {
+  spec milestones = (milestone, now.milestone)
+
+  require change.is_about(milestones), rules.is_traced(now.found, now.milestone, change.relisted)
+
+  claim rules.is_traced(now.found, milestone, change.facts)
+
+  spec end = scenario.as_delayed(change.facts, milestone).today
+  same_finish(change, milestones, first_day, now.found.planned_finish.day_number())
+  same_finish(change, milestones, end, now.found.delayed_finish.day_number())
+  prove every delay in change.facts.delays {
+    every lost: Day {
+      scenario.has_cost(change.facts, milestone, delay, lost)
+        == scenario.has_cost(change.relisted, now.milestone, delay, lost)
+    }
+  } by {
+    prove every today: Int {
+      scenario.costs(change.facts, milestone, delay.tasks, today, lost)
+        == scenario.costs(change.relisted, now.milestone, delay.tasks, today, lost)
+    } by {
+      same_cost_on(change, milestones, delay.tasks, today, lost)
+    }
+  }
+
+  prove every at, task in change.facts.tasks {
+    every lost: Day {
+      rules.blames_overrun(now.found, task, lost)
+        == scenario.overrun_has_cost(change.facts, milestone, task, lost)
+    }
+  } by {
+    spec other = change.relisted.tasks[at]
+    same_overrun_cost(change, milestones, task, other, lost)
+    prove rules.blames_overrun(now.found, other, lost)
+      == scenario.overrun_has_cost(change.relisted, now.milestone, other, lost)
+  }
+}
+
+proof fn same_tally(facts: Dispute, now: Case, days: Tally) {
+  require now.facts == Dispute { ..facts, tasks: now.facts.tasks, milestones: now.facts.milestones }
+  require facts.tasks.size == now.facts.tasks.size,
+    every at, task in facts.tasks { task.id == now.facts.tasks[at].id }
+  require rules.is_tally_of(days, now.found, now.facts)
+  claim rules.is_tally_of(days, now.found, facts)
+
+  spec late = rules.late_days(now.found)
+  prove every lost: Day {
+    every at, task in facts.tasks {
+      rules.blames_overrun(now.found, task, lost)
+        == rules.blames_overrun(now.found, now.facts.tasks[at], lost)
+    }
+  }
+
+  prove every lost in late {
+    every side: Cause {
+      rules.is_caused_by(side, now.found, facts, lost)
+        == rules.is_caused_by(side, now.found, now.facts, lost)
+    }
+  }
+
+  prove every by_client: Bool {
+    every by_contractor: Bool {
+      rules.days_caused(late, now.found, facts, by_client, by_contractor)
+        == rules.days_caused(late, now.found, now.facts, by_client, by_contractor)
+    }
+  }
+}
+
+// A finding that's right with the longer lists is right without them.
+pub proof fn finding_stands(change: Relisting, index: Size, now: Case) {
+  require change.adds_no_wait(), is_sound(change.facts), index < change.facts.milestones.size
+  require now.facts == change.relisted,
+    now.milestone == change.relisted.milestones[index],
+    now.keeps_rules()
+
+  spec milestone = change.facts.milestones[index]
+
+  claim Case { ..now, facts: change.facts, milestone }.keeps_rules()
+
+  prove are_needed(change.facts, milestone.tasks) by { awaiting.needs_follow_links(change.facts) }
+  same_trace(change, milestone, now)
+  same_tally(change.facts, now, now.found.after.days_by_fault)
+  same_tally(
+    rules.as_first_recorded(change.facts),
+    now.as_first_recorded(),
+    now.found.before.days_by_fault,
+  )
+}
