@@ -73,3 +73,35 @@ PYTHON
 grep -qx '  Deductions to return  1,250,000.00' out
 grep -qx '  Site costs owed         125,000.00' out
 [ "$(grep -c ' (notice too late)$' out)" = 2500 ]
+
+# Only each section's last task now has a real finish, 250 days late. That limits all the tasks before
+# it, though the milestone lists them too, so each section earns 250 days.
+python3 - > limited.json <<'PYTHON'
+import datetime, json
+
+dispute = json.load(open("large.json"))
+for task in dispute["tasks"][199::200]:
+    task["finished"] = str(datetime.date(2026, 1, 1) + datetime.timedelta(1249))
+print(json.dumps(dispute))
+PYTHON
+
+"$PROGRAM" limited.json > out
+grep -qx '  Site costs owed         125,000.00' out
+[ "$(grep -c ' absorbed by spare time, or made up$' out)" = 2500 ]
+
+# Each section now has a second milestone, which needs the delayed tasks and was completed after half
+# of the delays. So each section earns 250 days.
+python3 - > completed.json <<'PYTHON'
+import datetime, json
+
+dispute = json.load(open("large.json"))
+completed = str(datetime.date(2026, 1, 1) + datetime.timedelta(499))
+for task in dispute["tasks"][99::200]:
+    dispute["milestones"].append({"id": f"{task['id']} done", "tasks": [task["id"]], "due": completed,
+                                  "completed": completed, "daily_charge": 0, "deducted": 0})
+print(json.dumps(dispute))
+PYTHON
+
+"$PROGRAM" completed.json > out
+grep -qx '  Site costs owed         125,000.00' out
+[ "$(grep -c ' stopped no scheduled work ' out)" = 2500 ]
