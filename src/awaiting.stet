@@ -28,20 +28,6 @@ pub proof fn follows_links(tasks: [Task], ids: [Text]) {
   }
 }
 
-// Nothing else is.
-pub proof fn has_a_link(tasks: [Task], ids: [Text], id: Text) {
-  require awaits(tasks, ids, id)
-  claim ids.has(id) or any later in tasks { later.after.has(id) and awaits(tasks, ids, later.id) }
-
-  prove every links: Links {
-    every later in tasks {
-      if awaits_within(tasks, ids, later.id, links.count - 1) { awaits(tasks, ids, later.id) }
-    }
-  } by {
-    has_links(tasks, ids, later.id, Links { count: links.count - 1 })
-  }
-}
-
 // The second list of tasks awaits the first's ids, and follows each link that those lead along.
 pub spec fn keeps_up(tasks: [Task], ids: [Text], others: [Task], other_ids: [Text]) -> Bool {
   (every id in ids { awaits(others, other_ids, id) }) and every later in tasks {
@@ -86,8 +72,6 @@ pub proof fn carries_over(tasks: [Task], ids: [Text], others: [Task], other_ids:
 pub proof fn needs_follow_links(facts: Dispute) {
   claim every milestone in facts.milestones {
     every id in milestone.tasks { scenario.is_needed(facts, id) }
-  } by {
-    follows_links(facts.tasks, milestone.tasks)
   }
 
   claim every later in facts.tasks {
@@ -126,7 +110,6 @@ pub proof fn finish_passes_back(facts: Dispute, later: Task, id: Text, day: Int)
   require is_past_a_finish(facts, later, day)
   claim scenario.is_past_later_finish(facts, id, day)
 
-  follows_links(facts.tasks, later.after)
   prove every last in facts.tasks {
     if awaits(facts.tasks, last.after, later.id) { awaits(facts.tasks, last.after, id) }
   } by {

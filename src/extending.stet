@@ -50,19 +50,11 @@ proof fn same_links(added: Addition, ids: [Text], id: Text) {
   spec (few, more) = (added.facts.tasks, added.extended.tasks)
 
   claim scenario.awaits(few, ids, id) == scenario.awaits(more, ids, id)
-  claim if scenario.awaits(few, ids, id) { not added.ids.has(id) } by {
-    awaiting.has_a_link(few, ids, id)
-  }
+  claim if scenario.awaits(few, ids, id) { not added.ids.has(id) }
 
   awaiting.follows_links(more, ids)
   awaiting.carries_over(few, ids, more, ids)
   awaiting.follows_links(few, ids)
-  prove every later in more {
-    if scenario.awaits(few, ids, later.id) { few.has(later) }
-  } by {
-    awaiting.has_a_link(few, ids, later.id)
-  }
-
   awaiting.carries_over(more, ids, few, ids)
 }
 
@@ -205,7 +197,6 @@ proof fn same_overrun_cost(added: Addition, milestone: Milestone, task: Task, lo
       spec (a, b) =
         (Scenario { facts: added.facts, today }, Scenario { facts: added.extended, today })
       same_progress(added, a, b, task, today)
-      same_progress(added, a, b, task, today + 1)
       same_needs(added, task.id, today)
     }
   }

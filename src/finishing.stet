@@ -31,7 +31,6 @@ pub proof fn real_finishes_stand(now: Case) {
   awaiting.follows_links(now.facts.tasks, now.milestone.tasks)
   spec lived = scenario.as_delayed(now.facts, now.milestone)
   spec end = now.found.delayed_finish.day_number()
-  prove lived.finishes_on(now.milestone, end)
   prove lived.are_done(now.milestone.tasks, end + 1)
   if end > first_day {
     spec eve = end - 1

@@ -7,6 +7,7 @@ import ./schedule { Task }
 
 const no_day = Int.max_value()  // Later than any date.
 
+// Fills in each task's `done_by` and `last_stoppable`. The tasks have to be in dependency order.
 pub fn apply(tasks: [Task], milestones: [Milestone]) -> List<Task> {
   require every later, task in tasks {
     every earlier in task.after { earlier < later }
@@ -15,30 +16,12 @@ pub fn apply(tasks: [Task], milestones: [Milestone]) -> List<Task> {
   claim differ_only_in_limits(result, tasks) and is_applied(result, milestones)
 
   finishes = earliest_onward(tasks.map(task => task.finished else no_day), tasks)
-  listed = first_completions(tasks.size, milestones)
-  spec own = listed
-  completions = earliest_onward(listed, tasks)
-  limited = List.filled_by(tasks.size, index => Task {
+  completions = earliest_onward(first_completions(tasks.size, milestones), tasks)
+  List.filled_by(tasks.size, index => Task {
     ..tasks[index],
     done_by: Day.of(finishes[index]),
     last_stoppable: Day.of(completions[index]) else calendar.last_day,
   })
-
-  prove every day in finishes { day == no_day or Day.of(day) is not none }
-  prove every day in completions { day == no_day or Day.of(day) is not none }
-  prove every index in 0..tasks.size {
-    every day: Int { has_done_by(limited, index, day) }
-  } by {
-    done_by_follows(limited, tasks, finishes, index, day)
-  }
-
-  prove every index in 0..tasks.size {
-    every day: Day { has_last_stoppable(limited, milestones, index, day) }
-  } by {
-    last_stoppable_follows(limited, tasks, milestones, own, completions, index, day)
-  }
-
-  limited
 }
 
 // For each task, the earliest completion of a milestone that lists it.
@@ -64,9 +47,6 @@ fn earliest_onward(take days: List<Int>, tasks: [Task]) -> List<Int> {
   claim are_earliest(result, old days, tasks, 0) and every day in result { (old days).has(day) }
 
   for later, task in reverse tasks {
-    invariant are_earliest(days, old days, tasks, later)
-    invariant every day in days { (old days).has(day) }
-
     spec was = days
     for at, earlier in task.after {
       invariant days.size == was.size and every other, day in days {

@@ -49,14 +49,6 @@ spec fn are_needed(facts: Dispute, ids: [Text]) -> Bool {
 proof fn stays_done(lived: Scenario, id: Text, day: Int) {
   require lived.is_done(id, day - 1)
   claim lived.is_done(id, day)
-
-  prove every task in lived.facts.tasks {
-    if lived.days_done(task, day - 1) == task.days { lived.days_done(task, day) == task.days }
-  }
-
-  prove if scenario.is_past_later_finish(lived.facts, id, day - 1) {
-    scenario.is_past_later_finish(lived.facts, id, day)
-  }
 }
 
 proof fn waits_to_start(lived: Scenario, later: Task, id: Text, day: Int) {
@@ -78,7 +70,6 @@ proof fn is_done_in_order(lived: Scenario, later: Task, task: Task, day: Int) {
     waits_to_start(lived, later, task.id, day)
   } else {
     awaiting.finish_passes_back(lived.facts, later, task.id, day)
-    prove scenario.ends_before(task, lived.facts, day)
   }
 }
 
@@ -140,9 +131,6 @@ proof fn same_links(change: Relisting, ids: [Text], longer: [Text], id: Text) {
   claim awaits(tasks, ids, id) == awaits(others, longer, id)
 
   awaiting.follows_links(others, longer)
-  prove every at, later in tasks {
-    others.has(others[at]) and change.is_same_task(later, others[at])
-  }
 
   awaiting.carries_over(tasks, ids, others, longer)
   awaiting.follows_links(tasks, ids)
@@ -151,7 +139,6 @@ proof fn same_links(change: Relisting, ids: [Text], longer: [Text], id: Text) {
       if awaits(tasks, ids, later.id) { awaits(tasks, ids, earlier) }
     }
   } by {
-    prove change.is_same_task(tasks[at], later)
     awaiting.carries_over(tasks, tasks[at].after, tasks, ids)
   }
 
@@ -182,7 +169,6 @@ proof fn same_later_finish(change: Relisting, id: Text, day: Int) {
       and awaits(change.facts.tasks, later.after, id)
         == awaits(change.relisted.tasks, change.relisted.tasks[at].after, id)
   } by {
-    same_needs(change, later.id, day)
     same_links(change, later.after, change.relisted.tasks[at].after, id)
   }
 }
@@ -386,8 +372,6 @@ proof fn same_trace(change: Relisting, milestone: Milestone, now: Case) {
   } by {
     spec other = change.relisted.tasks[at]
     same_overrun_cost(change, milestones, task, other, lost)
-    prove rules.blames_overrun(now.found, other, lost)
-      == scenario.overrun_has_cost(change.relisted, now.milestone, other, lost)
   }
 }
 
@@ -399,12 +383,6 @@ proof fn same_tally(facts: Dispute, now: Case, days: Tally) {
   claim rules.is_tally_of(days, now.found, facts)
 
   spec late = rules.late_days(now.found)
-  prove every lost: Day {
-    every at, task in facts.tasks {
-      rules.blames_overrun(now.found, task, lost)
-        == rules.blames_overrun(now.found, now.facts.tasks[at], lost)
-    }
-  }
 
   prove every lost in late {
     every side: Cause {

@@ -127,7 +127,6 @@ proof fn later_finish_carries_over(a: Dispute, b: Dispute, id: Text, day: Int) {
       }
     }
   } by {
-    needs_carry_over(a, b, later.id, day)
     same_links(a, b, later.after, other.after, id)
   }
 }
@@ -137,7 +136,7 @@ proof fn same_end(a: Dispute, b: Dispute, task: Task, other: Task, day: Int) {
   claim scenario.ends_before(task, a, day) == scenario.ends_before(other, b, day)
 
   later_finish_carries_over(a, b, task.id, day)
-  later_finish_carries_over(b, a, task.id, day)
+  later_finish_carries_over(b, a, task.id, day)  // And the other way.
 }
 
 proof fn same_stops(a: Scenario, b: Scenario, id: Text, day: Int) {
@@ -145,7 +144,7 @@ proof fn same_stops(a: Scenario, b: Scenario, id: Text, day: Int) {
   claim a.is_stopped(id, day) == b.is_stopped(id, day)
 
   needs_carry_over(a.facts, b.facts, id, day)
-  needs_carry_over(b.facts, a.facts, id, day)
+  needs_carry_over(b.facts, a.facts, id, day)  // And the other way.
 }
 
 proof fn same_progress(a: Scenario, b: Scenario, task: Task, other: Task, day: Int) {
@@ -244,7 +243,6 @@ proof fn same_overrun_cost(
   } by {
     spec (first, second) = (Scenario { facts: a, today }, Scenario { facts: b, today })
     same_progress(first, second, tasks.0, tasks.1, today)
-    same_progress(first, second, tasks.0, tasks.1, today + 1)
     same_stops(
       Scenario { facts: a, today: today + 1 },
       Scenario { facts: b, today: today + 1 },

@@ -230,7 +230,6 @@ pub proof fn stop_foretells(
     if stopped.has(task) and was.works_on(task, day) {
       past_is_fixed(job, next, day)
       prove not job.is_done(task, day)
-      prove was.is_placed(task) and is_under_way(earlier, job, task)
       if is_cut_off(earlier, job, task) {
         falls_short(earlier, job, task, day)
       } else if not earlier.work.is_unbroken {
@@ -275,15 +274,8 @@ pub proof fn overruns_are_foretold(forecast: Schedule, job: Job, task: TaskIndex
   claim if forecast.ends_early_on(task, day) { forecast.works_on(task, day) }
 
   if task < job.tasks.size {
-    prove forecast.is_placed(task) and ends_with(forecast.remainders[task], job, task) by {
-      unfold forecast.foretells(job)
-    }
-
     spec end = forecast.remainders[task].dates.last
     if end < day { stays_done(job, task, end + 1, day) }
-    prove job.is_done(task, day) == (end < day)
     prove job.is_done(task, day + 1) == (forecast.remainders[task].dates.last <= day)
   }
-
-  prove identical(job.until(day), job)
 }

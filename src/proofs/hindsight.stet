@@ -69,26 +69,3 @@ pub spec fn differ_only_in_limits(limited: [Task], tasks: [Task]) -> Bool {
     })
   }
 }
-
-proof fn done_by_follows(limited: [Task], tasks: [Task], days: [Int], index: Int, day: Int) {
-  require differ_only_in_limits(limited, tasks), 0 <= index < tasks.size
-  require are_earliest(days, tasks.map(task => task.finished else no_day), tasks, 0)
-  require every at, task in limited { (task.done_by else no_day) == days[at] }
-  claim has_done_by(limited, index, day)
-}
-
-proof fn last_stoppable_follows(
-  limited: [Task],
-  tasks: [Task],
-  milestones: [Milestone],
-  listed: [Int],
-  days: [Int],
-  index: Int,
-  day: Day,
-) {
-  require differ_only_in_limits(limited, tasks), 0 <= index < tasks.size
-  require are_earliest(days, listed, tasks, 0),
-    is_first_completion(listed[index], index, milestones)
-  require every at, task in limited { task.last_stoppable == min(days[at], calendar.last_day) }
-  claim has_last_stoppable(limited, milestones, index, day)
-}

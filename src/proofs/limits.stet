@@ -32,11 +32,6 @@ proof fn awaited_within_are_no_later(
 
   if links > 0 {
     awaited_within_are_no_later(job, facts, ordered, days, ids, last, links - 1)
-    prove every later in facts.tasks {
-      every id in later.after {
-        if is_linked_by(later.id, ordered, days, last) { is_linked_by(id, ordered, days, last) }
-      }
-    }
   }
 }
 
@@ -118,11 +113,6 @@ proof fn last_stoppable_has_completion(
 
   spec id = ordered[index].id
   prove hindsight.has_last_stoppable(job.tasks, milestones, index, day)
-  prove every at, milestone in milestones {
-    if milestone.tasks.has(index) { scenario.awaits(facts.tasks, facts.milestones[at].tasks, id) }
-  } by {
-    awaiting.follows_links(facts.tasks, facts.milestones[at].tasks)
-  }
 
   prove every later, task in job.tasks {
     if task.after.has(index) and task.last_stoppable < day {
@@ -181,7 +171,6 @@ proof fn done_by_has_finish(
   claim awaiting.is_past_a_finish(facts, ordered[index], day)
   decreases ordered.size - index
 
-  prove hindsight.has_done_by(job.tasks, index, day)
   prove every later, task in job.tasks {
     if task.after.has(index) and hindsight.is_shown_done(task, day) {
       scenario.is_past_later_finish(facts, ordered[index].id, day)
@@ -220,7 +209,6 @@ proof fn finish_sets_done_by(
       days[index] <= 0
     }
   } by {
-    prove hindsight.has_done_by(job.tasks, at, day)
     awaited_are_no_later(job, facts, ordered, days, job.tasks[at].after, later.after, 0)
   }
 }
@@ -343,7 +331,6 @@ pub proof fn completions_stop_no_overrun(linked: Network, facts: Dispute) {
 
   claim every index, task in linked.tasks { task.can_overrun_until_finished() } by {
     spec ordered = linked.task_sources.map(source => facts.tasks[source])
-    prove has_limits_of(linked.tasks, facts, ordered)
     if task.finished is some(end) {
       prove not scenario.is_past_completion(facts, ordered[index].id, end)
     }
