@@ -20,7 +20,8 @@ unless it was first recorded as neutral.
 10. If every task that a milestone lists has a real finish, its delayed finish is the latest of them,
     and each day lost since its planned finish is in exactly one period, which names a delay or an
     overrun.
-11. A dispute with no real finishes is assessed from its plan and its delays alone, with no overruns.
+11. A dispute with no real finishes is assessed from its plan, its delays and its completion dates
+    alone, with no overruns.
 12. A day earns site costs only if a client's delay that isn't out of time cost it.
 13. Notices never change a milestone's planned or delayed finish.
 14. In a dispute with no `notice_days`, nothing is out of time, and `notified` changes no answer.

@@ -93,6 +93,8 @@ delay would earn nothing. With it, [the report](examples/slow-cabling.txt) gives
 - Where several delays stopped a task, the earliest keep the days that weren't made up, whoever
   caused them.
 - Where an undated task ran slow, a later dated one takes the blame.
+- It limits the tasks before it for every milestone, but only while some milestone needs its task. So
+  adding a milestone can change another's money.
 
 A dispute is refused if:
 - A task is finished before `start`, or before its `not_before`.
@@ -184,7 +186,8 @@ pub fn refund_if_all_accepted(facts: Dispute) -> Amount {
 The proofs take their meaning from [scenario.stet](src/scenario.stet), which defines the day-by-day
 job, and [rules.stet](src/rules.stet), which defines what its lost days earn. Both follow the readings
 in NOTES.md, and neither shows that those are your contract's. The proofs also take your dates as
-true: a mistyped `finished` or `notified`, or a closure left out, can change the money with no warning.
+true: a mistyped `finished`, `completed` or `notified`, or a closure left out, can change the money
+with no warning.
 
 **Only tested:**
 - Which disputes are refused, and why. The proofs don't say that a sound dispute gets an answer.
