@@ -1,8 +1,10 @@
 import random
-import ./src/samples {
-  assess_promptly, awaited_by, junction, on_day, random_dispute, short_of_closures,
-  undated_or_dated, with_real_finishes,
+import ./src/tests/helpers/answers { assess_promptly }
+import ./src/tests/helpers/dates { on_day }
+import ./src/tests/helpers/drawn {
+  awaited_by, random_dispute, short_of_closures, undated_or_dated, with_real_finishes,
 }
+import ./src/tests/helpers/samples { junction }
 
 fn date(text: Str) -> Date { Date.read(text) else panic("the tests' dates are valid") }
 

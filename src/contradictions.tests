@@ -1,9 +1,8 @@
 import random
 import ../charges
-import ./samples {
-  awaited_by, cabling_and_changeover, cabling_and_testing, june_first, march, on_day,
-  random_dispute, without_access,
-}
+import ./tests/helpers/dates { june_first, march, on_day }
+import ./tests/helpers/drawn { awaited_by, random_dispute }
+import ./tests/helpers/samples { cabling_and_changeover, cabling_and_testing, without_access }
 
 fn refusal(facts: Dispute) -> Problem? {
   _ = charges.assess(facts) catch problem { return problem }

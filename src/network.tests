@@ -1,4 +1,4 @@
-import ./samples { junction }
+import ./tests/helpers/samples { junction }
 
 fn refusal(change: fn(edit Dispute)) -> Text? {
   var facts = junction()

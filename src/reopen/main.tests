@@ -2,7 +2,7 @@
 import charges { Assessment }
 import tasks
 import server/scenarios { CommandResult, run_command, start_command }
-import ../samples { junction, junction_json }
+import ../tests/helpers/samples { junction, junction_json }
 
 fn junction_text() -> Str { junction_json.utf8() else panic("the example is UTF-8") }
 

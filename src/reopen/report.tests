@@ -1,5 +1,6 @@
 import ../dispute { Closure, Dispute }
-import ../samples { cabling_and_changeover, junction, march, notified_on, without_access }
+import ../tests/helpers/dates { march }
+import ../tests/helpers/samples { cabling_and_changeover, junction, notified_on, without_access }
 
 const junction_report: [u8] = embed "../../examples/junction.txt"
 

@@ -1,14 +1,15 @@
 // Compares the library with a slow model, which lives through the whole job a day at a time for
 // each question that it asks. It shares no code with the library.
+import charges {
+  Assessment, Delay, DelayFinding, Dispute, Effect, Fault, Milestone, MilestoneFinding, Outcome,
+  Period, Problem, SharedFaultRule, Tally, Task,
+}
 import time { Date }
-import ./assessment { Assessment, DelayFinding, Effect, MilestoneFinding, Outcome, Period }
-import ../charges
-import ./calendar { last_day }
-import ./dispute { Delay, Dispute, Milestone, Problem, Task }
-import ./relief { Fault, SharedFaultRule, Tally }
-import ./samples {
-  assess_promptly, awaited_by, horizon, on_day, random_dispute, short_of_closures, undated_or_dated,
-  with_real_finishes,
+import ../calendar { last_day }
+import ./helpers/answers { assess_promptly }
+import ./helpers/dates { on_day }
+import ./helpers/drawn {
+  awaited_by, horizon, random_dispute, short_of_closures, undated_or_dated, with_real_finishes,
 }
 
 fn is_track_free(facts: Dispute, task: Task, day: Int) -> Bool {

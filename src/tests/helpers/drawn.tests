@@ -1,83 +1,10 @@
-// Disputes that several modules' tests use.
-import json
+// Disputes that are drawn at random.
+import charges { Cause, Closure, Delay, Dispute, Milestone, Money, SharedFaultRule, Task }
 import random
-import tasks
 import time { Date }
-import ../charges { Assessment }
-import ./dispute { Closure, Delay, Dispute, Milestone, Task }
-import ./relief { Cause, SharedFaultRule }
-import ./settlement { Money }
+import ./dates { on_day }
 
-pub const junction_json: [u8] = embed "../examples/junction.json"
-
-pub fn junction() -> Dispute { json.decode_strict<Dispute>(junction_json) }
-
-// A date in March 2026.
-pub fn march(day: Int) -> Date {
-  Date.read("2026-03-{day.zero_pad(2)}") else panic("the tests' dates are valid")
-}
-
-// A job with no delays, whose one milestone needs the last of these tasks.
-fn going_live(take work: List<Task>, due: Date) -> Dispute {
-  live = Milestone {
-    id: "live",
-    tasks: [work[work.size - 1].id],
-    due,
-    daily_charge: 1000,
-    deducted: 14_000,
-    daily_site_cost: 500,
-  }
-
-  Dispute { start: march(2), shared_fault: :time_only, tasks: work, milestones: [live] }
-}
-
-// Two tasks with these real finishes. The plan has no time to spare.
-pub fn cabling_and_testing(cabling: Date? = none, testing: Date? = none) -> Dispute {
-  work: List<Task> = [
-    Task { id: "cabling", days: 10, finished: cabling },
-    Task { id: "testing", days: 5, after: ["cabling"], finished: testing },
-  ]
-
-  going_live(work, march(16))
-}
-
-// Two tasks with these real finishes. The plan catches the first closure with two days to spare.
-pub fn cabling_and_changeover(cabling: Date? = none, changeover: Date? = none) -> Dispute {
-  work: List<Task> = [
-    Task { id: "cabling", days: 10, finished: cabling },
-    Task {
-      id: "changeover",
-      days: 2,
-      after: ["cabling"],
-      track: "main",
-      unbroken: true,
-      finished: changeover,
-    },
-  ]
-
-  closures = [14, 28].map(day => Closure { track: "main", from: march(day), to: march(day + 1) })
-  Dispute { ..going_live(work, march(15)), closures }
-}
-
-// Adds the delay "no-access", which was recorded as the contractor's and is reassigned.
-pub fn without_access(take facts: Dispute, task: Str, from: Date, to: Date) -> Dispute {
-  facts.delays.push(Delay { id: "no-access", tasks: [task], from, to, cause: :contractor })
-  facts.reassigned.push("no-access")
-  facts
-}
-
-pub fn june_first() -> Date {
-  Date.read("2026-06-01") else panic("the tests' dates are valid")
-}
-
-// Six days without access from 03-04, with 14 days allowed for notice.
-pub fn notified_on(date: Date?) -> Dispute {
-  var facts = without_access(cabling_and_testing(), "cabling", march(4), march(9))
-  facts.notice_days = 14
-  facts.milestones[0].deducted = 6000
-  facts.delays[0].notified = date
-  facts
-}
+pub const horizon = 150
 
 // A small, crowded dispute, in which delays often overlap, tie and miss closures. It starts on day
 // number 0, and all its work is done within `horizon` days.
@@ -162,15 +89,6 @@ pub fn awaited_by(ids: [Text], facts: Dispute) -> List<Task> {
   named = facts.tasks.filter(task => ids.has(task.id))
   named + named.flat_map(task => awaited_by(task.after, facts))
 }
-
-pub const horizon = 150
-
-// Fails the test if this takes more work than a small dispute should. A test counts it in steps.
-pub fn assess_promptly(facts: Dispute) -> Assessment {
-  tasks.isolated(limits: tasks.Limits { cpu: :total(100ms) }, () => charges.assess(facts))
-}
-
-pub fn on_day(day: Int) -> Date { Date.from_day_number(day) }
 
 fn random_tasks(edit rng: random.Rng, task_count: Int) -> List<Text> {
   List.filled_by(rng.between(1, 3), _ => "task {rng.below(task_count)}")

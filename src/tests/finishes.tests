@@ -1,26 +1,10 @@
 // Disputes in which some tasks have real finishes, with answers that were worked out by hand.
+import charges { Delay, Dispute, Milestone, Period, Task, assess }
 import time { Date }
-import ../charges { assess }
-import ./assessment { Period }
-import ./calendar { last_day }
-import ./dispute { Delay, Dispute, Milestone, Task }
-import ./relief { Fault }
-import ./samples {
-  assess_promptly, cabling_and_changeover, cabling_and_testing, march, on_day, without_access,
-}
-import ./settlement { Amount }
-
-// The planned finish and the delayed one.
-pub fn finishes(facts: Dispute) -> (Date, Date) {
-  live = assess(facts).milestones[0]
-  (live.planned_finish, live.delayed_finish)
-}
-
-// The extension, the refund and the site costs.
-pub fn figures(facts: Dispute) -> (Int, Amount, Amount) {
-  after = assess(facts).milestones[0].after
-  (after.extension_days, after.refund, after.site_costs_owed)
-}
+import ../calendar { last_day }
+import ./helpers/answers { assess_promptly, figures, finishes }
+import ./helpers/dates { march, on_day }
+import ./helpers/samples { cabling_and_changeover, cabling_and_testing, without_access }
 
 // Such as "17-21 client [no-access] []", with days of March, and the delays before the overruns.
 fn periods(facts: Dispute) -> List<Text> {

@@ -1,13 +1,11 @@
 // Disputes in which one milestone's completion shows that work for another was done, with answers
 // that were worked out by hand.
+import charges { Dispute, Milestone, Task, assess }
 import time { Date }
-import ../charges { assess }
-import ./calendar { last_day }
-import ./dispute { Dispute, Milestone, Task }
-import ./finishes { figures, finishes }
-import ./samples {
-  assess_promptly, cabling_and_changeover, cabling_and_testing, march, on_day, without_access,
-}
+import ../calendar { last_day }
+import ./helpers/answers { assess_promptly, figures, finishes }
+import ./helpers/dates { march, on_day }
+import ./helpers/samples { cabling_and_changeover, cabling_and_testing, without_access }
 
 fn april(day: Int) -> Date { on_day(march(31).day_number() + day) }
 

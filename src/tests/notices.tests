@@ -1,12 +1,9 @@
 // Disputes with notices, whose answers were worked out by hand.
+import charges { Amount, Cause, Delay, Dispute, Outcome, Tally, assess }
 import time { Date }
-import ../charges { assess }
-import ./assessment { Outcome }
-import ./calendar { last_day }
-import ./dispute { Dispute }
-import ./relief { Tally }
-import ./samples { june_first, march, notified_on, on_day }
-import ./settlement { Amount }
+import ../calendar { last_day }
+import ./helpers/dates { june_first, march, on_day }
+import ./helpers/samples { notified_on }
 
 fn outcome(facts: Dispute) -> Outcome { assess(facts).milestones[0].after }
 

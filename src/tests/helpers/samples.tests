@@ -1,0 +1,67 @@
+// Small disputes that hand-worked tests start from.
+import charges { Closure, Delay, Dispute, Milestone, Task }
+import json
+import time { Date }
+import ./dates { march }
+
+pub const junction_json: [u8] = embed "../../../examples/junction.json"
+
+pub fn junction() -> Dispute { json.decode_strict<Dispute>(junction_json) }
+
+// A job with no delays, whose one milestone needs the last of these tasks.
+fn going_live(take work: List<Task>, due: Date) -> Dispute {
+  live = Milestone {
+    id: "live",
+    tasks: [work[work.size - 1].id],
+    due,
+    daily_charge: 1000,
+    deducted: 14_000,
+    daily_site_cost: 500,
+  }
+
+  Dispute { start: march(2), shared_fault: :time_only, tasks: work, milestones: [live] }
+}
+
+// Two tasks with these real finishes. The plan has no time to spare.
+pub fn cabling_and_testing(cabling: Date? = none, testing: Date? = none) -> Dispute {
+  work: List<Task> = [
+    Task { id: "cabling", days: 10, finished: cabling },
+    Task { id: "testing", days: 5, after: ["cabling"], finished: testing },
+  ]
+
+  going_live(work, march(16))
+}
+
+// Two tasks with these real finishes. The plan catches the first closure with two days to spare.
+pub fn cabling_and_changeover(cabling: Date? = none, changeover: Date? = none) -> Dispute {
+  work: List<Task> = [
+    Task { id: "cabling", days: 10, finished: cabling },
+    Task {
+      id: "changeover",
+      days: 2,
+      after: ["cabling"],
+      track: "main",
+      unbroken: true,
+      finished: changeover,
+    },
+  ]
+
+  closures = [14, 28].map(day => Closure { track: "main", from: march(day), to: march(day + 1) })
+  Dispute { ..going_live(work, march(15)), closures }
+}
+
+// Adds the delay "no-access", which was recorded as the contractor's and is reassigned.
+pub fn without_access(take facts: Dispute, task: Str, from: Date, to: Date) -> Dispute {
+  facts.delays.push(Delay { id: "no-access", tasks: [task], from, to, cause: :contractor })
+  facts.reassigned.push("no-access")
+  facts
+}
+
+// Six days without access from 03-04, with 14 days allowed for notice.
+pub fn notified_on(date: Date?) -> Dispute {
+  var facts = without_access(cabling_and_testing(), "cabling", march(4), march(9))
+  facts.notice_days = 14
+  facts.milestones[0].deducted = 6000
+  facts.delays[0].notified = date
+  facts
+}
