@@ -1,19 +1,17 @@
 import random
 import ./src/tests/helpers/answers { assess_promptly }
-import ./src/tests/helpers/dates { on_day }
+import ./src/tests/helpers/dates { date, on_day }
 import ./src/tests/helpers/drawn {
   awaited_by, random_dispute, short_of_closures, undated_or_dated, with_real_finishes,
 }
 import ./src/tests/helpers/samples { junction }
 
-fn date(text: Str) -> Date { Date.read(text) else panic("the tests' dates are valid") }
-
 test "four days without access cost a fortnight, since the closure is missed" {
   live = assess(junction()).milestones[0]
-  expect (live.planned_finish, live.delayed_finish) == (date("2026-03-29"), date("2026-04-12"))
+  expect (live.planned_finish, live.delayed_finish) == (date("03-29"), date("04-12"))
   expect live.periods.map(period => (period.days_past_due, period.is_knock_on))
     == [(1, false), (13, true)]
-  expect live.periods.all(period => period.arose_on == date("2026-03-19"))
+  expect live.periods.all(period => period.arose_on == date("03-19"))
   expect (live.before.refund, live.after.refund) == (0, 28_000)
 }
 
@@ -21,7 +19,7 @@ test "the handover has spare days, and days of each side and of both" {
   expect assess(junction()).milestones[1].after == Outcome {
     days_by_fault: Tally { client: 12, contractor: 2, both: 2 },
     extension_days: 14,
-    revised_due: date("2026-04-19"),
+    revised_due: date("04-19"),
     chargeable_days: 2,
     charge: 1000,
     refund: 7000,
@@ -52,18 +50,18 @@ test "each delay's effect is reported" {
 
 test "a delay that moves a finish only up to its promised date is absorbed" {
   var facts = junction()
-  for edit milestone in facts.milestones { milestone.due = date("2026-04-17") }
+  for edit milestone in facts.milestones { milestone.due = date("04-17") }
   expect assess(facts).delays[1].effect == :absorbed
 }
 
 test "a delay that came after its milestone was really reached isn't called absorbed" {
   var facts = junction()
-  facts.milestones[1].completed = date("2026-04-15")  // It's ten days late, with no time to spare.
+  facts.milestones[1].completed = date("04-15")  // It's ten days late, with no time to spare.
   expect assess(facts).delays[3].effect == :stopped_no_work
 }
 
 test "an empty dispute owes nothing" {
-  facts = Dispute { start: date("2026-01-01"), shared_fault: :time_only, tasks: [], milestones: [] }
+  facts = Dispute { start: date("01-01"), shared_fault: :time_only, tasks: [], milestones: [] }
   expect assess(facts)
     == Assessment { milestones: [], delays: [], total_refund: 0, total_site_costs: 0 }
 }
@@ -76,11 +74,11 @@ test "no closure is invented for work that's delayed past the last one" {
 
 test "a delay after every milestone was really reached doesn't get the dispute refused" {
   var facts = junction()
-  facts.milestones[0].completed = date("2026-04-12")
+  facts.milestones[0].completed = date("04-12")
   facts.tasks.push(Task { id: "clear up", days: 1, after: ["records"], track: "main" })
   facts.milestones[1].tasks = ["clear up"]
   earlier = assess(facts).milestones
-  (from, to) = (date("2026-04-25"), date("2026-04-26"))  // The last closure that's listed.
+  (from, to) = (date("04-25"), date("04-26"))  // The last closure that's listed.
   facts.delays.push(Delay { id: "no train", tasks: ["clear up"], from, to, cause: :client })
   expect assess(facts).milestones == earlier
 }
@@ -93,7 +91,7 @@ test "work can't end after the last date" {
 
 // A delay with no end, from this date, to each of a chain of 100 one-day tasks.
 fn stopped_for_good(from: Date) -> Dispute {
-  start = date("2026-01-01")
+  start = date("01-01")
   ids = List.filled_by(100, index => "task {index}")
   Dispute {
     start,
@@ -105,7 +103,7 @@ fn stopped_for_good(from: Date) -> Dispute {
 }
 
 test "a delay that stops work and never ends is refused at once, naming the task that it stops" {
-  expect assess_promptly(stopped_for_good(date("2026-01-03"))) fails :ends_too_late("task 2")
+  expect assess_promptly(stopped_for_good(date("01-03"))) fails :ends_too_late("task 2")
 }
 
 test "a delay that never ends, but comes after the work, is answered at once" {
@@ -115,21 +113,21 @@ test "a delay that never ends, but comes after the work, is answered at once" {
 // Three days without access make the changeover miss the first of its two closures.
 fn missed_weekend() -> Dispute {
   Dispute {
-    start: date("2026-03-02"),
+    start: date("03-02"),
     shared_fault: :time_only,
     tasks: [
       Task { id: "cabling", days: 10 },
       Task { id: "changeover", days: 2, after: ["cabling"], track: "main", unbroken: true },
     ],
     closures: [
-      Closure { track: "main", from: date("2026-03-14"), to: date("2026-03-15") },
-      Closure { track: "main", from: date("2026-03-28"), to: date("2026-03-29") },
+      Closure { track: "main", from: date("03-14"), to: date("03-15") },
+      Closure { track: "main", from: date("03-28"), to: date("03-29") },
     ],
     milestones: [
       Milestone {
         id: "live",
         tasks: ["changeover"],
-        due: date("2026-03-15"),
+        due: date("03-15"),
         daily_charge: 1000,
         deducted: 16_000,
         daily_site_cost: 500,
@@ -139,8 +137,8 @@ fn missed_weekend() -> Dispute {
       Delay {
         id: "no-access",
         tasks: ["cabling"],
-        from: date("2026-03-04"),
-        to: date("2026-03-06"),
+        from: date("03-04"),
+        to: date("03-06"),
         cause: :contractor,
       },
     ],
@@ -161,23 +159,23 @@ fn refusal(facts: Dispute) -> Text? {
 
 test "a completion before the first day of work is refused" {
   var facts = missed_weekend()
-  facts.milestones[0].completed = date(each("2025-03-31", "2026-03-01"))
+  facts.milestones[0].completed = date(each("2025-03-31", "03-01"))
   expect assess(facts) fails :completed_before_start("live")
   expect refusal(facts) == `milestone "live" is completed before the first day of work`
 }
 
 test "a completion on or after the first day of work is answered" {
   var facts = missed_weekend()
-  facts.milestones[0].completed = date("2026-03-31")
-  expect figures(facts) == (14, date("2026-03-29"), 14_000, 7000)
-  facts.milestones[0].completed = date("2026-03-02")
-  expect figures(facts) == (0, date("2026-03-15"), 16_000, 0)
+  facts.milestones[0].completed = date("03-31")
+  expect figures(facts) == (14, date("03-29"), 14_000, 7000)
+  facts.milestones[0].completed = date("03-02")
+  expect figures(facts) == (0, date("03-15"), 16_000, 0)
 }
 
 test "a promised date before the first day of work is answered" {
   var facts = missed_weekend()
-  facts.milestones[0].due = date("2026-03-01")
-  expect figures(facts) == (14, date("2026-03-15"), 2000, 7000)
+  facts.milestones[0].due = date("03-01")
+  expect figures(facts) == (14, date("03-15"), 2000, 7000)
 }
 
 test "a delay and a closure before the first day of work are answered" {
@@ -185,23 +183,23 @@ test "a delay and a closure before the first day of work are answered" {
   (from, to) = (date("2025-03-14"), date("2025-03-15"))
   facts.closures.push(Closure { track: "main", from, to })
   facts.delays.push(Delay { id: "flood", tasks: ["cabling"], from, to, cause: :neutral })
-  expect figures(facts) == (14, date("2026-03-29"), 16_000, 7000)
+  expect figures(facts) == (14, date("03-29"), 16_000, 7000)
 }
 
 test "a mistyped track in a closure is pointed out, and earns what it did" {
   var facts = missed_weekend()
   facts.milestones[0].deducted = 14_000
-  expect figures(facts) == (14, date("2026-03-29"), 14_000, 7000)
+  expect figures(facts) == (14, date("03-29"), 14_000, 7000)
   expect assess(facts).unused_tracks == []
   facts.closures[0].track = "mian"
-  expect figures(facts) == (0, date("2026-03-15"), 0, 0)
+  expect figures(facts) == (0, date("03-15"), 0, 0)
   expect assess(facts).unused_tracks == ["mian"]
 }
 
 test "unused tracks are listed once each in the closures' order, and unneeded work uses a track" {
   var facts = missed_weekend()
   for track in ["up", "down", "up", "depot"] {
-    facts.closures.push(Closure { track, from: date("2026-04-04"), to: date("2026-04-05") })
+    facts.closures.push(Closure { track, from: date("04-04"), to: date("04-05") })
   }
 
   facts.tasks.push(Task { id: "stores", days: 1, track: "depot" })
@@ -216,7 +214,7 @@ fn with_recovery(days: WorkDays) -> Dispute {
 }
 
 test "work that no milestone needs may be delayed past the last closure" {
-  expect figures(with_recovery(2)) == (14, date("2026-03-29"), 16_000, 7000)
+  expect figures(with_recovery(2)) == (14, date("03-29"), 16_000, 7000)
   expect assess(with_recovery(2)) == assess(missed_weekend())
 }
 
@@ -230,7 +228,7 @@ test "work that no milestone needs may never fit, and share a delay with needed 
 
 test "work that no milestone needs may be stopped for ever, and the answer comes at once" {
   var facts = missed_weekend()
-  (from, to) = (date("2026-03-03"), date("9999-12-31"))
+  (from, to) = (date("03-03"), date("9999-12-31"))
   facts.tasks.push(Task { id: "fencing", days: 5 })
   facts.delays.push(Delay { id: "land", tasks: ["fencing"], from, to, cause: :client })
 
@@ -253,7 +251,7 @@ test "with no milestones, no work is needed" {
 test "a task that one milestone needs through another still refuses the whole dispute" {
   var facts = with_recovery(2)
   facts.tasks.push(Task { id: "records", days: 1, after: ["recovery"] })
-  due = date("2026-03-30")
+  due = date("03-30")
   facts.milestones.push(Milestone {
     id: "handover",
     tasks: ["records"],

@@ -1,6 +1,6 @@
 import random
 import ../charges
-import ./tests/helpers/dates { june_first, march, on_day }
+import ./tests/helpers/dates { date, on_day }
 import ./tests/helpers/drawn { awaited_by, random_dispute }
 import ./tests/helpers/samples { cabling_and_changeover, cabling_and_testing, without_access }
 
@@ -12,59 +12,60 @@ fn refusal(facts: Dispute) -> Problem? {
 fn message(facts: Dispute) -> Text? { refusal(facts).map(problem => "{problem}") }
 
 test "a task can't be finished before the first day of work, or before its own" {
-  var facts = cabling_and_changeover(cabling: march(1))
+  var facts = cabling_and_changeover(cabling: date("03-01"))
   expect message(facts) == `task "cabling" is finished before it could start`
-  facts.tasks[0].finished = march(2)
+  facts.tasks[0].finished = date("03-02")
   expect message(facts) is none
-  facts.tasks[0].not_before = march(3)
+  facts.tasks[0].not_before = date("03-03")
   expect message(facts) == `task "cabling" is finished before it could start`
 }
 
 test "a task can be finished on the same day as one that it comes after, but no sooner" {
-  expect message(cabling_and_changeover(cabling: march(15), changeover: march(15))) is none
-  expect message(cabling_and_changeover(cabling: march(16), changeover: march(15)))
+  expect message(cabling_and_changeover(cabling: date("03-15"), changeover: date("03-15"))) is none
+  expect message(cabling_and_changeover(cabling: date("03-16"), changeover: date("03-15")))
     == `task "changeover" is finished before task "cabling", which it comes after`
 }
 
 test "a task with no real finish doesn't hide that two others are out of order" {
-  var facts = cabling_and_changeover(cabling: march(16), changeover: march(15))
+  var facts = cabling_and_changeover(cabling: date("03-16"), changeover: date("03-15"))
   facts.tasks.push(Task { id: "testing", days: 1, after: ["cabling"] })
   facts.tasks[1].after = ["testing"]
   expect refusal(facts) == :finished_out_of_order("changeover", "cabling")
 }
 
 test "a task can be finished on the day that one before it may start, but no sooner" {
-  var facts = without_access(cabling_and_testing(testing: march(20)), "cabling", march(4), march(9))
+  var facts =
+    without_access(cabling_and_testing(testing: date("03-20")), "cabling", "03-04", "03-09")
   facts.milestones[0].deducted = 6000
-  facts.tasks[0].not_before = each(june_first(), march(21))
+  facts.tasks[0].not_before = each(date("06-01"), date("03-21"))
   expect message(facts) == `task "testing" is finished before task "cabling" could start`
 
-  facts.tasks[0].not_before = march(20)
+  facts.tasks[0].not_before = date("03-20")
   live = charges.assess(facts).milestones[0]
-  expect (live.planned_finish, live.delayed_finish) == (march(20), march(20))
+  expect (live.planned_finish, live.delayed_finish) == (date("03-20"), date("03-20"))
   expect live.after.refund == 2000
 }
 
 test "a task in between doesn't hide a finish before an earlier one could start" {
-  var facts = cabling_and_testing(testing: march(20))
-  facts.tasks.push(Task { id: "design", days: 1, not_before: march(21) })
+  var facts = cabling_and_testing(testing: date("03-20"))
+  facts.tasks.push(Task { id: "design", days: 1, not_before: date("03-21") })
   facts.tasks[0].after = ["design"]
-  facts.tasks[0].not_before = march(10)
+  facts.tasks[0].not_before = date("03-10")
   expect message(facts) == `task "testing" is finished before task "design" could start`
   facts.milestones[0].tasks = ["cabling"]  // Testing is no longer needed.
   expect message(facts) is none
 }
 
 test "track work can't be finished while the track is open to trains" {
-  expect message(cabling_and_changeover(changeover: march(16)))
+  expect message(cabling_and_changeover(changeover: date("03-16")))
     == `task "changeover" is finished on a date when track "main" isn't closed`
 }
 
 test "a milestone can't be completed before a task that it needs is finished" {
-  var facts = cabling_and_changeover(cabling: march(16))
-  facts.milestones[0].completed = march(15)
+  var facts = cabling_and_changeover(cabling: date("03-16"))
+  facts.milestones[0].completed = date("03-15")
   expect message(facts) == `milestone "live" is completed before task "cabling" is finished`
-  facts.milestones[0].completed = march(16)
+  facts.milestones[0].completed = date("03-16")
   expect message(facts) is none
 }
 
@@ -78,7 +79,7 @@ fn all_contradictions(facts: Dispute) -> List<Problem> {
       }
 
       for earlier in awaited_by(task.after, facts) {
-        if earlier.finished is some(date) and finished < date {
+        if earlier.finished is some(end) and finished < end {
           found.push(:finished_out_of_order(task.id, earlier.id))
         }
 

@@ -1,5 +1,5 @@
 import ../dispute { Closure, Dispute }
-import ../tests/helpers/dates { march }
+import ../tests/helpers/dates { date }
 import ../tests/helpers/samples { cabling_and_changeover, junction, notified_on, without_access }
 
 const junction_report: [u8] = embed "../../examples/junction.txt"
@@ -28,17 +28,17 @@ test "a period's overruns are named after its delays" {
 }
 
 test "a late notice is remarked on after the delay's effect" {
-  expect render(charges.assess(notified_on(march(18)))).contains("  no-access  held up live\n")
+  expect render(charges.assess(notified_on(date("03-18")))).contains("  no-access  held up live\n")
 
-  var facts = notified_on(march(19))
+  var facts = notified_on(date("03-19"))
   expect render(charges.assess(facts)).contains("  no-access  held up live (notice too late)\n")
-  facts.milestones[0].due = march(25)
+  facts.milestones[0].due = date("03-25")
   expect render(charges.assess(facts))
     .contains("  no-access  absorbed by spare time, or made up (notice too late)\n")
 }
 
 test "a mistyped track in a closure is listed just before the totals" {
-  var facts = without_access(cabling_and_changeover(), "cabling", march(4), march(6))
+  var facts = without_access(cabling_and_changeover(), "cabling", "03-04", "03-06")
   expect not render(charges.assess(facts)).contains("Tracks")
 
   facts.closures[0].track = "mian"
@@ -50,10 +50,10 @@ test "a mistyped track in a closure is listed just before the totals" {
 }
 
 test "an absorbed delay isn't said to have had spare time, since it may have been made up" {
-  var facts = Dispute { ..notified_on(march(19)), notice_days: none }
-  facts.tasks[0].finished = march(11)
+  var facts = Dispute { ..notified_on(date("03-19")), notice_days: none }
+  facts.tasks[0].finished = date("03-11")
   assessed = charges.assess(facts)
-  expect assessed.milestones[0].delayed_finish == march(16)
+  expect assessed.milestones[0].delayed_finish == date("03-16")
   expect assessed.delays[0].effect == :absorbed
   expect render(assessed).contains("  no-access  absorbed by spare time, or made up\n")
 

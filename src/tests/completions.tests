@@ -2,19 +2,16 @@
 // that were worked out by hand.
 import charges { Dispute, Milestone, Task, assess }
 import time { Date }
-import ../calendar { last_day }
 import ./helpers/answers { assess_promptly, figures, finishes }
-import ./helpers/dates { march, on_day }
+import ./helpers/dates { date }
 import ./helpers/samples { cabling_and_changeover, cabling_and_testing, without_access }
-
-fn april(day: Int) -> Date { on_day(march(31).day_number() + day) }
 
 // Adds a milestone with no money at stake, which lists just this task.
 fn with_completion(take facts: Dispute, task: Str, completed: Date) -> Dispute {
   facts.milestones.push(Milestone {
     id: "{task} done",
     tasks: [task],
-    due: march(11),
+    due: date("03-11"),
     completed,
     daily_charge: 0,
     deducted: 0,
@@ -25,58 +22,58 @@ fn with_completion(take facts: Dispute, task: Str, completed: Date) -> Dispute {
 
 // The cabling is stopped from 03-11 to 03-30, and the job goes live on 04-05.
 fn cabled_on(completed: Date) -> Dispute {
-  var facts = without_access(cabling_and_testing(), "cabling", march(11), march(30))
-  facts.milestones[0].completed = april(5)
+  var facts = without_access(cabling_and_testing(), "cabling", "03-11", "03-30")
+  facts.milestones[0].completed = date("04-05")
   facts.milestones[0].deducted = 20_000
   with_completion(facts, "cabling", completed)
 }
 
 test "a delay after a completion stops no work that its milestone needs" {
-  facts = cabled_on(march(10))
-  expect finishes(facts) == (march(16), march(16))
+  facts = cabled_on(date("03-10"))
+  expect finishes(facts) == (date("03-16"), date("03-16"))
   expect figures(facts) == (0, 0, 0)
   expect assess(facts).delays[0].effect == :stopped_no_work
 }
 
 test "a delay on the day of a completion still counts" {
-  expect figures(cabled_on(march(11))) == (1, 1000, 500)
+  expect figures(cabled_on(date("03-11"))) == (1, 1000, 500)
 }
 
 test "a delay after a completion stops its other tasks as usual" {
-  var facts = cabled_on(march(10))
+  var facts = cabled_on(date("03-10"))
   facts.delays[0].tasks.push("testing")
-  expect finishes(facts) == (march(16), april(4))
+  expect finishes(facts) == (date("03-16"), date("04-04"))
   expect figures(facts) == (19, 19_000, 9500)
 }
 
 fn stopped_for_ever(task: Str) -> Dispute {
-  var facts = without_access(cabling_and_testing(), task, march(4), on_day(last_day))
+  var facts = without_access(cabling_and_testing(), task, "03-04", "9999-12-31")
   facts.milestones[0].deducted = 6000
   facts
 }
 
 test "a delay with no end stops a task until a completion, and the answer comes at once" {
-  facts = with_completion(stopped_for_ever("cabling"), "cabling", march(10))
-  expect assess_promptly(facts).milestones[0].delayed_finish == march(23)
+  facts = with_completion(stopped_for_ever("cabling"), "cabling", date("03-10"))
+  expect assess_promptly(facts).milestones[0].delayed_finish == date("03-23")
   expect figures(facts) == (7, 6000, 3500)
 }
 
 test "the earliest completion counts, for every task that its milestone needs through others" {
-  var facts = with_completion(stopped_for_ever("cabling"), "cabling", march(20))
+  var facts = with_completion(stopped_for_ever("cabling"), "cabling", date("03-20"))
   facts.tasks.push(Task { id: "records", days: 1, after: ["testing"] })
-  facts = with_completion(facts, "records", march(10))
-  expect assess_promptly(facts).milestones[0].delayed_finish == march(23)
+  facts = with_completion(facts, "records", date("03-10"))
+  expect assess_promptly(facts).milestones[0].delayed_finish == date("03-23")
 }
 
 test "a delay with no end to a task that no completed milestone needs is still refused at once" {
-  facts = with_completion(stopped_for_ever("testing"), "cabling", march(11))
+  facts = with_completion(stopped_for_ever("testing"), "cabling", date("03-11"))
   expect assess_promptly(facts) fails :ends_too_late("testing")
 }
 
 test "a completion doesn't end a task, or show that time was made up" {
-  delayed = without_access(cabling_and_changeover(), "cabling", march(4), march(6))
-  var facts = with_completion(delayed, "cabling", march(11))
-  expect finishes(facts) == (march(15), march(29))
+  delayed = without_access(cabling_and_changeover(), "cabling", "03-04", "03-06")
+  var facts = with_completion(delayed, "cabling", date("03-11"))
+  expect finishes(facts) == (date("03-15"), date("03-29"))
   facts.closures.truncate(1)
   expect assess(facts) fails :too_few_closures("changeover", "main")
 }

@@ -3,7 +3,7 @@ import charges { Delay, Dispute, Milestone, Period, Task, assess }
 import time { Date }
 import ../calendar { last_day }
 import ./helpers/answers { assess_promptly, figures, finishes }
-import ./helpers/dates { march, on_day }
+import ./helpers/dates { date, on_day }
 import ./helpers/samples { cabling_and_changeover, cabling_and_testing, without_access }
 
 // Such as "17-21 client [no-access] []", with days of March, and the delays before the overruns.
@@ -19,53 +19,57 @@ fn arose_on(facts: Dispute) -> List<Date> {
 }
 
 test "a task that was finished early brings the planned finish forward" {
-  facts = without_access(cabling_and_testing(cabling: march(8)), "testing", march(12), march(16))
-  expect finishes(facts) == (march(13), march(18))
+  facts = without_access(cabling_and_testing(cabling: date("03-08")), "testing", "03-12", "03-16")
+  expect finishes(facts) == (date("03-13"), date("03-18"))
   expect figures(facts) == (2, 14_000, 1000)
 }
 
 test "a delay from the day that a task was finished stops no work on it" {
   facts =
-    without_access(cabling_and_testing(cabling: march(8)), "cabling", march(8), on_day(last_day))
-  expect finishes(facts) == (march(13), march(13))
+    without_access(cabling_and_testing(cabling: date("03-08")), "cabling", "03-08", "9999-12-31")
+  expect finishes(facts) == (date("03-13"), date("03-13"))
   expect assess_promptly(facts).delays[0].effect == :stopped_no_work
 }
 
 test "a delay that never ends costs only the days up to its task's real finish" {
   facts =
-    without_access(cabling_and_testing(cabling: march(13)), "cabling", march(4), on_day(last_day))
-  expect assess_promptly(facts).milestones[0].delayed_finish == march(18)
+    without_access(cabling_and_testing(cabling: date("03-13")), "cabling", "03-04", "9999-12-31")
+  expect assess_promptly(facts).milestones[0].delayed_finish == date("03-18")
   expect figures(facts) == (2, 14_000, 1000)
 }
 
 test "a delay earns nothing for a closure that was really caught" {
-  var facts = without_access(cabling_and_changeover(), "cabling", march(4), march(6))
+  var facts = without_access(cabling_and_changeover(), "cabling", "03-04", "03-06")
   facts.closures.truncate(1)
   expect assess(facts) fails :too_few_closures("changeover", "main")
 
-  dates: List<(Date?, Date?)> = [(march(13), none), (none, march(15)), (march(15), march(15))]
+  dates: List<(Date?, Date?)> = [
+    (date("03-13"), none),
+    (none, date("03-15")),
+    (date("03-15"), date("03-15")),
+  ]
   (cabling, changeover) = each(dates)
   facts.tasks[0].finished = cabling
   facts.tasks[1].finished = changeover
-  expect finishes(facts) == (march(15), march(15))
+  expect finishes(facts) == (date("03-15"), date("03-15"))
   expect figures(facts) == (0, 14_000, 0)
   expect assess(facts).delays[0].effect == :absorbed
 }
 
 test "a task ends on its real finish even if its work could never fit" {
-  var facts = cabling_and_changeover(cabling: march(13), changeover: march(15))
+  var facts = cabling_and_changeover(cabling: date("03-13"), changeover: date("03-15"))
   at = each(0, 1)
   facts.tasks[at].days = each(40, Int.max_value())
   facts.tasks[at].unbroken = each(false, true)
-  expect finishes(facts) == (march(15), march(15))
+  expect finishes(facts) == (date("03-15"), date("03-15"))
 }
 
 test "a delay stops work that can't all fit, unless that's waiting for a longer closure" {
   var facts = without_access(
-    cabling_and_changeover(changeover: march(15)),
+    cabling_and_changeover(changeover: date("03-15")),
     "changeover",
-    march(14),
-    march(14),
+    "03-14",
+    "03-14",
   )
   facts.tasks[1].days = 9
   expect assess(facts).delays[0].effect == :stopped_no_work
@@ -75,99 +79,103 @@ test "a delay stops work that can't all fit, unless that's waiting for a longer 
 
 test "a later task's real finish excuses one that's stopped for ever, but an earlier one's doesn't" {
   facts =
-    without_access(cabling_and_testing(testing: march(16)), "cabling", march(4), on_day(last_day))
-  expect assess_promptly(facts).milestones[0].delayed_finish == march(16)
+    without_access(cabling_and_testing(testing: date("03-16")), "cabling", "03-04", "9999-12-31")
+  expect assess_promptly(facts).milestones[0].delayed_finish == date("03-16")
 
   stuck =
-    without_access(cabling_and_testing(cabling: march(11)), "testing", march(4), on_day(last_day))
+    without_access(cabling_and_testing(cabling: date("03-11")), "testing", "03-04", "9999-12-31")
   expect assess_promptly(stuck) fails :ends_too_late("testing")
 }
 
 test "work that ran slow and was then stopped earns the days that it was stopped" {
-  facts = without_access(cabling_and_testing(cabling: march(25)), "cabling", march(16), march(24))
-  expect finishes(facts) == (march(16), march(30))
+  facts = without_access(cabling_and_testing(cabling: date("03-25")), "cabling", "03-16", "03-24")
+  expect finishes(facts) == (date("03-16"), date("03-30"))
   expect periods(facts) == ["17-21 contractor [] [cabling]", "22-30 client [no-access] []"]
-  expect arose_on(facts) == [march(11), march(16)]
+  expect arose_on(facts) == [date("03-11"), date("03-16")]
   expect figures(facts) == (9, 9000, 4500)
-  expect assess(facts).milestones[0].after.revised_due == march(25)
+  expect assess(facts).milestones[0].after.revised_due == date("03-25")
   expect assess(facts).delays.map(delay => delay.id) == ["no-access"]
 }
 
 test "time that was made up earns nothing, and the earliest delays keep the rest" {
   var facts =
-    without_access(cabling_and_testing(march(13), march(21)), "cabling", march(4), march(9))
+    without_access(cabling_and_testing(date("03-13"), date("03-21")), "cabling", "03-04", "03-09")
   expect periods(facts) == ["17-18 client [no-access] []", "19-21 contractor [] [testing]"]
   expect figures(facts) == (2, 11_000, 1000)
 
-  (from, to) = (march(3), march(3))
+  (from, to) = (date("03-03"), date("03-03"))
   facts.delays.push(Delay { id: "staff-short", tasks: ["cabling"], from, to, cause: :contractor })
   expect periods(facts)[..2] == ["17-17 contractor [staff-short] []", "18-18 client [no-access] []"]
   expect figures(facts) == (1, 10_000, 500)
 }
 
 fn with_relay_room(finished: Date?) -> Dispute {
-  var facts = cabling_and_testing(cabling: march(15))
+  var facts = cabling_and_testing(cabling: date("03-15"))
   facts.tasks[1].after.push("relay-room")
   facts.tasks.push(Task { id: "relay-room", days: 10, finished })
   facts
 }
 
 test "an overrun shares the fault with a client's delay to another task on the same days" {
-  together = without_access(with_relay_room(none), "relay-room", march(11), march(14))
+  together = without_access(with_relay_room(none), "relay-room", "03-11", "03-14")
   expect periods(together) == ["17-20 both [no-access] [cabling]"]
   expect figures(together) == (4, 14_000, 0)
 
-  sooner = without_access(with_relay_room(none), "relay-room", march(4), march(7))
+  sooner = without_access(with_relay_room(none), "relay-room", "03-04", "03-07")
   expect periods(sooner) == ["17-20 client [no-access] []"]
   expect figures(sooner) == (4, 14_000, 2000)
 }
 
 test "overruns are named in the dispute's order" {
-  var facts = with_relay_room(march(15))
+  var facts = with_relay_room(date("03-15"))
   expect periods(facts) == ["17-20 contractor [] [cabling, relay-room]"]
   facts.tasks.reverse()
   expect periods(facts) == ["17-20 contractor [] [relay-room, cabling]"]
 }
 
 test "a missed closure goes to the delay or the overrun that put it out of reach" {
-  var facts =
-    without_access(cabling_and_changeover(march(20), march(29)), "cabling", march(4), march(6))
+  var facts = without_access(
+    cabling_and_changeover(date("03-20"), date("03-29")),
+    "cabling",
+    "03-04",
+    "03-06",
+  )
   expect periods(facts) == ["16-16 client [no-access] []", "17-29 client [no-access] []"]
   expect figures(facts) == (14, 14_000, 7000)
 
-  facts.delays[0].to = march(5)
+  facts.delays[0].to = date("03-05")
   expect assess(facts).delays[0].effect == :absorbed
   expect periods(facts) == ["16-16 contractor [] [cabling]", "17-29 contractor [] [cabling]"]
-  expect arose_on(facts) == [march(13), march(13)]
+  expect arose_on(facts) == [date("03-13"), date("03-13")]
   expect figures(facts) == (0, 0, 0)
 }
 
 test "an overrun restarts unbroken work, and a listed delay on that day excuses it" {
-  facts = cabling_and_changeover(changeover: march(29))
+  facts = cabling_and_changeover(changeover: date("03-29"))
   expect periods(facts) == ["16-16 contractor [] [changeover]", "17-29 contractor [] [changeover]"]
-  expect arose_on(facts) == [march(15), march(15)]
+  expect arose_on(facts) == [date("03-15"), date("03-15")]
   expect figures(facts) == (0, 0, 0)
 
-  excused = without_access(facts, "changeover", march(15), march(15))
+  excused = without_access(facts, "changeover", "03-15", "03-15")
   expect periods(excused) == ["16-16 client [no-access] []", "17-29 client [no-access] []"]
   expect figures(excused) == (14, 14_000, 7000)
 }
 
 test "the real finish of a task that no milestone needs is ignored" {
-  var facts = cabling_and_changeover(changeover: march(29))
+  var facts = cabling_and_changeover(changeover: date("03-29"))
   expected = assess(facts)
-  finished = Date.read(each("2026-05-10", "2026-03-14", "0000-01-01", "9999-12-31"))
+  finished = date(each("05-10", "03-14", "0000-01-01", "9999-12-31"))
   facts.tasks.push(Task { id: "recovery", days: 2, after: ["changeover"], track: "main", finished })
   expect assess_promptly(facts) == expected
 }
 
 test "an overrun can't be reassigned" {
-  facts = Dispute { ..cabling_and_testing(cabling: march(25)), reassigned: ["cabling"] }
+  facts = Dispute { ..cabling_and_testing(cabling: date("03-25")), reassigned: ["cabling"] }
   expect assess(facts) fails :unknown_delay("cabling")
 }
 
 test "an overrun can leave a task with no real finish short of closures" {
-  facts = cabling_and_changeover(cabling: march(28))
+  facts = cabling_and_changeover(cabling: date("03-28"))
   expect assess(facts) fails :too_few_closures("changeover", "main")
 }
 
@@ -179,26 +187,26 @@ test "a task can overrun from the first date, or until the last" {
 }
 
 // Only testing has a real finish, and the cabling before it is stopped from 03-04.
-fn tested_on(finished: Date, stopped_until: Date) -> Dispute {
+fn tested_on(finished: Str, stopped_until: Str) -> Dispute {
   var facts =
-    without_access(cabling_and_testing(testing: finished), "cabling", march(4), stopped_until)
+    without_access(cabling_and_testing(testing: date(finished)), "cabling", "03-04", stopped_until)
   facts.milestones[0].deducted = 6000
   facts
 }
 
 test "naming a task that's already needed changes no figure" {
-  var facts = tested_on(march(18), march(15))
+  var facts = tested_on("03-18", "03-15")
   if each(false, true) { facts.milestones[0].tasks.push("cabling") }
-  expect finishes(facts) == (march(16), march(18))
+  expect finishes(facts) == (date("03-16"), date("03-18"))
   expect figures(facts) == (2, 6000, 1000)
   expect assess(Dispute { ..facts, reassigned: [] }).total_refund == 4000
 }
 
 test "a delay from the day that a later task was finished stops no work" {
-  var facts = tested_on(march(18), march(15))
+  var facts = tested_on("03-18", "03-15")
   if each(false, true) { facts.milestones[0].tasks.push("cabling") }
   expected = assess(facts).milestones
-  (from, to) = (march(18), march(20))
+  (from, to) = (date("03-18"), date("03-20"))
   facts.delays.push(Delay { id: "flood", tasks: ["cabling"], from, to, cause: :client })
   expect assess(facts).milestones == expected
   expect assess(facts).delays[1].effect == :stopped_no_work
@@ -211,20 +219,20 @@ fn with_signs(take facts: Dispute) -> Dispute {
 }
 
 test "other work follows a task from the day that a later one shows it was done" {
-  facts = with_signs(tested_on(march(18), each(march(15), on_day(last_day))))
-  expect assess_promptly(facts).milestones[0].delayed_finish == march(21)
+  facts = with_signs(tested_on("03-18", each("03-15", "9999-12-31")))
+  expect assess_promptly(facts).milestones[0].delayed_finish == date("03-21")
   expect figures(facts) == (5, 6000, 2500)
 }
 
 test "a later task's real finish shows nothing if no milestone needs that task" {
-  var facts = with_signs(tested_on(march(18), march(15)))
+  var facts = with_signs(tested_on("03-18", "03-15"))
   facts.milestones[0].tasks = ["signs"]
-  expect finishes(facts) == (march(14), march(26))
+  expect finishes(facts) == (date("03-14"), date("03-26"))
   expect figures(facts) == (10, 6000, 5000)
 }
 
 test "a task may end before a later one's real finish, and doesn't overrun" {
-  var facts = tested_on(march(25), march(5))
+  var facts = tested_on("03-25", "03-05")
   facts.milestones[0].tasks.push("cabling")
   expect periods(facts) == ["17-18 client [no-access] []", "19-25 contractor [] [testing]"]
   expect figures(facts) == (2, 0, 1000)
@@ -232,21 +240,21 @@ test "a task may end before a later one's real finish, and doesn't overrun" {
 
 test "the earliest later finish limits the plan too, through tasks that have none" {
   var facts = cabling_and_testing()
-  for day in [9, 6, 8] {
+  for day in ["03-09", "03-06", "03-08"] {
     id = "records {day}"
-    facts.tasks.push(Task { id, days: 1, after: ["testing"], finished: march(day) })
+    facts.tasks.push(Task { id, days: 1, after: ["testing"], finished: date(day) })
     facts.milestones.push(Milestone { ..facts.milestones[0], id, tasks: [id] })
   }
 
   facts.milestones[0].tasks = ["cabling"]
-  expect finishes(facts) == (march(6), march(6))
+  expect finishes(facts) == (date("03-06"), date("03-06"))
 }
 
 test "track work that a later finish shows was done doesn't run out of closures" {
-  var facts = without_access(cabling_and_changeover(), "cabling", march(4), march(6))
+  var facts = without_access(cabling_and_changeover(), "cabling", "03-04", "03-06")
   facts.closures.truncate(1)
-  facts.tasks.push(Task { id: "records", days: 1, after: ["changeover"], finished: march(20) })
+  facts.tasks.push(Task { id: "records", days: 1, after: ["changeover"], finished: date("03-20") })
   facts.milestones[0].tasks.push("records")
-  expect finishes(facts) == (march(16), march(20))
+  expect finishes(facts) == (date("03-16"), date("03-20"))
   expect figures(facts) == (4, 13_000, 2000)
 }

@@ -1,8 +1,7 @@
 // Disputes with notices, whose answers were worked out by hand.
 import charges { Amount, Cause, Delay, Dispute, Outcome, Tally, assess }
 import time { Date }
-import ../calendar { last_day }
-import ./helpers/dates { june_first, march, on_day }
+import ./helpers/dates { date }
 import ./helpers/samples { notified_on }
 
 fn outcome(facts: Dispute) -> Outcome { assess(facts).milestones[0].after }
@@ -25,25 +24,25 @@ fn out_of_time(facts: Dispute) -> List<Text> {
   assess(facts).delays.filter(delay => delay.out_of_time).map(delay => delay.id)
 }
 
-fn in_time() -> Dispute { notified_on(march(18)) }
+fn in_time() -> Dispute { notified_on(date("03-18")) }
 
-fn a_day_late() -> Dispute { notified_on(march(19)) }
+fn a_day_late() -> Dispute { notified_on(date("03-19")) }
 
 test "notice on the last day allowed is in time" {
-  expect figures(in_time()) == (6, march(22), 6000, 3000)
+  expect figures(in_time()) == (6, date("03-22"), 6000, 3000)
   expect out_of_time(in_time()) == []
 }
 
 test "so is an early notice, a missing one, and any at all if there's no limit" {
-  expect assess(notified_on(march(1))) == assess(in_time())
+  expect assess(notified_on(date("03-01"))) == assess(in_time())
   expect assess(notified_on(none)) == assess(in_time())
-  expect assess(Dispute { ..notified_on(june_first()), notice_days: none }) == assess(in_time())
+  expect assess(Dispute { ..notified_on(date("06-01")), notice_days: none }) == assess(in_time())
 }
 
 test "a delay that's notified a day late costs the same days, but they're the contractor's" {
-  expect delayed_finish(a_day_late()) == march(22)
+  expect delayed_finish(a_day_late()) == date("03-22")
   expect periods(a_day_late()) == ["17-22 contractor"]
-  expect figures(a_day_late()) == (0, march(16), 0, 0)
+  expect figures(a_day_late()) == (0, date("03-16"), 0, 0)
   expect out_of_time(a_day_late()) == ["no-access"]
 }
 
@@ -59,16 +58,23 @@ test "the contractor's delays and neutral ones need no notice" {
   staff_short = Delay {
     id: "staff-short",
     tasks: ["testing"],
-    from: march(18),
-    to: march(18),
+    from: date("03-18"),
+    to: date("03-18"),
     cause: :contractor,
-    notified: june_first(),
+    notified: date("06-01"),
   }
 
-  flood = Delay { ..staff_short, id: "flood", from: march(19), to: march(20), cause: :neutral }
+  flood = Delay {
+    ..staff_short,
+    id: "flood",
+    from: date("03-19"),
+    to: date("03-20"),
+    cause: :neutral,
+  }
+
   facts.delays.extend([staff_short, flood])
-  expect delayed_finish(facts) == march(25)
-  expect figures(facts) == (2, march(18), 0, 0)
+  expect delayed_finish(facts) == date("03-25")
+  expect figures(facts) == (2, date("03-18"), 0, 0)
   expect outcome(facts).charge == 7000
   expect out_of_time(facts) == []
 }
@@ -78,10 +84,10 @@ fn with_late_drawings(take facts: Dispute, cause: Cause) -> Dispute {
   facts.delays.push(Delay {
     id: "late-drawings",
     tasks: ["cabling"],
-    from: march(8),
-    to: march(11),
+    from: date("03-08"),
+    to: date("03-11"),
     cause,
-    notified: march(19),
+    notified: date("03-19"),
   })
 
   facts
@@ -89,9 +95,9 @@ fn with_late_drawings(take facts: Dispute, cause: Cause) -> Dispute {
 
 test "days that a late delay shares with one that's in time are both sides'" {
   facts = with_late_drawings(a_day_late(), :client)
-  expect delayed_finish(facts) == march(24)
+  expect delayed_finish(facts) == date("03-24")
   expect outcome(facts).days_by_fault == Tally { contractor: 4, both: 2, client: 2 }
-  expect figures(facts) == (4, march(20), 2000, 1000)
+  expect figures(facts) == (4, date("03-20"), 2000, 1000)
   expect out_of_time(facts) == ["no-access"]
 }
 
@@ -102,8 +108,8 @@ test "days that a late delay shares with a neutral one are the contractor's" {
 
 test "spare time absorbs a late delay as it does any other" {
   var facts = a_day_late()
-  facts.milestones[0].due = march(25)
-  expect figures(facts) == (0, march(25), 6000, 0)
+  facts.milestones[0].due = date("03-25")
+  expect figures(facts) == (0, date("03-25"), 6000, 0)
 }
 
 test "a delay that stopped no work can be out of time" {
@@ -114,18 +120,18 @@ test "a delay that stopped no work can be out of time" {
 }
 
 test "with no days allowed, notice is due on the delay's first day" {
-  expect assess(Dispute { ..notified_on(march(4)), notice_days: 0 }) == assess(in_time())
-  expect assess(Dispute { ..notified_on(march(5)), notice_days: 0 }) == assess(a_day_late())
+  expect assess(Dispute { ..notified_on(date("03-04")), notice_days: 0 }) == assess(in_time())
+  expect assess(Dispute { ..notified_on(date("03-05")), notice_days: 0 }) == assess(a_day_late())
 }
 
 test "the time for notice runs from the delay's start, even before the first day of work" {
-  var facts = notified_on(march(16))
-  facts.delays[0] = Delay { ..facts.delays[0], from: march(1) }
+  var facts = notified_on(date("03-16"))
+  facts.delays[0] = Delay { ..facts.delays[0], from: date("03-01") }
   expect periods(facts) == ["17-24 contractor"]
 }
 
 test "the latest notice is in time if enough days are allowed" {
-  facts = notified_on(on_day(last_day))
+  facts = notified_on(date("9999-12-31"))
   expect assess(facts) == assess(a_day_late())
   expect assess(Dispute { ..facts, notice_days: Int.max_value() }) == assess(in_time())
 }
@@ -134,7 +140,7 @@ test "a neutral delay that's reassigned out of time keeps its time, and earns no
   var facts = a_day_late()
   facts.delays[0].cause = :neutral
   expect periods(facts) == ["17-22 neither"]
-  expect figures(facts) == (6, march(22), 6000, 0)
+  expect figures(facts) == (6, date("03-22"), 6000, 0)
   expect out_of_time(facts) == ["no-access"]
   expect outcome(facts) == assess(facts).milestones[0].before
 }

@@ -2,7 +2,7 @@
 import charges { Closure, Delay, Dispute, Milestone, Task }
 import json
 import time { Date }
-import ./dates { march }
+import ./dates { date }
 
 pub const junction_json: [u8] = embed "../../../examples/junction.json"
 
@@ -19,7 +19,7 @@ fn going_live(take work: List<Task>, due: Date) -> Dispute {
     daily_site_cost: 500,
   }
 
-  Dispute { start: march(2), shared_fault: :time_only, tasks: work, milestones: [live] }
+  Dispute { start: date("03-02"), shared_fault: :time_only, tasks: work, milestones: [live] }
 }
 
 // Two tasks with these real finishes. The plan has no time to spare.
@@ -29,7 +29,7 @@ pub fn cabling_and_testing(cabling: Date? = none, testing: Date? = none) -> Disp
     Task { id: "testing", days: 5, after: ["cabling"], finished: testing },
   ]
 
-  going_live(work, march(16))
+  going_live(work, date("03-16"))
 }
 
 // Two tasks with these real finishes. The plan catches the first closure with two days to spare.
@@ -46,22 +46,27 @@ pub fn cabling_and_changeover(cabling: Date? = none, changeover: Date? = none) -
     },
   ]
 
-  closures = [14, 28].map(day => Closure { track: "main", from: march(day), to: march(day + 1) })
-  Dispute { ..going_live(work, march(15)), closures }
+  closures: List<Closure> = [
+    Closure { track: "main", from: date("03-14"), to: date("03-15") },
+    Closure { track: "main", from: date("03-28"), to: date("03-29") },
+  ]
+
+  Dispute { ..going_live(work, date("03-15")), closures }
 }
 
 // Adds the delay "no-access", which was recorded as the contractor's and is reassigned.
-pub fn without_access(take facts: Dispute, task: Str, from: Date, to: Date) -> Dispute {
+pub fn without_access(take facts: Dispute, task: Str, first: Str, last: Str) -> Dispute {
+  (from, to) = (date(first), date(last))
   facts.delays.push(Delay { id: "no-access", tasks: [task], from, to, cause: :contractor })
   facts.reassigned.push("no-access")
   facts
 }
 
 // Six days without access from 03-04, with 14 days allowed for notice.
-pub fn notified_on(date: Date?) -> Dispute {
-  var facts = without_access(cabling_and_testing(), "cabling", march(4), march(9))
+pub fn notified_on(notified: Date?) -> Dispute {
+  var facts = without_access(cabling_and_testing(), "cabling", "03-04", "03-09")
   facts.notice_days = 14
   facts.milestones[0].deducted = 6000
-  facts.delays[0].notified = date
+  facts.delays[0].notified = notified
   facts
 }
