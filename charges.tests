@@ -1,10 +1,10 @@
 import random
-import ./src/tests/helpers/answers { assess_promptly }
+import ./src/tests/helpers/answers { assess_promptly, figures, message, refusal }
 import ./src/tests/helpers/dates { date, on_day }
 import ./src/tests/helpers/drawn {
   awaited_by, random_dispute, short_of_closures, undated_or_dated, with_real_finishes,
 }
-import ./src/tests/helpers/samples { junction }
+import ./src/tests/helpers/samples { junction, missed_weekend }
 
 test "four days without access cost a fortnight, since the closure is missed" {
   live = assess(junction()).milestones[0]
@@ -110,58 +110,11 @@ test "a delay that never ends, but comes after the work, is answered at once" {
   expect assess_promptly(stopped_for_good(date("2027-01-01"))).delays[0].effect == :stopped_no_work
 }
 
-// Three days without access make the changeover miss the first of its two closures.
-fn missed_weekend() -> Dispute {
-  Dispute {
-    start: date("03-02"),
-    shared_fault: :time_only,
-    tasks: [
-      Task { id: "cabling", days: 10 },
-      Task { id: "changeover", days: 2, after: ["cabling"], track: "main", unbroken: true },
-    ],
-    closures: [
-      Closure { track: "main", from: date("03-14"), to: date("03-15") },
-      Closure { track: "main", from: date("03-28"), to: date("03-29") },
-    ],
-    milestones: [
-      Milestone {
-        id: "live",
-        tasks: ["changeover"],
-        due: date("03-15"),
-        daily_charge: 1000,
-        deducted: 16_000,
-        daily_site_cost: 500,
-      },
-    ],
-    delays: [
-      Delay {
-        id: "no-access",
-        tasks: ["cabling"],
-        from: date("03-04"),
-        to: date("03-06"),
-        cause: :contractor,
-      },
-    ],
-    reassigned: ["no-access"],
-  }
-}
-
-// The first milestone's extension, revised deadline, refund and site costs.
-fn figures(facts: Dispute) -> (Int, Date, Amount, Amount) {
-  after = assess(facts).milestones[0].after
-  (after.extension_days, after.revised_due, after.refund, after.site_costs_owed)
-}
-
-fn refusal(facts: Dispute) -> Text? {
-  _ = assess(facts) catch problem { return "{problem}" }
-  none
-}
-
 test "a completion before the first day of work is refused" {
   var facts = missed_weekend()
   facts.milestones[0].completed = date(each("2025-03-31", "03-01"))
   expect assess(facts) fails :completed_before_start("live")
-  expect refusal(facts) == `milestone "live" is completed before the first day of work`
+  expect message(facts) == `milestone "live" is completed before the first day of work`
 }
 
 test "a completion on or after the first day of work is answered" {
@@ -187,8 +140,7 @@ test "a delay and a closure before the first day of work are answered" {
 }
 
 test "a mistyped track in a closure is pointed out, and earns what it did" {
-  var facts = missed_weekend()
-  facts.milestones[0].deducted = 14_000
+  var facts = missed_weekend(deducted: 14_000)
   expect figures(facts) == (14, date("03-29"), 14_000, 7000)
   expect assess(facts).unused_tracks == []
   facts.closures[0].track = "mian"
@@ -263,29 +215,29 @@ test "a task that one milestone needs through another still refuses the whole di
   expect assess(facts) fails :too_few_closures("recovery", "main")
 }
 
-fn refusal_with(extra: Task) -> Text? {
+fn message_with(extra: Task) -> Text? {
   var facts = missed_weekend()
   facts.tasks.push(extra)
-  refusal(facts)
+  message(facts)
 }
 
 test "a task that no milestone needs is still checked for mistakes" {
-  expect refusal_with(Task { id: "recovery", days: 2, after: ["changeover"], track: "mian" })
+  expect message_with(Task { id: "recovery", days: 2, after: ["changeover"], track: "mian" })
     == `task "recovery" needs track "mian", which has no closures`
-  expect refusal_with(Task { id: "recovery", days: 2, after: ["x"] })
+  expect message_with(Task { id: "recovery", days: 2, after: ["x"] })
     == `task "recovery" names task "x", which isn't listed`
-  expect refusal_with(Task { id: "recovery", days: 2, after: ["recovery"] })
+  expect message_with(Task { id: "recovery", days: 2, after: ["recovery"] })
     == "tasks wait for each other in a circle: recovery"
 
   var facts = with_recovery(2)
   facts.tasks.push(Task { id: "recovery", days: 1 })
-  expect refusal(facts) == `task "recovery" is listed twice`
+  expect message(facts) == `task "recovery" is listed twice`
 }
 
 test "a delay to work that no milestone needs is still checked for mistakes" {
   var facts = with_recovery(2)
   facts.delays[0].tasks = ["recovery", "x"]
-  expect refusal(facts) == `delay "no-access" names task "x", which isn't listed`
+  expect message(facts) == `delay "no-access" names task "x", which isn't listed`
 }
 
 test "a delay can fall on the first date, or push a finish to the last" {
@@ -345,20 +297,16 @@ test "the order of the lists makes no difference" (seed: u64, shuffle_seed: u64)
   expect outcomes(shuffled(facts, shuffle_seed)) == outcomes(facts)
 }
 
-fn is_refused(facts: Dispute) -> Bool {
-  _ = assess(facts) catch _ { return true }
-  false
-}
-
 // The proofs about order and reassignment only compare disputes that aren't refused.
 test "neither order nor reassignment decides whether closures run out" (
   seed: u64,
   shuffle_seed: u64,
 ) {
   facts = undated_or_dated(short_of_closures(seed), seed)
+  is_answered = refusal(facts) is none
   all_accepted = Dispute { ..facts, reassigned: facts.delays.map(delay => delay.id) }
-  expect is_refused(shuffled(facts, shuffle_seed)) == is_refused(facts)
-  expect is_refused(all_accepted) == is_refused(facts)
+  expect (refusal(shuffled(facts, shuffle_seed)) is none) == is_answered
+  expect (refusal(all_accepted) is none) == is_answered
 }
 
 test "a dispute is refused just for the first listed completion that's too early" (seed: u64) {
@@ -371,7 +319,7 @@ test "a dispute is refused just for the first listed completion that's too early
     if days_after_start < 0 { too_early.push(milestone.id) }
   }
 
-  expect refusal(facts)
+  expect message(facts)
     == too_early.first().map(id => "milestone \"{id}\" is completed before the first day of work")
 }
 
@@ -450,7 +398,7 @@ test "adding work that no milestone needs changes no finding, and causes or lift
   facts = undated_or_dated(short_of_closures(seed), seed)
   extended = with_unneeded_work(facts, work_seed)
   found = assess_promptly(extended) catch Problem(problem) {
-    expect is_refused(facts)
+    expect refusal(facts) is not none
     expect problem is :too_few_closures(id, _) and facts.tasks.any(task => task.id == id)
     return
   }
@@ -578,7 +526,7 @@ test "with no days for notice, the notices change nothing" (seed: u64) {
 test "notices change no finish or effect, earn nothing and get no dispute refused" (seed: u64) {
   facts = undated_or_dated(short_of_closures(seed), seed)
   expect refusal(facts) == refusal(without_notices(facts))
-  if is_refused(facts) { return }
+  if refusal(facts) is not none { return }
 
   (assessed, unbarred) = (assess(facts), assess(without_notices(facts)))
   expect assessed.delays.map(delay => delay.effect) == unbarred.delays.map(delay => delay.effect)

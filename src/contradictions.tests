@@ -1,15 +1,9 @@
 import random
 import ../charges
+import ./tests/helpers/answers { message, refusal }
 import ./tests/helpers/dates { date, on_day }
 import ./tests/helpers/drawn { awaited_by, random_dispute }
 import ./tests/helpers/samples { cabling_and_changeover, cabling_and_testing, without_access }
-
-fn refusal(facts: Dispute) -> Problem? {
-  _ = charges.assess(facts) catch problem { return problem }
-  none
-}
-
-fn message(facts: Dispute) -> Text? { refusal(facts).map(problem => "{problem}") }
 
 test "a task can't be finished before the first day of work, or before its own" {
   var facts = cabling_and_changeover(cabling: date("03-01"))

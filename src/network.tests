@@ -1,10 +1,10 @@
+import ./tests/helpers/answers { message }
 import ./tests/helpers/samples { junction }
 
-fn refusal(change: fn(edit Dispute)) -> Text? {
+fn junction_with(mistake: fn(edit Dispute)) -> Dispute {
   var facts = junction()
-  change(edit facts)
-  _ = Network(facts) catch problem { return "{problem}" }
-  none
+  mistake(edit facts)
+  facts
 }
 
 test "a task may be listed before those that it waits for" {
@@ -20,27 +20,30 @@ test "only the reassigned delays change their cause" {
 }
 
 test "an id can't be used twice" {
-  expect refusal(facts => facts.tasks[1].id = "design") == `task "design" is listed twice`
-  expect refusal(facts => facts.milestones[0].id = "handover")
+  expect message(junction_with(facts => facts.tasks[1].id = "design"))
+    == `task "design" is listed twice`
+  expect message(junction_with(facts => facts.milestones[0].id = "handover"))
     == `milestone "handover" is listed twice`
-  expect refusal(facts => facts.delays[0].id = "no-access") == `delay "no-access" is listed twice`
+  expect message(junction_with(facts => facts.delays[0].id = "no-access"))
+    == `delay "no-access" is listed twice`
 }
 
 test "whatever is named has to be listed" {
-  expect refusal(facts => facts.tasks[0].after = ["x"])
+  expect message(junction_with(facts => facts.tasks[0].after = ["x"]))
     == `task "design" names task "x", which isn't listed`
-  expect refusal(facts => facts.milestones[1].tasks = ["x"])
+  expect message(junction_with(facts => facts.milestones[1].tasks = ["x"]))
     == `milestone "handover" names task "x", which isn't listed`
-  expect refusal(facts => facts.delays[1].tasks = ["x"])
+  expect message(junction_with(facts => facts.delays[1].tasks = ["x"]))
     == `delay "no-access" names task "x", which isn't listed`
-  expect refusal(facts => facts.tasks[0].track = "x")
+  expect message(junction_with(facts => facts.tasks[0].track = "x"))
     == `task "design" needs track "x", which has no closures`
-  expect refusal(facts => facts.reassigned.push("x")) == `delay "x" is reassigned, but isn't listed`
+  expect message(junction_with(facts => facts.reassigned.push("x")))
+    == `delay "x" is reassigned, but isn't listed`
 }
 
 test "tasks can't wait for each other" {
-  expect refusal(facts => facts.tasks[0].after = ["cabling"])
+  expect message(junction_with(facts => facts.tasks[0].after = ["cabling"]))
     == "tasks wait for each other in a circle: design, cabling"
-  expect refusal(facts => facts.tasks[0].after = ["design"])
+  expect message(junction_with(facts => facts.tasks[0].after = ["design"]))
     == "tasks wait for each other in a circle: design"
 }

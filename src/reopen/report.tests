@@ -1,6 +1,6 @@
 import ../dispute { Closure, Dispute }
 import ../tests/helpers/dates { date }
-import ../tests/helpers/samples { cabling_and_changeover, junction, notified_on, without_access }
+import ../tests/helpers/samples { junction, missed_weekend, notified_on }
 
 const junction_report: [u8] = embed "../../examples/junction.txt"
 
@@ -38,7 +38,7 @@ test "a late notice is remarked on after the delay's effect" {
 }
 
 test "a mistyped track in a closure is listed just before the totals" {
-  var facts = without_access(cabling_and_changeover(), "cabling", "03-04", "03-06")
+  var facts = missed_weekend(deducted: 14_000)
   expect not render(charges.assess(facts)).contains("Tracks")
 
   facts.closures[0].track = "mian"

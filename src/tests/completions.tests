@@ -4,7 +4,7 @@ import charges { Dispute, Milestone, Task, assess }
 import time { Date }
 import ./helpers/answers { assess_promptly, figures, finishes }
 import ./helpers/dates { date }
-import ./helpers/samples { cabling_and_changeover, cabling_and_testing, without_access }
+import ./helpers/samples { cabling_and_testing, missed_weekend, without_access }
 
 // Adds a milestone with no money at stake, which lists just this task.
 fn with_completion(take facts: Dispute, task: Str, completed: Date) -> Dispute {
@@ -31,19 +31,19 @@ fn cabled_on(completed: Date) -> Dispute {
 test "a delay after a completion stops no work that its milestone needs" {
   facts = cabled_on(date("03-10"))
   expect finishes(facts) == (date("03-16"), date("03-16"))
-  expect figures(facts) == (0, 0, 0)
+  expect figures(facts) == (0, date("03-16"), 0, 0)
   expect assess(facts).delays[0].effect == :stopped_no_work
 }
 
 test "a delay on the day of a completion still counts" {
-  expect figures(cabled_on(date("03-11"))) == (1, 1000, 500)
+  expect figures(cabled_on(date("03-11"))) == (1, date("03-17"), 1000, 500)
 }
 
 test "a delay after a completion stops its other tasks as usual" {
   var facts = cabled_on(date("03-10"))
   facts.delays[0].tasks.push("testing")
   expect finishes(facts) == (date("03-16"), date("04-04"))
-  expect figures(facts) == (19, 19_000, 9500)
+  expect figures(facts) == (19, date("04-04"), 19_000, 9500)
 }
 
 fn stopped_for_ever(task: Str) -> Dispute {
@@ -55,7 +55,7 @@ fn stopped_for_ever(task: Str) -> Dispute {
 test "a delay with no end stops a task until a completion, and the answer comes at once" {
   facts = with_completion(stopped_for_ever("cabling"), "cabling", date("03-10"))
   expect assess_promptly(facts).milestones[0].delayed_finish == date("03-23")
-  expect figures(facts) == (7, 6000, 3500)
+  expect figures(facts) == (7, date("03-23"), 6000, 3500)
 }
 
 test "the earliest completion counts, for every task that its milestone needs through others" {
@@ -71,7 +71,7 @@ test "a delay with no end to a task that no completed milestone needs is still r
 }
 
 test "a completion doesn't end a task, or show that time was made up" {
-  delayed = without_access(cabling_and_changeover(), "cabling", "03-04", "03-06")
+  delayed = missed_weekend(deducted: 14_000)
   var facts = with_completion(delayed, "cabling", date("03-11"))
   expect finishes(facts) == (date("03-15"), date("03-29"))
   facts.closures.truncate(1)

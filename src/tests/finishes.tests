@@ -1,17 +1,11 @@
 // Disputes in which some tasks have real finishes, with answers that were worked out by hand.
-import charges { Delay, Dispute, Milestone, Period, Task, assess }
+import charges { Delay, Dispute, Milestone, Task, assess }
 import time { Date }
 import ../calendar { last_day }
-import ./helpers/answers { assess_promptly, figures, finishes }
+import ./helpers/answers { assess_promptly, figures, finishes, periods }
 import ./helpers/dates { date, on_day }
-import ./helpers/samples { cabling_and_changeover, cabling_and_testing, without_access }
-
-// Such as "17-21 client [no-access] []", with days of March, and the delays before the overruns.
-fn periods(facts: Dispute) -> List<Text> {
-  assess(facts).milestones[0].periods.map(period => {
-    Period { from, to, fault, delays, overruns, .. } = period
-    "{from.day}-{to.day} {fault.name} [{delays.join(", ")}] [{overruns.join(", ")}]"
-  })
+import ./helpers/samples {
+  cabling_and_changeover, cabling_and_testing, missed_weekend, without_access,
 }
 
 fn arose_on(facts: Dispute) -> List<Date> {
@@ -21,7 +15,7 @@ fn arose_on(facts: Dispute) -> List<Date> {
 test "a task that was finished early brings the planned finish forward" {
   facts = without_access(cabling_and_testing(cabling: date("03-08")), "testing", "03-12", "03-16")
   expect finishes(facts) == (date("03-13"), date("03-18"))
-  expect figures(facts) == (2, 14_000, 1000)
+  expect figures(facts) == (2, date("03-18"), 14_000, 1000)
 }
 
 test "a delay from the day that a task was finished stops no work on it" {
@@ -35,11 +29,11 @@ test "a delay that never ends costs only the days up to its task's real finish" 
   facts =
     without_access(cabling_and_testing(cabling: date("03-13")), "cabling", "03-04", "9999-12-31")
   expect assess_promptly(facts).milestones[0].delayed_finish == date("03-18")
-  expect figures(facts) == (2, 14_000, 1000)
+  expect figures(facts) == (2, date("03-18"), 14_000, 1000)
 }
 
 test "a delay earns nothing for a closure that was really caught" {
-  var facts = without_access(cabling_and_changeover(), "cabling", "03-04", "03-06")
+  var facts = missed_weekend(deducted: 14_000)
   facts.closures.truncate(1)
   expect assess(facts) fails :too_few_closures("changeover", "main")
 
@@ -52,7 +46,7 @@ test "a delay earns nothing for a closure that was really caught" {
   facts.tasks[0].finished = cabling
   facts.tasks[1].finished = changeover
   expect finishes(facts) == (date("03-15"), date("03-15"))
-  expect figures(facts) == (0, 14_000, 0)
+  expect figures(facts) == (0, date("03-15"), 14_000, 0)
   expect assess(facts).delays[0].effect == :absorbed
 }
 
@@ -92,8 +86,7 @@ test "work that ran slow and was then stopped earns the days that it was stopped
   expect finishes(facts) == (date("03-16"), date("03-30"))
   expect periods(facts) == ["17-21 contractor [] [cabling]", "22-30 client [no-access] []"]
   expect arose_on(facts) == [date("03-11"), date("03-16")]
-  expect figures(facts) == (9, 9000, 4500)
-  expect assess(facts).milestones[0].after.revised_due == date("03-25")
+  expect figures(facts) == (9, date("03-25"), 9000, 4500)
   expect assess(facts).delays.map(delay => delay.id) == ["no-access"]
 }
 
@@ -101,12 +94,12 @@ test "time that was made up earns nothing, and the earliest delays keep the rest
   var facts =
     without_access(cabling_and_testing(date("03-13"), date("03-21")), "cabling", "03-04", "03-09")
   expect periods(facts) == ["17-18 client [no-access] []", "19-21 contractor [] [testing]"]
-  expect figures(facts) == (2, 11_000, 1000)
+  expect figures(facts) == (2, date("03-18"), 11_000, 1000)
 
   (from, to) = (date("03-03"), date("03-03"))
   facts.delays.push(Delay { id: "staff-short", tasks: ["cabling"], from, to, cause: :contractor })
   expect periods(facts)[..2] == ["17-17 contractor [staff-short] []", "18-18 client [no-access] []"]
-  expect figures(facts) == (1, 10_000, 500)
+  expect figures(facts) == (1, date("03-17"), 10_000, 500)
 }
 
 fn with_relay_room(finished: Date?) -> Dispute {
@@ -119,11 +112,11 @@ fn with_relay_room(finished: Date?) -> Dispute {
 test "an overrun shares the fault with a client's delay to another task on the same days" {
   together = without_access(with_relay_room(none), "relay-room", "03-11", "03-14")
   expect periods(together) == ["17-20 both [no-access] [cabling]"]
-  expect figures(together) == (4, 14_000, 0)
+  expect figures(together) == (4, date("03-20"), 14_000, 0)
 
   sooner = without_access(with_relay_room(none), "relay-room", "03-04", "03-07")
   expect periods(sooner) == ["17-20 client [no-access] []"]
-  expect figures(sooner) == (4, 14_000, 2000)
+  expect figures(sooner) == (4, date("03-20"), 14_000, 2000)
 }
 
 test "overruns are named in the dispute's order" {
@@ -141,24 +134,24 @@ test "a missed closure goes to the delay or the overrun that put it out of reach
     "03-06",
   )
   expect periods(facts) == ["16-16 client [no-access] []", "17-29 client [no-access] []"]
-  expect figures(facts) == (14, 14_000, 7000)
+  expect figures(facts) == (14, date("03-29"), 14_000, 7000)
 
   facts.delays[0].to = date("03-05")
   expect assess(facts).delays[0].effect == :absorbed
   expect periods(facts) == ["16-16 contractor [] [cabling]", "17-29 contractor [] [cabling]"]
   expect arose_on(facts) == [date("03-13"), date("03-13")]
-  expect figures(facts) == (0, 0, 0)
+  expect figures(facts) == (0, date("03-15"), 0, 0)
 }
 
 test "an overrun restarts unbroken work, and a listed delay on that day excuses it" {
   facts = cabling_and_changeover(changeover: date("03-29"))
   expect periods(facts) == ["16-16 contractor [] [changeover]", "17-29 contractor [] [changeover]"]
   expect arose_on(facts) == [date("03-15"), date("03-15")]
-  expect figures(facts) == (0, 0, 0)
+  expect figures(facts) == (0, date("03-15"), 0, 0)
 
   excused = without_access(facts, "changeover", "03-15", "03-15")
   expect periods(excused) == ["16-16 client [no-access] []", "17-29 client [no-access] []"]
-  expect figures(excused) == (14, 14_000, 7000)
+  expect figures(excused) == (14, date("03-29"), 14_000, 7000)
 }
 
 test "the real finish of a task that no milestone needs is ignored" {
@@ -198,7 +191,7 @@ test "naming a task that's already needed changes no figure" {
   var facts = tested_on("03-18", "03-15")
   if each(false, true) { facts.milestones[0].tasks.push("cabling") }
   expect finishes(facts) == (date("03-16"), date("03-18"))
-  expect figures(facts) == (2, 6000, 1000)
+  expect figures(facts) == (2, date("03-18"), 6000, 1000)
   expect assess(Dispute { ..facts, reassigned: [] }).total_refund == 4000
 }
 
@@ -221,21 +214,21 @@ fn with_signs(take facts: Dispute) -> Dispute {
 test "other work follows a task from the day that a later one shows it was done" {
   facts = with_signs(tested_on("03-18", each("03-15", "9999-12-31")))
   expect assess_promptly(facts).milestones[0].delayed_finish == date("03-21")
-  expect figures(facts) == (5, 6000, 2500)
+  expect figures(facts) == (5, date("03-21"), 6000, 2500)
 }
 
 test "a later task's real finish shows nothing if no milestone needs that task" {
   var facts = with_signs(tested_on("03-18", "03-15"))
   facts.milestones[0].tasks = ["signs"]
   expect finishes(facts) == (date("03-14"), date("03-26"))
-  expect figures(facts) == (10, 6000, 5000)
+  expect figures(facts) == (10, date("03-26"), 6000, 5000)
 }
 
 test "a task may end before a later one's real finish, and doesn't overrun" {
   var facts = tested_on("03-25", "03-05")
   facts.milestones[0].tasks.push("cabling")
   expect periods(facts) == ["17-18 client [no-access] []", "19-25 contractor [] [testing]"]
-  expect figures(facts) == (2, 0, 1000)
+  expect figures(facts) == (2, date("03-18"), 0, 1000)
 }
 
 test "the earliest later finish limits the plan too, through tasks that have none" {
@@ -251,10 +244,10 @@ test "the earliest later finish limits the plan too, through tasks that have non
 }
 
 test "track work that a later finish shows was done doesn't run out of closures" {
-  var facts = without_access(cabling_and_changeover(), "cabling", "03-04", "03-06")
+  var facts = missed_weekend(deducted: 14_000)
   facts.closures.truncate(1)
   facts.tasks.push(Task { id: "records", days: 1, after: ["changeover"], finished: date("03-20") })
   facts.milestones[0].tasks.push("records")
   expect finishes(facts) == (date("03-16"), date("03-20"))
-  expect figures(facts) == (4, 13_000, 2000)
+  expect figures(facts) == (4, date("03-19"), 13_000, 2000)
 }

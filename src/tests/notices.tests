@@ -1,24 +1,8 @@
 // Disputes with notices, whose answers were worked out by hand.
-import charges { Amount, Cause, Delay, Dispute, Outcome, Tally, assess }
-import time { Date }
+import charges { Cause, Delay, Dispute, Tally, assess }
+import ./helpers/answers { figures, finishes, outcome, periods }
 import ./helpers/dates { date }
 import ./helpers/samples { notified_on }
-
-fn outcome(facts: Dispute) -> Outcome { assess(facts).milestones[0].after }
-
-// The extension, the revised deadline, the refund and the site costs.
-fn figures(facts: Dispute) -> (Int, Date, Amount, Amount) {
-  after = outcome(facts)
-  (after.extension_days, after.revised_due, after.refund, after.site_costs_owed)
-}
-
-fn delayed_finish(facts: Dispute) -> Date { assess(facts).milestones[0].delayed_finish }
-
-// Such as "17-22 client", with days of March.
-fn periods(facts: Dispute) -> List<Text> {
-  assess(facts).milestones[0].periods
-    .map(period => { "{period.from.day}-{period.to.day} {period.fault.name}" })
-}
 
 fn out_of_time(facts: Dispute) -> List<Text> {
   assess(facts).delays.filter(delay => delay.out_of_time).map(delay => delay.id)
@@ -40,8 +24,8 @@ test "so is an early notice, a missing one, and any at all if there's no limit" 
 }
 
 test "a delay that's notified a day late costs the same days, but they're the contractor's" {
-  expect delayed_finish(a_day_late()) == date("03-22")
-  expect periods(a_day_late()) == ["17-22 contractor"]
+  expect finishes(a_day_late()) == (date("03-16"), date("03-22"))
+  expect periods(a_day_late()) == ["17-22 contractor [no-access] []"]
   expect figures(a_day_late()) == (0, date("03-16"), 0, 0)
   expect out_of_time(a_day_late()) == ["no-access"]
 }
@@ -73,7 +57,7 @@ test "the contractor's delays and neutral ones need no notice" {
   }
 
   facts.delays.extend([staff_short, flood])
-  expect delayed_finish(facts) == date("03-25")
+  expect finishes(facts) == (date("03-16"), date("03-25"))
   expect figures(facts) == (2, date("03-18"), 0, 0)
   expect outcome(facts).charge == 7000
   expect out_of_time(facts) == []
@@ -95,7 +79,7 @@ fn with_late_drawings(take facts: Dispute, cause: Cause) -> Dispute {
 
 test "days that a late delay shares with one that's in time are both sides'" {
   facts = with_late_drawings(a_day_late(), :client)
-  expect delayed_finish(facts) == date("03-24")
+  expect finishes(facts) == (date("03-16"), date("03-24"))
   expect outcome(facts).days_by_fault == Tally { contractor: 4, both: 2, client: 2 }
   expect figures(facts) == (4, date("03-20"), 2000, 1000)
   expect out_of_time(facts) == ["no-access"]
@@ -127,7 +111,7 @@ test "with no days allowed, notice is due on the delay's first day" {
 test "the time for notice runs from the delay's start, even before the first day of work" {
   var facts = notified_on(date("03-16"))
   facts.delays[0] = Delay { ..facts.delays[0], from: date("03-01") }
-  expect periods(facts) == ["17-24 contractor"]
+  expect periods(facts) == ["17-24 contractor [no-access] []"]
 }
 
 test "the latest notice is in time if enough days are allowed" {
@@ -139,7 +123,7 @@ test "the latest notice is in time if enough days are allowed" {
 test "a neutral delay that's reassigned out of time keeps its time, and earns no site costs" {
   var facts = a_day_late()
   facts.delays[0].cause = :neutral
-  expect periods(facts) == ["17-22 neither"]
+  expect periods(facts) == ["17-22 neither [no-access] []"]
   expect figures(facts) == (6, date("03-22"), 6000, 0)
   expect out_of_time(facts) == ["no-access"]
   expect outcome(facts) == assess(facts).milestones[0].before

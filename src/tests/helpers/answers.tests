@@ -1,5 +1,5 @@
 // Ways to ask for an assessment, and the parts of one that tests compare.
-import charges { Amount, Assessment, Dispute, assess }
+import charges { Amount, Assessment, Dispute, Outcome, Period, Problem, assess }
 import tasks
 import time { Date }
 
@@ -8,14 +8,35 @@ pub fn assess_promptly(facts: Dispute) -> Assessment {
   tasks.isolated(limits: tasks.Limits { cpu: :total(100ms) }, () => assess(facts))
 }
 
-// The planned finish and the delayed one.
+// The first milestone's planned finish, and its delayed one.
 pub fn finishes(facts: Dispute) -> (Date, Date) {
-  live = assess(facts).milestones[0]
-  (live.planned_finish, live.delayed_finish)
+  found = assess(facts).milestones[0]
+  (found.planned_finish, found.delayed_finish)
 }
 
-// The extension, the refund and the site costs.
-pub fn figures(facts: Dispute) -> (Int, Amount, Amount) {
-  after = assess(facts).milestones[0].after
-  (after.extension_days, after.refund, after.site_costs_owed)
+// The first milestone's outcome after reassignment.
+pub fn outcome(facts: Dispute) -> Outcome { assess(facts).milestones[0].after }
+
+// Its extension, revised deadline, refund and site costs.
+pub fn figures(facts: Dispute) -> (Int, Date, Amount, Amount) {
+  after = outcome(facts)
+  (after.extension_days, after.revised_due, after.refund, after.site_costs_owed)
 }
+
+// The first milestone's periods, such as "17-21 client [no-access] []". That has the days of the
+// month, the fault, the delays and the overruns.
+pub fn periods(facts: Dispute) -> List<Text> {
+  assess(facts).milestones[0].periods.map(period => {
+    Period { from, to, fault, delays, overruns, .. } = period
+    "{from.day}-{to.day} {fault.name} [{delays.join(", ")}] [{overruns.join(", ")}]"
+  })
+}
+
+// Why the dispute is refused, if it is.
+pub fn refusal(facts: Dispute) -> Problem? {
+  _ = assess(facts) catch problem { return problem }
+  none
+}
+
+// The same, in the words that a user sees.
+pub fn message(facts: Dispute) -> Text? { refusal(facts).map(problem => "{problem}") }

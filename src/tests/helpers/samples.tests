@@ -1,5 +1,5 @@
 // Small disputes that hand-worked tests start from.
-import charges { Closure, Delay, Dispute, Milestone, Task }
+import charges { Amount, Closure, Delay, Dispute, Milestone, Task }
 import json
 import time { Date }
 import ./dates { date }
@@ -59,6 +59,13 @@ pub fn without_access(take facts: Dispute, task: Str, first: Str, last: Str) -> 
   (from, to) = (date(first), date(last))
   facts.delays.push(Delay { id: "no-access", tasks: [task], from, to, cause: :contractor })
   facts.reassigned.push("no-access")
+  facts
+}
+
+// Three days without access make the changeover miss the first of its two closures.
+pub fn missed_weekend(deducted: Amount = 16_000) -> Dispute {
+  var facts = without_access(cabling_and_changeover(), "cabling", "03-04", "03-06")
+  facts.milestones[0].deducted = deducted
   facts
 }
 
