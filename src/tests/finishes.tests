@@ -1,9 +1,10 @@
-// Disputes in which some tasks have real finishes, with answers that were worked out by hand.
+// What a task's real finish does, to it and to the tasks before it.
 import charges { Delay, Dispute, Milestone, Task, assess }
 import time { Date }
 import ../calendar { last_day }
-import ./helpers/answers { assess_promptly, figures, finishes, periods }
+import ./helpers/answers { assess_promptly, figures, finishes, outcomes, periods }
 import ./helpers/dates { date, on_day }
+import ./helpers/drawn { random_dispute, with_real_finishes }
 import ./helpers/samples {
   cabling_and_changeover, cabling_and_testing, missed_weekend, without_access,
 }
@@ -250,4 +251,18 @@ test "track work that a later finish shows was done doesn't run out of closures"
   facts.milestones[0].tasks.push("records")
   expect finishes(facts) == (date("03-16"), date("03-20"))
   expect figures(facts) == (4, date("03-19"), 13_000, 2000)
+}
+
+// The rest of these tests draw their disputes at random.
+
+test "listing an overrun as a contractor's delay changes no figures" (seed: u64) {
+  var facts = with_real_finishes(random_dispute(seed), seed)
+  expected = outcomes(facts)
+  for period in assess(facts).milestones.flat_map(found => found.periods) {
+    if period.overruns.is_empty() { continue }
+    (id, from, to) = ("delay {facts.delays.size}", period.arose_on, period.arose_on)
+    facts.delays.push(Delay { id, tasks: period.overruns, from, to, cause: :contractor })
+  }
+
+  expect outcomes(facts) == expected
 }

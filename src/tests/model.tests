@@ -346,6 +346,19 @@ test "the whole assessment matches a day-by-day model" (seed: u64) {
   expect charges.assess(facts) == assessment_of(facts)
 }
 
+test "the random disputes reach every kind of fault, with and without a wait" {
+  var seen = Map<(Str, Bool), Int>()
+  for seed in 0..300 {
+    for found in charges.assess(random_dispute(u64(seed))).milestones {
+      for period in found.periods {
+        if period.days_past_due > 0 { seen.increment((period.fault.name, period.is_knock_on)) }
+      }
+    }
+  }
+
+  expect seen.count((_, times) => times >= 5) == 8
+}
+
 // Every milestone needs every task, and none waits for another, so several are often critical.
 fn side_by_side(take facts: Dispute) -> Dispute {
   for edit task in facts.tasks { task.after = [] }

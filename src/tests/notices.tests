@@ -1,7 +1,8 @@
-// Disputes with notices, whose answers were worked out by hand.
+// What it does to a delay if notice of it was given too late.
 import charges { Cause, Delay, Dispute, Tally, assess }
-import ./helpers/answers { figures, finishes, outcome, periods }
+import ./helpers/answers { figures, finishes, outcome, periods, refusal }
 import ./helpers/dates { date }
+import ./helpers/drawn { random_dispute, short_of_closures, undated_or_dated }
 import ./helpers/samples { notified_on }
 
 fn out_of_time(facts: Dispute) -> List<Text> {
@@ -133,4 +134,48 @@ test "a neutral delay that's reassigned in time earns site costs" {
   var facts = in_time()
   facts.delays[0].cause = :neutral
   expect outcome(facts) == outcome(in_time())
+}
+
+// The rest of these tests draw their disputes at random.
+
+test "in the random disputes, delays of each recorded cause are out of time and hold up work" {
+  var seen = Map<Cause, Int>()
+  for seed in 0..1000 {
+    facts = random_dispute(u64(seed))
+    for index, found in assess(facts).delays {
+      if found.out_of_time and found.effect is :held_up(_) {
+        seen.increment(facts.delays[index].cause)
+      }
+    }
+  }
+
+  expect seen.count((_, times) => times >= 5) == 3
+}
+
+fn without_notices(take facts: Dispute) -> Dispute {
+  facts.notice_days = none
+  for edit delay in facts.delays { delay.notified = none }
+  facts
+}
+
+test "with no days for notice, the notices change nothing" (seed: u64) {
+  facts = Dispute { ..undated_or_dated(random_dispute(seed), seed), notice_days: none }
+  expect assess(facts) == assess(without_notices(facts))
+  expect assess(facts).delays.all(delay => not delay.out_of_time)
+}
+
+test "notices change no finish or effect, earn nothing and get no dispute refused" (seed: u64) {
+  facts = undated_or_dated(short_of_closures(seed), seed)
+  expect refusal(facts) == refusal(without_notices(facts))
+  if refusal(facts) is not none { return }
+
+  (assessed, unbarred) = (assess(facts), assess(without_notices(facts)))
+  expect assessed.delays.map(delay => delay.effect) == unbarred.delays.map(delay => delay.effect)
+  for index, found in assessed.milestones {
+    other = unbarred.milestones[index]
+    expect (found.planned_finish, found.delayed_finish)
+      == (other.planned_finish, other.delayed_finish)
+    expect found.after.revised_due <= other.after.revised_due
+    expect found.after.site_costs_owed <= other.after.site_costs_owed
+  }
 }

@@ -1,5 +1,5 @@
 // Ways to ask for an assessment, and the parts of one that tests compare.
-import charges { Amount, Assessment, Dispute, Outcome, Period, Problem, assess }
+import charges { Amount, Assessment, Dispute, MilestoneFinding, Outcome, Period, Problem, assess }
 import tasks
 import time { Date }
 
@@ -21,6 +21,17 @@ pub fn outcome(facts: Dispute) -> Outcome { assess(facts).milestones[0].after }
 pub fn figures(facts: Dispute) -> (Int, Date, Amount, Amount) {
   after = outcome(facts)
   (after.extension_days, after.revised_due, after.refund, after.site_costs_owed)
+}
+
+// Each milestone's outcome after reassignment, by its id.
+pub fn outcomes(facts: Dispute) -> Map<Text, Outcome> {
+  Map.of(assess(facts).milestones, found => (found.id, found.after))
+}
+
+// The milestones' findings, or none if the dispute is refused.
+pub fn findings(facts: Dispute) -> List<MilestoneFinding>? {
+  assessed = assess(facts) catch _ { return none }
+  assessed.milestones
 }
 
 // The first milestone's periods, such as "17-21 client [no-access] []". That has the days of the

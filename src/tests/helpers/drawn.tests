@@ -71,6 +71,17 @@ pub fn with_real_finishes(take facts: Dispute, seed: u64) -> Dispute {
   facts
 }
 
+// The same dispute, with its lists in another order.
+pub fn shuffled(take facts: Dispute, seed: u64) -> Dispute {
+  var rng = random.new(seed)
+  rng.shuffle(edit facts.tasks)
+  rng.shuffle(edit facts.closures)
+  rng.shuffle(edit facts.milestones)
+  rng.shuffle(edit facts.delays)
+  rng.shuffle(edit facts.reassigned)
+  facts
+}
+
 // Runs the test on this dispute as it is, and again with some real finishes.
 pub fn undated_or_dated(take facts: Dispute, seed: u64) -> Dispute {
   if each(false, true) { with_real_finishes(facts, seed) } else { facts }
