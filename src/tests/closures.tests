@@ -1,9 +1,11 @@
 // Closures that are missed, run out or go unused.
 import charges { Assessment, Closure, Dispute, Task, assess }
-import ./helpers/answers { figures, refusal }
+import ./helpers/answers { figures, finishes, refusal }
 import ./helpers/dates { date }
 import ./helpers/drawn { short_of_closures, shuffled, undated_or_dated }
-import ./helpers/samples { junction, missed_weekend }
+import ./helpers/samples {
+  cabling_and_changeover, junction, missed_weekend, with_delay, without_access,
+}
 
 test "no closure is invented for work that's delayed past the last one" {
   var facts = junction()
@@ -28,6 +30,16 @@ test "unused tracks are listed once each in the closures' order, and unneeded wo
 
   facts.tasks.push(Task { id: "stores", days: 1, track: "depot" })
   expect assess(facts) == Assessment { ..assess(missed_weekend()), unused_tracks: ["up", "down"] }
+}
+
+test "one day carries the whole wait, though the contractor's delays would have missed it too" {
+  var facts = without_access(cabling_and_changeover(), "cabling", "03-06", "03-06")
+  facts = with_delay(facts, "staff-short", :contractor, "03-04", "03-05")
+  facts = with_delay(facts, "no-cable", :contractor, "03-07", "03-15")
+  expect finishes(facts) == (date("03-15"), date("03-29"))
+  expect figures(facts) == (14, date("03-29"), 14_000, 7000)
+  expect assess(facts).delays.map(delay => delay.effect)
+    == [:held_up(["live"]), :absorbed, :absorbed]
 }
 
 // The rest of these tests draw their disputes at random.

@@ -5,7 +5,7 @@ import time { Date }
 import ./helpers/answers { assess_promptly, figures, findings, finishes, message, outcomes }
 import ./helpers/dates { date, on_day }
 import ./helpers/drawn { awaited_by, random_dispute, short_of_closures, shuffled, undated_or_dated }
-import ./helpers/samples { cabling_and_testing, junction, missed_weekend, without_access }
+import ./helpers/samples { cabling_and_testing, junction, missed_weekend, unpriced, without_access }
 
 test "a completion before the first day of work is refused" {
   var facts = missed_weekend()
@@ -41,15 +41,7 @@ test "a delay after every milestone was really reached doesn't get the dispute r
 
 // Adds a milestone with no money at stake, which lists just this task.
 fn with_completion(take facts: Dispute, task: Str, completed: Date) -> Dispute {
-  facts.milestones.push(Milestone {
-    id: "{task} done",
-    tasks: [task],
-    due: date("03-11"),
-    completed,
-    daily_charge: 0,
-    deducted: 0,
-  })
-
+  facts.milestones.push(Milestone { ..unpriced("{task} done", task, "03-11"), completed })
   facts
 }
 
@@ -109,6 +101,16 @@ test "a completion doesn't end a task, or show that time was made up" {
   expect finishes(facts) == (date("03-15"), date("03-29"))
   facts.closures.truncate(1)
   expect assess(facts) fails :too_few_closures("changeover", "main")
+}
+
+test "a completion alone doesn't show that work ran on, but a real finish does" {
+  var facts = without_access(cabling_and_testing(), "testing", "03-17", "03-22")
+  facts.milestones[0].completed = date("03-23")
+  expect assess(facts).delays[0].effect == :stopped_no_work
+  expect figures(facts) == (0, date("03-16"), 7000, 0)
+
+  facts.tasks[1].finished = date("03-23")
+  expect figures(facts) == (6, date("03-22"), 13_000, 3000)
 }
 
 // The rest of these tests draw their disputes at random.

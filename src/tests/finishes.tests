@@ -6,7 +6,7 @@ import ./helpers/answers { assess_promptly, figures, finishes, outcomes, periods
 import ./helpers/dates { date, on_day }
 import ./helpers/drawn { random_dispute, with_real_finishes }
 import ./helpers/samples {
-  cabling_and_changeover, cabling_and_testing, missed_weekend, without_access,
+  cabling_and_changeover, cabling_and_testing, missed_weekend, unpriced, without_access,
 }
 
 fn arose_on(facts: Dispute) -> List<Date> {
@@ -251,6 +251,29 @@ test "track work that a later finish shows was done doesn't run out of closures"
   facts.milestones[0].tasks.push("records")
   expect finishes(facts) == (date("03-16"), date("03-20"))
   expect figures(facts) == (4, date("03-19"), 13_000, 2000)
+}
+
+test "track work that a later finish limits can end when its track isn't closed" {
+  var facts = missed_weekend(deducted: 14_000)
+  facts.tasks.push(Task { id: "records", days: 1, after: ["changeover"], finished: date("03-20") })
+  facts.milestones.push(unpriced("recorded", "records", "03-31"))
+  expect finishes(facts) == (date("03-15"), date("03-20"))
+  expect figures(facts) == (5, date("03-20"), 14_000, 2500)
+}
+
+test "a day's delay to unbroken work earns as much as the restart after it lost" {
+  var facts = cabling_and_testing(cabling: date("03-31"))
+  facts.tasks[0].unbroken = true
+  facts.milestones[0].deducted = 20_000
+
+  // The overrun on 03-11 has just restarted the work, so a delay on 03-12 loses no earlier days.
+  early = without_access(facts, "cabling", "03-12", "03-12")
+  expect finishes(early) == (date("03-16"), date("04-05"))
+  expect figures(early) == (1, date("03-17"), 1000, 500)
+
+  late = without_access(facts, "cabling", "03-21", "03-21")
+  expect finishes(late) == (date("03-16"), date("04-05"))
+  expect figures(late) == (10, date("03-26"), 10_000, 5000)
 }
 
 // The rest of these tests draw their disputes at random.

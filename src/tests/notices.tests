@@ -3,7 +3,7 @@ import charges { Cause, Delay, Dispute, Tally, assess }
 import ./helpers/answers { figures, finishes, outcome, periods, refusal }
 import ./helpers/dates { date }
 import ./helpers/drawn { random_dispute, short_of_closures, undated_or_dated }
-import ./helpers/samples { notified_on }
+import ./helpers/samples { cabling_and_testing, notified_on, with_delay }
 
 fn out_of_time(facts: Dispute) -> List<Text> {
   assess(facts).delays.filter(delay => delay.out_of_time).map(delay => delay.id)
@@ -134,6 +134,16 @@ test "a neutral delay that's reassigned in time earns site costs" {
   var facts = in_time()
   facts.delays[0].cause = :neutral
   expect outcome(facts) == outcome(in_time())
+}
+
+test "if one stoppage is in two records, the second can be in time when the first isn't" {
+  var facts = Dispute { ..cabling_and_testing(), notice_days: 14 }
+  facts = with_delay(facts, "first day", :client, "03-04", "03-04")
+  facts = with_delay(facts, "later days", :client, "03-05", "03-09")
+  for edit delay in facts.delays { delay.notified = date("03-19") }
+  expect out_of_time(facts) == ["first day"]
+  expect finishes(facts) == (date("03-16"), date("03-22"))
+  expect figures(facts) == (5, date("03-21"), 13_000, 2500)
 }
 
 // The rest of these tests draw their disputes at random.

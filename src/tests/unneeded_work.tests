@@ -1,10 +1,10 @@
 // Tasks that no milestone needs.
-import charges { Cause, Delay, DelayFinding, Dispute, Milestone, Problem, Task, WorkDays, assess }
+import charges { Cause, Delay, DelayFinding, Dispute, Problem, Task, WorkDays, assess }
 import random
 import ./helpers/answers { assess_promptly, figures, message, refusal }
 import ./helpers/dates { date, on_day }
 import ./helpers/drawn { short_of_closures, undated_or_dated }
-import ./helpers/samples { missed_weekend }
+import ./helpers/samples { missed_weekend, unpriced }
 
 // The missed weekend, with old equipment to recover from the track afterward.
 fn with_recovery(days: WorkDays) -> Dispute {
@@ -51,15 +51,7 @@ test "with no milestones, no work is needed" {
 test "a task that one milestone needs through another still refuses the whole dispute" {
   var facts = with_recovery(2)
   facts.tasks.push(Task { id: "records", days: 1, after: ["recovery"] })
-  due = date("03-30")
-  facts.milestones.push(Milestone {
-    id: "handover",
-    tasks: ["records"],
-    due,
-    daily_charge: 0,
-    deducted: 0,
-  })
-
+  facts.milestones.push(unpriced("handover", "records", "03-30"))
   expect assess(facts) fails :too_few_closures("recovery", "main")
 }
 

@@ -1,5 +1,5 @@
 // Small disputes that hand-worked tests start from.
-import charges { Amount, Closure, Delay, Dispute, Milestone, Task }
+import charges { Amount, Cause, Closure, Delay, Dispute, Milestone, Task }
 import json
 import time { Date }
 import ./dates { date }
@@ -60,6 +60,17 @@ pub fn without_access(take facts: Dispute, task: Str, first: Str, last: Str) -> 
   facts.delays.push(Delay { id: "no-access", tasks: [task], from, to, cause: :contractor })
   facts.reassigned.push("no-access")
   facts
+}
+
+// Adds a delay to the cabling, which isn't reassigned.
+pub fn with_delay(take facts: Dispute, id: Str, cause: Cause, first: Str, last: Str) -> Dispute {
+  facts.delays.push(Delay { id, tasks: ["cabling"], from: date(first), to: date(last), cause })
+  facts
+}
+
+// A milestone with no money at stake, which lists just this task.
+pub fn unpriced(id: Str, task: Str, due: Str) -> Milestone {
+  Milestone { id, tasks: [task], due: date(due), daily_charge: 0, deducted: 0 }
 }
 
 // Three days without access make the changeover miss the first of its two closures.
