@@ -95,6 +95,11 @@ test "a delay with no end to a task that no completed milestone needs is still r
   expect assess_promptly(facts) fails :ends_too_late("testing")
 }
 
+test "a completion on the last date doesn't end a delay that has no end" {
+  facts = with_completion(stopped_for_ever("cabling"), "cabling", date("9999-12-31"))
+  expect assess_promptly(facts) fails :ends_too_late("cabling")
+}
+
 test "a completion doesn't end a task, or show that time was made up" {
   delayed = missed_weekend(deducted: 14_000)
   var facts = with_completion(delayed, "cabling", date("03-11"))
