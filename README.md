@@ -183,8 +183,8 @@ pub fn refund_if_all_accepted(facts: Dispute) -> Amount {
   already comes after it.
 - Changing `notice_days` or any `notified` changes no milestone's planned or delayed finish.
 
-The proofs take their meaning from [scenario.stet](src/scenario.stet), which defines the day-by-day
-job, and [rules.stet](src/rules.stet), which defines what its lost days earn. Both follow the readings
+The proofs take their meaning from [scenario.stet](src/spec/scenario.stet), which defines the day-by-day
+job, and [rules.stet](src/spec/rules.stet), which defines what its lost days earn. Both follow the readings
 in NOTES.md, and neither shows that those are your contract's. The proofs also take your dates as
 true: a mistyped `finished`, `completed` or `notified`, or a closure left out, can change the money
 with no warning.

@@ -8,21 +8,21 @@ import ./src/assessment
 import ./src/calendar
 import ./src/contradictions
 import ./src/dispute
-import ./src/extending { Addition }
-import ./src/finishing
 import ./src/insertion { Trace }
 import ./src/ledger { Ledger, Slip }
 import ./src/network { Network }
 import ./src/notice
-import ./src/notifying
-import ./src/progress
-import ./src/reassigning
 import ./src/relief
-import ./src/relisting { Relisting }
-import ./src/reordering { Case }
-import ./src/rules
 import ./src/schedule { Schedule }
 import ./src/settlement { Terms }
+import ./src/spec/progress
+import ./src/spec/rules
+import ./src/proofs/rules/addition_lemmas { Addition }
+import ./src/proofs/rules/finish_lemmas
+import ./src/proofs/rules/notice_lemmas
+import ./src/proofs/rules/order_lemmas { Case }
+import ./src/proofs/rules/reassignment_lemmas
+import ./src/proofs/rules/relisting_lemmas { Relisting }
 
 // What a caller gives.
 pub type Dispute = dispute.Dispute
@@ -138,10 +138,10 @@ pub fn assess(facts: Dispute) -> Assessment fails Problem uses nothing {
     found = assess_milestone(milestone, traced.ledgers[index], facts, linked)
     proof {
       network.ledger_matches(linked, facts, index, traced.ledgers[index])
-      finishing.real_finishes_stand(Case { facts, milestone, found })
-      reassigning.after_is_no_worse(Case { facts, milestone, found })
-      reassigning.absorbed_delays_earn_nothing(Case { facts, milestone, found })
-      notifying.costs_need_notice(Case { facts, milestone, found })
+      finish_lemmas.real_finishes_stand(Case { facts, milestone, found })
+      reassignment_lemmas.after_is_no_worse(Case { facts, milestone, found })
+      reassignment_lemmas.absorbed_delays_earn_nothing(Case { facts, milestone, found })
+      notice_lemmas.costs_need_notice(Case { facts, milestone, found })
     }
 
     total_refund = add(total_refund, found.after.refund, milestone)
@@ -173,8 +173,8 @@ pub proof fn accepting_never_costs_the_contractor(
   }
 
   if assess(facts) returns first and assess(reopened) returns second {
-    reordering.job_is_its_own(reopened, facts)  // Without this, the search is long.
-    reassigning.never_costs(case_of(reopened, second, index), case_of(facts, first, index))
+    order_lemmas.job_is_its_own(reopened, facts)  // Without this, the search is long.
+    reassignment_lemmas.never_costs(case_of(reopened, second, index), case_of(facts, first, index))
   }
 }
 
@@ -185,19 +185,19 @@ pub proof fn order_makes_no_difference(
   index: Size,
   moved_to: Size,
 ) {
-  require reordering.same_job(facts, reordered),
-    reordering.same_items(facts.reassigned, reordered.reassigned)
+  require order_lemmas.same_job(facts, reordered),
+    order_lemmas.same_items(facts.reassigned, reordered.reassigned)
   require index < facts.milestones.size, moved_to < reordered.milestones.size
-  require reordering.same_milestone(facts.milestones[index], reordered.milestones[moved_to])
+  require order_lemmas.same_milestone(facts.milestones[index], reordered.milestones[moved_to])
   claim if assess(facts) returns first and assess(reordered) returns second {
     (found, again) = (first.milestones[index], second.milestones[moved_to])
-    reordering.same_dates(found, again)
+    order_lemmas.same_dates(found, again)
       and found.before == again.before
       and found.after == again.after
   }
 
   if assess(facts) returns first and assess(reordered) returns second {
-    reordering.same_outcomes(case_of(facts, first, index), case_of(reordered, second, moved_to))
+    order_lemmas.same_outcomes(case_of(facts, first, index), case_of(reordered, second, moved_to))
   }
 }
 
@@ -215,15 +215,15 @@ pub proof fn unneeded_work_makes_no_difference(
 
   claim if assess(facts) returns first and assess(extended) returns second {
     (found, again) = (first.milestones[index], second.milestones[index])
-    reordering.same_dates(found, again)
+    order_lemmas.same_dates(found, again)
       and found.before == again.before
       and found.after == again.after
   }
 
   if assess(facts) returns first and assess(extended) returns second {
-    extending.finding_stands(added, case_of(extended, second, index))
-    reordering.job_is_its_own(facts, facts)  // Both findings are now of one dispute.
-    reordering.same_outcomes(case_of(facts, first, index), case_of(facts, second, index))
+    addition_lemmas.finding_stands(added, case_of(extended, second, index))
+    order_lemmas.job_is_its_own(facts, facts)  // Both findings are now of one dispute.
+    order_lemmas.same_outcomes(case_of(facts, first, index), case_of(facts, second, index))
   }
 }
 
@@ -240,28 +240,31 @@ pub proof fn naming_awaited_work_makes_no_difference(
 
   claim if assess(facts) returns first and assess(relisted) returns second {
     (found, again) = (first.milestones[index], second.milestones[index])
-    reordering.same_dates(found, again)
+    order_lemmas.same_dates(found, again)
       and found.before == again.before
       and found.after == again.after
   }
 
   if assess(facts) returns first and assess(relisted) returns second {
-    relisting.finding_stands(change, index, case_of(relisted, second, index))
-    reordering.job_is_its_own(facts, facts)  // Both findings are now of one dispute.
-    reordering.same_outcomes(case_of(facts, first, index), case_of(facts, second, index))
+    relisting_lemmas.finding_stands(change, index, case_of(relisted, second, index))
+    order_lemmas.job_is_its_own(facts, facts)  // Both findings are now of one dispute.
+    order_lemmas.same_outcomes(case_of(facts, first, index), case_of(facts, second, index))
   }
 }
 
 // Neither the days allowed for notice nor the dates of the notices move a milestone's finish.
 pub proof fn notices_move_no_finish(facts: Dispute, renotified: Dispute, index: Size) {
-  require notifying.differ_only_in_notices(facts, renotified), index < facts.milestones.size
+  require notice_lemmas.differ_only_in_notices(facts, renotified), index < facts.milestones.size
   claim if assess(facts) returns first and assess(renotified) returns second {
-    reordering.same_dates(first.milestones[index], second.milestones[index])
+    order_lemmas.same_dates(first.milestones[index], second.milestones[index])
   }
 
   if assess(facts) returns first and assess(renotified) returns second {
-    notifying.work_is_the_same(facts, renotified)
-    reordering.same_days_are_lost(case_of(facts, first, index), case_of(renotified, second, index))
+    notice_lemmas.work_is_the_same(facts, renotified)
+    order_lemmas.same_days_are_lost(
+      case_of(facts, first, index),
+      case_of(renotified, second, index),
+    )
   }
 }
 

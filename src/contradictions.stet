@@ -6,9 +6,9 @@ import time { Date }
 import ./calendar { Calendar }
 import ./dispute { Dispute, Problem, Task }
 import ./network { Network }
-import ./progress
-import ./rules
 import ./schedule { TaskIndex }
+import ./spec/progress
+import ./spec/rules
 
 // A real finish, and where its task is in the dispute's list.
 data Finish { date: Date, source: Size }

@@ -10,8 +10,8 @@ part proofs/insertion
 
 import ./calendar { Day, Span }
 import ./ledger { DelayIndex, Impact, Ledger, Stoppage }
-import ./progress { Job }
 import ./schedule { DoesNotFit, Schedule, TaskIndex }
+import ./spec/progress { Job }
 
 pub data Delay { tasks: List<TaskIndex>, days: Span }
 

@@ -3,18 +3,18 @@ part proofs/network, proofs/limits
 
 import graph
 import time { Date }
-import ./awaiting
 import ./calendar { Calendar, Closures, Day, Span, Work }
 import ./dispute { Dispute, Entry, Kind, Problem }
 import ./hindsight
 import ./insertion
 import ./ledger { Ledger }
 import ./notice
-import ./progress { Job }
 import ./relief { Cause }
-import ./rules
-import ./scenario { Scenario }
 import ./schedule { TaskIndex }
+import ./spec/progress { Job }
+import ./spec/rules
+import ./spec/scenario { Scenario }
+import ./proofs/rules/link_lemmas
 
 // The tasks are just those that a milestone needs, in dependency order. The milestones and delays
 // keep the dispute's order, and a delay may be left with no tasks.
@@ -139,7 +139,7 @@ fn dependency_order(tasks: [dispute.Task]) -> List<Size> {
 fn unneeded_tasks(facts: Dispute, order: [Size]) -> Set<Text> {
   claim every task in facts.tasks { result.has(task.id) or scenario.is_needed(facts, task.id) }
 
-  proof awaiting.needs_follow_links(facts)
+  proof link_lemmas.needs_follow_links(facts)
   var needed = Set.of(facts.milestones.flat_map(milestone => milestone.tasks))
 
   // A task waits only for those earlier in the order, so one pass finds them all.

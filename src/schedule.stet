@@ -2,7 +2,7 @@
 part proofs/schedule, proofs/foretelling
 
 import ./calendar { Calendar, Day, Span, Work }
-import ./progress { Job }
+import ./spec/progress { Job }
 
 // A task's position in its schedule.
 pub type TaskIndex = Size

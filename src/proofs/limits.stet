@@ -120,7 +120,7 @@ proof fn last_stoppable_has_completion(
     }
   } by {
     last_stoppable_has_completion(job, milestones, facts, ordered, later, day)
-    awaiting.completion_passes_back(facts, ordered[later], id, day)
+    link_lemmas.completion_passes_back(facts, ordered[later], id, day)
   }
 }
 
@@ -168,7 +168,7 @@ proof fn done_by_has_finish(
 ) {
   require is_linked(job, milestones, facts, ordered), 0 <= index < ordered.size
   require hindsight.is_shown_done(job.tasks[index], day), Int.min_value() <= day <= Int.max_value()
-  claim awaiting.is_past_a_finish(facts, ordered[index], day)
+  claim link_lemmas.is_past_a_finish(facts, ordered[index], day)
   decreases ordered.size - index
 
   prove every later, task in job.tasks {
@@ -177,7 +177,7 @@ proof fn done_by_has_finish(
     }
   } by {
     done_by_has_finish(job, milestones, facts, ordered, later, day)
-    awaiting.finish_passes_back(facts, ordered[later], ordered[index].id, day)
+    link_lemmas.finish_passes_back(facts, ordered[later], ordered[index].id, day)
   }
 }
 

@@ -1,9 +1,9 @@
 // What has to be true of an assessment, in terms of the dispute and the findings alone. These are
 // the terms of the claims on `charges.assess`, and they call none of the code that they judge.
-import ./assessment { DelayFinding, MilestoneFinding, Outcome }
-import ./calendar { Day }
-import ./dispute { Delay, Dispute, Milestone, Task }
-import ./relief { Cause, SharedFaultRule, Tally }
+import ../assessment { DelayFinding, MilestoneFinding, Outcome }
+import ../calendar { Day }
+import ../dispute { Delay, Dispute, Milestone, Task }
+import ../relief { Cause, SharedFaultRule, Tally }
 import ./scenario
 
 pub spec fn has_possible_completion(milestone: Milestone, facts: Dispute) -> Bool {

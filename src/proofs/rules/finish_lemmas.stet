@@ -1,10 +1,10 @@
-// Why a milestone whose tasks all have real finishes ends on the latest. It's only for proofs.
-import ./awaiting
-import ./dispute { Task }
-import ./progress { first_day }
-import ./reordering { Case }
-import ./rules
-import ./scenario { Scenario }
+// Why a milestone whose tasks all have real finishes ends on the latest.
+import ../../dispute { Task }
+import ../../spec/progress { first_day }
+import ../../spec/rules
+import ../../spec/scenario { Scenario }
+import ./link_lemmas
+import ./order_lemmas { Case }
 
 proof fn never_ends_early(lived: Scenario, task: Task, day: Int) {
   require task.finished is some(date) and day <= min(date.day_number(), lived.today)
@@ -28,7 +28,7 @@ pub proof fn real_finishes_stand(now: Case) {
   require rules.is_completed_after_its_tasks(now.milestone, now.facts)
   claim rules.ends_on_real_finish(now.found, now.milestone, now.facts)
 
-  awaiting.follows_links(now.facts.tasks, now.milestone.tasks)
+  link_lemmas.follows_links(now.facts.tasks, now.milestone.tasks)
   spec lived = scenario.as_delayed(now.facts, now.milestone)
   spec end = now.found.delayed_finish.day_number()
   prove lived.are_done(now.milestone.tasks, end + 1)

@@ -1,7 +1,6 @@
-// What follows from one task coming after another, directly or through others. It's only for
-// proofs.
-import ./dispute { Dispute, Task }
-import ./scenario { Links, awaits, awaits_within }
+// What follows from one task coming after another, directly or through others.
+import ../../dispute { Dispute, Task }
+import ../../spec/scenario { Links, awaits, awaits_within }
 
 proof fn has_links(tasks: [Task], ids: [Text], id: Text, links: Links) {
   require awaits_within(tasks, ids, id, links.count)

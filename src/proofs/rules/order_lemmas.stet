@@ -1,13 +1,13 @@
 // What it is for two disputes to differ only in the order of their lists, and why they then lose
-// the same days to the same delays and overruns. It's only for proofs.
-import ./assessment { MilestoneFinding }
-import ./awaiting
-import ./calendar { Day }
-import ./dispute { Delay, Dispute, Milestone, Task }
-import ./progress { first_day }
-import ./relief { Cause, Tally }
-import ./rules
-import ./scenario { Scenario }
+// the same days to the same delays and overruns.
+import ../../assessment { MilestoneFinding }
+import ../../calendar { Day }
+import ../../dispute { Delay, Dispute, Milestone, Task }
+import ../../relief { Cause, Tally }
+import ../../spec/progress { first_day }
+import ../../spec/rules
+import ../../spec/scenario { Scenario }
+import ./link_lemmas
 
 pub spec fn same_items<T: Exact>(a: [T], b: [T]) -> Bool {
   (every item in a { b.has(item) }) and every item in b { a.has(item) }
@@ -93,8 +93,8 @@ proof fn same_links(a: Dispute, b: Dispute, ids: [Text], other_ids: [Text], id: 
   require has_work_of(b, a), same_items(ids, other_ids), scenario.awaits(a.tasks, ids, id)
   claim scenario.awaits(b.tasks, other_ids, id)
 
-  awaiting.follows_links(b.tasks, other_ids)
-  awaiting.carries_over(a.tasks, ids, b.tasks, other_ids)
+  link_lemmas.follows_links(b.tasks, other_ids)
+  link_lemmas.carries_over(a.tasks, ids, b.tasks, other_ids)
 }
 
 proof fn needs_carry_over(a: Dispute, b: Dispute, id: Text, day: Int) {

@@ -1,8 +1,8 @@
-// Why notices move no finish, and why site costs need one that's in time. It's only for proofs.
-import ./assessment { Outcome }
-import ./dispute { Delay, Dispute }
-import ./reordering { Case }
-import ./rules
+// Why notices move no finish, and why site costs need one that's in time.
+import ../../assessment { Outcome }
+import ../../dispute { Delay, Dispute }
+import ../../spec/rules
+import ./order_lemmas { Case }
 
 pub spec fn differ_only_in_notices(a: Dispute, b: Dispute) -> Bool {
   Dispute { ..a, notice_days: b.notice_days, delays: b.delays } == b
@@ -14,7 +14,7 @@ pub spec fn differ_only_in_notices(a: Dispute, b: Dispute) -> Bool {
 
 pub proof fn work_is_the_same(a: Dispute, b: Dispute) {
   require differ_only_in_notices(a, b)
-  claim reordering.same_work(a, b)
+  claim order_lemmas.same_work(a, b)
 }
 
 proof fn client_days_are_claimable(now: Case, days: [Int]) {

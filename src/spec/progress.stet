@@ -1,8 +1,8 @@
 // The day-by-day job of scenario.stet, with positions in place of ids. This is what the schedule is
 // proved against. It's only for proofs, and is never run.
-import ./calendar { Work }
-import ./insertion { Delay }
-import ./schedule { Task, TaskIndex }
+import ../calendar { Work }
+import ../insertion { Delay }
+import ../schedule { Task, TaskIndex }
 
 // A job that has had its delays and overruns before `today`, and perhaps a stop to some tasks
 // today.

@@ -1,8 +1,8 @@
 // What a dispute means: how far each task has got on each morning, if the job is lived through a
 // day at a time with some of its delays. The dates and the blame are proved against this. It's
 // never run.
-import ./calendar { Day }
-import ./dispute { Delay, Dispute, Milestone, Task }
+import ../calendar { Day }
+import ../dispute { Delay, Dispute, Milestone, Task }
 import ./progress { first_day, last_day }
 
 // The job with its delays and overruns before `today`, and then a stop to these tasks today.

@@ -1,13 +1,13 @@
 // What it is to add work that no milestone needs to a dispute, and why that changes no milestone's
-// finding. It's only for proofs.
-import ./awaiting
-import ./calendar { Day }
-import ./dispute { Delay, Dispute, Milestone, Task }
-import ./progress { first_day }
-import ./relief { Cause, Tally }
-import ./reordering { Case }
-import ./rules
-import ./scenario { Scenario }
+// finding.
+import ../../calendar { Day }
+import ../../dispute { Delay, Dispute, Milestone, Task }
+import ../../relief { Cause, Tally }
+import ../../spec/progress { first_day }
+import ../../spec/rules
+import ../../spec/scenario { Scenario }
+import ./link_lemmas
+import ./order_lemmas { Case }
 
 // A dispute without and with some more tasks, which have these ids.
 pub spec data Addition { facts: Dispute, extended: Dispute, ids: List<Text> }
@@ -52,10 +52,10 @@ proof fn same_links(added: Addition, ids: [Text], id: Text) {
   claim scenario.awaits(few, ids, id) == scenario.awaits(more, ids, id)
   claim if scenario.awaits(few, ids, id) { not added.ids.has(id) }
 
-  awaiting.follows_links(more, ids)
-  awaiting.carries_over(few, ids, more, ids)
-  awaiting.follows_links(few, ids)
-  awaiting.carries_over(more, ids, few, ids)
+  link_lemmas.follows_links(more, ids)
+  link_lemmas.carries_over(few, ids, more, ids)
+  link_lemmas.follows_links(few, ids)
+  link_lemmas.carries_over(more, ids, few, ids)
 }
 
 proof fn same_needs(added: Addition, id: Text, day: Int) {

@@ -1,10 +1,10 @@
-// Why accepting more delays as the client's never costs the contractor. It's only for proofs.
-import ./assessment { Outcome }
-import ./calendar { Day }
-import ./dispute { Milestone }
-import ./relief { Cause, SharedFaultRule, Tally }
-import ./reordering { Case }
-import ./rules
+// Why accepting more delays as the client's never costs the contractor.
+import ../../assessment { Outcome }
+import ../../calendar { Day }
+import ../../dispute { Milestone }
+import ../../relief { Cause, SharedFaultRule, Tally }
+import ../../spec/rules
+import ./order_lemmas { Case }
 
 // Days have only gone from the contractor to both sides, or from anywhere to the client.
 spec fn leans_to_client(days: Tally, was: Tally) -> Bool {
@@ -28,14 +28,14 @@ spec fn fault_moves_to_client(now: Case, was: Case, lost: Int) -> Bool {
 
 // Accepting a delay makes it the client's, or if it's out of time, leaves it as it was.
 proof fn accepting_moves_fault(now: Case, was: Case, lost: Day) {
-  require reordering.same_job(now.facts, was.facts),
+  require order_lemmas.same_job(now.facts, was.facts),
     every id in was.facts.reassigned { now.facts.reassigned.has(id) }
-  require reordering.have_same_blame(now, was), reordering.overrun_on_same_days(now, was)
+  require order_lemmas.have_same_blame(now, was), order_lemmas.overrun_on_same_days(now, was)
   claim fault_moves_to_client(now, was, lost)
 
   prove every delay in now.facts.delays {
     every other in was.facts.delays {
-      if reordering.same_delay(delay, other) {
+      if order_lemmas.same_delay(delay, other) {
         cause = rules.cause_of(delay, now.facts)
         cause == :client or cause == rules.cause_of(other, was.facts)
       }
@@ -72,13 +72,13 @@ proof fn more_days_earn_more(
 }
 
 pub proof fn never_costs(now: Case, was: Case) {
-  require reordering.are_comparable(now, was),
+  require order_lemmas.are_comparable(now, was),
     every id in was.facts.reassigned { now.facts.reassigned.has(id) }
   claim rules.is_no_worse(now.found.after, was.found.after)
 
-  reordering.same_days_are_lost(now, was)
-  reordering.same_blame(now, was)
-  reordering.same_overruns(now, was)
+  order_lemmas.same_days_are_lost(now, was)
+  order_lemmas.same_blame(now, was)
+  order_lemmas.same_overruns(now, was)
   prove every lost in rules.late_days(now.found) { fault_moves_to_client(now, was, lost) } by {
     accepting_moves_fault(now, was, lost)
   }
@@ -114,7 +114,7 @@ pub proof fn absorbed_delays_earn_nothing(now: Case) {
   }
 
   if rules.reassigned_are_absorbed(now.found, now.facts) {
-    reordering.same_causes_same_tally(
+    order_lemmas.same_causes_same_tally(
       now,
       now.as_first_recorded(),
       now.found.after.days_by_fault,

@@ -1,13 +1,13 @@
 // What it is to name tasks that are already waited for, and why that changes no milestone's
-// finding. It's only for proofs.
-import ./awaiting
-import ./calendar { Day }
-import ./dispute { Dispute, Milestone, Task }
-import ./progress { first_day }
-import ./relief { Cause, Tally }
-import ./reordering { Case }
-import ./rules
-import ./scenario { Scenario, awaits, is_needed }
+// finding.
+import ../../calendar { Day }
+import ../../dispute { Dispute, Milestone, Task }
+import ../../relief { Cause, Tally }
+import ../../spec/progress { first_day }
+import ../../spec/rules
+import ../../spec/scenario { Scenario, awaits, is_needed }
+import ./link_lemmas
+import ./order_lemmas { Case }
 
 // A dispute, and the same one with longer lists of tasks.
 pub spec data Relisting { facts: Dispute, relisted: Dispute }
@@ -69,7 +69,7 @@ proof fn is_done_in_order(lived: Scenario, later: Task, task: Task, day: Int) {
   if lived.days_done(later, day) == later.days {
     waits_to_start(lived, later, task.id, day)
   } else {
-    awaiting.finish_passes_back(lived.facts, later, task.id, day)
+    link_lemmas.finish_passes_back(lived.facts, later, task.id, day)
   }
 }
 
@@ -85,7 +85,7 @@ proof fn awaited_within_are_done(lived: Scenario, ids: [Text], day: Int, links: 
 
   if links > 0 {
     awaited_within_are_done(lived, ids, day, links - 1)
-    awaiting.needs_follow_links(lived.facts)
+    link_lemmas.needs_follow_links(lived.facts)
     prove every later in lived.facts.tasks {
       every task in lived.facts.tasks {
         if later.after.has(task.id)
@@ -130,19 +130,19 @@ proof fn same_links(change: Relisting, ids: [Text], longer: [Text], id: Text) {
 
   claim awaits(tasks, ids, id) == awaits(others, longer, id)
 
-  awaiting.follows_links(others, longer)
+  link_lemmas.follows_links(others, longer)
 
-  awaiting.carries_over(tasks, ids, others, longer)
-  awaiting.follows_links(tasks, ids)
+  link_lemmas.carries_over(tasks, ids, others, longer)
+  link_lemmas.follows_links(tasks, ids)
   prove every at, later in others {
     every earlier in later.after {
       if awaits(tasks, ids, later.id) { awaits(tasks, ids, earlier) }
     }
   } by {
-    awaiting.carries_over(tasks, tasks[at].after, tasks, ids)
+    link_lemmas.carries_over(tasks, tasks[at].after, tasks, ids)
   }
 
-  awaiting.carries_over(others, longer, tasks, ids)
+  link_lemmas.carries_over(others, longer, tasks, ids)
 }
 
 proof fn same_needs(change: Relisting, id: Text, day: Int) {
@@ -206,7 +206,7 @@ proof fn same_progress(
 
   if day > first_day {
     same_progress(change, a, b, task, other, day - 1)
-    prove are_needed(a.facts, task.after) by { awaiting.needs_follow_links(a.facts) }
+    prove are_needed(a.facts, task.after) by { link_lemmas.needs_follow_links(a.facts) }
     same_completion(change, a, b, task.after, other.after, day - 1)
     same_stops(change, a, b, task.id, day - 1)
   }
@@ -410,7 +410,10 @@ pub proof fn finding_stands(change: Relisting, index: Size, now: Case) {
 
   claim Case { ..now, facts: change.facts, milestone }.keeps_rules()
 
-  prove are_needed(change.facts, milestone.tasks) by { awaiting.needs_follow_links(change.facts) }
+  prove are_needed(change.facts, milestone.tasks) by {
+    link_lemmas.needs_follow_links(change.facts)
+  }
+
   same_trace(change, milestone, now)
   same_tally(change.facts, now, now.found.after.days_by_fault)
   same_tally(
