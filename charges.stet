@@ -15,14 +15,16 @@ import ./src/notice
 import ./src/relief
 import ./src/schedule { Schedule }
 import ./src/settlement { Terms }
+import ./src/spec/changes { Addition, Relisting }
 import ./src/spec/progress
 import ./src/spec/rules
-import ./src/proofs/rules/addition_lemmas { Addition }
+import ./src/proofs/rules/addition_lemmas
+import ./src/proofs/rules/case { Case }
 import ./src/proofs/rules/finish_lemmas
 import ./src/proofs/rules/notice_lemmas
-import ./src/proofs/rules/order_lemmas { Case }
+import ./src/proofs/rules/order_lemmas
 import ./src/proofs/rules/reassignment_lemmas
-import ./src/proofs/rules/relisting_lemmas { Relisting }
+import ./src/proofs/rules/relisting_lemmas
 
 // What a caller gives.
 pub type Dispute = dispute.Dispute
@@ -185,15 +187,12 @@ pub proof fn order_makes_no_difference(
   index: Size,
   moved_to: Size,
 ) {
-  require order_lemmas.same_job(facts, reordered),
-    order_lemmas.same_items(facts.reassigned, reordered.reassigned)
+  require changes.same_job(facts, reordered),
+    changes.same_items(facts.reassigned, reordered.reassigned)
   require index < facts.milestones.size, moved_to < reordered.milestones.size
-  require order_lemmas.same_milestone(facts.milestones[index], reordered.milestones[moved_to])
+  require changes.same_milestone(facts.milestones[index], reordered.milestones[moved_to])
   claim if assess(facts) returns first and assess(reordered) returns second {
-    (found, again) = (first.milestones[index], second.milestones[moved_to])
-    order_lemmas.same_dates(found, again)
-      and found.before == again.before
-      and found.after == again.after
+    rules.same_dates_and_money(first.milestones[index], second.milestones[moved_to])
   }
 
   if assess(facts) returns first and assess(reordered) returns second {
@@ -214,10 +213,7 @@ pub proof fn unneeded_work_makes_no_difference(
   require added.is_unneeded(), index < facts.milestones.size
 
   claim if assess(facts) returns first and assess(extended) returns second {
-    (found, again) = (first.milestones[index], second.milestones[index])
-    order_lemmas.same_dates(found, again)
-      and found.before == again.before
-      and found.after == again.after
+    rules.same_dates_and_money(first.milestones[index], second.milestones[index])
   }
 
   if assess(facts) returns first and assess(extended) returns second {
@@ -239,10 +235,7 @@ pub proof fn naming_awaited_work_makes_no_difference(
   require change.adds_no_wait(), index < facts.milestones.size
 
   claim if assess(facts) returns first and assess(relisted) returns second {
-    (found, again) = (first.milestones[index], second.milestones[index])
-    order_lemmas.same_dates(found, again)
-      and found.before == again.before
-      and found.after == again.after
+    rules.same_dates_and_money(first.milestones[index], second.milestones[index])
   }
 
   if assess(facts) returns first and assess(relisted) returns second {
@@ -254,9 +247,9 @@ pub proof fn naming_awaited_work_makes_no_difference(
 
 // Neither the days allowed for notice nor the dates of the notices move a milestone's finish.
 pub proof fn notices_move_no_finish(facts: Dispute, renotified: Dispute, index: Size) {
-  require notice_lemmas.differ_only_in_notices(facts, renotified), index < facts.milestones.size
+  require changes.differ_only_in_notices(facts, renotified), index < facts.milestones.size
   claim if assess(facts) returns first and assess(renotified) returns second {
-    order_lemmas.same_dates(first.milestones[index], second.milestones[index])
+    rules.same_dates(first.milestones[index], second.milestones[index])
   }
 
   if assess(facts) returns first and assess(renotified) returns second {

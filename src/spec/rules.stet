@@ -286,3 +286,12 @@ pub spec fn reassigned_are_absorbed(found: MilestoneFinding, facts: Dispute) -> 
     }
   }
 }
+
+pub spec fn same_dates(a: MilestoneFinding, b: MilestoneFinding) -> Bool {
+  (a.due, a.planned_finish, a.delayed_finish, a.completed)
+    == (b.due, b.planned_finish, b.delayed_finish, b.completed)
+}
+
+pub spec fn same_dates_and_money(a: MilestoneFinding, b: MilestoneFinding) -> Bool {
+  same_dates(a, b) and a.before == b.before and a.after == b.after
+}

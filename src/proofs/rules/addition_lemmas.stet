@@ -3,44 +3,21 @@
 import ../../calendar { Day }
 import ../../dispute { Delay, Dispute, Milestone, Task }
 import ../../relief { Cause, Tally }
+import ../../spec/changes { Addition }
 import ../../spec/progress { first_day }
 import ../../spec/rules
 import ../../spec/scenario { Scenario }
+import ./case { Case }
 import ./link_lemmas
-import ./order_lemmas { Case }
-
-// A dispute without and with some more tasks, which have these ids.
-pub spec data Addition { facts: Dispute, extended: Dispute, ids: List<Text> }
-
-// Only tasks that no milestone needs are added, and delays to them alone, which may be reassigned.
-pub spec fn Addition.is_unneeded(self) -> Bool {
-  Dispute { tasks, delays, reassigned, .. } = @extended
-  @extended == Dispute { ..@facts, tasks, delays, reassigned }
-    and (every milestone in @facts.milestones { @has_none_of(milestone.tasks) })
-    and (every task in @facts.tasks { tasks.has(task) and @has_none_of(task.after) })
-    and (every task in tasks { @facts.tasks.has(task) or @ids.has(task.id) })
-    and (every delay in @facts.delays {
-      delays.has(delay) and reassigned.has(delay.id) == @facts.reassigned.has(delay.id)
-    })
-    and every delay in delays { @facts.delays.has(delay) or @has_all_of(delay.tasks) }
-}
-
-spec fn Addition.has_none_of(self, ids: [Text]) -> Bool {
-  every id in ids { not @ids.has(id) }
-}
-
-spec fn Addition.has_all_of(self, ids: [Text]) -> Bool {
-  every id in ids { @ids.has(id) }
-}
 
 // The scenarios are of the two disputes, and differ only in the added work.
-spec fn Addition.is_between(self, a: Scenario, b: Scenario) -> Bool {
-  @is_unneeded()
-    and a.facts == @facts
-    and b.facts == @extended
+spec fn is_between(added: Addition, a: Scenario, b: Scenario) -> Bool {
+  added.is_unneeded()
+    and a.facts == added.facts
+    and b.facts == added.extended
     and a.today == b.today
     and (every id in a.stopped_today { b.stopped_today.has(id) })
-    and every id in b.stopped_today { a.stopped_today.has(id) or @ids.has(id) }
+    and every id in b.stopped_today { a.stopped_today.has(id) or added.ids.has(id) }
 }
 
 // No link leads from the tasks that were there to those that are added.
@@ -95,14 +72,14 @@ proof fn same_end(added: Addition, task: Task, day: Int) {
 }
 
 proof fn same_stops(added: Addition, a: Scenario, b: Scenario, id: Text, day: Int) {
-  require added.is_between(a, b), not added.ids.has(id)
+  require is_between(added, a, b), not added.ids.has(id)
   claim a.is_stopped(id, day) == b.is_stopped(id, day)
 
   same_needs(added, id, day)
 }
 
 proof fn same_progress(added: Addition, a: Scenario, b: Scenario, task: Task, day: Int) {
-  require added.is_between(a, b), not added.ids.has(task.id), added.has_none_of(task.after)
+  require is_between(added, a, b), not added.ids.has(task.id), added.has_none_of(task.after)
   claim a.days_done(task, day) == b.days_done(task, day)
   decreases (max(day - first_day, 0), 0)
 
@@ -114,7 +91,7 @@ proof fn same_progress(added: Addition, a: Scenario, b: Scenario, task: Task, da
 }
 
 proof fn same_completion(added: Addition, a: Scenario, b: Scenario, ids: [Text], day: Int) {
-  require added.is_between(a, b), added.has_none_of(ids)
+  require is_between(added, a, b), added.has_none_of(ids)
   claim a.are_done(ids, day) == b.are_done(ids, day)
   decreases (max(day - first_day, 0), 1)
 
@@ -203,15 +180,15 @@ proof fn same_overrun_cost(added: Addition, milestone: Milestone, task: Task, lo
 }
 
 // The finding puts no day down to an added delay, or to an added task's overrun.
-spec fn Addition.is_blameless(self, now: Case) -> Bool {
-  (every task in @extended.tasks {
+spec fn is_blameless(added: Addition, now: Case) -> Bool {
+  (every task in added.extended.tasks {
     every lost: Day {
-      if rules.blames_overrun(now.found, task, lost) { @facts.tasks.has(task) }
+      if rules.blames_overrun(now.found, task, lost) { added.facts.tasks.has(task) }
     }
   })
-    and every delay in @extended.delays {
+    and every delay in added.extended.delays {
       every lost: Day {
-        if rules.blames(now.found, delay, lost) { @facts.delays.has(delay) }
+        if rules.blames(now.found, delay, lost) { added.facts.delays.has(delay) }
       }
     }
 }
@@ -219,7 +196,7 @@ spec fn Addition.is_blameless(self, now: Case) -> Bool {
 proof fn same_trace(added: Addition, now: Case) {
   require added.is_unneeded(), added.has_none_of(now.milestone.tasks)
   require rules.is_traced(now.found, now.milestone, added.extended)
-  claim rules.is_traced(now.found, now.milestone, added.facts) and added.is_blameless(now)
+  claim rules.is_traced(now.found, now.milestone, added.facts) and is_blameless(added, now)
 
   spec end = scenario.as_delayed(added.facts, now.milestone).today
   same_finish(added, now.milestone, first_day, now.found.planned_finish.day_number())
@@ -246,7 +223,7 @@ proof fn same_trace(added: Addition, now: Case) {
 }
 
 proof fn same_tally(added: Addition, now: Case, days: Tally) {
-  require added.is_unneeded(), added.is_blameless(now)
+  require added.is_unneeded(), is_blameless(added, now)
   require rules.is_tally_of(days, now.found, added.extended)
   claim rules.is_tally_of(days, now.found, added.facts)
 

@@ -3,8 +3,8 @@ import ../../dispute { Task }
 import ../../spec/progress { first_day }
 import ../../spec/rules
 import ../../spec/scenario { Scenario }
+import ./case { Case }
 import ./link_lemmas
-import ./order_lemmas { Case }
 
 proof fn never_ends_early(lived: Scenario, task: Task, day: Int) {
   require task.finished is some(date) and day <= min(date.day_number(), lived.today)

@@ -1,19 +1,13 @@
 // Why notices move no finish, and why site costs need one that's in time.
 import ../../assessment { Outcome }
-import ../../dispute { Delay, Dispute }
+import ../../dispute { Dispute }
+import ../../spec/changes
 import ../../spec/rules
-import ./order_lemmas { Case }
-
-pub spec fn differ_only_in_notices(a: Dispute, b: Dispute) -> Bool {
-  Dispute { ..a, notice_days: b.notice_days, delays: b.delays } == b
-    and a.delays.size == b.delays.size
-    and every index, delay in a.delays {
-      Delay { ..delay, notified: b.delays[index].notified } == b.delays[index]
-    }
-}
+import ./case { Case }
+import ./order_lemmas
 
 pub proof fn work_is_the_same(a: Dispute, b: Dispute) {
-  require differ_only_in_notices(a, b)
+  require changes.differ_only_in_notices(a, b)
   claim order_lemmas.same_work(a, b)
 }
 

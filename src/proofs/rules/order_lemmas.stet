@@ -1,64 +1,20 @@
-// What it is for two disputes to differ only in the order of their lists, and why they then lose
-// the same days to the same delays and overruns.
-import ../../assessment { MilestoneFinding }
+// Why disputes that differ only in order lose the same days to the same delays and overruns.
 import ../../calendar { Day }
 import ../../dispute { Delay, Dispute, Milestone, Task }
 import ../../relief { Cause, Tally }
+import ../../spec/changes {
+  has_needs_of, same_delay, same_items, same_job, same_milestone, same_task,
+}
 import ../../spec/progress { first_day }
 import ../../spec/rules
 import ../../spec/scenario { Scenario }
+import ./case { Case }
 import ./link_lemmas
-
-pub spec fn same_items<T: Exact>(a: [T], b: [T]) -> Bool {
-  (every item in a { b.has(item) }) and every item in b { a.has(item) }
-}
-
-spec fn same_task(a: Task, b: Task) -> Bool {
-  Task { ..a, after: b.after } == b and same_items(a.after, b.after)
-}
-
-pub spec fn same_delay(a: Delay, b: Delay) -> Bool {
-  Delay { ..a, tasks: b.tasks } == b and same_items(a.tasks, b.tasks)
-}
-
-pub spec fn same_milestone(a: Milestone, b: Milestone) -> Bool {
-  Milestone { ..a, tasks: b.tasks } == b and same_items(a.tasks, b.tasks)
-}
-
-// This leaves out the milestones' terms, which don't affect each other, and what's reassigned.
-pub spec fn same_job(a: Dispute, b: Dispute) -> Bool {
-  a.start == b.start
-    and a.shared_fault == b.shared_fault
-    and a.notice_days == b.notice_days
-    and same_items(a.closures, b.closures)
-    and has_all_of(a, b)
-    and has_all_of(b, a)
-    and has_needs_of(a, b)
-    and has_needs_of(b, a)
-}
 
 // A dispute has the same job as itself, whatever is reassigned.
 pub proof fn job_is_its_own(a: Dispute, b: Dispute) {
   require a == Dispute { ..b, reassigned: a.reassigned }
   claim same_job(a, b)
-}
-
-spec fn has_all_of(a: Dispute, b: Dispute) -> Bool {
-  (every task in b.tasks {
-    any other in a.tasks { same_task(task, other) }
-  })
-    and every delay in b.delays {
-      any other in a.delays { same_delay(delay, other) }
-    }
-}
-
-// What one milestone needs, and when it was completed, can change another's figures.
-spec fn has_needs_of(a: Dispute, b: Dispute) -> Bool {
-  every milestone in b.milestones {
-    any other in a.milestones {
-      milestone.completed == other.completed and same_items(milestone.tasks, other.tasks)
-    }
-  }
 }
 
 // The same work is stopped on the same days, whoever answers for that and whenever notice was
@@ -252,23 +208,11 @@ proof fn same_overrun_cost(
   }
 }
 
-// One milestone of a dispute, and what was found for it.
-pub spec data Case { facts: Dispute, milestone: Milestone, found: MilestoneFinding }
-
-pub spec fn Case.keeps_rules(self) -> Bool {
-  rules.is_traced(@found, @milestone, @facts) and rules.is_settled(@found, @milestone, @facts)
-}
-
 pub spec fn are_comparable(a: Case, b: Case) -> Bool {
   a.keeps_rules()
     and b.keeps_rules()
     and same_job(a.facts, b.facts)
     and same_milestone(a.milestone, b.milestone)
-}
-
-pub spec fn same_dates(a: MilestoneFinding, b: MilestoneFinding) -> Bool {
-  (a.due, a.planned_finish, a.delayed_finish, a.completed)
-    == (b.due, b.planned_finish, b.delayed_finish, b.completed)
 }
 
 proof fn same_finish(
@@ -288,7 +232,7 @@ proof fn same_finish(
 pub proof fn same_days_are_lost(a: Case, b: Case) {
   require a.keeps_rules(), b.keeps_rules()
   require same_work(a.facts, b.facts), same_milestone(a.milestone, b.milestone)
-  claim same_dates(a.found, b.found)
+  claim rules.same_dates(a.found, b.found)
 
   same_finish(
     scenario.as_planned(a.facts),
@@ -359,10 +303,6 @@ pub proof fn same_blame(a: Case, b: Case) {
   }
 }
 
-pub spec fn Case.as_first_recorded(self) -> Case {
-  Case { ..self, facts: rules.as_first_recorded(@facts) }
-}
-
 proof fn cause_carries_over(a: Case, b: Case, side: Cause, lost: Day) {
   require have_same_blame(a, b), overrun_on_same_days(a, b)
   require same_job(a.facts, b.facts), same_items(a.facts.reassigned, b.facts.reassigned)
@@ -372,7 +312,7 @@ proof fn cause_carries_over(a: Case, b: Case, side: Cause, lost: Day) {
 }
 
 proof fn same_tally(a: Case, b: Case, days: Tally, other: Tally) {
-  require have_same_blame(a, b), overrun_on_same_days(a, b), same_dates(a.found, b.found)
+  require have_same_blame(a, b), overrun_on_same_days(a, b), rules.same_dates(a.found, b.found)
   require same_job(a.facts, b.facts), same_items(a.facts.reassigned, b.facts.reassigned)
   require rules.is_tally_of(days, a.found, a.facts), rules.is_tally_of(other, b.found, b.facts)
   claim days == other
@@ -415,9 +355,7 @@ pub proof fn same_causes_same_tally(a: Case, b: Case, days: Tally, other: Tally)
 
 pub proof fn same_outcomes(a: Case, b: Case) {
   require are_comparable(a, b), same_items(a.facts.reassigned, b.facts.reassigned)
-  claim same_dates(a.found, b.found)
-    and a.found.before == b.found.before
-    and a.found.after == b.found.after
+  claim rules.same_dates_and_money(a.found, b.found)
 
   same_days_are_lost(a, b)
   same_blame(a, b)

@@ -3,8 +3,10 @@ import ../../assessment { Outcome }
 import ../../calendar { Day }
 import ../../dispute { Milestone }
 import ../../relief { Cause, SharedFaultRule, Tally }
+import ../../spec/changes
 import ../../spec/rules
-import ./order_lemmas { Case }
+import ./case { Case }
+import ./order_lemmas
 
 // Days have only gone from the contractor to both sides, or from anywhere to the client.
 spec fn leans_to_client(days: Tally, was: Tally) -> Bool {
@@ -28,14 +30,14 @@ spec fn fault_moves_to_client(now: Case, was: Case, lost: Int) -> Bool {
 
 // Accepting a delay makes it the client's, or if it's out of time, leaves it as it was.
 proof fn accepting_moves_fault(now: Case, was: Case, lost: Day) {
-  require order_lemmas.same_job(now.facts, was.facts),
+  require changes.same_job(now.facts, was.facts),
     every id in was.facts.reassigned { now.facts.reassigned.has(id) }
   require order_lemmas.have_same_blame(now, was), order_lemmas.overrun_on_same_days(now, was)
   claim fault_moves_to_client(now, was, lost)
 
   prove every delay in now.facts.delays {
     every other in was.facts.delays {
-      if order_lemmas.same_delay(delay, other) {
+      if changes.same_delay(delay, other) {
         cause = rules.cause_of(delay, now.facts)
         cause == :client or cause == rules.cause_of(other, was.facts)
       }

@@ -3,39 +3,12 @@
 import ../../calendar { Day }
 import ../../dispute { Dispute, Milestone, Task }
 import ../../relief { Cause, Tally }
+import ../../spec/changes { Relisting }
 import ../../spec/progress { first_day }
 import ../../spec/rules
 import ../../spec/scenario { Scenario, awaits, is_needed }
+import ./case { Case }
 import ./link_lemmas
-import ./order_lemmas { Case }
-
-// A dispute, and the same one with longer lists of tasks.
-pub spec data Relisting { facts: Dispute, relisted: Dispute }
-
-// Each milestone and each task names what it did, and perhaps more of what it already waited for.
-pub spec fn Relisting.adds_no_wait(self) -> Bool {
-  Dispute { tasks, milestones, .. } = @relisted
-  @relisted == Dispute { ..@facts, tasks, milestones }
-    and tasks.size == @facts.tasks.size
-    and milestones.size == @facts.milestones.size
-    and (every at, task in @facts.tasks { @is_same_task(task, tasks[at]) })
-    and every at, milestone in @facts.milestones { @is_same_milestone(milestone, milestones[at]) }
-}
-
-spec fn Relisting.is_same_task(self, task: Task, other: Task) -> Bool {
-  Task { ..task, after: other.after } == other and @is_implied(task.after, other.after)
-}
-
-spec fn Relisting.is_same_milestone(self, milestone: Milestone, other: Milestone) -> Bool {
-  Milestone { ..milestone, tasks: other.tasks } == other
-    and @is_implied(milestone.tasks, other.tasks)
-}
-
-spec fn Relisting.is_implied(self, ids: [Text], longer: [Text]) -> Bool {
-  (every id in ids { longer.has(id) }) and every id in longer {
-    ids.has(id) or any task in @facts.tasks { task.id == id and awaits(@facts.tasks, ids, id) }
-  }
-}
 
 // The checks that every assessed dispute has passed.
 pub spec fn is_sound(facts: Dispute) -> Bool {
@@ -174,18 +147,18 @@ proof fn same_later_finish(change: Relisting, id: Text, day: Int) {
 }
 
 // The scenarios are of the two disputes, and stop the same needed work.
-spec fn Relisting.is_between(self, a: Scenario, b: Scenario) -> Bool {
-  @adds_no_wait()
-    and is_sound(@facts)
-    and a.facts == @facts
-    and b.facts == @relisted
+spec fn is_between(change: Relisting, a: Scenario, b: Scenario) -> Bool {
+  change.adds_no_wait()
+    and is_sound(change.facts)
+    and a.facts == change.facts
+    and b.facts == change.relisted
     and a.today == b.today
-    and (every id in a.stopped_today { b.stopped_today.has(id) or not is_needed(@facts, id) })
-    and every id in b.stopped_today { a.stopped_today.has(id) or not is_needed(@facts, id) }
+    and (every id in a.stopped_today { b.stopped_today.has(id) or not is_needed(change.facts, id) })
+    and every id in b.stopped_today { a.stopped_today.has(id) or not is_needed(change.facts, id) }
 }
 
 proof fn same_stops(change: Relisting, a: Scenario, b: Scenario, id: Text, day: Int) {
-  require change.is_between(a, b), is_needed(a.facts, id)
+  require is_between(change, a, b), is_needed(a.facts, id)
   claim a.is_stopped(id, day) == b.is_stopped(id, day)
 
   same_needs(change, id, day)
@@ -199,7 +172,7 @@ proof fn same_progress(
   other: Task,
   day: Int,
 ) {
-  require change.is_between(a, b), change.is_same_task(task, other)
+  require is_between(change, a, b), change.is_same_task(task, other)
   require a.facts.tasks.has(task), is_needed(a.facts, task.id)
   claim a.days_done(task, day) == b.days_done(other, day)
   decreases (max(day - first_day, 0), 0)
@@ -213,7 +186,7 @@ proof fn same_progress(
 }
 
 proof fn same_state(change: Relisting, a: Scenario, b: Scenario, id: Text, day: Int) {
-  require change.is_between(a, b), is_needed(a.facts, id)
+  require is_between(change, a, b), is_needed(a.facts, id)
   claim a.is_done(id, day) == b.is_done(id, day)
   decreases (max(day - first_day, 0), 1)
 
@@ -237,7 +210,7 @@ proof fn same_completion(
   longer: [Text],
   day: Int,
 ) {
-  require change.is_between(a, b), change.is_implied(ids, longer), are_needed(a.facts, ids)
+  require is_between(change, a, b), change.is_implied(ids, longer), are_needed(a.facts, ids)
   claim a.are_done(ids, day) == b.are_done(longer, day)
   decreases (max(day - first_day, 0), 2)
 
@@ -250,11 +223,11 @@ proof fn same_completion(
 }
 
 // These are one milestone, in the two disputes.
-spec fn Relisting.is_about(self, milestones: (Milestone, Milestone)) -> Bool {
-  @adds_no_wait()
-    and is_sound(@facts)
-    and @is_same_milestone(milestones.0, milestones.1)
-    and are_needed(@facts, milestones.0.tasks)
+spec fn is_about(change: Relisting, milestones: (Milestone, Milestone)) -> Bool {
+  change.adds_no_wait()
+    and is_sound(change.facts)
+    and change.is_same_milestone(milestones.0, milestones.1)
+    and are_needed(change.facts, milestones.0.tasks)
 }
 
 proof fn same_finish(
@@ -263,7 +236,7 @@ proof fn same_finish(
   today: Int,
   finish: Day,
 ) {
-  require change.is_about(milestones)
+  require is_about(change, milestones)
 
   spec (a, b) =
     (Scenario { facts: change.facts, today }, Scenario { facts: change.relisted, today })
@@ -285,7 +258,7 @@ proof fn same_cost_on(
   today: Int,
   lost: Day,
 ) {
-  require change.is_about(milestones)
+  require is_about(change, milestones)
 
   spec costs = scenario.costs(change.facts, milestones.0, stopped, today, lost)
 
@@ -312,7 +285,7 @@ proof fn same_overrun_cost(
   other: Task,
   lost: Day,
 ) {
-  require change.is_about(milestones),
+  require is_about(change, milestones),
     change.is_same_task(task, other),
     change.facts.tasks.has(task)
   claim scenario.overrun_has_cost(change.facts, milestones.0, task, lost)
@@ -343,7 +316,7 @@ proof fn same_overrun_cost(
 proof fn same_trace(change: Relisting, milestone: Milestone, now: Case) {
   spec milestones = (milestone, now.milestone)
 
-  require change.is_about(milestones), rules.is_traced(now.found, now.milestone, change.relisted)
+  require is_about(change, milestones), rules.is_traced(now.found, now.milestone, change.relisted)
 
   claim rules.is_traced(now.found, milestone, change.facts)
 
