@@ -9,92 +9,7 @@ import ../../spec/rules
 import ../../spec/scenario { Scenario, awaits, is_needed }
 import ./case { Case }
 import ./link_lemmas
-
-// The checks that every assessed dispute has passed.
-pub spec fn is_sound(facts: Dispute) -> Bool {
-  facts.tasks.all_distinct(task => task.id) and rules.has_finishes_in_order(facts)
-}
-
-spec fn are_needed(facts: Dispute, ids: [Text]) -> Bool {
-  every id in ids { is_needed(facts, id) }
-}
-
-proof fn stays_done(lived: Scenario, id: Text, day: Int) {
-  require lived.is_done(id, day - 1)
-  claim lived.is_done(id, day)
-}
-
-proof fn waits_to_start(lived: Scenario, later: Task, id: Text, day: Int) {
-  require later.after.has(id), lived.days_done(later, day) != 0
-  claim lived.is_done(id, day)
-  decreases max(day - first_day, 0)
-
-  if lived.days_done(later, day - 1) != 0 { waits_to_start(lived, later, id, day - 1) }
-  stays_done(lived, id, day)
-}
-
-// A needed task is never done before one that it comes after.
-proof fn is_done_in_order(lived: Scenario, later: Task, task: Task, day: Int) {
-  require is_sound(lived.facts), lived.facts.tasks.has(later), lived.facts.tasks.has(task)
-  require later.after.has(task.id), is_needed(lived.facts, later.id), lived.is_done(later.id, day)
-  claim lived.is_done(task.id, day)
-
-  if lived.days_done(later, day) == later.days {
-    waits_to_start(lived, later, task.id, day)
-  } else {
-    link_lemmas.finish_passes_back(lived.facts, later, task.id, day)
-  }
-}
-
-proof fn awaited_within_are_done(lived: Scenario, ids: [Text], day: Int, links: Int) {
-  require is_sound(lived.facts), are_needed(lived.facts, ids), lived.are_done(ids, day)
-  claim every task in lived.facts.tasks {
-    if scenario.awaits_within(lived.facts.tasks, ids, task.id, links) {
-      is_needed(lived.facts, task.id) and lived.is_done(task.id, day)
-    }
-  }
-
-  decreases max(links, 0)
-
-  if links > 0 {
-    awaited_within_are_done(lived, ids, day, links - 1)
-    link_lemmas.needs_follow_links(lived.facts)
-    prove every later in lived.facts.tasks {
-      every task in lived.facts.tasks {
-        if later.after.has(task.id)
-            and is_needed(lived.facts, later.id)
-            and lived.is_done(later.id, day) {
-          lived.is_done(task.id, day)
-        }
-      }
-    } by {
-      is_done_in_order(lived, later, task, day)
-    }
-  }
-}
-
-// So waiting for the longer list is no different, and all of it is needed.
-proof fn longer_list_is_done(
-  change: Relisting,
-  lived: Scenario,
-  ids: [Text],
-  longer: [Text],
-  day: Int,
-) {
-  require lived.facts == change.facts, is_sound(lived.facts), are_needed(lived.facts, ids)
-  require change.is_implied(ids, longer), lived.are_done(ids, day)
-  claim are_needed(lived.facts, longer) and lived.are_done(longer, day)
-
-  prove every task in lived.facts.tasks {
-    every links: scenario.Links {
-      if scenario.awaits_within(lived.facts.tasks, ids, task.id, links.count) {
-        is_needed(lived.facts, task.id) and lived.is_done(task.id, day)
-      }
-    }
-  } by {
-    awaited_within_are_done(lived, ids, day, links.count)
-  }
-}
+import ./wait_lemmas { are_needed, is_sound }
 
 proof fn same_links(change: Relisting, ids: [Text], longer: [Text], id: Text) {
   require change.adds_no_wait(), change.is_implied(ids, longer)
@@ -214,7 +129,7 @@ proof fn same_completion(
   claim a.are_done(ids, day) == b.are_done(longer, day)
   decreases (max(day - first_day, 0), 2)
 
-  if a.are_done(ids, day) { longer_list_is_done(change, a, ids, longer, day) }
+  if a.are_done(ids, day) { wait_lemmas.covered_are_done(a, ids, longer, day) }
   prove every id in longer {
     if is_needed(a.facts, id) { a.is_done(id, day) == b.is_done(id, day) }
   } by {
