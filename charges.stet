@@ -18,13 +18,12 @@ import ./src/settlement { Terms }
 import ./src/spec/changes { Addition, Relisting }
 import ./src/spec/progress
 import ./src/spec/rules
-import ./src/proofs/rules/addition_lemmas
 import ./src/proofs/rules/case { Case }
+import ./src/proofs/rules/change_lemmas
+import ./src/proofs/rules/finding_lemmas
 import ./src/proofs/rules/finish_lemmas
 import ./src/proofs/rules/notice_lemmas
-import ./src/proofs/rules/order_lemmas
 import ./src/proofs/rules/reassignment_lemmas
-import ./src/proofs/rules/relisting_lemmas
 
 // What a caller gives.
 pub type Dispute = dispute.Dispute
@@ -175,7 +174,7 @@ pub proof fn accepting_never_costs_the_contractor(
   }
 
   if assess(facts) returns first and assess(reopened) returns second {
-    order_lemmas.job_is_its_own(reopened, facts)  // Without this, the search is long.
+    change_lemmas.reassignment_keeps_work(reopened, facts)
     reassignment_lemmas.never_costs(case_of(reopened, second, index), case_of(facts, first, index))
   }
 }
@@ -196,7 +195,8 @@ pub proof fn order_makes_no_difference(
   }
 
   if assess(facts) returns first and assess(reordered) returns second {
-    order_lemmas.same_outcomes(case_of(facts, first, index), case_of(reordered, second, moved_to))
+    change_lemmas.reordering_keeps_work(facts, reordered)
+    finding_lemmas.same_outcomes(case_of(facts, first, index), case_of(reordered, second, moved_to))
   }
 }
 
@@ -217,9 +217,8 @@ pub proof fn unneeded_work_makes_no_difference(
   }
 
   if assess(facts) returns first and assess(extended) returns second {
-    addition_lemmas.finding_stands(added, case_of(extended, second, index))
-    order_lemmas.job_is_its_own(facts, facts)  // Both findings are now of one dispute.
-    order_lemmas.same_outcomes(case_of(facts, first, index), case_of(facts, second, index))
+    change_lemmas.addition_keeps_work(added)
+    finding_lemmas.same_outcomes(case_of(facts, first, index), case_of(extended, second, index))
   }
 }
 
@@ -239,9 +238,8 @@ pub proof fn naming_awaited_work_makes_no_difference(
   }
 
   if assess(facts) returns first and assess(relisted) returns second {
-    relisting_lemmas.finding_stands(change, index, case_of(relisted, second, index))
-    order_lemmas.job_is_its_own(facts, facts)  // Both findings are now of one dispute.
-    order_lemmas.same_outcomes(case_of(facts, first, index), case_of(facts, second, index))
+    change_lemmas.relisting_keeps_work(change)
+    finding_lemmas.same_outcomes(case_of(facts, first, index), case_of(relisted, second, index))
   }
 }
 
@@ -253,8 +251,8 @@ pub proof fn notices_move_no_finish(facts: Dispute, renotified: Dispute, index: 
   }
 
   if assess(facts) returns first and assess(renotified) returns second {
-    notice_lemmas.work_is_the_same(facts, renotified)
-    order_lemmas.same_days_are_lost(
+    change_lemmas.notices_keep_work(facts, renotified)
+    finding_lemmas.same_days_are_lost(
       case_of(facts, first, index),
       case_of(renotified, second, index),
     )

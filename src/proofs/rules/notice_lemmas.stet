@@ -1,15 +1,7 @@
-// Why notices move no finish, and why site costs need one that's in time.
+// Why site costs need a notice that's in time.
 import ../../assessment { Outcome }
-import ../../dispute { Dispute }
-import ../../spec/changes
 import ../../spec/rules
 import ./case { Case }
-import ./order_lemmas
-
-pub proof fn work_is_the_same(a: Dispute, b: Dispute) {
-  require changes.differ_only_in_notices(a, b)
-  claim order_lemmas.same_work(a, b)
-}
 
 proof fn client_days_are_claimable(now: Case, days: [Int]) {
   claim rules.days_caused(days, now.found, now.facts, true, false)

@@ -1,12 +1,11 @@
 // Why accepting more delays as the client's never costs the contractor.
 import ../../assessment { Outcome }
 import ../../calendar { Day }
-import ../../dispute { Milestone }
+import ../../dispute { Dispute, Milestone }
 import ../../relief { Cause, SharedFaultRule, Tally }
-import ../../spec/changes
 import ../../spec/rules
 import ./case { Case }
-import ./order_lemmas
+import ./finding_lemmas
 
 // Days have only gone from the contractor to both sides, or from anywhere to the client.
 spec fn leans_to_client(days: Tally, was: Tally) -> Bool {
@@ -28,20 +27,22 @@ spec fn fault_moves_to_client(now: Case, was: Case, lost: Int) -> Bool {
   }
 }
 
+// The disputes differ only in that the first accepts more delays.
+spec fn accepts_more(now: Dispute, was: Dispute) -> Bool {
+  now == Dispute { ..was, reassigned: now.reassigned }
+    and every id in was.reassigned { now.reassigned.has(id) }
+}
+
 // Accepting a delay makes it the client's, or if it's out of time, leaves it as it was.
 proof fn accepting_moves_fault(now: Case, was: Case, lost: Day) {
-  require changes.same_job(now.facts, was.facts),
-    every id in was.facts.reassigned { now.facts.reassigned.has(id) }
-  require order_lemmas.have_same_blame(now, was), order_lemmas.overrun_on_same_days(now, was)
+  require accepts_more(now.facts, was.facts)
+  require finding_lemmas.has_blame_of(now, was, lost), finding_lemmas.has_blame_of(was, now, lost)
   claim fault_moves_to_client(now, was, lost)
 
   prove every delay in now.facts.delays {
-    every other in was.facts.delays {
-      if changes.same_delay(delay, other) {
-        cause = rules.cause_of(delay, now.facts)
-        cause == :client or cause == rules.cause_of(other, was.facts)
-      }
-    }
+    cause = rules.cause_of(delay, now.facts)
+    (cause == :client or cause == rules.cause_of(delay, was.facts))
+      and rules.blames(now.found, delay, lost) == rules.blames(was.found, delay, lost)
   }
 }
 
@@ -74,14 +75,15 @@ proof fn more_days_earn_more(
 }
 
 pub proof fn never_costs(now: Case, was: Case) {
-  require order_lemmas.are_comparable(now, was),
-    every id in was.facts.reassigned { now.facts.reassigned.has(id) }
+  require finding_lemmas.are_comparable(now, was),
+    now.milestone == was.milestone,
+    accepts_more(now.facts, was.facts)
   claim rules.is_no_worse(now.found.after, was.found.after)
 
-  order_lemmas.same_days_are_lost(now, was)
-  order_lemmas.same_blame(now, was)
-  order_lemmas.same_overruns(now, was)
+  finding_lemmas.same_days_are_lost(now, was)
   prove every lost in rules.late_days(now.found) { fault_moves_to_client(now, was, lost) } by {
+    finding_lemmas.blame_carries_over(now, was, lost)
+    finding_lemmas.blame_carries_over(was, now, lost)
     accepting_moves_fault(now, was, lost)
   }
 
@@ -116,7 +118,7 @@ pub proof fn absorbed_delays_earn_nothing(now: Case) {
   }
 
   if rules.reassigned_are_absorbed(now.found, now.facts) {
-    order_lemmas.same_causes_same_tally(
+    finding_lemmas.same_causes_same_tally(
       now,
       now.as_first_recorded(),
       now.found.after.days_by_fault,
