@@ -186,8 +186,7 @@ pub proof fn order_makes_no_difference(
   index: Size,
   moved_to: Size,
 ) {
-  require changes.same_job(facts, reordered),
-    changes.same_items(facts.reassigned, reordered.reassigned)
+  require changes.differ_only_in_order(facts, reordered)
   require index < facts.milestones.size, moved_to < reordered.milestones.size
   require changes.same_milestone(facts.milestones[index], reordered.milestones[moved_to])
   claim if assess(facts) returns first and assess(reordered) returns second {

@@ -6,11 +6,11 @@ pub spec fn same_items<T: Exact>(a: [T], b: [T]) -> Bool {
   (every item in a { b.has(item) }) and every item in b { a.has(item) }
 }
 
-pub spec fn same_task(a: Task, b: Task) -> Bool {
+spec fn same_task(a: Task, b: Task) -> Bool {
   Task { ..a, after: b.after } == b and same_items(a.after, b.after)
 }
 
-pub spec fn same_delay(a: Delay, b: Delay) -> Bool {
+spec fn same_delay(a: Delay, b: Delay) -> Bool {
   Delay { ..a, tasks: b.tasks } == b and same_items(a.tasks, b.tasks)
 }
 
@@ -18,34 +18,31 @@ pub spec fn same_milestone(a: Milestone, b: Milestone) -> Bool {
   Milestone { ..a, tasks: b.tasks } == b and same_items(a.tasks, b.tasks)
 }
 
-// This leaves out the milestones' terms, which don't affect each other, and what's reassigned.
-pub spec fn same_job(a: Dispute, b: Dispute) -> Bool {
+// The lists have the same items, in any order. The milestones' terms are left out, since they don't
+// affect each other.
+pub spec fn differ_only_in_order(a: Dispute, b: Dispute) -> Bool {
   a.start == b.start
     and a.shared_fault == b.shared_fault
     and a.notice_days == b.notice_days
     and same_items(a.closures, b.closures)
-    and has_all_of(a, b)
-    and has_all_of(b, a)
-    and has_needs_of(a, b)
-    and has_needs_of(b, a)
-}
-
-spec fn has_all_of(a: Dispute, b: Dispute) -> Bool {
-  (every task in b.tasks {
-    any other in a.tasks { same_task(task, other) }
-  })
-    and every delay in b.delays {
-      any other in a.delays { same_delay(delay, other) }
-    }
+    and same_items(a.reassigned, b.reassigned)
+    and lists_all_of(a, b)
+    and lists_all_of(b, a)
 }
 
 // What one milestone needs, and when it was completed, can change another's figures.
-pub spec fn has_needs_of(a: Dispute, b: Dispute) -> Bool {
-  every milestone in b.milestones {
-    any other in a.milestones {
-      milestone.completed == other.completed and same_items(milestone.tasks, other.tasks)
+spec fn lists_all_of(a: Dispute, b: Dispute) -> Bool {
+  (every task in b.tasks {
+    any other in a.tasks { same_task(task, other) }
+  })
+    and (every delay in b.delays {
+      any other in a.delays { same_delay(delay, other) }
+    })
+    and every milestone in b.milestones {
+      any other in a.milestones {
+        milestone.completed == other.completed and same_items(milestone.tasks, other.tasks)
+      }
     }
-  }
 }
 
 // A dispute without and with some more tasks, which have these ids.
@@ -68,7 +65,7 @@ pub spec fn Addition.has_none_of(self, ids: [Text]) -> Bool {
   every id in ids { not @ids.has(id) }
 }
 
-pub spec fn Addition.has_all_of(self, ids: [Text]) -> Bool {
+spec fn Addition.has_all_of(self, ids: [Text]) -> Bool {
   every id in ids { @ids.has(id) }
 }
 
@@ -85,16 +82,16 @@ pub spec fn Relisting.adds_no_wait(self) -> Bool {
     and every at, milestone in @facts.milestones { @is_same_milestone(milestone, milestones[at]) }
 }
 
-pub spec fn Relisting.is_same_task(self, task: Task, other: Task) -> Bool {
+spec fn Relisting.is_same_task(self, task: Task, other: Task) -> Bool {
   Task { ..task, after: other.after } == other and @is_implied(task.after, other.after)
 }
 
-pub spec fn Relisting.is_same_milestone(self, milestone: Milestone, other: Milestone) -> Bool {
+spec fn Relisting.is_same_milestone(self, milestone: Milestone, other: Milestone) -> Bool {
   Milestone { ..milestone, tasks: other.tasks } == other
     and @is_implied(milestone.tasks, other.tasks)
 }
 
-pub spec fn Relisting.is_implied(self, ids: [Text], longer: [Text]) -> Bool {
+spec fn Relisting.is_implied(self, ids: [Text], longer: [Text]) -> Bool {
   (every id in ids { longer.has(id) }) and every id in longer {
     ids.has(id) or any task in @facts.tasks { task.id == id and awaits(@facts.tasks, ids, id) }
   }

@@ -10,7 +10,7 @@ import ./work_lemmas { same_work }
 // Each task, delay and milestone is still there, somewhere else in its list.
 pub proof fn reordering_keeps_work(a: Dispute, b: Dispute) {
   require is_sound(a), is_sound(b)
-  require changes.same_job(a, b), changes.same_items(a.reassigned, b.reassigned)
+  require changes.differ_only_in_order(a, b)
   claim same_work(a, b) and same_fault(a, b)
 }
 

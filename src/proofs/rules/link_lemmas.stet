@@ -27,43 +27,28 @@ pub proof fn follows_links(tasks: [Task], ids: [Text]) {
   }
 }
 
-// The second list of tasks awaits the first's ids, and follows each link that those lead along.
-pub spec fn keeps_up(tasks: [Task], ids: [Text], others: [Task], other_ids: [Text]) -> Bool {
-  (every id in ids { awaits(others, other_ids, id) }) and every later in tasks {
-    every id in later.after {
-      if awaits(others, other_ids, later.id) { awaits(others, other_ids, id) }
-    }
-  }
-}
-
-proof fn carries_over_within(
-  tasks: [Task],
-  ids: [Text],
-  others: [Task],
-  other_ids: [Text],
-  links: Int,
-) {
-  require keeps_up(tasks, ids, others, other_ids)
+proof fn is_transitive_within(tasks: [Task], ids: [Text], between: [Text], links: Int) {
+  require every id in between { awaits(tasks, ids, id) }
   claim every id: Text {
-    if awaits_within(tasks, ids, id, links) { awaits(others, other_ids, id) }
+    if awaits_within(tasks, between, id, links) { awaits(tasks, ids, id) }
   }
 
   decreases max(links, 0)
 
-  if links > 0 {
-    carries_over_within(tasks, ids, others, other_ids, links - 1)
-  }
+  follows_links(tasks, ids)
+  if links > 0 { is_transitive_within(tasks, ids, between, links - 1) }
 }
 
-pub proof fn carries_over(tasks: [Task], ids: [Text], others: [Task], other_ids: [Text]) {
-  require keeps_up(tasks, ids, others, other_ids)
+// Whatever awaited tasks come after is awaited too.
+pub proof fn is_transitive(tasks: [Task], ids: [Text], between: [Text]) {
+  require every id in between { awaits(tasks, ids, id) }
   claim every id: Text {
-    if awaits(tasks, ids, id) { awaits(others, other_ids, id) }
+    if awaits(tasks, between, id) { awaits(tasks, ids, id) }
   } by {
     prove every links: Links {
-      if awaits_within(tasks, ids, id, links.count) { awaits(others, other_ids, id) }
+      if awaits_within(tasks, between, id, links.count) { awaits(tasks, ids, id) }
     } by {
-      carries_over_within(tasks, ids, others, other_ids, links.count)
+      is_transitive_within(tasks, ids, between, links.count)
     }
   }
 }

@@ -26,7 +26,7 @@ spec fn has_work_of(b: Dispute, a: Dispute) -> Bool {
   })
     and (every task in a.tasks {
       if is_needed(a, task.id) {
-        any other in b.tasks { same_task(a, b, task, other) }
+        any other in b.tasks { are_twins(a, b, task, other) }
       }
     })
     and every delay in a.delays {
@@ -41,11 +41,12 @@ pub spec fn same_wait(a: Dispute, b: Dispute, ids: [Text], other_ids: [Text]) ->
   covers(a.tasks, ids, other_ids) and covers(b.tasks, other_ids, ids)
 }
 
-pub spec fn same_need(a: Dispute, b: Dispute, milestone: Milestone, other: Milestone) -> Bool {
+spec fn same_need(a: Dispute, b: Dispute, milestone: Milestone, other: Milestone) -> Bool {
   milestone.completed == other.completed and same_wait(a, b, milestone.tasks, other.tasks)
 }
 
-pub spec fn same_task(a: Dispute, b: Dispute, task: Task, other: Task) -> Bool {
+// These are one task, in the two disputes.
+spec fn are_twins(a: Dispute, b: Dispute, task: Task, other: Task) -> Bool {
   Task { ..task, after: other.after } == other and same_wait(a, b, task.after, other.after)
 }
 
@@ -78,7 +79,7 @@ proof fn links_carry_over(a: Dispute, b: Dispute, ids: [Text], other_ids: [Text]
         }
       }
     } by {
-      link_lemmas.carries_over(b.tasks, later.after, b.tasks, other_ids)
+      link_lemmas.is_transitive(b.tasks, other_ids, later.after)
     }
   }
 }
@@ -112,7 +113,7 @@ proof fn needs_carry_over(a: Dispute, b: Dispute, id: Text, day: Int) {
   }
 }
 
-pub proof fn same_needs(a: Dispute, b: Dispute) {
+proof fn same_needs(a: Dispute, b: Dispute) {
   require same_work(a, b)
   claim every id: Text { is_needed(a, id) == is_needed(b, id) } by {
     needs_carry_over(a, b, id, first_day)
@@ -127,7 +128,7 @@ proof fn later_finish_carries_over(a: Dispute, b: Dispute, id: Text, day: Int) {
   link_lemmas.needs_follow_links(a)
   prove every later in a.tasks {
     every other in b.tasks {
-      if same_task(a, b, later, other)
+      if are_twins(a, b, later, other)
           and is_needed(a, later.id)
           and awaits(a.tasks, later.after, id) {
         is_needed(b, other.id) and awaits(b.tasks, other.after, id)
@@ -153,16 +154,15 @@ proof fn same_stops(a: Scenario, b: Scenario, id: Text, day: Int) {
   needs_carry_over(b.facts, a.facts, id, day)  // And the other way.
 }
 
-// These are one needed task, in the two disputes.
-pub spec fn are_twins(a: Dispute, b: Dispute, task: Task, other: Task) -> Bool {
+spec fn are_needed_twins(a: Dispute, b: Dispute, task: Task, other: Task) -> Bool {
   a.tasks.has(task)
     and b.tasks.has(other)
     and is_needed(a, task.id)
-    and same_task(a, b, task, other)
+    and are_twins(a, b, task, other)
 }
 
 proof fn same_progress(a: Scenario, b: Scenario, task: Task, other: Task, day: Int) {
-  require same_scenario(a, b), are_twins(a.facts, b.facts, task, other)
+  require same_scenario(a, b), are_needed_twins(a.facts, b.facts, task, other)
   claim a.days_done(task, day) == b.days_done(other, day)
   decreases (max(day - first_day, 0), 0)
 
@@ -188,7 +188,7 @@ proof fn same_state(a: Scenario, b: Scenario, id: Text, day: Int) {
   later_finish_carries_over(b.facts, a.facts, id, day)  // And the other way.
   prove every task in a.facts.tasks {
     every other in b.facts.tasks {
-      if task.id == id and same_task(a.facts, b.facts, task, other) {
+      if task.id == id and are_twins(a.facts, b.facts, task, other) {
         a.days_done(task, day) == b.days_done(other, day)
           and scenario.ends_before(task, a.facts, day) == scenario.ends_before(other, b.facts, day)
       }
@@ -270,7 +270,7 @@ pub proof fn same_cost(pair: Pair, delay: Delay, other: Delay, lost: Day) {
 }
 
 proof fn same_overruns(a: Dispute, b: Dispute, task: Task, other: Task, today: Int) {
-  require same_work(a, b), are_twins(a, b, task, other)
+  require same_work(a, b), are_needed_twins(a, b, task, other)
   claim scenario.overruns(a, task, today) == scenario.overruns(b, other, today)
 
   spec (lived, other_lived) = (Scenario { facts: a, today }, Scenario { facts: b, today })
@@ -295,7 +295,7 @@ pub proof fn overrun_cost_carries_over(pair: Pair, task: Task, lost: Day) {
 
   prove is_needed(pair.a, task.id)
   prove every other in pair.b.tasks {
-    if same_task(pair.a, pair.b, task, other) {
+    if are_twins(pair.a, pair.b, task, other) {
       scenario.overrun_has_cost(pair.b, pair.other, other, lost)
     }
   } by {
