@@ -124,11 +124,6 @@ pub spec fn Calendar.is_first_fit(self, work: Work, ready: Int, dates: Span) -> 
 // Returns the first and last days of work that starts as soon as it can, on or after `ready`.
 // Returns none if the calendar ends before the work would.
 pub fn Calendar.place(self, work: Work, ready: Int) -> Span? {
-  claim if result is some(span) { span.first >= ready }
-  claim if result is some(span) and self is :only(closures) {
-    closures.days.has(span.first) and closures.days.has(span.last)
-  }
-
   claim if result is some(span) { @is_first_fit(work, ready, span) }
 
   proof if self is :only(closures) { first_position_is_first_fit(closures, work, ready) }

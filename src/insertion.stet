@@ -40,18 +40,18 @@ pub fn trace(take forecast: Schedule, milestones: [Milestone], delays: [Delay]) 
   var traced = Trace { ledgers, stopped_work: Set() }
   dated = dated_tasks(forecast.tasks[..])
   var next_early = next_early_end(forecast, dated)
-  delayed = days_to_insert(delays, forecast.tasks[..], next_early) else {
+  to_insert = days_to_insert(delays, forecast.tasks[..], next_early) else {
     proof quiet_days(forecast, traced.ledgers, plan, milestones, job.today)
     return traced
   }
 
-  proof quiet_days(forecast, traced.ledgers, plan, milestones, delayed.first)
+  proof quiet_days(forecast, traced.ledgers, plan, milestones, to_insert.first)
   starting = by_first_day(delays)
   last_open = milestones.map(milestone => milestone.last_open_day()).max() else return traced
   var last_worked = forecast.end()
   var active = List<DelayIndex>()  // The day's delays, in order of their starts.
-  for day in delayed.first..delayed.last + 1 {
-    // Each morning, the schedule and the ledgers hold all the earlier days of delay.
+  for day in to_insert.first..to_insert.last + 1 {
+    // Each morning, the schedule and the ledgers hold all the earlier delays and overruns.
     invariant is_traced(forecast, traced.ledgers, job.until(day), milestones)
     invariant has_no_early_end(forecast, progress.first_day, next_early else job.today)
 
@@ -92,7 +92,7 @@ pub fn trace(take forecast: Schedule, milestones: [Milestone], delays: [Delay]) 
     next_early = next_early_end(forecast, dated)
   }
 
-  proof quiet_days(forecast, traced.ledgers, job.until(delayed.last + 1), milestones, job.today)
+  proof quiet_days(forecast, traced.ledgers, job.until(to_insert.last + 1), milestones, job.today)
   traced
 }
 

@@ -40,7 +40,7 @@ pub fn days_past_due(slip: Slip, due: Day) -> Int {
   max(slip.days.last, due) - max(slip.days.first - 1, due)
 }
 
-// The days that delays added after a milestone's promised date, by who was at fault.
+// The days that delays and overruns added after a milestone's promised date, by who was at fault.
 pub data Tally { contractor: Size = 0, client: Size = 0, both: Size = 0, neither: Size = 0 }
 
 pub spec fn Tally.total(self) -> Int { @contractor + @client + @both + @neither }

@@ -29,10 +29,11 @@ pub data Settlement {
 pub data AmountTooLarge {}
 
 pub fn settle(slipped: Ledger, causes: [Cause], terms: Terms) -> Settlement {
-  spec overrun = max(terms.completed - terms.due, 0)
+  spec days_late = max(terms.completed - terms.due, 0)
   spec earned = relief.relief_for(relief.tally(slipped, causes, terms.due), terms.shared_fault)
 
-  claim if max(terms.daily_charge.units, terms.daily_site_cost.units) * overrun <= Int.max_value() {
+  claim if max(terms.daily_charge.units, terms.daily_site_cost.units) * days_late
+      <= Int.max_value() {
     succeeds
   }
 
@@ -44,7 +45,7 @@ pub fn settle(slipped: Ledger, causes: [Cause], terms: Terms) -> Settlement {
   }
 
   claim if succeeds {
-    result.site_cost_days == min(earned.site_cost_days, overrun)
+    result.site_cost_days == min(earned.site_cost_days, days_late)
       and result.site_costs_owed.units
         == max(terms.daily_site_cost.units * result.site_cost_days - terms.site_costs_paid.units, 0)
   }
@@ -54,7 +55,7 @@ pub fn settle(slipped: Ledger, causes: [Cause], terms: Terms) -> Settlement {
   // A refund never exceeds what was deducted.
   claim if succeeds { result.refund <= terms.deducted }
 
-  // The deadline never moves further than the delays pushed the finish past it. So spare time earns
+  // The deadline never moves further than the finish was pushed past it. So spare time earns
   // nothing, and neither does a second delay on the same day.
   claim if succeeds {
     0 <= result.revised_due - terms.due <= max(slipped.finish - max(slipped.planned, terms.due), 0)

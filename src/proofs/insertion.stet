@@ -120,7 +120,7 @@ proof fn whole_day_foretells(
   require was.foretells(job),
     job.stopped_today is none,
     are_stoppages(stoppages, was, job.delays, job.today)
-  require schedule.is_after_stop(now, was, stopped, job.today), job.delays.size <= 1 << 56
+  require schedule.is_after_stop(now, was, stopped, job.today), progress.has_positions(job.delays)
   require every task: TaskIndex {
     stopped.has(task) == any stoppage in stoppages { stopped_by(stoppage, job.delays).has(task) }
   }
@@ -221,7 +221,7 @@ spec fn are_dated(dated: [TaskIndex], tasks: [schedule.Task]) -> Bool {
 proof fn early_ends_lose_work(forecast: Schedule, job: Job, stoppages: [Stoppage]) {
   spec day = job.today
 
-  require forecast.foretells(job), job.stopped_today is none, job.delays.size <= 1 << 56
+  require forecast.foretells(job), job.stopped_today is none, progress.has_positions(job.delays)
   require are_stoppages(stoppages, forecast, job.delays, day), stoppages.size == 0
   require every delay in job.delays { not stops_work(delay, forecast, day) }
 

@@ -86,7 +86,7 @@ spec fn has_limits_of(tasks: [schedule.Task], facts: Dispute, ordered: [dispute.
 
 spec fn is_plan_of(job: Job, facts: Dispute, ordered: [dispute.Task]) -> Bool {
   job.tasks.size == ordered.size
-    and ordered.size <= 1 << 56
+    and progress.has_positions(ordered)
     and job.delays.size == facts.delays.size
     and ordered.all_distinct(task => task.id)
     and facts.tasks.all_distinct(task => task.id)

@@ -17,6 +17,10 @@ pub spec data Job {
 pub const first_day = -719_528
 pub const last_day = 2_932_896
 
+// A proof's lists can be of any length, but a position is a Size. So a lemma that reaches all of a
+// list's items by their positions has to know this, which is true of any list that code can hold.
+pub spec fn has_positions<T: Exact>(items: [T]) -> Bool { items.size <= Size.largest() }
+
 pub spec fn whole_job(tasks: [Task], delays: [Delay]) -> Job {
   Job { tasks, delays, today: last_day + 1, stopped_today: none }
 }

@@ -219,7 +219,7 @@ fn tally_of(lost: [LostDay], due: Int, facts: Dispute) -> Tally {
   }
 }
 
-fn outcome_of(milestone: Milestone, overrun: Int, days: Tally, rule: SharedFaultRule) -> Outcome {
+fn outcome_of(milestone: Milestone, days_late: Int, days: Tally, rule: SharedFaultRule) -> Outcome {
   (time_percent, cost_percent): (Int, Int) = match rule {
     :no_relief => (0, 0)
     :time_only => (100, 0)
@@ -228,9 +228,9 @@ fn outcome_of(milestone: Milestone, overrun: Int, days: Tally, rule: SharedFault
   }
 
   extension_days = days.client + days.neither + days.both * time_percent / 100
-  chargeable_days = max(overrun - extension_days, 0)
+  chargeable_days = max(days_late - extension_days, 0)
   charge = milestone.daily_charge * chargeable_days
-  site_cost_days = min(days.client + days.both * cost_percent / 100, overrun)
+  site_cost_days = min(days.client + days.both * cost_percent / 100, days_late)
   Outcome {
     days_by_fault: days,
     extension_days,
@@ -249,7 +249,7 @@ fn finding_for(facts: Dispute, milestone: Milestone) -> MilestoneFinding {
   lost = lost_days(facts, milestone)
   delayed_finish = on_day(lost.last()?.day else planned)
   completed = milestone.completed else delayed_finish
-  overrun = max(completed.day_number() - due, 0)
+  days_late = max(completed.day_number() - due, 0)
   recorded = Dispute { ..facts, reassigned: [] }
   MilestoneFinding {
     id: milestone.id,
@@ -259,8 +259,8 @@ fn finding_for(facts: Dispute, milestone: Milestone) -> MilestoneFinding {
     completed,
     deducted: milestone.deducted,
     periods: periods_of(lost, due, facts),
-    before: outcome_of(milestone, overrun, tally_of(lost, due, recorded), facts.shared_fault),
-    after: outcome_of(milestone, overrun, tally_of(lost, due, facts), facts.shared_fault),
+    before: outcome_of(milestone, days_late, tally_of(lost, due, recorded), facts.shared_fault),
+    after: outcome_of(milestone, days_late, tally_of(lost, due, facts), facts.shared_fault),
   }
 }
 
@@ -276,18 +276,10 @@ fn effect_of(facts: Dispute, delay: Delay, milestones: [MilestoneFinding]) -> Ef
       not is_finished_by(facts, id, today) and not is_past_completion(facts, id, today)
     })
 
-    if unfinished.any(id => is_awaited(facts, id, today) and diary[id].has(today)) {
-      return :absorbed
-    }
+    if unfinished.any(id => is_needed(facts, id) and diary[id].has(today)) { return :absorbed }
   }
 
   :stopped_no_work
-}
-
-// Only a milestone that's still waiting for a task has any spare time for it to use.
-fn is_awaited(facts: Dispute, id: Str, today: Int) -> Bool {
-  facts.milestones.any(milestone => milestone.tasks.has(id) and is_open(milestone, today))
-    or facts.tasks.any(later => later.after.has(id) and is_awaited(facts, later.id, today))
 }
 
 fn unused_tracks(facts: Dispute) -> List<Text> {
