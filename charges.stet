@@ -10,8 +10,8 @@ import ./src/contradictions
 import ./src/dispute
 import ./src/insertion { Trace }
 import ./src/ledger { Ledger, Slip }
+import ./src/liability { Liability }
 import ./src/network { Network }
-import ./src/notice
 import ./src/relief
 import ./src/schedule { Schedule }
 import ./src/settlement { Terms }
@@ -133,10 +133,11 @@ pub fn assess(facts: Dispute) -> Assessment fails Problem uses nothing {
   contradictions.check(facts, linked)
   proof network.completions_stop_no_overrun(linked, facts)
   traced = trace_delays(facts, linked)
+  liable = Liability(facts)
 
   var milestones = List<MilestoneFinding>(), total_refund: Amount = 0, total_site_costs: Amount = 0
   for index, milestone in facts.milestones {
-    found = assess_milestone(milestone, traced.ledgers[index], facts, linked)
+    found = assess_milestone(milestone, traced.ledgers[index], facts, linked, liable)
     proof {
       network.ledger_matches(linked, facts, index, traced.ledgers[index])
       finish_lemmas.real_finishes_stand(Case { facts, milestone, found })
@@ -152,7 +153,7 @@ pub fn assess(facts: Dispute) -> Assessment fails Problem uses nothing {
 
   Assessment {
     milestones,
-    delays: assess_delays(facts, traced),
+    delays: assess_delays(facts, traced, liable),
     unused_tracks: unused_tracks(facts),
     total_refund,
     total_site_costs,
@@ -295,8 +296,9 @@ fn assess_milestone(
   slipped: Ledger,
   facts: Dispute,
   linked: Network,
+  liable: Liability,
 ) -> MilestoneFinding {
-  proved require linked.has_causes_of(facts)
+  proved require liable.is_for(facts), facts.delays.all_distinct(delay => delay.id)
   claim if succeeds {
     shows(result, slipped, facts)
       and has_same_overruns(result, slipped, facts, linked)
@@ -316,9 +318,9 @@ fn assess_milestone(
     delayed_finish: Date.from_day_number(slipped.finish),
     completed: completion(milestone, slipped),
     deducted: milestone.deducted,
-    periods: slipped.slips.map(slip => period_of(slip, milestone.due, facts, linked)),
-    before: outcome_of(milestone, slipped, linked.recorded_causes, facts.shared_fault),
-    after: outcome_of(milestone, slipped, linked.accepted_causes, facts.shared_fault),
+    periods: slipped.slips.map(slip => period_of(slip, milestone.due, facts, linked, liable)),
+    before: outcome_of(milestone, slipped, liable.before, facts.shared_fault),
+    after: outcome_of(milestone, slipped, liable.after, facts.shared_fault),
   }
 
   // The periods blame the same stoppages as the slips, so both give the same tallies.
@@ -329,9 +331,9 @@ fn assess_milestone(
       found,
       slipped,
       rules.as_first_recorded(facts),
-      linked.recorded_causes,
+      liable.before,
     )
-    same_tally(found.after.days_by_fault, found, slipped, facts, linked.accepted_causes)
+    same_tally(found.after.days_by_fault, found, slipped, facts, liable.after)
   }
 
   found
@@ -341,7 +343,7 @@ fn completion(milestone: Milestone, slipped: Ledger) -> Date {
   milestone.completed else Date.from_day_number(slipped.finish)
 }
 
-fn period_of(slip: Slip, due: Date, facts: Dispute, linked: Network) -> Period {
+fn period_of(slip: Slip, due: Date, facts: Dispute, linked: Network, liable: Liability) -> Period {
   claim is_period_of(result, slip, facts, linked)
   claim if slip.stoppages.size > 0 { result.delays.size + result.overruns.size > 0 } by {
     if slip.stoppages[0] is :delay(delay) { prove slip.stoppages.has(:delay(delay)) }
@@ -355,7 +357,7 @@ fn period_of(slip: Slip, due: Date, facts: Dispute, linked: Network) -> Period {
     days_past_due: relief.days_past_due(slip, due.day_number()),
     delays: slip.delays().map(delay => facts.delays[delay].id),
     overruns: overran.map(source => facts.tasks[source].id),
-    fault: relief.fault_for(slip, linked.accepted_causes),
+    fault: relief.fault_for(slip, liable.after),
     arose_on: Date.from_day_number(slip.arose_on),
     is_knock_on: slip.is_knock_on,
   }
@@ -405,7 +407,8 @@ fn outcome_of(
   }
 }
 
-fn assess_delays(facts: Dispute, traced: Trace) -> List<DelayFinding> {
+fn assess_delays(facts: Dispute, traced: Trace, liable: Liability) -> List<DelayFinding> {
+  proved require liable.is_for(facts)
   claim rules.flags_late_notices(result, facts)
 
   var held_up = List.filled(facts.delays.size, Set<Text>())
@@ -416,15 +419,10 @@ fn assess_delays(facts: Dispute, traced: Trace) -> List<DelayFinding> {
     }
   }
 
-  reassigned = Set.of(facts.reassigned)
-  List.filled_by(facts.delays.size, index => {
-    delay = facts.delays[index]
-    cause: Cause = if reassigned.has(delay.id) { :client } else { delay.cause }
-    DelayFinding {
-      id: delay.id,
-      effect: effect_of(traced.stopped_work.has(index), held_up[index].keys()),
-      out_of_time: notice.is_out_of_time(delay, cause, facts.notice_days),
-    }
+  List.filled_by(facts.delays.size, index => DelayFinding {
+    id: facts.delays[index].id,
+    effect: effect_of(traced.stopped_work.has(index), held_up[index].keys()),
+    out_of_time: liable.out_of_time[index],
   })
 }
 

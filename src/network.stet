@@ -8,8 +8,6 @@ import ./dispute { Dispute, Entry, Kind, Problem }
 import ./hindsight
 import ./insertion
 import ./ledger { Ledger }
-import ./notice
-import ./relief { Cause }
 import ./schedule { TaskIndex }
 import ./spec/progress { Job }
 import ./spec/rules
@@ -23,30 +21,17 @@ pub data Network {
   tasks: List<schedule.Task>,
   milestones: List<insertion.Milestone>,
   delays: List<insertion.Delay>,
-  recorded_causes: List<Cause>,  // Who each delay counts against, given its notice.
-  accepted_causes: List<Cause>,  // The same, after reassignment.
-}
-
-pub spec fn Network.has_causes_of(self, facts: Dispute) -> Bool {
-  facts.delays.all_distinct(delay => delay.id)
-    and are_causes_of(@recorded_causes, rules.as_first_recorded(facts))
-    and are_causes_of(@accepted_causes, facts)
-}
-
-pub spec fn are_causes_of(causes: [Cause], facts: Dispute) -> Bool {
-  causes.size == facts.delays.size
-    and every index, delay in facts.delays { causes[index] == rules.cause_of(delay, facts) }
 }
 
 type Positions = Map<Text, Size>
 
 pub fn Network.new(facts: Dispute) -> Network {
-  claim if succeeds { result.has_causes_of(facts) }
+  claim if succeeds { facts.delays.all_distinct(delay => delay.id) }
   claim if succeeds {
     result.has_job_of(facts) and facts.tasks.all_distinct(task => task.id)
   }
 
-  _ = positions_of(:milestone, facts.milestones.map(milestone => milestone.id))
+  check_distinct(:milestone, facts.milestones.map(milestone => milestone.id))
   order = dependency_order(facts.tasks)
   tracks = track_calendars(facts.closures)
   for source in order { _ = calendar_of(facts.tasks[source], tracks) }
@@ -76,9 +61,10 @@ pub fn Network.new(facts: Dispute) -> Network {
     task_sources,
     milestones,
     delays: facts.delays.map(delay => link_delay(delay, positions, unneeded)),
-    recorded_causes: recorded_causes(facts),
-    accepted_causes: causes_after_reassignment(facts),
   }
+
+  check_distinct(:delay, facts.delays.map(delay => delay.id))
+  check_reassigned(facts)
 
   prove every index, delay in facts.delays {
     pick_same_tasks(linked.delays[index].tasks, delay.tasks, ordered)
@@ -94,6 +80,15 @@ pub fn Network.new(facts: Dispute) -> Network {
 
 fn span_of(from: Date, to: Date) -> Span {
   Span { first: from.day_number(), last: to.day_number() }
+}
+
+fn check_distinct(kind: Kind, ids: [Text]) {
+  claim if succeeds { ids.all_distinct(id => id) }
+
+  var seen = Set<Text>()
+  for id in ids {
+    if not seen.add(id) { fail Problem.listed_twice(Entry { kind, id }) }
+  }
 }
 
 fn positions_of(kind: Kind, ids: [Text]) -> Positions {
@@ -206,23 +201,9 @@ fn link_delay(delay: dispute.Delay, positions: Positions, unneeded: Set<Text>) -
   }
 }
 
-fn recorded_causes(facts: Dispute) -> List<Cause> {
-  claim are_causes_of(result, rules.as_first_recorded(facts))
-
-  facts.delays.map(delay => notice.counted_cause(delay, delay.cause, facts.notice_days))
-}
-
-fn causes_after_reassignment(facts: Dispute) -> List<Cause> {
-  claim if succeeds {
-    facts.delays.all_distinct(delay => delay.id) and are_causes_of(result, facts)
-  }
-
-  positions = positions_of(:delay, facts.delays.map(delay => delay.id))
-  var causes = recorded_causes(facts)
+fn check_reassigned(facts: Dispute) {
+  listed = Set.of(facts.delays.map(delay => delay.id))
   for id in facts.reassigned {
-    position = positions.get(id) else fail Problem.unknown_delay(id)
-    causes[position] = notice.counted_cause(facts.delays[position], :client, facts.notice_days)
+    if not listed.has(id) { fail Problem.unknown_delay(id) }
   }
-
-  causes
 }

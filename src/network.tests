@@ -13,12 +13,6 @@ test "a task may be listed before those that it waits for" {
   for index, task in Network(facts).tasks { expect task.after.all(earlier => earlier < index) }
 }
 
-test "only the reassigned delays change their cause" {
-  linked = Network(junction())
-  expect linked.recorded_causes.all(cause => cause == :contractor)
-  expect linked.accepted_causes == [:client, :client, :contractor, :client]
-}
-
 test "an id can't be used twice" {
   expect message(junction_with(facts => facts.tasks[1].id = "design"))
     == `task "design" is listed twice`

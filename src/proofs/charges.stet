@@ -91,7 +91,7 @@ proof fn same_causes(
   causes: [Cause],
   lost: time.DayNumber,
 ) {
-  require shows(found, slipped, facts), network.are_causes_of(causes, facts)
+  require shows(found, slipped, facts), liability.are_causes_of(causes, facts)
 
   spec is_caused = rules.is_caused_by(side, found, facts, lost)
 
@@ -109,7 +109,7 @@ proof fn same_tally(
   facts: Dispute,
   causes: [Cause],
 ) {
-  require shows(found, slipped, facts), network.are_causes_of(causes, facts)
+  require shows(found, slipped, facts), liability.are_causes_of(causes, facts)
   require relief.counts(days, rules.late_days(found), slipped, causes)
   claim rules.is_tally_of(days, found, facts)
 
