@@ -25,6 +25,15 @@ pub data Network {
 
 type Positions = Map<Text, Size>
 
+// The tasks that a milestone needs. No figure depends on the others, so those aren't scheduled, and
+// it doesn't matter if they can never be done.
+data Needed {
+  sources: List<Size>,   // Where each is in the dispute's list. They're in dependency order.
+  positions: Positions,  // Where each id is in that order.
+  left_out: Set<Text>,   // The ids of the other tasks.
+}
+
+// Of several mistakes, the first that's found is named, so the order of these steps matters.
 pub fn Network.new(facts: Dispute) -> Network {
   claim if succeeds { facts.delays.all_distinct(delay => delay.id) }
   claim if succeeds {
@@ -34,52 +43,16 @@ pub fn Network.new(facts: Dispute) -> Network {
   check_distinct(:milestone, facts.milestones.map(milestone => milestone.id))
   order = dependency_order(facts.tasks)
   tracks = track_calendars(facts.closures)
-  for source in order { _ = calendar_of(facts.tasks[source], tracks) }
+  check_tracks(facts.tasks, order, tracks)
 
-  // Every task has now been checked. No figure depends on those that no milestone needs, so they
-  // aren't scheduled, and it doesn't matter if they can never be done.
-  unneeded = unneeded_tasks(facts, order)
-  task_sources = order.filter(source => not unneeded.has(facts.tasks[source].id))
-  positions = positions_of(:task, task_sources.map(source => facts.tasks[source].id))
-  spec ordered = task_sources.map(source => facts.tasks[source])
-  prove every task in ordered { facts.tasks.has(task) and not unneeded.has(task.id) }
-  prove ordered.all_distinct(task => task.id)
-
-  tasks = task_sources.map(source => link_task(facts.tasks[source], facts, positions, tracks))
-  milestones = facts.milestones.map(milestone => insertion.Milestone {
-    tasks: find_tasks(milestone.tasks, positions, Entry { kind: :milestone, id: milestone.id }),
-    completed: milestone.completed?.day_number(),
-  })
-
-  prove are_milestones_of(milestones, facts, ordered)
-  prove every index, task in ordered {
-    has_work_of(tasks[index], task, facts) and are_named(tasks[index].after, task.after, ordered)
-  }
-
-  linked = Network {
-    tasks: hindsight.apply(tasks, milestones),
-    task_sources,
-    milestones,
-    delays: facts.delays.map(delay => link_delay(delay, positions, unneeded)),
-  }
-
+  needed = Needed(facts, order)
+  milestones = link_milestones(facts, needed)
+  delays = link_delays(facts, needed)
   check_distinct(:delay, facts.delays.map(delay => delay.id))
   check_reassigned(facts)
 
-  prove every index, delay in facts.delays {
-    pick_same_tasks(linked.delays[index].tasks, delay.tasks, ordered)
-  } by {
-    needed_tasks_are_picked(linked.delays[index], delay, positions, unneeded, ordered)
-  }
-
-  spec job = progress.whole_job(linked.tasks, linked.delays)
-  prove is_plan_of(job, facts, ordered)
-  proof limits_match(job, linked.milestones, facts, ordered)
-  linked
-}
-
-fn span_of(from: Date, to: Date) -> Span {
-  Span { first: from.day_number(), last: to.day_number() }
+  tasks = link_tasks(facts, needed, tracks, milestones)
+  Network { task_sources: needed.sources, tasks, milestones, delays }
 }
 
 fn check_distinct(kind: Kind, ids: [Text]) {
@@ -91,18 +64,33 @@ fn check_distinct(kind: Kind, ids: [Text]) {
   }
 }
 
-fn positions_of(kind: Kind, ids: [Text]) -> Positions {
+fn check_tracks(tasks: [dispute.Task], order: [Size], tracks: Map<Text, Frozen<Calendar>>) {
+  for source in order {
+    if tasks[source].track is some(track) and not tracks.has(track) {
+      fail Problem.unknown_track(tasks[source].id, track)
+    }
+  }
+}
+
+fn check_reassigned(facts: Dispute) {
+  listed = Set.of(facts.delays.map(delay => delay.id))
+  for id in facts.reassigned {
+    if not listed.has(id) { fail Problem.unknown_delay(id) }
+  }
+}
+
+fn positions_of(task_ids: [Text]) -> Positions {
   claim if succeeds {
-    every position, id in ids { result.get(id) == position }
+    every position, id in task_ids { result.get(id) == position }
   }
 
   claim if succeeds {
-    every id, position in result { ids.get(position) == id }
+    every id, position in result { task_ids.get(position) == id }
   }
 
   var positions = Positions()
-  for position, id in ids {
-    if positions.has(id) { fail Problem.listed_twice(Entry { kind, id }) }
+  for position, id in task_ids {
+    if positions.has(id) { fail Problem.listed_twice(Entry { kind: :task, id }) }
     positions[id] = position
   }
 
@@ -115,12 +103,12 @@ fn find_tasks(ids: [Text], positions: Positions, named_by: Entry) -> List<TaskIn
   ids.map(id => positions.get(id) else fail Problem.unknown_task(named_by, id))
 }
 
+// Each task comes after those that it waits for. This refuses a repeated id, then an unknown one,
+// and then a circle.
 fn dependency_order(tasks: [dispute.Task]) -> List<Size> {
-  claim if succeeds {
-    tasks.all_distinct(task => task.id) and every source in 0..tasks.size { result.has(source) }
-  }
+  claim if succeeds { tasks.all_distinct(task => task.id) }
 
-  positions = positions_of(:task, tasks.map(task => task.id))
+  positions = positions_of(tasks.map(task => task.id))
   links = tasks.map(task => find_tasks(task.after, positions, Entry { kind: :task, id: task.id }))
   waits_for = graph.Graph.of(links, (edges, earlier) => edges.add_all(earlier))
   order = waits_for.reverse_toposort() catch cycle {
@@ -128,6 +116,19 @@ fn dependency_order(tasks: [dispute.Task]) -> List<Size> {
   }
 
   order.map(node => Size(node))
+}
+
+fn Needed.new(facts: Dispute, order: [Size]) -> Needed {
+  proved require facts.tasks.all_distinct(task => task.id)
+  claim if succeeds { result.is_for(facts) }
+
+  left_out = unneeded_tasks(facts, order)
+  sources = order.filter(source => not left_out.has(facts.tasks[source].id))
+  Needed {
+    positions: positions_of(sources.map(source => facts.tasks[source].id)),
+    sources,
+    left_out,
+  }
 }
 
 // The listed tasks that no milestone waits for, directly or through other tasks.
@@ -168,7 +169,34 @@ fn track_calendars(closures: [dispute.Closure]) -> Map<Text, Frozen<Calendar>> {
 
 fn calendar_of(task: dispute.Task, tracks: Map<Text, Frozen<Calendar>>) -> Frozen<Calendar> {
   track = task.track else return Frozen.of(Calendar.every_day)
-  tracks.get(track) else fail Problem.unknown_track(task.id, track)
+  tracks.get(track) else panic("every task's track has been checked")
+}
+
+fn link_tasks(
+  facts: Dispute,
+  needed: Needed,
+  tracks: Map<Text, Frozen<Calendar>>,
+  milestones: [insertion.Milestone],
+) -> List<schedule.Task> {
+  proved require needed.is_for(facts), are_calendars_of(tracks, facts.closures)
+
+  spec ordered = needed.tasks_in(facts)
+
+  proved require are_milestones_of(milestones, facts, ordered)
+  claim if succeeds {
+    are_tasks_of(result, facts, ordered) and has_limits_of(result, facts, ordered)
+  }
+
+  unlimited =
+    needed.sources.map(source => link_task(facts.tasks[source], facts, needed.positions, tracks))
+  prove every index, task in ordered {
+    has_work_of(unlimited[index], task, facts)
+      and are_named(unlimited[index].after, task.after, ordered)
+  }
+
+  tasks = hindsight.apply(unlimited, milestones)
+  proof limits_match(tasks, milestones, facts, ordered)
+  tasks
 }
 
 fn link_task(
@@ -191,19 +219,43 @@ fn link_task(
   }
 }
 
-fn link_delay(delay: dispute.Delay, positions: Positions, unneeded: Set<Text>) -> insertion.Delay {
-  claim if succeeds { is_delay_of(result, delay, positions, unneeded) }
+fn link_milestones(facts: Dispute, needed: Needed) -> List<insertion.Milestone> {
+  proved require needed.is_for(facts)
+  claim if succeeds { are_milestones_of(result, facts, needed.tasks_in(facts)) }
 
-  ids = delay.tasks.filter(id => not unneeded.has(id))
-  insertion.Delay {
-    tasks: find_tasks(ids, positions, Entry { kind: :delay, id: delay.id }),
-    days: span_of(delay.from, delay.to),
-  }
+  facts.milestones.map(milestone => insertion.Milestone {
+    tasks: find_tasks(milestone.tasks, needed.positions, Entry {
+      kind: :milestone,
+      id: milestone.id,
+    }),
+    completed: milestone.completed?.day_number(),
+  })
 }
 
-fn check_reassigned(facts: Dispute) {
-  listed = Set.of(facts.delays.map(delay => delay.id))
-  for id in facts.reassigned {
-    if not listed.has(id) { fail Problem.unknown_delay(id) }
+fn link_delays(facts: Dispute, needed: Needed) -> List<insertion.Delay> {
+  proved require needed.is_for(facts)
+  claim if succeeds { are_delays_of(result, facts, needed.tasks_in(facts)) }
+
+  delays = facts.delays.map(delay => link_delay(delay, needed))
+  prove every index, delay in facts.delays {
+    pick_same_tasks(delays[index].tasks, delay.tasks, needed.tasks_in(facts))
+  } by {
+    needed_tasks_are_picked(delays[index], delay, needed, facts)
+  }
+
+  delays
+}
+
+fn span_of(from: Date, to: Date) -> Span {
+  Span { first: from.day_number(), last: to.day_number() }
+}
+
+fn link_delay(delay: dispute.Delay, needed: Needed) -> insertion.Delay {
+  claim if succeeds { is_delay_of(result, delay, needed) }
+
+  ids = delay.tasks.filter(id => not needed.left_out.has(id))
+  insertion.Delay {
+    tasks: find_tasks(ids, needed.positions, Entry { kind: :delay, id: delay.id }),
+    days: span_of(delay.from, delay.to),
   }
 }

@@ -14,7 +14,7 @@ spec fn is_linked_by(id: Text, ordered: [dispute.Task], days: [Int], last: Int) 
 }
 
 proof fn awaited_within_are_no_later(
-  job: Job,
+  tasks: [schedule.Task],
   facts: Dispute,
   ordered: [dispute.Task],
   days: [Int],
@@ -22,7 +22,7 @@ proof fn awaited_within_are_no_later(
   last: Int,
   links: Int,
 ) {
-  require is_plan_of(job, facts, ordered), never_fall(days, job.tasks)
+  require are_tasks_of(tasks, facts, ordered), never_fall(days, tasks)
   require every id in ids { is_linked_by(id, ordered, days, last) }
   claim every id: Text {
     if scenario.awaits_within(facts.tasks, ids, id, links) { is_linked_by(id, ordered, days, last) }
@@ -31,13 +31,13 @@ proof fn awaited_within_are_no_later(
   decreases max(links, 0)
 
   if links > 0 {
-    awaited_within_are_no_later(job, facts, ordered, days, ids, last, links - 1)
+    awaited_within_are_no_later(tasks, facts, ordered, days, ids, last, links - 1)
   }
 }
 
 // All that these tasks await is linked too, and has no later a day.
 proof fn awaited_are_no_later(
-  job: Job,
+  tasks: [schedule.Task],
   facts: Dispute,
   ordered: [dispute.Task],
   days: [Int],
@@ -45,7 +45,7 @@ proof fn awaited_are_no_later(
   ids: [Text],
   last: Int,
 ) {
-  require is_plan_of(job, facts, ordered), never_fall(days, job.tasks)
+  require are_tasks_of(tasks, facts, ordered), never_fall(days, tasks)
   require are_named(indexes, ids, ordered), every index in indexes { days[index] <= last }
   claim every id: Text {
     if scenario.awaits(facts.tasks, ids, id) { is_linked_by(id, ordered, days, last) }
@@ -55,18 +55,18 @@ proof fn awaited_are_no_later(
         is_linked_by(id, ordered, days, last)
       }
     } by {
-      awaited_within_are_no_later(job, facts, ordered, days, ids, last, links.count)
+      awaited_within_are_no_later(tasks, facts, ordered, days, ids, last, links.count)
     }
   }
 }
 
 proof fn needed_are_linked(
-  job: Job,
+  tasks: [schedule.Task],
   milestones: [insertion.Milestone],
   facts: Dispute,
   ordered: [dispute.Task],
 ) {
-  require is_plan_of(job, facts, ordered), are_milestones_of(milestones, facts, ordered)
+  require are_tasks_of(tasks, facts, ordered), are_milestones_of(milestones, facts, ordered)
   claim every task in facts.tasks {
     if scenario.is_needed(facts, task.id) { ordered.has(task) }
   } by {
@@ -74,10 +74,10 @@ proof fn needed_are_linked(
       if scenario.awaits(facts.tasks, milestone.tasks, task.id) { ordered.has(task) }
     } by {
       awaited_are_no_later(
-        job,
+        tasks,
         facts,
         ordered,
-        job.tasks.map(_ => 0),
+        tasks.map(_ => 0),
         milestones[at].tasks,
         milestone.tasks,
         0,
@@ -87,60 +87,60 @@ proof fn needed_are_linked(
 }
 
 spec fn is_linked(
-  job: Job,
+  tasks: [schedule.Task],
   milestones: [insertion.Milestone],
   facts: Dispute,
   ordered: [dispute.Task],
 ) -> Bool {
-  is_plan_of(job, facts, ordered)
+  are_tasks_of(tasks, facts, ordered)
     and are_milestones_of(milestones, facts, ordered)
-    and hindsight.is_applied(job.tasks, milestones)
+    and hindsight.is_applied(tasks, milestones)
     and every task in ordered { scenario.is_needed(facts, task.id) }
 }
 
 proof fn last_stoppable_has_completion(
-  job: Job,
+  tasks: [schedule.Task],
   milestones: [insertion.Milestone],
   facts: Dispute,
   ordered: [dispute.Task],
   index: Int,
   day: Day,
 ) {
-  require is_linked(job, milestones, facts, ordered), 0 <= index < ordered.size
-  require job.tasks[index].last_stoppable < day
+  require is_linked(tasks, milestones, facts, ordered), 0 <= index < ordered.size
+  require tasks[index].last_stoppable < day
   claim scenario.is_past_completion(facts, ordered[index].id, day)
   decreases ordered.size - index
 
   spec id = ordered[index].id
-  prove hindsight.has_last_stoppable(job.tasks, milestones, index, day)
+  prove hindsight.has_last_stoppable(tasks, milestones, index, day)
 
-  prove every later, task in job.tasks {
+  prove every later, task in tasks {
     if task.after.has(index) and task.last_stoppable < day {
       scenario.is_past_completion(facts, id, day)
     }
   } by {
-    last_stoppable_has_completion(job, milestones, facts, ordered, later, day)
+    last_stoppable_has_completion(tasks, milestones, facts, ordered, later, day)
     link_lemmas.completion_passes_back(facts, ordered[later], id, day)
   }
 }
 
 proof fn completion_sets_last_stoppable(
-  job: Job,
+  tasks: [schedule.Task],
   milestones: [insertion.Milestone],
   facts: Dispute,
   ordered: [dispute.Task],
   index: Int,
   day: Day,
 ) {
-  require is_linked(job, milestones, facts, ordered), 0 <= index < ordered.size
+  require is_linked(tasks, milestones, facts, ordered), 0 <= index < ordered.size
   require scenario.is_past_completion(facts, ordered[index].id, day)
-  claim job.tasks[index].last_stoppable < day
+  claim tasks[index].last_stoppable < day
 
-  spec days = job.tasks.map(task => if task.last_stoppable < day { 0 } else { 1 })
-  prove every later, task in job.tasks {
+  spec days = tasks.map(task => if task.last_stoppable < day { 0 } else { 1 })
+  prove every later, task in tasks {
     every earlier in task.after { earlier < days.size and days[earlier] <= days[later] }
   } by {
-    prove hindsight.has_last_stoppable(job.tasks, milestones, earlier, day)
+    prove hindsight.has_last_stoppable(tasks, milestones, earlier, day)
   }
 
   prove every at, milestone in facts.milestones {
@@ -151,57 +151,57 @@ proof fn completion_sets_last_stoppable(
     }
   } by {
     prove every listed in milestones[at].tasks { days[listed] <= 0 } by {
-      prove hindsight.has_last_stoppable(job.tasks, milestones, listed, day)
+      prove hindsight.has_last_stoppable(tasks, milestones, listed, day)
     }
 
-    awaited_are_no_later(job, facts, ordered, days, milestones[at].tasks, milestone.tasks, 0)
+    awaited_are_no_later(tasks, facts, ordered, days, milestones[at].tasks, milestone.tasks, 0)
   }
 }
 
 proof fn done_by_has_finish(
-  job: Job,
+  tasks: [schedule.Task],
   milestones: [insertion.Milestone],
   facts: Dispute,
   ordered: [dispute.Task],
   index: Int,
   day: Int,
 ) {
-  require is_linked(job, milestones, facts, ordered), 0 <= index < ordered.size
-  require hindsight.is_shown_done(job.tasks[index], day), Int.min_value() <= day <= Int.max_value()
+  require is_linked(tasks, milestones, facts, ordered), 0 <= index < ordered.size
+  require hindsight.is_shown_done(tasks[index], day), Int.min_value() <= day <= Int.max_value()
   claim link_lemmas.is_past_a_finish(facts, ordered[index], day)
   decreases ordered.size - index
 
-  prove every later, task in job.tasks {
+  prove every later, task in tasks {
     if task.after.has(index) and hindsight.is_shown_done(task, day) {
       scenario.is_past_later_finish(facts, ordered[index].id, day)
     }
   } by {
-    done_by_has_finish(job, milestones, facts, ordered, later, day)
+    done_by_has_finish(tasks, milestones, facts, ordered, later, day)
     link_lemmas.finish_passes_back(facts, ordered[later], ordered[index].id, day)
   }
 }
 
 proof fn finish_sets_done_by(
-  job: Job,
+  tasks: [schedule.Task],
   milestones: [insertion.Milestone],
   facts: Dispute,
   ordered: [dispute.Task],
   index: Int,
   day: Int,
 ) {
-  require is_linked(job, milestones, facts, ordered), 0 <= index < ordered.size
+  require is_linked(tasks, milestones, facts, ordered), 0 <= index < ordered.size
   require scenario.is_past_later_finish(facts, ordered[index].id, day),
     Int.min_value() <= day <= Int.max_value()
-  claim hindsight.is_shown_done(job.tasks[index], day)
+  claim hindsight.is_shown_done(tasks[index], day)
 
-  spec days = job.tasks.map(task => if hindsight.is_shown_done(task, day) { 0 } else { 1 })
-  prove every later, task in job.tasks {
+  spec days = tasks.map(task => if hindsight.is_shown_done(task, day) { 0 } else { 1 })
+  prove every later, task in tasks {
     every earlier in task.after { earlier < days.size and days[earlier] <= days[later] }
   } by {
-    prove hindsight.has_done_by(job.tasks, earlier, day)
+    prove hindsight.has_done_by(tasks, earlier, day)
   }
 
-  needed_are_linked(job, milestones, facts, ordered)
+  needed_are_linked(tasks, milestones, facts, ordered)
   prove every at, later in ordered {
     if later.finished is some(date)
         and date.day_number() < day
@@ -209,44 +209,44 @@ proof fn finish_sets_done_by(
       days[index] <= 0
     }
   } by {
-    awaited_are_no_later(job, facts, ordered, days, job.tasks[at].after, later.after, 0)
+    awaited_are_no_later(tasks, facts, ordered, days, tasks[at].after, later.after, 0)
   }
 }
 
 proof fn limits_match(
-  job: Job,
+  tasks: [schedule.Task],
   milestones: [insertion.Milestone],
   facts: Dispute,
   ordered: [dispute.Task],
 ) {
-  require is_linked(job, milestones, facts, ordered)
-  claim has_limits_of(job.tasks, facts, ordered)
+  require is_linked(tasks, milestones, facts, ordered)
+  claim has_limits_of(tasks, facts, ordered)
 
   prove every index, task in ordered {
     every day: Day {
-      (job.tasks[index].last_stoppable < day) == scenario.is_past_completion(facts, task.id, day)
+      (tasks[index].last_stoppable < day) == scenario.is_past_completion(facts, task.id, day)
     }
   } by {
-    if job.tasks[index].last_stoppable < day {
-      last_stoppable_has_completion(job, milestones, facts, ordered, index, day)
+    if tasks[index].last_stoppable < day {
+      last_stoppable_has_completion(tasks, milestones, facts, ordered, index, day)
     }
 
     if scenario.is_past_completion(facts, task.id, day) {
-      completion_sets_last_stoppable(job, milestones, facts, ordered, index, day)
+      completion_sets_last_stoppable(tasks, milestones, facts, ordered, index, day)
     }
   }
 
   prove every index, task in ordered {
     every day: Int {
-      progress.ends_before(job.tasks[index], day) == scenario.ends_before(task, facts, day)
+      progress.ends_before(tasks[index], day) == scenario.ends_before(task, facts, day)
     }
   } by {
-    if hindsight.is_shown_done(job.tasks[index], day) {
-      done_by_has_finish(job, milestones, facts, ordered, index, day)
+    if hindsight.is_shown_done(tasks[index], day) {
+      done_by_has_finish(tasks, milestones, facts, ordered, index, day)
     }
 
     if scenario.is_past_later_finish(facts, task.id, day) {
-      finish_sets_done_by(job, milestones, facts, ordered, index, day)
+      finish_sets_done_by(tasks, milestones, facts, ordered, index, day)
     }
   }
 }
@@ -280,9 +280,9 @@ pub proof fn milestone_awaits_no_later(
   }
 
   spec ordered = linked.task_sources.map(source => facts.tasks[source])
-  spec job = progress.whole_job(linked.tasks, linked.delays)
+  spec tasks = linked.tasks
   awaited_are_no_later(
-    job,
+    tasks,
     facts,
     ordered,
     days,
@@ -310,8 +310,8 @@ pub proof fn finishes_await_no_later(linked: Network, facts: Dispute, days: [Int
   }
 
   spec ordered = linked.task_sources.map(source => facts.tasks[source])
-  spec job = progress.whole_job(linked.tasks, linked.delays)
-  needed_are_linked(job, linked.milestones, facts, ordered)
+  spec tasks = linked.tasks
+  needed_are_linked(tasks, linked.milestones, facts, ordered)
   prove every at, later in ordered {
     every task in facts.tasks {
       if later.finished is some(date) and scenario.awaits(facts.tasks, later.after, task.id) {
@@ -319,7 +319,7 @@ pub proof fn finishes_await_no_later(linked: Network, facts: Dispute, days: [Int
       }
     }
   } by {
-    awaited_are_no_later(job, facts, ordered, days, job.tasks[at].after, later.after, days[at])
+    awaited_are_no_later(tasks, facts, ordered, days, tasks[at].after, later.after, days[at])
   }
 }
 

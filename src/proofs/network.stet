@@ -35,41 +35,53 @@ spec fn has_work_of(linked: schedule.Task, task: dispute.Task, facts: Dispute) -
     }
 }
 
+spec fn Needed.tasks_in(self, facts: Dispute) -> [dispute.Task] {
+  require every source in @sources { source < facts.tasks.size }
+
+  @sources.map(source => facts.tasks[source])
+}
+
+spec fn Needed.is_for(self, facts: Dispute) -> Bool {
+  if any source in @sources { source >= facts.tasks.size } { return false }
+  ordered = @tasks_in(facts)
+  facts.tasks.all_distinct(task => task.id)
+    and ordered.all_distinct(task => task.id)
+    and (every index, task in ordered {
+      facts.tasks.has(task)
+        and scenario.is_needed(facts, task.id)
+        and not @left_out.has(task.id)
+        and @positions.get(task.id) == index
+    })
+    and every id, index in @positions { index < ordered.size and ordered[index].id == id }
+}
+
 // The linked delay has the same dates, and the positions of just its needed tasks.
-spec fn is_delay_of(
-  linked: insertion.Delay,
-  delay: dispute.Delay,
-  positions: Positions,
-  unneeded: Set<Text>,
-) -> Bool {
+spec fn is_delay_of(linked: insertion.Delay, delay: dispute.Delay, needed: Needed) -> Bool {
   linked.days.first == delay.from.day_number()
     and linked.days.last == delay.to.day_number()
     and every index: TaskIndex {
-      linked.tasks.has(index)
-        == any id in delay.tasks { not unneeded.has(id) and positions.get(id) == index }
+      linked.tasks.has(index) == any id in delay.tasks {
+        not needed.left_out.has(id) and needed.positions.get(id) == index
+      }
     }
 }
 
 proof fn needed_tasks_are_picked(
   linked: insertion.Delay,
   delay: dispute.Delay,
-  positions: Positions,
-  unneeded: Set<Text>,
-  ordered: [dispute.Task],
+  needed: Needed,
+  facts: Dispute,
 ) {
-  require is_delay_of(linked, delay, positions, unneeded)
-  require every index, task in ordered {
-    positions.get(task.id) == index and not unneeded.has(task.id)
-  }
-
-  require every id, index in positions { index < ordered.size and ordered[index].id == id }
-  claim pick_same_tasks(linked.tasks, delay.tasks, ordered)
+  require needed.is_for(facts), is_delay_of(linked, delay, needed)
+  claim pick_same_tasks(linked.tasks, delay.tasks, needed.tasks_in(facts))
 }
 
 // The job is the dispute's, with just these tasks, in this order. None waits for one that's left
 // out.
 spec fn is_job_of(job: Job, facts: Dispute, ordered: [dispute.Task]) -> Bool {
-  is_plan_of(job, facts, ordered) and has_limits_of(job.tasks, facts, ordered)
+  are_tasks_of(job.tasks, facts, ordered)
+    and has_limits_of(job.tasks, facts, ordered)
+    and are_delays_of(job.delays, facts, ordered)
 }
 
 // Each task ends, and can no longer be stopped, when the dispute's finishes and completions say.
@@ -84,22 +96,24 @@ spec fn has_limits_of(tasks: [schedule.Task], facts: Dispute, ordered: [dispute.
   }
 }
 
-spec fn is_plan_of(job: Job, facts: Dispute, ordered: [dispute.Task]) -> Bool {
-  job.tasks.size == ordered.size
+spec fn are_tasks_of(tasks: [schedule.Task], facts: Dispute, ordered: [dispute.Task]) -> Bool {
+  tasks.size == ordered.size
     and progress.has_positions(ordered)
-    and job.delays.size == facts.delays.size
     and ordered.all_distinct(task => task.id)
     and facts.tasks.all_distinct(task => task.id)
-    and (every index, task in ordered {
+    and every index, task in ordered {
       facts.tasks.has(task)
-        and has_work_of(job.tasks[index], task, facts)
-        and are_named(job.tasks[index].after, task.after, ordered)
-    })
-    and every index, delay in facts.delays {
-      job.delays[index].days.first == delay.from.day_number()
-        and job.delays[index].days.last == delay.to.day_number()
-        and pick_same_tasks(job.delays[index].tasks, delay.tasks, ordered)
+        and has_work_of(tasks[index], task, facts)
+        and are_named(tasks[index].after, task.after, ordered)
     }
+}
+
+spec fn are_delays_of(delays: [insertion.Delay], facts: Dispute, ordered: [dispute.Task]) -> Bool {
+  delays.size == facts.delays.size and every index, delay in facts.delays {
+    delays[index].days.first == delay.from.day_number()
+      and delays[index].days.last == delay.to.day_number()
+      and pick_same_tasks(delays[index].tasks, delay.tasks, ordered)
+  }
 }
 
 pub spec fn Network.has_job_of(self, facts: Dispute) -> Bool {
