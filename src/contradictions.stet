@@ -84,7 +84,7 @@ fn check_earlier_starts(facts: Dispute, linked: Network) {
       if linked.tasks[other].not_before > linked.tasks[last].not_before { last = other }
     }
 
-    if task.finished is some(end) and end < linked.tasks[last].not_before {
+    if task.real_finish() is some(end) and end < linked.tasks[last].not_before {
       fail Problem.finished_before_earlier_start(
         facts.tasks[linked.task_sources[index]].id,
         facts.tasks[linked.task_sources[last]].id,

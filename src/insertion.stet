@@ -102,7 +102,7 @@ fn dated_tasks(tasks: [schedule.Task]) -> List<TaskIndex> {
 
   var dated = List<TaskIndex>()
   for index, task in tasks {
-    if task.finished is not none { dated.push(index) }
+    if task.real_finish() is not none { dated.push(index) }
   }
 
   dated
@@ -153,8 +153,8 @@ fn refuse_if_endless(delay: Delay, forecast: Schedule, day: Day) {
   if delay.days.last < calendar.last_day { return }
   for task in delay.tasks {
     whole = forecast.tasks[task]
-    if whole.latest_end() is not none or whole.last_stoppable < calendar.last_day { continue }
-    if forecast.is_worked(task, day) { fail DoesNotFit { task } }
+    is_never_released = whole.end is none and whole.is_stoppable_on(calendar.last_day)
+    if is_never_released and forecast.is_worked(task, day) { fail DoesNotFit { task } }
   }
 }
 
@@ -258,17 +258,17 @@ fn days_to_insert(delays: [Delay], tasks: [schedule.Task], first_early_end: Day?
 
   claim if first_early_end is some(end) {
     every task in tasks {
-      if task.finished is not none { result is some(all) and all.first <= end }
+      if task.real_finish() is not none { result is some(all) and all.first <= end }
     }
   }
 
   claim every task in tasks {
-    if task.finished is some(finished) and result is some(all) { finished <= all.last }
+    if task.real_finish() is some(finished) and result is some(all) { finished <= all.last }
   }
 
   var firsts = delays.map(delay => delay.days.first)
   if first_early_end is some(end) { firsts.push(end) }
-  lasts = delays.map(delay => delay.days.last) + tasks.filter_map(task => task.finished)
+  lasts = delays.map(delay => delay.days.last) + tasks.filter_map(task => task.real_finish())
   Span { first: try firsts.min(), last: try lasts.max() }
 }
 

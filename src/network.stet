@@ -1,13 +1,13 @@
 // Checks a dispute's cross-references, and replaces its ids with positions and its dates with days.
-part proofs/network, proofs/limits
+part proofs/network, proofs/network_links
 
 import graph
 import time { Date }
 import ./calendar { Calendar, Closures, Day, Span, Work }
 import ./dispute { Dispute, Entry, Kind, Problem }
-import ./hindsight
 import ./insertion
 import ./ledger { Ledger }
+import ./limits { Links }
 import ./schedule { TaskIndex }
 import ./spec/progress { Job }
 import ./spec/rules
@@ -103,13 +103,17 @@ fn find_tasks(ids: [Text], positions: Positions, named_by: Entry) -> List<TaskIn
   ids.map(id => positions.get(id) else fail Problem.unknown_task(named_by, id))
 }
 
+fn links_of(task: dispute.Task, positions: Positions) -> Links {
+  find_tasks(task.after, positions, Entry { kind: :task, id: task.id })
+}
+
 // Each task comes after those that it waits for. This refuses a repeated id, then an unknown one,
 // and then a circle.
 fn dependency_order(tasks: [dispute.Task]) -> List<Size> {
   claim if succeeds { tasks.all_distinct(task => task.id) }
 
   positions = positions_of(tasks.map(task => task.id))
-  links = tasks.map(task => find_tasks(task.after, positions, Entry { kind: :task, id: task.id }))
+  links = tasks.map(task => links_of(task, positions))
   waits_for = graph.Graph.of(links, (edges, earlier) => edges.add_all(earlier))
   order = waits_for.reverse_toposort() catch cycle {
     fail Problem.circular_tasks(cycle.nodes.map(node => tasks[node].id))
@@ -187,36 +191,29 @@ fn link_tasks(
     are_tasks_of(result, facts, ordered) and has_limits_of(result, facts, ordered)
   }
 
-  unlimited =
-    needed.sources.map(source => link_task(facts.tasks[source], facts, needed.positions, tracks))
+  links = needed.sources.map(source => links_of(facts.tasks[source], needed.positions))
+  finishes = needed.sources.map(source => facts.tasks[source].finished?.day_number())
+  earliest_finishes = limits.earliest_finishes(finishes, links)
+  completions = limits.earliest_completions(milestones, links)
+  tasks = List.filled_by(links.size, index => {
+    task = facts.tasks[needed.sources[index]]
+    schedule.Task {
+      work: Work { days: task.days, is_unbroken: task.unbroken },
+      calendar: calendar_of(task, tracks),
+      not_before: max(facts.start, task.not_before else facts.start).day_number(),
+      after: links[index],
+      end: limits.end_of(finishes[index], earliest_finishes[index]),
+      last_stoppable: completions[index],
+    }
+  })
+
   prove every index, task in ordered {
-    has_work_of(unlimited[index], task, facts)
-      and are_named(unlimited[index].after, task.after, ordered)
+    has_work_of(tasks[index], task, facts) and are_named(tasks[index].after, task.after, ordered)
   }
 
-  tasks = hindsight.apply(unlimited, milestones)
-  proof limits_match(tasks, milestones, facts, ordered)
+  prove limits.are_set(tasks, earliest_finishes, milestones)
+  proof limits_match(tasks, earliest_finishes, milestones, facts, ordered)
   tasks
-}
-
-fn link_task(
-  task: dispute.Task,
-  facts: Dispute,
-  positions: Positions,
-  tracks: Map<Text, Frozen<Calendar>>,
-) -> schedule.Task {
-  proved require are_calendars_of(tracks, facts.closures)
-  claim if succeeds {
-    has_work_of(result, task, facts) and are_found(result.after, task.after, positions)
-  }
-
-  schedule.Task {
-    work: Work { days: task.days, is_unbroken: task.unbroken },
-    calendar: calendar_of(task, tracks),
-    not_before: max(facts.start, task.not_before else facts.start).day_number(),
-    after: find_tasks(task.after, positions, Entry { kind: :task, id: task.id }),
-    finished: task.finished?.day_number(),
-  }
 }
 
 fn link_milestones(facts: Dispute, needed: Needed) -> List<insertion.Milestone> {

@@ -12,15 +12,30 @@ pub data Task {
   calendar: Frozen<Calendar>,
   not_before: Day,
   after: List<TaskIndex>,
-  finished: Day? = none,  // When it really ended.
-  done_by: Day? = none,   // The earliest real finish of it and the tasks that come after it.
 
-  // The earliest completion of a milestone that needs it. No later day's work can be lost.
-  last_stoppable: Day = calendar.last_day,
+  // The limits that real dates put on it, if any. See limits.stet.
+  end: End? = none,
+  last_stoppable: Day? = none,  // A completion shows that no later day's work was lost.
 }
 
-// The task is never scheduled to end later than this, whatever work is left.
-pub fn Task.latest_end(self) -> Day? { @finished else @done_by }
+// Either way, the task never ends later than this day, whatever work is left.
+pub type End =
+  | on(Day)  // Its own real finish. It overruns rather than end sooner.
+  | by(Day)  // A later task's real finish. It may end sooner.
+
+pub fn Task.latest_end(self) -> Day? {
+  match try @end {
+    :on(day) | :by(day) => day
+  }
+}
+
+pub fn Task.real_finish(self) -> Day? {
+  if @end is some(:on(day)) { day } else { none }
+}
+
+pub fn Task.is_stoppable_on(self, day: Day) -> Bool {
+  not (@last_stoppable is some(last) and last < day)
+}
 
 fn Task.place(self, work: Work, ready: Int) -> Span? {
   claim if result is some(dates) { @has_dates(work, ready, dates) } else { @latest_end() is none }
@@ -121,7 +136,7 @@ pub spec fn Schedule.is_over_after(self, day: Int) -> Bool {
 pub fn Schedule.early_end(self, task: TaskIndex) -> Day? {
   claim every day: Day { (result == day) == @ends_early_on(task, day) }
 
-  finished = try @tasks[task].finished
+  finished = try @tasks[task].real_finish()
   end = @remainders[task].dates.last
   if end < finished { end } else { none }
 }
@@ -135,7 +150,7 @@ pub fn Schedule.is_worked(self, task: TaskIndex, day: Day) -> Bool {
   @remainders[task].dates.has(day)
     and @tasks[task].calendar.has(day)
     and @tasks[task].latest_end() != day
-    and day <= @tasks[task].last_stoppable
+    and @tasks[task].is_stoppable_on(day)
 }
 
 // Loses this day's work on the tasks, and moves whatever follows from them. Stops have to come in

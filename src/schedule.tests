@@ -55,7 +55,7 @@ test "a task that runs out of closures is named" {
 }
 
 test "no stop moves a task past its real finish, and the next task starts on the day after" {
-  var schedule = Schedule([Task { ..ordinary(4), finished: 5 }, ordinary(2, [0])])
+  var schedule = Schedule([Task { ..ordinary(4), end: :on(5) }, ordinary(2, [0])])
   schedule.stop([0], 1)
   expect (schedule.finish([0]), schedule.finish([1])) == (5, 7)
   schedule.stop([0], 2)
@@ -63,6 +63,6 @@ test "no stop moves a task past its real finish, and the next task starts on the
 }
 
 test "a task ends on its real finish while one that it waits for goes on" {
-  schedule = Schedule([ordinary(9), Task { ..ordinary(4, [0]), finished: 3 }, ordinary(2, [1])])
+  schedule = Schedule([ordinary(9), Task { ..ordinary(4, [0]), end: :on(3) }, ordinary(2, [1])])
   expect [0, 1, 2].map(task => schedule.finish([task])) == [9, 3, 5]
 }

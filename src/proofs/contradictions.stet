@@ -6,7 +6,7 @@ spec fn day_of(finish: Finish?) -> Int { finish?.date.day_number() else progress
 spec fn is_latest(latest: [Finish?], tasks: [schedule.Task], index: Int) -> Bool {
   task = tasks.get(index) else return false
   index < latest.size
-    and (if task.finished is some(own) { day_of(latest[index]) == own } else { true })
+    and (if task.real_finish() is some(own) { day_of(latest[index]) == own } else { true })
     and every earlier in task.after {
       earlier < index and day_of(latest[earlier]) <= day_of(latest[index])
     }
@@ -17,7 +17,7 @@ spec fn is_last_to_start(last_to_start: [TaskIndex], tasks: [schedule.Task], ind
   position = last_to_start.get(index) else return false
   last = tasks.get(position) else return false
   task.not_before <= last.not_before
-    and (if task.finished is some(own) { last.not_before <= own } else { true })
+    and (if task.real_finish() is some(own) { last.not_before <= own } else { true })
     and every earlier in task.after {
       earlier < index
         and tasks.get(last_to_start[earlier]) is some(other)

@@ -8,7 +8,7 @@ spec fn is_left_of(rest: Remainder, job: Job, task: TaskIndex) -> Bool {
   left = job.tasks[task].work.days - job.days_done(task, rest.ready)
   if is_cut_off(rest, job, task) { return rest.work.days <= left }
   rest.work.days == left
-    and (job.tasks[task].finished is none or job.today <= rest.dates.last)
+    and (job.tasks[task].real_finish() is none or job.today <= rest.dates.last)
     and every day in rest.dates.first..rest.dates.last + 1 {
       not (job.tasks[task].calendar.is_open(day) and job.is_stopped(task, day))
     }

@@ -213,7 +213,7 @@ spec fn has_no_early_end(forecast: Schedule, from: Int, until: Int) -> Bool {
 
 spec fn are_dated(dated: [TaskIndex], tasks: [schedule.Task]) -> Bool {
   every task: TaskIndex {
-    dated.has(task) == (task < tasks.size and tasks[task].finished is not none)
+    dated.has(task) == (task < tasks.size and tasks[task].real_finish() is not none)
   }
 }
 

@@ -29,7 +29,7 @@ spec fn pick_same_tasks(indexes: [TaskIndex], ids: [Text], ordered: [dispute.Tas
 spec fn has_work_of(linked: schedule.Task, task: dispute.Task, facts: Dispute) -> Bool {
   linked.work == Work { days: task.days, is_unbroken: task.unbroken }
     and linked.not_before == scenario.earliest_day(task, facts)
-    and linked.finished == task.finished?.day_number()
+    and linked.real_finish() == task.finished?.day_number()
     and every day: Day {
       linked.calendar.is_open(day) == scenario.has_access(task, facts, day)
     }
@@ -91,7 +91,8 @@ spec fn has_limits_of(tasks: [schedule.Task], facts: Dispute, ordered: [dispute.
       progress.ends_before(tasks[index], day) == scenario.ends_before(task, facts, day)
     })
       and every day: Day {
-        (tasks[index].last_stoppable < day) == scenario.is_past_completion(facts, task.id, day)
+        progress.is_past_completion(tasks[index], day)
+          == scenario.is_past_completion(facts, task.id, day)
       }
   }
 }

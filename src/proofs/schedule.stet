@@ -7,7 +7,7 @@ pub spec fn Schedule.works_on(self, task: TaskIndex, day: Int) -> Bool {
     and @remainders[task].dates.first <= day <= @remainders[task].dates.last
     and @tasks[task].calendar.is_open(day)
     and not (@tasks[task].latest_end() is some(end) and end == day)
-    and day <= @tasks[task].last_stoppable
+    and not progress.is_past_completion(@tasks[task], day)
 }
 
 pub spec fn Schedule.ends_early_on(self, task: TaskIndex, day: Int) -> Bool {
@@ -35,7 +35,7 @@ spec fn Schedule.is_placed(self, task: TaskIndex) -> Bool {
 
 // No completion shows that the task was done before its real finish.
 pub spec fn Task.can_overrun_until_finished(self) -> Bool {
-  if @finished is some(end) { end <= @last_stoppable } else { true }
+  if @real_finish() is some(end) { not progress.is_past_completion(self, end) } else { true }
 }
 
 // The work has the first dates that it fits, unless it lasts until the task's latest end.

@@ -33,12 +33,16 @@ pub spec fn Job.until(self, today: Int) -> Job { Job { ..self, today, stopped_to
 pub spec fn Job.stopping(self, tasks: [TaskIndex]) -> Job { Job { ..self, stopped_today: tasks } }
 
 pub spec fn Job.is_stopped(self, task: TaskIndex, day: Int) -> Bool {
-  if task >= @tasks.size or day > @tasks[task].last_stoppable { return false }
+  if task >= @tasks.size or is_past_completion(@tasks[task], day) { return false }
   if day >= @today {
     return day == @today and @stopped_today is some(tasks) and tasks.has(task)
   }
 
   is_delayed(@delays, task, day)
+}
+
+pub spec fn is_past_completion(task: Task, day: Int) -> Bool {
+  task.last_stoppable is some(last) and last < day
 }
 
 pub spec fn is_delayed(delays: [Delay], task: TaskIndex, day: Int) -> Bool {
@@ -69,7 +73,9 @@ pub spec fn Job.days_done(self, task: TaskIndex, day: Int) -> Int {
   after_a_day(@tasks[task].work, done, is_worked and not is_too_early)
 }
 
-pub spec fn ends_after(task: Task, day: Int) -> Bool { task.finished is some(end) and day < end }
+pub spec fn ends_after(task: Task, day: Int) -> Bool {
+  task.real_finish() is some(end) and day < end
+}
 
 pub spec fn ends_before(task: Task, day: Int) -> Bool {
   task.latest_end() is some(end) and end < day
