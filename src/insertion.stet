@@ -17,8 +17,18 @@ pub data Delay { tasks: List<TaskIndex>, days: Span }
 
 pub data Milestone { tasks: List<TaskIndex>, completed: Day? = none }
 
-// Whatever the schedule says, nothing holds up a milestone after it has really been reached.
-fn Milestone.last_open_day(self) -> Day { @completed else calendar.last_day }
+// A completion cuts delays off in two places. A task's `last_stoppable` keeps them out of the
+// schedule, which all the milestones share, and so it's what spares the others. This closes the
+// milestone's own ledger. Its tasks can't move by then, so closing it changes no figure. But it
+// lets `trace` stop once all are closed, and it's what `scenario.as_delayed` says of a delayed
+// finish.
+fn Milestone.is_open_on(self, day: Day) -> Bool { not (@completed is some(last) and last < day) }
+
+// None if any milestone has no completion.
+fn last_completion(milestones: [Milestone]) -> Day? {
+  if milestones.any(milestone => milestone.completed is none) { return none }
+  milestones.filter_map(milestone => milestone.completed).max()
+}
 
 pub data Trace {
   ledgers: List<Ledger>,          // One for each milestone.
@@ -47,7 +57,7 @@ pub fn trace(take forecast: Schedule, milestones: [Milestone], delays: [Delay]) 
 
   proof quiet_days(forecast, traced.ledgers, plan, milestones, to_insert.first)
   starting = by_first_day(delays)
-  last_open = milestones.map(milestone => milestone.last_open_day()).max() else return traced
+  last_open = last_completion(milestones)
   var last_worked = forecast.end()
   var active = List<DelayIndex>()  // The day's delays, in order of their starts.
   for day in to_insert.first..to_insert.last + 1 {
@@ -56,7 +66,7 @@ pub fn trace(take forecast: Schedule, milestones: [Milestone], delays: [Delay]) 
     invariant has_no_early_end(forecast, progress.first_day, next_early else job.today)
 
     // Later days count for no milestone.
-    if day > last_open {
+    if last_open is some(last) and last < day {
       proof all_stay_closed(traced.ledgers, job.until(day), milestones, job.today)
       return traced
     }
@@ -196,7 +206,7 @@ fn insert_day(
     }
 
     spec earlier = ledgers[index]
-    if day > milestone.last_open_day() {
+    if not milestone.is_open_on(day) {
       proof stays_closed(earlier, job, milestone, day + 1)
       continue
     }
