@@ -128,9 +128,7 @@ pub fn assess(facts: Dispute) -> Assessment fails Problem uses nothing {
         == result.milestones.sum(found => found.after.site_costs_owed.units)
   }
 
-  check_completions(facts)
-  linked = Network(facts)
-  contradictions.check(facts, linked)
+  linked = contradictions.checked_network(facts)
   proof network.completions_stop_no_overrun(linked, facts)
   traced = trace_delays(facts, linked)
   liable = Liability(facts)
@@ -256,15 +254,6 @@ pub proof fn notices_move_no_finish(facts: Dispute, renotified: Dispute, index: 
       case_of(facts, first, index),
       case_of(renotified, second, index),
     )
-  }
-}
-
-// A completion before any work was done is a mistake, which could return the whole deduction.
-fn check_completions(facts: Dispute) {
-  for milestone in facts.milestones {
-    if milestone.completed is some(completed) and completed < facts.start {
-      fail Problem.completed_before_start(milestone.id)
-    }
   }
 }
 

@@ -1,124 +1,150 @@
-// Refuses real finishes that the rest of the dispute contradicts. Those of tasks that no milestone
-// needs aren't looked at.
+// Refuses real finishes and completions that the rest of the dispute contradicts. The finishes of
+// tasks that no milestone needs aren't looked at.
 part proofs/contradictions
 
-import time { Date }
-import ./calendar { Calendar }
-import ./dispute { Dispute, Problem, Task }
+import ./calendar { Day }
+import ./dispute { Dispute, Problem }
 import ./network { Network }
 import ./schedule { TaskIndex }
 import ./spec/progress
 import ./spec/rules
 
-// A real finish, and where its task is in the dispute's list.
-data Finish { date: Date, source: Size }
-
-pub fn check(facts: Dispute, linked: Network) {
-  proved require linked.has_job_of(facts)
+// Links the dispute, if its dates could all be true. Of several mistakes, the first that's found is
+// named, so the order of these steps matters.
+pub fn checked_network(facts: Dispute) -> Network {
   claim if succeeds {
-    every milestone in facts.milestones { rules.is_completed_after_its_tasks(milestone, facts) }
+    result.has_job_of(facts)
+      and facts.tasks.all_distinct(task => task.id)
+      and facts.delays.all_distinct(delay => delay.id)
+  }
+
+  claim if succeeds {
+    every milestone in facts.milestones {
+      rules.has_possible_completion(milestone, facts)
+        and rules.is_completed_after_its_tasks(milestone, facts)
+    }
   }
 
   claim if succeeds {
     rules.has_finishes_in_order(facts) and rules.has_finishes_after_starts(facts)
   }
 
-  // For each task, the latest real finish of it and all those that it comes after.
-  var latest = List<Finish?>()
-  for index, source in linked.task_sources {
-    invariant latest.size == index
-      and every done in 0..index { is_latest(latest, linked.tasks, done) }
+  check_completions_after_start(facts)
+  linked = Network(facts)
+  finishes = latest_so_far(linked.tasks.map(task => task.real_finish()), linked.tasks)
+  check_finishes(facts, linked, finishes)
+  check_completions_after_finishes(facts, linked, finishes)
+  check_finishes_after_earlier_starts(facts, linked)
+  linked
+}
 
-    task = facts.tasks[source]
-    awaited = latest_of(linked.tasks[index].after, latest)
-    if task.finished is some(date) {
-      check_task(task, date, awaited, linked.tasks[index].calendar, facts)
-      latest.push(Finish { date, source })
-    } else {
-      latest.push(awaited)
+// A completion before any work was done is a mistake, which could return the whole deduction.
+fn check_completions_after_start(facts: Dispute) {
+  for milestone in facts.milestones {
+    if milestone.completed is some(completed) and completed < facts.start {
+      fail Problem.completed_before_start(milestone.id)
+    }
+  }
+}
+
+// Each finish has to be on a day when its task could be worked, and no sooner than any before it.
+fn check_finishes(facts: Dispute, linked: Network, finishes: [Latest?]) {
+  proved require linked.has_job_of(facts), are_latest_finishes(finishes, linked.tasks)
+  claim if succeeds { rules.has_finishes_in_order(facts) }
+
+  for index, task in linked.tasks {
+    finished = task.real_finish() else continue
+    listed = facts.tasks[linked.task_sources[index]]
+    if finished < task.not_before { fail Problem.finished_before_start(listed.id) }
+    if finishes[index] is some(latest) and finished < latest.day {
+      fail Problem.finished_out_of_order(listed.id, id_of(latest.task, facts, linked))
+    }
+
+    if listed.track is some(track) and not task.calendar.has(finished) {
+      fail Problem.finished_without_closure(listed.id, track)
     }
   }
 
-  spec days = latest.map(finish => day_of(finish))
-  proof network.finishes_await_no_later(linked, facts, days)
-  prove rules.has_finishes_in_order(facts)
-  for index, milestone in facts.milestones {
+  proof network.finishes_await_no_later(linked, facts, days_of(finishes))
+}
+
+fn check_completions_after_finishes(facts: Dispute, linked: Network, finishes: [Latest?]) {
+  proved require linked.has_job_of(facts), are_latest_finishes(finishes, linked.tasks)
+  claim if succeeds {
+    every milestone in facts.milestones { rules.is_completed_after_its_tasks(milestone, facts) }
+  }
+
+  for index, milestone in linked.milestones {
     // Each milestone so far has passed the check below.
     invariant every earlier in facts.milestones[..index] {
       rules.is_completed_after_its_tasks(earlier, facts)
     }
 
     completed = milestone.completed else continue
-    if latest_of(linked.milestones[index].tasks, latest) is some(last) and completed < last.date {
-      fail Problem.completed_before_task(milestone.id, facts.tasks[last.source].id)
-    }
-
-    // The linked tasks include every one that the milestone needs, so none is missed.
-    proof network.milestone_awaits_no_later(linked, facts, days, index, completed.day_number())
-  }
-
-  check_earlier_starts(facts, linked)
-}
-
-// No finish is before its own task's first day by now, so any task that's named is an earlier one.
-fn check_earlier_starts(facts: Dispute, linked: Network) {
-  proved require linked.has_job_of(facts)
-  claim if succeeds { rules.has_finishes_after_starts(facts) }
-
-  // For each task, which of it and all those that it comes after has the latest first day.
-  var last_to_start = List<TaskIndex>()
-  for index, task in linked.tasks {
-    invariant last_to_start.size == index
-      and every done in 0..index { is_last_to_start(last_to_start, linked.tasks, done) }
-
-    var last: TaskIndex = index
-    for at, earlier in task.after {
-      invariant last < linked.tasks.size
-        and task.not_before <= linked.tasks[last].not_before
-        and every seen in task.after[..at] {
-          seen < index
-            and linked.tasks[last_to_start[seen]].not_before <= linked.tasks[last].not_before
-        }
-
-      other = last_to_start[earlier]
-      if linked.tasks[other].not_before > linked.tasks[last].not_before { last = other }
-    }
-
-    if task.real_finish() is some(end) and end < linked.tasks[last].not_before {
-      fail Problem.finished_before_earlier_start(
-        facts.tasks[linked.task_sources[index]].id,
-        facts.tasks[linked.task_sources[last]].id,
+    if latest_of(milestone.tasks, finishes) is some(latest) and completed < latest.day {
+      fail Problem.completed_before_task(
+        facts.milestones[index].id,
+        id_of(latest.task, facts, linked),
       )
     }
 
-    last_to_start.push(last)
+    // The linked tasks include every one that the milestone needs, so none is missed.
+    proof network.milestone_awaits_no_later(linked, facts, days_of(finishes), index, completed)
   }
-
-  proof network.finishes_await_no_later(
-    linked,
-    facts,
-    last_to_start.map(last => Int(linked.tasks[last].not_before)),
-  )
 }
 
-fn latest_of(tasks: [TaskIndex], latest: [Finish?]) -> Finish? {
+// No finish is before its own task's first day by now, so any task that's named is an earlier one.
+fn check_finishes_after_earlier_starts(facts: Dispute, linked: Network) {
+  proved require linked.has_job_of(facts)
+  claim if succeeds { rules.has_finishes_after_starts(facts) }
+
+  starts = latest_so_far(linked.tasks.map(task => some(task.not_before)), linked.tasks)
+  for index, task in linked.tasks {
+    finished = task.real_finish() else continue
+    if starts[index] is some(latest) and finished < latest.day {
+      fail Problem.finished_before_earlier_start(
+        id_of(index, facts, linked),
+        id_of(latest.task, facts, linked),
+      )
+    }
+  }
+
+  proof network.finishes_await_no_later(linked, facts, days_of(starts))
+}
+
+fn id_of(task: TaskIndex, facts: Dispute, linked: Network) -> Text {
+  facts.tasks[linked.task_sources[task]].id
+}
+
+// The latest of several tasks' days, and whose it is.
+data Latest { day: Day, task: TaskIndex }
+
+// Given a day for some tasks, finds for each the latest of its own and those of all that it comes
+// after. In a tie, that's its own, or else the one that it lists first.
+fn latest_so_far(days: [Day?], tasks: [schedule.Task]) -> List<Latest?> {
+  claim result.size == tasks.size
+    and every index, task in tasks { is_latest(result, index, days[index], task.after) }
+
+  var latest = List<Latest?>()
+  for index, task in tasks {
+    invariant latest.size == index
+      and every done in 0..index { is_latest(latest, done, days[done], tasks[done].after) }
+
+    awaited = latest_of(task.after, latest)
+    if days[index] is some(day) and day >= (awaited?.day else day) {
+      latest.push(Latest { day, task: index })
+    } else {
+      latest.push(awaited)
+    }
+  }
+
+  latest
+}
+
+fn latest_of(tasks: [TaskIndex], latest: [Latest?]) -> Latest? {
   claim every task in tasks {
     task < latest.size and day_of(latest[task]) <= day_of(result)
   }
 
-  tasks.filter_map(task => latest[task]).max_by(finish => finish.date.day_number())
-}
-
-fn check_task(task: Task, finished: Date, awaited: Finish?, working: Calendar, facts: Dispute) {
-  if finished < max(facts.start, task.not_before else facts.start) {
-    fail Problem.finished_before_start(task.id)
-  }
-
-  if awaited is some(earlier) and finished < earlier.date {
-    fail Problem.finished_out_of_order(task.id, facts.tasks[earlier.source].id)
-  }
-
-  if task.track is some(track) and not working.has(finished.day_number()) {
-    fail Problem.finished_without_closure(task.id, track)
-  }
+  tasks.filter_map(task => latest[task]).max_by(found => found.day)
 }

@@ -1,5 +1,6 @@
 import random
 import ../charges
+import ./dispute { Task }
 import ./tests/helpers/answers { message, refusal }
 import ./tests/helpers/dates { date, on_day }
 import ./tests/helpers/drawn { awaited_by, random_dispute }

@@ -1,26 +1,20 @@
-// What the checks know of each task, once they've passed it.
+// What the checks know of the latest day that's found for each task.
 part of contradictions
 
-spec fn day_of(finish: Finish?) -> Int { finish?.date.day_number() else progress.first_day }
+spec fn day_of(latest: Latest?) -> Int { latest?.day else progress.first_day }
 
-spec fn is_latest(latest: [Finish?], tasks: [schedule.Task], index: Int) -> Bool {
-  task = tasks.get(index) else return false
-  index < latest.size
-    and (if task.real_finish() is some(own) { day_of(latest[index]) == own } else { true })
-    and every earlier in task.after {
+spec fn days_of(latest: [Latest?]) -> [Int] { latest.map(found => day_of(found)) }
+
+// The task's latest day is no sooner than its own, or than those of the tasks that it waits for.
+spec fn is_latest(latest: [Latest?], index: Int, own: Day?, after: [TaskIndex]) -> Bool {
+  0 <= index < latest.size
+    and (own else progress.first_day) <= day_of(latest[index])
+    and every earlier in after {
       earlier < index and day_of(latest[earlier]) <= day_of(latest[index])
     }
 }
 
-spec fn is_last_to_start(last_to_start: [TaskIndex], tasks: [schedule.Task], index: Int) -> Bool {
-  task = tasks.get(index) else return false
-  position = last_to_start.get(index) else return false
-  last = tasks.get(position) else return false
-  task.not_before <= last.not_before
-    and (if task.real_finish() is some(own) { last.not_before <= own } else { true })
-    and every earlier in task.after {
-      earlier < index
-        and tasks.get(last_to_start[earlier]) is some(other)
-        and other.not_before <= last.not_before
-    }
+spec fn are_latest_finishes(latest: [Latest?], tasks: [schedule.Task]) -> Bool {
+  latest.size == tasks.size
+    and every index, task in tasks { is_latest(latest, index, task.real_finish(), task.after) }
 }
