@@ -48,20 +48,23 @@ pub fn Network.new(facts: Dispute) -> Network {
   needed = Needed(facts, order)
   milestones = link_milestones(facts, needed)
   delays = link_delays(facts, needed)
-  check_distinct(:delay, facts.delays.map(delay => delay.id))
-  check_reassigned(facts)
+  delay_ids = check_distinct(:delay, facts.delays.map(delay => delay.id))
+  check_reassigned(facts.reassigned, delay_ids)
 
   tasks = link_tasks(facts, needed, tracks, milestones)
   Network { task_sources: needed.sources, tasks, milestones, delays }
 }
 
-fn check_distinct(kind: Kind, ids: [Text]) {
+// Returns the ids as a set, so that a long list needn't be gone through twice.
+fn check_distinct(kind: Kind, ids: [Text]) -> ignorable Set<Text> {
   claim if succeeds { ids.all_distinct(id => id) }
 
   var seen = Set<Text>()
   for id in ids {
     if not seen.add(id) { fail Problem.listed_twice(Entry { kind, id }) }
   }
+
+  seen
 }
 
 fn check_tracks(tasks: [dispute.Task], order: [Size], tracks: Map<Text, Frozen<Calendar>>) {
@@ -72,10 +75,9 @@ fn check_tracks(tasks: [dispute.Task], order: [Size], tracks: Map<Text, Frozen<C
   }
 }
 
-fn check_reassigned(facts: Dispute) {
-  listed = Set.of(facts.delays.map(delay => delay.id))
-  for id in facts.reassigned {
-    if not listed.has(id) { fail Problem.unknown_delay(id) }
+fn check_reassigned(reassigned: [Text], delay_ids: Set<Text>) {
+  for id in reassigned {
+    if not delay_ids.has(id) { fail Problem.unknown_delay(id) }
   }
 }
 
@@ -150,7 +152,7 @@ fn unneeded_tasks(facts: Dispute, order: [Size]) -> Set<Text> {
     if needed.has(task.id) { needed.extend(task.after) }
   }
 
-  Set.of(facts.tasks.map(task => task.id)).difference(needed)
+  Set.of(facts.tasks.map(task => task.id).filter(id => not needed.has(id)))
 }
 
 fn track_calendars(closures: [dispute.Closure]) -> Map<Text, Frozen<Calendar>> {
