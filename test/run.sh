@@ -3,6 +3,7 @@
 set -eu
 
 examples=$PWD/examples
+readme=$PWD/README.md
 scratch=$(mktemp -d)
 trap 'rm -rf "$scratch"' EXIT
 cd "$scratch"
@@ -22,6 +23,14 @@ expect_exit() {
 expect_text() {
   grep -qF -- "$2" "$1" || { echo "expected '$2' in $1, but got: $(cat "$1")"; exit 1; }
 }
+
+# Prints README.md's block of code in this language.
+readme_block() { sed -n "/^\`\`\`$1\$/,/^\`\`\`\$/p" "$readme" | sed '1d;$d'; }
+
+# README.md's first dispute runs as it's shown.
+readme_block json | diff "$examples/missed-closure.json" -
+expect_exit 0 "$PROGRAM" "$examples/missed-closure.json"
+readme_block text | diff - out
 
 expect_exit 0 "$PROGRAM" "$examples/junction.json"
 diff "$examples/junction.txt" out
