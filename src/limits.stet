@@ -59,8 +59,6 @@ fn earliest_onward(take days: List<Day?>, links: [Links]) -> List<Day?> {
   claim are_earliest(result, old days, links, 0)
 
   for later, after in reverse links {
-    invariant are_earliest(days, old days, links, later)
-
     spec was = days
     limit = days[later] else continue
     for at, earlier in after {

@@ -238,8 +238,6 @@ fn link_delays(facts: Dispute, needed: Needed) -> List<insertion.Delay> {
   delays = facts.delays.map(delay => link_delay(delay, needed))
   prove every index, delay in facts.delays {
     pick_same_tasks(delays[index].tasks, delay.tasks, needed.tasks_in(facts))
-  } by {
-    needed_tasks_are_picked(delays[index], delay, needed, facts)
   }
 
   delays

@@ -114,10 +114,7 @@ proof fn falls_short(rest: Remainder, job: Job, task: TaskIndex, day: Int) {
 
   decreases day - rest.ready
 
-  if day > rest.ready {
-    falls_short(rest, job, task, day - 1)
-    calendar.rank_counts_each_day(whole.calendar, day - 1)
-  }
+  if day > rest.ready { falls_short(rest, job, task, day - 1) }
 }
 
 // A task ends as scheduled if those that it waits for do.

@@ -66,16 +66,6 @@ spec fn is_delay_of(linked: insertion.Delay, delay: dispute.Delay, needed: Neede
     }
 }
 
-proof fn needed_tasks_are_picked(
-  linked: insertion.Delay,
-  delay: dispute.Delay,
-  needed: Needed,
-  facts: Dispute,
-) {
-  require needed.is_for(facts), is_delay_of(linked, delay, needed)
-  claim pick_same_tasks(linked.tasks, delay.tasks, needed.tasks_in(facts))
-}
-
 // The job is the dispute's, with just these tasks, in this order. None waits for one that's left
 // out.
 spec fn is_job_of(job: Job, facts: Dispute, ordered: [dispute.Task]) -> Bool {

@@ -142,8 +142,6 @@ proof fn completion_sets_last_stoppable(
   spec days = tasks.map(task => if progress.is_past_completion(task, day) { 0 } else { 1 })
   prove every later, task in tasks {
     every earlier in task.after { earlier < days.size and days[earlier] <= days[later] }
-  } by {
-    prove limits.has_last_stoppable(tasks, milestones, earlier, day)
   }
 
   prove every at, milestone in facts.milestones {
@@ -202,8 +200,6 @@ proof fn finish_sets_end(
   spec days = finishes.map(finish => if limits.is_before(finish, day) { 0 } else { 1 })
   prove every later, task in tasks {
     every earlier in task.after { earlier < days.size and days[earlier] <= days[later] }
-  } by {
-    prove limits.has_finish(tasks, finishes, earlier, day)
   }
 
   needed_are_linked(tasks, milestones, facts, ordered)

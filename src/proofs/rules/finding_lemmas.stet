@@ -139,7 +139,7 @@ proof fn same_tally(a: Case, b: Case, days: Tally, other: Tally) {
     }
   } by {
     cause_carries_over(a, b, side, lost)
-    cause_carries_over(b, a, side, lost)
+    cause_carries_over(b, a, side, lost)  // And the other way.
   }
 
   same_causes_same_tally(a, b, days, other)
@@ -174,8 +174,8 @@ pub proof fn same_outcomes(a: Case, b: Case) {
 
   same_days_are_lost(a, b)
   prove every lost: Day { has_blame_of(a, b, lost) and has_blame_of(b, a, lost) } by {
-    blame_carries_over(a, b, lost)
     blame_carries_over(b, a, lost)
+    blame_carries_over(a, b, lost)  // And the other way.
   }
 
   same_tally(a, b, a.found.after.days_by_fault, b.found.after.days_by_fault)

@@ -82,8 +82,8 @@ pub proof fn never_costs(now: Case, was: Case) {
 
   finding_lemmas.same_days_are_lost(now, was)
   prove every lost in rules.late_days(now.found) { fault_moves_to_client(now, was, lost) } by {
-    finding_lemmas.blame_carries_over(now, was, lost)
     finding_lemmas.blame_carries_over(was, now, lost)
+    finding_lemmas.blame_carries_over(now, was, lost)  // And the other way.
     accepting_moves_fault(now, was, lost)
   }
 

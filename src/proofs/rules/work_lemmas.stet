@@ -101,7 +101,6 @@ proof fn needs_carry_over(a: Dispute, b: Dispute, id: Text, day: Int) {
   claim if is_needed(a, id) { is_needed(b, id) }
   claim if scenario.is_past_completion(a, id, day) { scenario.is_past_completion(b, id, day) }
 
-  link_lemmas.needs_follow_links(a)
   prove every milestone in a.milestones {
     every other in b.milestones {
       if same_need(a, b, milestone, other) and awaits(a.tasks, milestone.tasks, id) {
@@ -135,7 +134,6 @@ proof fn later_finish_carries_over(a: Dispute, b: Dispute, id: Text, day: Int) {
       }
     }
   } by {
-    needs_carry_over(a, b, later.id, day)
     same_links(a, b, later.after, other.after, id)
   }
 }
@@ -208,6 +206,7 @@ proof fn same_completion(a: Scenario, b: Scenario, ids: [Text], other_ids: [Text
     wait_lemmas.covered_are_done(a, ids, other_ids, day)
     prove every id in other_ids { b.is_done(id, day) } by { same_state(a, b, id, day) }
   } else if b.are_done(other_ids, day) {
+    // The same holds the other way, so this can't happen.
     wait_lemmas.covered_are_done(b, other_ids, ids, day)
     prove every id in ids { a.is_done(id, day) } by { same_state(a, b, id, day) }
   }
@@ -246,9 +245,13 @@ proof fn same_cost_on(pair: Pair, stopped: [Text], other_stopped: [Text], today:
 
   spec (a, b) = (Scenario { facts: pair.a, today }, Scenario { facts: pair.b, today })
   spec (ids, other_ids) = (pair.milestone.tasks, pair.other.tasks)
-  spec tried = Scenario { ..a, stopped_today: stopped }
   same_completion(a, b, ids, other_ids, lost)
+
+  // The same is true once the tasks have been stopped today.
+  spec tried = Scenario { ..a, stopped_today: stopped }
   same_completion(tried, Scenario { ..b, stopped_today: other_stopped }, ids, other_ids, lost)
+
+  // Stopping no needed work is like stopping nothing.
   if not stops_needed_work(pair.a, stopped) { same_completion(tried, b, ids, other_ids, lost) }
 }
 
@@ -293,7 +296,6 @@ pub proof fn overrun_cost_carries_over(pair: Pair, task: Task, lost: Day) {
     same_cost_on(pair, [task.id], [task.id], today, lost)  // An overrun is a stop to one task.
   }
 
-  prove is_needed(pair.a, task.id)
   prove every other in pair.b.tasks {
     if are_twins(pair.a, pair.b, task, other) {
       scenario.overrun_has_cost(pair.b, pair.other, other, lost)
