@@ -112,7 +112,9 @@ fn links_of(task: dispute.Task, positions: Positions) -> Links {
 // Each task comes after those that it waits for. This refuses a repeated id, then an unknown one,
 // and then a circle.
 fn dependency_order(tasks: [dispute.Task]) -> List<Size> {
-  claim if succeeds { tasks.all_distinct(task => task.id) }
+  claim if succeeds {
+    tasks.all_distinct(task => task.id) and every source in 0..tasks.size { result.has(source) }
+  }
 
   positions = positions_of(tasks.map(task => task.id))
   links = tasks.map(task => links_of(task, positions))
